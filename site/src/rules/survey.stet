@@ -1,0 +1,97 @@
+// Finds everywhere that the puppy can walk to from one spot, and how far away it is.
+import ./age { Age }
+import ./layout { Layout, Spot, neighbors, spot_count }
+import ./walks { can_go_on, can_stay, can_walk, cannot_leave, is_closed }
+
+pub type Distances = List<Int?> where it.size == spot_count
+
+// The fewest steps from the start to each spot.
+pub data Survey { distances: Distances }
+
+pub fn Survey.reaches(self, spot: Spot) -> Bool { @distances[spot] is not none }
+
+pub fn survey(layout: Layout, age: Age, start: Spot) -> Survey {
+  claim every spot: Spot { result.reaches(spot) == can_walk(layout, age, start, spot) }
+
+  var distances: List<Int?> = List.filled(spot_count, none)
+  var queue: List<Spot> = [start]
+  var done = 0
+  distances[start] = 0
+  proof can_stay(layout, age, start)
+
+  while done < queue.size {
+    invariant distances.size == spot_count and 0 <= done <= queue.size
+    invariant distances[start] is not none
+    invariant every spot in queue { can_walk(layout, age, start, spot) }
+    invariant every spot: Spot { (distances[spot] is not none) == queue.has(spot) }
+    invariant every i in 0..done { is_surrounded(layout, age, distances, queue[i]) }
+
+    spread(layout, age, start, queue[done], edit distances, edit queue)
+    done += 1
+  }
+
+  prove is_closed(layout, age, distances)
+  prove every spot: Spot {
+    if can_walk(layout, age, start, spot) { distances[spot] is not none }
+  } by {
+    cannot_leave(layout, age, distances, start, spot)
+  }
+
+  Survey { distances }
+}
+
+spec fn is_surrounded(layout: Layout, age: Age, distances: [Int?], from: Spot) -> Bool {
+  distances.size == spot_count and every to: Spot {
+    if layout.can_step(age, from, to) { distances[to] is not none }
+  }
+}
+
+// Queues the new spots that are one step from `from`.
+fn spread(
+  layout: Layout,
+  age: Age,
+  start: Spot,
+  from: Spot,
+  edit distances: List<Int?>,
+  edit queue: List<Spot>,
+) {
+  proved require distances.size == spot_count and queue.has(from)
+  proved require every spot in queue { can_walk(layout, age, start, spot) }
+  proved require every spot: Spot { (distances[spot] is not none) == queue.has(spot) }
+  claim queue.size >= old queue.size and queue[..old queue.size] == old queue
+  claim is_surrounded(layout, age, distances, from)
+  claim every spot in queue { can_walk(layout, age, start, spot) }
+  claim every spot: Spot { (distances[spot] is not none) == queue.has(spot) }
+
+  distance = distances[from] else panic("a queued spot has a distance")
+  around = neighbors(from)
+  for at, to in around {
+    invariant distances.size == spot_count
+    invariant queue.size >= old queue.size and queue[..old queue.size] == old queue
+    invariant every spot in queue { can_walk(layout, age, start, spot) }
+    invariant every spot: Spot { (distances[spot] is not none) == queue.has(spot) }
+    invariant every spot in around[..at] {
+      if layout.can_step(age, from, spot) { distances[spot] is not none }
+    }
+
+    if distances[to] is none and layout.can_step(age, from, to) {
+      proof can_go_on(layout, age, start, from, to)
+      distances[to] = distance + 1
+      queue.push(to)
+    }
+  }
+}
+
+// The spots of a shortest walk to the survey's start, not counting `from`. It's empty if there's
+// no such walk.
+pub fn Survey.way_from(self, layout: Layout, age: Age, from: Spot) -> List<Spot> {
+  var way = List<Spot>(), here = from
+  while @distances[here] is some(distance) and distance > 0 {
+    here = neighbors(here)
+        .first_where(to => @distances[to] == distance - 1 and layout.can_step(age, here, to))
+      else panic("every spot was reached from a nearer one")
+    way.push(here)
+  }
+
+  way
+}

@@ -1,0 +1,114 @@
+// What it means for the puppy to be able to get somewhere. Nothing here runs: the claims in other
+// files are written in these terms.
+import ./age { Age }
+import ./layout { Layout, Spot, spot_count }
+
+// This is a spec type so that a walk can be of any length.
+spec data Walk { path: List<Spot> }
+
+spec fn is_walk(layout: Layout, age: Age, path: [Spot], from: Spot, to: Spot) -> Bool {
+  path.size > 0
+    and path[0] == from
+    and path[path.size - 1] == to
+    and every i in 1..path.size { layout.can_step(age, path[i - 1], path[i]) }
+}
+
+pub spec fn can_walk(layout: Layout, age: Age, from: Spot, to: Spot) -> Bool {
+  opaque
+
+  any walk: Walk { is_walk(layout, age, walk.path, from, to) }
+}
+
+pub proof fn can_stay(layout: Layout, age: Age, spot: Spot) {
+  claim can_walk(layout, age, spot, spot)
+
+  walk_shows(layout, age, [spot], spot, spot)
+}
+
+pub proof fn can_go_on(layout: Layout, age: Age, from: Spot, via: Spot, to: Spot) {
+  require can_walk(layout, age, from, via) and layout.can_step(age, via, to)
+  claim can_walk(layout, age, from, to)
+
+  prove every walk: Walk {
+    if is_walk(layout, age, walk.path, from, via) { can_walk(layout, age, from, to) }
+  } by {
+    walk_shows(layout, age, walk.path + [to], from, to)
+  }
+}
+
+proof fn walk_shows(layout: Layout, age: Age, path: [Spot], from: Spot, to: Spot) {
+  require is_walk(layout, age, path, from, to)
+  claim can_walk(layout, age, from, to)
+
+  prove is_walk(layout, age, Walk { path }.path, from, to)
+}
+
+// Wherever the puppy has walked to, it can walk back.
+pub proof fn can_go_back(layout: Layout, age: Age, from: Spot, to: Spot) {
+  require can_walk(layout, age, from, to)
+  claim can_walk(layout, age, to, from)
+
+  prove every walk: Walk {
+    if is_walk(layout, age, walk.path, from, to) { can_walk(layout, age, to, from) }
+  } by {
+    walk_shows(layout, age, walk.path.reversed(), to, from)
+  }
+}
+
+// Two walks from one spot make a walk between their ends.
+pub proof fn can_cross(layout: Layout, age: Age, home: Spot, from: Spot, to: Spot) {
+  require can_walk(layout, age, home, from) and can_walk(layout, age, home, to)
+  claim can_walk(layout, age, from, to)
+
+  can_go_back(layout, age, home, from)
+  prove every walk: Walk {
+    if is_walk(layout, age, walk.path, home, to) { can_walk(layout, age, from, to) }
+  } by {
+    can_follow(layout, age, from, walk.path, home, to)
+  }
+}
+
+proof fn can_follow(layout: Layout, age: Age, start: Spot, path: [Spot], from: Spot, to: Spot) {
+  require can_walk(layout, age, start, from) and is_walk(layout, age, path, from, to)
+  claim can_walk(layout, age, start, to)
+
+  if path.size > 1 {
+    can_follow(layout, age, start, path[..path.size - 1], from, path[path.size - 2])
+    can_go_on(layout, age, start, path[path.size - 2], to)
+  }
+}
+
+// Whether no step leads from a spot that has a mark to one that hasn't.
+pub spec fn is_closed(layout: Layout, age: Age, marks: [Int?]) -> Bool {
+  marks.size == spot_count and every from: Spot {
+    every to: Spot {
+      if marks[from] is not none and layout.can_step(age, from, to) { marks[to] is not none }
+    }
+  }
+}
+
+pub proof fn cannot_leave(layout: Layout, age: Age, marks: [Int?], from: Spot, to: Spot) {
+  require is_closed(layout, age, marks) and marks[from] is not none
+  claim if can_walk(layout, age, from, to) { marks[to] is not none }
+
+  prove every walk: Walk {
+    if is_walk(layout, age, walk.path, from, to) { marks[to] is not none }
+  } by {
+    stays_on_marks(layout, age, marks, walk.path, from, to)
+  }
+}
+
+proof fn stays_on_marks(
+  layout: Layout,
+  age: Age,
+  marks: [Int?],
+  path: [Spot],
+  from: Spot,
+  to: Spot,
+) {
+  require is_closed(layout, age, marks) and marks[from] is not none
+  require is_walk(layout, age, path, from, to)
+  claim marks[to] is not none
+
+  if path.size > 1 { stays_on_marks(layout, age, marks, path[1..], path[1], to) }
+}
