@@ -5,8 +5,8 @@
 import ./age { Age }
 
 pub const tile_inches = 12
-pub const columns = 40
-pub const rows = 30
+pub const columns = 42
+pub const rows = 32
 pub const spot_count = columns * rows * 2
 
 pub type Spot = Int where 0 <= it < spot_count

@@ -1,7 +1,7 @@
 // What it means for the puppy to be able to get somewhere. Nothing here runs: the claims in other
 // files are written in these terms.
 import ./age { Age }
-import ./layout { Layout, Spot, spot_count }
+import ./layout { Layout, Spot, fits, spot_count }
 
 // This is a spec type so that a walk can be of any length.
 spec data Walk { path: List<Spot> }
@@ -111,4 +111,18 @@ proof fn stays_on_marks(
   claim marks[to] is not none
 
   if path.size > 1 { stays_on_marks(layout, age, marks, path[1..], path[1], to) }
+}
+
+// A walk that starts where the puppy fits also ends where it fits.
+pub proof fn ends_with_room(layout: Layout, age: Age, from: Spot, to: Spot) {
+  require fits(age, layout.spaces[from])
+  claim if can_walk(layout, age, from, to) { fits(age, layout.spaces[to]) }
+
+  prove every walk: Walk {
+    if is_walk(layout, age, walk.path, from, to) { fits(age, layout.spaces[to]) }
+  } by {
+    if walk.path.size > 1 {
+      prove layout.can_step(age, walk.path[walk.path.size - 2], to)
+    }
+  }
 }

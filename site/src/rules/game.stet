@@ -1,0 +1,143 @@
+// One puppy's time in a house: where it is, how old it is, and what it has found.
+import ./age { Age }
+import ./house { House }
+import ./keepsake { Keepsake }
+import ./layout { Spot, fits }
+import ./walks { can_cross, can_go_back, can_go_on, can_stay, can_walk, ends_with_room }
+
+pub type Game {
+  pub readonly house: Frozen<House>,
+  pub readonly age: Age,
+  pub readonly spot: Spot,
+  // The age at which each keepsake was found, in the order of finding.
+  pub readonly finds: Map<Keepsake, Age>,
+}
+  // The puppy is always somewhere that it could have walked to at its present size.
+  claim can_walk(@house.layout, @age, @house.basket, @spot)
+
+// The puppy is never trapped. It fits where it is, and can walk to its basket and to everywhere
+// that the plan shows as open.
+pub proof fn is_never_trapped(game: Game, goal: Spot) {
+  claim fits(game.age, game.house.layout.spaces[game.spot])
+  claim can_walk(game.house.layout, game.age, game.spot, game.house.basket)
+  claim if game.house.is_open(game.age, goal) {
+    can_walk(game.house.layout, game.age, game.spot, goal)
+  }
+
+  ends_with_room(game.house.layout, game.age, game.house.basket, game.spot)
+  can_go_back(game.house.layout, game.age, game.house.basket, game.spot)
+  if game.house.is_open(game.age, goal) {
+    can_cross(game.house.layout, game.age, game.house.basket, game.spot, goal)
+  }
+}
+
+pub fn Game.new(take house: Frozen<House>) -> Game {
+  claim result.age == :eight and result.spot == house.basket and result.finds.size == 0
+
+  proof can_stay(house.layout, :eight, house.basket)
+  Game { spot: house.basket, house, age: :eight, finds: Map() }
+}
+
+// Takes one step if the puppy can, and picks up whatever is there.
+pub fn Game.step(edit self, to: Spot) -> Bool {
+  claim result == (old @house).layout.can_step(old @age, old @spot, to)
+  claim if result { @spot == to } else { identical(self, old self) }
+  claim @age == old @age and identical(@house, old @house)
+
+  // The step finds what's there, and nothing else. Nothing that was found is forgotten.
+  claim every keepsake: Keepsake {
+    @finds.has(keepsake)
+      == ((old @finds).has(keepsake) or (result and @house.spot_of(keepsake) == to))
+  }
+
+  if not @house.layout.can_step(@age, @spot, to) { return false }
+  proof can_go_on(@house.layout, @age, @house.basket, @spot, to)
+  @spot = to
+  for at, keepsake in Keepsake.all {
+    invariant every other: Keepsake {
+      @finds.has(other)
+        == ((old @finds).has(other) or (Int(other) < at and @house.spot_of(other) == to))
+    }
+
+    if @house.spot_of(keepsake) == to and not @finds.has(keepsake) { @finds[keepsake] = @age }
+  }
+
+  true
+}
+
+// `last_chance` is in reach now and never again, and `later` is out of reach but won't stay so.
+pub type Prospect = found(Age) | in_reach | last_chance | later | outgrown
+
+pub fn Game.prospect(self, keepsake: Keepsake) -> Prospect {
+  if @finds.get(keepsake) is some(age) { return :found(age) }
+  spot = @house.spot_of(keepsake)
+  match (@house.is_open(@age, spot), @house.is_open_after(@age, spot)) {
+    (true, true) => :in_reach
+    (true, false) => :last_chance
+    (false, true) => :later
+    (false, false) => :outgrown
+  }
+}
+
+// Whether the keepsake is found, or the puppy can get to it this week or in one that's to come.
+spec fn can_still_have(game: Game, keepsake: Keepsake) -> Bool {
+  house = game.house
+  game.finds.has(keepsake) or any age: Age {
+    age.weeks >= game.age.weeks
+      and can_walk(house.layout, age, house.basket, house.spot_of(keepsake))
+  }
+}
+
+// The unfound keepsakes that the puppy would outgrow by sleeping now.
+pub fn Game.last_chances(self) -> List<Keepsake> {
+  claim every keepsake: Keepsake {
+    result.has(keepsake)
+      == (not @finds.has(keepsake)
+        and @house.is_open(@age, @house.spot_of(keepsake))
+        and not @house.is_open_after(@age, @house.spot_of(keepsake)))
+  }
+
+  Keepsake.all.filter(keepsake => @prospect(keepsake) == :last_chance)
+}
+
+// The unfound keepsakes that the puppy can walk to this week.
+pub fn Game.within_reach(self) -> List<Keepsake> {
+  claim every keepsake: Keepsake {
+    result.has(keepsake)
+      == (not @finds.has(keepsake) and @house.is_open(@age, @house.spot_of(keepsake)))
+  }
+
+  Keepsake.all.filter(keepsake => @prospect(keepsake) is :in_reach | :last_chance)
+}
+
+pub type Night = woke_in_place | woke_in_basket | needs_warning | fully_grown
+
+// Grows by a week, but only if `warned_of` has every keepsake that this would put out of reach for
+// good. A puppy that would wake up cut off from its basket is carried there in the night.
+pub fn Game.sleep(edit self, warned_of: [Keepsake]) -> Night {
+  spec slept = result is :woke_in_place | :woke_in_basket
+  claim slept
+    == (old @age != :fourteen
+      and every keepsake in (old self).last_chances() { warned_of.has(keepsake) })
+  claim if slept { @age.weeks == old @age.weeks + 1 } else { identical(self, old self) }
+  claim identical(@finds, old @finds) and identical(@house, old @house)
+  claim if slept {
+    @spot == if @house.is_open(@age, old @spot) { old @spot } else { @house.basket }
+  }
+
+  // The harm: nothing is ever lost without a warning.
+  claim every keepsake: Keepsake {
+    if can_still_have(old self, keepsake) and not warned_of.has(keepsake) {
+      can_still_have(self, keepsake)
+    }
+  }
+
+  next = @age.next() else return :fully_grown
+  if not @last_chances().all(keepsake => warned_of.has(keepsake)) { return :needs_warning }
+  can_stay_put = @house.is_open(next, @spot)
+  @age = next
+  if can_stay_put { return :woke_in_place }
+  proof can_stay(@house.layout, next, @house.basket)
+  @spot = @house.basket
+  :woke_in_basket
+}

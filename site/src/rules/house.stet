@@ -1,0 +1,71 @@
+// A house that's fit to play in. Whatever proposes one, it has to get through `House.new`.
+import ./age { Age }
+import ./keepsake { Keepsake }
+import ./layout { Layout, Spot, fits }
+import ./survey { Survey, survey }
+import ./walks { can_walk }
+
+// Where each keepsake is, in the order of `Keepsake.all`.
+pub type HidingSpots = List<Spot> where it.size == Keepsake.all.size
+
+pub type House {
+  pub readonly layout: Layout,
+  pub readonly basket: Spot,
+  hiding_spots: HidingSpots,
+  surveys: List<Survey>,
+}
+  // The surveys, from which the plan is colored, are right about every spot at every age.
+  claim @surveys.size == Age.all.size
+  claim every age: Age {
+    every spot: Spot {
+      @surveys[Int(age)].reaches(spot) == can_walk(@layout, age, @basket, spot)
+    }
+  }
+  // The puppy never outgrows its basket.
+  claim every age: Age { fits(age, @layout.spaces[@basket]) }
+  // Every keepsake is reachable at some age.
+  claim every spot in @hiding_spots {
+    any age: Age { can_walk(@layout, age, @basket, spot) }
+  }
+
+pub fn House.new(take layout: Layout, basket: Spot, take hiding_spots: HidingSpots) -> House? {
+  claim (result is not none)
+    == (fits(:fourteen, layout.spaces[basket]) and every spot in hiding_spots {
+      any age: Age { can_walk(layout, age, basket, spot) }
+    })
+
+  surveys = Age.all.map(age => survey(layout, age, basket))
+  if not fits(:fourteen, layout.spaces[basket]) { return none }
+  if not hiding_spots.all(spot => Age.all.any(age => surveys[Int(age)].reaches(spot))) {
+    return none
+  }
+
+  House { layout, basket, hiding_spots, surveys }
+}
+
+pub fn House.spot_of(self, keepsake: Keepsake) -> Spot {
+  claim any age: Age { can_walk(@layout, age, @basket, result) }
+
+  @hiding_spots[Int(keepsake)]
+}
+
+pub fn House.is_open(self, age: Age, spot: Spot) -> Bool {
+  claim result == can_walk(@layout, age, @basket, spot)
+
+  @surveys[Int(age)].reaches(spot)
+}
+
+// The ages at which a spot can be reached, from the youngest.
+pub fn House.ages_at(self, spot: Spot) -> List<Age> {
+  claim every age: Age { result.has(age) == can_walk(@layout, age, @basket, spot) }
+
+  Age.all.filter(age => @is_open(age, spot))
+}
+
+pub fn House.is_open_after(self, age: Age, spot: Spot) -> Bool {
+  claim result == any later: Age {
+    later.weeks > age.weeks and can_walk(@layout, later, @basket, spot)
+  }
+
+  Age.all.any(later => later.weeks > age.weeks and @is_open(later, spot))
+}
