@@ -1,0 +1,15 @@
+import random
+import ./rooms { draft }
+
+test "furniture stands inside its room, and never inside other furniture" (seed: u32) {
+  var rng = random.new(seed)
+  plan = draft(edit rng)
+  pieces = furnish(edit rng, plan) else panic("a room was too crowded")
+  for piece in pieces {
+    area = piece.frame.area()
+    expect plan.room(piece.room).area.joined(area) == plan.room(piece.room).area
+    if piece.kind == :rug { continue }
+    expect pieces.count(other => other.kind != :rug and other.frame.area().overlaps(area)) == 1
+    expect piece.top == 0 or piece.kind == :stairs or piece.under < piece.top
+  }
+}
