@@ -1,0 +1,90 @@
+// Builds the whole house that has a given number. The same number always gives the same house.
+import random { Rng }
+import ../rules/house { House }
+import ../rules/keepsake { Keepsake }
+import ../rules/layout { Layer, Spot }
+import ./furnish { furnish }
+import ./furniture { Kind, Piece }
+import ./places { Place, lay_out, spot_in }
+import ./rooms { FloorPlan, draft }
+
+pub const last_number = 999
+pub type HouseNumber = Int where 1 <= it <= last_number, "Choose a number from 1 to 999."
+
+const most_drafts = 20
+
+pub data Home {
+  number: HouseNumber,
+  plan: FloorPlan,
+  pieces: List<Piece>,
+  places: List<Place>,
+  place_of: List<Int?>,
+  house: Frozen<House>,
+}
+
+pub fn Home.place_at(self, spot: Spot) -> read Place? { @places[try @place_of[spot]] }
+
+// The first piece of that kind. Every house has every kind.
+pub fn Home.piece(self, kind: Kind) -> Piece { first_of(@pieces, kind) }
+
+pub fn build(number: HouseNumber) -> Home {
+  var rng = random.new(number)
+  for _ in 0..most_drafts {
+    if propose(edit rng, number) is some(home) { return home }
+  }
+
+  panic("every draft of house {number} was refused")
+}
+
+fn propose(edit rng: Rng, number: HouseNumber) -> Home? {
+  plan = draft(edit rng)
+  pieces = try furnish(edit rng, plan)
+  site = lay_out(plan, pieces)
+  basket = spot_on(pieces, (:basket, :high, 0, 1))
+  hiding_spots = Keepsake.all.map(keepsake => spot_on(pieces, hiding_place(keepsake)))
+  house = try House(site.layout, basket, hiding_spots)
+  Home {
+    number,
+    plan,
+    pieces,
+    places: site.places,
+    place_of: site.place_of,
+    house: Frozen.of(house),
+  }
+}
+
+// A piece of furniture, a layer, and the `u` and `v` of one of its tiles.
+type Nook = (Kind, Layer, Int, Int)
+
+table hiding_place(keepsake: Keepsake) -> Nook {
+  :red_sock     => (:dresser, :low, 2, 1)
+  :garden_sock  => (:potting_bench, :low, 1, 0)
+  :striped_sock => (:stairs, :low, 0, 3)
+  :woolly_sock  => (:bed, :low, 2, 3)
+  :gym_sock     => (:laundry, :high, 0, 0)
+  :best_sock    => (:wardrobe_gap, :low, 0, 0)
+  :baby_sock    => (:crib, :low, 1, 0)
+  :toast        => (:kitchen_table, :low, 1, 1)
+  :popcorn      => (:sofa, :low, 5, 1)
+  :cheese       => (:fridge_gap, :low, 0, 0)
+  :cereal       => (:high_chair, :low, 0, 0)
+  :cookie       => (:coffee_table, :high, 1, 0)
+  :cracker      => (:toy_box, :high, 1, 0)
+  :cake         => (:kitchen_table, :high, 2, 1)
+  :sunbeam      => (:window, :low, 2, 2)
+  :hearth       => (:hearth, :high, 2, 0)
+  :seed_bed     => (:seed_tray, :high, 1, 1)
+  :radiator     => (:sofa_gap, :low, 2, 0)
+  :window_seat  => (:window_seat, :high, 2, 0)
+  :sofa_dent    => (:sofa, :high, 1, 1)
+  :quilt        => (:bed, :high, 2, 3)
+}
+
+fn spot_on(pieces: [Piece], nook: Nook) -> Spot {
+  (kind, layer, u, v) = nook
+  spot_in(first_of(pieces, kind).frame.part(u, v, 1, 1).area(), layer)
+}
+
+fn first_of(pieces: [Piece], kind: Kind) -> Piece {
+  pieces.first_where(piece => piece.kind == kind) else panic("every house has {kind.noun}")
+}
