@@ -16,7 +16,7 @@ fn draw(canvas: HTMLCanvasElement) {
     z: 8.0,
   }
 
-  draw_scene(pen, Scene(home), Camera(eye, -1.2, 0.55, 1280.0, 720.0))
+  draw_scene(pen, Scene(home), Camera(eye, -1.57, 0.55, 1280.0, 720.0))
 }
 
 view Page() {

@@ -100,6 +100,9 @@ pub fn measure(edit rng: Rng, kind: Kind, room: RoomKind, frame: Frame) -> Piece
 
 fn pick(edit rng: Rng, range: (Int, Int)) -> Int { rng.between(range.0, range.1) }
 
+// A piece with space under it has a leg this many inches in from each corner.
+pub const leg_inset = 2
+
 pub const tread_thickness = 2
 
 // The way in to the den under the stairs is under the second stair.

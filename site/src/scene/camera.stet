@@ -73,3 +73,14 @@ pub fn Slot.covered_by(self, outline: [Pixel]) -> Slot? {
   if left >= @right or right <= @left { return none }
   Slot { left: max(left, @left), right: min(right, @right) }
 }
+
+// A quick test of a box, which never rules out one that shows in the slot.
+pub fn Camera.may_see(self, low: Point, high: Point, slot: Slot) -> Bool {
+  middle = @relative((low + high) * 0.5)
+  radius = (high.x - low.x + high.y - low.y) / 2.0
+  left = (slot.left - @width / 2.0) / @focal
+  right = (slot.right - @width / 2.0) / @focal
+  middle.y > -radius
+    and middle.x - left * middle.y > -radius * (1.0 + left.abs())
+    and right * middle.y - middle.x > -radius * (1.0 + right.abs())
+}

@@ -8,7 +8,7 @@ pub fn rgb(hex: Int) -> Color {
   Color { red: F64(hex >> 16), green: F64((hex >> 8) & 255), blue: F64(hex & 255) }
 }
 
-pub const shadow = rgb(0x3a2440)
+pub const shadow = rgb(0x4d2333)
 pub const sunlight = rgb(0xfff6dc)
 
 pub fn Color.mixed(self, other: Color, share: F64) -> Color {

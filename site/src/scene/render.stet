@@ -1,4 +1,5 @@
-// Draws a scene from back to front: a cell's walls, then whatever shows through its openings.
+// Draws a scene from back to front: a cell's walls, then whatever shows through its openings, and
+// then its furniture.
 import browser
 import ./camera { Camera, Pixel, Slot }
 import ./scene { Scene }
@@ -26,6 +27,11 @@ fn draw_cell(pen: Pen, scene: Scene, camera: Camera, at: Int, came_from: Int, sl
     pen.clip()
     draw_cell(pen, scene, camera, opening.into, at, narrower)
     pen.restore()
+  }
+
+  for i in cell.order.far_to_near(camera.eye) {
+    thing = cell.things[i]
+    if camera.may_see(thing.low, thing.high, slot) { draw_faces(pen, camera, thing.faces, slot) }
   }
 }
 

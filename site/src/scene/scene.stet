@@ -1,29 +1,32 @@
 // A house as it's drawn: one cell for each room and doorway, with openings into its neighbors.
 import ../home/geometry { Area, Side }
 import ../home/home { Home }
-import ../home/rooms { Doorway, RoomKind }
+import ../home/rooms { Doorway, Room, RoomKind }
+import ./color { shadow }
 import ./decor { Decor }
-import ./shapes { Face, Point, tile }
+import ./models/models { model }
+import ./shapes { Axes, Face, Point, glowing, tile }
 import ./shell
+import ./things { Order, Thing, sort_out }
 
 // `into` is the index of the cell on the other side.
 pub data Opening { corners: List<Point>, into: Int }
 
 // The shell's faces never hide anything that's in the cell, so they're drawn first, in order.
-pub data Cell { area: Area, shell: List<Face>, openings: List<Opening> = [] }
+pub data Cell {
+  area: Area,
+  shell: List<Face>,
+  openings: List<Opening> = [],
+  things: List<Thing> = [],
+  order: Order = :leaf([]),
+}
 
 // The rooms come first, in the order of `RoomKind.all`, and then the doorways.
 pub data Scene { cells: List<Cell> }
 
 pub fn Scene.new(home: Home) -> Scene {
   decor = Decor(home.number)
-  var scene = Scene {
-    cells: home.plan.rooms.map(room => Cell {
-      area: room.area,
-      shell: shell.floor(room, decor) + shell.walls(room, decor),
-    }),
-  }
-
+  var scene = Scene { cells: home.plan.rooms.map(room => furnished_cell(home, room, decor)) }
   for door in home.plan.doorways {
     scene.cells.push(Cell { area: door.area, shell: shell.doorway_lining(door) })
     scene.join_last_doorway(door, door.from, door.direction.opposite(), decor)
@@ -31,6 +34,29 @@ pub fn Scene.new(home: Home) -> Scene {
   }
 
   scene
+}
+
+fn furnished_cell(home: Home, room: Room, decor: Decor) -> Cell {
+  var floor = shell.floor(room, decor), shadows = List<Face>(), walls = shell.walls(room, decor)
+  var things = List<Thing>()
+  for piece in home.pieces {
+    if piece.room != room.kind { continue }
+    kit = model(piece, room.level, decor)
+    floor.extend(kit.on_floor)
+    walls.extend(kit.on_wall)
+    things.extend(kit.things)
+    if piece.kind.shape != :flat { shadows.append(shadow_under(kit.axes)) }
+  }
+
+  Cell { area: room.area, shell: floor + shadows + walls, order: sort_out(things), things }
+}
+
+// A few faint layers give the shadow a soft edge.
+fn shadow_under(axes: Axes) -> List<Face> {
+  [-2.0, -0.5, 1.0, 3.0].map(inset => {
+    corners = axes.level_corners((inset, axes.wide - inset), (inset, axes.deep - inset), 0.0)
+    glowing(corners, shadow.faded(0.08))
+  })
 }
 
 fn Scene.join_last_doorway(edit self, door: Doorway, room: RoomKind, end: Side, decor: Decor) {

@@ -14,6 +14,20 @@ pub fn Point.dot(self, other: Point) -> F64 { @x * other.x + @y * other.y + @z *
 // From one length to another.
 pub type Span = (F64, F64)
 
+// Cuts a length into pieces of one size, apart from the first and the last.
+pub fn strips(length: F64, size: F64, first: F64? = none) -> List<Span> {
+  var spans = List<Span>(), start = 0.0, end = first else size
+  while start < length {
+    spans.push((start, min(end, length)))
+    start = end
+    end += size
+  }
+
+  spans
+}
+
+expect strips(10.0, 4.0, first: 3.0) == [(0.0, 3.0), (3.0, 7.0), (7.0, 10.0)]
+
 // A frame that's measured in inches, and stands on a floor.
 pub data Axes { origin: Point, along: Point, forward: Point, wide: F64, deep: F64 }
 
@@ -45,11 +59,11 @@ pub const up = Point { z: 1.0 }
 pub data Face { corners: List<Point>, normal: Point, paint: Text, is_opaque: Bool }
 
 // The light comes from above and a little to one side, so each side of a box has its own shade.
-const toward_light = Point { x: 0.42, y: 0.22, z: 0.88 }
+const toward_light = Point { x: 0.34, y: 0.16, z: 0.92 }
 
 pub fn lit(take corners: List<Point>, normal: Point, color: Color) -> Face {
-  light = normal.dot(toward_light) - 0.25
-  shaded = if light > 0.0 { color.lighter(light * 0.16) } else { color.darker(-light * 0.3) }
+  light = normal.dot(toward_light) - 0.18
+  shaded = if light > 0.0 { color.lighter(light * 0.16) } else { color.darker(-light * 0.34) }
   Face { ..glowing(corners, shaded), normal }
 }
 

@@ -3,7 +3,7 @@ import ../home/geometry { Area, Side }
 import ../home/rooms { Doorway, Room }
 import ./color { Color, rgb, shadow }
 import ./decor { Decor, grain, oak, terracotta, white }
-import ./shapes { Axes, Face, Point, Span, glowing, lit, tile, up }
+import ./shapes { Axes, Face, Point, Span, glowing, lit, strips, tile, up }
 
 const board_width = 6.0
 const board_length = 54.0
@@ -48,20 +48,6 @@ fn boards(axes: Axes, wood: Color) -> List<Face> {
 
   faces
 }
-
-// Cuts a length into pieces of one size, apart from the first and the last.
-pub fn strips(length: F64, size: F64, first: F64? = none) -> List<Span> {
-  var spans = List<Span>(), start = 0.0, end = first else size
-  while start < length {
-    spans.push((start, min(end, length)))
-    start = end
-    end += size
-  }
-
-  spans
-}
-
-expect strips(10.0, 4.0, first: 3.0) == [(0.0, 3.0), (3.0, 7.0), (7.0, 10.0)]
 
 pub fn walls(room: Room, decor: Decor) -> List<Face> {
   height = F64(room.ceiling - room.level)
