@@ -9,9 +9,9 @@ import ./things { Thing, bounds }
 // The faces `on_floor` and `on_wall` become part of the room's shell.
 pub data Kit {
   axes: Axes,
-  under: F64,
-  top: F64,
-  gap: F64,
+  under: F64 = 0.0,
+  top: F64 = 0.0,
+  gap: F64 = 0.0,
   things: List<Thing> = [],
   on_floor: List<Face> = [],
   on_wall: List<Face> = [],

@@ -4,6 +4,8 @@ import ../home/home { Home }
 import ../home/rooms { Doorway, Room, RoomKind }
 import ./color { shadow }
 import ./decor { Decor }
+import ./kit { Kit }
+import ./models/daylight { glass_wall }
 import ./models/models { model }
 import ./shapes { Axes, Face, Point, glowing, tile }
 import ./shell
@@ -39,6 +41,13 @@ pub fn Scene.new(home: Home) -> Scene {
 fn furnished_cell(home: Home, room: Room, decor: Decor) -> Cell {
   var floor = shell.floor(room, decor), shadows = List<Face>(), walls = shell.walls(room, decor)
   var things = List<Thing>()
+  for side in room.outside {
+    if room.kind != :porch { continue }
+    var wall = Kit { axes: Axes(room.area.from_wall(side), room.level) }
+    glass_wall(edit wall)
+    walls.extend(wall.on_wall)
+  }
+
   for piece in home.pieces {
     if piece.room != room.kind { continue }
     kit = model(piece, room.level, decor)

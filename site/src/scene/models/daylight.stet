@@ -3,7 +3,7 @@ import math { tau }
 import ../color { Color, rgb }
 import ../decor { brass, grain, terracotta, white }
 import ../kit { Kit, circle, rectangle }
-import ../shapes { Face, Span, glowing }
+import ../shapes { Face, Span, glowing, strips }
 import ../things { Thing, bounds }
 
 const sunshine = rgb(0xfff0b0)
@@ -31,6 +31,13 @@ pub fn glazing(edit kit: Kit, u: Span, z: Span) {
   (middle_u, middle_z) = (left + wide / 2.0, bottom + tall / 2.0)
   kit.paint_wall(rectangle((middle_u - 0.6, middle_u + 0.6), z), white)
   kit.paint_wall(rectangle(u, (middle_z - 0.6, middle_z + 0.6)), white)
+}
+
+// The porch has windows all along its outside walls. `wall` covers the room, from one of those.
+pub fn glass_wall(edit wall: Kit) {
+  for u in strips(wall.axes.wide, wall.axes.wide / (wall.axes.wide / 36.0).round() + 0.001) {
+    glazing(edit wall, u, (14, 82))
+  }
 }
 
 pub fn window(edit kit: Kit, cloth: Color) {

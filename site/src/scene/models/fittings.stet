@@ -2,7 +2,7 @@
 import ../color { Color, rgb, shadow }
 import ../decor { brass, walnut, white }
 import ../kit { Kit, circle, rectangle }
-import ../shapes { Span, strips }
+import ../shapes { Span, strips, tile }
 
 // A drawer or a door on the front of the last part, with a knob at each of `knobs`.
 pub fn panel(edit kit: Kit, u: Span, z: Span, color: Color, knobs: [F64] = []) {
@@ -47,4 +47,10 @@ pub fn picture(edit kit: Kit, u: Span, z: Span, color: Color) {
 pub fn table_lamp(edit kit: Kit, u: F64, v: F64, z: F64, color: Color) {
   kit.turned(u, v, [(z, 2.0), (z + 4.0, 3.4), (z + 9.0, 1.0)], color)
   kit.turned(u, v, [(z + 9.0, 5.5), (z + 17.0, 3.4)], rgb(0xffedb8))
+}
+
+// A board on each side leaves just the gap between them.
+pub fn gap(edit kit: Kit, color: Color) {
+  side = (tile - kit.gap) / 2.0
+  for u in [(0.0, side), (tile - side, tile)] { kit.block(u, kit.through(), (0, 34), color) }
 }

@@ -34,8 +34,8 @@ pub fn seating(edit kit: Kit, cloth: Color) {
 // A radiator on the wall and a board on the sofa's back leave just the gap between them.
 pub fn sofa_gap(edit kit: Kit, color: Color) {
   side = (tile - kit.gap) / 2.0
-  for rib in strips(60.0, 4.0) {
-    kit.block((rib.0 + 12.4, rib.1 + 11.6), (0, side), (1, 26), white)
+  for rib in strips(kit.axes.wide, 4.0) {
+    kit.block((rib.0 + 0.4, rib.1 - 0.4), (0, side), (1, 26), white)
   }
 
   kit.block(kit.across(), (tile - side, tile), (10, 30), walnut)

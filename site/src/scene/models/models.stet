@@ -1,10 +1,13 @@
 // Models each piece of furniture from the same measurements that the rules use.
 import ../../home/furniture { Piece }
-import ../decor { Decor, oak }
+import ../decor { Decor, oak, walnut, white }
 import ../kit { Kit }
 import ./daylight
+import ./fittings
 import ./hall
+import ./kitchen
 import ./living_room
+import ./upstairs
 
 pub fn model(piece: Piece, level: Int, decor: Decor) -> Kit {
   var kit = Kit(piece, level)
@@ -27,7 +30,28 @@ pub fn model(piece: Piece, level: Int, decor: Decor) -> Kit {
     :rug => living_room.rug(edit kit, decor.accent(4))
     :window => daylight.window(edit kit, decor.accent(Int(piece.room) + 2))
     :plant => daylight.plant(edit kit)
-    else => {}
+    :counter => kitchen.counter(edit kit, decor.accent(5))
+    :fridge => kitchen.fridge(edit kit)
+    :fridge_gap => fittings.gap(edit kit, white)
+    :stove => kitchen.stove(edit kit, decor.accent(0))
+    :kitchen_table => kitchen.kitchen_table(edit kit, decor.accent(1))
+    :chair => kitchen.chair(edit kit, decor.accent(3))
+    :high_chair => kitchen.high_chair(edit kit, decor.accent(4))
+    :bowl => kitchen.bowl(edit kit)
+    :seed_tray => kitchen.seed_tray(edit kit)
+    :potting_bench => kitchen.potting_bench(edit kit, decor.accent(3))
+    :boots => kitchen.boots(edit kit)
+    :window_seat => upstairs.window_seat(edit kit, decor.accent(0))
+    :bed => upstairs.bed(edit kit, decor.accent(5))
+    :nightstand => upstairs.nightstand(edit kit, decor.accent(1))
+    :wardrobe => upstairs.wardrobe(edit kit)
+    :wardrobe_gap => fittings.gap(edit kit, walnut.darker(0.15))
+    :drawers => upstairs.drawers(edit kit)
+    :laundry => upstairs.laundry(edit kit)
+    :crib => upstairs.crib(edit kit, decor.accent(2))
+    :toy_box => upstairs.toy_box(edit kit, decor.accent(4))
+    :blocks => upstairs.blocks(edit kit)
+    :teddy => upstairs.teddy(edit kit)
   }
 
   kit
