@@ -1,0 +1,146 @@
+// The puppy's smooth movement. It only ever changes tiles by `Game.step`, so it goes nowhere that
+// the rules don't allow.
+import math { pi }
+import ../home/geometry { Side }
+import ../rules/game { Game }
+import ../rules/layout { Spot, layer_of }
+import ../scene/shapes { Point, tile, up }
+import ./ground { clear_of_legs, clear_of_walls, middle_of, step_to, toward, wall_margin }
+
+// In this long, the puppy moves a good deal less than its margin from a wall.
+pub const longest_tick = 0.025
+
+const turn_rate = 2.3
+const hop_seconds = 0.36
+
+// Each runs from -1 to 1. A positive turn is to the right.
+pub data Controls { forward: F64 = 0.0, turn: F64 = 0.0 }
+
+data Hop { from: Point, to: Point, progress: F64 = 0.0 }
+
+// The position is of the paws, and the heading is in radians, clockwise from east. `pace` follows
+// the controls a moment late, and `stride` counts the inches walked.
+pub data Body {
+  position: Point,
+  heading: F64,
+  pace: Controls = Controls {},
+  stride: F64 = 0.0,
+  hop: Hop? = none,
+}
+
+pub fn Body.new(game: Game, heading: F64) -> Body {
+  Body { position: middle_of(game, game.spot), heading }
+}
+
+pub fn Body.ahead(self) -> Point { Point { x: @heading.cos(), y: @heading.sin() } }
+
+pub fn Body.eye(self, game: Game) -> Point {
+  bob = (@stride * 0.5).sin() * 0.25 * @pace.forward.abs()
+  @position + up * (F64(game.age.height) - 1.5 + bob)
+}
+
+// Inches a second.
+fn speed(game: Game) -> F64 { 20.0 + 2.0 * F64(game.age.height) }
+
+// Moves by one tick, and returns the side of its tile that stopped the puppy, if one did.
+pub fn Body.steer(
+  edit self,
+  edit game: Game,
+  legs: [Point],
+  controls: Controls,
+  seconds: F64,
+) -> Side? {
+  @pace.forward += (controls.forward - @pace.forward) * seconds * 12.0
+  @pace.turn += (controls.turn - @pace.turn) * seconds * 14.0
+  @heading += @pace.turn * turn_rate * seconds
+  if @hop is not none {
+    @fly(seconds)
+    return none
+  }
+
+  if @pace.forward.abs() < 0.02 { return none }
+  direction = @ahead() * @pace.forward.sign()
+  @walk(edit game, legs, direction, speed(game) * @pace.forward.abs() * seconds)
+}
+
+// Moves by one tick along a way that the rules have found. The feet keep to the middles of the
+// tiles, while the nose swings toward a spot a little further on.
+pub fn Body.follow(edit self, edit game: Game, way: [Spot], seconds: F64) {
+  next = way.first() else return
+  sight = middle_of(game, way[min(2, way.size - 1)]) - @position
+  swing = (sight.y.atan2(sight.x) - @heading + pi).floor_mod(2.0 * pi) - pi
+  @pace = Controls { forward: max(0.15, swing.cos()), turn: (swing * 1.6).clamp(-1.3, 1.3) }
+  @heading += @pace.turn * turn_rate * seconds
+  if @hop is not none {
+    @fly(seconds)
+    return
+  }
+
+  middle = middle_of(game, game.spot)
+  onward = Point { ..middle_of(game, next) - middle, z: 0.0 } / tile
+  offset = @position - middle
+  course = onward * 1.5 - (offset - onward * offset.dot(onward))
+  _ = @walk(
+    edit game,
+    [],
+    course / course.dot(course).sqrt(),
+    speed(game) * @pace.forward * seconds,
+  )
+}
+
+fn Body.walk(edit self, edit game: Game, legs: [Point], direction: Point, inches: F64) -> Side? {
+  wanted = @position + direction * inches
+  @position = clear_of_walls(
+    if layer_of(game.spot) == :low { clear_of_legs(wanted, legs) } else { wanted },
+    game,
+  )
+  @stride += inches
+
+  var stopped_by: Side? = none
+  for side in Side.all {
+    middle = middle_of(game, game.spot)
+    to_edge = tile / 2.0 - (@position - middle).dot(toward(side))
+    is_pressing = to_edge < wall_margin + 0.01 and direction.dot(toward(side)) > 0.75
+    if not is_pressing and to_edge >= 0.0 { continue }
+    match step_to(game, game.spot, side) {
+      none => stopped_by = side
+      some(to) if middle_of(game, to).z != middle.z => {
+        @take_off(edit game, to)
+        return none
+      }
+      some(to) => if to_edge < 0.0 { _ = game.step(to) }
+    }
+  }
+
+  stopped_by
+}
+
+fn Body.take_off(edit self, edit game: Game, to: Spot) {
+  if not game.step(to) { return }
+  middle = middle_of(game, to)
+  room = tile / 2.0 - wall_margin
+  landing = Point {
+    x: @position.x.clamp(middle.x - room, middle.x + room),
+    y: @position.y.clamp(middle.y - room, middle.y + room),
+    z: middle.z,
+  }
+
+  @hop = Hop { from: @position, to: landing }
+}
+
+// The puppy rises before it goes forward, or goes forward before it drops, to clear the edge.
+fn Body.fly(edit self, seconds: F64) {
+  hop = @hop else return
+  progress = hop.progress + seconds / hop_seconds
+  if progress >= 1.0 {
+    @position = hop.to
+    @hop = none
+    return
+  }
+
+  (early, late) = (1.0 - (1.0 - progress).powi(3), progress * progress)
+  (across, rise) = if hop.to.z > hop.from.z { (late, early) } else { (early, late) }
+  height = hop.from.z + (hop.to.z - hop.from.z) * rise + 2.0 * (pi * progress).sin()
+  @position = Point { ..hop.from + (hop.to - hop.from) * across, z: height }
+  @hop = Hop { ..hop, progress }
+}

@@ -1,0 +1,74 @@
+import ../home/home { HouseNumber, build }
+import ../rules/age { Age }
+import ../rules/house { House }
+import ../rules/keepsake { Keepsake }
+import ../rules/samples { at, sketch }
+import ../rules/survey { survey }
+import ./ground { legs_of }
+
+fn grown(take house: Frozen<House>, age: Age) -> Game {
+  var game = Game(house)
+  while game.age != age { _ = game.sleep(Keepsake.all) }
+  game
+}
+
+// Runs east along a row for three seconds, and gives where that ends and what stopped the puppy.
+fn run_east(row: Str, age: Age) -> (Spot, Point, Side?) {
+  house = House(sketch([row]), at(0, 0), List.filled(Keepsake.all.size, at(0, 0)))
+    else panic("a sound house")
+  var game = grown(Frozen.of(house), age), body = Body(game, 0.0), stopped_by: Side? = none
+  for _ in 0..120 {
+    stopped_by = body.steer(edit game, [], Controls { forward: 1.0 }, longest_tick)
+  }
+
+  (game.spot, body.position, stopped_by)
+}
+
+test "walking at a sofa goes under it, then stops short of it, and at last jumps onto it" {
+  expect run_east(".S", :nine) == (at(1, 0), Point { x: 20.0, y: 6.0 }, some(Side.east))
+  expect run_east(".S", :ten) == (at(0, 0), Point { x: 8.0, y: 6.0 }, some(Side.east))
+  expect run_east(".S", :thirteen)
+    == (at(1, 0, layer: :high), Point { x: 20.0, y: 6.0, z: 16.0 }, some(Side.east))
+}
+
+test "a puppy that has jumped up jumps down the other side" {
+  expect run_east(".s.", :ten).0 == at(2, 0)
+}
+
+type Push = Int where -1 <= it <= 1
+
+test "however it's steered, the puppy is seen to be where the rules have it" (
+  number: HouseNumber,
+  age: Age,
+  moves: List<(Push, Push, u8)>,
+) {
+  home = build(number)
+  legs = legs_of(home.pieces)
+  var game = grown(home.house, age), body = Body(game, -1.5)
+  for (forward, turn, ticks) in moves {
+    for _ in 0..ticks {
+      _ = body.steer(
+        edit game,
+        legs,
+        Controls { forward: F64(forward), turn: F64(turn) },
+        longest_tick,
+      )
+      offset = body.position - middle_of(game, game.spot)
+      expect body.hop is not none
+        or (offset.x.abs() <= 6.0 and offset.y.abs() <= 6.0 and offset.z == 0.0)
+    }
+  }
+}
+
+test "following a way always gets there" (number: HouseNumber, age: Age) {
+  var game = grown(build(number).house, age), body = Body(game, 0.0)
+  for keepsake in game.within_reach() {
+    scent = survey(game.house.layout, age, game.house.spot_of(keepsake))
+    for _ in 0..2400 {
+      if game.finds.has(keepsake) { break }
+      body.follow(edit game, scent.way_from(game.house.layout, age, game.spot), longest_tick)
+    }
+
+    expect game.finds.has(keepsake)
+  }
+}
