@@ -1,30 +1,12 @@
-import browser
-import ./home/home { build }
-import ./rules/layout { column_of, row_of }
-import ./scene/camera { Camera }
-import ./scene/render { draw_scene }
-import ./scene/scene { Scene }
-import ./scene/shapes { Point, tile }
-
-fn draw(canvas: HTMLCanvasElement) {
-  pen = canvas.get_context("2d") else return
-  home = build(27)
-  basket = home.house.basket
-  eye = Point {
-    x: (F64(column_of(basket)) + 0.5) * tile,
-    y: (F64(row_of(basket)) + 0.5) * tile,
-    z: 8.0,
-  }
-
-  draw_scene(pen, Scene(home), Camera(eye, -1.57, 0.55, 1280.0, 720.0))
-}
+// The House at Puppy Height.
+import ./page/hud { Hud }
+import ./page/stage { Stage }
+import ./page/steering
 
 view Page() {
-  <canvas
-    width="1280"
-    height="720"
-    role="img"
-    aria-label="The puppy's view"
-    on.mount={draw(element)}
-  ></canvas>
+  <main class="light" on.keydown={steering.press_key(event)} on.keyup={steering.release_key(event)}>
+    <h1 class="sr-only">"The House at Puppy Height"</h1>
+    <Stage/>
+    <Hud/>
+  </main>
 }

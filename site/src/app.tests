@@ -1,5 +1,16 @@
-import test_tabs { open_tab, role }
+import test_tabs { BrowserTab, css, open_tab, wait }
 
-test "the page shows the puppy's view" with test_tabs {
-  expect open_tab("/").is_visible(role(:img, "The puppy's view"))
+with test_tabs
+
+fn hold(tab: BrowserTab, key: Str, time: Duration) {
+  tab.key_down(key)
+  wait(time)
+  tab.key_up(key)
+}
+
+test "the puppy walks out of its basket" {
+  tab = open_tab("/")
+  expect tab.texts(css(".place")) == ["In your basket"]
+  hold(tab, "up", 1s)
+  expect tab.texts(css(".place")) == ["The hall"]
 }

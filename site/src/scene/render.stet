@@ -1,11 +1,10 @@
 // Draws a scene from back to front: a cell's walls, then whatever shows through its openings, and
 // then its furniture.
 import browser
+import ../art/brush { Pen }
 import ./camera { Camera, Pixel, Slot }
 import ./scene { Scene }
 import ./shapes { Face }
-
-pub type Pen = CanvasRenderingContext2D
 
 pub fn draw_scene(pen: Pen, scene: Scene, camera: Camera) {
   cell = scene.cell_at(camera.eye) else return

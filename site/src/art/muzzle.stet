@@ -1,0 +1,75 @@
+// What a puppy sees of itself: its paws, its whiskers and the end of its nose.
+import browser
+import ../play/body { Body }
+import ../rules/age { Age }
+import ./brush { Pen, curve, dark_fur, dot, fur, ink, oval, pale_fur, placed }
+
+const outline = "#8a5526"
+
+pub fn draw_muzzle(
+  pen: Pen,
+  width: F64,
+  height: F64,
+  body: Body,
+  age: Age,
+  seconds: F64,
+  is_sniffing: Bool,
+) {
+  size = min(width * 0.19, height * 0.14)
+  twitch = if is_sniffing { (seconds * 22.0).sin() * 0.025 } else { (seconds * 2.4).sin() * 0.012 }
+  placed(pen, width / 2.0, height, size, () => {
+    for side in [-1.0, 1.0] {
+      reach = if body.hop is none {
+        side * (body.stride * 0.25).sin() * body.pace.forward.abs()
+      } else {
+        1.3
+      }
+
+      draw_paw(pen, side * 1.35, 0.12 - reach * 0.36)
+    }
+
+    // The nose leads into a turn, and grows longer with age.
+    pen.translate(body.pace.turn * 0.12, -0.08 - F64(Int(age)) * 0.035 + twitch)
+    pen.rotate(body.pace.turn * 0.08)
+    draw_snout(pen, twitch)
+  })
+}
+
+fn draw_paw(pen: Pen, x: F64, y: F64) {
+  oval(pen, x, y + 0.55, 0.36, 0.8, outline)
+  oval(pen, x, y, 0.39, 0.33, outline)
+  oval(pen, x, y + 0.55, 0.33, 0.8, fur)
+  oval(pen, x, y, 0.36, 0.3, pale_fur)
+  for toe in [-0.12, 0.12] {
+    curve(pen, [(x + toe * 1.15, y - 0.26), (x + toe, y - 0.1)], 0.025, dark_fur)
+  }
+}
+
+fn draw_snout(pen: Pen, twitch: F64) {
+  for (grow, color) in [(0.035, outline), (0.0, dark_fur)] {
+    oval(pen, 0.0, 0.75, 1.1 + grow, 1.1 + grow, color)
+    for side in [-1.0, 1.0] {
+      oval(pen, side * 0.3, -0.54, 0.42 + grow, 0.44 + grow, color)
+    }
+  }
+
+  for side in [-1.0, 1.0] { oval(pen, side * 0.3, -0.54, 0.42, 0.44, pale_fur) }
+  oval(pen, 0.0, 0.8, 1.02, 1.1, fur)
+  oval(pen, 0.0, 0.1, 0.56, 0.85, fur)
+  oval(pen, 0.0, 0.15, 0.17, 0.95, pale_fur)
+  for side in [-1.0, 1.0] {
+    for i in 0..3 {
+      (x, y) = (side * (0.5 + F64(i) * 0.045), -0.72 + F64(i) * 0.11)
+      dot(pen, x, y, 0.018, dark_fur)
+      curve(
+        pen,
+        [(x, y), (x + side * 0.3, y - 0.12 + twitch), (x + side * 0.62, y - 0.18 + F64(i) * 0.12)],
+        0.012,
+        "#fff8ea",
+      )
+    }
+  }
+
+  oval(pen, 0.0, -0.88, 0.34 + twitch, 0.22, ink)
+  oval(pen, -0.09, -0.95, 0.12, 0.05, "#ffffff66", tilt: -0.2)
+}
