@@ -1,16 +1,26 @@
 // The game that's being played, and the passing of its time.
 import math { pi }
-import ../home/home { Home, build }
+import storage
+import ../home/home { Home, HouseNumber, build, last_number }
 import ../play/barriers { Barrier, barriers }
 import ../play/body { Body, longest_tick }
 import ../play/ground { legs_of }
+import ../play/saved { Outing, Saved }
 import ../rules/game { Game }
 import ../scene/scene { Scene }
 import ./steering
 
-pub var home = Frozen.of(build(27))
-pub var game = Game(@home.house)
-pub var body = in_basket(@home, @game)
+live slot = storage.slot("puppy", Saved {}, on.outside_change: follow_other_tab())
+
+pub var home = Frozen.of(build(@slot.value.outing?.house else any_house()))
+
+pub var game = if @slot.value.outing is some(outing) {
+  outing.game_in(@home)
+} else {
+  Game(@home.house)
+}
+
+pub var body = Body(@game, @slot.value.outing?.heading else first_heading(@home))
 
 // Why the puppy was last stopped, until it gets somewhere else.
 pub var stopped_by: List<Barrier> = []
@@ -20,9 +30,20 @@ pub live age = @game.age
 pub live place = @home.place_at(@game.spot) else panic("the puppy is never inside anything solid")
 live legs = legs_of(@home.pieces)
 
-// It faces up the hall, turned a little from the stairs toward the dresser.
-fn in_basket(home: Home, game: Game) -> Body {
-  Body(game, -pi / 2.0 - 0.08 * F64(home.plan.stair_side.dx))
+pub fn any_house() -> HouseNumber { 1 + Random.below(last_number) }
+
+// The puppy wakes facing up the hall, turned a little from the stairs toward the dresser.
+fn first_heading(home: Home) -> F64 { -pi / 2.0 - 0.08 * F64(home.plan.stair_side.dx) }
+
+fn save() { @slot.set(Saved { outing: Outing(@home, @game, @body) }) }
+
+// There's one puppy however many tabs are open, so that none of them saves over another's finds.
+fn follow_other_tab() {
+  outing = @slot.value.outing else return
+  if outing.house != @home.number { @home = Frozen.of(build(outing.house)) }
+  @game = outing.game_in(@home)
+  @body = Body(@game, outing.heading)
+  @stopped_by = []
 }
 
 task pass_time {
@@ -41,6 +62,10 @@ task pass_time {
 fn tick(seconds: F64) {
   before = @game.spot
   side = @body.steer(edit @game, @legs, steering.controls, seconds)
-  if @game.spot != before { @stopped_by = [] }
+  if @game.spot != before {
+    @stopped_by = []
+    save()
+  }
+
   if side is some(ahead) { @stopped_by = barriers(@home, @game, ahead) }
 }

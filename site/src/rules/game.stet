@@ -38,6 +38,20 @@ pub fn Game.new(take house: Frozen<House>) -> Game {
   Game { spot: house.basket, house, age: :eight, finds: Map() }
 }
 
+// Picks up a saved game. What was saved may be wrong, so a spot that's out of reach won't do.
+pub fn Game.resume(
+  take house: Frozen<House>,
+  age: Age,
+  spot: Spot,
+  take finds: Map<Keepsake, Age>,
+) -> Game {
+  claim result.age == age and identical(result.finds, finds)
+  claim result.spot == if house.is_open(age, spot) { spot } else { house.basket }
+
+  proof can_stay(house.layout, age, house.basket)
+  Game { spot: if house.is_open(age, spot) { spot } else { house.basket }, house, age, finds }
+}
+
 // Takes one step if the puppy can, and picks up whatever is there.
 pub fn Game.step(edit self, to: Spot) -> Bool {
   claim result == (old @house).layout.can_step(old @age, old @spot, to)

@@ -1,0 +1,32 @@
+import test_tabs { css, open_tab, wait }
+import ../rules/samples { at }
+import ../visits { age_shown, east, hold, open_saved, place, visit }
+
+with test_tabs
+
+test "a reload finds the puppy where it was" {
+  tab = visit(:twelve, at(23, 22), east)
+  hold(tab, "up", 1s)
+  tab.reload()
+  expect place(tab) == "The kitchen" and age_shown(tab) == "12 weeks old"
+  expect tab.texts(css(".tag dd")) == ["15 in", "9 in", "13 in"]
+}
+
+test "a puppy that was saved where it can't be is put in its basket" {
+  expect place(visit(:twelve, each(at(23, 17), at(0, 0)), east)) == "In your basket"
+}
+
+test "a save that can't be read gives a new puppy" {
+  tab = open_saved(`{"outing": {"house": 0}}`)
+  expect place(tab) == "In your basket" and age_shown(tab) == "8 weeks old"
+}
+
+test "two tabs have the same puppy" {
+  first = visit(:eight, at(23, 22), east)
+  second = open_tab("/")
+  second.set_frame_rate(5)
+  hold(first, "up", 1s)
+  expect place(second) == "The kitchen"
+  hold(second, "down", 2s)
+  expect place(first) == "The hall"
+}

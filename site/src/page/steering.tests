@@ -1,0 +1,63 @@
+import test_tabs { css, wait }
+import ../rules/samples { at }
+import ../visits { east, hold, north, place, visit }
+
+with test_tabs
+
+test "at eight weeks the puppy crawls under the dresser, and at nine it's told why it can't" {
+  small = visit(:eight, at(22, 19), east)
+  hold(small, "up", 1s)
+  expect place(small) == "Under the dresser" and small.count(css(".barrier")) == 0
+  small.close()
+
+  larger = visit(:nine, at(22, 19), east)
+  hold(larger, "w", 1s)
+  expect place(larger) == "The hall"
+  expect larger.texts(css(".barrier span"))
+    == ["Under the dresser: 8 in high, and you're 9 in tall."]
+  expect larger.texts(css(".barrier small")) == ["Outgrown"]
+  hold(larger, "down", 600ms)
+  expect larger.count(css(".barrier")) == 0
+}
+
+test "at nine weeks one stair is too much, and at ten the puppy climbs them all" {
+  small = visit(:nine, at(18, 21), north)
+  hold(small, "up", 2s)
+  expect small.texts(css(".barrier span")) == ["On the stairs: 7 in up, and you can jump 5 in."]
+  small.close()
+
+  larger = visit(:ten, at(18, 21), north)
+  hold(larger, "up", 6s)
+  expect place(larger) == "The landing"
+}
+
+test "the right arrow turns to the right" {
+  tab = visit(:eight, at(21, 22), north)
+  hold(tab, "right", 600ms)
+  hold(tab, "up", 3s)
+  expect place(tab) == "The kitchen"
+}
+
+test "dragging up walks forward, until the finger is interrupted" {
+  tab = visit(:eight, at(22, 22), east)
+  tab.finger_down(css("#view"), 300.0, 400.0)
+  tab.finger_move(css("#view"), 300.0, 300.0)
+  wait(400ms)
+  tab.cancel_touch()
+  wait(3s)
+  expect place(tab) == "The hall" and tab.count(css(".stick")) == 0
+
+  tab.finger_down(css("#view"), 300.0, 400.0)
+  tab.finger_move(css("#view"), 300.0, 300.0)
+  wait(2s)
+  expect place(tab) == "The kitchen" and tab.count(css(".stick")) == 1
+}
+
+test "a key that's held when the tab is hidden is let go" {
+  tab = visit(:eight, at(20, 22), east)
+  tab.key_down("up")
+  tab.hide()
+  tab.show()
+  wait(3s)
+  expect place(tab) == "The hall"
+}

@@ -1,0 +1,27 @@
+// What's kept in the browser between visits. The house itself is built again from its number.
+import json { Json }
+import ../home/home { Home, HouseNumber }
+import ../rules/age { Age }
+import ../rules/game { Game }
+import ../rules/keepsake { Keepsake }
+import ../rules/layout { Spot }
+import ./body { Body }
+
+pub data Find { keepsake: Keepsake, age: Age }
+pub data Outing { house: HouseNumber, age: Age, spot: Spot, heading: F64, finds: List<Find> }
+
+// There's no outing before the first visit.
+pub data Saved { outing: Outing? = none }
+
+pub Find is Json
+pub Outing is Json
+pub Saved is Json
+
+pub fn Outing.new(home: Home, game: Game, body: Body) -> Outing {
+  finds = game.finds.map((keepsake, age) => Find { keepsake, age })
+  Outing { house: home.number, age: game.age, spot: game.spot, heading: body.heading, finds }
+}
+
+pub fn Outing.game_in(self, home: Home) -> Game {
+  Game.resume(home.house, @age, @spot, Map.of(@finds, find => (find.keepsake, find.age)))
+}

@@ -1,0 +1,41 @@
+// Helpers for the page tests, which all play in house 27:
+//
+// - The basket is at column 22 and row 25, and the stairs start at columns 17 to 19 of row 19.
+// - The dresser has 8 inches under it, at columns 23 and 24 of rows 16 to 19.
+// - The sofa has 9 inches under it and a seat at 16, at columns 2 to 4 of rows 20 to 26.
+import json
+import math { pi }
+import test_tabs { BrowserTab, css, open_blank_tab, wait }
+import ./play/saved { Find, Outing, Saved }
+import ./rules/age { Age }
+import ./rules/keepsake { Keepsake }
+import ./rules/layout { Spot }
+
+pub const east = 0.0
+pub const west = pi
+pub const north = -pi / 2.0
+
+// Opens the page with a saved game, in which all that's found was found at eight weeks.
+pub fn visit(age: Age, spot: Spot, heading: F64, found: [Keepsake] = []) -> BrowserTab {
+  finds = found.map(keepsake => Find { keepsake, age: :eight })
+  open_saved(json.encode(Saved { outing: Outing { house: 27, age, spot, heading, finds } }))
+}
+
+pub fn open_saved(text: Str?) -> BrowserTab {
+  tab = open_blank_tab()
+  tab.set_frame_rate(5)
+  tab.store(:local, "puppy", text)
+  tab.visit("/")
+  wait(400ms)
+  tab
+}
+
+pub fn hold(tab: BrowserTab, key: Str, time: Duration) {
+  tab.key_down(key)
+  wait(time)
+  tab.key_up(key)
+  wait(600ms)
+}
+
+pub fn place(tab: BrowserTab) -> Text { tab.texts(css(".place")).join("|") }
+pub fn age_shown(tab: BrowserTab) -> Text { tab.texts(css(".tag h2")).join("|") }
