@@ -72,3 +72,16 @@ body { background: #cf9a5c; color: var(--ink); overflow: hidden }
 .place { padding: 5px 16px; border-radius: 99px; background: #43292bc4; color: var(--paper); font: italic 1.15rem var(--font-heading) }
 .barrier { display: flex; flex-wrap: wrap; align-items: center; justify-content: center; gap: 2px 10px; padding: 8px 14px; text-align: center }
 .barrier small { padding: 1px 9px; border-radius: 99px; background: var(--shade); color: var(--ink); white-space: nowrap }
+
+.figure { width: 56px; height: 56px; flex: none }
+
+.find { display: flex; align-items: center; gap: 14px; padding: 12px 20px 12px 14px; animation: pop 0.45s cubic-bezier(0.3, 1.6, 0.5, 1) }
+.find .figure { width: 72px; height: 72px }
+.find h3 { margin: 0; font-size: 1.3rem }
+.find p { color: var(--soft-ink) }
+@keyframes pop { from { opacity: 0; transform: translateY(30px) scale(0.6) } }
+
+.corner { position: fixed; top: var(--edge); right: var(--edge); padding: 8px }
+.tally { display: flex; justify-content: space-around; gap: 8px; margin: 0; padding: 0; list-style: none; font-size: 0.9rem; font-weight: 700 }
+.tally li { display: flex; align-items: center; gap: 3px; margin: 0 }
+.tally .figure { width: 24px; height: 24px }

@@ -9,11 +9,17 @@ pub const dark_fur = "#b9772f"
 pub const pale_fur = "#fbe9c8"
 pub const ink = "#43292b"
 
+// This scales a circle, since the simulated browser that runs the page tests has no `ellipse`.
 pub fn oval(pen: Pen, x: F64, y: F64, across: F64, down: F64, color: Str, tilt: F64 = 0.0) {
+  pen.save()
+  pen.translate(x, y)
+  pen.rotate(tilt)
+  pen.scale(across, down)
   pen.fill_style = color
   pen.begin_path()
-  pen.ellipse(x, y, across, down, tilt, 0, tau)
+  pen.arc(0, 0, 1, 0, tau)
   pen.fill()
+  pen.restore()
 }
 
 pub fn dot(pen: Pen, x: F64, y: F64, radius: F64, color: Str) {
@@ -44,13 +50,11 @@ pub fn curve(pen: Pen, points: [(F64, F64)], width: F64, color: Str) {
   pen.stroke()
 }
 
-// A soft light that fades out from its middle. The color is written as #rrggbb.
-pub fn glow(pen: Pen, x: F64, y: F64, radius: F64, color: Str, strength: Str = "cc") {
-  light = pen.create_radial_gradient(x, y, 0, x, y, radius)
-  light.add_color_stop(0, color + strength)
-  light.add_color_stop(1, color + "00")
-  pen.fill_style = light
-  pen.fill_rect(x - radius, y - radius, 2.0 * radius, 2.0 * radius)
+// A light that fades out from its middle, in rings. The color is written as #rrggbb.
+pub fn glow(pen: Pen, x: F64, y: F64, radius: F64, color: Str) {
+  for ring in 0..8 {
+    dot(pen, x, y, radius * (1.0 - 0.07 * F64(ring)), color + "14")
+  }
 }
 
 // Draws with the origin moved to a point, and with one unit made `size` pixels long.

@@ -1,5 +1,7 @@
 // What's shown over the view while the puppy explores.
 import ../rules/age { Age }
+import ../rules/keepsake { Keepsake, Sort }
+import ./pictures { KeepsakePicture }
 import ./session
 
 pub view Sizes(age: Age) {
@@ -23,5 +25,27 @@ pub view Hud() {
         <small>{barrier.outlook}</small>
       </p>
     }
+    if session.just_found is some(keepsake) { <FindCard keepsake={keepsake} key={keepsake}/> }
   </div>
+  <aside class="corner panel" aria-label="What you've found"><Tally/></aside>
+}
+
+view FindCard(keepsake: Keepsake) {
+  <div class="find panel">
+    <KeepsakePicture keepsake={keepsake}/>
+    <div><h3>{keepsake.title}</h3><p>{keepsake.memory}</p></div>
+  </div>
+}
+
+view Tally() {
+  <ul class="tally">
+    for sort in Sort.all {
+      all = Keepsake.all.filter(keepsake => keepsake.sort == sort)
+      <li title={sort.label}>
+        <KeepsakePicture keepsake={all[0]}/>
+        <span class="sr-only">"{sort.label}: "</span>
+        "{all.count(keepsake => session.found.has(keepsake))}/{all.size}"
+      </li>
+    }
+  </ul>
 }

@@ -7,6 +7,7 @@ import ../play/body { Body, longest_tick }
 import ../play/ground { legs_of }
 import ../play/saved { Outing, Saved }
 import ../rules/game { Game }
+import ../rules/keepsake { Keepsake }
 import ../scene/scene { Scene }
 import ./steering
 
@@ -25,8 +26,12 @@ pub var body = Body(@game, @slot.value.outing?.heading else first_heading(@home)
 // Why the puppy was last stopped, until it gets somewhere else.
 pub var stopped_by: List<Barrier> = []
 
+// The keepsake that was found a moment ago.
+pub var just_found: Keepsake? = none
+
 pub live scene = Frozen.of(Scene(@home))
 pub live age = @game.age
+pub live found = @game.finds.keys()
 pub live place = @home.place_at(@game.spot) else panic("the puppy is never inside anything solid")
 live legs = legs_of(@home.pieces)
 
@@ -60,12 +65,21 @@ task pass_time {
 }
 
 fn tick(seconds: F64) {
-  before = @game.spot
+  (spot, find_count) = (@game.spot, @game.finds.size)
   side = @body.steer(edit @game, @legs, steering.controls, seconds)
-  if @game.spot != before {
+  if @game.finds.size > find_count { show_off(@found[find_count]) }
+  if @game.spot != spot {
     @stopped_by = []
     save()
   }
 
   if side is some(ahead) { @stopped_by = barriers(@home, @game, ahead) }
+}
+
+action show_off(keepsake: Keepsake) {
+  restart if running
+
+  @just_found = keepsake
+  await sleep(5s)
+  @just_found = none
 }

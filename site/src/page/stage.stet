@@ -3,7 +3,7 @@ import browser
 import ../art/brush { Pen }
 import ../art/muzzle { draw_muzzle }
 import ../scene/camera { Camera }
-import ../scene/render { draw_scene }
+import ../scene/render { Shot, draw_scene }
 import ./session
 import ./steering { stick_reach }
 
@@ -59,6 +59,6 @@ fn paint(pen: Pen, width: F64, height: F64, seconds: F64) {
   // A small puppy looks up at everything, and a tall one looks down at the floor.
   horizon = 0.6 - 0.012 * (eye.z - session.body.position.z)
   camera = Camera(eye, session.body.heading, horizon, width, height)
-  draw_scene(pen, session.scene, camera)
+  draw_scene(pen, session.scene, Shot { camera, found: session.found, seconds })
   draw_muzzle(pen, width, height, session.body, session.age, seconds, false)
 }

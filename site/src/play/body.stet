@@ -4,8 +4,8 @@ import math { pi }
 import ../home/geometry { Side }
 import ../rules/game { Game }
 import ../rules/layout { Spot, layer_of }
-import ../scene/shapes { Point, tile, up }
-import ./ground { clear_of_legs, clear_of_walls, middle_of, step_to, toward, wall_margin }
+import ../scene/shapes { Point, middle_of, tile, up }
+import ./ground { clear_of_legs, clear_of_walls, step_to, toward, wall_margin }
 
 // In this long, the puppy moves a good deal less than its margin from a wall.
 pub const longest_tick = 0.025
@@ -29,7 +29,7 @@ pub data Body {
 }
 
 pub fn Body.new(game: Game, heading: F64) -> Body {
-  Body { position: middle_of(game, game.spot), heading }
+  Body { position: middle_of(game.house.layout, game.spot), heading }
 }
 
 pub fn Body.ahead(self) -> Point { Point { x: @heading.cos(), y: @heading.sin() } }
@@ -67,7 +67,7 @@ pub fn Body.steer(
 // tiles, while the nose swings toward a spot a little further on.
 pub fn Body.follow(edit self, edit game: Game, way: [Spot], seconds: F64) {
   next = way.first() else return
-  sight = middle_of(game, way[min(2, way.size - 1)]) - @position
+  sight = middle_of(game.house.layout, way[min(2, way.size - 1)]) - @position
   swing = (sight.y.atan2(sight.x) - @heading + pi).floor_mod(2.0 * pi) - pi
   @pace = Controls { forward: max(0.15, swing.cos()), turn: (swing * 1.6).clamp(-1.3, 1.3) }
   @heading += @pace.turn * turn_rate * seconds
@@ -76,8 +76,8 @@ pub fn Body.follow(edit self, edit game: Game, way: [Spot], seconds: F64) {
     return
   }
 
-  middle = middle_of(game, game.spot)
-  onward = Point { ..middle_of(game, next) - middle, z: 0.0 } / tile
+  middle = middle_of(game.house.layout, game.spot)
+  onward = Point { ..middle_of(game.house.layout, next) - middle, z: 0.0 } / tile
   offset = @position - middle
   course = onward * 1.5 - (offset - onward * offset.dot(onward))
   _ = @walk(
@@ -98,13 +98,13 @@ fn Body.walk(edit self, edit game: Game, legs: [Point], direction: Point, inches
 
   var stopped_by: Side? = none
   for side in Side.all {
-    middle = middle_of(game, game.spot)
+    middle = middle_of(game.house.layout, game.spot)
     to_edge = tile / 2.0 - (@position - middle).dot(toward(side))
     is_pressing = to_edge < wall_margin + 0.01 and direction.dot(toward(side)) > 0.75
     if not is_pressing and to_edge >= 0.0 { continue }
     match step_to(game, game.spot, side) {
       none => stopped_by = side
-      some(to) if middle_of(game, to).z != middle.z => {
+      some(to) if middle_of(game.house.layout, to).z != middle.z => {
         @take_off(edit game, to)
         return none
       }
@@ -117,7 +117,7 @@ fn Body.walk(edit self, edit game: Game, legs: [Point], direction: Point, inches
 
 fn Body.take_off(edit self, edit game: Game, to: Spot) {
   if not game.step(to) { return }
-  middle = middle_of(game, to)
+  middle = middle_of(game.house.layout, to)
   room = tile / 2.0 - wall_margin
   landing = Point {
     x: @position.x.clamp(middle.x - room, middle.x + room),

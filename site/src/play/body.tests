@@ -53,7 +53,7 @@ test "however it's steered, the puppy is seen to be where the rules have it" (
         Controls { forward: F64(forward), turn: F64(turn) },
         longest_tick,
       )
-      offset = body.position - middle_of(game, game.spot)
+      offset = body.position - middle_of(game.house.layout, game.spot)
       expect body.hop is not none
         or (offset.x.abs() <= 6.0 and offset.y.abs() <= 6.0 and offset.z == 0.0)
     }

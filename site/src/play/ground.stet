@@ -3,21 +3,13 @@ import ../home/furniture { Piece, leg_inset }
 import ../home/geometry { Side }
 import ../rules/game { Game }
 import ../rules/layout { Layer, Spot, column_of, row_of, spot_at }
-import ../scene/shapes { Axes, Point, tile }
+import ../scene/shapes { Axes, Point, middle_of, tile }
 
 // How near the eye may come to a tile that's shut to it, and to the middle of a furniture leg.
 pub const wall_margin = 4.0
 const leg_margin = 3.0
 
 pub fn toward(side: Side) -> Point { Point { x: F64(side.dx), y: F64(side.dy) } }
-
-pub fn middle_of(game: Game, spot: Spot) -> Point {
-  Point {
-    x: (F64(column_of(spot)) + 0.5) * tile,
-    y: (F64(row_of(spot)) + 0.5) * tile,
-    z: F64(game.house.layout.spaces[spot].level),
-  }
-}
 
 pub fn spots_beside(spot: Spot, side: Side) -> List<Spot> {
   Layer.all.filter_map(layer => spot_at(column_of(spot) + side.dx, row_of(spot) + side.dy, layer))
@@ -52,7 +44,7 @@ pub fn clear_of_legs(position: Point, legs: [Point]) -> Point {
 
 // Slides a position away from the tiles around the puppy that it can't simply walk onto.
 pub fn clear_of_walls(position: Point, game: Game) -> Point {
-  middle = middle_of(game, game.spot)
+  middle = middle_of(game.house.layout, game.spot)
   var clear = position
   for side in Side.all {
     if level_step_to(game, game.spot, side) is none {

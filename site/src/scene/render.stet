@@ -1,36 +1,52 @@
 // Draws a scene from back to front: a cell's walls, then whatever shows through its openings, and
 // then its furniture.
 import browser
-import ../art/brush { Pen }
+import ../art/brush { Pen, placed }
+import ../art/figures { draw_unfound }
+import ../rules/keepsake { Keepsake }
 import ./camera { Camera, Pixel, Slot }
 import ./scene { Scene }
 import ./shapes { Face }
+import ./things { Thing }
 
-pub fn draw_scene(pen: Pen, scene: Scene, camera: Camera) {
-  cell = scene.cell_at(camera.eye) else return
+// One frame's view of a scene. The keepsakes that are `found` have gone from it.
+pub data Shot { camera: Camera, found: List<Keepsake>, seconds: F64 }
+
+pub fn draw_scene(pen: Pen, scene: Scene, shot: Shot) {
+  cell = scene.cell_at(shot.camera.eye) else return
   pen.line_width = 0.8
   pen.line_join = :bevel
-  draw_cell(pen, scene, camera, cell, cell, Slot { left: 0.0, right: camera.width })
+  draw_cell(pen, scene, shot, cell, cell, Slot { left: 0.0, right: shot.camera.width })
 }
 
 // The cells form a tree, so it's enough not to look back into the one that we came from.
-fn draw_cell(pen: Pen, scene: Scene, camera: Camera, at: Int, came_from: Int, slot: Slot) {
+fn draw_cell(pen: Pen, scene: Scene, shot: Shot, at: Int, came_from: Int, slot: Slot) {
   cell = scene.cells[at]
-  draw_faces(pen, camera, cell.shell, slot)
+  draw_faces(pen, shot.camera, cell.shell, slot)
   for opening in cell.openings {
     if opening.into == came_from { continue }
-    outline = camera.outline(opening.corners)
+    outline = shot.camera.outline(opening.corners)
     narrower = slot.covered_by(outline) else continue
     pen.save()
     trace_outline(pen, outline)
     pen.clip()
-    draw_cell(pen, scene, camera, opening.into, at, narrower)
+    draw_cell(pen, scene, shot, opening.into, at, narrower)
     pen.restore()
   }
 
-  for i in cell.order.far_to_near(camera.eye) {
-    thing = cell.things[i]
-    if camera.may_see(thing.low, thing.high, slot) { draw_faces(pen, camera, thing.faces, slot) }
+  for i in cell.order.far_to_near(shot.camera.eye) { draw_thing(pen, shot, cell.things[i], slot) }
+}
+
+fn draw_thing(pen: Pen, shot: Shot, thing: Thing, slot: Slot) {
+  camera = shot.camera
+  if not camera.may_see(thing.low, thing.high, slot) { return }
+  draw_faces(pen, camera, thing.faces, slot)
+  if thing.keepsake is some(keepsake) and not shot.found.has(keepsake) {
+    middle = camera.relative((thing.low + thing.high) * 0.5)
+    if middle.y < 1.0 { return }
+    pixel = camera.pixel(middle)
+    size = (thing.high.z - thing.low.z) / 2.0 * camera.focal / middle.y
+    placed(pen, pixel.x, pixel.y, size, () => draw_unfound(pen, keepsake, shot.seconds))
   }
 }
 

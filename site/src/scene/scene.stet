@@ -2,12 +2,14 @@
 import ../home/geometry { Area, Side }
 import ../home/home { Home }
 import ../home/rooms { Doorway, Room, RoomKind }
+import ../rules/keepsake { Keepsake }
+import ../rules/layout { column_of, row_of }
 import ./color { shadow }
 import ./decor { Decor }
 import ./kit { Kit }
 import ./models/daylight { glass_wall }
 import ./models/models { model }
-import ./shapes { Axes, Face, Point, glowing, tile }
+import ./shapes { Axes, Face, Point, glowing, middle_of, tile }
 import ./shell
 import ./things { Order, Thing, sort_out }
 
@@ -57,7 +59,19 @@ fn furnished_cell(home: Home, room: Room, decor: Decor) -> Cell {
     if piece.kind.shape != :flat { shadows.append(shadow_under(kit.axes)) }
   }
 
+  for keepsake in Keepsake.all {
+    spot = home.house.spot_of(keepsake)
+    if room.area.has(column_of(spot), row_of(spot)) {
+      things.push(keepsake_at(middle_of(home.house.layout, spot), keepsake))
+    }
+  }
+
   Cell { area: room.area, shell: floor + shadows + walls, order: sort_out(things), things }
+}
+
+fn keepsake_at(point: Point, keepsake: Keepsake) -> Thing {
+  (low, high) = (point - Point { x: 2.5, y: 2.5 }, point + Point { x: 2.5, y: 2.5, z: 5.0 })
+  Thing { low, high, faces: [], is_solid: false, keepsake }
 }
 
 // A few faint layers give the shadow a soft edge.

@@ -1,6 +1,6 @@
 // The flat faces that everything is drawn with. All lengths are in inches.
 import ../home/geometry { Frame }
-import ../rules/layout { tile_inches }
+import ../rules/layout { Layout, Spot, column_of, row_of, tile_inches }
 import ./color { Color }
 
 pub const tile = F64(tile_inches)
@@ -10,6 +10,14 @@ pub data Point { x: F64 = 0.0, y: F64 = 0.0, z: F64 = 0.0 }
 pub Point is vector
 
 pub fn Point.dot(self, other: Point) -> F64 { @x * other.x + @y * other.y + @z * other.z }
+
+pub fn middle_of(layout: Layout, spot: Spot) -> Point {
+  Point {
+    x: (F64(column_of(spot)) + 0.5) * tile,
+    y: (F64(row_of(spot)) + 0.5) * tile,
+    z: F64(layout.spaces[spot].level),
+  }
+}
 
 // From one length to another.
 pub type Span = (F64, F64)

@@ -1,0 +1,167 @@
+// A drawing of each keepsake. They all fit between -1 and 1, across and down.
+import browser
+import math { tau }
+import ../rules/keepsake { Keepsake }
+import ./brush { Pen, curve, dot, glow, ink, oval, placed, polygon }
+
+const cream = "#fff8ea"
+const crust = "#8a5526"
+
+pub fn draw_keepsake(pen: Pen, keepsake: Keepsake) {
+  match keepsake.sort {
+    :sock => draw_sock(pen, keepsake)
+    :crumb => draw_crumb(pen, keepsake)
+    :warm => draw_warm_spot(pen, keepsake)
+  }
+}
+
+// A keepsake as it lies in the house, with a light around it and a twinkle to catch the eye.
+pub fn draw_unfound(pen: Pen, keepsake: Keepsake, seconds: F64) {
+  phase = seconds * 2.5 + F64(Int(keepsake))
+  glow(
+    pen,
+    0.0,
+    0.0,
+    2.1 + phase.sin() * 0.2,
+    if keepsake.sort == :warm { "#ffc45e" } else { "#fff6dc" },
+  )
+  draw_keepsake(pen, keepsake)
+  for (x, y, lag) in [(0.95, -0.8, 0.0), (-1.0, -0.3, 2.5)] {
+    placed(pen, x, y, 0.22 + 0.2 * (phase + lag).sin(), () => star(pen, 4, 0.25, "#ffffff"))
+  }
+}
+
+fn star(pen: Pen, points: Size, waist: F64, color: Str) {
+  corners = List.filled_by(2 * points, i => {
+    angle = tau * F64(i) / F64(2 * points)
+    radius = if i % 2 == 0 { 1.0 } else { waist }
+    (radius * angle.sin(), -radius * angle.cos())
+  })
+
+  polygon(pen, corners, color)
+}
+
+fn draw_sock(pen: Pen, keepsake: Keepsake) {
+  leg: List<(F64, F64)> = [(-0.3, -0.6), (-0.3, 0.1), (-0.3, 0.52), (0.15, 0.56), (0.5, 0.6)]
+  curve(pen, leg, 0.74, ink)
+  curve(pen, leg, 0.64, keepsake.color)
+  oval(pen, 0.58, 0.6, 0.24, 0.3, cream)
+  oval(pen, -0.34, 0.5, 0.24, 0.17, cream, tilt: 0.9)
+  polygon(pen, [(-0.7, -1.0), (0.1, -1.0), (0.1, -0.6), (-0.7, -0.6)], ink)
+  polygon(pen, [(-0.65, -0.95), (0.05, -0.95), (0.05, -0.64), (-0.65, -0.64)], cream)
+  for y in [-0.4, -0.15, 0.1] {
+    match keepsake {
+      :striped_sock | :gym_sock => curve(pen, [(-0.57, y), (-0.03, y)], 0.1, cream)
+      :woolly_sock | :garden_sock =>
+        curve(pen, [(-0.55, y), (-0.4, y - 0.14), (-0.2, y + 0.14), (-0.05, y)], 0.06, cream)
+      :best_sock | :baby_sock => dot(pen, -0.3 + (y * 12.0).cos() * 0.13, y, 0.08, cream)
+      else => {}
+    }
+  }
+}
+
+// Round lumps with one outline around them all.
+fn lumps(pen: Pen, circles: [(F64, F64, F64)], color: Str) {
+  for (x, y, radius) in circles { dot(pen, x, y, radius + 0.05, crust) }
+  for (x, y, radius) in circles { dot(pen, x, y, radius, color) }
+}
+
+fn draw_crumb(pen: Pen, keepsake: Keepsake) {
+  color = keepsake.color
+  match keepsake {
+    :toast => {
+      polygon(pen, [(-0.85, 0.85), (-0.85, -0.8), (-0.4, -0.7), (0.9, 0.55), (0.85, 0.85)], crust)
+      polygon(
+        pen,
+        [(-0.68, 0.68), (-0.68, -0.74), (-0.4, -0.66), (0.86, 0.55), (0.83, 0.68)],
+        color,
+      )
+      polygon(pen, [(-0.45, 0.05), (-0.05, -0.02), (0.05, 0.38), (-0.38, 0.45)], "#ffe27a")
+    }
+    :popcorn => {
+      lumps(pen, [(-0.5, 0.5, 0.35), (-0.25, 0.15, 0.33), (-0.05, 0.58, 0.3)], color)
+      lumps(pen, [(0.3, -0.35, 0.35), (0.62, 0.0, 0.3), (0.25, 0.05, 0.26)], color)
+      for (x, y) in [(-0.27, 0.42), (0.38, -0.08)] { dot(pen, x, y, 0.1, "#e8a858") }
+    }
+    :cheese => {
+      polygon(pen, [(-0.95, -0.05), (0.45, -0.7), (0.95, -0.15), (0.95, 0.8), (-0.95, 0.8)], crust)
+      polygon(pen, [(-0.85, -0.03), (0.43, -0.63), (0.87, -0.14)], "#ffe27a")
+      polygon(pen, [(-0.9, 0.0), (0.9, -0.1), (0.9, 0.75), (-0.9, 0.75)], color)
+      for (x, y, radius) in [(-0.5, 0.4, 0.15), (0.1, 0.22, 0.1), (0.52, 0.45, 0.18)] {
+        dot(pen, x, y, radius, "#cf9424")
+      }
+    }
+    :cereal => for (x, y) in [(0.0, -0.25), (-0.48, 0.48), (0.48, 0.5)] {
+      lumps(pen, [(x, y, 0.4)], color)
+      dot(pen, x, y, 0.15, crust)
+    }
+    :cookie => {
+      half = List.filled_by(
+        13,
+        i => (
+          0.9 * (F64(i) * tau / 22.0 - 0.1).cos(),
+          -0.15 + 0.9 * (F64(i) * tau / 22.0 - 0.1).sin(),
+        ),
+      )
+      polygon(pen, half + [(-0.4, -0.2), (-0.1, -0.5), (0.3, -0.25)], color)
+      for (x, y) in [(-0.5, 0.1), (0.0, 0.45), (0.5, 0.1), (-0.05, -0.1)] {
+        dot(pen, x, y, 0.11, ink)
+      }
+    }
+    :cracker => {
+      lumps(
+        pen,
+        [
+          (0.0, 0.15, 0.42), (0.4, 0.15, 0.42), (-0.45, -0.25, 0.45), (-0.15, 0.65, 0.2),
+          (0.55, 0.65, 0.2),
+        ],
+        color,
+      )
+      for (x, y) in [(-0.6, -0.32), (-0.32, -0.32), (0.1, 0.2), (0.45, 0.2)] {
+        dot(pen, x, y, 0.05, crust)
+      }
+    }
+    else => {
+      polygon(pen, [(-0.8, -0.1), (0.8, -0.1), (0.8, 0.9), (-0.8, 0.9)], "#e6bd7c")
+      curve(pen, [(-0.74, 0.52), (0.74, 0.52)], 0.14, "#c9404f")
+      for x in [-0.6, -0.2, 0.2, 0.6] { dot(pen, x, -0.02, 0.27, color) }
+      curve(pen, [(0.0, -0.25), (0.0, -0.6)], 0.12, "#5583b8")
+      oval(pen, 0.0, -0.82, 0.1, 0.17, "#f89b35")
+    }
+  }
+}
+
+// A badge in the spot's own color, with a sign of what warms it.
+fn draw_warm_spot(pen: Pen, keepsake: Keepsake) {
+  dot(pen, 0.0, 0.0, 0.95, cream)
+  dot(pen, 0.0, 0.0, 0.86, keepsake.color)
+  placed(pen, 0.0, 0.0, 0.62, () => {
+    match keepsake {
+      :sunbeam => star(pen, 10, 0.62, cream)
+      :hearth => {
+        dot(pen, 0.0, 0.3, 0.6, cream)
+        polygon(pen, [(-0.6, 0.25), (-0.5, -0.5), (-0.25, -0.2), (0.1, -1.0), (0.58, 0.15)], cream)
+      }
+      :seed_bed => {
+        curve(pen, [(0.0, 0.85), (0.0, 0.0)], 0.16, cream)
+        for side in [-1.0, 1.0] {
+          oval(pen, side * 0.42, -0.25, 0.52, 0.26, cream, tilt: -side * 0.7)
+        }
+      }
+      :radiator => for x in [-0.55, 0.0, 0.55] {
+        curve(pen, [(x, 0.75), (x + 0.3, 0.35), (x - 0.3, -0.35), (x, -0.75)], 0.2, cream)
+      }
+      :window_seat => for (x, y) in [(-0.7, -0.7), (0.08, -0.7), (-0.7, 0.08), (0.08, 0.08)] {
+        polygon(pen, [(x, y), (x + 0.62, y), (x + 0.62, y + 0.62), (x, y + 0.62)], cream)
+      }
+      :sofa_dent => {
+        for x in [-0.38, 0.38] { dot(pen, x, -0.22, 0.46, cream) }
+        polygon(pen, [(-0.74, 0.07), (0.0, -0.2), (0.74, 0.07), (0.0, 0.88)], cream)
+      }
+      else => {
+        dot(pen, 0.0, 0.0, 0.85, cream)
+        dot(pen, 0.4, -0.25, 0.68, keepsake.color)
+      }
+    }
+  })
+}
