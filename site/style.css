@@ -85,3 +85,40 @@ body { background: #cf9a5c; color: var(--ink); overflow: hidden }
 .tally { display: flex; justify-content: space-around; gap: 8px; margin: 0; padding: 0; list-style: none; font-size: 0.9rem; font-weight: 700 }
 .tally li { display: flex; align-items: center; gap: 3px; margin: 0 }
 .tally .figure { width: 24px; height: 24px }
+
+.buttons { position: fixed; bottom: var(--edge); display: flex; gap: 8px }
+.buttons.right { right: var(--edge) }
+.buttons.left { left: var(--edge) }
+.buttons button { height: 48px; padding: 0 16px; border: 0; font-size: 1rem; font-weight: 700; box-shadow: 0 2px 0 #43292b40, 0 6px 16px #43292b2e }
+.buttons button:not(.primary) { background: var(--paper); color: var(--ink) }
+.buttons button:not(.primary):hover { background: var(--shade) }
+.buttons kbd { border: 1px solid; background: none; color: inherit; box-shadow: none; opacity: 0.7 }
+@media (pointer: coarse) { .buttons kbd { display: none } }
+
+/* Dialogs */
+
+dialog { background: var(--paper); color: var(--ink); font-size: 1rem }
+dialog::backdrop { background: #43292b55; backdrop-filter: none }
+dialog h2 { font-size: 1.6rem; line-height: 1.2 }
+dialog h3 { margin: 0 0 6px; font-size: 1.05rem }
+dialog footer { display: flex; flex-wrap: wrap; justify-content: end; gap: 8px }
+dialog footer button { min-height: 42px; font-size: 1rem }
+
+dialog.illustrated[open] { display: grid; grid-template-columns: 250px 1fr; gap: 24px; align-items: center; width: min(46rem, 100vw - 24px); max-width: none }
+dialog.illustrated > * { margin: 0 }
+.growth { width: 100%; height: auto; border-radius: var(--radius); background: #cfe0cb }
+
+.keepsakes { display: grid; gap: 8px; margin-bottom: 0; padding: 0; list-style: none }
+.keepsakes li { display: flex; align-items: center; gap: 12px; margin: 0; padding: 6px 10px; border-radius: var(--radius); background: var(--shade) }
+.keepsakes small { display: block; color: var(--soft-ink) }
+
+.chips { display: flex; flex-wrap: wrap; gap: 5px; margin: 0; padding: 0; list-style: none; font-size: 0.9rem }
+.chips li { margin: 0; padding: 2px 10px; border-radius: 99px }
+.opened li { background: #d6ebcf }
+.closed li { background: #f3d9cf }
+.carried { color: var(--soft-ink); font-style: italic }
+
+.night { position: fixed; inset: 0; display: grid; place-content: center; justify-items: center; background: #232347; color: var(--paper); font: italic 1.6rem var(--font-heading); animation: dusk 0.5s }
+.asleep { width: min(320px, 70vw); height: auto; transform-origin: bottom; animation: breathe 1s ease-in-out infinite alternate }
+@keyframes dusk { from { opacity: 0 } }
+@keyframes breathe { to { scale: 1.01 1.05 } }

@@ -1,12 +1,32 @@
 // The House at Puppy Height.
+import widgets/shortcuts
+import ./page/bedtime { Bedtime, Morning, Night }
+import ./page/commands { Buttons }
 import ./page/hud { Hud }
+import ./page/session
 import ./page/stage { Stage }
 import ./page/steering
 
+var listener = shortcuts.Listener()
+
+fn press_key(event: KeyEvent) {
+  if session.screen != :exploring { return }
+  steering.press_key(event)
+  if not event.repeat and @listener.press(event, commands.commands) is some(command) {
+    commands.run(command)
+  }
+}
+
 view Page() {
-  <main class="light" on.keydown={steering.press_key(event)} on.keyup={steering.release_key(event)}>
+  <main class="light" on.keydown={press_key(event)} on.keyup={steering.release_key(event)}>
     <h1 class="sr-only">"The House at Puppy Height"</h1>
     <Stage/>
-    <Hud/>
+    <div inert={session.screen == :night}><Hud/><Buttons/></div>
+    match session.screen {
+      :exploring => {}
+      :bedtime(last_chances) => <Bedtime last_chances={last_chances}/>
+      :night => <Night/>
+      :morning(before, was_carried) => <Morning before={before} was_carried={was_carried}/>
+    }
   </main>
 }

@@ -1,5 +1,6 @@
 // Builds the whole house that has a given number. The same number always gives the same house.
 import random { Rng }
+import ../rules/age { Age }
 import ../rules/house { House }
 import ../rules/keepsake { Keepsake }
 import ../rules/layout { Layer, Spot }
@@ -23,6 +24,27 @@ pub data Home {
 }
 
 pub fn Home.place_at(self, spot: Spot) -> read Place? { @places[try @place_of[spot]] }
+
+// All of a place opens and closes together, so any one of its spots will do.
+pub fn Home.ages_in(self, place: Place) -> List<Age> {
+  index = @places.find(place) else return []
+  @house.ages_at(@place_of.find(index) else return [])
+}
+
+// The places that can be reached at the age `to`, but not at the age `from`.
+pub fn Home.places_gained(self, from: Age, to: Age) -> List<Place> {
+  @places.filter(place => {
+    ages = @ages_in(place)
+    ages.has(to) and not ages.has(from)
+  })
+}
+
+pub fn Home.whereabouts(self, keepsake: Keepsake) -> Text {
+  place =
+    @place_at(@house.spot_of(keepsake)) else panic("a keepsake is never inside anything solid")
+  room = place.room.title.lower_ascii()
+  if place.fit == :roomy { "In the {room}" } else { "{place.name} ({room})" }
+}
 
 // The first piece of that kind. Every house has every kind.
 pub fn Home.piece(self, kind: Kind) -> Piece { first_of(@pieces, kind) }

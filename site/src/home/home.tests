@@ -23,6 +23,11 @@ fn expect_good_house(home: Home) {
     expect not ages.is_empty() and ages_of.get_or_insert(place, ages) == ages
   }
 
+  // A place that has shut stays shut, so it's right to call it outgrown.
+  for _, ages in ages_of {
+    expect ages[ages.size - 1].weeks - ages[0].weeks == ages.size - 1
+  }
+
   // Every night shuts some place, and every morning brings a new keepsake into reach.
   first_ages = Keepsake.all.map(keepsake => home.house.ages_at(home.house.spot_of(keepsake))[0])
   for age in Age.all {

@@ -2,6 +2,8 @@
 import browser
 import ../art/brush { placed }
 import ../art/figures { draw_keepsake }
+import ../art/portrait { chart_height, chart_width, draw_asleep, draw_growth_chart }
+import ../rules/age { Age }
 import ../rules/keepsake { Keepsake }
 
 pub view KeepsakePicture(keepsake: Keepsake) {
@@ -18,4 +20,35 @@ pub view KeepsakePicture(keepsake: Keepsake) {
 fn paint_keepsake(canvas: HTMLCanvasElement, keepsake: Keepsake) {
   pen = canvas.get_context("2d") else return
   placed(pen, 80.0, 80.0, 76.0, () => draw_keepsake(pen, keepsake))
+}
+
+pub view GrowthChart(age: Age) {
+  <canvas
+    class="growth"
+    width={chart_width}
+    height={chart_height}
+    role="img"
+    aria-label="The puppy by a door frame, {age.height} inches tall"
+    key={age}
+    on.mount={paint_chart(element, age)}
+  ></canvas>
+}
+
+fn paint_chart(canvas: HTMLCanvasElement, age: Age) {
+  draw_growth_chart(canvas.get_context("2d") else return, age)
+}
+
+pub view SleepingPuppy() {
+  <canvas
+    class="asleep"
+    width="480"
+    height="320"
+    aria-hidden="true"
+    on.mount={paint_asleep(element)}
+  ></canvas>
+}
+
+fn paint_asleep(canvas: HTMLCanvasElement) {
+  pen = canvas.get_context("2d") else return
+  placed(pen, 240.0, 140.0, 230.0, () => draw_asleep(pen))
 }

@@ -6,10 +6,18 @@ import ../play/barriers { Barrier, barriers }
 import ../play/body { Body, longest_tick }
 import ../play/ground { legs_of }
 import ../play/saved { Outing, Saved }
+import ../rules/age { Age }
 import ../rules/game { Game }
 import ../rules/keepsake { Keepsake }
 import ../scene/scene { Scene }
 import ./steering
+
+// What's in front of the view. Time passes only while the puppy is exploring.
+pub type Screen =
+  | exploring
+  | bedtime(last_chances: List<Keepsake>)
+  | night
+  | morning(before: Age, was_carried: Bool)
 
 live slot = storage.slot("puppy", Saved {}, on.outside_change: follow_other_tab())
 
@@ -22,6 +30,8 @@ pub var game = if @slot.value.outing is some(outing) {
 }
 
 pub var body = Body(@game, @slot.value.outing?.heading else first_heading(@home))
+
+pub var screen = Screen.exploring
 
 // Why the puppy was last stopped, until it gets somewhere else.
 pub var stopped_by: List<Barrier> = []
@@ -49,9 +59,18 @@ fn follow_other_tab() {
   @game = outing.game_in(@home)
   @body = Body(@game, outing.heading)
   @stopped_by = []
+  go_to_sleep.stop()
+  if @screen is :bedtime(_) | :night | :morning(_, _) { show(:exploring) }
+}
+
+pub fn show(screen: Screen) {
+  @screen = screen
+  steering.let_go()
 }
 
 task pass_time {
+  run while @screen == :exploring
+
   var last_frame = await Window.next_frame()
   loop {
     now = await Window.next_frame()
@@ -66,6 +85,7 @@ task pass_time {
 
 fn tick(seconds: F64) {
   (spot, find_count) = (@game.spot, @game.finds.size)
+  @body.grow(@game, seconds)
   side = @body.steer(edit @game, @legs, steering.controls, seconds)
   if @game.finds.size > find_count { show_off(@found[find_count]) }
   if @game.spot != spot {
@@ -82,4 +102,28 @@ action show_off(keepsake: Keepsake) {
   @just_found = keepsake
   await sleep(5s)
   @just_found = none
+}
+
+pub fn get_sleepy() {
+  if @age != :fourteen { show(:bedtime(@game.last_chances())) }
+}
+
+// `warned_of` is the list that the player was shown.
+pub action go_to_sleep(warned_of: List<Keepsake>) {
+  skip if running
+
+  before = @age
+  night = @game.sleep(warned_of)
+  if night is :needs_warning | :fully_grown { return get_sleepy() }
+  was_carried = night == :woke_in_basket
+  @body = Body {
+    ..Body(@game, if was_carried { first_heading(@home) } else { @body.heading }),
+    height: @body.height,
+  }
+
+  @stopped_by = []
+  save()
+  show(:night)
+  await sleep(2s)
+  show(:morning(before, was_carried))
 }

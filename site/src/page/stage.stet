@@ -54,10 +54,10 @@ fn fit_to_window(canvas: HTMLCanvasElement, pen: Pen) -> (F64, F64) {
 }
 
 fn paint(pen: Pen, width: F64, height: F64, seconds: F64) {
-  eye = session.body.eye(session.game)
+  eye = session.body.eye()
 
   // A small puppy looks up at everything, and a tall one looks down at the floor.
-  horizon = 0.6 - 0.012 * (eye.z - session.body.position.z)
+  horizon = 0.62 - 0.012 * session.body.height
   camera = Camera(eye, session.body.heading, horizon, width, height)
   draw_scene(pen, session.scene, Shot { camera, found: session.found, seconds })
   draw_muzzle(pen, width, height, session.body, session.age, seconds, false)

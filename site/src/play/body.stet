@@ -19,24 +19,30 @@ pub data Controls { forward: F64 = 0.0, turn: F64 = 0.0 }
 data Hop { from: Point, to: Point, progress: F64 = 0.0 }
 
 // The position is of the paws, and the heading is in radians, clockwise from east. `pace` follows
-// the controls a moment late, and `stride` counts the inches walked.
+// the controls a moment late, and `stride` counts the inches walked. `height` catches up with
+// the puppy's age, so that the view is seen to rise.
 pub data Body {
   position: Point,
   heading: F64,
+  height: F64,
   pace: Controls = Controls {},
   stride: F64 = 0.0,
   hop: Hop? = none,
 }
 
 pub fn Body.new(game: Game, heading: F64) -> Body {
-  Body { position: middle_of(game.house.layout, game.spot), heading }
+  Body { position: middle_of(game.house.layout, game.spot), heading, height: F64(game.age.height) }
 }
 
 pub fn Body.ahead(self) -> Point { Point { x: @heading.cos(), y: @heading.sin() } }
 
-pub fn Body.eye(self, game: Game) -> Point {
+pub fn Body.eye(self) -> Point {
   bob = (@stride * 0.5).sin() * 0.25 * @pace.forward.abs()
-  @position + up * (F64(game.age.height) - 1.5 + bob)
+  @position + up * (@height - 1.5 + bob)
+}
+
+pub fn Body.grow(edit self, game: Game, seconds: F64) {
+  @height = min(@height + 1.5 * seconds, F64(game.age.height))
 }
 
 // Inches a second.

@@ -1,0 +1,89 @@
+// Going to sleep: the warning before it, the night itself, and the morning after.
+import widgets/dialog
+import ../home/places { Place }
+import ../rules/age { Age }
+import ../rules/keepsake { Keepsake }
+import ./hud { Sizes }
+import ./pictures { GrowthChart, KeepsakePicture, SleepingPuppy }
+import ./session
+
+pub view Bedtime(last_chances: List<Keepsake>) {
+  live title = if last_chances.is_empty() {
+    "Ready to grow?"
+  } else {
+    "Wait! You'll outgrow {last_chances.size.with_noun("keepsake", "keepsakes")}"
+  }
+
+  <dialog.Dialog aria-label={@title} on.close={session.show(:exploring)}>
+    <h2>{@title}</h2>
+    if last_chances.is_empty() {
+      <p>"You'll wake up a week older. You won't outgrow anything that's still to be found."</p>
+    } else {
+      <p>"You'll wake up a week older, and too big ever to get here again:"</p>
+      <ul class="keepsakes at-risk">
+        for keepsake in last_chances key keepsake {
+          <li>
+            <KeepsakePicture keepsake={keepsake}/>
+            <div>
+              <strong>{keepsake.title}</strong><small>{session.home.whereabouts(keepsake)}</small>
+            </div>
+          </li>
+        }
+      </ul>
+    }
+    <footer>
+      if last_chances.is_empty() {
+        <button on.click={session.show(:exploring)}>"Not yet"</button>
+        <button class="primary" autofocus on.click={session.go_to_sleep(last_chances)}>
+          "Sleep and grow"
+        </button>
+      } else {
+        <button on.click={session.go_to_sleep(last_chances)}>"Sleep anyway"</button>
+        <button class="primary" autofocus on.click={session.show(:exploring)}>
+          "Keep looking"
+        </button>
+      }
+    </footer>
+  </dialog.Dialog>
+}
+
+pub view Night() {
+  <div class="night" role="status"><SleepingPuppy/><p>"A week goes by…"</p></div>
+}
+
+pub view Morning(before: Age, was_carried: Bool) {
+  <dialog.Dialog class="illustrated" aria-label="Good morning" on.close={session.show(:exploring)}>
+    <GrowthChart age={session.age}/>
+    <div class="stack">
+      <h2>"Good morning! You're {session.age.weeks} weeks old."</h2>
+      <Sizes age={session.age}/>
+      if was_carried {
+        <p class="carried">
+          "You'd have been stuck where you dozed off, so somebody carried you to your basket."
+        </p>
+      }
+      <PlaceList
+        title="Now open"
+        class="opened"
+        places={session.home.places_gained(before, session.age)}
+      />
+      <PlaceList
+        title="Outgrown"
+        class="closed"
+        places={session.home.places_gained(session.age, before)}
+      />
+      <footer>
+        <button class="primary" autofocus on.click={session.show(:exploring)}>"Get up"</button>
+      </footer>
+    </div>
+  </dialog.Dialog>
+}
+
+view PlaceList(title: Str, places: List<Place>, ...section) {
+  <section ...>
+    <h3>{title}</h3>
+    <ul class="chips">
+      for place in places key place.name { <li>{place.name}</li> }
+    </ul>
+  </section>
+}
