@@ -86,6 +86,10 @@ body { background: #cf9a5c; color: var(--ink); overflow: hidden }
 .tally li { display: flex; align-items: center; gap: 3px; margin: 0 }
 .tally .figure { width: 24px; height: 24px }
 
+.hint { position: fixed; right: var(--edge); bottom: calc(var(--edge) + 60px); pointer-events: none }
+.hint p { display: flex; align-items: center; gap: 8px; margin: 0; padding: 8px 14px; font-size: 1rem }
+.needle { display: grid; color: var(--primary); font-size: 1.2rem }
+
 .buttons { position: fixed; bottom: var(--edge); display: flex; gap: 8px }
 .buttons.right { right: var(--edge) }
 .buttons.left { left: var(--edge) }

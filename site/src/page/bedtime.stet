@@ -14,6 +14,11 @@ pub view Bedtime(last_chances: List<Keepsake>) {
     "Wait! You'll outgrow {last_chances.size.with_noun("keepsake", "keepsakes")}"
   }
 
+  fn keep_looking() {
+    session.sniff(last_chances)
+    session.show(:exploring)
+  }
+
   <dialog.Dialog aria-label={@title} on.close={session.show(:exploring)}>
     <h2>{@title}</h2>
     if last_chances.is_empty() {
@@ -39,9 +44,7 @@ pub view Bedtime(last_chances: List<Keepsake>) {
         </button>
       } else {
         <button on.click={session.go_to_sleep(last_chances)}>"Sleep anyway"</button>
-        <button class="primary" autofocus on.click={session.show(:exploring)}>
-          "Keep looking"
-        </button>
+        <button class="primary" autofocus on.click={keep_looking()}>"Keep looking"</button>
       }
     </footer>
   </dialog.Dialog>

@@ -1,4 +1,5 @@
 // What's shown over the view while the puppy explores.
+import icons { Icon }
 import ../rules/age { Age }
 import ../rules/keepsake { Keepsake, Sort }
 import ./pictures { KeepsakePicture }
@@ -27,7 +28,28 @@ pub view Hud() {
     }
     if session.just_found is some(keepsake) { <FindCard keepsake={keepsake} key={keepsake}/> }
   </div>
+  <Hint/>
   <aside class="corner panel" aria-label="What you've found"><Tally/></aside>
+}
+
+view Hint() {
+  <div class="hint">
+    if session.scent is some(scent) {
+      bearing = session.body.bearing_of(session.game, session.way)
+      <p class="panel">
+        <span class="needle" style.rotate="{bearing}rad"><Icon name={icons.arrow_up}/></span>
+        "You smell {scent.keepsake.sort.smell}, {session.way.size.with_noun("foot", "feet")} away."
+      </p>
+    } else if session.within_reach.is_empty() {
+      <p class="panel" role="status">
+        if session.age == :fourteen {
+          "There's nothing left in reach. What a good dog."
+        } else {
+          "There's nothing more to find at this size. Time for a nap?"
+        }
+      </p>
+    }
+  </div>
 }
 
 view FindCard(keepsake: Keepsake) {

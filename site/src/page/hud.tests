@@ -1,6 +1,7 @@
 import test_tabs { css, wait }
+import ../rules/keepsake { Keepsake }
 import ../rules/samples { at }
-import ../visits { east, hold, visit }
+import ../visits { east, hold, north, place, visit }
 
 with test_tabs
 
@@ -15,4 +16,43 @@ test "nosing under the dresser finds the red sock, once, and it stays found" {
   expect tab.count(css(".find")) == 0
   tab.reload()
   expect tab.texts(css(".tally li")) == ["Socks: 1/7", "Crumbs: 2/7", "Warm spots: 0/7"]
+}
+
+test "a sniff finds the nearest keepsake, and following it gets there" {
+  // The sock is two tiles east and four north.
+  tab = visit(:eight, at(21, 22), north)
+  tab.click("Sniff")
+  expect tab.texts(css(".hint p")) == ["You smell a sock, 6 feet away."]
+  tab.click("Follow")
+  wait(4s)
+  expect tab.texts(css(".find h3")) == ["The red sock"] and place(tab) == "Under the dresser"
+  expect tab.count(css(".hint p")) == 0 and tab.is_enabled("Sniff")
+}
+
+test "steering takes over from following" {
+  tab = visit(:eight, at(21, 24), north)
+  tab.press("f")
+  tab.press("f")
+  expect tab.is_visible("Stop")
+  hold(tab, "left", 400ms)
+  wait(5s)
+  expect tab.is_visible("Follow") and tab.count(css(".find")) == 0
+}
+
+test "keeping on looking leads to what would be outgrown, and not to what's nearest" {
+  tab = visit(:nine, at(21, 18), north, found: [:popcorn])
+  tab.click("Sniff")
+  expect tab.has_text(css(".hint p"), "a sock")
+  tab.click("Sleep")
+  tab.click("Keep looking")
+  tab.click("Follow")
+  wait(9s)
+  expect tab.texts(css(".find h3")) == ["A crumb of cheese"]
+}
+
+test "with nothing in reach, there's nothing to sniff, and a nap is suggested" {
+  tab = visit(:eight, at(21, 22), north, found: Keepsake.all.filter(it => it != :hearth))
+  expect tab.is_disabled("Sniff") and tab.has_text(css(".hint p"), "Time for a nap?")
+  tab.press("f")
+  expect tab.is_disabled("Sniff")
 }

@@ -3,9 +3,10 @@ import math { pi }
 import storage
 import ../home/home { Home, HouseNumber, build, last_number }
 import ../play/barriers { Barrier, barriers }
-import ../play/body { Body, longest_tick }
+import ../play/body { Body, Controls, longest_tick }
 import ../play/ground { legs_of }
 import ../play/saved { Outing, Saved }
+import ../play/scent { Scent, nearest }
 import ../rules/age { Age }
 import ../rules/game { Game }
 import ../rules/keepsake { Keepsake }
@@ -36,12 +37,17 @@ pub var screen = Screen.exploring
 // Why the puppy was last stopped, until it gets somewhere else.
 pub var stopped_by: List<Barrier> = []
 
+pub var scent: Scent? = none
+pub var is_following = false
+
 // The keepsake that was found a moment ago.
 pub var just_found: Keepsake? = none
 
 pub live scene = Frozen.of(Scene(@home))
 pub live age = @game.age
 pub live found = @game.finds.keys()
+pub live within_reach = @game.within_reach()
+pub live way = @scent?.way(@game) else []
 pub live place = @home.place_at(@game.spot) else panic("the puppy is never inside anything solid")
 live legs = legs_of(@home.pieces)
 
@@ -58,10 +64,27 @@ fn follow_other_tab() {
   if outing.house != @home.number { @home = Frozen.of(build(outing.house)) }
   @game = outing.game_in(@home)
   @body = Body(@game, outing.heading)
-  @stopped_by = []
+  forget_surroundings()
   go_to_sleep.stop()
   if @screen is :bedtime(_) | :night | :morning(_, _) { show(:exploring) }
 }
+
+fn forget_surroundings() {
+  @stopped_by = []
+  lose_scent()
+}
+
+fn lose_scent() {
+  @scent = none
+  @is_following = false
+}
+
+pub fn sniff(among: [Keepsake]) {
+  @scent = nearest(@game, among)
+  @is_following = false
+}
+
+pub fn toggle_following() { @is_following = not @is_following }
 
 pub fn show(screen: Screen) {
   @screen = screen
@@ -85,15 +108,21 @@ task pass_time {
 
 fn tick(seconds: F64) {
   (spot, find_count) = (@game.spot, @game.finds.size)
+  if steering.controls != (Controls {}) { @is_following = false }
   @body.grow(@game, seconds)
-  side = @body.steer(edit @game, @legs, steering.controls, seconds)
-  if @game.finds.size > find_count { show_off(@found[find_count]) }
-  if @game.spot != spot {
-    @stopped_by = []
-    save()
+  if @is_following {
+    @body.follow(edit @game, @way, seconds)
+  } else if @body.steer(edit @game, @legs, steering.controls, seconds) is some(side) {
+    @stopped_by = barriers(@home, @game, side)
   }
 
-  if side is some(ahead) { @stopped_by = barriers(@home, @game, ahead) }
+  if @game.spot == spot { return }
+  @stopped_by = []
+  save()
+  if @game.finds.size == find_count { return }
+  keepsake = @found[find_count]
+  show_off(keepsake)
+  if @scent?.keepsake == keepsake { lose_scent() }
 }
 
 action show_off(keepsake: Keepsake) {
@@ -121,7 +150,7 @@ pub action go_to_sleep(warned_of: List<Keepsake>) {
     height: @body.height,
   }
 
-  @stopped_by = []
+  forget_surroundings()
   save()
   show(:night)
   await sleep(2s)

@@ -2,8 +2,10 @@
 import browser
 import ../art/brush { Pen }
 import ../art/muzzle { draw_muzzle }
+import ../art/trail { draw_trail }
 import ../scene/camera { Camera }
 import ../scene/render { Shot, draw_scene }
+import ../scene/shapes { middle_of }
 import ./session
 import ./steering { stick_reach }
 
@@ -60,5 +62,11 @@ fn paint(pen: Pen, width: F64, height: F64, seconds: F64) {
   horizon = 0.62 - 0.012 * session.body.height
   camera = Camera(eye, session.body.heading, horizon, width, height)
   draw_scene(pen, session.scene, Shot { camera, found: session.found, seconds })
-  draw_muzzle(pen, width, height, session.body, session.age, seconds, false)
+  if session.scent is some(scent) {
+    points =
+      ([session.game.spot] + session.way).map(spot => middle_of(session.home.house.layout, spot))
+    draw_trail(pen, camera, points, scent.keepsake.color, seconds)
+  }
+
+  draw_muzzle(pen, width, height, session.body, session.age, seconds, session.scent is not none)
 }

@@ -69,12 +69,18 @@ pub fn Body.steer(
   @walk(edit game, legs, direction, speed(game) * @pace.forward.abs() * seconds)
 }
 
+// How far to the right the puppy would have to turn to face along a way, from -pi to pi.
+pub fn Body.bearing_of(self, game: Game, way: [Spot]) -> F64 {
+  spot = way.get(2) else way.last() else return 0.0
+  sight = middle_of(game.house.layout, spot) - @position
+  (sight.y.atan2(sight.x) - @heading + pi).floor_mod(2.0 * pi) - pi
+}
+
 // Moves by one tick along a way that the rules have found. The feet keep to the middles of the
 // tiles, while the nose swings toward a spot a little further on.
 pub fn Body.follow(edit self, edit game: Game, way: [Spot], seconds: F64) {
   next = way.first() else return
-  sight = middle_of(game.house.layout, way[min(2, way.size - 1)]) - @position
-  swing = (sight.y.atan2(sight.x) - @heading + pi).floor_mod(2.0 * pi) - pi
+  swing = @bearing_of(game, way)
   @pace = Controls { forward: max(0.15, swing.cos()), turn: (swing * 1.6).clamp(-1.3, 1.3) }
   @heading += @pace.turn * turn_rate * seconds
   if @hop is not none {

@@ -1,9 +1,9 @@
 // The things that there are to find in every house.
 
-pub table Sort | label: Str {
-  sock         | "Socks"
-  crumb        | "Crumbs"
-  warm         | "Warm spots"
+pub table Sort | label: Str   | smell: Str {
+  sock         | "Socks"      | "a sock"
+  crumb        | "Crumbs"     | "something to eat"
+  warm         | "Warm spots" | "somewhere warm"
 }
 
 pub table Keepsake | sort: Sort | title: Str                | color: Literal | memory: Str {

@@ -127,6 +127,14 @@ pub fn Kit.paint_front(edit self, outline: Outline, color: Color) {
   last.faces.push(lit(outline.map(((u, z)) => @axes.at(u, v, z)), @axes.forward, color))
 }
 
+// Paints a shape on both ends of the part that was added last, which has to be the full width.
+pub fn Kit.paint_ends(edit self, outline: Outline, color: Color) {
+  edit last = @things[@things.size - 1]
+  for (u, normal) in [(0.0, -@axes.along), (@axes.wide, @axes.along)] {
+    last.faces.push(lit(outline.map(((v, z)) => @axes.at(u, v, z)), normal, color))
+  }
+}
+
 // Paints a shape on top of the part that was added last.
 pub fn Kit.paint_top(edit self, outline: Outline, color: Color) {
   edit last = @things[@things.size - 1]

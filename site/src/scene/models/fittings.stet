@@ -15,6 +15,13 @@ pub fn panel(edit kit: Kit, u: Span, z: Span, color: Color, knobs: [F64] = []) {
   }
 }
 
+// The body of a cupboard, with a sunken panel at each end.
+pub fn cabinet(edit kit: Kit, z: Span, color: Color) {
+  kit.slab(z, color)
+  kit.paint_ends(rectangle(kit.through(margin: 3.0), (z.0 + 3.0, z.1 - 3.0)), color.darker(0.22))
+  kit.paint_ends(rectangle(kit.through(margin: 3.5), (z.0 + 3.3, z.1 - 3.8)), color.darker(0.06))
+}
+
 // Slats across the underside of the last part.
 pub fn slats(edit kit: Kit, color: Color) {
   kit.paint_underside(

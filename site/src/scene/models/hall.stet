@@ -6,7 +6,7 @@ import ../decor { brass, iron, oak, walnut, white }
 import ../kit { Kit, circle, rectangle }
 import ../shapes { glowing, tile }
 import ../things { Thing }
-import ./fittings { panel, picture, slats, table_lamp }
+import ./fittings { cabinet, panel, picture, slats, table_lamp }
 
 pub fn basket(edit kit: Kit, color: Color) {
   wicker = rgb(0xd9ac68)
@@ -21,7 +21,7 @@ pub fn basket(edit kit: Kit, color: Color) {
 
 pub fn dresser(edit kit: Kit, color: Color) {
   kit.legs(walnut)
-  kit.slab((kit.under, 34), color)
+  cabinet(edit kit, (kit.under, 34), color)
   slats(edit kit, oak)
   height = (33.0 - kit.under - 1.0) / 3.0
   for i in 0..3 {
@@ -51,6 +51,10 @@ pub fn stairs(edit kit: Kit, runner: Color) {
 
     if hollow < 36.0 {
       kit.block((hollow, 36), (back, back + tile), (0, beneath), paint)
+      if stair > 1 {
+        kit.paint_front(rectangle((hollow, 36), (0, beneath - kit.top)), paint.darker(0.6))
+      }
+
       kit.paint_front(rectangle((max(hollow - 0.3, 6.0), 30), riser), runner.darker(0.1))
     }
 

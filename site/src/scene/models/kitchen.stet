@@ -4,13 +4,13 @@ import ../decor { brass, brights, iron, oak, terracotta, walnut, white }
 import ../kit { Kit, circle, rectangle }
 import ../shapes { strips }
 import ./daylight { glazing, leaves }
-import ./fittings { panel, slats }
+import ./fittings { cabinet, panel, slats }
 
 const steel = rgb(0xc9ced2)
 
 pub fn counter(edit kit: Kit, paint: Color) {
   kit.block(kit.across(), (0, 22), (0, 3.5), paint.darker(0.5))
-  kit.slab((3.5, 34), paint)
+  cabinet(edit kit, (3.5, 34), paint)
   for u in strips(60.0, 20.0) {
     panel(edit kit, (u.0 + 1.0, u.1 - 1.0), (5, 25), paint, knobs: [u.1 - 4.0])
     panel(edit kit, (u.0 + 1.0, u.1 - 1.0), (26, 33), paint, knobs: [u.0 + 10.0])
@@ -36,7 +36,7 @@ pub fn fridge(edit kit: Kit) {
 }
 
 pub fn stove(edit kit: Kit, enamel: Color) {
-  kit.slab((0, 34), enamel)
+  cabinet(edit kit, (0, 34), enamel)
   kit.paint_front(rectangle((0, 36), (0, 3)), iron)
   panel(edit kit, (3, 33), (5, 26), enamel)
   kit.paint_front(rectangle((7, 29), (9, 20)), iron)

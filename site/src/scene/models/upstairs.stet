@@ -4,7 +4,7 @@ import ../decor { brights, iron, oak, walnut, white }
 import ../kit { Kit, circle, rectangle }
 import ../shapes { strips }
 import ./daylight { glazing }
-import ./fittings { panel, picture, slats, table_lamp }
+import ./fittings { cabinet, panel, picture, slats, table_lamp }
 
 pub fn window_seat(edit kit: Kit, cloth: Color) {
   kit.slab((0, kit.top - 3.0), white)
@@ -50,14 +50,14 @@ pub fn nightstand(edit kit: Kit, color: Color) {
 }
 
 pub fn wardrobe(edit kit: Kit) {
-  kit.slab((0, 72), walnut)
+  cabinet(edit kit, (0, 72), walnut)
   panel(edit kit, (2, 34), (3, 13), walnut, knobs: [10.0, 26.0])
   panel(edit kit, (2, 17.8), (15, 69), walnut, knobs: [15.5])
   panel(edit kit, (18.2, 34), (15, 69), walnut, knobs: [20.5])
 }
 
 pub fn drawers(edit kit: Kit) {
-  kit.slab((0, 36), walnut)
+  cabinet(edit kit, (0, 36), walnut)
   for z in strips(32.0, 8.0) {
     panel(edit kit, (2, 22), (z.0 + 3.0, z.1 + 2.0), walnut, knobs: [12.0])
   }
