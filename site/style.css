@@ -126,3 +126,27 @@ dialog.illustrated > * { margin: 0 }
 .asleep { width: min(320px, 70vw); height: auto; transform-origin: bottom; animation: breathe 1s ease-in-out infinite alternate }
 @keyframes dusk { from { opacity: 0 } }
 @keyframes breathe { to { scale: 1.01 1.05 } }
+
+/* The plan */
+
+.plan-picture { position: relative; align-self: start }
+.plan-picture canvas { display: block; width: 100%; height: auto }
+.marker { position: absolute; width: 20px; height: 18px; margin: -9px -10px; background: #1f1416; clip-path: polygon(0 0, 100% 50%, 0 100%, 25% 50%); pointer-events: none }
+
+.corner button { display: grid; gap: 2px; width: 190px; margin-bottom: 4px; padding: 4px; border-radius: 8px; font: italic 0.95rem var(--font-heading); text-align: center; justify-content: stretch }
+.corner .marker { scale: 0.6 }
+
+dialog.album { width: min(100vw - 16px, (100dvh - 150px) * 1.3125 + 290px, 80rem); min-width: min(100vw - 16px, 44rem); max-width: none; max-height: calc(100dvh - 16px); padding: 16px 22px 22px }
+.album > header { display: flex; flex-wrap: wrap; align-items: center; gap: 8px 24px }
+.album > header h2 { margin: 0 }
+.album > header > .icon { margin-left: auto }
+
+.plan-page { display: grid; grid-template-columns: 1fr 220px; gap: 22px }
+.plan-key { --gap: 12px; font-size: 0.9rem }
+.plan-key p { margin: 0; color: var(--soft-ink) }
+.plan-key .segmented button { flex: 1 }
+.weeks { display: grid; grid-template-columns: 1fr 1fr; gap: 4px }
+.weeks button { justify-content: start; gap: 6px; padding: 0 8px; border: 2px solid transparent; background: var(--shade); color: var(--ink); white-space: nowrap }
+.weeks button[aria-pressed=true] { border-color: var(--ink) }
+.weeks i { flex: none; width: 15px; height: 15px; border: 1px solid var(--ink); border-radius: 4px }
+.pointed { display: grid; align-content: center; min-height: 92px; padding: 8px 12px; border: 2px dashed #d9c5a3; border-radius: var(--radius) }

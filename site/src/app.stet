@@ -1,5 +1,6 @@
 // The House at Puppy Height.
 import widgets/shortcuts
+import ./page/album { Album }
 import ./page/bedtime { Bedtime, Morning, Night }
 import ./page/commands { Buttons }
 import ./page/hud { Hud }
@@ -25,6 +26,7 @@ view Page() {
     match session.screen {
       :exploring => {}
       :bedtime(last_chances) => <Bedtime last_chances={last_chances}/>
+      :album => <Album/>
       :night => <Night/>
       :morning(before, was_carried) => <Morning before={before} was_carried={was_carried}/>
     }

@@ -7,6 +7,15 @@ import ./rooms { Doorway, FloorPlan, Room, RoomKind }
 // The measurement that decides who gets in.
 pub type Fit = roomy | headroom(Int) | height(Int) | width(Int)
 
+pub fn Fit.describe(self) -> Text {
+  match self {
+    :roomy => "Open floor"
+    :headroom(inches) => "{inches} in high"
+    :height(inches) => "{inches} in up"
+    :width(inches) => "{inches} in wide"
+  }
+}
+
 pub data Place { name: Text, room: RoomKind, fit: Fit }
 
 // `place_of` has an index into `places` for each spot that isn't solid.

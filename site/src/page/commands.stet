@@ -3,7 +3,7 @@ import icons { Icon }
 import widgets/shortcuts
 import ./session
 
-pub type Command = sniff | sleep
+pub type Command = sniff | sleep | plan
 
 // One command picks up a scent, then follows it, and then stops.
 live sniff_label = if session.scent is none {
@@ -21,6 +21,7 @@ pub live commands = [
     keys: "f",
   },
   shortcuts.Command { id: Command.sleep, label: "Sleep, and grow by a week", keys: "z" },
+  shortcuts.Command { id: Command.plan, label: "Open the keepsake plan", keys: "m" },
 ]
 
 pub fn run(command: Command) {
@@ -30,6 +31,7 @@ pub fn run(command: Command) {
     } else {
       session.toggle_following()
     }
+    :plan => session.show(:album)
     :sleep => session.get_sleepy()
   }
 }

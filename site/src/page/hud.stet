@@ -1,8 +1,10 @@
 // What's shown over the view while the puppy explores.
 import icons { Icon }
+import ../plan/sheet { Sheet }
 import ../rules/age { Age }
 import ../rules/keepsake { Keepsake, Sort }
 import ./pictures { KeepsakePicture }
+import ./plan_picture { PlanPicture }
 import ./session
 
 pub view Sizes(age: Age) {
@@ -29,7 +31,13 @@ pub view Hud() {
     if session.just_found is some(keepsake) { <FindCard keepsake={keepsake} key={keepsake}/> }
   </div>
   <Hint/>
-  <aside class="corner panel" aria-label="What you've found"><Tally/></aside>
+  <aside class="corner panel" aria-label="What you've found">
+    <button class="plain" aria-label="Keepsake plan" on.click={session.show(:album)}>
+      <PlanPicture sheet={Sheet { week: session.age }} is_thumbnail={true}/>
+      <span>"Keepsake plan"</span>
+    </button>
+    <Tally/>
+  </aside>
 }
 
 view Hint() {

@@ -17,6 +17,7 @@ import ./steering
 pub type Screen =
   | exploring
   | bedtime(last_chances: List<Keepsake>)
+  | album
   | night
   | morning(before: Age, was_carried: Bool)
 

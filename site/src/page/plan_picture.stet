@@ -1,0 +1,42 @@
+// A sheet of the plan on a canvas, with an arrow where the puppy is.
+import browser
+import ../plan/drawing { draw_finds, draw_names, draw_sheet, sheet_height, sheet_width }
+import ../plan/sheet { Sheet }
+import ../rules/layout { columns, rows }
+import ../scene/shapes { tile }
+import ./session
+
+// A thumbnail has only the colors.
+pub view PlanPicture(sheet: Sheet, is_thumbnail: Bool = false, ...div) {
+  live scale = if is_thumbnail { 0.5 } else { 2.0 }
+  live marked = if is_thumbnail { [] } else { session.found }
+
+  fn paint(canvas: HTMLCanvasElement) {
+    pen = canvas.get_context("2d") else return
+    pen.scale(@scale, @scale)
+    draw_sheet(pen, session.home, sheet)
+    if not is_thumbnail { draw_names(pen, session.home) }
+    draw_finds(pen, session.home, sheet, @marked)
+  }
+
+  <div class="plan-picture" ...>
+    <canvas
+      width={sheet_width * @scale}
+      height={sheet_height * @scale}
+      role="img"
+      aria-label="A plan of the house"
+      key={(session.home.number, sheet, @marked)}
+      on.mount={paint(element)}
+    ></canvas>
+    <Marker/>
+  </div>
+}
+
+view Marker() {
+  <span
+    class="marker"
+    style.left="{session.body.position.x / tile / F64(columns) * 100.0}%"
+    style.top="{session.body.position.y / tile / F64(rows) * 100.0}%"
+    style.rotate="{session.body.heading}rad"
+  ></span>
+}
