@@ -7,6 +7,8 @@
   --shade: #f4e6cb;
   --ink: #43292b;
   --soft-ink: #7a5a50;
+  --background: #fff8ea;
+  --card: #fff8ea;
   --radius: 14px;
   --font-heading: "Iowan Old Style", "Palatino Linotype", Palatino, Georgia, serif;
   --edge: clamp(8px, 1.6vw, 18px);
@@ -106,6 +108,7 @@ dialog::backdrop { background: #43292b55; backdrop-filter: none }
 dialog h2 { font-size: 1.6rem; line-height: 1.2 }
 dialog h3 { margin: 0 0 6px; font-size: 1.05rem }
 dialog footer { display: flex; flex-wrap: wrap; justify-content: end; gap: 8px }
+dialog footer button:not(.primary), .plan-key > button { background: var(--shade); color: var(--ink) }
 dialog footer button { min-height: 42px; font-size: 1rem }
 
 dialog.illustrated[open] { display: grid; grid-template-columns: 250px 1fr; gap: 24px; align-items: center; width: min(46rem, 100vw - 24px); max-width: none }
@@ -136,7 +139,7 @@ dialog.illustrated > * { margin: 0 }
 .corner button { display: grid; gap: 2px; width: 190px; margin-bottom: 4px; padding: 4px; border-radius: 8px; font: italic 0.95rem var(--font-heading); text-align: center; justify-content: stretch }
 .corner .marker { scale: 0.6 }
 
-dialog.album { width: min(100vw - 16px, (100dvh - 150px) * 1.3125 + 290px, 80rem); min-width: min(100vw - 16px, 44rem); max-width: none; max-height: calc(100dvh - 16px); padding: 16px 22px 22px }
+dialog.album { width: min(100vw - 16px, (100dvh - 150px) * 1.3125 + 290px, 80rem); min-width: min(100vw - 16px, 44rem); max-width: none; max-height: none; height: min(100dvh - 24px, 56rem); padding: 16px 22px 22px }
 .album > header { display: flex; flex-wrap: wrap; align-items: center; gap: 8px 24px }
 .album > header h2 { margin: 0 }
 .album > header > .icon { margin-left: auto }
@@ -150,3 +153,16 @@ dialog.album { width: min(100vw - 16px, (100dvh - 150px) * 1.3125 + 290px, 80rem
 .weeks button[aria-pressed=true] { border-color: var(--ink) }
 .weeks i { flex: none; width: 15px; height: 15px; border: 1px solid var(--ink); border-radius: 4px }
 .pointed { display: grid; align-content: center; min-height: 92px; padding: 8px 12px; border: 2px dashed #d9c5a3; border-radius: var(--radius) }
+
+/* The album's other pages */
+
+.shelf { display: grid; grid-template-columns: repeat(auto-fit, minmax(15rem, 1fr)); gap: 16px }
+.shelf .keepsakes { gap: 6px; margin: 0 }
+.shelf li { min-height: 84px; line-height: 1.3 }
+.shelf .unfound { background: none; outline: 2px dashed #e2d1b3; outline-offset: -2px }
+.shelf .unfound .figure { filter: grayscale(1); opacity: 0.3 }
+.shelf .urgent { outline-color: var(--primary) }
+.shelf .urgent .prospect { color: var(--primary-text); font-weight: 700 }
+
+.week-strip { display: inline-flex; gap: 2px; margin-right: 10px; vertical-align: middle }
+.week-strip i { width: 14px; height: 14px; border-radius: 4px; box-shadow: inset 0 0 0 1px #43292b33 }

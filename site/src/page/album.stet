@@ -1,71 +1,43 @@
 // The puppy's album, whose first page is the keepsake plan.
 import icons { Icon }
 import widgets/dialog
-import ../plan/sheet { Sheet, always_color, describe, week_color }
-import ../rules/age { Age }
-import ../rules/layout { Layer, columns, rows }
-import ./plan_picture { PlanPicture }
+import widgets/tabs
+import ./place_table { PlaceTable }
+import ./plan_page { PlanPage }
 import ./session
+import ./shelf { Shelf }
+
+table Leaf  | label: Str {
+  plan      | "Plan"
+  keepsakes | "Keepsakes"
+  places    | "Every place"
+}
 
 pub view Album() {
+  var leaf = Leaf.plan
+
   <dialog.Dialog class="album" aria-label="Keepsake plan" on.close={session.show(:exploring)}>
     <header>
       <h2>"House No. {session.home.number}"</h2>
+      <tabs.Tabs
+        id="album"
+        aria-label="Pages"
+        items={Leaf.all}
+        selected={@leaf}
+        on.select={@leaf = value}
+      >
+        view label(item) { {item.label} }
+      </tabs.Tabs>
       <button class="icon ghost" aria-label="Close" on.click={session.show(:exploring)}>
         <Icon name={icons.x}/>
       </button>
     </header>
-    <PlanPage/>
+    <tabs.Panel id="album">
+      match @leaf {
+        :plan => <PlanPage/>
+        :keepsakes => <Shelf/>
+        :places => <PlaceTable/>
+      }
+    </tabs.Panel>
   </dialog.Dialog>
-}
-
-view PlanPage() {
-  var layer = Layer.low
-  var week: Age? = none
-
-  // The column and the row that were last pointed at.
-  var pointed: (Int, Int)? = none
-
-  live sheet = Sheet { layer: @layer, week: @week }
-
-  fn point_at(event: PointerEvent) {
-    @pointed = (
-      (event.x / event.width * F64(columns)).floor().to_int_clamped(),
-      (event.y / event.height * F64(rows)).floor().to_int_clamped(),
-    )
-  }
-
-  <div class="plan-page">
-    <PlanPicture sheet={@sheet} on.pointermove={point_at(event)} on.click={point_at(event)}/>
-    <div class="plan-key stack">
-      <div class="segmented" role="group" aria-label="Which side of the furniture">
-        <button aria-pressed={@layer == :low} on.click={@layer = :low}>"Underneath"</button>
-        <button aria-pressed={@layer == :high} on.click={@layer = :high}>"On top"</button>
-      </div>
-      <p>
-        "Each place has a stripe for every week in which you can reach it. Plain places are always open."
-      </p>
-      <div class="weeks" role="group" aria-label="Which weeks">
-        <button aria-pressed={@week is none} on.click={@week = none}>
-          <i style.background-color={always_color}></i>"All weeks"
-        </button>
-        for age in Age.all {
-          <button aria-pressed={@week == age} on.click={@week = age}>
-            <i style.background-color={week_color(age)}></i>"{age.weeks} weeks"
-          </button>
-        }
-      </div>
-      <div class="pointed" role="status">
-        if @pointed is some((column, row))
-            and @sheet.spot_on(session.home, column, row) is some(spot)
-            and session.home.place_at(spot) is some(place) {
-          <strong>{place.name}</strong>
-          <span>{place.fit.describe()}</span>
-          <span>{describe(session.home.house.ages_at(spot))}</span>
-        } else {
-          <span>"Point at a place to see its inches."</span>
-        }
-      </div>
-    </div>
-  </div>
 }

@@ -1,10 +1,12 @@
-import test_tabs { BrowserTab, css, wait }
+import test_tabs { BrowserTab, becomes_true, css, wait }
+import ../plan/sheet { week_color }
+import ../rules/age { Age }
 import ../rules/samples { at }
 import ../visits { north, visit }
 
 with test_tabs
 
-const plan = css(".album canvas")
+const plan = css(".album .plan-picture canvas")
 
 fn open_plan() -> BrowserTab {
   tab = visit(:eight, at(21, 22), north)
@@ -52,4 +54,45 @@ test "pointing at a place gives its inches and its weeks" {
   tab.focus("On top")
   tab.press("enter")
   expect tab.texts(css(".pointed > *")) == ["On the sofa", "16 in up", "13 to 14 weeks"]
+}
+
+test "the table has the inches and the weeks of each place" {
+  tab = open_plan()
+  tab.click("Every place")
+  cells = tab.texts(css(".places tbody td")).chunks(4).map(row => row.join(" | "))
+
+  // From the hall to the nursery, the rooms have this many places each.
+  expect cells.size == 7 + 10 + 8 + 3 + 2 + 5 + 3
+  for line in [
+    "The hall | Hall | Open floor | Every week",
+    "Under the dresser | Hall | 8 in high | Only at 8 weeks",
+    "The cat flap | Kitchen | 7 in wide | 8 to 10 weeks",
+    // Its 7 inches are too much before 10 weeks, and after that the cat flap is too small.
+    "On the seed tray | Porch | 7 in up | Only at 10 weeks",
+    "Under the crib | Nursery | 18 in high | 10 to 13 weeks",
+  ] {
+    expect cells.has(line)
+  }
+}
+
+test "the shelf says how each keepsake stands" {
+  tab = visit(:ten, at(21, 22), north, found: [:striped_sock])
+  tab.press("m")
+  tab.click("Keepsakes")
+  expect tab.texts(css(".shelf section:first-child .prospect")) == [
+    "Outgrown",
+    "Last chance this week",
+    "Found at 8 weeks",
+    "In reach now",
+    "Wait until 11 weeks",
+    "In reach now",
+    "In reach now",
+  ]
+}
+
+test "the plan can be saved as a picture" {
+  tab = open_plan()
+  tab.click("Save as a picture")
+  expect becomes_true(5s, () => tab.downloads().size == 1)
+  expect tab.downloads()[0].name == "house-27.png" and tab.downloads()[0].body[1..4] == "PNG".bytes
 }

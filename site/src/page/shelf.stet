@@ -1,0 +1,42 @@
+// The album's page of keepsakes, found and unfound.
+import ../rules/keepsake { Keepsake, Sort }
+import ./pictures { KeepsakePicture }
+import ./session
+
+pub view Shelf() {
+  <div class="shelf">
+    for sort in Sort.all {
+      <section>
+        <h3>{sort.label}</h3>
+        <ul class="keepsakes">
+          for keepsake in Keepsake.all.filter(it => it.sort == sort) key keepsake {
+            <Entry keepsake={keepsake}/>
+          }
+        </ul>
+      </section>
+    }
+  </div>
+}
+
+view Entry(keepsake: Keepsake) {
+  live prospect = session.game.prospect(keepsake)
+  live first_age = session.home.house.ages_at(session.home.house.spot_of(keepsake)).first()
+    else panic("every keepsake is reachable at some age")
+
+  <li class.unfound={@prospect is not :found(_)} class.urgent={@prospect == :last_chance}>
+    <KeepsakePicture keepsake={keepsake}/>
+    <div>
+      <strong>{keepsake.title}</strong>
+      <small class="prospect">
+        match @prospect {
+          :found(age) => "Found at {age.weeks} weeks"
+          :in_reach => "In reach now"
+          :last_chance => "Last chance this week"
+          :later => "Wait until {@first_age.weeks} weeks"
+          :outgrown => "Outgrown"
+        }
+      </small>
+      if @prospect is :found(_) { <small><em>{keepsake.memory}</em></small> }
+    </div>
+  </li>
+}
