@@ -98,6 +98,7 @@ body { background: #cf9a5c; color: var(--ink); overflow: hidden }
 .buttons button { height: 48px; padding: 0 16px; border: 0; font-size: 1rem; font-weight: 700; box-shadow: 0 2px 0 #43292b40, 0 6px 16px #43292b2e }
 .buttons button:not(.primary) { background: var(--paper); color: var(--ink) }
 .buttons button:not(.primary):hover { background: var(--shade) }
+.buttons .round { width: 48px; padding: 0; font-size: 1.15rem }
 .buttons kbd { border: 1px solid; background: none; color: inherit; box-shadow: none; opacity: 0.7 }
 @media (pointer: coarse) { .buttons kbd { display: none } }
 
@@ -108,12 +109,29 @@ dialog::backdrop { background: #43292b55; backdrop-filter: none }
 dialog h2 { font-size: 1.6rem; line-height: 1.2 }
 dialog h3 { margin: 0 0 6px; font-size: 1.05rem }
 dialog footer { display: flex; flex-wrap: wrap; justify-content: end; gap: 8px }
-dialog footer button:not(.primary), .plan-key > button { background: var(--shade); color: var(--ink) }
+dialog footer button:not(.primary), .plan-key > button, .number-row button { background: var(--shade); color: var(--ink) }
 dialog footer button { min-height: 42px; font-size: 1rem }
 
 dialog.illustrated[open] { display: grid; grid-template-columns: 250px 1fr; gap: 24px; align-items: center; width: min(46rem, 100vw - 24px); max-width: none }
 dialog.illustrated > * { margin: 0 }
 .growth { width: 100%; height: auto; border-radius: var(--radius); background: #cfe0cb }
+
+dialog.welcome[open] { display: grid; grid-template-columns: 190px 1fr 15rem; gap: 24px; align-items: center; width: min(62rem, 100vw - 24px); max-width: none; margin: auto auto var(--edge); padding: 20px }
+dialog.welcome::backdrop { background: none }
+.welcome > *, .welcome h2, .welcome p { margin: 0 }
+.welcome h2 { font-size: 2rem }
+.welcome footer { justify-content: start }
+.how { --gap: 8px; padding-left: 20px; border-left: 2px dashed #e2d1b3; font-size: 0.9rem }
+.how dl { margin: 0; row-gap: 3px }
+.waiting .buttons, .waiting .hint { opacity: 0 }
+@media (pointer: coarse) { .keys { display: none } }
+
+.number-row { align-items: end }
+.number-row label { flex: 1 }
+
+.hoard { display: grid; grid-template-columns: repeat(7, 1fr); gap: 8px; margin: 0; padding: 0; list-style: none }
+.hoard li { margin: 0 }
+.hoard .figure { display: block; width: 100%; max-width: 48px; height: auto }
 
 .keepsakes { display: grid; gap: 8px; margin-bottom: 0; padding: 0; list-style: none }
 .keepsakes li { display: flex; align-items: center; gap: 12px; margin: 0; padding: 6px 10px; border-radius: var(--radius); background: var(--shade) }

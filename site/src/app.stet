@@ -3,10 +3,12 @@ import widgets/shortcuts
 import ./page/album { Album }
 import ./page/bedtime { Bedtime, Morning, Night }
 import ./page/commands { Buttons }
+import ./page/ending { Ending, Moving }
 import ./page/hud { Hud }
 import ./page/session
 import ./page/stage { Stage }
 import ./page/steering
+import ./page/welcome { Welcome }
 
 var listener = shortcuts.Listener()
 
@@ -22,10 +24,15 @@ view Page() {
   <main class="light" on.keydown={press_key(event)} on.keyup={steering.release_key(event)}>
     <h1 class="sr-only">"The House at Puppy Height"</h1>
     <Stage/>
-    <div inert={session.screen == :night}><Hud/><Buttons/></div>
+    <div inert={session.screen == :night} class.waiting={session.screen == :welcome}>
+      <Hud/><Buttons/>
+    </div>
     match session.screen {
       :exploring => {}
       :bedtime(last_chances) => <Bedtime last_chances={last_chances}/>
+      :welcome => <Welcome/>
+      :ending => <Ending/>
+      :moving => <Moving/>
       :album => <Album/>
       :night => <Night/>
       :morning(before, was_carried) => <Morning before={before} was_carried={was_carried}/>

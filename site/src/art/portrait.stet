@@ -3,7 +3,7 @@ import browser
 import ../rules/age { Age }
 import ./brush { Pen, curve, dark_fur, dot, fur, ink, oval, pale_fur, placed, polygon }
 
-// The chart is drawn this large, and an inch on it is this long.
+// A portrait or a chart is drawn this large, and an inch on a chart is this long.
 pub const chart_width = 440.0
 pub const chart_height = 460.0
 const inch = 20.0
@@ -28,6 +28,11 @@ pub fn draw_growth_chart(pen: Pen, age: Age) {
   }
 
   placed(pen, 280.0, floor + 2.0, F64(age.height) * inch, () => draw_sitting(pen, age))
+}
+
+pub fn draw_portrait(pen: Pen, age: Age) {
+  oval(pen, 220.0, 412.0, 160.0, 26.0, "#b3cbad")
+  placed(pen, 212.0, 414.0, 370.0, () => draw_sitting(pen, age))
 }
 
 // It's one unit tall, and sits on the origin. Its head is less of it as it grows.

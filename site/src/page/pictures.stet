@@ -2,7 +2,7 @@
 import browser
 import ../art/brush { placed }
 import ../art/figures { draw_keepsake }
-import ../art/portrait { chart_height, chart_width, draw_asleep, draw_growth_chart }
+import ../art/portrait { chart_height, chart_width, draw_asleep, draw_growth_chart, draw_portrait }
 import ../rules/age { Age }
 import ../rules/keepsake { Keepsake }
 
@@ -36,6 +36,21 @@ pub view GrowthChart(age: Age) {
 
 fn paint_chart(canvas: HTMLCanvasElement, age: Age) {
   draw_growth_chart(canvas.get_context("2d") else return, age)
+}
+
+pub view Portrait(age: Age) {
+  <canvas
+    class="growth"
+    width={chart_width}
+    height={chart_height}
+    aria-hidden="true"
+    key={age}
+    on.mount={paint_portrait(element, age)}
+  ></canvas>
+}
+
+fn paint_portrait(canvas: HTMLCanvasElement, age: Age) {
+  draw_portrait(canvas.get_context("2d") else return, age)
 }
 
 pub view SleepingPuppy() {

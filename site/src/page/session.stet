@@ -17,7 +17,10 @@ import ./steering
 pub type Screen =
   | exploring
   | bedtime(last_chances: List<Keepsake>)
+  | welcome
   | album
+  | ending
+  | moving
   | night
   | morning(before: Age, was_carried: Bool)
 
@@ -33,7 +36,7 @@ pub var game = if @slot.value.outing is some(outing) {
 
 pub var body = Body(@game, @slot.value.outing?.heading else first_heading(@home))
 
-pub var screen = Screen.exploring
+pub var screen: Screen = if @slot.value.outing is none { :welcome } else { :exploring }
 
 // Why the puppy was last stopped, until it gets somewhere else.
 pub var stopped_by: List<Barrier> = []
@@ -67,7 +70,17 @@ fn follow_other_tab() {
   @body = Body(@game, outing.heading)
   forget_surroundings()
   go_to_sleep.stop()
-  if @screen is :bedtime(_) | :night | :morning(_, _) { show(:exploring) }
+  if @screen is :bedtime(_) | :night | :morning(_, _) | :ending { show(:exploring) }
+}
+
+pub fn move_to(number: HouseNumber) {
+  @home = Frozen.of(build(number))
+  @game = Game(@home.house)
+  @body = Body(@game, first_heading(@home))
+  @just_found = none
+  forget_surroundings()
+  save()
+  show(:exploring)
 }
 
 fn forget_surroundings() {
@@ -135,7 +148,7 @@ action show_off(keepsake: Keepsake) {
 }
 
 pub fn get_sleepy() {
-  if @age != :fourteen { show(:bedtime(@game.last_chances())) }
+  show(if @age == :fourteen { :ending } else { :bedtime(@game.last_chances()) })
 }
 
 // `warned_of` is the list that the player was shown.

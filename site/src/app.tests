@@ -1,0 +1,38 @@
+import test_tabs { becomes_true, css, wait }
+import ./rules/samples { at }
+import ./visits { age_shown, north, open_saved, visit }
+
+with test_tabs
+
+test "a puppy that follows its nose every week finds everything, and is never warned" {
+  set_time_limit(5m)
+  tab = visit(:eight, at(22, 25, layer: :high), north)
+  var counts = List<Text>()
+  for week in 8..=14 {
+    expect age_shown(tab) == "{week} weeks old"
+    while tab.is_enabled("Sniff") {
+      tab.click("Sniff")
+      tab.click("Follow")
+      expect becomes_true(40s, () => not tab.is_visible("Stop"))
+    }
+
+    counts.push(
+      tab.texts(css(".tally li")).map(text => text[text.size - 3..text.size - 2]).join(" ")
+    )
+    if week == 14 { break }
+    tab.click("Sleep")
+    tab.click("Sleep and grow")
+    wait(2400ms)
+    tab.click("Get up")
+  }
+
+  // Socks, crumbs and warm spots, as worked out from house 27's inches.
+  expect counts == ["3 4 2", "3 4 3", "6 4 4", "7 4 4", "7 5 5", "7 6 6", "7 7 7"]
+  tab.click("Finish")
+  expect tab.has_text(css(".summary"), "You found 21 of 21 keepsakes.")
+}
+
+test "pressing things at random breaks nothing" {
+  set_time_limit(5m)
+  open_saved(none).run_random_steps(60)
+}

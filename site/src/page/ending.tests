@@ -1,0 +1,57 @@
+import test_tabs { css, role }
+import ../rules/samples { at }
+import ../visits { age_shown, hold, north, open_saved, place, visit }
+
+with test_tabs
+
+test "the first visit starts with a welcome, and a later one doesn't" {
+  tab = open_saved(none)
+  expect tab.is_visible(role(:dialog, "How to play"))
+  tab.click("Start exploring")
+  hold(tab, "up", 1s)
+  tab.reload()
+  expect tab.count(role(:dialog)) == 0 and place(tab) == "The hall"
+}
+
+test "the ending counts what was found, what was outgrown and what's still in reach" {
+  // Ten can be reached at fourteen weeks, and the toast is one of them.
+  tab = visit(:fourteen, at(21, 22), north, found: [:red_sock, :popcorn, :toast])
+  tab.click("Finish")
+  expect tab.texts(css(".summary"))
+    == ["You found 3 of 21 keepsakes. You left 9 for the next puppy. You can still reach 9."]
+  expect tab.texts(css(".hoard li")) == ["The red sock", "Some popcorn", "A corner of toast"]
+  tab.click("Keep exploring")
+  expect age_shown(tab) == "14 weeks old"
+}
+
+test "moving house needs a real number, and then starts again" {
+  tab = visit(:fourteen, at(21, 22), north, found: [:red_sock, :toast])
+  tab.click("Finish")
+  tab.click("Another house")
+  expect tab.has_text(role(:dialog), "leave behind 2 keepsakes")
+  for mistake in ["", "0", "1000", "woof"] {
+    tab.type("House number", mistake)
+    tab.press("enter")
+    expect tab.is_disabled("Move in")
+  }
+
+  tab.type("House number", "999")
+  tab.click("Move in")
+  tab.reload()
+  expect age_shown(tab) == "8 weeks old" and place(tab) == "In your basket"
+  expect tab.texts(css(".tally li")) == ["Socks: 0/7", "Crumbs: 0/7", "Warm spots: 0/7"]
+  tab.press("m")
+  expect tab.is_visible("House No. 999")
+}
+
+test "staying keeps the puppy as it was" {
+  tab = visit(:twelve, at(21, 22), north, found: [:red_sock])
+  tab.click("How to play")
+  tab.click("Another house")
+  expect tab.is_disabled("Move in")
+  tab.click("Surprise me")
+  expect tab.is_enabled("Move in")
+  tab.click("Stay here")
+  tab.reload()
+  expect age_shown(tab) == "12 weeks old"
+}

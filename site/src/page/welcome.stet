@@ -1,0 +1,35 @@
+// What the page is and how to play. It's shown on the first visit, and then when it's asked for.
+import widgets/dialog
+import widgets/shortcuts
+import ./commands
+import ./pictures { Portrait }
+import ./session
+
+pub view Welcome() {
+  <dialog.Dialog class="welcome" aria-label="How to play" on.close={session.show(:exploring)}>
+    <Portrait age={session.age}/>
+    <div class="stack">
+      <h2>"The House at Puppy Height"</h2>
+      <p>
+        "At eight weeks old, you can crawl under the dresser but can't manage one stair. "
+        "Nose out the socks, crumbs and warm spots, and sleep when you're ready to grow. "
+        "Every week opens some places, and closes others for good."
+      </p>
+      <footer>
+        <button on.click={session.show(:moving)}>"Another house"</button>
+        <button class="primary" autofocus on.click={session.show(:exploring)}>
+          "Start exploring"
+        </button>
+      </footer>
+    </div>
+    <div class="how stack">
+      <p>
+        <strong>"Drag the view"</strong>
+        " to walk"
+        <span class="keys">", or use the "<strong>"arrow keys"</strong>" or WASD"</span>
+        ". You jump by walking into things."
+      </p>
+      <div class="keys"><shortcuts.Sheet commands={commands.commands}/></div>
+    </div>
+  </dialog.Dialog>
+}
