@@ -88,6 +88,8 @@ body { background: #cf9a5c; color: var(--ink); overflow: hidden }
 .tally li { display: flex; align-items: center; gap: 3px; margin: 0 }
 .tally .figure { width: 24px; height: 24px }
 
+.woof { position: fixed; bottom: 24vh; left: 50%; margin: 0; translate: -50%; rotate: -6deg; color: var(--paper); font: bold 3rem var(--font-heading); text-shadow: 0 3px 0 var(--ink), 0 0 12px #43292b80; pointer-events: none; animation: pop 0.25s cubic-bezier(0.3, 1.6, 0.5, 1) }
+
 .hint { position: fixed; right: var(--edge); bottom: calc(var(--edge) + 60px); pointer-events: none }
 .hint p { display: flex; align-items: center; gap: 8px; margin: 0; padding: 8px 14px; font-size: 1rem }
 .needle { display: grid; color: var(--primary); font-size: 1.2rem }

@@ -21,10 +21,12 @@ pub fn visit(age: Age, spot: Spot, heading: F64, found: [Keepsake] = []) -> Brow
   open_saved(json.encode(Saved { outing: Outing { house: 27, age, spot, heading, finds } }))
 }
 
+// The tab is muted, since a test that makes a sound has to run in Chromium, which is slower.
 pub fn open_saved(text: Str?) -> BrowserTab {
   tab = open_blank_tab()
   tab.set_frame_rate(5)
   tab.store(:local, "puppy", text)
+  tab.store(:local, "muted", "true")
   tab.visit("/")
   wait(400ms)
   tab

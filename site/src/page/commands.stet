@@ -2,14 +2,15 @@
 import icons { Icon }
 import widgets/shortcuts
 import ./session
+import ./sound
 
-pub type Command = sniff | sleep | plan | help
+pub type Command = sniff | bark | sleep | plan
 
 pub const commands = [
   shortcuts.Command { id: Command.sniff, label: "Sniff, then follow", keys: "f" },
   shortcuts.Command { id: Command.sleep, label: "Sleep and grow", keys: "z" },
   shortcuts.Command { id: Command.plan, label: "Keepsake plan", keys: "m" },
-  shortcuts.Command { id: Command.help, label: "How to play", keys: "h" },
+  shortcuts.Command { id: Command.bark, label: "Bark", keys: "b" },
 ]
 
 // One command picks up a scent, then follows it, and then stops.
@@ -25,14 +26,42 @@ pub fn run(command: Command) {
     :sniff => session.toggle_following()
     :sleep => session.get_sleepy()
     :plan => session.show(:album)
-    :help => session.show(:welcome)
+    :bark => bark()
   }
 }
 
+action bark() {
+  skip if running
+
+  sound.bark(session.age)
+  await sleep(700ms)
+}
+
+// The word for the puppy's voice at its age.
+live voice = ["Yip!", "Arf!", "Ruff!", "Woof!"][Int(session.age) / 2]
+
 pub view Buttons() {
+  if bark.running { <p class="woof" role="status">{@voice}</p> }
   <div class="buttons left">
-    <button class="round" aria-label="How to play" title="How to play" on.click={run(:help)}>
+    <button
+      class="round"
+      aria-label="How to play"
+      title="How to play"
+      on.click={session.show(:welcome)}
+    >
       <Icon name={icons.circle_question_mark}/>
+    </button>
+    <button
+      class="round"
+      aria-label="Mute"
+      title="Mute"
+      aria-pressed={sound.is_muted}
+      on.click={sound.toggle()}
+    >
+      <Icon name={if sound.is_muted { icons.volume_x } else { icons.volume_2 }}/>
+    </button>
+    <button class="round" aria-label="Bark" title="Bark" on.click={run(:bark)}>
+      <Icon name={icons.dog}/>
     </button>
   </div>
   <div class="buttons right">

@@ -11,6 +11,7 @@ import ../rules/age { Age }
 import ../rules/game { Game }
 import ../rules/keepsake { Keepsake }
 import ../scene/scene { Scene }
+import ./sound
 import ./steering
 
 // What's in front of the view. Time passes only while the puppy is exploring.
@@ -131,6 +132,7 @@ fn tick(seconds: F64) {
   }
 
   if @game.spot == spot { return }
+  if @body.hop is not none { sound.hop() }
   @stopped_by = []
   save()
   if @game.finds.size == find_count { return }
@@ -142,6 +144,7 @@ fn tick(seconds: F64) {
 action show_off(keepsake: Keepsake) {
   restart if running
 
+  sound.chime()
   @just_found = keepsake
   await sleep(5s)
   @just_found = none
@@ -167,6 +170,7 @@ pub action go_to_sleep(warned_of: List<Keepsake>) {
   forget_surroundings()
   save()
   show(:night)
+  sound.lullaby()
   await sleep(2s)
   show(:morning(before, was_carried))
 }

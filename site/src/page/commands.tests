@@ -1,0 +1,32 @@
+import test_tabs { css, wait }
+import ../rules/samples { at }
+import ../visits { north, visit }
+
+with test_tabs
+
+test "a bark shows for a moment, and deepens with age" {
+  small = visit(:eight, at(21, 22), north)
+  small.press("b")
+  expect small.texts(css(".woof")) == ["Yip!"]
+  wait(1s)
+  expect small.count(css(".woof")) == 0
+  small.close()
+
+  large = visit(:fourteen, at(21, 22), north)
+  large.click("Bark")
+  expect large.texts(css(".woof")) == ["Woof!"]
+}
+
+test "the sound can be turned on, which is remembered, and the game plays with it" {
+  tab = visit(:eight, at(22, 25, layer: :high), north)
+  expect tab.attribute("Mute", "aria-pressed") == "true"
+  tab.click("Mute")
+  tab.reload()
+  expect tab.attribute("Mute", "aria-pressed") == "false"
+  for button in ["Bark", "Sniff", "Follow"] { tab.click(button) }
+  wait(5s)
+  tab.click("Sleep")
+  tab.click("Sleep and grow")
+  wait(3s)
+  expect tab.is_visible("Get up")
+}

@@ -1,0 +1,53 @@
+// The page's few sounds, which are all made from plain tones.
+import browser
+import storage
+import ../rules/age { Age }
+
+live muted = storage.slot("muted", false)
+pub live is_muted = @muted.value
+
+// A browser allows sound only after a click or a key press, so this is made for the first note.
+var audio: AudioContext? = none
+
+pub fn toggle() { @muted.set(not @is_muted) }
+
+// The voice drops as the puppy grows.
+pub fn bark(age: Age) {
+  pitch = 760.0 - 62.0 * F64(Int(age))
+  for delay in [0.0, 0.19] {
+    play(Note { from: pitch, to: pitch * 0.5, seconds: 0.14, delay, volume: 0.3 })
+    play(Note { from: pitch * 2.02, to: pitch * 0.9, seconds: 0.1, delay, volume: 0.12 })
+  }
+}
+
+pub fn hop() { play(Note { from: 170.0, to: 330.0, seconds: 0.13 }) }
+pub fn chime() { play_tune([784.0, 988.0, 1319.0], 0.09) }
+pub fn lullaby() { play_tune([659.0, 523.0, 587.0, 392.0], 0.38) }
+
+// A tone that slides from one frequency to another as it fades.
+data Note { from: F64, to: F64, seconds: F64, delay: F64 = 0.0, volume: F64 = 0.12 }
+
+fn play_tune(pitches: [F64], beat: F64) {
+  for i, pitch in pitches {
+    play(Note { from: pitch, to: pitch, seconds: 0.8, delay: F64(i) * beat })
+  }
+}
+
+fn play(note: Note) {
+  if @is_muted { return }
+  if @audio is none and window.supports("AudioContext") { @audio = AudioContext() }
+  context = @audio else return
+  start = context.current_time + note.delay
+  end = start + note.seconds
+  tone = OscillatorNode(context, type: :triangle)
+  tone.frequency.set_value_at_time(note.from, start)
+  tone.frequency.exponential_ramp_to_value_at_time(note.to, end)
+  loudness = GainNode(context)
+  loudness.gain.set_value_at_time(0.001, start)
+  loudness.gain.exponential_ramp_to_value_at_time(note.volume, start + 0.015)
+  loudness.gain.exponential_ramp_to_value_at_time(0.001, end)
+  tone.connect(loudness)
+  loudness.connect(context.destination)
+  tone.start(start)
+  tone.stop(end)
+}
