@@ -7,8 +7,8 @@
   --shade: #f4e6cb;
   --ink: #43292b;
   --soft-ink: #7a5a50;
-  --background: #fff8ea;
-  --card: #fff8ea;
+  --background: light-dark(#fff8ea, #241a18);
+  --card: light-dark(#fff8ea, #241a18);
   --radius: 14px;
   --font-heading: "Iowan Old Style", "Palatino Linotype", Palatino, Georgia, serif;
   --edge: clamp(8px, 1.6vw, 18px);
@@ -152,19 +152,20 @@ dialog.welcome::backdrop { background: none }
 
 /* The plan */
 
-.plan-picture { position: relative; align-self: start }
+.plan-picture { position: relative }
 .plan-picture canvas { display: block; width: 100%; height: auto }
 .marker { position: absolute; width: 20px; height: 18px; margin: -9px -10px; background: #1f1416; clip-path: polygon(0 0, 100% 50%, 0 100%, 25% 50%); pointer-events: none }
 
 .corner button { display: grid; gap: 2px; width: 190px; margin-bottom: 4px; padding: 4px; border-radius: 8px; font: italic 0.95rem var(--font-heading); text-align: center; justify-content: stretch }
 .corner .marker { scale: 0.6 }
 
-dialog.album { width: min(100vw - 16px, (100dvh - 150px) * 1.3125 + 290px, 80rem); min-width: min(100vw - 16px, 44rem); max-width: none; max-height: none; height: min(100dvh - 24px, 56rem); padding: 16px 22px 22px }
+dialog.album { width: min(100vw - 16px, (100dvh - 170px) * 1.3125 + 290px, 80rem); min-width: min(100vw - 16px, 44rem); max-width: none; max-height: none; height: min(100dvh - 24px, 56rem); padding: 16px 22px 22px }
 .album > header { display: flex; flex-wrap: wrap; align-items: center; gap: 8px 24px }
 .album > header h2 { margin: 0 }
 .album > header > .icon { margin-left: auto }
 
-.plan-page { display: grid; grid-template-columns: 1fr 220px; gap: 22px }
+.plan-page { display: grid; grid-template-columns: minmax(0, 1fr) 220px; gap: 22px; align-items: start }
+.above-zoom-buttons { padding-bottom: 44px }
 .plan-key { --gap: 12px; font-size: 0.9rem }
 .plan-key p { margin: 0; color: var(--soft-ink) }
 .plan-key .segmented button { flex: 1 }
@@ -186,3 +187,49 @@ dialog.album { width: min(100vw - 16px, (100dvh - 150px) * 1.3125 + 290px, 80rem
 
 .week-strip { display: inline-flex; gap: 2px; margin-right: 10px; vertical-align: middle }
 .week-strip i { width: 14px; height: 14px; border-radius: 4px; box-shadow: inset 0 0 0 1px #43292b33 }
+
+/* Small screens */
+
+@media (max-width: 860px) {
+  .whereabouts { top: 132px; width: min(30rem, 100vw - 16px) }
+  .tag { padding: 8px 12px }
+  .tag h2 { font-size: 1.2rem }
+  .sizes { gap: 12px }
+  .corner { padding: 4px 6px 6px }
+  .corner button { width: 104px; margin: 0 auto 2px; padding: 2px }
+  .corner button > span { display: none }
+  .corner .marker { scale: 0.45 }
+  .tally { gap: 5px; font-size: 0.8rem }
+  .tally .figure { width: 17px; height: 17px }
+  dialog.welcome[open] { grid-template-columns: 1fr; gap: 10px; padding: 16px; font-size: 0.92rem }
+  .welcome .growth { display: none }
+  .welcome h2 { font-size: 1.5rem }
+  .how { padding: 10px 0 0; border-left: 0; border-top: 2px dashed #e2d1b3 }
+  .how dl { display: none }
+}
+
+@media (max-width: 620px) {
+  .buttons.left { flex-direction: column }
+  .buttons.right { flex-direction: column; width: 7.6rem }
+  .buttons kbd { display: none }
+  .hint { bottom: calc(var(--edge) + 116px); max-width: calc(100vw - 80px) }
+  dialog.illustrated[open] { grid-template-columns: 1fr; gap: 14px }
+  .illustrated .growth { width: 150px; justify-self: center }
+  dialog h2 { font-size: 1.35rem }
+  dialog.album { padding: 12px }
+  .album > header [role=tablist] { order: 1; width: 100% }
+  .plan-page { grid-template-columns: minmax(0, 1fr); gap: 12px }
+  .weeks { grid-template-columns: repeat(auto-fit, minmax(6.6rem, 1fr)) }
+  .pointed { order: -1; min-height: 80px }
+}
+
+@media (max-height: 520px) and (min-width: 621px) {
+  .whereabouts { top: var(--edge); width: calc(100vw - 24rem) }
+  .find .figure { width: 44px; height: 44px }
+  .illustrated .stack { --gap: 8px }
+  dialog.illustrated[open] { grid-template-columns: 150px 1fr }
+}
+
+@media (prefers-reduced-motion: reduce) {
+  .find, .woof, .asleep { animation: none }
+}

@@ -36,3 +36,23 @@ test "pressing things at random breaks nothing" {
   set_time_limit(5m)
   open_saved(none).run_random_steps(60)
 }
+
+test "on a phone, nothing is off the screen or over anything else" {
+  set_time_limit(2m)
+  tab = visit(:ten, at(21, 22), north)
+  (width, height) = each((360, 740), (740, 360))
+  tab.resize(width, height)
+  tab.click("Sniff")
+  boxes = tab.bounding_boxes(css(".tag, .corner, .place, .hint p, .buttons button"))
+  expect boxes.size == 9
+  for box in boxes {
+    expect 0.0 <= box.x <= F64(width) - box.width and 0.0 <= box.y <= F64(height) - box.height
+    expect boxes.count(other => other.overlaps(box)) == 1
+  }
+
+  tab.click("Keepsake plan")
+  for leaf in ["Plan", "Keepsakes", "Every place"] {
+    tab.click(leaf)
+    expect not tab.overflows_horizontally(css("dialog"))
+  }
+}

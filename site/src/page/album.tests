@@ -96,3 +96,20 @@ test "the plan can be saved as a picture" {
   expect becomes_true(5s, () => tab.downloads().size == 1)
   expect tab.downloads()[0].name == "house-27.png" and tab.downloads()[0].body[1..4] == "PNG".bytes
 }
+
+test "the plan can be zoomed and dragged, and still says what's pointed at" {
+  tab = open_plan()
+  frame = css(".zoomable-frame")
+  tab.click("Zoom in")
+  wait(1s)
+  before = tab.bounding_box(plan)
+  tab.point_at(frame, 400.0, 300.0)
+  tab.pointer_down()
+  tab.point_at(frame, 300.0, 300.0)
+  wait(1s)
+  tab.pointer_up()
+  after = tab.bounding_box(plan)
+  expect after.x < before.x - 50.0
+  tab.point_at(plan, 23.5 * after.width / 42.0, 17.5 * after.width / 42.0)
+  expect tab.texts(css(".pointed strong")) == ["Under the dresser"]
+}

@@ -1,6 +1,7 @@
 // The album's page with the keepsake plan and its key.
 import browser
 import icons { Icon }
+import extra/zoomable { Zoomable }
 import ../plan/poster { draw_poster, poster_height, poster_width }
 import ../plan/sheet { Sheet, always_color, describe, week_color }
 import ../rules/age { Age }
@@ -25,7 +26,15 @@ pub view PlanPage() {
   }
 
   <div class="plan-page">
-    <PlanPicture sheet={@sheet} on.pointermove={point_at(event)} on.click={point_at(event)}/>
+    <Zoomable label="The plan" most={4.0}>
+      <div class="above-zoom-buttons">
+        <PlanPicture
+          sheet={@sheet}
+          on.pointermove={point_at(event)}
+          on.pointerdown={point_at(event)}
+        />
+      </div>
+    </Zoomable>
     <div class="plan-key stack">
       <div class="segmented" role="group" aria-label="Which side of the furniture">
         <button aria-pressed={@layer == :low} on.click={@layer = :low}>"Underneath"</button>
