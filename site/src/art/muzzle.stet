@@ -2,22 +2,22 @@
 import browser
 import ../play/body { Body }
 import ../rules/age { Age }
+import ../scene/camera { Camera }
 import ./brush { Pen, curve, dark_fur, dot, fur, ink, oval, pale_fur, placed }
 
 const outline = "#8a5526"
 
 pub fn draw_muzzle(
   pen: Pen,
-  width: F64,
-  height: F64,
+  camera: Camera,
   body: Body,
   age: Age,
   seconds: F64,
   is_sniffing: Bool,
 ) {
-  size = min(width * 0.19, height * 0.14)
+  size = min(camera.width * 0.19, camera.height * 0.14)
   twitch = if is_sniffing { (seconds * 22.0).sin() * 0.025 } else { (seconds * 2.4).sin() * 0.012 }
-  placed(pen, width / 2.0, height, size, () => {
+  placed(pen, camera.width / 2.0, camera.height, size, () => {
     for side in [-1.0, 1.0] {
       reach = if body.hop is none {
         side * (body.stride * 0.25).sin() * body.pace.forward.abs()

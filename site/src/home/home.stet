@@ -79,7 +79,7 @@ fn propose(edit rng: Rng, number: HouseNumber) -> Home? {
 type Nook = (Kind, Layer, Int, Int)
 
 table hiding_place(keepsake: Keepsake) -> Nook {
-  :red_sock     => (:dresser, :low, 2, 1)
+  :red_sock     => (:dresser, :low, 2, 0)
   :garden_sock  => (:potting_bench, :low, 1, 0)
   :striped_sock => (:stairs, :low, 0, 3)
   :woolly_sock  => (:bed, :low, 2, 3)

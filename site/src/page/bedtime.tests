@@ -30,7 +30,7 @@ test "the warning lists only what's unfound, and is for the last time" {
 
 test "a puppy that sleeps under the dresser wakes up in its basket, and can walk away" {
   tab = visit(:eight, at(22, 18), east)
-  hold(tab, "up", 600ms)
+  hold(tab, "up", 1s)
   expect place(tab) == "Under the dresser"
   tab.click("Sleep")
   tab.click("Sleep and grow")

@@ -8,7 +8,7 @@ with test_tabs
 test "nosing under the dresser finds the red sock, once, and it stays found" {
   tab = visit(:eight, at(22, 18), east, found: [:toast, :cheese])
   expect tab.texts(css(".tally li")) == ["Socks: 0/7", "Crumbs: 2/7", "Warm spots: 0/7"]
-  hold(tab, "up", 600ms)
+  hold(tab, "up", 1s)
   expect tab.texts(css(".find h3")) == ["The red sock"]
   wait(5s)
   hold(tab, "down", 1s)
@@ -19,10 +19,10 @@ test "nosing under the dresser finds the red sock, once, and it stays found" {
 }
 
 test "a sniff finds the nearest keepsake, and following it gets there" {
-  // The sock is two tiles east and four north.
+  // The sock is three tiles east and four north.
   tab = visit(:eight, at(21, 22), north)
   tab.click("Sniff")
-  expect tab.texts(css(".hint p")) == ["You smell a sock, 6 feet away."]
+  expect tab.texts(css(".hint p")) == ["You smell a sock, 7 feet away."]
   tab.click("Follow")
   wait(4s)
   expect tab.texts(css(".find h3")) == ["The red sock"] and place(tab) == "Under the dresser"

@@ -30,3 +30,14 @@ test "two tabs have the same puppy" {
   hold(second, "down", 2s)
   expect place(first) == "The hall"
 }
+
+test "the game goes on when nothing can be saved" {
+  tab = visit(:eight, at(22, 18), east)
+  tab.set_storage_full(true)
+  hold(tab, "up", 1s)
+  expect tab.texts(css(".find h3")) == ["The red sock"]
+  tab.click("Sleep")
+  tab.click("Sleep and grow")
+  wait(3s)
+  expect age_shown(tab) == "9 weeks old"
+}

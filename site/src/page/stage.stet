@@ -33,10 +33,17 @@ pub view Stage() {
 
 fn paint_each_frame(canvas: HTMLCanvasElement) {
   pen = canvas.get_context("2d") else return
+  var horizon = wanted_horizon()
+  var last_frame = 0.0
   loop {
     seconds = (await Window.next_frame()) / 1000.0
+    horizon += (wanted_horizon() - horizon) * min((seconds - last_frame) * 6.0, 1.0)
+    last_frame = seconds
     (width, height) = fit_to_window(canvas, pen)
-    paint(pen, width, height, seconds)
+    paint(pen, Camera(session.body.eye(), session.body.heading, horizon, width, height), seconds)
+
+    // There's little to see behind a dialog, so a few frames will do.
+    if session.screen is not :exploring | :welcome { await sleep(250ms) }
   }
 }
 
@@ -55,12 +62,7 @@ fn fit_to_window(canvas: HTMLCanvasElement, pen: Pen) -> (F64, F64) {
   (width, height)
 }
 
-fn paint(pen: Pen, width: F64, height: F64, seconds: F64) {
-  eye = session.body.eye()
-
-  // A small puppy looks up at everything, and a tall one looks down at the floor.
-  horizon = 0.62 - 0.012 * session.body.height
-  camera = Camera(eye, session.body.heading, horizon, width, height)
+fn paint(pen: Pen, camera: Camera, seconds: F64) {
   draw_scene(pen, session.scene, Shot { camera, found: session.found, seconds })
   if session.scent is some(scent) {
     points =
@@ -68,5 +70,14 @@ fn paint(pen: Pen, width: F64, height: F64, seconds: F64) {
     draw_trail(pen, camera, points, scent.keepsake.color, seconds)
   }
 
-  draw_muzzle(pen, width, height, session.body, session.age, seconds, session.scent is not none)
+  draw_muzzle(pen, camera, session.body, session.age, seconds, session.scent is not none)
+}
+
+// A small puppy looks up at everything. A tall one looks down, and more so from the furniture. On
+// the stairs it looks down only while it's facing down them, which is south.
+fn wanted_horizon() -> F64 {
+  room = session.home.plan.room(session.place.room)
+  perch = (session.body.position.z - F64(room.level)).clamp(0.0, 18.0)
+  stoop = if room.kind == :hall { 2.0 * max(session.body.ahead().y, 0.0) } else { 1.0 }
+  0.62 - 0.012 * session.body.height - 0.007 * perch * stoop
 }

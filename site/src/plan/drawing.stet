@@ -108,7 +108,7 @@ fn draw_border(pen: Pen, spots: [Spot]) {
   pen.stroke()
 }
 
-// Each room is named on an outside wall, and each large piece of furniture along its back.
+// Each room is named on an outside wall, and each large piece of furniture along one row.
 pub fn draw_names(pen: Pen, home: Home) {
   pen.text_baseline = :middle
   pen.text_align = :center
@@ -126,8 +126,16 @@ pub fn draw_names(pen: Pen, home: Home) {
     }
 
     name = piece.kind.noun.cut(' ').1 else piece.kind.noun
-    along_back(pen, piece.frame, () => draw_label(pen, name, F64(piece.frame.wide) * square - 4.0))
+    row = clear_row(home, piece.frame) else continue
+    along_back(pen, row, () => draw_label(pen, name, F64(piece.frame.wide) * square - 4.0))
   }
+}
+
+// The first row of a frame where no keepsake's mark could cover a name.
+fn clear_row(home: Home, frame: Frame) -> Frame? {
+  spots = Keepsake.all.map(keepsake => home.house.spot_of(keepsake))
+  List.filled_by(frame.deep, v => frame.part(0, v, frame.wide, 1))
+    .first_where(row => not spots.any(spot => row.area().overlaps(tile_of(spot))))
 }
 
 // Draws from the middle of a frame's back row, turned to run along it.

@@ -61,8 +61,8 @@ pub fn window(edit kit: Kit, cloth: Color) {
 fn sun_shaft(edit kit: Kit) {
   at = kit.axes
   faces = [10.0, 18.0, 27.0, 35.0, 42.0].map(u => {
-    sheet(kit, [(u, 2, 22), (u, 2, 72), (u, 36, 0), (u, 12, 0)], sunshine.faded(0.06))
-  }) + [sheet(kit, [(10, 2, 72), (42, 2, 72), (42, 36, 0), (10, 36, 0)], sunshine.faded(0.1))]
+    sheet(kit, [(u, 2, 22), (u, 2, 72), (u, 36, 0), (u, 12, 0)], sunshine.faded(0.09))
+  }) + [sheet(kit, [(10, 2, 72), (42, 2, 72), (42, 36, 0), (10, 36, 0)], sunshine.faded(0.16))]
 
   // It's sorted as if it stopped short of the floor, which leaves room for something to lie in it.
   (low, high) = bounds([at.at(10.0, 2.0, 6.0), at.at(42.0, 36.0, 72.0)])

@@ -35,7 +35,8 @@ pub fn seating(edit kit: Kit, cloth: Color) {
 pub fn sofa_gap(edit kit: Kit, color: Color) {
   side = (tile - kit.gap) / 2.0
   for rib in strips(kit.axes.wide, 4.0) {
-    kit.block((rib.0 + 0.4, rib.1 - 0.4), (0, side), (1, 26), white)
+    kit.block((rib.0 + 0.4, rib.1 - 0.4), (0, side), (1, 26), white.darker(0.2))
+    kit.paint_front(rectangle((rib.0 + 1.0, rib.1 - 1.0), (1.5, 25.5)), white)
   }
 
   kit.block(kit.across(), (tile - side, tile), (10, 30), walnut)
