@@ -52,11 +52,22 @@ body { background: #cf9a5c; color: var(--ink); overflow: hidden }
 
 /* What's over the view */
 
-.tag { position: fixed; top: var(--edge); left: var(--edge); padding: 10px 16px 12px; pointer-events: none }
+.tag {
+  position: fixed;
+  top: var(--edge);
+  left: var(--edge);
+  padding: 10px 16px 12px;
+  pointer-events: none;
+}
 .tag h2 { margin: 0 0 4px; font-size: 1.45rem }
 
 .sizes { display: flex; gap: 18px; margin: 0 }
-.sizes dt { color: var(--soft-ink); font-size: 0.72rem; letter-spacing: 0.06em; text-transform: uppercase }
+.sizes dt {
+  color: var(--soft-ink);
+  font-size: 0.72rem;
+  letter-spacing: 0.06em;
+  text-transform: uppercase;
+}
 .sizes dd { margin: 0; font-weight: 700; white-space: nowrap }
 
 .whereabouts {
@@ -71,33 +82,99 @@ body { background: #cf9a5c; color: var(--ink); overflow: hidden }
   pointer-events: none;
 }
 .whereabouts p { margin: 0 }
-.place { padding: 5px 16px; border-radius: 99px; background: #43292bc4; color: var(--paper); font: italic 1.15rem var(--font-heading) }
-.barrier { display: flex; flex-wrap: wrap; align-items: center; justify-content: center; gap: 2px 10px; padding: 8px 14px; text-align: center }
-.barrier small { padding: 1px 9px; border-radius: 99px; background: var(--shade); color: var(--ink); white-space: nowrap }
+.place {
+  padding: 5px 16px;
+  border-radius: 99px;
+  background: #43292bc4;
+  color: var(--paper);
+  font: italic 1.15rem var(--font-heading);
+}
+.barrier {
+  display: flex;
+  flex-wrap: wrap;
+  align-items: center;
+  justify-content: center;
+  gap: 2px 10px;
+  padding: 8px 14px;
+  text-align: center;
+}
+.barrier small {
+  padding: 1px 9px;
+  border-radius: 99px;
+  background: var(--shade);
+  color: var(--ink);
+  white-space: nowrap;
+}
 
 .figure { width: 56px; height: 56px; flex: none }
 
-.find { display: flex; align-items: center; gap: 14px; padding: 12px 20px 12px 14px; animation: pop 0.45s cubic-bezier(0.3, 1.6, 0.5, 1) }
+.find {
+  display: flex;
+  align-items: center;
+  gap: 14px;
+  padding: 12px 20px 12px 14px;
+  animation: pop 0.45s cubic-bezier(0.3, 1.6, 0.5, 1);
+}
 .find .figure { width: 72px; height: 72px }
 .find h3 { margin: 0; font-size: 1.3rem }
 .find p { color: var(--soft-ink) }
 @keyframes pop { from { opacity: 0; transform: translateY(30px) scale(0.6) } }
 
 .corner { position: fixed; top: var(--edge); right: var(--edge); padding: 8px }
-.tally { display: flex; justify-content: space-around; gap: 8px; margin: 0; padding: 0; list-style: none; font-size: 0.9rem; font-weight: 700 }
+.tally {
+  display: flex;
+  justify-content: space-around;
+  gap: 8px;
+  margin: 0;
+  padding: 0;
+  list-style: none;
+  font-size: 0.9rem;
+  font-weight: 700;
+}
 .tally li { display: flex; align-items: center; gap: 3px; margin: 0 }
 .tally .figure { width: 24px; height: 24px }
 
-.woof { position: fixed; bottom: 24vh; left: 50%; margin: 0; translate: -50%; rotate: -6deg; color: var(--paper); font: bold 3rem var(--font-heading); text-shadow: 0 3px 0 var(--ink), 0 0 12px #43292b80; pointer-events: none; animation: pop 0.25s cubic-bezier(0.3, 1.6, 0.5, 1) }
+.woof {
+  position: fixed;
+  bottom: 24vh;
+  left: 50%;
+  margin: 0;
+  translate: -50%;
+  rotate: -6deg;
+  color: var(--paper);
+  font: bold 3rem var(--font-heading);
+  text-shadow: 0 3px 0 var(--ink), 0 0 12px #43292b80;
+  pointer-events: none;
+  animation: pop 0.25s cubic-bezier(0.3, 1.6, 0.5, 1);
+}
 
-.hint { position: fixed; right: var(--edge); bottom: calc(var(--edge) + 60px); pointer-events: none }
-.hint p { display: flex; align-items: center; gap: 8px; margin: 0; padding: 8px 14px; font-size: 1rem }
+.hint {
+  position: fixed;
+  right: var(--edge);
+  bottom: calc(var(--edge) + 60px);
+  pointer-events: none;
+}
+.hint p {
+  display: flex;
+  align-items: center;
+  gap: 8px;
+  margin: 0;
+  padding: 8px 14px;
+  font-size: 1rem;
+}
 .needle { display: grid; color: var(--primary); font-size: 1.2rem }
 
 .buttons { position: fixed; bottom: var(--edge); display: flex; gap: 8px }
 .buttons.right { right: var(--edge) }
 .buttons.left { left: var(--edge) }
-.buttons button { height: 48px; padding: 0 16px; border: 0; font-size: 1rem; font-weight: 700; box-shadow: 0 2px 0 #43292b40, 0 6px 16px #43292b2e }
+.buttons button {
+  height: 48px;
+  padding: 0 16px;
+  border: 0;
+  font-size: 1rem;
+  font-weight: 700;
+  box-shadow: 0 2px 0 #43292b40, 0 6px 16px #43292b2e;
+}
 .buttons button:not(.primary) { background: var(--paper); color: var(--ink) }
 .buttons button:not(.primary):hover { background: var(--shade) }
 .buttons .round { width: 48px; padding: 0; font-size: 1.15rem }
@@ -111,14 +188,33 @@ dialog::backdrop { background: #43292b55; backdrop-filter: none }
 dialog h2 { font-size: 1.6rem; line-height: 1.2 }
 dialog h3 { margin: 0 0 6px; font-size: 1.05rem }
 dialog footer { display: flex; flex-wrap: wrap; justify-content: end; gap: 8px }
-dialog footer button:not(.primary), .plan-key > button, .number-row button { background: var(--shade); color: var(--ink) }
+dialog footer button:not(.primary), .plan-key > button, .number-row button {
+  background: var(--shade);
+  color: var(--ink);
+}
 dialog footer button { min-height: 42px; font-size: 1rem }
 
-dialog.illustrated[open] { display: grid; grid-template-columns: 250px 1fr; gap: 24px; align-items: center; width: min(46rem, 100vw - 24px); max-width: none }
+dialog.illustrated[open] {
+  display: grid;
+  grid-template-columns: 250px 1fr;
+  gap: 24px;
+  align-items: center;
+  width: min(46rem, 100vw - 24px);
+  max-width: none;
+}
 dialog.illustrated > * { margin: 0 }
 .growth { width: 100%; height: auto; border-radius: var(--radius); background: #cfe0cb }
 
-dialog.welcome[open] { display: grid; grid-template-columns: 190px 1fr 15rem; gap: 24px; align-items: center; width: min(62rem, 100vw - 24px); max-width: none; margin: auto auto var(--edge); padding: 20px }
+dialog.welcome[open] {
+  display: grid;
+  grid-template-columns: 190px 1fr 15rem;
+  gap: 24px;
+  align-items: center;
+  width: min(62rem, 100vw - 24px);
+  max-width: none;
+  margin: auto auto var(--edge);
+  padding: 20px;
+}
 dialog.welcome::backdrop { background: none }
 .welcome > *, .welcome h2, .welcome p { margin: 0 }
 .welcome h2 { font-size: 2rem }
@@ -131,22 +227,60 @@ dialog.welcome::backdrop { background: none }
 .number-row { align-items: end }
 .number-row label { flex: 1 }
 
-.hoard { display: grid; grid-template-columns: repeat(7, 1fr); gap: 8px; margin: 0; padding: 0; list-style: none }
+.hoard {
+  display: grid;
+  grid-template-columns: repeat(7, 1fr);
+  gap: 8px;
+  margin: 0;
+  padding: 0;
+  list-style: none;
+}
 .hoard li { margin: 0 }
 .hoard .figure { display: block; width: 100%; max-width: 48px; height: auto }
 
 .keepsakes { display: grid; gap: 8px; margin-bottom: 0; padding: 0; list-style: none }
-.keepsakes li { display: flex; align-items: center; gap: 12px; margin: 0; padding: 6px 10px; border-radius: var(--radius); background: var(--shade) }
+.keepsakes li {
+  display: flex;
+  align-items: center;
+  gap: 12px;
+  margin: 0;
+  padding: 6px 10px;
+  border-radius: var(--radius);
+  background: var(--shade);
+}
 .keepsakes small { display: block; color: var(--soft-ink) }
 
-.chips { display: flex; flex-wrap: wrap; gap: 5px; margin: 0; padding: 0; list-style: none; font-size: 0.9rem }
+.chips {
+  display: flex;
+  flex-wrap: wrap;
+  gap: 5px;
+  margin: 0;
+  padding: 0;
+  list-style: none;
+  font-size: 0.9rem;
+}
 .chips li { margin: 0; padding: 2px 10px; border-radius: 99px }
 .opened li { background: #d6ebcf }
 .closed li { background: #f3d9cf }
 .carried { color: var(--soft-ink); font-style: italic }
 
-.night { position: fixed; inset: 0; display: grid; place-content: center; justify-items: center; background: #232347; color: var(--paper); font: italic 1.6rem var(--font-heading); animation: dusk 0.5s }
-.asleep { width: min(320px, 70vw); height: auto; transform-origin: bottom; animation: breathe 1s ease-in-out infinite alternate }
+.night {
+  position: fixed;
+  inset: 0;
+  display: grid;
+  place-content: center;
+  justify-items: center;
+  background: #232347;
+  color: var(--paper);
+  font: italic 1.6rem var(--font-heading);
+  animation: dusk 0.5s;
+}
+.asleep {
+  width: min(320px, 70vw);
+  height: auto;
+  transform-origin: bottom;
+  animation: breathe 1s ease-in-out infinite alternate;
+}
 @keyframes dusk { from { opacity: 0 } }
 @keyframes breathe { to { scale: 1.01 1.05 } }
 
@@ -154,26 +288,71 @@ dialog.welcome::backdrop { background: none }
 
 .plan-picture { position: relative }
 .plan-picture canvas { display: block; width: 100%; height: auto }
-.marker { position: absolute; width: 20px; height: 18px; margin: -9px -10px; background: #1f1416; clip-path: polygon(0 0, 100% 50%, 0 100%, 25% 50%); pointer-events: none }
+.marker {
+  position: absolute;
+  width: 20px;
+  height: 18px;
+  margin: -9px -10px;
+  background: #1f1416;
+  clip-path: polygon(0 0, 100% 50%, 0 100%, 25% 50%);
+  pointer-events: none;
+}
 
-.corner button { display: grid; gap: 2px; width: 190px; margin-bottom: 4px; padding: 4px; border-radius: 8px; font: italic 0.95rem var(--font-heading); text-align: center; justify-content: stretch }
+.corner button {
+  display: grid;
+  gap: 2px;
+  width: 190px;
+  margin-bottom: 4px;
+  padding: 4px;
+  border-radius: 8px;
+  font: italic 0.95rem var(--font-heading);
+  text-align: center;
+  justify-content: stretch;
+}
 .corner .marker { scale: 0.6 }
 
-dialog.album { width: min(100vw - 16px, (100dvh - 170px) * 1.3125 + 290px, 80rem); min-width: min(100vw - 16px, 44rem); max-width: none; max-height: none; height: min(100dvh - 24px, 56rem); padding: 16px 22px 22px }
+dialog.album {
+  width: min(100vw - 16px, (100dvh - 170px) * 1.3125 + 290px, 80rem);
+  min-width: min(100vw - 16px, 44rem);
+  max-width: none;
+  max-height: none;
+  height: min(100dvh - 24px, 56rem);
+  padding: 16px 22px 22px;
+}
 .album > header { display: flex; flex-wrap: wrap; align-items: center; gap: 8px 24px }
 .album > header h2 { margin: 0 }
 .album > header > .icon { margin-left: auto }
 
-.plan-page { display: grid; grid-template-columns: minmax(0, 1fr) 220px; gap: 22px; align-items: start }
+.plan-page {
+  display: grid;
+  grid-template-columns: minmax(0, 1fr) 220px;
+  gap: 22px;
+  align-items: start;
+}
 .above-zoom-buttons { padding-bottom: 44px }
 .plan-key { --gap: 12px; font-size: 0.9rem }
 .plan-key p { margin: 0; color: var(--soft-ink) }
 .plan-key .segmented button { flex: 1 }
 .weeks { display: grid; grid-template-columns: 1fr 1fr; gap: 4px }
-.weeks button { justify-content: start; gap: 6px; padding: 0 8px; border: 2px solid transparent; background: var(--shade); color: var(--ink); white-space: nowrap }
+.weeks button {
+  justify-content: start;
+  gap: 6px;
+  padding: 0 8px;
+  border: 2px solid transparent;
+  background: var(--shade);
+  color: var(--ink);
+  white-space: nowrap;
+}
 .weeks button[aria-pressed=true] { border-color: var(--ink) }
 .weeks i { flex: none; width: 15px; height: 15px; border: 1px solid var(--ink); border-radius: 4px }
-.pointed { display: grid; align-content: center; min-height: 92px; padding: 8px 12px; border: 2px dashed #d9c5a3; border-radius: var(--radius) }
+.pointed {
+  display: grid;
+  align-content: center;
+  min-height: 92px;
+  padding: 8px 12px;
+  border: 2px dashed #d9c5a3;
+  border-radius: var(--radius);
+}
 
 /* The album's other pages */
 
@@ -186,7 +365,12 @@ dialog.album { width: min(100vw - 16px, (100dvh - 170px) * 1.3125 + 290px, 80rem
 .shelf .urgent .prospect { color: var(--primary-text); font-weight: 700 }
 
 .week-strip { display: inline-flex; gap: 2px; margin-right: 10px; vertical-align: middle }
-.week-strip i { width: 14px; height: 14px; border-radius: 4px; box-shadow: inset 0 0 0 1px #43292b33 }
+.week-strip i {
+  width: 14px;
+  height: 14px;
+  border-radius: 4px;
+  box-shadow: inset 0 0 0 1px #43292b33;
+}
 
 /* Small screens */
 

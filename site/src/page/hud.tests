@@ -1,4 +1,4 @@
-import test_tabs { css, wait }
+import test_tabs { browser_only, css, wait }
 import ../rules/keepsake { Keepsake }
 import ../rules/samples { at }
 import ../visits { east, hold, north, place, visit }
@@ -48,6 +48,17 @@ test "keeping on looking leads to what would be outgrown, and not to what's near
   tab.click("Follow")
   wait(9s)
   expect tab.texts(css(".find h3")) == ["A crumb of cheese"]
+}
+
+test "the keys still work once the last find has disabled the button that had the focus" {
+  browser_only()
+  tab = visit(:eight, at(22, 18), east, found: Keepsake.all.filter(it => it != :red_sock))
+  tab.click("Sniff")
+  tab.click("Follow")
+  wait(2s)
+  expect tab.is_disabled("Sniff") and place(tab) == "Under the dresser"
+  hold(tab, "down", 1s)
+  expect place(tab) == "The hall"
 }
 
 test "with nothing in reach, there's nothing to sniff, and a nap is suggested" {

@@ -17,11 +17,11 @@ import ./steering
 // What's in front of the view. Time passes only while the puppy is exploring.
 pub type Screen =
   | exploring
-  | bedtime(last_chances: List<Keepsake>)
   | welcome
   | album
   | ending
   | moving
+  | bedtime(last_chances: List<Keepsake>)
   | night
   | morning(before: Age, was_carried: Bool)
 
@@ -131,12 +131,15 @@ fn tick(seconds: F64) {
     @stopped_by = barriers(@home, @game, side)
   }
 
-  if @game.spot == spot { return }
+  if @game.spot != spot { arrive(@found.get(find_count)) }
+}
+
+// The puppy has reached another tile, and may have found something there.
+fn arrive(new_find: Keepsake?) {
   if @body.hop is not none { sound.hop() }
   @stopped_by = []
   save()
-  if @game.finds.size == find_count { return }
-  keepsake = @found[find_count]
+  keepsake = new_find else return
   show_off(keepsake)
   if @scent?.keepsake == keepsake { lose_scent() }
 }

@@ -134,7 +134,8 @@ pub fn draw_names(pen: Pen, home: Home) {
 // The first row of a frame where no keepsake's mark could cover a name.
 fn clear_row(home: Home, frame: Frame) -> Frame? {
   spots = Keepsake.all.map(keepsake => home.house.spot_of(keepsake))
-  List.filled_by(frame.deep, v => frame.part(0, v, frame.wide, 1))
+  List
+    .filled_by(frame.deep, v => frame.part(0, v, frame.wide, 1))
     .first_where(row => not spots.any(spot => row.area().overlaps(tile_of(spot))))
 }
 

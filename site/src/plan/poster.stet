@@ -18,7 +18,8 @@ pub fn draw_poster(pen: Pen, home: Home, age: Age, found: [Keepsake]) {
   pen.fill_style = "#f9eed8"
   pen.fill_rect(0, 0, poster_width, poster_height)
   write(pen, "The House at Puppy Height", poster_width / 2.0, 76.0, "bold 64px")
-  summary = "House No. {home.number}, at {age.weeks} weeks old, with {found.size} of {Keepsake.all.size} keepsakes"
+  tally = "{found.size} of {Keepsake.all.size} keepsakes"
+  summary = "House No. {home.number}, at {age.weeks} weeks old, with {tally}"
   write(pen, summary, poster_width / 2.0, 138.0, "italic 30px")
   for layer in Layer.all {
     sheet = Sheet { layer }
