@@ -46,9 +46,6 @@ pub fn Home.whereabouts(self, keepsake: Keepsake) -> Text {
   if place.fit == :roomy { "In the {room}" } else { "{place.name} ({room})" }
 }
 
-// The first piece of that kind. Every house has every kind.
-pub fn Home.piece(self, kind: Kind) -> Piece { first_of(@pieces, kind) }
-
 pub fn build(number: HouseNumber) -> Home {
   var rng = random.new(number)
   for _ in 0..most_drafts {
@@ -107,6 +104,6 @@ fn spot_on(pieces: [Piece], nook: Nook) -> Spot {
   spot_in(first_of(pieces, kind).frame.part(u, v, 1, 1).area(), layer)
 }
 
-fn first_of(pieces: [Piece], kind: Kind) -> Piece {
+pub fn first_of(pieces: [Piece], kind: Kind) -> Piece {
   pieces.first_where(piece => piece.kind == kind) else panic("every house has {kind.noun}")
 }

@@ -1,4 +1,4 @@
-import test_tabs { browser_only, css, wait }
+import test_tabs { css, wait }
 import ../rules/keepsake { Keepsake }
 import ../rules/samples { at }
 import ../visits { east, hold, north, place, visit }
@@ -51,7 +51,6 @@ test "keeping on looking leads to what would be outgrown, and not to what's near
 }
 
 test "the keys still work once the last find has disabled the button that had the focus" {
-  browser_only()
   tab = visit(:eight, at(22, 18), east, found: Keepsake.all.filter(it => it != :red_sock))
   tab.click("Sniff")
   tab.click("Follow")

@@ -1,5 +1,5 @@
 import ../home/furniture { Kind }
-import ../home/home { build }
+import ../home/home { build, first_of }
 import ../home/places { spot_in }
 import ../rules/keepsake { Keepsake }
 import ../rules/survey { survey }
@@ -7,7 +7,7 @@ import ../rules/survey { survey }
 // What a puppy is told on walking into the front of a piece in house 27, a tile from its end.
 fn bump_into(kind: Kind, age: Age) -> List<Text> {
   home = build(27)
-  frame = home.piece(kind).frame
+  frame = first_of(home.pieces, kind).frame
   var game = Game(home.house)
   while game.age != age { _ = game.sleep(Keepsake.all) }
   layout = home.house.layout

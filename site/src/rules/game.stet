@@ -24,6 +24,7 @@ pub proof fn is_never_trapped(game: Game, goal: Spot) {
     can_walk(game.house.layout, game.age, game.spot, goal)
   }
 
+  // It came from its basket, so it can retrace its steps and set out again from there.
   ends_with_room(game.house.layout, game.age, game.house.basket, game.spot)
   can_go_back(game.house.layout, game.age, game.house.basket, game.spot)
   if game.house.is_open(game.age, goal) {

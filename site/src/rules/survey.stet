@@ -20,9 +20,6 @@ pub fn survey(layout: Layout, age: Age, start: Spot) -> Survey {
   proof can_stay(layout, age, start)
 
   while done < queue.size {
-    invariant distances.size == spot_count and 0 <= done <= queue.size
-    invariant distances[start] is not none
-    invariant every spot in queue { can_walk(layout, age, start, spot) }
     invariant every spot: Spot { (distances[spot] is not none) == queue.has(spot) }
     invariant every i in 0..done { is_surrounded(layout, age, distances, queue[i]) }
 
@@ -30,6 +27,7 @@ pub fn survey(layout: Layout, age: Age, start: Spot) -> Survey {
     done += 1
   }
 
+  // No step leads out of what was reached, so no walk does, and nothing has been missed.
   prove is_closed(layout, age, distances)
   prove every spot: Spot {
     if can_walk(layout, age, start, spot) { distances[spot] is not none }
@@ -64,15 +62,8 @@ fn spread(
   claim every spot: Spot { (distances[spot] is not none) == queue.has(spot) }
 
   distance = distances[from] else panic("a queued spot has a distance")
-  around = neighbors(from)
-  for at, to in around {
-    invariant distances.size == spot_count
-    invariant queue.size >= old queue.size and queue[..old queue.size] == old queue
+  for to in neighbors(from) {
     invariant every spot in queue { can_walk(layout, age, start, spot) }
-    invariant every spot: Spot { (distances[spot] is not none) == queue.has(spot) }
-    invariant every spot in around[..at] {
-      if layout.can_step(age, from, spot) { distances[spot] is not none }
-    }
 
     if distances[to] is none and layout.can_step(age, from, to) {
       proof can_go_on(layout, age, start, from, to)

@@ -39,8 +39,6 @@ pub proof fn can_go_on(layout: Layout, age: Age, from: Spot, via: Spot, to: Spot
 proof fn walk_shows(layout: Layout, age: Age, path: [Spot], from: Spot, to: Spot) {
   require is_walk(layout, age, path, from, to)
   claim can_walk(layout, age, from, to)
-
-  prove is_walk(layout, age, Walk { path }.path, from, to)
 }
 
 // Wherever the puppy has walked to, it can walk back.
@@ -87,6 +85,7 @@ pub spec fn is_closed(layout: Layout, age: Age, marks: [Int?]) -> Bool {
   }
 }
 
+// A walk that starts on such marks stays on them, one step after another.
 pub proof fn cannot_leave(layout: Layout, age: Age, marks: [Int?], from: Spot, to: Spot) {
   require is_closed(layout, age, marks) and marks[from] is not none
   claim if can_walk(layout, age, from, to) { marks[to] is not none }
@@ -118,6 +117,7 @@ pub proof fn ends_with_room(layout: Layout, age: Age, from: Spot, to: Spot) {
   require fits(age, layout.spaces[from])
   claim if can_walk(layout, age, from, to) { fits(age, layout.spaces[to]) }
 
+  // Its last step needs room at both ends.
   prove every walk: Walk {
     if is_walk(layout, age, walk.path, from, to) { fits(age, layout.spaces[to]) }
   } by {
