@@ -1,6 +1,7 @@
 import test_tabs { BrowserTab, becomes_true, css, wait }
-import ../plan/sheet { week_color }
+import ../plan/sheet { shut_color, week_color }
 import ../rules/age { Age }
+import ../rules/keepsake { Keepsake }
 import ../rules/samples { at }
 import ../visits { north, visit }
 
@@ -15,13 +16,17 @@ fn open_plan() -> BrowserTab {
   tab
 }
 
+fn color_on(tab: BrowserTab, canvas: Str, column: F64, row: F64) -> Text {
+  size = tab.bounding_box(canvas).width / 42.0
+  color = tab.color_at(canvas, column * size, row * size)
+  "#{color.r.hex(2)}{color.g.hex(2)}{color.b.hex(2)}"
+}
+
 // The weeks whose colors are on the plan, from one corner of a tile to the other.
 fn weeks_on(tab: BrowserTab, column: Int, row: Int) -> List<Int> {
-  size = tab.bounding_box(plan).width / 42.0
   seen = List.filled_by(22, i => {
     share = 0.1 + 0.8 * F64(i) / 21.0
-    color = tab.color_at(plan, (F64(column) + share) * size, (F64(row) + share) * size)
-    "#{color.r.hex(2)}{color.g.hex(2)}{color.b.hex(2)}"
+    color_on(tab, plan, F64(column) + share, F64(row) + share)
   })
 
   Age.all.filter(age => seen.has(week_color(age))).map(age => age.weeks)
@@ -112,4 +117,23 @@ test "the plan can be zoomed and dragged, and still says what's pointed at" {
   expect after.x < before.x - 50.0
   tab.point_at(plan, 23.5 * after.width / 42.0, 17.5 * after.width / 42.0)
   expect tab.texts(css(".pointed strong")) == ["Under the dresser"]
+}
+
+test "the small plan shows what's open this week, and where the puppy is" {
+  small = css(".corner .plan-picture canvas")
+  tab = visit(:thirteen, at(30, 22), north)
+  expect color_on(tab, small, 4.0, 23.5) == week_color(:thirteen)  // On the sofa.
+  expect color_on(tab, small, 24.0, 18.0) == shut_color            // Under the dresser.
+
+  (sheet, marker) = (tab.bounding_box(small), tab.bounding_box(css(".corner .marker")))
+  expect ((marker.x + marker.width / 2.0 - sheet.x) / sheet.width * 42.0).is_near(30.5, 0.1)
+  expect ((marker.y + marker.height / 2.0 - sheet.y) / sheet.height * 32.0).is_near(22.5, 0.1)
+}
+
+test "the plan marks where a keepsake was found, and gives away no others" {
+  tab = visit(:eight, at(21, 22), north, found: [:cheese])
+  tab.click("Keepsake plan")
+  wait(200ms)
+  expect color_on(tab, plan, 26.4, 15.65) == Keepsake.cheese.color
+  expect color_on(tab, plan, 24.5, 18.1) == week_color(:eight)
 }

@@ -66,3 +66,10 @@ test "with nothing in reach, there's nothing to sniff, and a nap is suggested" {
   tab.press("f")
   expect tab.is_disabled("Sniff")
 }
+
+test "the arrow points along the scent" {
+  // The way to the sock is due east, which is a quarter turn to the right.
+  tab = visit(:eight, at(21, 18), north, found: [:striped_sock])
+  tab.click("Sniff")
+  expect (tab.attribute(css(".needle"), "style") else "").contains("rotate: 1.570")
+}
