@@ -73,3 +73,14 @@ test "the arrow points along the scent" {
   tab.click("Sniff")
   expect (tab.attribute(css(".needle"), "style") else "").contains("rotate: 1.570")
 }
+
+test "a scent doesn't last the night, since its way may have closed" {
+  tab = visit(:eight, at(21, 22), north)
+  tab.click("Sniff")
+  expect tab.count(css(".hint p")) == 1
+  tab.click("Sleep")
+  tab.click("Sleep anyway")
+  wait(3s)
+  tab.click("Get up")
+  expect tab.count(css(".hint p")) == 0 and tab.is_enabled("Sniff")
+}
