@@ -7,8 +7,6 @@
   --shade: #f4e6cb;
   --ink: #43292b;
   --soft-ink: #7a5a50;
-  --background: light-dark(#fff8ea, #241a18);
-  --card: light-dark(#fff8ea, #241a18);
   --radius: 14px;
   --font-heading: "Iowan Old Style", "Palatino Linotype", Palatino, Georgia, serif;
   --edge: clamp(8px, 1.6vw, 18px);
@@ -16,6 +14,8 @@
 
 h1, h2, h3 { font-family: var(--font-heading); letter-spacing: 0 }
 body { background: #cf9a5c; color: var(--ink); overflow: hidden }
+
+main.light { color: var(--ink) }
 
 .panel {
   background: var(--paper);
@@ -364,6 +364,7 @@ dialog.album {
 .shelf .urgent { outline-color: var(--primary) }
 .shelf .urgent .prospect { color: var(--primary-text); font-weight: 700 }
 
+.places, .places :is(table, tr, th, td) { background: var(--paper) }
 .week-strip { display: inline-flex; gap: 2px; margin-right: 10px; vertical-align: middle }
 .week-strip i {
   width: 14px;
