@@ -34,6 +34,7 @@ pub proof fn is_never_trapped(game: Game, goal: Spot) {
 
 pub fn Game.new(take house: Frozen<House>) -> Game {
   claim result.age == :eight and result.spot == house.basket and result.finds.size == 0
+  claim identical(result.house, house)
 
   proof can_stay(house.layout, :eight, house.basket)
   Game { spot: house.basket, house, age: :eight, finds: Map() }
@@ -47,6 +48,7 @@ pub fn Game.resume(
   take finds: Map<Keepsake, Age>,
 ) -> Game {
   claim result.age == age and identical(result.finds, finds)
+  claim identical(result.house, house)
   claim result.spot == if house.is_open(age, spot) { spot } else { house.basket }
 
   proof can_stay(house.layout, age, house.basket)

@@ -34,6 +34,13 @@ pub fn House.new(take layout: Layout, basket: Spot, take hiding_spots: HidingSpo
       any age: Age { can_walk(layout, age, basket, spot) }
     })
 
+  // It's the house that was proposed, with each keepsake in its own spot.
+  claim if result is some(house) {
+    identical(house.layout, layout)
+      and house.basket == basket
+      and every keepsake: Keepsake { house.spot_of(keepsake) == hiding_spots[Int(keepsake)] }
+  }
+
   surveys = Age.all.map(age => survey(layout, age, basket))
   if not fits(:fourteen, layout.spaces[basket]) { return none }
   if not hiding_spots.all(spot => Age.all.any(age => surveys[Int(age)].reaches(spot))) {
