@@ -16,6 +16,18 @@ test "a puppy that was saved where it can't be is put in its basket" {
   expect place(visit(:twelve, each(at(23, 17), at(0, 0)), east)) == "In your basket"
 }
 
+test "a puppy that was saved on an unfound keepsake has found it, and sniffs out the next" {
+  tab = visit(:eight, at(24, 18), east)
+  expect place(tab) == "Under the dresser"
+  tab.click("Sniff")
+  expect not tab.has_text(css(".hint p"), " 0 feet")
+  expect tab.texts(css(".tally li")) == ["Socks: 1/7", "Crumbs: 0/7", "Warm spots: 0/7"]
+  tab.click("Follow")
+  wait(9s)
+  tab.reload()
+  expect tab.texts(css(".tally li")) == ["Socks: 2/7", "Crumbs: 0/7", "Warm spots: 0/7"]
+}
+
 test "a save that can't be read gives a new puppy" {
   tab = open_saved(`{"outing": {"house": 0}}`)
   expect place(tab) == "In your basket" and age_shown(tab) == "8 weeks old"

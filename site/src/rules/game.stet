@@ -14,6 +14,10 @@ pub type Game {
 }
   // The puppy is always somewhere that it could have walked to at its present size.
   claim can_walk(@house.layout, @age, @house.basket, @spot)
+  // It never stands on a keepsake that it hasn't found, so there's always a step that finds one.
+  claim every keepsake: Keepsake {
+    if @house.spot_of(keepsake) == @spot { @finds.has(keepsake) }
+  }
 
 // The puppy is never trapped. It fits where it is, and can walk to its basket and to everywhere
 // that the plan shows as open.
@@ -40,19 +44,22 @@ pub fn Game.new(take house: Frozen<House>) -> Game {
   Game { spot: house.basket, house, age: :eight, finds: Map() }
 }
 
-// Picks up a saved game. What was saved may be wrong, so a spot that's out of reach won't do.
+// Picks up a saved game. What was saved may be wrong, so a spot that's out of reach won't do, and
+// a keepsake that's underfoot is found.
 pub fn Game.resume(
   take house: Frozen<House>,
   age: Age,
   spot: Spot,
   take finds: Map<Keepsake, Age>,
 ) -> Game {
-  claim result.age == age and identical(result.finds, finds)
-  claim identical(result.house, house)
+  claim result.age == age and identical(result.house, house)
   claim result.spot == if house.is_open(age, spot) { spot } else { house.basket }
+  claim has_picked_up(house, age, result.spot, finds, result.finds)
 
   proof can_stay(house.layout, age, house.basket)
-  Game { spot: if house.is_open(age, spot) { spot } else { house.basket }, house, age, finds }
+  start = if house.is_open(age, spot) { spot } else { house.basket }
+  pick_up(house, age, start, edit finds)
+  Game { house, age, spot: start, finds }
 }
 
 // Takes one step if the puppy can, and picks up whatever is there.
@@ -60,26 +67,44 @@ pub fn Game.step(edit self, to: Spot) -> Bool {
   claim result == (old @house).layout.can_step(old @age, old @spot, to)
   claim if result { @spot == to } else { identical(self, old self) }
   claim @age == old @age and identical(@house, old @house)
-
-  // The step finds what's there, and nothing else. Nothing that was found is forgotten.
-  claim every keepsake: Keepsake {
-    @finds.has(keepsake)
-      == ((old @finds).has(keepsake) or (result and @house.spot_of(keepsake) == to))
-  }
+  claim if result { has_picked_up(@house, @age, to, old @finds, @finds) }
 
   if not @house.layout.can_step(@age, @spot, to) { return false }
   proof can_go_on(@house.layout, @age, @house.basket, @spot, to)
   @spot = to
+  pick_up(@house, @age, to, edit @finds)
+  true
+}
+
+// What's at the spot is found at this age, and nothing else is. The earlier finds keep their ages
+// and their order, and stay first, which is how the page tells a new one.
+spec fn has_picked_up(
+  house: House,
+  age: Age,
+  spot: Spot,
+  before: Map<Keepsake, Age>,
+  after: Map<Keepsake, Age>,
+) -> Bool {
+  after.size >= before.size
+    and after.keys()[..before.size] == before.keys()
+    and every keepsake: Keepsake {
+      is_new = house.spot_of(keepsake) == spot and not before.has(keepsake)
+      after.get(keepsake) == if is_new { some(age) } else { before.get(keepsake) }
+    }
+}
+
+fn pick_up(house: House, age: Age, spot: Spot, edit finds: Map<Keepsake, Age>) {
+  claim has_picked_up(house, age, spot, old finds, finds)
+
   for at, keepsake in Keepsake.all {
+    invariant finds.size >= old finds.size and finds.keys()[..old finds.size] == (old finds).keys()
     invariant every other: Keepsake {
-      @finds.has(other)
-        == ((old @finds).has(other) or (Int(other) < at and @house.spot_of(other) == to))
+      is_new = Int(other) < at and house.spot_of(other) == spot and not (old finds).has(other)
+      finds.get(other) == if is_new { some(age) } else { (old finds).get(other) }
     }
 
-    if @house.spot_of(keepsake) == to and not @finds.has(keepsake) { @finds[keepsake] = @age }
+    if house.spot_of(keepsake) == spot and not finds.has(keepsake) { finds[keepsake] = age }
   }
-
-  true
 }
 
 // `last_chance` is in reach now and never again, and `later` is out of reach but won't stay so.

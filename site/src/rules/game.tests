@@ -17,6 +17,20 @@ test "a house whose basket would be outgrown is refused" {
   expect House(sketch(["d."]), at(0, 0), List.filled(Keepsake.all.size, at(1, 0))) is none
 }
 
+test "a house with a keepsake in the basket is refused" {
+  expect House(sketch([".."]), at(0, 0), List.filled(Keepsake.all.size, at(0, 0))) is none
+}
+
+test "a game that's resumed on a keepsake finds it then, unless it was found before" {
+  house = small_game().house
+  expect Game.resume(house, :nine, at(2, 1), Map()).prospect(:toast) == :found(:nine)
+  earlier = Map.of([Keepsake.toast], keepsake => (keepsake, Age.eight))
+  expect Game.resume(house, :nine, at(2, 1), earlier).prospect(:toast) == :found(:eight)
+
+  // At nine weeks the sock is out of reach, so a save can't put the puppy on it.
+  expect Game.resume(house, :nine, at(1, 0), Map()).prospect(:red_sock) == :outgrown
+}
+
 test "the puppy can't outgrow the sock without a warning about that sock" {
   var game = small_game()
   expect game.last_chances() == [:red_sock]

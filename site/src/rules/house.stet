@@ -27,11 +27,13 @@ pub type House {
   claim every spot in @hiding_spots {
     any age: Age { can_walk(@layout, age, @basket, spot) }
   }
+  // Nothing is hidden in the basket, where the puppy is put without taking a step.
+  claim every spot in @hiding_spots { spot != @basket }
 
 pub fn House.new(take layout: Layout, basket: Spot, take hiding_spots: HidingSpots) -> House? {
   claim (result is not none)
     == (fits(:fourteen, layout.spaces[basket]) and every spot in hiding_spots {
-      any age: Age { can_walk(layout, age, basket, spot) }
+      spot != basket and any age: Age { can_walk(layout, age, basket, spot) }
     })
 
   // It's the house that was proposed, with each keepsake in its own spot.
@@ -42,9 +44,13 @@ pub fn House.new(take layout: Layout, basket: Spot, take hiding_spots: HidingSpo
   }
 
   surveys = Age.all.map(age => survey(layout, age, basket))
-  if not fits(:fourteen, layout.spaces[basket]) { return none }
+  if not fits(:fourteen, layout.spaces[basket]) or hiding_spots.has(basket) { return none }
   if not hiding_spots.all(spot => Age.all.any(age => surveys[Int(age)].reaches(spot))) {
     return none
+  }
+
+  prove every age: Age {
+    every spot: Spot { surveys[Int(age)].reaches(spot) == can_walk(layout, age, basket, spot) }
   }
 
   House { layout, basket, hiding_spots, surveys }
@@ -52,6 +58,7 @@ pub fn House.new(take layout: Layout, basket: Spot, take hiding_spots: HidingSpo
 
 pub fn House.spot_of(self, keepsake: Keepsake) -> Spot {
   claim any age: Age { can_walk(@layout, age, @basket, result) }
+  claim result != @basket
 
   @hiding_spots[Int(keepsake)]
 }
