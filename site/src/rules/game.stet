@@ -111,9 +111,20 @@ fn pick_up(house: House, age: Age, spot: Spot, edit finds: Map<Keepsake, Age>) {
 pub type Prospect = found(Age) | in_reach | last_chance | later | outgrown
 
 pub fn Game.prospect(self, keepsake: Keepsake) -> Prospect {
+  spec spot = @house.spot_of(keepsake)
+  spec is_unfound = not @finds.has(keepsake)
+  claim every age: Age { (result == :found(age)) == (@finds.get(keepsake) == age) }
+  claim (result is :in_reach | :last_chance)
+    == (is_unfound and can_walk(@house.layout, @age, @house.basket, spot))
+  claim (result is :in_reach | :later) == (is_unfound and @house.is_open_after(@age, spot))
+
+  // The harm: the player is never told to give up on a keepsake that can still be had, or to wait
+  // for one that can't.
+  claim (result == :outgrown) == not can_still_have(self, keepsake)
+
   if @finds.get(keepsake) is some(age) { return :found(age) }
-  spot = @house.spot_of(keepsake)
-  match (@house.is_open(@age, spot), @house.is_open_after(@age, spot)) {
+  hiding_spot = @house.spot_of(keepsake)
+  match (@house.is_open(@age, hiding_spot), @house.is_open_after(@age, hiding_spot)) {
     (true, true) => :in_reach
     (true, false) => :last_chance
     (false, true) => :later
@@ -167,6 +178,10 @@ pub fn Game.sleep(edit self, warned_of: [Keepsake]) -> Night {
     @spot == if @house.is_open(@age, old @spot) { old @spot } else { @house.basket }
   }
 
+  // The morning says that the puppy was carried just when it has moved.
+  claim (result == :woke_in_basket) == (@spot != old @spot)
+  claim (result == :fully_grown) == (old @age == :fourteen)
+
   // The harm: nothing is ever lost without a warning.
   claim every keepsake: Keepsake {
     if can_still_have(old self, keepsake) and not warned_of.has(keepsake) {
@@ -176,10 +191,10 @@ pub fn Game.sleep(edit self, warned_of: [Keepsake]) -> Night {
 
   next = @age.next() else return :fully_grown
   if not @last_chances().all(keepsake => warned_of.has(keepsake)) { return :needs_warning }
+  proof can_stay(@house.layout, next, @house.basket)
   can_stay_put = @house.is_open(next, @spot)
   @age = next
   if can_stay_put { return :woke_in_place }
-  proof can_stay(@house.layout, next, @house.basket)
   @spot = @house.basket
   :woke_in_basket
 }

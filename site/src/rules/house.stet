@@ -50,7 +50,9 @@ pub fn House.new(take layout: Layout, basket: Spot, take hiding_spots: HidingSpo
   }
 
   prove every age: Age {
-    every spot: Spot { surveys[Int(age)].reaches(spot) == can_walk(layout, age, basket, spot) }
+    every spot: Spot {
+      surveys[Int(age)].reaches(spot) == can_walk(layout, age, basket, spot)
+    }
   }
 
   House { layout, basket, hiding_spots, surveys }
@@ -72,6 +74,7 @@ pub fn House.is_open(self, age: Age, spot: Spot) -> Bool {
 // The ages at which a spot can be reached, from the youngest.
 pub fn House.ages_at(self, spot: Spot) -> List<Age> {
   claim every age: Age { result.has(age) == can_walk(@layout, age, @basket, spot) }
+  claim every i in 1..result.size { result[i - 1].weeks < result[i].weeks }
 
   Age.all.filter(age => @is_open(age, spot))
 }

@@ -56,6 +56,19 @@ pub fn obstacle(age: Age, from: Space, to: Space) -> Obstacle? {
       and to.level + age.height <= from.ceiling
       and from.level + age.height <= to.ceiling)
 
+  // The player is given a real measurement, and one that the puppy really can't manage.
+  claim match result {
+    none => true
+    some(:too_high(inches)) => from.level + inches == to.level and inches > age.jump
+    some(:too_far_down(inches)) => from.level - inches == to.level and inches > age.jump
+    some(:too_low(inches)) => inches < age.height and is_headroom(inches, from, to)
+    some(:too_narrow(inches)) => inches < age.width and inches == min(from.width, to.width)
+  }
+
+  // What's out of the puppy's jump is called that, whatever room there is beyond.
+  claim (result is some(:too_high(_) | :too_far_down(_)))
+    == ((to.level - from.level).abs() > age.jump)
+
   rise = to.level - from.level
   headroom = min(from.ceiling, to.ceiling) - max(from.level, to.level)
   width = min(from.width, to.width)
@@ -68,12 +81,29 @@ pub fn obstacle(age: Age, from: Space, to: Space) -> Obstacle? {
   none
 }
 
+// Whether this is the least room that either ceiling leaves over either level.
+spec fn is_headroom(inches: Int, a: Space, b: Space) -> Bool {
+  gaps = [a.ceiling - a.level, a.ceiling - b.level, b.ceiling - a.level, b.ceiling - b.level]
+  gaps.has(inches) and every gap in gaps { inches <= gap }
+}
+
 pub type Spaces = List<Space> where it.size == spot_count
 pub data Layout { spaces: Spaces }
 
 pub fn Layout.solid() -> Layout { Layout { spaces: List.filled(spot_count, Space {}) } }
 
 pub fn Layout.can_step(self, age: Age, from: Spot, to: Spot) -> Bool {
+  // Every claim about reach rests on this function, so the rule is spelled out apart from it.
+  spec across = column_of(to) - column_of(from)
+  spec down = row_of(to) - row_of(from)
+  spec here = @spaces[from]
+  spec there = @spaces[to]
+  claim result
+    == ((across, down) is (0, -1 | 1) | (-1 | 1, 0)
+      and (there.level - here.level).abs() <= age.jump
+      and age.width <= min(here.width, there.width)
+      and max(here.level, there.level) + age.height <= min(here.ceiling, there.ceiling))
+
   are_side_by_side(from, to) and obstacle(age, @spaces[from], @spaces[to]) is none
 }
 
