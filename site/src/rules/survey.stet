@@ -1,5 +1,6 @@
 // Finds everywhere that the puppy can walk to from one spot, and how far away it is.
 import ./age { Age }
+import ./distances { are_distances, is_surrounded, leads_back }
 import ./layout { Layout, Spot, neighbors, spot_count }
 import ./walks { can_go_on, can_stay, can_walk, cannot_leave, is_closed }
 
@@ -12,6 +13,7 @@ pub fn Survey.reaches(self, spot: Spot) -> Bool { @distances[spot] is not none }
 
 pub fn survey(layout: Layout, age: Age, start: Spot) -> Survey {
   claim every spot: Spot { result.reaches(spot) == can_walk(layout, age, start, spot) }
+  claim are_distances(layout, age, start, result.distances)
 
   var distances: List<Int?> = List.filled(spot_count, none)
   var queue: List<Spot> = [start]
@@ -22,6 +24,19 @@ pub fn survey(layout: Layout, age: Age, start: Spot) -> Survey {
   while done < queue.size {
     invariant every spot: Spot { (distances[spot] is not none) == queue.has(spot) }
     invariant every i in 0..done { is_surrounded(layout, age, distances, queue[i]) }
+    invariant distances[start] == 0
+    invariant every spot in queue { leads_back(layout, age, start, distances, spot) }
+
+    // The queue is in order of distance, and what's still waiting is within a foot of its end.
+    invariant every j in 0..queue.size {
+      every i in 0..j { feet_to(distances, queue[i]) <= feet_to(distances, queue[j]) }
+    }
+
+    invariant if done < queue.size {
+      every spot in queue {
+        feet_to(distances, spot) <= feet_to(distances, queue[done]) + 1
+      }
+    }
 
     spread(layout, age, start, queue[done], edit distances, edit queue)
     done += 1
@@ -38,10 +53,8 @@ pub fn survey(layout: Layout, age: Age, start: Spot) -> Survey {
   Survey { distances }
 }
 
-spec fn is_surrounded(layout: Layout, age: Age, distances: [Int?], from: Spot) -> Bool {
-  distances.size == spot_count and every to: Spot {
-    if layout.can_step(age, from, to) { distances[to] is not none }
-  }
+spec fn feet_to(distances: [Int?], spot: Spot) -> Int {
+  if spot < distances.size { distances[spot] else 0 } else { 0 }
 }
 
 // Queues the new spots that are one step from `from`.
@@ -57,7 +70,16 @@ fn spread(
   proved require every spot in queue { can_walk(layout, age, start, spot) }
   proved require every spot: Spot { (distances[spot] is not none) == queue.has(spot) }
   claim queue.size >= old queue.size and queue[..old queue.size] == old queue
-  claim is_surrounded(layout, age, distances, from)
+  claim distances.size == spot_count
+  claim every to: Spot {
+    if layout.can_step(age, from, to) { distances[to] is not none }
+  }
+
+  claim every spot in old queue { distances[spot] == (old distances)[spot] }
+  claim every i in old queue.size..queue.size {
+    distances[queue[i]] == feet_to(old distances, from) + 1 and layout.can_step(age, queue[i], from)
+  }
+
   claim every spot in queue { can_walk(layout, age, start, spot) }
   claim every spot: Spot { (distances[spot] is not none) == queue.has(spot) }
 

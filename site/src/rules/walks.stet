@@ -4,9 +4,9 @@ import ./age { Age }
 import ./layout { Layout, Spot, fits, spot_count }
 
 // This is a spec type so that a walk can be of any length.
-spec data Walk { path: List<Spot> }
+pub spec data Walk { path: List<Spot> }
 
-spec fn is_walk(layout: Layout, age: Age, path: [Spot], from: Spot, to: Spot) -> Bool {
+pub spec fn is_walk(layout: Layout, age: Age, path: [Spot], from: Spot, to: Spot) -> Bool {
   path.size > 0
     and path[0] == from
     and path[path.size - 1] == to
@@ -17,6 +17,15 @@ pub spec fn can_walk(layout: Layout, age: Age, from: Spot, to: Spot) -> Bool {
   opaque
 
   any walk: Walk { is_walk(layout, age, walk.path, from, to) }
+}
+
+// Each step is one foot.
+pub spec fn can_walk_in(layout: Layout, age: Age, from: Spot, to: Spot, most_feet: Int) -> Bool {
+  opaque
+
+  any walk: Walk {
+    is_walk(layout, age, walk.path, from, to) and walk.path.size - 1 <= most_feet
+  }
 }
 
 pub proof fn can_stay(layout: Layout, age: Age, spot: Spot) {
@@ -39,6 +48,18 @@ pub proof fn can_go_on(layout: Layout, age: Age, from: Spot, via: Spot, to: Spot
 proof fn walk_shows(layout: Layout, age: Age, path: [Spot], from: Spot, to: Spot) {
   require is_walk(layout, age, path, from, to)
   claim can_walk(layout, age, from, to)
+}
+
+pub proof fn walk_shows_feet(
+  layout: Layout,
+  age: Age,
+  path: [Spot],
+  from: Spot,
+  to: Spot,
+  most_feet: Int,
+) {
+  require is_walk(layout, age, path, from, to) and path.size - 1 <= most_feet
+  claim can_walk_in(layout, age, from, to, most_feet)
 }
 
 // Wherever the puppy has walked to, it can walk back.
