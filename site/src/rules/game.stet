@@ -36,6 +36,16 @@ pub proof fn is_never_trapped(game: Game, goal: Spot) {
   }
 }
 
+// Nor can it walk to anywhere that the plan shows as shut.
+pub proof fn reaches_just_what_is_open(game: Game, goal: Spot) {
+  claim can_walk(game.house.layout, game.age, game.spot, goal) == game.house.is_open(game.age, goal)
+
+  is_never_trapped(game, goal)
+  if can_walk(game.house.layout, game.age, game.spot, goal) {
+    can_cross(game.house.layout, game.age, game.spot, game.house.basket, goal)
+  }
+}
+
 pub fn Game.new(take house: Frozen<House>) -> Game {
   claim result.age == :eight and result.spot == house.basket and result.finds.size == 0
   claim identical(result.house, house)

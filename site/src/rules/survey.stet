@@ -2,18 +2,18 @@
 import ./age { Age }
 import ./distances { are_distances, is_surrounded, leads_back }
 import ./layout { Layout, Spot, neighbors, spot_count }
-import ./walks { can_go_on, can_stay, can_walk, cannot_leave, is_closed }
+import ./walks { can_go_on, can_stay, can_walk, cannot_leave, is_closed, is_walk }
 
 pub type Distances = List<Int?> where it.size == spot_count
 
 // The fewest steps from the start to each spot.
-pub data Survey { distances: Distances }
+pub data Survey { start: Spot, distances: Distances }
 
 pub fn Survey.reaches(self, spot: Spot) -> Bool { @distances[spot] is not none }
 
 pub fn survey(layout: Layout, age: Age, start: Spot) -> Survey {
   claim every spot: Spot { result.reaches(spot) == can_walk(layout, age, start, spot) }
-  claim are_distances(layout, age, start, result.distances)
+  claim result.start == start and are_distances(layout, age, start, result.distances)
 
   var distances: List<Int?> = List.filled(spot_count, none)
   var queue: List<Spot> = [start]
@@ -50,7 +50,7 @@ pub fn survey(layout: Layout, age: Age, start: Spot) -> Survey {
     cannot_leave(layout, age, distances, start, spot)
   }
 
-  Survey { distances }
+  Survey { start, distances }
 }
 
 spec fn feet_to(distances: [Int?], spot: Spot) -> Int {
@@ -98,8 +98,19 @@ fn spread(
 // The spots of a shortest walk to the survey's start, not counting `from`. It's empty if there's
 // no such walk.
 pub fn Survey.way_from(self, layout: Layout, age: Age, from: Spot) -> List<Spot> {
+  proved require are_distances(layout, age, @start, @distances)
+  claim never panics
+  claim terminates
+  claim result.size == (@distances[from] else 0)
+  claim if @reaches(from) { is_walk(layout, age, [from] + result, from, @start) }
+
   var way = List<Spot>(), here = from
   while @distances[here] is some(distance) and distance > 0 {
+    invariant is_walk(layout, age, [from] + way, from, here)
+    invariant @reaches(here) == @reaches(from)
+    invariant way.size + feet_to(@distances, here) == feet_to(@distances, from)
+    decreases feet_to(@distances, here)
+
     here = neighbors(here)
         .first_where(to => @distances[to] == distance - 1 and layout.can_step(age, here, to))
       else panic("every spot was reached from a nearer one")

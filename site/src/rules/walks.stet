@@ -74,6 +74,21 @@ pub proof fn can_go_back(layout: Layout, age: Age, from: Spot, to: Spot) {
   }
 }
 
+// The way back is no longer.
+pub proof fn can_go_back_in(layout: Layout, age: Age, from: Spot, to: Spot, most_feet: Int) {
+  claim if can_walk_in(layout, age, from, to, most_feet) {
+    can_walk_in(layout, age, to, from, most_feet)
+  }
+
+  prove every walk: Walk {
+    if is_walk(layout, age, walk.path, from, to) and walk.path.size - 1 <= most_feet {
+      can_walk_in(layout, age, to, from, most_feet)
+    }
+  } by {
+    walk_shows_feet(layout, age, walk.path.reversed(), to, from, most_feet)
+  }
+}
+
 // Two walks from one spot make a walk between their ends.
 pub proof fn can_cross(layout: Layout, age: Age, home: Spot, from: Spot, to: Spot) {
   require can_walk(layout, age, home, from) and can_walk(layout, age, home, to)
