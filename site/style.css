@@ -415,6 +415,24 @@ dialog.album {
   dialog.illustrated[open] { grid-template-columns: 150px 1fr }
 }
 
+/* A dialog opens scrolled to its focused button, so a warning that overflowed would hide its top. */
+@media (max-height: 680px) {
+  dialog.warning {
+    width: min(46rem, 100vw - 16px);
+    max-width: none;
+    max-height: calc(100dvh - 8px);
+    padding: 10px 14px;
+    font-size: 0.9rem;
+    line-height: 1.25;
+  }
+  dialog.warning > * { margin: 0 }
+  dialog.warning > * + * { margin-top: 6px }
+  dialog.warning h2 { font-size: 1.25rem }
+  .at-risk { grid-template-columns: repeat(auto-fit, minmax(15rem, 1fr)); gap: 4px }
+  .at-risk li { gap: 8px; padding: 3px 8px }
+  .at-risk .figure { width: 36px; height: 36px }
+}
+
 @media (prefers-reduced-motion: reduce) {
   .find, .woof, .asleep { animation: none }
 }

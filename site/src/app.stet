@@ -9,6 +9,12 @@ import ./page/session
 import ./page/stage { Stage }
 import ./page/steering
 import ./page/welcome { Welcome }
+import ./rules/game { Game }
+
+// The puppy only grows while the bedtime screen is up, and the rules get the very list that's on
+// it.
+claim before session.grow(warned_of) { session.screen is :bedtime(shown) and shown == warned_of }
+claim never uses Game.sleep except [session.grow]
 
 var listener = shortcuts.Listener()
 

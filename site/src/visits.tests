@@ -1,4 +1,4 @@
-// Helpers for the page tests, which all play in house 27:
+// Helpers for the page tests, which play in house 27 unless they name another. In that one:
 //
 // - The basket is at column 22 and row 25, and the stairs start at columns 17 to 19 of row 19.
 // - The dresser has 8 inches under it, at columns 23 and 24 of rows 16 to 19.
@@ -6,19 +6,23 @@
 import json
 import math { pi }
 import test_tabs { BrowserTab, css, open_blank_tab, wait }
+import ./home/home { HouseNumber }
 import ./play/saved { Find, Outing, Saved }
 import ./rules/age { Age }
 import ./rules/keepsake { Keepsake }
 import ./rules/layout { Spot }
+
+// This is inside a wall in every house, so a puppy that's saved there starts in its basket.
+pub const nowhere: Spot = 0
 
 pub const east = 0.0
 pub const west = pi
 pub const north = -pi / 2.0
 
 // Opens the page with a saved game, in which all that's found was found at eight weeks.
-pub fn visit(age: Age, spot: Spot, heading: F64, found: [Keepsake] = []) -> BrowserTab {
+pub fn visit(age: Age, spot: Spot, heading: F64, found: [Keepsake] = [], house: HouseNumber = 27) -> BrowserTab {
   finds = found.map(keepsake => Find { keepsake, age: :eight })
-  open_saved(json.encode(Saved { outing: Outing { house: 27, age, spot, heading, finds } }))
+  open_saved(json.encode(Saved { outing: Outing { house, age, spot, heading, finds } }))
 }
 
 // The tab is muted, since a test that makes a sound has to run in Chromium, which is slower.

@@ -19,7 +19,11 @@ pub view Bedtime(last_chances: List<Keepsake>) {
     session.show(:exploring)
   }
 
-  <dialog.Dialog aria-label={@title} on.close={session.show(:exploring)}>
+  <dialog.Dialog
+    class.warning={not last_chances.is_empty()}
+    aria-label={@title}
+    on.close={session.show(:exploring)}
+  >
     <h2>{@title}</h2>
     if last_chances.is_empty() {
       <p>"You'll wake up a week older. You won't outgrow anything that's still to be found."</p>
@@ -39,11 +43,9 @@ pub view Bedtime(last_chances: List<Keepsake>) {
     <footer>
       if last_chances.is_empty() {
         <button on.click={session.show(:exploring)}>"Not yet"</button>
-        <button class="primary" autofocus on.click={session.go_to_sleep(last_chances)}>
-          "Sleep and grow"
-        </button>
+        <button class="primary" autofocus on.click={session.go_to_sleep()}>"Sleep and grow"</button>
       } else {
-        <button on.click={session.go_to_sleep(last_chances)}>"Sleep anyway"</button>
+        <button on.click={session.go_to_sleep()}>"Sleep anyway"</button>
         <button class="primary" autofocus on.click={keep_looking()}>"Keep looking"</button>
       }
     </footer>

@@ -1,6 +1,9 @@
 import test_tabs { css, open_tab, role, wait }
+import ../home/home { build }
+import ../rules/age { Age }
+import ../rules/keepsake { Keepsake }
 import ../rules/samples { at }
-import ../visits { age_shown, east, hold, north, place, visit }
+import ../visits { age_shown, east, hold, north, nowhere, place, visit }
 
 with test_tabs
 
@@ -75,4 +78,50 @@ test "a question about a week that another tab has slept through is withdrawn" {
   second.click("Sleep and grow")
   wait(3s)
   expect first.count(role(:dialog)) == 0 and age_shown(first) == "9 weeks old"
+}
+
+test "in other houses too, each keepsake is named on the last night before it's outgrown" {
+  set_time_limit(3m)
+  number = each(3, 500, 999)
+  found: List<Keepsake> = each([], [:red_sock, :cheese, :seed_bed, :baby_sock])
+  home = build(number)
+  tab = visit(:eight, nowhere, north, found: found, house: number)
+  for age in Age.all[..6] {
+    at_risk = Keepsake.all.filter(keepsake => {
+      not found.has(keepsake) and home.house.ages_at(home.house.spot_of(keepsake)).last() == age
+    })
+
+    tab.click("Sleep")
+    expect tab.texts(css(".at-risk strong")) == at_risk.map(keepsake => "{keepsake.title}")
+    expect tab.texts(css(".at-risk small")) == at_risk.map(keepsake => home.whereabouts(keepsake))
+    expect tab.texts(css("dialog h2")) == [
+      match at_risk.size {
+        0 => "Ready to grow?"
+        1 => "Wait! You'll outgrow 1 keepsake"
+        else => "Wait! You'll outgrow {at_risk.size} keepsakes"
+      },
+    ]
+    tab.click(if at_risk.is_empty() { "Sleep and grow" } else { "Sleep anyway" })
+    wait(2400ms)
+    tab.click("Get up")
+    expect age_shown(tab) == "{age.weeks + 1} weeks old"
+  }
+}
+
+// No house has a longer warning than house 3's five keepsakes at ten weeks.
+test "on a phone, the whole of the longest warning is in sight along with its buttons" {
+  set_time_limit(2m)
+  tab = visit(:ten, nowhere, north, house: 3)
+  (width, height) = each((360, 700), (320, 500), (740, 360), (568, 280))
+  tab.resize(width, height)
+  tab.click("Sleep")
+  wait(1s)
+  frame = tab.bounding_box(role(:dialog))
+  expect 0.0 <= frame.y <= F64(height) - frame.height
+  boxes = tab.bounding_boxes(css("dialog :is(h2, li, footer button)"))
+  expect boxes.size == 1 + 5 + 2
+  for box in boxes {
+    expect frame.x <= box.x <= frame.x + frame.width - box.width
+    expect frame.y <= box.y <= frame.y + frame.height - box.height
+  }
 }

@@ -8,8 +8,10 @@ import ../play/ground { legs_of }
 import ../play/saved { Outing, Saved }
 import ../play/scent { Scent, nearest }
 import ../rules/age { Age }
-import ../rules/game { Game }
+import ../rules/game { Game, Night }
+import ../rules/house { House }
 import ../rules/keepsake { Keepsake }
+import ../rules/layout { Spot }
 import ../scene/scene { Scene }
 import ./sound
 import ./steering
@@ -55,6 +57,22 @@ pub live within_reach = @game.within_reach()
 pub live way = @scent?.way(@game) else []
 pub live place = @home.place_at(@game.spot) else panic("the puppy is never inside anything solid")
 live legs = legs_of(@home.pieces)
+
+// Whatever handler has just run, these vars agree with each other. Keepsakes stand in for the whole
+// house, which is too large to compare after every frame.
+tested claim hiding_spots(@game.house) == hiding_spots(@home.house)
+tested claim if @screen is :bedtime(shown) { shown == @game.last_chances() }
+tested claim if @is_following { @scent is not none }
+
+tested claim if @scent is some(scent) {
+  scent.age == @age
+    and hiding_spots(scent.house) == hiding_spots(@game.house)
+    and not @found.has(scent.keepsake)
+}
+
+fn hiding_spots(house: House) -> List<Spot> {
+  Keepsake.all.map(keepsake => house.spot_of(keepsake))
+}
 
 pub fn any_house() -> HouseNumber { 1 + Random.below(last_number) }
 
@@ -157,12 +175,15 @@ pub fn get_sleepy() {
   show(if @age == :fourteen { :ending } else { :bedtime(@game.last_chances()) })
 }
 
-// `warned_of` is the list that the player was shown.
-pub action go_to_sleep(warned_of: List<Keepsake>) {
+// app.stet has the claims about when this may be called.
+pub fn grow(warned_of: [Keepsake]) -> Night { @game.sleep(warned_of) }
+
+pub action go_to_sleep() {
   skip if running
 
+  :bedtime(last_chances) = @screen else return
   before = @age
-  night = @game.sleep(warned_of)
+  night = grow(last_chances)
   if night is :needs_warning | :fully_grown { return get_sleepy() }
   was_carried = night == :woke_in_basket
   @body = Body {
