@@ -1,6 +1,6 @@
 import ../rules/age { Age }
 import ../rules/game { Game }
-import ../rules/layout { spot_count }
+import ../rules/layout { Space, fits, spot_count }
 import ../rules/survey { survey }
 
 fn weeks_in(home: Home, name: Str) -> List<Int> {
@@ -37,9 +37,69 @@ fn expect_good_house(home: Home) {
   }
 }
 
+// Where the warning says that each keepsake is, in the order of `Keepsake.all`.
+const directions: List<Text> = [
+  "Under the dresser (hall)",
+  "Under the potting bench (porch)",
+  "Under the stairs (hall)",
+  "Under the bed (bedroom)",
+  "On the laundry (bedroom)",
+  "Beside the wardrobe (bedroom)",
+  "Under the crib (nursery)",
+  "Under the kitchen table (kitchen)",
+  "Under the sofa (living room)",
+  "Beside the fridge (kitchen)",
+  "Under the high chair (kitchen)",
+  "On the coffee table (living room)",
+  "On the toy box (nursery)",
+  "On the kitchen table (kitchen)",
+  "In the living room",
+  "On the hearth (living room)",
+  "On the seed tray (porch)",
+  "Behind the sofa (living room)",
+  "On the window seat (landing)",
+  "On the sofa (living room)",
+  "On the bed (bedroom)",
+]
+
+// What the page takes for granted when it puts a house into words.
+fn expect_true_words(home: Home) {
+  expect Keepsake.all.map(keepsake => home.whereabouts(keepsake)) == directions
+
+  // The page announces one find at a time, and finds a place by its name.
+  expect Set.of(Keepsake.all.map(keepsake => home.house.spot_of(keepsake))).size == 21
+  expect Set.of(home.places.map(place => place.name)).size == home.places.size
+
+  // The warning is laid out so that five fit on a phone.
+  last_ages = Keepsake.all.map(keepsake => home.house.ages_at(home.house.spot_of(keepsake)).last())
+  for age in Age.all[..6] { expect last_ages.count(last => last == age) <= 5 }
+
+  // Just the spots that aren't solid have a place, whose inches are the ones that the rules go by.
+  for spot in 0..spot_count {
+    space = home.house.layout.spaces[spot]
+    expect (home.place_of[spot] is none) == (space == Space {})
+    place = home.place_at(spot) else continue
+    height = space.level - home.plan.room(place.room).level
+    match place.fit {
+      :roomy => expect height == 0 and fits(:fourteen, space)
+      :width(inches) => expect inches == space.width
+
+      // The stairs are known by their first tread, and their den by its way in.
+      :height(inches) if place.name == "On the stairs" => expect height % inches == 0
+      :headroom(inches) if place.name == "Under the stairs" => expect inches <= space.ceiling
+      :height(inches) => expect inches == height
+      :headroom(inches) => expect inches == space.ceiling - space.level
+    }
+  }
+}
+
 test "every house that there is can be built, and is a good one" {
   set_time_limit(5m)
-  for number in 1..=last_number { expect_good_house(build(number)) }
+  for number in 1..=last_number {
+    home = build(number)
+    expect_good_house(home)
+    expect_true_words(home)
+  }
 }
 
 test "a puppy that heeds each warning, and otherwise just sleeps, can end up with everything" (
