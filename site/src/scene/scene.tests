@@ -1,5 +1,6 @@
 import ../home/home { HouseNumber, build }
-import ../rules/layout { column_of, row_of, spot_count }
+import ../rules/layout { Space, column_of, row_of, spot_count }
+import ./things { bounds }
 
 test "there's always a right order in which to paint the furniture" (number: HouseNumber) {
   for cell in Scene(build(number)).cells {
@@ -31,6 +32,26 @@ fn measured_at(scene: Scene, point: Point, floor: F64) -> (F64, F64, F64) {
   (below, above, min(east - west, south - north))
 }
 
+// The cat flap is no furniture, but a hole through a wall that runs east and west. Its lining, and
+// its opening as it's seen from inside and from each room, have to be just the size of the space.
+fn expect_hole(scene: Scene, middle: Point, space: Space) {
+  at = scene.cell_at(middle) else panic("outside the house")
+  openings = scene.cells[at].openings
+    + scene.cells.flat_map(cell => cell.openings.filter(it => it.into == at))
+  expect openings.size == 4
+  outlines = openings.map(it => it.corners) + scene.cells[at].shell.map(face => face.corners)
+  (west, east) = (middle.x - F64(space.width) / 2.0, middle.x + F64(space.width) / 2.0)
+  for corners in outlines {
+    expect corners.all(corner => corner.x == west or corner.x == east)
+    expect corners.all(corner => corner.z == F64(space.level) or corner.z == F64(space.ceiling))
+  }
+
+  for opening in openings {
+    (low, high) = bounds(opening.corners)
+    expect high.x - low.x == F64(space.width) and high.z - low.z == F64(space.ceiling - space.level)
+  }
+}
+
 test "the furniture that's drawn has the very inches that the rules go by" (number: HouseNumber) {
   home = build(number)
   scene = Scene(home)
@@ -44,8 +65,22 @@ test "the furniture that's drawn has the very inches that the rules go by" (numb
     expect below.is_near(F64(space.level), 0.01)
     match place.fit {
       :headroom(_) => expect above.is_near(F64(space.ceiling), 0.01)
-      :width(inches) if place.name != "The cat flap" => expect width.is_near(F64(inches), 0.01)
+      :width(_) if place.name == "The cat flap" => expect_hole(scene, Point { x, y }, space)
+      :width(inches) => expect width.is_near(F64(inches), 0.01)
       else => expect above >= F64(space.level) + 19.0
     }
+  }
+}
+
+test "each keepsake is drawn once, standing on the spot where it's found" (number: HouseNumber) {
+  home = build(number)
+  things = Scene(home).cells.flat_map(cell => cell.things)
+  for keepsake in Keepsake.all {
+    spot = home.house.spot_of(keepsake)
+    feet = things
+      .filter(thing => thing.keepsake == keepsake)
+      .map(thing => Point { ..(thing.low + thing.high) * 0.5, z: thing.low.z })
+    (x, y) = (F64(column_of(spot) * 12 + 6), F64(row_of(spot) * 12 + 6))
+    expect feet == [Point { x, y, z: F64(home.house.layout.spaces[spot].level) }]
   }
 }
