@@ -1,0 +1,101 @@
+import test_tabs { becomes_true }
+import ../home/home { HouseNumber, build }
+import ../png { Picture, read_png }
+import ../rules/layout { Space, Spot, columns, rows }
+import ../rules/samples { at }
+import ../visits { north, nowhere, visit }
+
+with test_tabs
+
+// From eight weeks to fourteen.
+const week_colors = [0xe2574c, 0xf0923b, 0xf2cf4a, 0x7fbf5f, 0x3fb0a8, 0x4d84d0, 0x9468c4]
+const paper = 0xfffaf0
+
+fn saved_picture(number: HouseNumber, found: [Keepsake] = []) -> Picture {
+  tab = visit(:eight, nowhere, north, found: found, house: number)
+  tab.click("Keepsake plan")
+  tab.click("Save as a picture")
+  expect becomes_true(5s, () => tab.downloads().size == 1)
+  read_png(tab.downloads()[0].body)
+}
+
+fn colors_in(picture: Picture, left: Int, top: Int, width: Int, height: Int) -> Set<Int> {
+  var colors = Set<Int>()
+  for y in top..top + height {
+    for x in left..left + width { colors.add(picture.color_at(x, y)) }
+  }
+
+  colors
+}
+
+// The two sheets are side by side, and a tile is 24 pixels across. Its very edge is left out.
+fn colors_on(picture: Picture, layer: Layer, column: Int, row: Int) -> Set<Int> {
+  left = if layer == :low { 70 } else { 1148 }
+  colors_in(picture, left + column * 24 + 1, 230 + row * 24 + 1, 22, 22)
+}
+
+// An open floor has 35% of a week's color, which a browser may round either way.
+fn is_tint_of(seen: Int, color: Int) -> Bool {
+  [0, 8, 16].all(shift => {
+    wanted = 0.35 * F64((color >> shift) & 255) + 0.65 * F64((paper >> shift) & 255)
+    F64((seen >> shift) & 255).is_near(wanted, 2.0)
+  })
+}
+
+// Each sheet has its own layer of a tile, unless that's solid.
+fn spot_shown(home: Home, layer: Layer, column: Int, row: Int) -> Spot? {
+  other: Layer = if layer == :low { :high } else { :low }
+  [at(column, row, layer: layer), at(column, row, layer: other)].first_where(
+    spot => home.house.layout.spaces[spot] != (Space {})
+  )
+}
+
+test "every tile of the saved picture has the colors of just the weeks in which it's reached" {
+  set_time_limit(5m)
+  number = each(3, 500, 999)
+  (home, picture) = (build(number), saved_picture(number))
+  expect (picture.width, picture.height) == (2226, 1248)
+  for layer in Layer.all {
+    var floor_weeks = Map<Spot, Set<Age>>()
+    for row in 0..rows {
+      for column in 0..columns {
+        colors = colors_on(picture, layer, column, row)
+        bright = Age.all.filter(age => colors.has(week_colors[Int(age)]))
+        spot = spot_shown(home, layer, column, row) else {
+          expect bright == []
+          continue
+        }
+
+        ages = home.house.ages_at(spot)
+        if ages.size == 7 {
+          expect bright == [] and colors.has(paper)
+        } else if home.place_at(spot)?.fit != :roomy {
+          expect (column, row, bright) == (column, row, ages)
+        } else {
+          // A floor's stripes are too broad for one tile to have them all.
+          pale = Age.all.filter(age => colors.any(seen => is_tint_of(seen, week_colors[Int(age)])))
+          expect bright == [] and pale.size > 0 and pale.all(age => ages.has(age))
+          first = home.place_of.find(home.place_of[spot]) else panic("it's one of them")
+          for age in pale { floor_weeks.get_or_insert(first, Set()).add(age) }
+        }
+      }
+    }
+
+    // The porch and the three rooms upstairs.
+    expect floor_weeks.size == 4
+    for spot, seen in floor_weeks { expect seen == Set.of(home.house.ages_at(spot)) }
+  }
+}
+
+test "the saved picture has a key to its colors, and shows what was found and nothing else" {
+  set_time_limit(3m)
+  picture = saved_picture(27, found: [:cheese, :red_sock])
+  expect List.filled_by(8, i => picture.color_at(269 + 220 * i, 1054)) == week_colors[..] + [paper]
+
+  (cheese, red_sock, garden_sock) = (0xf5c542, 0xd9483b, 0x5f9a4c)
+  expect colors_on(picture, :low, 26, 15).has(cheese)
+  expect colors_on(picture, :low, 24, 18).has(red_sock)
+  expect colors_in(picture, 1026, 1110, 76, 76).has(cheese)
+  expect colors_in(picture, 1124, 1110, 76, 76).has(red_sock)
+  expect not colors_in(picture, 0, 0, picture.width, picture.height).has(garden_sock)
+}
