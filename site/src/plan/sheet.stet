@@ -37,6 +37,18 @@ pub fn Sheet.spot_on(self, home: Home, column: Int, row: Int) -> Spot? {
 
 // The stripes for a spot. One that's always open is left plain, so that the others stand out.
 pub fn Sheet.colors(self, home: Home, spot: Spot) -> List<Text> {
+  spec house = home.house
+  spec is_plain = @week is none and every age: Age { house.is_open(age, spot) }
+  claim result.has(always_color) == is_plain
+  claim every age: Age {
+    result.has(week_color(age))
+      == (house.is_open(age, spot) and (@week is none or @week == age) and not is_plain)
+  }
+
+  claim result.has(shut_color) == every age: Age {
+    not house.is_open(age, spot) or (@week is not none and @week != age)
+  }
+
   ages = home.house.ages_at(spot).filter(age => @week is none or @week == age)
   if ages.is_empty() { return [shut_color] }
   if ages.size == Age.all.size { return [always_color] }
