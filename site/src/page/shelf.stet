@@ -20,8 +20,6 @@ pub view Shelf() {
 
 view Entry(keepsake: Keepsake) {
   live prospect = session.game.prospect(keepsake)
-  live first_age = session.home.house.ages_at(session.home.house.spot_of(keepsake)).first()
-    else panic("every keepsake is reachable at some age")
 
   <li class.unfound={@prospect is not :found(_)} class.urgent={@prospect == :last_chance}>
     <KeepsakePicture keepsake={keepsake}/>
@@ -32,7 +30,7 @@ view Entry(keepsake: Keepsake) {
           :found(age) => "Found at {age.weeks} weeks"
           :in_reach => "In reach now"
           :last_chance => "Last chance this week"
-          :later => "Wait until {@first_age.weeks} weeks"
+          :later(age) => "Wait until {age.weeks} weeks"
           :outgrown => "Outgrown"
         }
       </small>

@@ -32,7 +32,7 @@ fn reason_for(problem: Obstacle, age: Age) -> Text {
 }
 
 fn outlook(game: Game, spot: Spot) -> Text {
-  match game.house.ages_at(spot).first_where(age => age.weeks >= game.age.weeks) {
+  match game.house.next_opening(game.age, spot) {
     some(age) if age == game.age => "Try another way"
     some(age) => "Opens at {age.weeks} weeks"
     none => "Outgrown"

@@ -2,6 +2,7 @@ import ../home/furniture { Kind }
 import ../home/home { build, first_of }
 import ../home/places { spot_in }
 import ../rules/keepsake { Keepsake }
+import ../rules/samples { at }
 import ../rules/survey { survey }
 
 // What a puppy is told on walking into the front of a piece in house 27, a tile from its end.
@@ -29,3 +30,22 @@ test "in between sizes, a sofa is both too low and too high" {
 }
 
 test "something solid needs no explaining" { expect bump_into(:stove, :eight) == [] }
+
+fn told_at(spot: Spot, age: Age, side: Side) -> List<Text> {
+  home = build(27)
+  game = Game.resume(home.house, age, spot, Map())
+  expect game.spot == spot
+  barriers(home, game, side).map(it => "{it.place}: {it.reason} {it.outlook}")
+}
+
+test "the gap beside the fridge is too narrow at ten weeks" {
+  expect told_at(at(28, 15), :nine, :west) == []
+  expect told_at(at(28, 15), :ten, :west)
+    == ["Beside the fridge: 6 in wide, and you're 7 in wide. Outgrown"]
+}
+
+test "the floor beside the stairs is too far down, but can be reached another way" {
+  // This is the third stair, and each is 7 inches.
+  expect told_at(at(19, 17, layer: :high), :ten, :east)
+    == ["The hall: 21 in down, and you can jump 7 in. Try another way"]
+}

@@ -117,8 +117,8 @@ fn pick_up(house: House, age: Age, spot: Spot, edit finds: Map<Keepsake, Age>) {
   }
 }
 
-// `last_chance` is in reach now and never again, and `later` is out of reach but won't stay so.
-pub type Prospect = found(Age) | in_reach | last_chance | later | outgrown
+// `last_chance` is in reach now and never again, and `later` is out of reach until that age.
+pub type Prospect = found(Age) | in_reach | last_chance | later(Age) | outgrown
 
 pub fn Game.prospect(self, keepsake: Keepsake) -> Prospect {
   spec spot = @house.spot_of(keepsake)
@@ -126,7 +126,10 @@ pub fn Game.prospect(self, keepsake: Keepsake) -> Prospect {
   claim every age: Age { (result == :found(age)) == (@finds.get(keepsake) == age) }
   claim (result is :in_reach | :last_chance)
     == (is_unfound and can_walk(@house.layout, @age, @house.basket, spot))
-  claim (result is :in_reach | :later) == (is_unfound and @house.is_open_after(@age, spot))
+  claim (result is :in_reach | :later(_)) == (is_unfound and @house.is_open_after(@age, spot))
+  claim if result is :later(age) {
+    age.weeks > @age.weeks and @house.next_opening(@age, spot) == age
+  }
 
   // The harm: the player is never told to give up on a keepsake that can still be had, or to wait
   // for one that can't.
@@ -134,11 +137,11 @@ pub fn Game.prospect(self, keepsake: Keepsake) -> Prospect {
 
   if @finds.get(keepsake) is some(age) { return :found(age) }
   hiding_spot = @house.spot_of(keepsake)
-  match (@house.is_open(@age, hiding_spot), @house.is_open_after(@age, hiding_spot)) {
-    (true, true) => :in_reach
-    (true, false) => :last_chance
-    (false, true) => :later
-    (false, false) => :outgrown
+  match @house.next_opening(@age, hiding_spot) {
+    none => :outgrown
+    some(age) if age != @age => :later(age)
+    some(_) if @house.is_open_after(@age, hiding_spot) => :in_reach
+    some(_) => :last_chance
   }
 }
 

@@ -86,3 +86,18 @@ pub fn House.is_open_after(self, age: Age, spot: Spot) -> Bool {
 
   Age.all.any(later => later.weeks > age.weeks and @is_open(later, spot))
 }
+
+// The first age from this one on at which a spot can be reached.
+pub fn House.next_opening(self, from: Age, spot: Spot) -> Age? {
+  claim if result is some(opening) {
+    opening.weeks >= from.weeks and can_walk(@layout, opening, @basket, spot)
+  }
+
+  claim every age: Age {
+    if age.weeks >= from.weeks and can_walk(@layout, age, @basket, spot) {
+      result is some(opening) and opening.weeks <= age.weeks
+    }
+  }
+
+  Age.all.first_where(age => age.weeks >= from.weeks and @is_open(age, spot))
+}
