@@ -28,8 +28,30 @@ test "a puppy that was saved on an unfound keepsake has found it, and sniffs out
   expect tab.texts(css(".tally li")) == ["Socks: 2/7", "Crumbs: 0/7", "Warm spots: 0/7"]
 }
 
+test "a puppy that was saved with an enormous heading can still turn" {
+  set_time_limit(2m)
+  tab = visit(:eight, at(21, 22), each(1e18, -1e308))
+  before = tab.attribute(css(".corner .marker"), "style")
+  hold(tab, "right", 600ms)
+  expect tab.attribute(css(".corner .marker"), "style") != before
+}
+
+test "a save from the first version is still read" {
+  tab = open_saved(
+    `{"outing": {"house": 27, "age": "ten", "spot": 1890, "heading": 0, "finds": [{"keepsake": "hearth", "age": "nine"}]}}`
+  )
+  expect place(tab) == "The hall" and age_shown(tab) == "10 weeks old"
+  expect tab.texts(css(".tally li")) == ["Socks: 0/7", "Crumbs: 0/7", "Warm spots: 1/7"]
+}
+
 test "a save that can't be read gives a new puppy" {
-  tab = open_saved(`{"outing": {"house": 0}}`)
+  tab = open_saved(
+    each(
+      `{"outing": {"house": 0}}`,
+      `{"outing": {"house": 27, "age": "ten", "spot": 2688, "heading": 0, "finds": []}}`,
+      `{"outing": {"house": 27, "age": "ten", "spot": 1890, "heading": 1e999, "finds": []}}`,
+    )
+  )
   expect place(tab) == "In your basket" and age_shown(tab) == "8 weeks old"
 }
 
@@ -52,4 +74,41 @@ test "the game goes on when nothing can be saved" {
   tab.click("Sleep and grow")
   wait(3s)
   expect age_shown(tab) == "9 weeks old"
+}
+
+test "a tab drops its scent when another finds the keepsake, sleeps or moves house" {
+  set_time_limit(2m)
+  first = visit(:eight, at(22, 18), east)
+  second = open_tab("/")
+  second.set_frame_rate(5)
+  first.click("Sniff")
+  expect first.texts(css(".hint p")) == ["You smell a sock, 2 feet away."]
+  match each("finds", "sleeps", "moves") {
+    "finds" => hold(second, "up", 1s)
+    "sleeps" => for button in ["Sleep", "Sleep anyway"] { second.click(button) }
+    else => {
+      for button in ["How to play", "Another house"] { second.click(button) }
+      second.type("House number", "3")
+      second.click("Move in")
+    }
+  }
+
+  wait(3s)
+  expect first.count(css(".hint p")) == 0 and first.is_enabled("Sniff")
+  expect place(first) == place(second) and age_shown(first) == age_shown(second)
+  expect first.texts(css(".tally li")) == second.texts(css(".tally li"))
+}
+
+test "two tabs that both follow a scent lose no find between them" {
+  first = visit(:eight, at(21, 22), east)
+  second = open_tab("/")
+  second.set_frame_rate(7)
+  for button in ["Sniff", "Follow"] {
+    for tab in [first, second] { tab.click(button) }
+  }
+
+  wait(9s)
+  for tab in [first, second] {
+    expect tab.texts(css(".tally li")) == ["Socks: 1/7", "Crumbs: 0/7", "Warm spots: 0/7"]
+  }
 }

@@ -30,8 +30,14 @@ pub data Body {
   hop: Hop? = none,
 }
 
+// A damaged save may have a heading so large that no turn would change it, so it's brought into
+// range.
 pub fn Body.new(game: Game, heading: F64) -> Body {
-  Body { position: middle_of(game.house.layout, game.spot), heading, height: F64(game.age.height) }
+  Body {
+    position: middle_of(game.house.layout, game.spot),
+    heading: heading.floor_mod(2.0 * pi),
+    height: F64(game.age.height),
+  }
 }
 
 pub fn Body.ahead(self) -> Point { Point { x: @heading.cos(), y: @heading.sin() } }

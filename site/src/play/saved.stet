@@ -25,3 +25,12 @@ pub fn Outing.new(home: Home, game: Game, body: Body) -> Outing {
 pub fn Outing.game_in(self, home: Home) -> Game {
   Game.resume(home.house, @age, @spot, Map.of(@finds, find => (find.keepsake, find.age)))
 }
+
+// Saving a game and picking it up again changes nothing.
+pub proof fn loses_nothing(home: Home, game: Game, body: Body) {
+  require identical(game.house, home.house)
+  spec again = Outing(home, game, body).game_in(home)
+  claim Outing(home, game, body).house == home.number
+  claim again.age == game.age and again.spot == game.spot
+  claim every keepsake: Keepsake { again.finds.get(keepsake) == game.finds.get(keepsake) }
+}
