@@ -1,6 +1,7 @@
 // The game that's being played, and the passing of its time.
 import math { pi }
 import storage
+import tab
 import ../home/home { Home, HouseNumber, build, last_number }
 import ../play/barriers { Barrier, barriers }
 import ../play/body { Body, Controls, longest_tick }
@@ -90,6 +91,13 @@ fn follow_other_tab() {
   forget_surroundings()
   go_to_sleep.stop()
   if @screen is :bedtime(_) | :night | :morning(_, _) | :ending { show(:exploring) }
+}
+
+// A tab that's frozen in the background hears of no saves, so it looks again when it's shown.
+task catch_up {
+  run while tab.visible
+
+  @slot.read_again()
 }
 
 pub fn move_to(number: HouseNumber) {

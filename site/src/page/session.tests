@@ -1,4 +1,6 @@
+import json
 import test_tabs { css, open_tab, wait }
+import ../play/saved { Find }
 import ../rules/samples { at }
 import ../visits { age_shown, east, hold, open_saved, place, visit }
 
@@ -74,6 +76,12 @@ test "the game goes on when nothing can be saved" {
   tab.click("Sleep and grow")
   wait(3s)
   expect age_shown(tab) == "9 weeks old"
+
+  // Coming back to the tab doesn't take the puppy back to its last save.
+  tab.hide()
+  tab.show()
+  wait(1s)
+  expect age_shown(tab) == "9 weeks old"
 }
 
 test "a tab drops its scent when another finds the keepsake, sleeps or moves house" {
@@ -111,4 +119,17 @@ test "two tabs that both follow a scent lose no find between them" {
   for tab in [first, second] {
     expect tab.texts(css(".tally li")) == ["Socks: 1/7", "Crumbs: 0/7", "Warm spots: 0/7"]
   }
+}
+
+test "a tab that missed a save while it was frozen catches up, and doesn't save over it" {
+  tab = visit(:eight, at(21, 22), east)
+  tab.hide()
+  finds: List<Find> = [Find { keepsake: :hearth, age: :nine }]
+  newer = Saved { outing: Outing { house: 27, age: :ten, spot: at(21, 22), heading: east, finds } }
+  tab.store(:local, "puppy", json.encode(newer), is_heard: false)
+  tab.show()
+  hold(tab, "up", 1s)
+  tab.reload()
+  expect age_shown(tab) == "10 weeks old"
+  expect tab.texts(css(".tally li")) == ["Socks: 0/7", "Crumbs: 0/7", "Warm spots: 1/7"]
 }
