@@ -82,8 +82,6 @@ proof fn some_walk_is_as_short(
   claim can_walk_in(layout, age, start, spot, far)
   decreases far
 
-  prove leads_back(layout, age, start, feet, spot)
-
   if far == 0 {
     walk_shows_feet(layout, age, [start], start, start, 0)
   } else {

@@ -28,8 +28,9 @@ pub proof fn is_never_trapped(game: Game, goal: Spot) {
     can_walk(game.house.layout, game.age, game.spot, goal)
   }
 
-  // It came from its basket, so it can retrace its steps and set out again from there.
   ends_with_room(game.house.layout, game.age, game.house.basket, game.spot)
+
+  // It came from its basket, so it can retrace its steps and set out again from there.
   can_go_back(game.house.layout, game.age, game.house.basket, game.spot)
   if game.house.is_open(game.age, goal) {
     can_cross(game.house.layout, game.age, game.house.basket, game.spot, goal)
@@ -40,6 +41,7 @@ pub proof fn is_never_trapped(game: Game, goal: Spot) {
 pub proof fn reaches_just_what_is_open(game: Game, goal: Spot) {
   claim can_walk(game.house.layout, game.age, game.spot, goal) == game.house.is_open(game.age, goal)
 
+  // That gives one direction. For the other, walk from the basket by way of where the puppy is.
   is_never_trapped(game, goal)
   if can_walk(game.house.layout, game.age, game.spot, goal) {
     can_cross(game.house.layout, game.age, game.spot, game.house.basket, goal)

@@ -107,7 +107,6 @@ pub fn Survey.way_from(self, layout: Layout, age: Age, from: Spot) -> List<Spot>
   var way = List<Spot>(), here = from
   while @distances[here] is some(distance) and distance > 0 {
     invariant is_walk(layout, age, [from] + way, from, here)
-    invariant @reaches(here) == @reaches(from)
     invariant way.size + feet_to(@distances, here) == feet_to(@distances, from)
     decreases feet_to(@distances, here)
 

@@ -129,6 +129,7 @@ pub proof fn cannot_leave(layout: Layout, age: Age, marks: [Int?], from: Spot, t
   prove every walk: Walk {
     if is_walk(layout, age, walk.path, from, to) { marks[to] is not none }
   } by {
+    // This is by induction on the walk's steps.
     stays_on_marks(layout, age, marks, walk.path, from, to)
   }
 }
@@ -153,11 +154,11 @@ pub proof fn ends_with_room(layout: Layout, age: Age, from: Spot, to: Spot) {
   require fits(age, layout.spaces[from])
   claim if can_walk(layout, age, from, to) { fits(age, layout.spaces[to]) }
 
-  // Its last step needs room at both ends.
   prove every walk: Walk {
     if is_walk(layout, age, walk.path, from, to) { fits(age, layout.spaces[to]) }
   } by {
     if walk.path.size > 1 {
+      // Its last step needs room at both ends.
       prove layout.can_step(age, walk.path[walk.path.size - 2], to)
     }
   }
