@@ -44,7 +44,7 @@ fn unfilter(lines: [u8], size: Int) -> List<u8> {
         1 => left
         2 => above
         3 => (left + above) / 2
-        else => nearest_to(left + above - corner, nearest_to(left + above - corner, left, above), corner)
+        else => paeth(left, above, corner)
       }
 
       bytes.push(u8.wrap(Int(line[x + 1]) + guess))
@@ -52,6 +52,11 @@ fn unfilter(lines: [u8], size: Int) -> List<u8> {
   }
 
   bytes
+}
+
+fn paeth(left: Int, above: Int, corner: Int) -> Int {
+  goal = left + above - corner
+  nearest_to(goal, nearest_to(goal, left, above), corner)
 }
 
 fn nearest_to(goal: Int, first: Int, second: Int) -> Int {

@@ -20,7 +20,13 @@ pub const west = pi
 pub const north = -pi / 2.0
 
 // Opens the page with a saved game, in which all that's found was found at eight weeks.
-pub fn visit(age: Age, spot: Spot, heading: F64, found: [Keepsake] = [], house: HouseNumber = 27) -> BrowserTab {
+pub fn visit(
+  age: Age,
+  spot: Spot,
+  heading: F64,
+  found: [Keepsake] = [],
+  house: HouseNumber = 27,
+) -> BrowserTab {
   finds = found.map(keepsake => Find { keepsake, age: :eight })
   open_saved(json.encode(Saved { outing: Outing { house, age, spot, heading, finds } }))
 }

@@ -40,7 +40,8 @@ test "a puppy that was saved with an enormous heading can still turn" {
 
 test "a save from the first version is still read" {
   tab = open_saved(
-    `{"outing": {"house": 27, "age": "ten", "spot": 1890, "heading": 0, "finds": [{"keepsake": "hearth", "age": "nine"}]}}`
+    `{"outing": {"house": 27, "age": "ten", "spot": 1890, "heading": 0, `
+      + `"finds": [{"keepsake": "hearth", "age": "nine"}]}}`
   )
   expect place(tab) == "The hall" and age_shown(tab) == "10 weeks old"
   expect tab.texts(css(".tally li")) == ["Socks: 0/7", "Crumbs: 0/7", "Warm spots: 1/7"]

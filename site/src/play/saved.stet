@@ -29,6 +29,7 @@ pub fn Outing.game_in(self, home: Home) -> Game {
 // Saving a game and picking it up again changes nothing.
 pub proof fn loses_nothing(home: Home, game: Game, body: Body) {
   require identical(game.house, home.house)
+
   spec again = Outing(home, game, body).game_in(home)
   claim Outing(home, game, body).house == home.number
   claim again.age == game.age and again.spot == game.spot
