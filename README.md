@@ -34,32 +34,66 @@ mark. The browser keeps one game, which all its tabs share.
 ## The rules, and what's proved
 
 The rules work on a grid of one-foot tiles, each with room for one space above another. They're in
-site/src/rules, and their claims are proved for any such grid.
+site/src/rules, and their claims are proved for any such grid. No claim says what the page draws or
+writes, so that's always left to tests.
 
 1. **Access is decided in whole inches.** A step to the next tile is allowed just when the puppy's
    height and width fit on both sides, the rise or the drop is within its jump, and it has headroom
-   on the way. An exact fit is enough. Proved. That the furniture is drawn with those same inches,
-   and that the view moves where the rules have the puppy, is only tested.
-2. **Every keepsake is reachable at some age.** This is checked whenever a house is built, and it's
-   proved that no house gets through without it. That the generator always finds such a house is
-   tested, for all 999.
-3. **The puppy is warned before it outgrows an unfound keepsake.** It's proved that the list for the
-   warning has just the unfound keepsakes that are in reach now and never again, that sleep is
-   refused unless it's given all of them, and that sleeping loses no other. That the page shows the
-   list before it passes it on is only tested. The player may sleep anyway.
-4. **The puppy never wakes up trapped.** It's proved that it always fits where it is, and can walk
-   to its basket and to everywhere that's open that week, even after a damaged save. It wakes where
-   it fell asleep if that's still so, and otherwise in its basket. That the basket isn't itself
-   walled in is tested, for all 999 houses.
-5. **The plan colors every place by the ages at which it can be reached.** It's proved that the ages
-   found for a tile are just those at which there's a walk to it from the basket. Grouping tiles
-   into places and painting them is only tested.
+   on the way. An exact fit is enough.
+   - Proved: that rule. The reason for a refused step has the true inches, and they really are too
+     much or too little for the puppy.
+   - Only tested: the table above, that the furniture and the cat flap are drawn with the rules'
+     inches, that the view moves where the rules have the puppy, and the wording of a refusal.
+2. **Every keepsake is reachable at some age.** This is checked whenever a house is built.
+   - Proved: a house is accepted just when that holds, the grown puppy fits its basket, and nothing
+     is hidden there. It keeps the layout, basket and hiding spots that it was given, and a game
+     keeps its house.
+   - Only tested: that the generator finds such a house, for all 999, and that each keepsake is
+     drawn on its own spot.
+3. **The puppy is warned before it outgrows an unfound keepsake.** The player may sleep anyway.
+   - Proved: the list for the warning has just the unfound keepsakes that are in reach now and never
+     again. Sleep is refused unless it's given all of them, and loses no other. The page only puts
+     the puppy to sleep while the bedtime screen is up, and passes on that screen's own list. That
+     last proof rests on Stet's experimental model of a page.
+   - Only tested: that the screen draws its whole list, for every night in three houses, and that
+     the longest list is all in sight on a phone, upright or on its side.
+4. **The puppy never wakes up trapped.**
+   - Proved: it always fits where it is, and can walk to its basket and to just the places that are
+     open that week, even after a damaged save. It wakes where it fell asleep if that's still so,
+     and otherwise in its basket. The rules report it as carried just when it has moved.
+   - Only tested: that the basket isn't itself walled in, for all 999 houses, and that the smooth
+     movement between tiles gets where the rules allow.
+5. **The plan colors every place by the ages at which it can be reached.**
+   - Proved: the ages found for a spot are just those at which there's a walk to it from the basket,
+     and its colors are just those ages' colors. One that's always open is plain instead.
+   - Only tested: grouping tiles into places, for all 999 houses, and painting them. Every tile of
+     the saved picture is read back in three houses, and a few of the plan on the screen in one.
+6. **A keepsake is found by standing on it, and stays found.**
+   - Proved: the puppy never stands on an unfound one. A step finds what's there and nothing else,
+     at the puppy's present age, and no step or sleep changes an earlier find. A save that puts the
+     puppy on a keepsake finds it too. A keepsake counts as outgrown just when it's unfound and can
+     never be reached again, and the week to wait for is the next in which it can.
+   - Only tested: the shelf, the tally and the card that announces a find.
+7. **A scent leads to the nearest keepsake by the fewest feet.**
+   - Proved: there's a scent just when one of the keepsakes sniffed for is in reach, and none of
+     them is nearer. In the house and the week in which it was picked up, its way is a walk to that
+     keepsake, there's no shorter one, and it's at least a foot long until the keepsake is found.
+   - Only tested: that the page drops a scent after a find, a night or a move, and that Follow gets
+     there.
+8. **A saved game comes back as it was, in the same house.**
+   - Proved: the record that's saved gives back the same age, spot and finds, given the same house.
+   - Only tested: writing and reading it in the browser, the order of the finds, and tabs that share
+     it. That a number always gives the same house is tested against fingerprints of all 999.
 
 Also tested for all 999 houses: only an eight-week-old fits under the dresser, the stairs open at
-ten weeks, every night closes some place, and every morning brings a new keepsake into reach. Page
-tests play one house from start to end, and read back the figures, the lists and some of the pixels.
-No test listens to the sounds or looks at the scent's puffs, and the saved picture is only tested to
-be a PNG.
+ten weeks, every night closes some place, every morning brings a new keepsake into reach, no place
+opens twice, and each place's inches are the rules' own. Page tests play one house from start to
+end. After every event of theirs, it's checked that the house, the game, the scent and the warning
+agree. No test listens to the sounds, looks at the scent's puffs, or reads the saved picture's
+words.
+
+A save's list of finds is taken on trust, so one that's edited by hand can have a keepsake found at
+any age.
 
 The brief left two things open, which are decided like this. The puppy won't jump down further than
 it can jump back up, so every step can be undone. And it may sleep anywhere, since somebody carries
@@ -69,7 +103,7 @@ it to its basket if it would be stuck.
 
 | In site/src | |
 |-|-|
-| rules/ | Sizes, steps, reach, finding and sleeping, with their claims |
+| rules/ | Sizes, steps, reach, distances, finding and sleeping, with their claims |
 | home/ | The generator: rooms, furniture, named places and hiding spots |
 | play/ | Smooth movement, scents, why the puppy was stopped, and the saved game |
 | scene/ | The house as flat faces, painted from back to front through its doorways |
@@ -77,7 +111,7 @@ it to its basket if it would be stuck.
 | page/ | The state, the views and the page tests |
 
 A saved game holds only its house's number, so a change to the generator rearranges the house around
-it.
+it. If the fingerprints in home/numbers.tests stop matching, mend the generator and not the test.
 
 The page uses Stet's look, icons, dialogs, tabs, shortcuts, data table and zoomable picture. It
 doesn't use the toasts, because a find is shown with its own drawing, and a toast's icon goes only
