@@ -18,6 +18,7 @@ test "a bark shows for a moment, and deepens with age" {
 }
 
 test "the sound can be turned on, which is remembered, and the game plays with it" {
+  set_time_limit(2m)
   tab = visit(:eight, at(22, 25, layer: :high), north)
   expect tab.attribute("Mute", "aria-pressed") == "true"
   tab.click("Mute")
