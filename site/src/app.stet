@@ -1,5 +1,4 @@
 // The House at Puppy Height.
-import widgets/shortcuts
 import ./page/album { Album }
 import ./page/bedtime { Bedtime, Morning, Night }
 import ./page/commands { Buttons }
@@ -16,14 +15,10 @@ import ./rules/game { Game }
 claim before session.grow(warned_of) { session.screen is :bedtime(shown) and shown == warned_of }
 claim never uses Game.sleep except [session.grow]
 
-var listener = shortcuts.Listener()
-
 fn press_key(event: KeyEvent) {
   if session.screen != :exploring { return }
   steering.press_key(event)
-  if not event.repeat and @listener.press(event, commands.commands) is some(command) {
-    commands.run(command)
-  }
+  if commands.command_for(event) is some(command) { commands.run(command) }
 }
 
 view Page() {

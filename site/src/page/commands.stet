@@ -13,6 +13,14 @@ pub const commands = [
   shortcuts.Command { id: Command.bark, label: "Bark", keys: "b" },
 ]
 
+pub fn command_for(event: KeyEvent) -> Command? {
+  if event.repeat { return none }
+
+  // No shortcut is a sequence, so the listener has nothing to remember.
+  var listener = shortcuts.Listener()
+  listener.press(event, commands)
+}
+
 // One command picks up a scent, then follows it, and then stops.
 live sniff_label = match (session.scent, session.is_following) {
   (none, _) => "Sniff"

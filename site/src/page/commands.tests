@@ -4,6 +4,11 @@ import ../visits { north, visit }
 
 with test_tabs
 
+test "on a French keyboard, the Z that walks forward doesn't also bring bedtime" {
+  expect command_for(KeyEvent { key: "z", code: "KeyZ" }) == some(:sleep)
+  expect command_for(KeyEvent { key: "z", code: "KeyW" }) is none
+}
+
 test "a bark shows for a moment, and deepens with age" {
   small = visit(:eight, at(21, 22), north)
   small.press("b")
