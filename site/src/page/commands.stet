@@ -3,6 +3,7 @@ import icons { Icon }
 import widgets/shortcuts
 import ./session
 import ./sound
+import ./steering
 
 pub type Command = sniff | bark | sleep | plan
 
@@ -14,6 +15,9 @@ pub const commands = [
 ]
 
 pub fn command_for(event: KeyEvent) -> Command? {
+  // On any keyboard, a key that walks does nothing else.
+  claim if steering.is_for_walking(event) { result is none }
+
   if event.repeat { return none }
 
   // No shortcut is a sequence, so the listener has nothing to remember.

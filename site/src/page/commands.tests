@@ -9,6 +9,29 @@ test "on a French keyboard, the Z that walks forward doesn't also bring bedtime"
   expect command_for(KeyEvent { key: "z", code: "KeyW" }) is none
 }
 
+test "on the common Latin keyboards, every command has a key that doesn't walk" {
+  american = "QWERTYUIOPASDFGHJKL;ZXCVBNM"
+  letters = each(
+    "qwertyuiopasdfghjkl;zxcvbnm",
+    "azertyuiopqsdfghjklmwxcvbn,",
+    "qwertzuiopasdfghjklöyxcvbnm",
+    "',.pyfgcrlaoeuidhtns;qjkxbm",
+    "qwfpgjluy;arstdhneiozxcvbkm",
+  )
+
+  var reached = Set<Command>(), column = 0
+  for letter in letters.chars {
+    position = american[column..column + 1]
+    column += 1
+    code = if position == ";" { "Semicolon" } else { "Key{position}" }
+    command = command_for(KeyEvent { key: "{letter}", code }) else continue
+    expect not "WASD".contains(position)
+    reached.add(command)
+  }
+
+  expect reached == Set.of(Command.all)
+}
+
 test "a bark shows for a moment, and deepens with age" {
   small = visit(:eight, at(21, 22), north)
   small.press("b")

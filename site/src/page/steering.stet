@@ -18,6 +18,8 @@ fn direction_of(code: Str) -> Direction? {
   }
 }
 
+pub fn is_for_walking(event: KeyEvent) -> Bool { direction_of(event.code) is not none }
+
 // Where a pointer went down, and how far it's been pushed from there, from -1 to 1.
 pub data Stick { pointer: Int, x: F64, y: F64, right: F64 = 0.0, down: F64 = 0.0 }
 
