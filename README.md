@@ -15,10 +15,12 @@ one has only been tried in Chromium.
 
 ## How to play
 
-- **Walk** by dragging the view, or with the arrow keys or WASD. Walking into something ducks under
-  it or jumps onto it. If you can do neither, you're told its inches and yours.
+- **Walk** by dragging the view, or with the arrow keys or WASD (ZQSD on a French keyboard). Walking
+  into something ducks under it or jumps onto it. If you can do neither, you're told its inches and
+  yours.
 - **Sniff** (F) picks up the scent of the nearest keepsake in reach. Press it again to follow that.
-- **Sleep** (Z) makes you a week older. **Bark** (B) does nothing useful.
+- **Sleep** (N, or Z where that key doesn't walk) makes you a week older.
+- **Bark** (B) does nothing useful.
 - **The keepsake plan** (M) stripes every place with the weeks in which it can be reached. It can be
   saved as a picture, and has a shelf of keepsakes and a table of places beside it.
 

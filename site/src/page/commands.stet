@@ -9,20 +9,23 @@ pub type Command = sniff | bark | sleep | plan
 
 pub const commands = [
   shortcuts.Command { id: Command.sniff, label: "Sniff, then follow", keys: "f" },
-  shortcuts.Command { id: Command.sleep, label: "Sleep and grow", keys: "z" },
+  shortcuts.Command { id: Command.sleep, label: "Sleep and grow", keys: "n" },
   shortcuts.Command { id: Command.plan, label: "Keepsake plan", keys: "m" },
   shortcuts.Command { id: Command.bark, label: "Bark", keys: "b" },
 ]
+
+// Z sleeps too. The page doesn't name it, since on a French keyboard it walks forward.
+const unlisted = [shortcuts.Command { id: Command.sleep, label: "Sleep and grow", keys: "z" }]
 
 pub fn command_for(event: KeyEvent) -> Command? {
   // On any keyboard, a key that walks does nothing else.
   claim if steering.is_for_walking(event) { result is none }
 
-  if event.repeat { return none }
+  if event.repeat or steering.is_for_walking(event) { return none }
 
   // No shortcut is a sequence, so the listener has nothing to remember.
   var listener = shortcuts.Listener()
-  listener.press(event, commands)
+  listener.press(event, commands[..] + unlisted)
 }
 
 // One command picks up a scent, then follows it, and then stops.
@@ -85,7 +88,7 @@ pub view Buttons() {
     <button class="primary" on.click={run(:sleep)}>
       <Icon name={icons.moon}/>
       if session.age == :fourteen { "Finish" } else { "Sleep" }
-      <Key name="Z"/>
+      <Key name="N"/>
     </button>
   </div>
 }

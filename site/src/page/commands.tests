@@ -32,6 +32,13 @@ test "on the common Latin keyboards, every command has a key that doesn't walk" 
   expect reached == Set.of(Command.all)
 }
 
+test "the key on the Sleep button brings bedtime" {
+  tab = visit(:eight, at(21, 22), north, found: [:red_sock])
+  expect tab.texts(css(".buttons .primary kbd")) == ["N"]
+  tab.press("n")
+  expect tab.texts(css("dialog h2")) == ["Ready to grow?"]
+}
+
 test "a bark shows for a moment, and deepens with age" {
   small = visit(:eight, at(21, 22), north)
   small.press("b")

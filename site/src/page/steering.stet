@@ -44,7 +44,7 @@ pub fn press_key(event: KeyEvent) {
   // A Mac doesn't report a key that's let go while Command is down.
   if event.ctrl or event.meta or event.alt {
     let_go()
-  } else if direction_of(event.code) is not none {
+  } else if is_for_walking(event) {
     event.prevent_default()
     @held_keys.add(event.code)
   }
