@@ -125,3 +125,13 @@ test "on a phone, the whole of the longest warning is in sight along with its bu
     expect frame.y <= box.y <= frame.y + frame.height - box.height
   }
 }
+
+test "on a phone, a long morning opens at its heading" {
+  set_time_limit(2m)
+  tab = visit(:nine, at(3, 23), north)
+  tab.resize(740, 360)
+  tab.click("Sleep")
+  tab.click("Sleep anyway")
+  wait(3s)
+  expect tab.bounding_box(css("dialog h2")).y >= tab.bounding_box(role(:dialog)).y
+}
