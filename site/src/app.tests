@@ -1,8 +1,11 @@
-import test_tabs { becomes_true, css, wait }
+import test_tabs { becomes_true, css, role, wait }
+import ./rules/keepsake { Keepsake }
 import ./rules/samples { at }
 import ./visits { age_shown, north, open_saved, visit }
 
 with test_tabs
+
+const phones = [(360, 740), (320, 500), (740, 360), (568, 280)]
 
 test "a puppy that follows its nose every week finds everything, and is never warned" {
   set_time_limit(5m)
@@ -54,5 +57,27 @@ test "on a phone, nothing is off the screen or over anything else" {
   for leaf in ["Plan", "Keepsakes", "Every place"] {
     tab.click(leaf)
     expect not tab.overflows_horizontally(css("dialog"))
+  }
+}
+
+test "on a phone, every dialog opens with its heading and its answers in sight" {
+  set_time_limit(3m)
+  (width, height) = each(phones)
+  tab = visit(:nine, at(3, 23), north, found: Keepsake.all.filter(it => it != :cheese))
+  tab.resize(width, height)
+  var presses: List<Text> = ["How to play", "Another house", "Stay here"]
+  presses.extend(["Sleep", "Sleep anyway", "Get up"])
+  for _ in 10..14 { presses.extend(["Sleep", "Sleep and grow", "Get up"]) }
+  presses.extend(["Finish", "See the plan"])
+  for button in presses {
+    tab.click(button)
+    if button is "Stay here" | "Get up" { continue }
+    wait(3s)
+    frame = tab.bounding_box(role(:dialog))
+    boxes = tab.bounding_boxes(css("dialog :is(h2, footer)"))
+    for box in boxes {
+      expect frame.y <= box.y <= frame.y + frame.height - box.height
+      expect boxes.count(other => other.overlaps(box)) == 1
+    }
   }
 }
