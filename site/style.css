@@ -203,6 +203,17 @@ dialog.illustrated[open] {
   max-width: none;
 }
 dialog.illustrated > * { margin: 0 }
+
+/* A dialog opens scrolled to its focused button, so a long one keeps that in sight from the very
+   top. The shadow hides what scrolls by below it. */
+.illustrated footer {
+  position: sticky;
+  bottom: 0;
+  padding-top: 8px;
+  border-top: 2px dashed #e2d1b3;
+  background: var(--paper);
+  box-shadow: 0 32px var(--paper);
+}
 .growth { width: 100%; height: auto; border-radius: var(--radius); background: #cfe0cb }
 
 dialog.welcome[open] {
@@ -411,11 +422,14 @@ dialog.album {
 @media (max-height: 520px) and (min-width: 621px) {
   .whereabouts { top: var(--edge); width: calc(100vw - 24rem) }
   .find .figure { width: 44px; height: 44px }
-  .illustrated .stack { --gap: 8px }
-  dialog.illustrated[open] { grid-template-columns: 150px 1fr }
 }
 
-/* A dialog opens scrolled to its focused button, so a warning that overflowed would hide its top. */
+@media (max-height: 520px) and (min-width: 560px) {
+  .illustrated .stack { --gap: 8px }
+  dialog.illustrated[open] { grid-template-columns: 150px 1fr; align-items: start }
+}
+
+/* The whole of a warning has to be read before it's answered, so it mustn't need scrolling. */
 @media (max-height: 680px) {
   dialog.warning {
     width: min(46rem, 100vw - 16px);
@@ -427,6 +441,7 @@ dialog.album {
   }
   dialog.warning > * { margin: 0 }
   dialog.warning > * + * { margin-top: 6px }
+  dialog.warning form p { margin: 0 }
   dialog.warning h2 { font-size: 1.25rem }
   .at-risk { grid-template-columns: repeat(auto-fit, minmax(15rem, 1fr)); gap: 4px }
   .at-risk li { gap: 8px; padding: 3px 8px }

@@ -74,7 +74,7 @@ test "on a phone, every dialog opens with its heading and its answers in sight" 
     if button is "Stay here" | "Get up" { continue }
     wait(3s)
     frame = tab.bounding_box(role(:dialog))
-    boxes = tab.bounding_boxes(css("dialog :is(h2, footer)"))
+    boxes = tab.bounding_boxes(css("dialog :is(h2, input, footer)"))
     for box in boxes {
       expect frame.y <= box.y <= frame.y + frame.height - box.height
       expect boxes.count(other => other.overlaps(box)) == 1

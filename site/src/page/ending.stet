@@ -45,7 +45,7 @@ pub view Moving() {
   // It starts blank, so that a stray click or Enter can't throw a game away.
   var number: HouseNumber? = none
 
-  <dialog.Dialog aria-label="Another house" on.close={session.show(:exploring)}>
+  <dialog.Dialog class="warning" aria-label="Another house" on.close={session.show(:exploring)}>
     <h2>"Another house"</h2>
     <form on.submit={if @number is some(chosen) { session.move_to(chosen) }}>
       <p>
