@@ -1,7 +1,7 @@
 import test_tabs { css, wait }
 import ../rules/keepsake { Keepsake }
 import ../rules/samples { at }
-import ../visits { east, hold, north, place, visit }
+import ../visits { east, hold, north, place, visit, west }
 
 with test_tabs
 
@@ -83,4 +83,12 @@ test "a scent doesn't last the night, since its way may have closed" {
   wait(3s)
   tab.click("Get up")
   expect tab.count(css(".hint p")) == 0 and tab.is_enabled("Sniff")
+}
+
+test "on a small phone held sideways, the week that the sofa opens isn't under a button" {
+  tab = visit(:ten, at(5, 23), west)
+  tab.resize(568, 280)
+  hold(tab, "up", 600ms)
+  outlook = tab.bounding_box(css(".barrier small", text: "Opens at 13 weeks"))
+  expect not outlook.overlaps(tab.bounding_box("Sleep"))
 }
