@@ -1,7 +1,8 @@
 import test_tabs { becomes_true, css, role, wait }
 import ./rules/keepsake { Keepsake }
 import ./rules/samples { at }
-import ./visits { age_shown, north, open_saved, visit }
+import ./visits { age_shown, east, hold, north, open_saved, visit, west }
+import ./rules/age { Age }
 
 with test_tabs
 
@@ -41,13 +42,18 @@ test "pressing things at random breaks nothing" {
 }
 
 test "on a phone, nothing is off the screen or over anything else" {
-  set_time_limit(2m)
-  tab = visit(:ten, at(21, 22), north)
-  (width, height) = each((360, 740), (740, 360))
+  set_time_limit(3m)
+  (width, height) = each(phones)
+
+  // The sofa stops the puppy for two reasons, and the dresser has a sock under it.
+  (age, spot, heading, notices) =
+    each((Age.ten, at(5, 23), west, 2), (Age.eight, at(22, 18), east, 1))
+  tab = visit(age, spot, heading)
   tab.resize(width, height)
+  hold(tab, "up", 1s)
   tab.click("Sniff")
-  boxes = tab.bounding_boxes(css(".tag, .corner, .place, .hint p, .buttons button"))
-  expect boxes.size == 9
+  boxes = tab.bounding_boxes(css(".tag, .corner, .whereabouts > *, .hint p, .buttons button"))
+  expect boxes.size == 9 + notices
   for box in boxes {
     expect 0.0 <= box.x <= F64(width) - box.width and 0.0 <= box.y <= F64(height) - box.height
     expect boxes.count(other => other.overlaps(box)) == 1
