@@ -419,12 +419,19 @@ dialog.album {
   .pointed { order: -1; min-height: 80px }
 }
 
-@media (max-height: 520px) and (min-width: 621px) {
-  .whereabouts { top: var(--edge); width: calc(100vw - 24rem) }
+@media (max-height: 560px) {
+  .whereabouts { gap: 4px; font-size: 0.85rem; line-height: 1.25 }
+  .barrier, .find { padding: 6px 10px }
   .find .figure { width: 44px; height: 44px }
+  .find h3 { font-size: 1.05rem }
 }
 
+/* A phone on its side */
 @media (max-height: 520px) and (min-width: 560px) {
+  .whereabouts { top: var(--edge); width: clamp(14.5rem, 100vw - 24rem, 25rem) }
+  .buttons.left, .buttons.right { flex-direction: row; width: auto }
+  .hint { bottom: calc(var(--edge) + 56px) }
+  .hint p { padding: 4px 10px; font-size: 0.85rem }
   .illustrated .stack { --gap: 8px }
   dialog.illustrated[open] { grid-template-columns: 150px 1fr; align-items: start }
 }

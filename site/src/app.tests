@@ -6,7 +6,7 @@ import ./rules/age { Age }
 
 with test_tabs
 
-const phones = [(360, 740), (320, 500), (740, 360), (568, 280)]
+const phones = [(360, 740), (320, 500), (874, 350), (740, 360), (568, 280)]
 
 test "a puppy that follows its nose every week finds everything, and is never warned" {
   set_time_limit(5m)
