@@ -80,6 +80,13 @@ test "the table has the inches and the weeks of each place" {
   }
 }
 
+test "on a laptop, the table doesn't cut a place's weeks short" {
+  tab = open_plan()
+  tab.resize(1366, 650)
+  tab.click("Every place")
+  expect not tab.overflows_horizontally(css(".places td", showing: "Only at 8 weeks"))
+}
+
 test "the shelf says how each keepsake stands" {
   tab = visit(:ten, at(21, 22), north, found: [:striped_sock])
   tab.press("m")
