@@ -87,6 +87,17 @@ test "on a laptop, the table doesn't cut a place's weeks short" {
   expect not tab.overflows_horizontally(css(".places td", showing: "Only at 8 weeks"))
 }
 
+test "no words in the album are cut short, whatever the width of the window" {
+  set_time_limit(3m)
+  tab = open_plan()
+  tab.click(each("Plan", "Keepsakes", "Every place"))
+  for width in 320..=1200 by 40 {
+    tab.resize(width, 900)
+    is_cut = tab.overflows_horizontally(css(".album :is(td, li, .plan-key button, .pointed)"))
+    expect (width, is_cut) == (width, false)
+  }
+}
+
 test "the shelf says how each keepsake stands" {
   tab = visit(:ten, at(21, 22), north, found: [:striped_sock])
   tab.press("m")
