@@ -26,10 +26,10 @@ fn ages_for(line: Line) -> List<Age> {
 
 pub view PlaceTable() {
   live columns = [
-    data_table.column("place", "Place"),
+    data_table.column("place", "Place", cell_class: "wrap"),
     data_table.column("room", "Room"),
     data_table.column("inches", "Measures", sortable: false),
-    data_table.column("weeks", "In reach", sortable: false),
+    data_table.column("weeks", "In reach", sortable: false, width: 270, cell_class: "wrap"),
   ]
   live table =
     data_table.table(lines_for(session.home), line => line.place, @columns, is_paged: false)
