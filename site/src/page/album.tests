@@ -1,4 +1,4 @@
-import test_tabs { BrowserTab, becomes_true, css, wait }
+import test_tabs { BrowserTab, becomes_true, css, in_row, wait }
 import ../plan/sheet { shut_color, week_color }
 import ../rules/age { Age }
 import ../rules/keepsake { Keepsake }
@@ -111,6 +111,14 @@ test "the shelf says how each keepsake stands" {
     "In reach now",
     "In reach now",
   ]
+}
+
+test "a grown puppy has no last chances, since it will outgrow nothing more" {
+  tab = visit(:fourteen, at(21, 22), north)
+  tab.press("m")
+  tab.click("Keepsakes")
+  expect tab.texts(in_row("A corner of toast", css(".prospect"))) == ["In reach now"]
+  expect tab.count(css(".prospect", text: "In reach now")) == 10
 }
 
 test "the plan can be saved as a picture" {
