@@ -137,6 +137,11 @@ pub fn Game.prospect(self, keepsake: Keepsake) -> Prospect {
   // for one that can't.
   claim (result == :outgrown) == not can_still_have(self, keepsake)
 
+  // Nor is the player hurried, unless a week is coming in which the keepsake is out of reach.
+  claim if result == :last_chance {
+    any age: Age { age.weeks > @age.weeks and not @house.is_open(age, spot) }
+  }
+
   if @finds.get(keepsake) is some(age) { return :found(age) }
   hiding_spot = @house.spot_of(keepsake)
   match @house.next_opening(@age, hiding_spot) {
