@@ -119,7 +119,7 @@ fn pick_up(house: House, age: Age, spot: Spot, edit finds: Map<Keepsake, Age>) {
   }
 }
 
-// `last_chance` is in reach now and never again, and `later` is out of reach until that age.
+// `last_chance` is in reach only until the next sleep, and `later` is out of reach until that age.
 pub type Prospect = found(Age) | in_reach | last_chance | later(Age) | outgrown
 
 pub fn Game.prospect(self, keepsake: Keepsake) -> Prospect {
@@ -128,7 +128,10 @@ pub fn Game.prospect(self, keepsake: Keepsake) -> Prospect {
   claim every age: Age { (result == :found(age)) == (@finds.get(keepsake) == age) }
   claim (result is :in_reach | :last_chance)
     == (is_unfound and can_walk(@house.layout, @age, @house.basket, spot))
-  claim (result is :in_reach | :later(_)) == (is_unfound and @house.is_open_after(@age, spot))
+  claim if @age != :fourteen {
+    (result is :in_reach | :later(_)) == (is_unfound and @house.is_open_after(@age, spot))
+  }
+
   claim if result is :later(age) {
     age.weeks > @age.weeks and @house.next_opening(@age, spot) == age
   }
@@ -147,7 +150,7 @@ pub fn Game.prospect(self, keepsake: Keepsake) -> Prospect {
   match @house.next_opening(@age, hiding_spot) {
     none => :outgrown
     some(age) if age != @age => :later(age)
-    some(_) if @house.is_open_after(@age, hiding_spot) => :in_reach
+    some(_) if @age == :fourteen or @house.is_open_after(@age, hiding_spot) => :in_reach
     some(_) => :last_chance
   }
 }
@@ -165,7 +168,8 @@ spec fn can_still_have(game: Game, keepsake: Keepsake) -> Bool {
 pub fn Game.last_chances(self) -> List<Keepsake> {
   claim every keepsake: Keepsake {
     result.has(keepsake)
-      == (not @finds.has(keepsake)
+      == (@age != :fourteen
+        and not @finds.has(keepsake)
         and @house.is_open(@age, @house.spot_of(keepsake))
         and not @house.is_open_after(@age, @house.spot_of(keepsake)))
   }
