@@ -17,6 +17,11 @@ test "a house whose basket would be outgrown is refused" {
   expect House(sketch(["d."]), at(0, 0), List.filled(Keepsake.all.size, at(1, 0))) is none
 }
 
+test "a house in which the puppy would wake up walled in with its basket is refused" {
+  // From ten weeks on, it's too wide for the gap.
+  expect House(sketch(["..g."]), at(0, 0), List.filled(Keepsake.all.size, at(3, 0))) is none
+}
+
 test "a house with a keepsake in the basket is refused" {
   expect House(sketch([".."]), at(0, 0), List.filled(Keepsake.all.size, at(0, 0))) is none
 }
