@@ -29,6 +29,10 @@ pub type House {
   }
   // Nothing is hidden in the basket, where the puppy is put without taking a step.
   claim every spot in @hiding_spots { spot != @basket }
+  // The basket is never walled in: in every week, there's a walk from it to some hiding spot.
+  claim every age: Age {
+    any spot in @hiding_spots { can_walk(@layout, age, @basket, spot) }
+  }
 
 pub fn House.new(take layout: Layout, basket: Spot, take hiding_spots: HidingSpots) -> House? {
   claim (result is not none)
