@@ -14,7 +14,7 @@ fn grown(take house: Frozen<House>, age: Age) -> Game {
 
 // Runs east along a row for three seconds, and gives where that ends and what stopped the puppy.
 fn run_east(row: Str, age: Age) -> (Spot, Point, Side?) {
-  house = House(sketch([row]), at(0, 0), List.filled(Keepsake.all.size, at(1, 0)))
+  house = House(sketch([row, "."]), at(0, 0), List.filled(Keepsake.all.size, at(0, 1)))
     else panic("a sound house")
   var game = grown(Frozen.of(house), age), body = Body(game, 0.0), stopped_by: Side? = none
   for _ in 0..120 {

@@ -20,7 +20,7 @@ pub type Game {
   }
 
 // The puppy is never trapped. It fits where it is, and can walk to its basket and to everywhere
-// that the plan shows as open.
+// that the plan shows as open, which always takes in some hiding spot.
 pub proof fn is_never_trapped(game: Game, goal: Spot) {
   claim fits(game.age, game.house.layout.spaces[game.spot])
   claim can_walk(game.house.layout, game.age, game.spot, game.house.basket)

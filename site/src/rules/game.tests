@@ -10,7 +10,10 @@ fn small_game() -> Game {
 }
 
 test "a house with a keepsake that no age can reach is refused" {
-  expect House(sketch([".g.s"]), at(0, 0), List.filled(Keepsake.all.size, at(3, 0))) is none
+  var spots: List<Spot> = List.filled(Keepsake.all.size, at(0, 1))
+  expect House(sketch([".g.s", "."]), at(0, 0), spots) is not none
+  spots[Int(Keepsake.toast)] = at(3, 0)
+  expect House(sketch([".g.s", "."]), at(0, 0), spots) is none
 }
 
 test "a house whose basket would be outgrown is refused" {

@@ -29,14 +29,19 @@ pub type House {
   }
   // Nothing is hidden in the basket, where the puppy is put without taking a step.
   claim every spot in @hiding_spots { spot != @basket }
-  // The basket is never walled in: in every week, there's a walk from it to some hiding spot.
-  claim every age: Age {
-    any spot in @hiding_spots { can_walk(@layout, age, @basket, spot) }
+  // The basket is never walled in.
+  claim has_way_out(@layout, @basket, @hiding_spots)
+
+// In every week, there's a walk from the basket to some hiding spot.
+spec fn has_way_out(layout: Layout, basket: Spot, hiding_spots: [Spot]) -> Bool {
+  every age: Age {
+    any spot in hiding_spots { can_walk(layout, age, basket, spot) }
   }
+}
 
 pub fn House.new(take layout: Layout, basket: Spot, take hiding_spots: HidingSpots) -> House? {
   claim (result is not none)
-    == (fits(:fourteen, layout.spaces[basket]) and every spot in hiding_spots {
+    == (has_way_out(layout, basket, hiding_spots) and fits(:fourteen, layout.spaces[basket]) and every spot in hiding_spots {
       spot != basket and any age: Age { can_walk(layout, age, basket, spot) }
     })
 
@@ -50,6 +55,10 @@ pub fn House.new(take layout: Layout, basket: Spot, take hiding_spots: HidingSpo
   surveys = Age.all.map(age => survey(layout, age, basket))
   if not fits(:fourteen, layout.spaces[basket]) or hiding_spots.has(basket) { return none }
   if not hiding_spots.all(spot => Age.all.any(age => surveys[Int(age)].reaches(spot))) {
+    return none
+  }
+
+  if not Age.all.all(age => hiding_spots.any(spot => surveys[Int(age)].reaches(spot))) {
     return none
   }
 
