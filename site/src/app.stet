@@ -8,12 +8,22 @@ import ./page/session
 import ./page/stage { Stage }
 import ./page/steering
 import ./page/welcome { Welcome }
+import ./play/saved { Outing }
 import ./rules/game { Game }
 
 // The puppy only grows while the bedtime screen is up, and the rules get the very list that's on
 // it.
 claim before session.grow(warned_of) { session.screen is :bedtime(shown) and shown == warned_of }
 claim never uses Game.sleep except [session.grow]
+
+// Only that screen's own buttons answer it, so no handler can put it up and sleep straight past it.
+claim never uses session.go_to_sleep except [Bedtime, session.cut_night_short]
+
+// The one other way to an older puppy is to read a save.
+claim never uses Game.resume except [Outing.game_in]
+
+// A game is only thrown away from the screen that says what will be left behind.
+claim never uses session.move_to except [Moving]
 
 fn press_key(event: KeyEvent) {
   if session.screen != :exploring { return }

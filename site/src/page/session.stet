@@ -89,7 +89,7 @@ fn follow_other_tab() {
   @game = outing.game_in(@home)
   @body = Body(@game, outing.heading)
   forget_surroundings()
-  go_to_sleep.stop()
+  cut_night_short()
   if @screen is :bedtime(_) | :night | :morning(_, _) | :ending { show(:exploring) }
 }
 
@@ -206,3 +206,6 @@ pub action go_to_sleep() {
   await sleep(2s)
   show(:morning(before, was_carried))
 }
+
+// Stopping the action counts as a use of it, so app.stet's claim lets off just this.
+pub fn cut_night_short() { go_to_sleep.stop() }
