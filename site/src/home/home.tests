@@ -107,7 +107,9 @@ test "a puppy that heeds each warning, and otherwise just sleeps, can end up wit
 ) {
   var game = Game(build(number).house)
   for age in Age.all {
-    for keepsake in game.last_chances() {
+    // A grown puppy gets no warning, and fetches whatever is left.
+    wanted = if age == :fourteen { game.within_reach() } else { game.last_chances() }
+    for keepsake in wanted {
       layout = game.house.layout
       way = survey(layout, age, game.house.spot_of(keepsake)).way_from(layout, age, game.spot)
       for spot in way { expect game.step(spot) }
