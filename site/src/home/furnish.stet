@@ -2,7 +2,7 @@
 //
 // Pieces that belong together, such as a table and its chairs, are placed as one group. Groups keep
 // a tile apart and leave the doorways clear, so no part of the floor gets walled off.
-import random { Rng }
+import ./dice { Dice }
 import ./furniture { Kind, Piece, measure, staircase }
 import ./geometry { Area, Frame, Side }
 import ./rooms { FloorPlan, Room, RoomKind }
@@ -97,15 +97,15 @@ fn groups_in(room: RoomKind) -> List<Group> {
 }
 
 // It's none if some room stayed too crowded, however it was arranged.
-pub fn furnish(edit rng: Rng, plan: FloorPlan) -> List<Piece>? {
-  var pieces = furnish_hall(edit rng, plan)
-  for room in plan.rooms { pieces.append(try furnish_room(edit rng, plan, room)) }
+pub fn furnish(edit dice: Dice, plan: FloorPlan) -> List<Piece>? {
+  var pieces = furnish_hall(edit dice, plan)
+  for room in plan.rooms { pieces.append(try furnish_room(edit dice, plan, room)) }
   pieces
 }
 
 // The hall is always much the same, so that the first thing that a puppy sees is a dresser that it
 // can crawl under and stairs that it can't climb.
-fn furnish_hall(edit rng: Rng, plan: FloorPlan) -> List<Piece> {
+fn furnish_hall(edit dice: Dice, plan: FloorPlan) -> List<Piece> {
   area = plan.room(:hall).area
   from_north = area.from_wall(:north)
   hall = if plan.stair_side == :west { from_north } else { from_north.mirrored() }
@@ -124,7 +124,7 @@ fn furnish_hall(edit rng: Rng, plan: FloorPlan) -> List<Piece> {
     (Kind.clock, hall, 6),
     (Kind.dresser, far_wall, 4),
   ] {
-    pieces.push(measure(edit rng, kind, :hall, frame_for(kind, frame, u, 0)))
+    pieces.push(measure(edit dice, kind, :hall, frame_for(kind, frame, u, 0)))
   }
 
   pieces
@@ -134,27 +134,27 @@ fn frame_for(kind: Kind, within: Frame, u: Int, v: Int) -> Frame {
   within.part(u, v, kind.wide, kind.deep)
 }
 
-fn furnish_room(edit rng: Rng, plan: FloorPlan, room: Room) -> List<Piece>? {
+fn furnish_room(edit dice: Dice, plan: FloorPlan, room: Room) -> List<Piece>? {
   for _ in 0..most_tries {
-    if arrange(edit rng, plan, room) is some(pieces) { return pieces }
+    if arrange(edit dice, plan, room) is some(pieces) { return pieces }
   }
 
   none
 }
 
-fn arrange(edit rng: Rng, plan: FloorPlan, room: Room) -> List<Piece>? {
+fn arrange(edit dice: Dice, plan: FloorPlan, room: Room) -> List<Piece>? {
   var taken = plan.doorways.map(door => door.area.grown(1))
   var pieces = List<Piece>()
   for group in groups_in(room.kind) {
     free =
       frames_for(group, room).filter(frame => not taken.any(area => area.overlaps(frame.area())))
-    chosen = try rng.choice(free)
-    frame = if rng.chance(0.5) { chosen } else { chosen.mirrored() }
+    chosen = try dice.choice(free)
+    frame = if dice.toss() { chosen } else { chosen.mirrored() }
     taken.push(frame.area().grown(1))
     for member in group.members {
       part = frame_for(member.kind, frame, member.u, member.v)
       turned = if member.is_turned { part.turned_around() } else { part }
-      pieces.push(measure(edit rng, member.kind, room.kind, turned))
+      pieces.push(measure(edit dice, member.kind, room.kind, turned))
     }
   }
 

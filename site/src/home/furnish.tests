@@ -2,9 +2,9 @@ import random
 import ./rooms { draft }
 
 test "furniture stands inside its room, and never inside other furniture" (seed: u32) {
-  var rng = random.new(seed)
-  plan = draft(edit rng)
-  pieces = furnish(edit rng, plan) else panic("a room was too crowded")
+  var dice = Dice(seed)
+  plan = draft(edit dice)
+  pieces = furnish(edit dice, plan) else panic("a room was too crowded")
   for piece in pieces {
     area = piece.frame.area()
     expect plan.room(piece.room).area.joined(area) == plan.room(piece.room).area

@@ -1,6 +1,6 @@
 // The kinds of furniture, and the space that each piece leaves for a puppy.
-import random { Rng }
 import ../rules/layout { Layer, Space, tile_inches }
+import ./dice { Dice }
 import ./geometry { Frame }
 import ./rooms { Room, RoomKind, stair_count }
 
@@ -91,14 +91,14 @@ table gap_range(kind: Kind) -> (Int, Int) {
 // piece, the height of its `top`, and the width of a `gap`. For stairs, `top` is that of one stair.
 pub data Piece { kind: Kind, room: RoomKind, frame: Frame, under: Int, top: Int, gap: Int }
 
-pub fn measure(edit rng: Rng, kind: Kind, room: RoomKind, frame: Frame) -> Piece {
-  under = pick(edit rng, under_range(kind))
-  top = pick(edit rng, top_range(kind))
-  gap = pick(edit rng, gap_range(kind))
+pub fn measure(edit dice: Dice, kind: Kind, room: RoomKind, frame: Frame) -> Piece {
+  under = pick(edit dice, under_range(kind))
+  top = pick(edit dice, top_range(kind))
+  gap = pick(edit dice, gap_range(kind))
   Piece { kind, room, frame, under, top, gap }
 }
 
-fn pick(edit rng: Rng, range: (Int, Int)) -> Int { rng.between(range.0, range.1) }
+fn pick(edit dice: Dice, range: (Int, Int)) -> Int { dice.between(range.0, range.1) }
 
 // A piece with space under it has a leg this many inches in from each corner.
 pub const leg_inset = 2

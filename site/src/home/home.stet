@@ -1,9 +1,9 @@
 // Builds the whole house that has a given number. The same number always gives the same house.
-import random { Rng }
 import ../rules/age { Age }
 import ../rules/house { House }
 import ../rules/keepsake { Keepsake }
 import ../rules/layout { Layer, Spot }
+import ./dice { Dice }
 import ./furnish { furnish }
 import ./furniture { Kind, Piece }
 import ./places { Place, lay_out, spot_in }
@@ -47,17 +47,17 @@ pub fn Home.whereabouts(self, keepsake: Keepsake) -> Text {
 }
 
 pub fn build(number: HouseNumber) -> Home {
-  var rng = random.new(number)
+  var dice = Dice(number)
   for _ in 0..most_drafts {
-    if propose(edit rng, number) is some(home) { return home }
+    if propose(edit dice, number) is some(home) { return home }
   }
 
   panic("every draft of house {number} was refused")
 }
 
-fn propose(edit rng: Rng, number: HouseNumber) -> Home? {
-  plan = draft(edit rng)
-  pieces = try furnish(edit rng, plan)
+fn propose(edit dice: Dice, number: HouseNumber) -> Home? {
+  plan = draft(edit dice)
+  pieces = try furnish(edit dice, plan)
   site = lay_out(plan, pieces)
   basket = spot_on(pieces, (:basket, :high, 0, 1))
   hiding_spots = Keepsake.all.map(keepsake => spot_on(pieces, hiding_place(keepsake)))

@@ -28,8 +28,7 @@ fn fingerprint(home: Home, earlier: u32) -> u32 {
   fnv.hash_32(bytes, earlier: earlier)
 }
 
-// If this fails, people's saved houses would be rearranged around them. That can also come from a
-// new release of Stet, which doesn't promise the same numbers from `between`, `chance` or `choice`.
+// If this fails, people's saved houses would be rearranged around them.
 test "every number gives the house that it gave when the game came out" {
   set_time_limit(5m)
   var by_hundreds = List.filled(10, u32(0))

@@ -2,7 +2,7 @@
 //
 // The hall is in the middle, with the living room on one side and the kitchen on the other. Its
 // stairs climb north to three more rooms, so no room is over another and the plan is one sheet.
-import random { Rng }
+import ./dice { Dice }
 import ./geometry { Area, Side }
 
 pub const stair_count = 8
@@ -42,18 +42,18 @@ pub data FloorPlan { rooms: List<Room>, doorways: List<Doorway>, stair_side: Sid
 
 pub fn FloorPlan.room(self, kind: RoomKind) -> read Room { @rooms[Int(kind)] }
 
-pub fn draft(edit rng: Rng) -> FloorPlan {
-  living_side = either_side(edit rng)
-  bedroom_side = either_side(edit rng)
-  stair_side = either_side(edit rng)
-  stair_rise = rng.between(6, 7)
+pub fn draft(edit dice: Dice) -> FloorPlan {
+  living_side = either_side(edit dice)
+  bedroom_side = either_side(edit dice)
+  stair_side = either_side(edit dice)
+  stair_rise = dice.between(6, 7)
 
   // The doorway at the top is one more stair.
   upstairs = (stair_count + 1) * stair_rise
-  rooms = downstairs_rooms(edit rng, living_side, upstairs)
-    + upstairs_rooms(edit rng, bedroom_side, upstairs)
+  rooms = downstairs_rooms(edit dice, living_side, upstairs)
+    + upstairs_rooms(edit dice, bedroom_side, upstairs)
   stairs_left = if stair_side == :west { hall.left } else { hall.right - 3 }
-  flap_column = rooms[Int(RoomKind.porch)].area.left + rng.between(3, 7)
+  flap_column = rooms[Int(RoomKind.porch)].area.left + dice.between(3, 7)
   doorways: List<Doorway> = [
     side_door(:hall, :living_room, living_side, 21, 0),
     side_door(:hall, :kitchen, living_side.opposite(), 21, 0),
@@ -72,7 +72,7 @@ pub fn draft(edit rng: Rng) -> FloorPlan {
       direction: :south,
       area: Area { left: flap_column, top: 25, right: flap_column + 1, bottom: 26 },
       level: 0,
-      height: rng.between(11, 12),
+      height: dice.between(11, 12),
       width: 7,
     },
   ]
@@ -80,15 +80,15 @@ pub fn draft(edit rng: Rng) -> FloorPlan {
   FloorPlan { rooms, doorways, stair_side, stair_rise }
 }
 
-fn either_side(edit rng: Rng) -> Side {
-  if rng.chance(0.5) { :west } else { :east }
+fn either_side(edit dice: Dice) -> Side {
+  if dice.toss() { :west } else { :east }
 }
 
-fn downstairs_rooms(edit rng: Rng, living_side: Side, upstairs: Int) -> List<Room> {
+fn downstairs_rooms(edit dice: Dice, living_side: Side, upstairs: Int) -> List<Room> {
   kitchen_side = living_side.opposite()
-  living_room = wing(living_side, rng.between(14, 15), 12, rng.between(28, 31))
-  kitchen = wing(kitchen_side, rng.between(13, 15), 12, 25)
-  porch = wing(kitchen_side, rng.between(11, 13), 26, 31)
+  living_room = wing(living_side, dice.between(14, 15), 12, dice.between(28, 31))
+  kitchen = wing(kitchen_side, dice.between(13, 15), 12, 25)
+  porch = wing(kitchen_side, dice.between(11, 13), 26, 31)
   [
     Room { ..room(:hall, hall, 0, []), ceiling: upstairs + room_height },
     room(:living_room, living_room, 0, [living_side, :south]),
@@ -97,12 +97,12 @@ fn downstairs_rooms(edit rng: Rng, living_side: Side, upstairs: Int) -> List<Roo
   ]
 }
 
-fn upstairs_rooms(edit rng: Rng, bedroom_side: Side, level: Int) -> List<Room> {
+fn upstairs_rooms(edit dice: Dice, bedroom_side: Side, level: Int) -> List<Room> {
   nursery_side = bedroom_side.opposite()
-  bedroom = wing(bedroom_side, rng.between(14, 15), 1, 11)
-  nursery = wing(nursery_side, rng.between(11, 13), 1, 11)
+  bedroom = wing(bedroom_side, dice.between(14, 15), 1, 11)
+  nursery = wing(nursery_side, dice.between(11, 13), 1, 11)
   [
-    room(:landing, Area { ..hall, top: rng.between(1, 2), bottom: 11 }, level, [:north]),
+    room(:landing, Area { ..hall, top: dice.between(1, 2), bottom: 11 }, level, [:north]),
     room(:bedroom, bedroom, level, [bedroom_side, :north]),
     room(:nursery, nursery, level, [nursery_side, :north]),
   ]

@@ -2,8 +2,8 @@ import random
 import ../rules/layout { columns, rows }
 
 test "rooms are on the grid with a wall between them, and doorways join them" (seed: u32) {
-  var rng = random.new(seed)
-  plan = draft(edit rng)
+  var dice = Dice(seed)
+  plan = draft(edit dice)
   expect plan.rooms.map(room => room.kind) == RoomKind.all
   for room in plan.rooms {
     walls = room.area.grown(1)
