@@ -2,9 +2,10 @@ import ../home/home { HouseNumber, build }
 import ../rules/age { Age }
 import ../rules/house { House }
 import ../rules/keepsake { Keepsake }
+import ../rules/layout { spot_count }
 import ../rules/samples { at, sketch }
 import ../rules/survey { survey }
-import ./ground { legs_of }
+import ./ground { legs_of, spots_beside }
 
 fn grown(take house: Frozen<House>, age: Age) -> Game {
   var game = Game(house)
@@ -56,6 +57,26 @@ test "however it's steered, the puppy is seen to be where the rules have it" (
       offset = body.position - middle_of(game.house.layout, game.spot)
       expect body.hop is not none
         or (offset.x.abs() <= 6.0 and offset.y.abs() <= 6.0 and offset.z == 0.0)
+    }
+  }
+}
+
+test "every step that the rules allow is taken by walking straight at it" {
+  set_time_limit(2m)
+  (home, age) = (build(each(3, 500, 999)), each(Age.all))
+  legs = legs_of(home.pieces)
+  for from in 0..spot_count {
+    if not home.house.is_open(age, from) { continue }
+    for side in Side.all {
+      allowed = spots_beside(from, side).filter(to => home.house.layout.can_step(age, from, to))
+      var game = Game.resume(home.house, age, from, Map())
+      var body = Body(game, F64(side.dy).atan2(F64(side.dx)))
+      for _ in 0..20 {
+        if game.spot != from { break }
+        _ = body.steer(edit game, legs, Controls { forward: 1.0 }, longest_tick)
+      }
+
+      expect if game.spot == from { allowed.is_empty() } else { allowed == [game.spot] }
     }
   }
 }
