@@ -30,7 +30,8 @@ pub fn draw_sheet(pen: Pen, home: Home, sheet: Sheet) {
   var spots_in = Map<Int, List<Spot>>()
   for (column, row) in grid.tiles() {
     spot = sheet.spot_on(home, column, row) else continue
-    spots_in.get_or_insert(home.place_of[spot] else continue, []).push(spot)
+    index = home.place_of[spot] else panic("a sheet shows no solid spot")
+    spots_in.get_or_insert(index, []).push(spot)
   }
 
   for place, spots in spots_in {

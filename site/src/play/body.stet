@@ -126,15 +126,19 @@ fn Body.walk(edit self, edit game: Game, legs: [Point], direction: Point, inches
         @take_off(edit game, to)
         return none
       }
-      some(to) => if to_edge < 0.0 { _ = game.step(to) }
+      some(to) => if to_edge < 0.0 { take_step(edit game, to) }
     }
   }
 
   stopped_by
 }
 
+fn take_step(edit game: Game, to: Spot) {
+  if not game.step(to) { panic("`step_to` only offers a step that the rules allow") }
+}
+
 fn Body.take_off(edit self, edit game: Game, to: Spot) {
-  if not game.step(to) { return }
+  take_step(edit game, to)
   middle = middle_of(game.house.layout, to)
   room = tile / 2.0 - wall_margin
   landing = Point {
