@@ -163,8 +163,10 @@ fn arrange(edit dice: Dice, plan: FloorPlan, room: Room) -> List<Piece>? {
 
 // Everywhere that the group could stand if the room were empty.
 fn frames_for(group: Group, room: Room) -> List<Frame> {
-  wide = group.members.map(member => member.u + member.kind.wide).max() else panic("no group is empty")
-  deep = group.members.map(member => member.v + member.kind.deep).max() else panic("no group is empty")
+  wide =
+    group.members.map(member => member.u + member.kind.wide).max() else panic("no group is empty")
+  deep =
+    group.members.map(member => member.v + member.kind.deep).max() else panic("no group is empty")
   is_by_wall = group.position != :in_the_open
   var frames = List<Frame>()
   for wall in Side.all {

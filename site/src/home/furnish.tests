@@ -1,4 +1,3 @@
-import random
 import ./rooms { draft }
 
 test "furniture stands inside its room, and never inside other furniture" (seed: u32) {

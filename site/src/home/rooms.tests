@@ -1,4 +1,3 @@
-import random
 import ../rules/layout { columns, rows }
 
 test "rooms are on the grid with a wall between them, and doorways join them" (seed: u32) {

@@ -1,4 +1,4 @@
-import test_tabs { css, wait }
+import test_tabs { css, role, wait }
 import ../rules/samples { at }
 import ../visits { north, visit }
 
@@ -65,4 +65,19 @@ test "the sound can be turned on, which is remembered, and the game plays with i
   tab.click("Sleep and grow")
   wait(3s)
   expect tab.is_visible("Get up")
+}
+
+test "each button that has only a picture shows its name to someone with only a keyboard" {
+  tab = visit(:eight, at(21, 22), north)
+  var named = List<Text>()
+  for _ in 0..tab.count(css("button")) {
+    tab.press("tab")
+    wait(1s)
+    if tab.texts(css(":focus")).join("") != "" { continue }
+    name = tab.name_of(css(":focus"))
+    expect tab.texts(role(:tooltip)) == [name]
+    named.push(name)
+  }
+
+  expect named == ["How to play", "Mute", "Bark"]
 }

@@ -20,7 +20,8 @@ fn lines_for(home: Home) -> List<Line> {
 
 fn ages_for(line: Line) -> List<Age> {
   session.home.ages_in(
-    session.home.places.first_where(place => place.name == line.place) else panic("each line is a place")
+    session.home.places.first_where(place => place.name == line.place)
+      else panic("each line is a place")
   )
 }
 

@@ -41,9 +41,11 @@ spec fn has_way_out(layout: Layout, basket: Spot, hiding_spots: [Spot]) -> Bool 
 
 pub fn House.new(take layout: Layout, basket: Spot, take hiding_spots: HidingSpots) -> House? {
   claim (result is not none)
-    == (has_way_out(layout, basket, hiding_spots) and fits(:fourteen, layout.spaces[basket]) and every spot in hiding_spots {
-      spot != basket and any age: Age { can_walk(layout, age, basket, spot) }
-    })
+    == (has_way_out(layout, basket, hiding_spots)
+      and fits(:fourteen, layout.spaces[basket])
+      and every spot in hiding_spots {
+        spot != basket and any age: Age { can_walk(layout, age, basket, spot) }
+      })
 
   // It's the house that was proposed, with each keepsake in its own spot.
   claim if result is some(house) {
