@@ -1,4 +1,5 @@
 // The House at Puppy Height.
+import widgets/tooltips
 import ./page/album { Album }
 import ./page/bedtime { Bedtime, Morning, Night }
 import ./page/commands { Buttons }
@@ -36,7 +37,7 @@ view Page() {
     <h1 class="sr-only">"The House at Puppy Height"</h1>
     <Stage/>
     <div inert={session.screen == :night} class.waiting={session.screen == :welcome}>
-      <Hud/><Buttons/>
+      <Hud/><Buttons/><tooltips.Tooltips/>
     </div>
     match session.screen {
       :exploring => {}

@@ -61,7 +61,7 @@ pub view Buttons() {
     <button
       class="round"
       aria-label="How to play"
-      title="How to play"
+      data-tip="How to play"
       on.click={session.show(:welcome)}
     >
       <Icon name={icons.circle_question_mark}/>
@@ -69,13 +69,13 @@ pub view Buttons() {
     <button
       class="round"
       aria-label="Mute"
-      title="Mute"
+      data-tip="Mute"
       aria-pressed={sound.is_muted}
       on.click={sound.toggle()}
     >
       <Icon name={if sound.is_muted { icons.volume_x } else { icons.volume_2 }}/>
     </button>
-    <button class="round" aria-label="Bark" title="Bark" on.click={run(:bark)}>
+    <button class="round" aria-label="Bark" data-tip="Bark" on.click={run(:bark)}>
       <Icon name={icons.dog}/>
     </button>
   </div>
