@@ -14,6 +14,13 @@ test "a reload finds the puppy where it was" {
   expect tab.texts(css(".tag dd")) == ["15 in", "9 in", "13 in"]
 }
 
+// A test can't kill the browser, but `:unsent` is the one area that Stet brings back after that.
+test "a find is saved where it outlasts a browser that's killed" {
+  tab = visit(:eight, at(22, 18), east)
+  hold(tab, "up", 1s)
+  expect (tab.stored(:unsent, "puppy") else "").contains("red_sock")
+}
+
 test "a puppy that was saved where it can't be is put in its basket" {
   expect place(visit(:twelve, each(at(23, 17), at(0, 0)), east)) == "In your basket"
 }
