@@ -5,7 +5,7 @@
 // - The sofa has 9 inches under it and a seat at 16, at columns 2 to 4 of rows 20 to 26.
 import json
 import math { pi }
-import test_tabs { BrowserTab, css, open_blank_tab, wait }
+import test_tabs { BrowserTab, TabStorageArea, css, open_blank_tab, wait }
 import ./home/home { HouseNumber }
 import ./play/saved { Find, Outing, Saved }
 import ./rules/age { Age }
@@ -32,12 +32,15 @@ pub fn visit(
 }
 
 // The tab is muted, since a test that makes a sound has to run in Chromium, which is slower.
-pub fn open_saved(text: Str?) -> BrowserTab {
+pub fn open_saved(text: Str?, area: TabStorageArea = :unsent) -> BrowserTab {
   tab = open_blank_tab()
   tab.set_frame_rate(5)
-  tab.store(:local, "puppy", text)
   tab.store(:local, "muted", "true")
+
+  // A test can only write to `:unsent` once the page is open.
   tab.visit("/")
+  tab.store(area, "puppy", text, is_heard: false)
+  tab.reload()
   wait(400ms)
   tab
 }

@@ -28,7 +28,12 @@ pub type Screen =
   | night
   | morning(before: Age, was_carried: Bool)
 
-live slot = storage.slot("puppy", Saved {}, on.outside_change: follow_other_tab())
+// Only `:unsent` outlasts a browser that's killed. Until there's a save there, the game is the one
+// that earlier versions kept in `:local`.
+live old_slot = storage.slot("puppy", Saved {})
+
+live slot =
+  storage.slot("puppy", @old_slot.value, area: :unsent, on.outside_change: follow_other_tab())
 
 pub var home = Frozen.of(build(@slot.value.outing?.house else any_house()))
 

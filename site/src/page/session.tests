@@ -45,12 +45,16 @@ test "a puppy that was saved with an enormous heading can still turn" {
   expect tab.attribute(css(".corner .marker"), "style") != before
 }
 
-test "a save from the first version is still read" {
+test "a save from the first version is still read, and played on from" {
   tab = open_saved(
     `{"outing": {"house": 27, "age": "ten", "spot": 1890, "heading": 0, `
-      + `"finds": [{"keepsake": "hearth", "age": "nine"}]}}`
+      + `"finds": [{"keepsake": "hearth", "age": "nine"}]}}`,
+    area: :local,
   )
   expect place(tab) == "The hall" and age_shown(tab) == "10 weeks old"
+  hold(tab, "up", 2s)
+  tab.reload()
+  expect place(tab) == "The kitchen" and age_shown(tab) == "10 weeks old"
   expect tab.texts(css(".tally li")) == ["Socks: 0/7", "Crumbs: 0/7", "Warm spots: 1/7"]
 }
 
@@ -134,7 +138,7 @@ test "a tab that missed a save while it was frozen catches up, and doesn't save 
   tab.hide()
   finds: List<Find> = [Find { keepsake: :hearth, age: :nine }]
   newer = Saved { outing: Outing { house: 27, age: :ten, spot: at(21, 22), heading: east, finds } }
-  tab.store(:local, "puppy", json.encode(newer), is_heard: false)
+  tab.store(:unsent, "puppy", json.encode(newer), is_heard: false)
   tab.show()
   hold(tab, "up", 1s)
   tab.reload()
