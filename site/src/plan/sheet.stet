@@ -49,6 +49,10 @@ pub fn Sheet.colors(self, home: Home, spot: Spot) -> List<Text> {
     not house.is_open(age, spot) or (@week is not none and @week != age)
   }
 
+  claim every color in result {
+    color == always_color or color == shut_color or any age: Age { color == week_color(age) }
+  }
+
   ages = home.house.ages_at(spot).filter(age => @week is none or @week == age)
   if ages.is_empty() { return [shut_color] }
   if ages.size == Age.all.size { return [always_color] }
