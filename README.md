@@ -47,24 +47,25 @@ writes, so that's always left to tests.
    - Only tested: the table above, that the furniture and the cat flap are drawn with the rules'
      inches, that the view moves where the rules have the puppy, and the wording of a refusal.
 2. **Every keepsake is reachable at some age.** This is checked whenever a house is built.
-   - Proved: a house is accepted just when that holds, the grown puppy fits its basket, and nothing
-     is hidden there. It keeps the layout, basket and hiding spots that it was given, and a game
-     keeps its house.
+   - Proved: a house is accepted just when that holds, the grown puppy fits its basket, nothing is
+     hidden there, and some hiding spot is in reach in every week. It keeps the layout, basket and
+     hiding spots that it was given, and a game keeps its house.
    - Only tested: that the generator finds such a house, for all 999, and that each keepsake is
      drawn on its own spot.
 3. **The puppy is warned before it outgrows an unfound keepsake.** The player may sleep anyway.
-   - Proved: the list for the warning has just the unfound keepsakes that are in reach now and never
-     again. Sleep is refused unless it's given all of them, and loses no other. The page only puts
-     the puppy to sleep while the bedtime screen is up, and passes on that screen's own list. That
-     last proof rests on Stet's experimental model of a page.
-   - Only tested: that the screen draws its whole list, for every night in three houses, and that
-     the longest list is all in sight on a phone, upright or on its side.
+   - Proved: the list for the warning has just the unfound keepsakes that are in reach now, and
+     never will be after the next sleep. A grown puppy has none. Sleep is refused unless it's given
+     all of them, and loses no other. Only the bedtime screen puts the puppy to sleep, while it's up
+     and with its own list. That last proof rests on Stet's experimental model of a page.
+   - Only tested: that the screen draws its whole list and waits for an answer, for every night in
+     three houses, and that the longest list is all in sight on a phone, upright or on its side.
 4. **The puppy never wakes up trapped.**
    - Proved: it always fits where it is, and can walk to its basket and to just the places that are
      open that week, even after a damaged save. It wakes where it fell asleep if that's still so,
-     and otherwise in its basket. The rules report it as carried just when it has moved.
-   - Only tested: that the basket isn't itself walled in, for all 999 houses, and that the smooth
-     movement between tiles gets where the rules allow.
+     and otherwise in its basket. The rules report it as carried just when it has moved. The basket
+     always has a walk to some hiding spot, which is checked whenever a house is built.
+   - Only tested: that the kitchen and the living room are always open, for all 999 houses, and that
+     steering takes every step that the rules allow, in three.
 5. **The plan colors every place by the ages at which it can be reached.**
    - Proved: the ages found for a spot are just those at which there's a walk to it from the basket,
      and its colors are just those ages' colors. One that's always open is plain instead.
@@ -75,7 +76,8 @@ writes, so that's always left to tests.
      at the puppy's present age, and no step or sleep changes an earlier find. A save that puts the
      puppy on a keepsake finds it too. A keepsake counts as outgrown just when it's unfound and can
      never be reached again, and the week to wait for is the next in which it can.
-   - Only tested: the shelf, the tally and the card that announces a find.
+   - Only tested: the shelf, the tally, the card that announces a find, and that the warning and the
+     ending count no keepsake twice.
 7. **A scent leads to the nearest keepsake by the fewest feet.**
    - Proved: there's a scent just when one of the keepsakes sniffed for is in reach, and none of
      them is nearer. In the house and the week in which it was picked up, its way is a walk to that
@@ -87,6 +89,9 @@ writes, so that's always left to tests.
    - Only tested: writing and reading it in the browser, the order of the finds, and tabs that share
      it. That a number always gives the same house is tested against fingerprints of all 999.
 
+It's also proved that a key that walks is never a command too, on any keyboard. And the compiler
+checks that only the "Another house" screen can ask to move house.
+
 Also tested for all 999 houses: only an eight-week-old fits under the dresser, the stairs open at
 ten weeks, every night closes some place, every morning brings a new keepsake into reach, no place
 opens twice, and each place's inches are the rules' own. Page tests play one house from start to
@@ -94,8 +99,13 @@ end. After every event of theirs, it's checked that the house, the game, the sce
 agree. No test listens to the sounds, looks at the scent's puffs, or reads the saved picture's
 words.
 
-A save's list of finds is taken on trust, so one that's edited by hand can have a keepsake found at
-any age.
+A save outlasts a browser that's killed, which has only been tried by hand. Saves have these limits:
+
+- A save's age and finds are taken on trust, so one that's edited by hand can have a keepsake found
+  at any age. One that can't be read gives a new puppy, and the page doesn't say why.
+- If two tabs save within a few milliseconds of each other, the later save wins.
+- A first visit saves nothing until the puppy walks, sleeps or moves house. Until then, a reload
+  picks another house.
 
 The brief left two things open, which are decided like this. The puppy won't jump down further than
 it can jump back up, so every step can be undone. And it may sleep anywhere, since somebody carries
@@ -115,6 +125,6 @@ it to its basket if it would be stuck.
 A saved game holds only its house's number, so a change to the generator rearranges the house around
 it. If the fingerprints in home/numbers.tests stop matching, mend the generator and not the test.
 
-The page uses Stet's look, icons, dialogs, tabs, shortcuts, data table and zoomable picture. It
-doesn't use the toasts, because a find is shown with its own drawing, and a toast's icon goes only
-by its kind.
+The page uses Stet's look, icons, dialogs, tabs, shortcuts, tooltips, data table and zoomable
+picture. It doesn't use the toasts, because a find is shown with its own drawing, and a toast's icon
+goes only by its kind.
