@@ -54,6 +54,7 @@ pub fn Sheet.colors(self, home: Home, spot: Spot) -> List<Text> {
   }
 
   ages = home.house.ages_at(spot).filter(age => @week is none or @week == age)
+  prove (ages.size == Age.all.size) == is_plain
   if ages.is_empty() { return [shut_color] }
   if ages.size == Age.all.size { return [always_color] }
   ages.map(age => week_color(age))

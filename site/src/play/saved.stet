@@ -17,13 +17,34 @@ pub Find is Json
 pub Outing is Json
 pub Saved is Json
 
+spec fn lists_just(list: [Find], finds: Map<Keepsake, Age>) -> Bool {
+  every find in list { finds.get(find.keepsake) == find.age } and every keepsake: Keepsake {
+    if finds.has(keepsake) {
+      any find in list { find.keepsake == keepsake }
+    }
+  }
+}
+
 pub fn Outing.new(home: Home, game: Game, body: Body) -> Outing {
+  claim lists_just(result.finds, game.finds)
+
   finds = game.finds.map((keepsake, age) => Find { keepsake, age })
   Outing { house: home.number, age: game.age, spot: game.spot, heading: body.heading, finds }
 }
 
 pub fn Outing.game_in(self, home: Home) -> Game {
-  Game.resume(home.house, @age, @spot, Map.of(@finds, find => (find.keepsake, find.age)))
+  Game.resume(home.house, @age, @spot, by_keepsake(@finds))
+}
+
+fn by_keepsake(list: [Find]) -> Map<Keepsake, Age> {
+  claim every find in list { result.has(find.keepsake) }
+  claim every keepsake: Keepsake {
+    if result.get(keepsake) is some(age) {
+      any find in list { find.keepsake == keepsake and find.age == age }
+    }
+  }
+
+  Map.of(list, find => (find.keepsake, find.age))
 }
 
 // Saving a game and picking it up again changes nothing.
