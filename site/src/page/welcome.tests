@@ -1,6 +1,7 @@
 import json
 import test_tabs { BrowserTab, css, role, wait }
 import ../play/saved { Outing, Saved }
+import ../rules/age { Age }
 import ../rules/samples { at }
 import ../visits { age_shown, east, open_saved }
 
@@ -9,9 +10,11 @@ with test_tabs
 const apology = "Your saved game couldn't be read, so this is a new puppy."
 const cut_off = `{"outing": {"house": 412, "age": "thirteen", "spot": 18`
 
-const earlier_game = json.encode(Saved {
-  outing: Outing { house: 27, age: :ten, spot: at(21, 22), heading: east, finds: [] },
-})
+fn save_at(age: Age) -> Text {
+  json.encode(Saved {
+    outing: Outing { house: 27, age, spot: at(21, 22), heading: east, finds: [] },
+  })
+}
 
 // Opens the page with this version's save, and with one that an earlier version left.
 fn open_with(newer: Str?, older: Str?) -> BrowserTab {
@@ -32,7 +35,7 @@ fn house_named(tab: BrowserTab) -> Text {
 }
 
 test "a save that's cut off gives a new puppy, and the welcome says why" {
-  tab = open_with(cut_off, each(none, some(earlier_game)))
+  tab = open_with(cut_off, each(none, some(save_at(:ten))))
   for _ in 0..2 {
     expect is_welcoming(tab) and age_shown(tab) == "8 weeks old" and tab.is_visible(apology)
     expect tab.stored(:unsent, "puppy") == cut_off
@@ -41,7 +44,7 @@ test "a save that's cut off gives a new puppy, and the welcome says why" {
 }
 
 test "an earlier version's save alone is played on from, with no apology" {
-  tab = open_with(none, earlier_game)
+  tab = open_with(none, save_at(:ten))
   expect not is_welcoming(tab) and age_shown(tab) == "10 weeks old"
   tab.click("How to play")
   expect not tab.is_visible(apology) and house_named(tab) == "No. 27."
@@ -50,4 +53,45 @@ test "an earlier version's save alone is played on from, with no apology" {
 test "a first visit has no apology" {
   tab = open_with(none, none)
   expect is_welcoming(tab) and not tab.is_visible(apology)
+}
+
+// What may have become of a save. The numbers say where it's damaged.
+type Fate = missing | whole | cut_short(u8) | garbled(u8)
+
+fn left_of(save: Str, fate: Fate) -> Text? {
+  match fate {
+    :missing => none
+    :whole => save
+    :cut_short(size) => save[..Int(size) % save.size]
+    :garbled(index) => save[..Int(index) % save.size] + "#" + save[Int(index) % save.size + 1..]
+  }
+}
+
+fn expect_opening(newer: Fate, older: Fate) {
+  (newer_text, older_text) = (left_of(save_at(:twelve), newer), left_of(save_at(:ten), older))
+  tab = open_with(newer_text, older_text)
+  (weeks, is_lost) = match (newer, older) {
+    (:whole, _) => (12, false)
+    (:missing, :whole) => (10, false)
+    (:missing, :missing) => (8, false)
+    else => (8, true)
+  }
+
+  expect age_shown(tab) == "{weeks} weeks old" and is_welcoming(tab) == (weeks == 8)
+  expect tab.is_visible(apology) == is_lost
+  expect tab.stored(:unsent, "puppy") == newer_text and tab.stored(:local, "puppy") == older_text
+}
+
+test "the page opens on the newest save, or else says that it's lost and leaves it be" (
+  newer: Fate,
+  older: Fate,
+) {
+  set_time_limit(3m)
+  expect_opening(newer, older)
+}
+
+test "a save that's empty, or is good JSON with no game in it, is a lost game too" {
+  damage = each(Fate.cut_short(0), Fate.garbled(4))
+  (newer, older) = each((damage, Fate.whole), (Fate.missing, damage))
+  expect_opening(newer, older)
 }
