@@ -99,10 +99,14 @@ end. After every event of theirs, it's checked that the house, the game, the sce
 agree. No test listens to the sounds, looks at the scent's puffs, or reads the saved picture's
 words.
 
+A save that can't be read, or that has no game in it, gives a new puppy, and the welcome says so. It's
+left as it is until the new game is saved. An earlier version's save is used only when there's no
+newer one at all.
+
 A save outlasts a browser that's killed, which has only been tried by hand. Saves have these limits:
 
 - A save's age and finds are taken on trust, so one that's edited by hand can have a keepsake found
-  at any age. One that can't be read gives a new puppy, and the page doesn't say why.
+  at any age.
 - If two tabs save within a few milliseconds of each other, the later save wins.
 - A first visit saves nothing until the puppy walks, sleeps or moves house. Until then, a reload
   picks another house.

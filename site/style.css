@@ -229,6 +229,7 @@ dialog.welcome[open] {
 dialog.welcome::backdrop { background: none }
 .welcome > *, .welcome h2, .welcome p { margin: 0 }
 .welcome h2 { font-size: 2rem }
+.lost { padding: 8px 12px; border-radius: var(--radius); background: #f3d9cf; font-weight: 700 }
 .welcome footer { justify-content: start }
 .how { --gap: 8px; padding-left: 20px; border-left: 2px dashed #e2d1b3; font-size: 0.9rem }
 .how dl { margin: 0; row-gap: 3px }

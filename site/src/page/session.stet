@@ -28,24 +28,21 @@ pub type Screen =
   | night
   | morning(before: Age, was_carried: Bool)
 
-// Only `:unsent` outlasts a browser that's killed. Until there's a save there, the game is the one
-// that earlier versions kept in `:local`.
+// Only `:unsent` outlasts a browser that's killed. Until there's a save there, even a damaged one,
+// the game is the one that earlier versions kept in `:local`.
+live slot = storage.slot("puppy", Saved {}, area: :unsent, on.outside_change: follow_other_tab())
 live old_slot = storage.slot("puppy", Saved {})
+live has_save = @slot.found is not none or @slot.is_unreadable
+live has_old_save = @old_slot.found is not none or @old_slot.is_unreadable
+live saved = if @has_save { @slot.value.outing } else { @old_slot.value.outing }
 
-live slot =
-  storage.slot("puppy", @old_slot.value, area: :unsent, on.outside_change: follow_other_tab())
+// The page opened on a save with no game to be read in it, and no other has been saved since.
+pub var has_lost_game = @saved is none and (@has_save or @has_old_save)
 
-pub var home = Frozen.of(build(@slot.value.outing?.house else any_house()))
-
-pub var game = if @slot.value.outing is some(outing) {
-  outing.game_in(@home)
-} else {
-  Game(@home.house)
-}
-
-pub var body = Body(@game, @slot.value.outing?.heading else first_heading(@home))
-
-pub var screen: Screen = if @slot.value.outing is none { :welcome } else { :exploring }
+pub var home = Frozen.of(build(@saved?.house else any_house()))
+pub var game = if @saved is some(outing) { outing.game_in(@home) } else { Game(@home.house) }
+pub var body = Body(@game, @saved?.heading else first_heading(@home))
+pub var screen: Screen = if @saved is none { :welcome } else { :exploring }
 
 // Why the puppy was last stopped, until it gets somewhere else.
 pub var stopped_by: List<Barrier> = []
@@ -85,11 +82,15 @@ pub fn any_house() -> HouseNumber { 1 + Random.below(last_number) }
 // The puppy wakes facing up the hall, turned a little from the stairs toward the dresser.
 fn first_heading(home: Home) -> F64 { -pi / 2.0 - 0.08 * F64(home.plan.stair_side.dx) }
 
-fn save() { @slot.set(Saved { outing: Outing(@home, @game, @body) }) }
+fn save() {
+  @slot.set(Saved { outing: Outing(@home, @game, @body) })
+  if not @slot.has_failed { @has_lost_game = false }
+}
 
 // There's one puppy however many tabs are open, so that none of them saves over another's finds.
 fn follow_other_tab() {
-  outing = @slot.value.outing else return
+  outing = @saved else return
+  @has_lost_game = false
   if outing.house != @home.number { @home = Frozen.of(build(outing.house)) }
   @game = outing.game_in(@home)
   @body = Body(@game, outing.heading)

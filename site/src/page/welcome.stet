@@ -10,6 +10,9 @@ pub view Welcome() {
     <Portrait age={session.age}/>
     <div class="stack">
       <h2>"The House at Puppy Height"</h2>
+      if session.has_lost_game {
+        <p class="lost" role="alert">"Your saved game couldn't be read, so this is a new puppy."</p>
+      }
       <p>
         "At eight weeks old, you can crawl under the dresser but can't manage one stair. "
         "Nose out the socks, crumbs and warm spots, and sleep when you're ready to grow. "

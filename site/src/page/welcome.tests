@@ -55,19 +55,23 @@ test "a first visit has no apology" {
   expect is_welcoming(tab) and not tab.is_visible(apology)
 }
 
-// What may have become of a save. The numbers say where it's damaged.
-type Fate = missing | whole | cut_short(u8) | garbled(u8)
+// What may have become of a save. One that's `misspelled` is good JSON, with no game in it.
+type Fate = missing | whole | emptied | cut_short | misspelled | out_of_range
 
 fn left_of(save: Str, fate: Fate) -> Text? {
   match fate {
     :missing => none
     :whole => save
-    :cut_short(size) => save[..Int(size) % save.size]
-    :garbled(index) => save[..Int(index) % save.size] + "#" + save[Int(index) % save.size + 1..]
+    :emptied => ""
+    :cut_short => save[..save.size - 1]
+    :misspelled => save.replace("outing", "ou#ing")
+    :out_of_range => save.replace("27", "2700")
   }
 }
 
-fn expect_opening(newer: Fate, older: Fate) {
+test "the page opens on the newest save, or else says that it's lost and leaves it be" {
+  set_time_limit(2m)
+  (newer, older) = (each(Fate.all), each(Fate.all))
   (newer_text, older_text) = (left_of(save_at(:twelve), newer), left_of(save_at(:ten), older))
   tab = open_with(newer_text, older_text)
   (weeks, is_lost) = match (newer, older) {
@@ -82,16 +86,9 @@ fn expect_opening(newer: Fate, older: Fate) {
   expect tab.stored(:unsent, "puppy") == newer_text and tab.stored(:local, "puppy") == older_text
 }
 
-test "the page opens on the newest save, or else says that it's lost and leaves it be" (
-  newer: Fate,
-  older: Fate,
-) {
-  set_time_limit(3m)
-  expect_opening(newer, older)
-}
-
-test "a save that's empty, or is good JSON with no game in it, is a lost game too" {
-  damage = each(Fate.cut_short(0), Fate.garbled(4))
-  (newer, older) = each((damage, Fate.whole), (Fate.missing, damage))
-  expect_opening(newer, older)
+test "a save that's damaged during play leaves the game as it is" {
+  tab = open_with(save_at(:twelve), save_at(:ten))
+  tab.store(:unsent, "puppy", cut_off)
+  tab.click("How to play")
+  expect age_shown(tab) == "12 weeks old" and not tab.is_visible(apology)
 }
