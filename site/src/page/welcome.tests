@@ -3,7 +3,7 @@ import test_tabs { BrowserTab, css, role, wait }
 import ../play/saved { Outing, Saved }
 import ../rules/age { Age }
 import ../rules/samples { at }
-import ../visits { age_shown, east, open_saved }
+import ../visits { age_shown, east, open_saved, place }
 
 with test_tabs
 
@@ -91,4 +91,22 @@ test "a save that's damaged during play leaves the game as it is" {
   tab.store(:unsent, "puppy", cut_off)
   tab.click("How to play")
   expect age_shown(tab) == "12 weeks old" and not tab.is_visible(apology)
+}
+
+test "a first visit keeps its house, once the welcome is closed" {
+  tab = open_with(none, none)
+  if each(true, false) { tab.click("Start exploring") } else { tab.press("escape") }
+  house = house_named(tab)
+  tab.reload()
+  expect not is_welcoming(tab) and place(tab) == "In your basket" and house_named(tab) == house
+}
+
+test "the apology ends when the new game is started" {
+  tab = open_with(cut_off, each(none, some(save_at(:ten))))
+  tab.click("Start exploring")
+  for _ in 0..2 {
+    tab.click("How to play")
+    expect age_shown(tab) == "8 weeks old" and not tab.is_visible(apology)
+    tab.reload()
+  }
 }
