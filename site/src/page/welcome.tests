@@ -1,9 +1,9 @@
 import json
-import test_tabs { BrowserTab, css, role, wait }
+import test_tabs { BrowserTab, TabStorageArea, css, open_tab, role, wait }
 import ../play/saved { Outing, Saved }
 import ../rules/age { Age }
 import ../rules/samples { at }
-import ../visits { age_shown, east, open_saved, place }
+import ../visits { age_shown, east, hold, open_saved, place, visit }
 
 with test_tabs
 
@@ -93,9 +93,32 @@ test "a save that's damaged during play leaves the game as it is" {
   expect age_shown(tab) == "12 weeks old" and not tab.is_visible(apology)
 }
 
-test "a first visit keeps its house, once the welcome is closed" {
+// Every way that leads from the welcome to the game behind it.
+type Exit = button | escape | click_outside | stay_here | escape_from_moving
+
+fn close_welcome(tab: BrowserTab, exit: Exit) {
+  if exit is :stay_here | :escape_from_moving { tab.click("Another house") }
+  match exit {
+    :button => tab.click("Start exploring")
+    :stay_here => tab.click("Stay here")
+    :escape | :escape_from_moving => tab.press("escape")
+    :click_outside => {
+      tab.point_at(role(:dialog), 5.0, -50.0)
+      tab.pointer_down()
+      tab.pointer_up()
+    }
+  }
+
+  wait(400ms)
+  expect tab.count(role(:dialog)) == 0
+}
+
+fn socks_shown(tab: BrowserTab) -> Text { tab.texts(css(".tally li"))[0] }
+
+test "a first visit keeps its house, however the welcome is closed" {
+  set_time_limit(2m)
   tab = open_with(none, none)
-  if each(true, false) { tab.click("Start exploring") } else { tab.press("escape") }
+  close_welcome(tab, each(Exit.all))
   house = house_named(tab)
   tab.reload()
   expect not is_welcoming(tab) and place(tab) == "In your basket" and house_named(tab) == house
@@ -109,4 +132,96 @@ test "the apology ends when the new game is started" {
     expect age_shown(tab) == "8 weeks old" and not tab.is_visible(apology)
     tab.reload()
   }
+}
+
+test "a damaged save is left alone while another house is only being thought about" {
+  tab = open_with(cut_off, none)
+  tab.click("Another house")
+  tab.reload()
+  expect tab.is_visible(apology) and tab.stored(:unsent, "puppy") == cut_off
+}
+
+fn open_second_tab() -> BrowserTab {
+  tab = open_tab("/")
+  tab.set_frame_rate(5)
+  expect is_welcoming(tab)
+  tab
+}
+
+test "closing a second tab's first welcome keeps the first tab's house and its find" {
+  set_time_limit(2m)
+  first = open_with(each(none, some(cut_off)), none)
+  second = open_second_tab()
+  first.click("Another house")
+  first.type("House number", "27")
+  for button in ["Move in", "Sniff", "Follow"] { first.click(button) }
+  wait(6s)
+  expect not second.is_visible(apology)
+  close_welcome(second, :button)
+  second.reload()
+  for tab in [first, second] {
+    expect socks_shown(tab) == "Socks: 1/7" and house_named(tab) == "No. 27."
+  }
+}
+
+test "closing the welcome keeps a game that this tab hasn't heard of" {
+  set_time_limit(2m)
+  tab = open_with(none, none)
+  area = each(TabStorageArea.unsent, TabStorageArea.local)
+  tab.store(area, "puppy", save_at(:twelve), is_heard: false)
+  close_welcome(tab, each(Exit.all))
+  expect age_shown(tab) == "12 weeks old"
+  tab.reload()
+  expect age_shown(tab) == "12 weeks old" and house_named(tab) == "No. 27."
+}
+
+test "closing the welcome keeps a find that couldn't be saved" {
+  tab = visit(:eight, at(22, 18), east)
+  tab.set_storage_full(true)
+  hold(tab, "up", 1s)
+  tab.click("How to play")
+  close_welcome(tab, :button)
+  expect socks_shown(tab) == "Socks: 1/7"
+}
+
+test "a new game that can't be saved goes on, and so do the damaged save and the apology" {
+  tab = open_with(cut_off, none)
+  tab.set_storage_full(true)
+  tab.click("Start exploring")
+  for button in ["Sleep", "Sleep anyway"] { tab.click(button) }
+  wait(3s)
+  for button in ["Get up", "How to play"] { tab.click(button) }
+  expect tab.is_visible(apology)
+  tab.click("Start exploring")
+  expect age_shown(tab) == "9 weeks old" and tab.stored(:unsent, "puppy") == cut_off
+}
+
+test "closing a second tab's welcome keeps a game that only the first tab still has" {
+  set_time_limit(2m)
+  first = match each("never saved", "damaged", "removed") {
+    "never saved" => {
+      tab = open_with(none, none)
+      tab.set_storage_full(true)
+      for button in ["Start exploring", "Sleep", "Sleep anyway"] { tab.click(button) }
+      wait(3s)
+      tab.set_storage_full(false)
+      tab
+    }
+    harm => {
+      tab = if each(true, false) {
+        visit(:nine, at(21, 22), east)
+      } else {
+        visit(:eight, at(21, 22), east, found: [:red_sock])
+      }
+
+      tab.store(:unsent, "puppy", if harm == "damaged" { cut_off } else { none })
+      tab
+    }
+  }
+
+  before = (age_shown(first), socks_shown(first))
+  second = open_second_tab()
+  close_welcome(second, :button)
+  second.reload()
+  for tab in [first, second] { expect (age_shown(tab), socks_shown(tab)) == before }
 }
