@@ -103,13 +103,17 @@ A save that can't be read, or that has no game in it, gives a new puppy, and the
 left as it is until the new game is saved. An earlier version's save is used only when there's no
 newer one at all.
 
+A new game is saved when the welcome is closed to play, in whatever way, unless another tab has saved
+one by then. Closing the welcome never loses a find or a night. If the save is damaged or removed
+while such a game is open in one tab, that game is saved again over another tab's new puppy.
+
 A save outlasts a browser that's killed, which has only been tried by hand. Saves have these limits:
 
 - A save's age and finds are taken on trust, so one that's edited by hand can have a keepsake found
   at any age.
 - If two tabs save within a few milliseconds of each other, the later save wins.
-- A first visit saves nothing until the puppy walks, sleeps or moves house. Until then, a reload
-  picks another house.
+- While the browser refuses a tab's saves, that tab plays on by itself. Its game replaces the others'
+  once it can save again.
 
 The brief left two things open, which are decided like this. The puppy won't jump down further than
 it can jump back up, so every step can be undone. And it may sleep anywhere, since somebody carries

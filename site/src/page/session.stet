@@ -31,7 +31,10 @@ pub type Screen =
 // Only `:unsent` outlasts a browser that's killed. Until there's a save there, even a damaged one,
 // the game is the one that earlier versions kept in `:local`.
 live slot = storage.slot("puppy", Saved {}, area: :unsent, on.outside_change: follow_other_tab())
-live old_slot = storage.slot("puppy", Saved {})
+
+live old_slot =
+  storage.slot("puppy", Saved {}, on.outside_change: if not @has_save { follow_other_tab() })
+
 live has_save = @slot.found is not none or @slot.is_unreadable
 live has_old_save = @old_slot.found is not none or @old_slot.is_unreadable
 live saved = if @has_save { @slot.value.outing } else { @old_slot.value.outing }
@@ -82,14 +85,22 @@ pub fn any_house() -> HouseNumber { 1 + Random.below(last_number) }
 // The puppy wakes facing up the hall, turned a little from the stairs toward the dresser.
 fn first_heading(home: Home) -> F64 { -pi / 2.0 - 0.08 * F64(home.plan.stair_side.dx) }
 
-fn save() {
-  @slot.set(Saved { outing: Outing(@home, @game, @body) })
+fn save(is_stand_in: Bool = false) {
+  @slot.set(Saved { outing: Outing(@home, @game, @body), is_stand_in })
   if not @slot.has_failed { @has_lost_game = false }
+}
+
+// Another tab may have saved a game that this one hasn't heard of, and then that's the one to play.
+fn save_if_new() {
+  @slot.read_again()
+  @old_slot.read_again()
+  if @saved is none { save(is_stand_in: true) }
 }
 
 // There's one puppy however many tabs are open, so that none of them saves over another's finds.
 fn follow_other_tab() {
   outing = @saved else return
+  if @slot.value.is_stand_in and (@age != :eight or not @found.is_empty()) { return save() }
   @has_lost_game = false
   if outing.house != @home.number { @home = Frozen.of(build(outing.house)) }
   @game = outing.game_in(@home)
@@ -134,6 +145,8 @@ pub fn sniff(among: [Keepsake]) {
 pub fn toggle_following() { @is_following = not @is_following }
 
 pub fn show(screen: Screen) {
+  // The welcome leads to the game either at once, or by way of the choice of another house.
+  if screen == :exploring and @screen is :welcome | :moving { save_if_new() }
   @screen = screen
   steering.let_go()
 }

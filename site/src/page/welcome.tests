@@ -198,23 +198,30 @@ test "a new game that can't be saved goes on, and so do the damaged save and the
 
 test "closing a second tab's welcome keeps a game that only the first tab still has" {
   set_time_limit(2m)
-  first = match each("never saved", "damaged", "removed") {
+  harm = each("never saved", "damaged", "removed")
+  first = match harm {
     "never saved" => {
       tab = open_with(none, none)
       tab.set_storage_full(true)
       for button in ["Start exploring", "Sleep", "Sleep anyway"] { tab.click(button) }
       wait(3s)
+      tab.click("Get up")
       tab.set_storage_full(false)
       tab
     }
-    harm => {
+    else => {
       tab = if each(true, false) {
         visit(:nine, at(21, 22), east)
       } else {
         visit(:eight, at(21, 22), east, found: [:red_sock])
       }
 
-      tab.store(:unsent, "puppy", if harm == "damaged" { cut_off } else { none })
+      tab.store(
+        :unsent,
+        "puppy",
+        if harm == "damaged" { cut_off } else { none },
+        is_heard: each(true, false),
+      )
       tab
     }
   }
@@ -222,6 +229,9 @@ test "closing a second tab's welcome keeps a game that only the first tab still 
   before = (age_shown(first), socks_shown(first))
   second = open_second_tab()
   close_welcome(second, :button)
+
+  // A tab whose save has failed hears of no others, and tries again at its next step.
+  if harm == "never saved" { hold(first, "up", 600ms) }
   second.reload()
   for tab in [first, second] { expect (age_shown(tab), socks_shown(tab)) == before }
 }

@@ -10,8 +10,9 @@ import ./body { Body }
 pub data Find { keepsake: Keepsake, age: Age }
 pub data Outing { house: HouseNumber, age: Age, spot: Spot, heading: F64, finds: List<Find> }
 
-// There's no outing before the first visit.
-pub data Saved { outing: Outing? = none }
+// There's no outing before the first visit. A stand-in is a new game that was saved only because
+// none could be read, so it gives way to any tab that still has a find or a night to lose.
+pub data Saved { outing: Outing? = none, is_stand_in: Bool = false }
 
 pub Find is Json
 pub Outing is Json
