@@ -1,4 +1,6 @@
+import math { pi }
 import test_tabs { css, wait }
+import ../rules/age { Age }
 import ../rules/samples { at }
 import ../visits { east, hold, north, place, visit }
 
@@ -29,6 +31,34 @@ test "at nine weeks one stair is too much, and at ten the puppy climbs them all"
   larger = visit(:ten, at(18, 21), north)
   hold(larger, "up", 6s)
   expect place(larger) == "The landing"
+}
+
+test "at 45 degrees to the sofa, the puppy jumps onto it or is told why it can't" {
+  large = visit(:thirteen, at(5, 21), 2.36)
+  hold(large, "up", 1s)
+  expect place(large) == "On the sofa"
+  large.close()
+
+  smaller = visit(:twelve, at(5, 21), 2.36)
+  hold(smaller, "up", 1s)
+  expect smaller.texts(css(".barrier span")) == [
+    "Under the sofa: 9 in high, and you're 15 in tall.",
+    "On the sofa: 16 in up, and you can jump 13 in.",
+  ]
+}
+
+test "at 70 degrees to the sofa, the puppy slides along it and is told nothing" {
+  tab = visit(each(Age.twelve, Age.thirteen), at(5, 21), 1.92)
+  hold(tab, "up", 1s)
+  expect place(tab) == "The living room" and tab.count(css(".barrier")) == 0
+  expect (tab.stored(:unsent, "puppy") else "").contains(`"spot":` + "{at(5, 25)},")
+}
+
+test "in a corner, the wall doesn't hide the dresser's inches" {
+  (spot, heading) = each((at(24, 20), -pi / 4.0), (at(24, 15), pi / 4.0))
+  tab = visit(:nine, spot, heading)
+  hold(tab, "up", 1s)
+  expect tab.texts(css(".barrier span")) == ["Under the dresser: 8 in high, and you're 9 in tall."]
 }
 
 test "the right arrow turns to the right" {
