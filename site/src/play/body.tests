@@ -2,7 +2,7 @@ import ../home/home { HouseNumber, build }
 import ../rules/age { Age }
 import ../rules/house { House }
 import ../rules/keepsake { Keepsake }
-import ../rules/layout { spot_count }
+import ../rules/layout { neighbors, spot_count }
 import ../rules/samples { at, sketch }
 import ../rules/survey { survey }
 import ./ground { legs_of, spots_beside }
@@ -77,6 +77,85 @@ test "every step that the rules allow is taken by walking straight at it" {
       }
 
       expect if game.spot == from { allowed.is_empty() } else { allowed == [game.spot] }
+    }
+  }
+}
+
+// Walks from the middle of a tile until it's left, and gives each side that stopped the puppy
+// there.
+fn walk_out(edit game: Game, legs: [Point], heading: F64) -> Set<Side> {
+  from = game.spot
+  var body = Body(game, heading), stopped_by = Set<Side>()
+  for _ in 0..20 {
+    sides = body.steer(edit game, legs, Controls { forward: 1.0 }, longest_tick)
+    if game.spot != from { break }
+    if sides is some(side) { stopped_by.add(side) }
+  }
+
+  stopped_by
+}
+
+test "up to 50 degrees from head-on a side is jumped or stops the puppy, and from 60 it's passed" {
+  set_time_limit(2m)
+  (home, age) = (build(each(27, 500)), each(Age.all))
+  (layout, legs) = (home.house.layout, legs_of(home.pieces))
+  for from in 0..spot_count {
+    if not home.house.is_open(age, from) { continue }
+    start = Game.resume(home.house, age, from, Map())
+    steps = Side.all.map(side => {
+      spots_beside(from, side).first_where(to => layout.can_step(age, from, to))
+    })
+
+    is_jump =
+      steps.map(it => it is some(to) and layout.spaces[to].level != layout.spaces[from].level)
+    for side in Side.all {
+      sides = [side, side.clockwise()]
+      if sides.all(it => steps[Int(it)] is not none and not is_jump[Int(it)]) { continue }
+      for degrees in [15, 30, 40, 45, 50, 60, 75] {
+        // At 50 degrees to one side, the puppy is at 40 to the next.
+        met = sides.filter(it => (if it == side { degrees } else { 90 - degrees }) <= 50)
+        var game = copy start
+        heading = F64(side.dy).atan2(F64(side.dx)) + F64(degrees) * pi / 180.0
+        stopped_by = walk_out(edit game, legs, heading)
+        jumps = met.filter(it => is_jump[Int(it)])
+        if jumps.is_empty() {
+          expect (from, degrees, stopped_by)
+            == (from, degrees, Set.of(met.filter(it => steps[Int(it)] is none)))
+          expect layout.spaces[game.spot].level == layout.spaces[from].level
+        } else {
+          expect jumps.any(it => steps[Int(it)] == game.spot)
+        }
+      }
+    }
+  }
+}
+
+test "at any angle, the puppy takes only steps that its inches allow" (
+  number: HouseNumber,
+  age: Age,
+  keepsake: Keepsake,
+  headings: List<u8>,
+) {
+  // Keepsakes lie on and under the furniture, so the walk starts there if it can.
+  home = build(number)
+  (layout, legs) = (home.house.layout, legs_of(home.pieces))
+  var game = Game.resume(home.house, age, home.house.spot_of(keepsake), Map())
+  var body = Body(game, 0.0)
+  for heading in headings {
+    body.heading = F64(heading) * pi / 36.0
+    for _ in 0..60 {
+      from = game.spot
+      _ = body.steer(edit game, legs, Controls { forward: 1.0 }, longest_tick)
+
+      // One tick can cross a corner, which is two steps.
+      expect game.spot == from or neighbors(from).any(via => {
+        layout.can_step(age, from, via)
+          and (via == game.spot or layout.can_step(age, via, game.spot))
+      })
+
+      offset = body.position - middle_of(layout, game.spot)
+      expect body.hop is not none
+        or (offset.x.abs() <= 6.0 and offset.y.abs() <= 6.0 and offset.z == 0.0)
     }
   }
 }
