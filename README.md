@@ -17,7 +17,8 @@ one has only been tried in Chromium.
 
 - **Walk** by dragging the view, or with the arrow keys or WASD (ZQSD on a French keyboard). Walking
   into something ducks under it or jumps onto it. If you can do neither, you're told its inches and
-  yours.
+  yours. That's so within 55 degrees of head-on, and at a wider angle you slide along. In a corner
+  between two pieces, you're told of the one that you face more.
 - **Sniff** (F) picks up the scent of the nearest keepsake in reach. Press it again to follow that.
 - **Sleep** (N, or Z where that key doesn't walk) makes you a week older.
 - **Bark** (B) does nothing useful.
@@ -45,7 +46,8 @@ writes, so that's always left to tests.
    - Proved: that rule. The reason for a refused step has the true inches, and they really are too
      much or too little for the puppy.
    - Only tested: the table above, that the furniture and the cat flap are drawn with the rules'
-     inches, that the view moves where the rules have the puppy, and the wording of a refusal.
+     inches, that the view moves where the rules have the puppy, that walking at any angle takes only
+     the rules' steps, the angles at which it jumps or slides, and the wording of a refusal.
 2. **Every keepsake is reachable at some age.** This is checked whenever a house is built.
    - Proved: a house is accepted just when that holds, the grown puppy fits its basket, nothing is
      hidden there, and some hiding spot is in reach in every week. It keeps the layout, basket and

@@ -22,7 +22,7 @@ pub view Hud() {
   </section>
   <div class="whereabouts" role="status">
     <p class="place">{session.place.name}</p>
-    for barrier in session.stopped_by {
+    for barrier in session.stopped_by key barrier {
       <p class="barrier panel">
         <span><strong>"{barrier.place}: "</strong>{barrier.reason}</span>
         <small>{barrier.outlook}</small>

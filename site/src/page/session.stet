@@ -2,8 +2,9 @@
 import math { pi }
 import storage
 import tab
+import ../home/geometry { Side }
 import ../home/home { Home, HouseNumber, build, last_number }
-import ../play/barriers { Barrier, barriers }
+import ../play/barriers { Barrier, first_barriers }
 import ../play/body { Body, Controls, longest_tick }
 import ../play/ground { legs_of }
 import ../play/saved { Outing, Saved }
@@ -170,13 +171,17 @@ fn tick(seconds: F64) {
   (spot, find_count) = (@game.spot, @game.finds.size)
   if steering.controls != (Controls {}) { @is_following = false }
   @body.grow(@game, seconds)
+  var sides = List<Side>()
   if @is_following {
     @body.follow(edit @game, @way, seconds)
-  } else if @body.steer(edit @game, @legs, steering.controls, seconds) is some(side) {
-    @stopped_by = barriers(@home, @game, side)
+  } else {
+    sides = @body.steer(edit @game, @legs, steering.controls, seconds)
   }
 
   if @game.spot != spot { arrive(@found.get(find_count)) }
+
+  // This comes last, so that the inches stay up while the puppy slides from tile to tile.
+  if not sides.is_empty() { @stopped_by = first_barriers(@home, @game, sides) }
 }
 
 // The puppy has reached another tile, and may have found something there.

@@ -61,6 +61,21 @@ test "in a corner, the wall doesn't hide the dresser's inches" {
   expect tab.texts(css(".barrier span")) == ["Under the dresser: 8 in high, and you're 9 in tall."]
 }
 
+test "in a corner between two pieces, the puppy is told of the one that it faces more" {
+  (heading, piece) = each((-0.85, "Under the armchair:"), (-0.72, "On the footstool:"))
+  tab = visit(:ten, at(11, 15), heading)
+  hold(tab, "up", 1s)
+  expect tab.texts(css(".barrier strong")) == [piece]
+}
+
+test "the inches don't flicker while the puppy slides along the sofa" {
+  tab = visit(:twelve, at(5, 21), 2.36)
+  tab.set_frame_rate(60)
+  tab.key_down("up")
+  wait(400ms)
+  always(() => tab.count(css(".barrier")) == 2, () => wait(700ms))
+}
+
 test "the right arrow turns to the right" {
   tab = visit(:eight, at(21, 22), north)
   hold(tab, "right", 600ms)

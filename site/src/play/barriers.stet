@@ -6,7 +6,7 @@ import ../rules/game { Game }
 import ../rules/layout { Obstacle, Spot, obstacle }
 import ./ground { spots_beside }
 
-pub data Barrier { key spot: Spot, place: Text, reason: Text, outlook: Text }
+pub data Barrier { place: Text, reason: Text, outlook: Text }
 
 // A sofa gives two, one for under it and one for on top. A wall gives none.
 pub fn barriers(home: Home, game: Game, side: Side) -> List<Barrier> {
@@ -18,8 +18,13 @@ pub fn barriers(home: Home, game: Game, side: Side) -> List<Barrier> {
     // From on top of the sofa, the space under it is out of sight.
     if there.ceiling <= here.level or here.ceiling <= there.level { return none }
     reason = reason_for(try obstacle(game.age, here, there), game.age)
-    Barrier { spot, place: place.name, reason, outlook: outlook(game, spot) }
+    Barrier { place: place.name, reason, outlook: outlook(game, spot) }
   })
+}
+
+// In a corner, a phone has room to explain only one side, so it's the first that has any inches.
+pub fn first_barriers(home: Home, game: Game, sides: [Side]) -> List<Barrier> {
+  sides.map(side => barriers(home, game, side)).first_where(it => not it.is_empty()) else []
 }
 
 fn reason_for(problem: Obstacle, age: Age) -> Text {

@@ -5,13 +5,17 @@ import ../home/geometry { Side }
 import ../rules/game { Game }
 import ../rules/layout { Spot, layer_of }
 import ../scene/shapes { Point, middle_of, tile, up }
-import ./ground { clear_of_legs, clear_of_walls, step_to, toward, wall_margin }
+import ./ground { clear_of_legs, clear_of_walls, level_step_to, step_to, toward, wall_margin }
 
 // In this long, the puppy moves a good deal less than its margin from a wall.
 pub const longest_tick = 0.025
 
 const turn_rate = 2.3
 const hop_seconds = 0.36
+
+// The puppy walks into a side that it meets within 55 degrees of head-on, and slides along any
+// other. This is that angle's cosine.
+const least_head_on = 0.574
 
 // Each runs from -1 to 1. A positive turn is to the right.
 pub data Controls { forward: F64 = 0.0, turn: F64 = 0.0 }
@@ -54,23 +58,23 @@ pub fn Body.grow(edit self, game: Game, seconds: F64) {
 // Inches a second.
 fn speed(game: Game) -> F64 { 20.0 + 2.0 * F64(game.age.height) }
 
-// Moves by one tick, and returns the side of its tile that stopped the puppy, if one did.
+// Moves by one tick, and returns the sides of its tile that stopped the puppy. A corner has two.
 pub fn Body.steer(
   edit self,
   edit game: Game,
   legs: [Point],
   controls: Controls,
   seconds: F64,
-) -> Side? {
+) -> List<Side> {
   @pace.forward += (controls.forward - @pace.forward) * seconds * 12.0
   @pace.turn += (controls.turn - @pace.turn) * seconds * 14.0
   @heading += @pace.turn * turn_rate * seconds
   if @hop is not none {
     @fly(seconds)
-    return none
+    return []
   }
 
-  if @pace.forward.abs() < 0.02 { return none }
+  if @pace.forward.abs() < 0.02 { return [] }
   direction = @ahead() * @pace.forward.sign()
   @walk(edit game, legs, direction, speed(game) * @pace.forward.abs() * seconds)
 }
@@ -106,7 +110,13 @@ pub fn Body.follow(edit self, edit game: Game, way: [Spot], seconds: F64) {
   )
 }
 
-fn Body.walk(edit self, edit game: Game, legs: [Point], direction: Point, inches: F64) -> Side? {
+fn Body.walk(
+  edit self,
+  edit game: Game,
+  legs: [Point],
+  direction: Point,
+  inches: F64,
+) -> List<Side> {
   wanted = @position + direction * inches
   @position = clear_of_walls(
     if layer_of(game.spot) == :low { clear_of_legs(wanted, legs) } else { wanted },
@@ -114,23 +124,34 @@ fn Body.walk(edit self, edit game: Game, legs: [Point], direction: Point, inches
   )
   @stride += inches
 
-  var stopped_by: Side? = none
   for side in Side.all {
-    middle = middle_of(game.house.layout, game.spot)
-    to_edge = tile / 2.0 - (@position - middle).dot(toward(side))
-    is_pressing = to_edge < wall_margin + 0.01 and direction.dot(toward(side)) > 0.75
-    if not is_pressing and to_edge >= 0.0 { continue }
+    if @to_edge(game, side) < 0.0 and level_step_to(game, game.spot, side) is some(to) {
+      take_step(edit game, to)
+    }
+  }
+
+  // In a corner, the side that's nearer to head-on comes first.
+  pressed = Side.all
+    .filter(side => direction.dot(toward(side)) > least_head_on)
+    .filter(side => @to_edge(game, side) < wall_margin + 0.01)
+    .sorted_by(side => -direction.dot(toward(side)))
+  var stopped_by = List<Side>()
+  for side in pressed {
     match step_to(game, game.spot, side) {
-      none => stopped_by = side
-      some(to) if middle_of(game.house.layout, to).z != middle.z => {
+      none => stopped_by.push(side)
+      some(to) if level_step_to(game, game.spot, side) is none => {
         @take_off(edit game, to)
-        return none
+        return []
       }
-      some(to) => if to_edge < 0.0 { take_step(edit game, to) }
+      some(_) => {}
     }
   }
 
   stopped_by
+}
+
+fn Body.to_edge(self, game: Game, side: Side) -> F64 {
+  tile / 2.0 - (@position - middle_of(game.house.layout, game.spot)).dot(toward(side))
 }
 
 fn take_step(edit game: Game, to: Spot) {

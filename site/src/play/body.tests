@@ -14,10 +14,10 @@ fn grown(take house: Frozen<House>, age: Age) -> Game {
 }
 
 // Runs east along a row for three seconds, and gives where that ends and what stopped the puppy.
-fn run_east(row: Str, age: Age) -> (Spot, Point, Side?) {
+fn run_east(row: Str, age: Age) -> (Spot, Point, List<Side>) {
   house = House(sketch([row, "."]), at(0, 0), List.filled(Keepsake.all.size, at(0, 1)))
     else panic("a sound house")
-  var game = grown(Frozen.of(house), age), body = Body(game, 0.0), stopped_by: Side? = none
+  var game = grown(Frozen.of(house), age), body = Body(game, 0.0), stopped_by = List<Side>()
   for _ in 0..120 {
     stopped_by = body.steer(edit game, [], Controls { forward: 1.0 }, longest_tick)
   }
@@ -26,10 +26,10 @@ fn run_east(row: Str, age: Age) -> (Spot, Point, Side?) {
 }
 
 test "walking at a sofa goes under it, then stops short of it, and at last jumps onto it" {
-  expect run_east(".S", :nine) == (at(1, 0), Point { x: 20.0, y: 6.0 }, some(Side.east))
-  expect run_east(".S", :ten) == (at(0, 0), Point { x: 8.0, y: 6.0 }, some(Side.east))
+  expect run_east(".S", :nine) == (at(1, 0), Point { x: 20.0, y: 6.0 }, [Side.east])
+  expect run_east(".S", :ten) == (at(0, 0), Point { x: 8.0, y: 6.0 }, [Side.east])
   expect run_east(".S", :thirteen)
-    == (at(1, 0, layer: :high), Point { x: 20.0, y: 6.0, z: 16.0 }, some(Side.east))
+    == (at(1, 0, layer: :high), Point { x: 20.0, y: 6.0, z: 16.0 }, [Side.east])
 }
 
 test "a puppy that has jumped up jumps down the other side" {
@@ -89,7 +89,7 @@ fn walk_out(edit game: Game, legs: [Point], heading: F64) -> Set<Side> {
   for _ in 0..20 {
     sides = body.steer(edit game, legs, Controls { forward: 1.0 }, longest_tick)
     if game.spot != from { break }
-    if sides is some(side) { stopped_by.add(side) }
+    for side in sides { stopped_by.add(side) }
   }
 
   stopped_by
@@ -98,9 +98,13 @@ fn walk_out(edit game: Game, legs: [Point], heading: F64) -> Set<Side> {
 test "up to 50 degrees from head-on a side is jumped or stops the puppy, and from 60 it's passed" {
   set_time_limit(2m)
   (home, age) = (build(each(27, 500)), each(Age.all))
-  (layout, legs) = (home.house.layout, legs_of(home.pieces))
+  (layout, all_legs) = (home.house.layout, legs_of(home.pieces))
   for from in 0..spot_count {
     if not home.house.is_open(age, from) { continue }
+
+    // A leg in the corner of the puppy's own tile would be met before either side.
+    middle = middle_of(layout, from)
+    legs = all_legs.filter(leg => max((leg.x - middle.x).abs(), (leg.y - middle.y).abs()) > 6.0)
     start = Game.resume(home.house, age, from, Map())
     steps = Side.all.map(side => {
       spots_beside(from, side).first_where(to => layout.can_step(age, from, to))
@@ -121,7 +125,7 @@ test "up to 50 degrees from head-on a side is jumped or stops the puppy, and fro
         if jumps.is_empty() {
           expect (from, degrees, stopped_by)
             == (from, degrees, Set.of(met.filter(it => steps[Int(it)] is none)))
-          expect layout.spaces[game.spot].level == layout.spaces[from].level
+          expect not sides.any(it => is_jump[Int(it)] and steps[Int(it)] == game.spot)
         } else {
           expect jumps.any(it => steps[Int(it)] == game.spot)
         }
