@@ -32,6 +32,21 @@ test "on the common Latin keyboards, every command has a key that doesn't walk" 
   expect reached == Set.of(Command.all)
 }
 
+test "on a Russian or a Greek keyboard, a letter counts as the American one in its place" {
+  expect command_for(KeyEvent { key: "а", code: "KeyF" }) == some(:sniff)
+  expect command_for(KeyEvent { key: "т", code: "KeyN" }) == some(:sleep)
+  expect command_for(KeyEvent { key: "ь", code: "KeyM" }) == some(:plan)
+  expect command_for(KeyEvent { key: "и", code: "KeyB" }) == some(:bark)
+  expect command_for(KeyEvent { key: "φ", code: "KeyF" }) == some(:sniff)
+
+  walk = KeyEvent { key: "ц", code: "KeyW" }
+  expect steering.is_for_walking(walk) and command_for(walk) is none
+}
+
+test "on a French keyboard, the comma where M would be does nothing" {
+  expect command_for(KeyEvent { key: ",", code: "KeyM" }) is none
+}
+
 test "the key on the Sleep button brings bedtime" {
   tab = visit(:eight, at(21, 22), north, found: [:red_sock])
   expect tab.texts(css(".buttons .primary kbd")) == ["N"]
