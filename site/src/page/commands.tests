@@ -43,6 +43,43 @@ test "on a Russian or a Greek keyboard, a letter counts as the American one in i
   expect steering.is_for_walking(walk) and command_for(walk) is none
 }
 
+// A letter each of Cyrillic, Greek, Hebrew, Arabic, Armenian, Georgian, Hangul and Adlam. Then a
+// capital, the Thai and Hindi vowel signs on B and F, and the pair that's on an Arabic keyboard's
+// B.
+const other_scripts = ["ж", "λ", "כ", "ب", "ֆ", "ფ", "ㄹ", "𞤬", "Ж", "\u{0e34}", "ि", "لا"]
+
+test "a letter of any other script does just what the American key in its place does" {
+  (key, modifier) = (each(other_scripts), each("", "shift", "ctrl", "alt", "meta", "repeat"))
+  for letter in "ABCDEFGHIJKLMNOPQRSTUVWXYZ".chars {
+    american = KeyEvent {
+      key: if modifier == "shift" { "{letter}" } else { "{letter}".lower_ascii() },
+      code: "Key{letter}",
+      shift: modifier == "shift",
+      ctrl: modifier == "ctrl",
+      alt: modifier == "alt",
+      meta: modifier == "meta",
+      repeat: modifier == "repeat",
+    }
+
+    expect command_for(KeyEvent { ..american, key }) == command_for(american)
+  }
+
+  for code in ["Semicolon", "BracketLeft", "Digit1", ""] {
+    expect command_for(KeyEvent { key, code }) is none
+  }
+}
+
+test "any other key goes by what it types, wherever it is" {
+  key = each("f", "m", "j", "é", "ş", "ß", "đ", "µ", ",", "1", "٣", "№", "\u{301}", "Dead", "")
+  for code in ["KeyF", "KeyN", "KeyM", "KeyB", "KeyZ"] {
+    expect command_for(KeyEvent { key, code }) == match key {
+      "f" => some(:sniff)
+      "m" => some(:plan)
+      else => none
+    }
+  }
+}
+
 test "on a French keyboard, the comma where M would be does nothing" {
   expect command_for(KeyEvent { key: ",", code: "KeyM" }) is none
 }
