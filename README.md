@@ -25,6 +25,9 @@ one has only been tried in Chromium.
 - **The keepsake plan** (M) stripes every place with the weeks in which it can be reached. It can be
   saved as a picture, and has a shelf of keepsakes and a table of places beside it.
 
+A key that types a letter of a non-Latin script, as on a Russian or a Greek keyboard, counts as the
+letter in its place on an American one.
+
 There are 999 houses, and a number always gives the same one. To choose another, press the question
 mark. The browser keeps one game, which all its tabs share.
 

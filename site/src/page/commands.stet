@@ -1,5 +1,6 @@
 // What the puppy can do besides walking. Each has a button and a key.
 import icons { Icon }
+import unicode
 import widgets/shortcuts
 import ./session
 import ./sound
@@ -25,7 +26,19 @@ pub fn command_for(event: KeyEvent) -> Command? {
 
   // No shortcut is a sequence, so the listener has nothing to remember.
   var listener = shortcuts.Listener()
-  listener.press(event, commands[..] + unlisted)
+  listener.press(KeyEvent { ..event, key: latin_key(event) }, commands[..] + unlisted)
+}
+
+// A letter of another script counts as the one in its place on an American keyboard.
+fn latin_key(event: KeyEvent) -> Text {
+  letter = event.code.strip_prefix("Key") else return event.key
+  if event.key.chars.any(is_non_latin_letter) { letter.lower_ascii() } else { event.key }
+}
+
+// Thai and Hindi keyboards have vowels on these keys, which Unicode calls marks.
+fn is_non_latin_letter(typed: Char) -> Bool {
+  (unicode.is_letter(typed) or unicode.mark_category(typed) is not none)
+    and unicode.script(typed) is not :latin | :common | :inherited
 }
 
 // One command picks up a scent, then follows it, and then stops.
