@@ -75,7 +75,8 @@ writes, so that's always left to tests.
    - Proved: the ages found for a spot are just those at which there's a walk to it from the basket,
      and its colors are just those ages' colors. One that's always open is plain instead.
    - Only tested: grouping tiles into places, for all 999 houses, and painting them. Every tile of
-     the saved picture is read back in three houses, and a few of the plan on the screen in one.
+     the saved picture is read back in three houses, and a few of the plan on the screen in one. The
+     picture's words are checked as text, and its headings and weeks by their shapes in it too.
 6. **A keepsake is found by standing on it, and stays found.**
    - Proved: the puppy never stands on an unfound one. A step finds what's there and nothing else,
      at the puppy's present age, and no step or sleep changes an earlier find. A save that puts the
@@ -101,8 +102,7 @@ Also tested for all 999 houses: only an eight-week-old fits under the dresser, t
 ten weeks, every night closes some place, every morning brings a new keepsake into reach, no place
 opens twice, and each place's inches are the rules' own. Page tests play one house from start to
 end. After every event of theirs, it's checked that the house, the game, the scent and the warning
-agree. No test listens to the sounds, looks at the scent's puffs, or reads the saved picture's
-words.
+agree. No test listens to the sounds, or looks at the scent's puffs.
 
 A save that can't be read, or that has no game in it, gives a new puppy, and the welcome says so. It's
 left as it is until the new game is saved. An earlier version's save is used only when there's no

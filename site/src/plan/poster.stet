@@ -18,19 +18,11 @@ pub fn draw_poster(pen: Pen, home: Home, age: Age, found: [Keepsake]) {
   pen.fill_style = "#f9eed8"
   pen.fill_rect(0, 0, poster_width, poster_height)
   write(pen, "The House at Puppy Height", poster_width / 2.0, 76.0, "bold 64px")
-  tally = "{found.size} of {Keepsake.all.size} keepsakes"
-  summary = "House No. {home.number}, at {age.weeks} weeks old, with {tally}"
-  write(pen, summary, poster_width / 2.0, 138.0, "italic 30px")
+  write(pen, summary(home, age, found), poster_width / 2.0, 138.0, "italic 30px")
   for layer in Layer.all {
     sheet = Sheet { layer }
     placed(pen, margin + F64(Int(layer)) * (sheet_width + margin), sheets_top, 1.0, () => {
-      write(
-        pen,
-        if layer == :low { "Underneath" } else { "On top" },
-        sheet_width / 2.0,
-        -28.0,
-        "bold 30px",
-      )
+      write(pen, heading(layer), sheet_width / 2.0, -28.0, "bold 30px")
       draw_sheet(pen, home, sheet)
       draw_names(pen, home)
       draw_finds(pen, home, sheet, found)
@@ -44,13 +36,25 @@ pub fn draw_poster(pen: Pen, home: Home, age: Age, found: [Keepsake]) {
   }
 }
 
+fn summary(home: Home, age: Age, found: [Keepsake]) -> Text {
+  tally = "{found.size} of {Keepsake.all.size} keepsakes"
+  "House No. {home.number}, at {age.weeks} weeks old, with {tally}"
+}
+
+table heading(layer: Layer) -> Str {
+  :low  => "Underneath"
+  :high => "On top"
+}
+
+fn key_label(age: Age?) -> Text { age.map(it => "{it.weeks} weeks") else "Always" }
+
 fn draw_key(pen: Pen, y: F64) {
   for i in 0..=Age.all.size {
     x = poster_width / 2.0 + (F64(i) - F64(Age.all.size) / 2.0) * 220.0
     age = Age.all.get(i)
     dot(pen, x - 74.0, y, 17.0, ink)
     dot(pen, x - 74.0, y, 15.0, age.map(it => week_color(it)) else always_color)
-    write(pen, age.map(it => "{it.weeks} weeks") else "Always", x + 8.0, y, "26px")
+    write(pen, key_label(age), x + 8.0, y, "26px")
   }
 }
 

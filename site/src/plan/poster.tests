@@ -1,5 +1,7 @@
 import test_tabs { becomes_true }
+import ../home/geometry { Area }
 import ../home/home { HouseNumber, build }
+import ../lettering { holes_in, marks_in }
 import ../png { Picture, read_png }
 import ../rules/layout { Space, Spot, columns, rows }
 import ../rules/samples { at }
@@ -98,4 +100,40 @@ test "the saved picture has a key to its colors, and shows what was found and no
   expect colors_in(picture, 1026, 1110, 76, 76).has(cheese)
   expect colors_in(picture, 1124, 1110, 76, 76).has(red_sock)
   expect not colors_in(picture, 0, 0, picture.width, picture.height).has(garden_sock)
+}
+
+test "the saved picture's words are right" {
+  expect summary(build(27), :eight, [:red_sock, :cheese])
+    == "House No. 27, at 8 weeks old, with 2 of 21 keepsakes"
+  expect (heading(:low), heading(:high)) == ("Underneath", "On top")
+  expect Age.all.map(age => key_label(age)).join(", ")
+    == "8 weeks, 9 weeks, 10 weeks, 11 weeks, 12 weeks, 13 weeks, 14 weeks"
+  expect key_label(none) == "Always"
+}
+
+fn width_of(marks: [Area]) -> Int { marks[marks.size - 1].right - marks[0].left }
+
+// Machines differ in their fonts, so words are told apart by their lengths and their holes.
+test "in the saved picture, each word is beside the sheet or the dot that it's about" {
+  set_time_limit(3m)
+  picture = saved_picture(27, found: [:red_sock, :cheese])
+  [summary_width, left_width, right_width] = [
+    Area { left: 0, top: 118, right: 2226, bottom: 160 },
+    Area { left: 70, top: 180, right: 1078, bottom: 224 },
+    Area { left: 1148, top: 180, right: 2156, bottom: 224 },
+  ].map(area => width_of(marks_in(picture, area))) else panic("there are three")
+  expect summary_width > 3 * left_width and 2 * left_width > 3 * right_width
+
+  // Each number is all that's before the widest gap. It's given as the holes in each of its digits.
+  labels = List.filled_by(8, i => {
+    marks_in(picture, Area { left: 288 + 220 * i, top: 1034, right: 468 + 220 * i, bottom: 1074 })
+  })
+
+  numbers = labels[..7].map(marks => {
+    digits = [1, 2, 3].max_by(i => marks[i].left - marks[i - 1].right) else panic("there are three")
+    marks[..digits].map(digit => holes_in(picture, digit))
+  })
+
+  expect numbers == [[2], [1], [0, 1], [0, 0], [0, 0], [0, 0], [0, 1]]
+  expect width_of(labels[7]) < width_of(labels[2])
 }
