@@ -88,8 +88,8 @@ writes, so that's always left to tests.
    - Proved: there's a scent just when one of the keepsakes sniffed for is in reach, and none of
      them is nearer. In the house and the week in which it was picked up, its way is a walk to that
      keepsake, there's no shorter one, and it's at least a foot long until the keepsake is found.
-   - Only tested: that the page drops a scent after a find, a night or a move, and that Follow gets
-     there.
+   - Only tested: that the page drops a scent after a find, a night or a move, that Follow gets
+     there, and that the puffs of one scent start at the puppy and fade along that way.
 8. **A saved game comes back as it was, in the same house.**
    - Proved: the record that's saved gives back the same age, spot and finds, given the same house.
    - Only tested: writing and reading it in the browser, the order of the finds, and tabs that share
@@ -102,7 +102,7 @@ Also tested for all 999 houses: only an eight-week-old fits under the dresser, t
 ten weeks, every night closes some place, every morning brings a new keepsake into reach, no place
 opens twice, and each place's inches are the rules' own. Page tests play one house from start to
 end. After every event of theirs, it's checked that the house, the game, the scent and the warning
-agree. No test listens to the sounds, or looks at the scent's puffs.
+agree. No test listens to the sounds.
 
 A save that can't be read, or that has no game in it, gives a new puppy, and the welcome says so. It's
 left as it is until the new game is saved. An earlier version's save is used only when there's no

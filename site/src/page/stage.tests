@@ -1,7 +1,11 @@
-import test_tabs { BrowserTab, css, wait }
+import json
+import test_tabs { BrowserTab, TestColor, css, wait }
+import ../play/saved { Saved }
 import ../rules/age { Age }
+import ../rules/layout { Spot }
 import ../rules/samples { at }
-import ../visits { east, visit }
+import ../scene/shapes { Point }
+import ../visits { east, north, visit }
 
 with test_tabs
 
@@ -42,4 +46,77 @@ test "the view rises as the puppy grows" {
   set_time_limit(2m)
   expect (foot_of_wall(:eight) - (322 + 38)).abs() <= 2
   expect (foot_of_wall(:fourteen) - (235 + 127)).abs() <= 2
+}
+
+fn distance_from_red(color: TestColor) -> F64 {
+  F64((color.r - 0xd9).abs() + (color.g - 0x48).abs() + (color.b - 0x3b).abs())
+}
+
+// The colors in a patch of air, four inches wide, at the height of a scent. It's seen by an
+// eight-week-old in the middle of column 21 and row 22.
+fn colors_over(tab: BrowserTab, heading: F64, column: F64, row: F64) -> List<TestColor> {
+  camera = Camera(Point { x: 258.0, y: 270.0, z: 5.5 }, heading, 0.536, 800.0, 600.0)
+  middle = camera.relative(Point { x: column * 12.0 + 6.0, y: row * 12.0 + 6.0, z: 2.2 })
+  List.filled_by(13 * 5, i => {
+    pixel = camera.pixel(middle + Point { x: F64(i % 13 - 6) / 3.0, z: F64(i / 13 - 2) / 4.0 })
+    tab.color_at(css("#view"), pixel.x.clamp(0.0, 799.0), pixel.y.clamp(0.0, 599.0))
+  })
+}
+
+// Sniffs, and gives how far that turns the air over each place to the sock's red, from 0 to 1.
+fn sniff_and_look(tab: BrowserTab, heading: F64, places: [(F64, F64)]) -> List<F64> {
+  tab.resize(800, 600)
+  wait(400ms)
+  before = places.map(((column, row)) => colors_over(tab, heading, column, row))
+  tab.click("Sniff")
+  expect tab.texts(css(".hint p")) == ["You smell a sock, 7 feet away."]
+
+  // The puffs drift, so each place is looked at a few times.
+  var strengths = List.filled(places.size, 0.0)
+  for _ in 0..4 {
+    wait(200ms)
+    for i, (column, row) in places {
+      for j, color in colors_over(tab, heading, column, row) {
+        share = 1.0 - distance_from_red(color) / distance_from_red(before[i][j])
+        strengths[i] = max(strengths[i], share)
+      }
+    }
+  }
+
+  strengths
+}
+
+fn spots_followed(tab: BrowserTab) -> List<Spot> {
+  var spots = Set<Spot>()
+  tab.set_frame_rate(20)
+  tab.click("Follow")
+  while tab.is_visible("Stop") {
+    wait(50ms)
+    saved = json.decode<Saved>(tab.stored(:unsent, "puppy") else "")
+    spots.add(saved.outing?.spot else panic("the game is saved"))
+  }
+
+  spots.keys()
+}
+
+test "facing north, the last of the scent is seen to be faint, and Follow goes east and then north" {
+  set_time_limit(2m)
+  tab = visit(:eight, at(21, 22), north)
+  [last, ahead] = sniff_and_look(tab, north, [(24.0, 18.75), (21.0, 20.0)]) else panic("two places")
+  expect 0.1 < last < 0.45 and ahead == 0.0
+  expect spots_followed(tab)
+    == [21, 22, 23, 24].map(column => at(column, 22)) + [21, 20, 19, 18].map(row => at(24, row))
+}
+
+test "a scent's puffs start at the puppy's own tile, lie along its way, and fade toward the sock" {
+  set_time_limit(2m)
+
+  // From the same tile, but turned so that the whole way is in sight.
+  heading = -0.5
+  way = [(21.49, 22.0), (22.0, 22.0), (24.0, 22.0), (24.0, 21.0), (24.0, 20.0), (24.0, 19.0)]
+  strengths = sniff_and_look(visit(:eight, at(21, 22), heading), heading, way)
+  expect strengths.all(strength => strength > 0.1)
+
+  // Going east, the puffs are seen one behind another, so only the first of those is compared.
+  expect strengths[1] > strengths[5] and strengths[2] > strengths[3] > strengths[4] > strengths[5]
 }
