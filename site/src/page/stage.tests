@@ -1,8 +1,10 @@
 import json
 import test_tabs { BrowserTab, TestColor, css, wait }
+import ../home/home { build }
 import ../play/saved { Saved }
 import ../rules/age { Age }
-import ../rules/layout { Spot }
+import ../rules/keepsake { Keepsake }
+import ../rules/layout { Spot, column_of, row_of }
 import ../rules/samples { at }
 import ../scene/shapes { Point }
 import ../visits { east, north, visit }
@@ -23,6 +25,36 @@ test "the red sock is drawn under the dresser until it's found" {
   expect shows_red(before)
   before.close()
   expect not shows_red(visit(:eight, at(22, 18), east, found: [:red_sock]))
+}
+
+// The color of a keepsake that's four tiles east of the puppy, and those around it where it may
+// glow and sparkle.
+fn look_east_at(keepsake: Keepsake, age: Age, found: [Keepsake]) -> (TestColor, List<TestColor>) {
+  spot = build(27).house.spot_of(keepsake)
+  tab = visit(age, at(column_of(spot) - 4, row_of(spot)), east, found: found)
+  tab.resize(800, 600)
+  wait(2s)
+
+  // At 48 inches, half of a keepsake's 5 inches is 21 pixels.
+  middle = 600.0 * (0.62 - 0.012 * F64(age.height)) + (F64(age.height) - 4.0) * 400.0 / 48.0
+  colors = [(-0.3, 0.0), (1.4, 0.0), (-1.4, 0.0), (0.0, -1.4), (0.95, -0.8), (-1.15, -0.3)].map(
+    ((x, y)) => tab.color_at(css("#view"), 400.0 + 21.0 * x, middle + 21.0 * y)
+  )
+  tab.close()
+  (colors[0], colors[1..])
+}
+
+test "the red sock glows at eight weeks, and at nine it's faded and doesn't" {
+  set_time_limit(2m)
+  age = each(Age.eight, Age.nine)
+  (sock, around) = look_east_at(:red_sock, age, [])
+  (behind, bare) = look_east_at(:red_sock, age, [:red_sock])
+  share = 1.0 - distance_from_red(sock) / distance_from_red(behind)
+  if age == :eight {
+    expect share == 1.0 and around[0] != bare[0]
+  } else {
+    expect 0.15 < share < 0.7 and around == bare
+  }
 }
 
 // The first row of pixels at the view's middle, going up from its lower part, that isn't the wood
