@@ -30,13 +30,17 @@ test "the red sock is drawn under the dresser until it's found" {
 // The color of a keepsake that's four tiles east of the puppy, and those around it where it may
 // glow and sparkle.
 fn look_east_at(keepsake: Keepsake, age: Age, found: [Keepsake]) -> (TestColor, List<TestColor>) {
-  spot = build(27).house.spot_of(keepsake)
-  tab = visit(age, at(column_of(spot) - 4, row_of(spot)), east, found: found)
+  house = build(27).house
+  spot = house.spot_of(keepsake)
+  from = at(column_of(spot) - 4, row_of(spot))
+  tab = visit(age, from, east, found: found)
   tab.resize(800, 600)
   wait(2s)
 
   // At 48 inches, half of a keepsake's 5 inches is 21 pixels.
-  middle = 600.0 * (0.62 - 0.012 * F64(age.height)) + (F64(age.height) - 4.0) * 400.0 / 48.0
+  below_eye =
+    F64(age.height - 4 - house.layout.spaces[spot].level + house.layout.spaces[from].level)
+  middle = 600.0 * (0.62 - 0.012 * F64(age.height)) + below_eye * 400.0 / 48.0
   colors = [(-0.3, 0.0), (1.4, 0.0), (-1.4, 0.0), (0.0, -1.4), (0.95, -0.8), (-1.15, -0.3)].map(
     ((x, y)) => tab.color_at(css("#view"), 400.0 + 21.0 * x, middle + 21.0 * y)
   )
@@ -55,6 +59,20 @@ test "the red sock glows at eight weeks, and at nine it's faded and doesn't" {
   } else {
     expect 0.15 < share < 0.7 and around == bare
   }
+}
+
+test "a keepsake glows for just as long as there's a week left in which to get it" {
+  set_time_limit(2m)
+  (keepsake, age, can_be_had) = each(
+    (Keepsake.hearth, Age.eight, true),        // It's out of reach until next week.
+    (Keepsake.woolly_sock, Age.ten, true),     // It's in reach.
+    (Keepsake.woolly_sock, Age.eleven, true),  // This is the last chance.
+    (Keepsake.woolly_sock, Age.twelve, false),
+    (Keepsake.toast, Age.fourteen, true),
+  )
+  (drawn, around) = look_east_at(keepsake, age, [])
+  (behind, bare) = look_east_at(keepsake, age, [keepsake])
+  expect drawn != behind and (around != bare) == can_be_had
 }
 
 // The first row of pixels at the view's middle, going up from its lower part, that isn't the wood
