@@ -82,8 +82,8 @@ writes, so that's always left to tests.
      at the puppy's present age, and no step or sleep changes an earlier find. A save that puts the
      puppy on a keepsake finds it too. A keepsake counts as outgrown just when it's unfound and can
      never be reached again, and the week to wait for is the next in which it can.
-   - Only tested: the shelf, the tally, the card that announces a find, and that the warning and the
-     ending count no keepsake twice.
+   - Only tested: the shelf, the tally, the card that announces a find, that an outgrown keepsake is
+     drawn faded and with no glow, and that the warning and the ending count no keepsake twice.
 7. **A scent leads to the nearest keepsake by the fewest feet.**
    - Proved: there's a scent just when one of the keepsakes sniffed for is in reach, and none of
      them is nearer. In the house and the week in which it was picked up, its way is a walk to that

@@ -31,6 +31,13 @@ pub fn draw_unfound(pen: Pen, keepsake: Keepsake, seconds: F64) {
   }
 }
 
+// One that can never be reached again is still there, but mustn't catch the eye.
+pub fn draw_outgrown(pen: Pen, keepsake: Keepsake) {
+  pen.global_alpha = 0.3
+  draw_keepsake(pen, keepsake)
+  pen.global_alpha = 1
+}
+
 fn star(pen: Pen, points: Size, waist: F64, color: Str) {
   corners = List.filled_by(2 * points, i => {
     angle = tau * F64(i) / F64(2 * points)

@@ -61,6 +61,7 @@ pub live scene = Frozen.of(Scene(@home))
 pub live age = @game.age
 pub live found = @game.finds.keys()
 pub live within_reach = @game.within_reach()
+pub live outgrown = Keepsake.all.filter(keepsake => @game.prospect(keepsake) == :outgrown)
 pub live way = @scent?.way(@game) else []
 pub live place = @home.place_at(@game.spot) else panic("the puppy is never inside anything solid")
 live legs = legs_of(@home.pieces)

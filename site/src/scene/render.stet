@@ -2,7 +2,7 @@
 // then its furniture.
 import browser
 import ../art/brush { Pen, placed }
-import ../art/figures { draw_unfound }
+import ../art/figures { draw_outgrown, draw_unfound }
 import ../rules/keepsake { Keepsake }
 import ./camera { Camera, Pixel, Slot }
 import ./scene { Scene }
@@ -10,7 +10,7 @@ import ./shapes { Face }
 import ./things { Thing }
 
 // One frame's view of a scene. The keepsakes that are `found` have gone from it.
-pub data Shot { camera: Camera, found: List<Keepsake>, seconds: F64 }
+pub data Shot { camera: Camera, found: List<Keepsake>, outgrown: List<Keepsake>, seconds: F64 }
 
 pub fn draw_scene(pen: Pen, scene: Scene, shot: Shot) {
   cell = scene.cell_at(shot.camera.eye) else return
@@ -46,7 +46,13 @@ fn draw_thing(pen: Pen, shot: Shot, thing: Thing, slot: Slot) {
     if middle.y < 1.0 { return }
     pixel = camera.pixel(middle)
     size = (thing.high.z - thing.low.z) / 2.0 * camera.focal / middle.y
-    placed(pen, pixel.x, pixel.y, size, () => draw_unfound(pen, keepsake, shot.seconds))
+    placed(pen, pixel.x, pixel.y, size, () => {
+      if shot.outgrown.has(keepsake) {
+        draw_outgrown(pen, keepsake)
+      } else {
+        draw_unfound(pen, keepsake, shot.seconds)
+      }
+    })
   }
 }
 
