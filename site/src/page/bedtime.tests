@@ -20,6 +20,13 @@ test "the puppy is warned of the sock that it would outgrow, and can keep lookin
   expect age_shown(tab) == "8 weeks old" and tab.count(role(:dialog)) == 0
 }
 
+test "the warning speaks of the keepsake, and not of where the puppy is" {
+  tab = visit(:eight, at(20, 18), east)
+  tab.click("Sleep")
+  expect tab.texts(css("dialog p"))
+    == ["You'll wake up a week older, and too big ever to reach this again:"]
+}
+
 test "the warning lists only what's unfound, and is for the last time" {
   tab = visit(:ten, at(21, 22), north, found: [:garden_sock])
   tab.press("z")
@@ -101,6 +108,12 @@ test "in other houses too, each keepsake is named on the last night before it's 
         else => "Wait! You'll outgrow {at_risk.size} keepsakes"
       },
     ]
+    expect tab.has_text(css("dialog p"), match at_risk.size {
+      0 => "You won't outgrow anything"
+      1 => "too big ever to reach this again:"
+      else => "too big ever to reach these again:"
+    })
+
     tab.click(if at_risk.is_empty() { "Sleep and grow" } else { "Sleep anyway" })
     wait(2400ms)
     tab.click("Get up")
