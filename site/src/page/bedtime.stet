@@ -28,7 +28,8 @@ pub view Bedtime(last_chances: List<Keepsake>) {
     if last_chances.is_empty() {
       <p>"You'll wake up a week older. You won't outgrow anything that's still to be found."</p>
     } else {
-      <p>"You'll wake up a week older, and too big ever to get here again:"</p>
+      them = if last_chances.size == 1 { "this" } else { "these" }
+      <p>"You'll wake up a week older, and too big ever to reach {them} again:"</p>
       <ul class="keepsakes at-risk">
         for keepsake in last_chances key keepsake {
           <li>
