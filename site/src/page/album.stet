@@ -26,7 +26,7 @@ pub view Album() {
         selected={@leaf}
         on.select={@leaf = value}
       >
-        view label(item) { {item.label} }
+        view label(item) { <span>{item.label}</span> }
       </tabs.Tabs>
       <button class="icon ghost" aria-label="Close" on.click={session.show(:exploring)}>
         <Icon name={icons.x}/>

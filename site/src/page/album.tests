@@ -98,6 +98,20 @@ test "no words in the album are cut short, whatever the width of the window" {
   }
 }
 
+// The ring is two pixels wide, and is drawn inside the tab.
+test "every tab has room for the focus ring beside its words, whatever the width of the window" {
+  set_time_limit(2m)
+  tab = open_plan()
+  for width in [320, 390, 700, 1280] {
+    tab.resize(width, 800)
+    words = tab.bounding_boxes(css(".album [role=tab] span"))
+    expect words.size == 3 and not tab.overflows_horizontally(css(".album [role=tablist]"))
+    for i, box in tab.bounding_boxes(css(".album [role=tab]")) {
+      expect box.x + 4.0 <= words[i].x <= box.x + box.width - 4.0 - words[i].width
+    }
+  }
+}
+
 test "the shelf says how each keepsake stands" {
   tab = visit(:ten, at(21, 22), north, found: [:striped_sock])
   tab.press("m")
