@@ -335,6 +335,10 @@ dialog.album {
 .album > header h2 { margin: 0 }
 .album > header > .icon { margin-left: auto }
 
+/* The focus ring is drawn inside a tab, so the space between their words is inside them too. */
+.album [role=tablist] { gap: 0 }
+.album [role=tab] { padding-inline: 10px }
+
 .plan-page {
   display: grid;
   grid-template-columns: minmax(0, 1fr) 220px;
