@@ -1,9 +1,11 @@
-import test_tabs { BrowserTab, becomes_true, css, in_row, wait }
+import test_tabs { BoundingBox, BrowserTab, becomes_true, css, in_row, wait }
+import ../home/geometry { Area }
+import ../home/home { build }
 import ../plan/sheet { shut_color, week_color }
 import ../rules/age { Age }
 import ../rules/keepsake { Keepsake }
 import ../rules/samples { at }
-import ../visits { north, visit }
+import ../visits { north, nowhere, visit }
 
 with test_tabs
 
@@ -95,6 +97,45 @@ test "no words in the album are cut short, whatever the width of the window" {
     tab.resize(width, 900)
     is_cut = tab.overflows_horizontally(css(".album :is(td, li, .plan-key button, .pointed)"))
     expect (width, is_cut) == (width, false)
+  }
+}
+
+test "on a phone, each room's name is large enough to read, on its own wall and over no floor" {
+  set_time_limit(3m)
+  number = each(27, 3, 500, 999)
+  rooms = build(number).plan.rooms
+  tab = visit(:eight, nowhere, north, house: number)
+  tab.click("Keepsake plan")
+  for (width, height) in [(390, 800), (320, 500), (740, 360)] {
+    tab.resize(width, height)
+    wait(200ms)
+    expect tab.texts(css(".room-name")) == rooms.map(room => "{room.kind.title}")
+    (sheet, frame) = (tab.bounding_box(plan), tab.bounding_box(css(".zoomable-frame")))
+    names = tab.bounding_boxes(css(".room-name"))
+    taken =
+      rooms.map(room => box_of(room.area, sheet)) + tab.bounding_boxes(css(".zoomable button"))
+    for i, name in names {
+      // A line is 3 pixels taller than its letters' size, which has to be 12 or more.
+      expect min(name.width, name.height) >= 15.0
+      expect frame.x <= name.x <= frame.x + frame.width - name.width and frame.y <= name.y
+      expect name.overlaps(box_of(rooms[i].area.grown(1), sheet))
+      expect (taken + names).count(other => other.overlaps(name)) == 1
+    }
+  }
+
+  // A laptop has room for the names that are painted on the walls.
+  tab.resize(1366, 650)
+  expect tab.texts(css(".room-name")) == []
+}
+
+// Where some tiles are on the screen, less half a pixel for rounding.
+fn box_of(area: Area, sheet: BoundingBox) -> BoundingBox {
+  size = sheet.width / 42.0
+  BoundingBox {
+    x: sheet.x + F64(area.left) * size + 0.5,
+    y: sheet.y + F64(area.top) * size + 0.5,
+    width: F64(area.width()) * size - 1.0,
+    height: F64(area.depth()) * size - 1.0,
   }
 }
 
