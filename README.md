@@ -23,7 +23,8 @@ one has only been tried in Chromium.
 - **Sleep** (N, or Z where that key doesn't walk) makes you a week older.
 - **Bark** (B) does nothing useful.
 - **The keepsake plan** (M) stripes every place with the weeks in which it can be reached. It can be
-  saved as a picture, and has a shelf of keepsakes and a table of places beside it.
+  saved as a picture, and has a shelf of keepsakes and a table of places beside it. On a phone, the
+  rooms' names are set larger, and the furniture's can be read by zooming in.
 
 A key that types a letter of a non-Latin script, as on a Russian or a Greek keyboard, counts as the
 letter in its place on an American one.

@@ -345,7 +345,27 @@ dialog.album {
   gap: 22px;
   align-items: start;
 }
+.plan-page .zoomable-frame { container-type: inline-size }
 .above-zoom-buttons { padding-bottom: 44px }
+.room-name {
+  display: none;
+  position: absolute;
+  padding: 0 6px;
+  border-radius: 4px;
+  background: #6d4c41;
+  color: var(--paper);
+  font: italic 13px / 16px Georgia, serif;
+  white-space: nowrap;
+  pointer-events: none;
+}
+.room-name.facing-north { translate: -50% 0 }
+.room-name.facing-south { translate: -50% -100% }
+.room-name.facing-east { translate: calc(-50% - 8px) -50%; rotate: -90deg }
+.room-name.facing-west { translate: calc(-50% + 8px) -50%; rotate: -90deg }
+@container (max-width: 600px) {
+  .room-name { display: block }
+  .above-zoom-buttons { padding: 10px 10px 54px }
+}
 .plan-key { --gap: 12px; font-size: 0.9rem }
 .plan-key p { margin: 0; color: var(--soft-ink) }
 .plan-key .segmented button { flex: 1 }

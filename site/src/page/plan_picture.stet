@@ -1,6 +1,7 @@
 // A sheet of the plan on a canvas, with an arrow where the puppy is.
 import browser
-import ../plan/drawing { draw_finds, draw_names, draw_sheet, sheet_height, sheet_width }
+import ../home/rooms { Room }
+import ../plan/drawing { draw_finds, draw_names, draw_sheet, named_wall, sheet_height, sheet_width }
 import ../plan/sheet { Sheet }
 import ../rules/layout { columns, rows }
 import ../scene/shapes { tile }
@@ -28,8 +29,23 @@ pub view PlanPicture(sheet: Sheet, is_thumbnail: Bool = false, ...div) {
       key={(session.home.number, sheet, @marked)}
       on.mount={paint(element)}
     ></canvas>
+    if not is_thumbnail {
+      for room in session.home.plan.rooms key room.kind { <RoomName room={room}/> }
+    }
     <Marker/>
   </div>
+}
+
+// On a small plan, this covers the name that's painted on the wall with one that can be read. It's
+// placed by the wall's inner edge, and stands out from the house.
+view RoomName(room: Room) {
+  wall = named_wall(room)
+  edge = wall.part(0, 1, wall.wide, 0).area()
+  <span
+    class="room-name facing-{wall.facing.name}"
+    style.left="{F64(edge.left + edge.right) / 2.0 / F64(columns) * 100.0}%"
+    style.top="{F64(edge.top + edge.bottom) / 2.0 / F64(rows) * 100.0}%"
+  >{room.kind.title}</span>
 }
 
 view Marker() {

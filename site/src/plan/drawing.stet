@@ -5,6 +5,7 @@ import ../art/brush { Pen, dot, ink, placed }
 import ../art/figures { draw_keepsake }
 import ../home/geometry { Area, Frame, Side }
 import ../home/home { Home }
+import ../home/rooms { Room }
 import ../rules/keepsake { Keepsake }
 import ../rules/layout { Spot, column_of, columns, row_of, rows }
 import ./sheet { Sheet }
@@ -116,8 +117,7 @@ pub fn draw_names(pen: Pen, home: Home) {
   pen.fill_style = paper
   pen.font = "italic 19px Georgia, serif"
   for room in home.plan.rooms {
-    wall = room.area.grown(1).from_wall(room.outside.last() else :south)
-    along_back(pen, wall, () => pen.fill_text(room.kind.title, 0, 1))
+    along_back(pen, named_wall(room), () => pen.fill_text(room.kind.title, 0, 1))
   }
 
   pen.font = "bold 13px system-ui, sans-serif"
@@ -130,6 +130,11 @@ pub fn draw_names(pen: Pen, home: Home) {
     row = clear_row(home, piece.frame) else continue
     along_back(pen, row, () => draw_label(pen, name, F64(piece.frame.wide) * square - 4.0))
   }
+}
+
+// Its back row is the wall that has the room's name, and it faces into the room.
+pub fn named_wall(room: Room) -> Frame {
+  room.area.grown(1).from_wall(room.outside.last() else :south)
 }
 
 // The first row of a frame where no keepsake's mark could cover a name.
