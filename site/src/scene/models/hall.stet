@@ -4,7 +4,7 @@ import ../../home/rooms { stair_count }
 import ../color { Color, rgb }
 import ../decor { brass, iron, oak, walnut, white }
 import ../kit { Kit, circle, rectangle }
-import ../shapes { glowing, tile }
+import ../shapes { tile }
 import ../things { Thing }
 import ./fittings { cabinet, panel, picture, slats, table_lamp }
 
@@ -70,13 +70,26 @@ pub fn stairs(edit kit: Kit, runner: Color) {
 
 // One stair's length of it. It starts too high for a puppy to jump through.
 fn banister(edit kit: Kit, back: F64, tread: F64) {
-  for v in [3.0, 9.0] {
-    kit.block((34, 35), (back + v - 0.5, back + v + 0.5), (tread, tread + 26.0), white)
-  }
+  slope = kit.top / tile
+  for v in [back + 3.0, back + 9.0] {
+    // The heights of the rail's underside over the middle of the post, at its edges, and at the
+    // ends.
+    height = tread + 25.0 + (back + 9.0 - v) * slope
+    tip = (height + 0.5 * slope, height - 0.5 * slope)
+    ends = (height + 3.0 * slope, height - 3.0 * slope)
+    post = kit.sloping_faces((34, 35), (v - 0.5, v + 0.5), (tread, tread), tip, white)
+    rail = kit.sloping_faces(
+      (33.6, 35.4),
+      (v - 3.0, v + 3.0),
+      ends,
+      (ends.0 + 2.5, ends.1 + 2.5),
+      walnut,
+    )
 
-  rail = [(0.0, kit.top), (tile, 0.0), (tile, 3.0), (0.0, kit.top + 3.0)]
-  corners = rail.map(((v, z)) => kit.axes.at(35.1, back + v, tread + 25.0 - kit.top * 0.25 + z))
-  kit.things.push(Thing([glowing(corners, walnut)]))
+    // No level plane parts a post from its piece of the rail, so they're one thing. The post can
+    // hide the rail's underside, and the rest of the rail can hide the post.
+    kit.things.push(Thing(rail[..1] + post + rail[1..]))
+  }
 }
 
 pub fn shoe_bench(edit kit: Kit, color: Color) {
