@@ -458,6 +458,8 @@ dialog.album {
   .hint { bottom: calc(var(--edge) + 56px) }
   .hint p { padding: 4px 10px; font-size: 0.85rem }
   .illustrated .stack { --gap: 8px }
+  .welcome .stack:has(.lost) { --gap: 8px; font-size: 0.9rem }
+  .welcome .stack:has(.lost) h2 { font-size: 1.4rem }
   dialog.illustrated[open] { grid-template-columns: 150px 1fr; align-items: start }
 }
 

@@ -66,6 +66,21 @@ test "on a phone, nothing is off the screen or over anything else" {
   }
 }
 
+test "on a phone, the news of a lost save is in sight along with the welcome's buttons" {
+  set_time_limit(2m)
+  (width, height) = each(phones)
+  tab = open_saved("damaged")
+  tab.resize(width, height)
+  tab.reload()
+  wait(1s)
+  frame = tab.bounding_box(role(:dialog))
+  boxes = tab.bounding_boxes(css("dialog :is(h2, .lost, footer)"))
+  expect boxes.size == 3
+  for box in boxes {
+    expect frame.y <= box.y <= frame.y + frame.height - box.height - 4.0
+  }
+}
+
 test "on a phone, every dialog opens with its heading and its answers in sight" {
   set_time_limit(3m)
   (width, height) = each(phones)
