@@ -235,3 +235,11 @@ test "closing a second tab's welcome keeps a game that only the first tab still 
   second.reload()
   for tab in [first, second] { expect (age_shown(tab), socks_shown(tab)) == before }
 }
+
+test "closing the welcome keeps a game whose save has gone, though an earlier version's is there" {
+  tab = open_with(save_at(:twelve), save_at(:ten))
+  tab.click("How to play")
+  tab.store(:unsent, "puppy", each(none, some(cut_off)), is_heard: false)
+  close_welcome(tab, :button)
+  expect age_shown(tab) == "12 weeks old"
+}
