@@ -64,6 +64,7 @@ pub live within_reach = @game.within_reach()
 pub live outgrown = Keepsake.all.filter(keepsake => @game.prospect(keepsake) == :outgrown)
 pub live way = @scent?.way(@game) else []
 pub live place = @home.place_at(@game.spot) else panic("the puppy is never inside anything solid")
+live is_under_way = @age != :eight or not @found.is_empty()
 live legs = legs_of(@home.pieces)
 
 // Whatever handler has just run, these vars agree with each other. Keepsakes stand in for the whole
@@ -94,6 +95,7 @@ fn save(is_stand_in: Bool = false) {
 
 // Another tab may have saved a game that this one hasn't heard of, and then that's the one to play.
 fn save_if_new() {
+  if @is_under_way { return }
   @slot.read_again()
   @old_slot.read_again()
   if @saved is none { save(is_stand_in: true) }
@@ -102,7 +104,9 @@ fn save_if_new() {
 // There's one puppy however many tabs are open, so that none of them saves over another's finds.
 fn follow_other_tab() {
   outing = @saved else return
-  if @slot.value.is_stand_in and (@age != :eight or not @found.is_empty()) { return save() }
+
+  // The other tab found no save and began again, but this one still has the game.
+  if @slot.value.is_stand_in and @is_under_way { return save() }
   @has_lost_game = false
   if outing.house != @home.number { @home = Frozen.of(build(outing.house)) }
   @game = outing.game_in(@home)
