@@ -41,11 +41,14 @@ pub view PlanPicture(sheet: Sheet, is_thumbnail: Bool = false, ...div) {
 view RoomName(room: Room) {
   wall = named_wall(room)
   edge = wall.part(0, 1, wall.wide, 0).area()
+
   <span
     class="room-name facing-{wall.facing.name}"
     style.left="{F64(edge.left + edge.right) / 2.0 / F64(columns) * 100.0}%"
     style.top="{F64(edge.top + edge.bottom) / 2.0 / F64(rows) * 100.0}%"
-  >{room.kind.title}</span>
+  >
+    {room.kind.title}
+  </span>
 }
 
 view Marker() {

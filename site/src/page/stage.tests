@@ -149,7 +149,7 @@ fn spots_followed(tab: BrowserTab) -> List<Spot> {
   spots.keys()
 }
 
-test "facing north, the last of the scent is seen to be faint, and Follow goes east and then north" {
+test "facing north, the end of the scent is faint, and Follow goes east and then north" {
   set_time_limit(2m)
   tab = visit(:eight, at(21, 22), north)
   [last, ahead] = sniff_and_look(tab, north, [(24.0, 18.75), (21.0, 20.0)]) else panic("two places")

@@ -74,15 +74,33 @@ pub fn Kit.ball(edit self, u: F64, v: F64, bottom: F64, radius: F64, color: Colo
   @turned(u, v, profile.map(((z, width)) => (bottom + z * radius, width * radius)), color)
 }
 
-// The faces of a block that slopes, with its underside first. Its `bottom` and its `top` each have a
-// height at the back and one at the front.
-pub fn Kit.sloping_faces(self, u: Span, v: Span, bottom: Span, top: Span, color: Color) -> List<Face> {
-  ring = [(u.0, v.0, bottom.0, top.0), (u.1, v.0, bottom.0, top.0), (u.1, v.1, bottom.1, top.1), (u.0, v.1, bottom.1, top.1)]
-  lower = ring.map(it => @axes.at(it.0, it.1, it.2))
-  upper = ring.map(it => @axes.at(it.0, it.1, it.3))
+// The faces of a block that slopes, with its underside first. Its `bottom` and its `top` each have
+// a height at the back and one at the front.
+pub fn Kit.sloping_faces(
+  self,
+  u: Span,
+  v: Span,
+  bottom: Span,
+  top: Span,
+  color: Color,
+) -> List<Face> {
+  (lower, upper) = (@slope(u, v, bottom), @slope(u, v, top))
   middle = (lower[0] + lower[2] + upper[0] + upper[2]) * 0.25
-  sides = List.filled_by(4, i => [lower[i], lower[(i + 1) % 4], upper[(i + 1) % 4], upper[i]].list())
-  ([lower] + sides + [upper]).map(corners => lit(corners, outward(corners, middle), color))
+  var outlines: List<List<Point>> = [lower, upper]
+  for (j, k) in [(0, 1), (1, 2), (2, 3), (3, 0)] {
+    outlines.push([lower[j], lower[k], upper[k], upper[j]])
+  }
+
+  outlines.map(corners => lit(corners, outward(corners, middle), color))
+}
+
+fn Kit.slope(self, u: Span, v: Span, z: Span) -> List<Point> {
+  [
+    @axes.at(u.0, v.0, z.0),
+    @axes.at(u.1, v.0, z.0),
+    @axes.at(u.1, v.1, z.1),
+    @axes.at(u.0, v.1, z.1),
+  ]
 }
 
 // A leg at each corner, as tall as the space under the piece.
