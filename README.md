@@ -50,8 +50,8 @@ writes, so that's always left to tests.
    - Proved: that rule. The reason for a refused step has the true inches, and they really are too
      much or too little for the puppy.
    - Only tested: the table above, that the furniture and the cat flap are drawn with the rules'
-     inches, that the view moves where the rules have the puppy, that walking at any angle takes only
-     the rules' steps, the angles at which it jumps or slides, and the wording of a refusal.
+     inches, that the view moves where the rules have the puppy at whatever angle it walks, the
+     angles at which it jumps or slides, and the wording of a refusal.
 2. **Every keepsake is reachable at some age.** This is checked whenever a house is built.
    - Proved: a house is accepted just when that holds, the grown puppy fits its basket, nothing is
      hidden there, and some hiding spot is in reach in every week. It keeps the layout, basket and
@@ -96,30 +96,32 @@ writes, so that's always left to tests.
    - Only tested: writing and reading it in the browser, the order of the finds, and tabs that share
      it. That a number always gives the same house is tested against fingerprints of all 999.
 
-It's also proved that a key that walks is never a command too, on any keyboard. And the compiler
-checks that only the "Another house" screen can ask to move house.
+It's also proved that a key that walks is never a command too, on any keyboard. Which command a key
+gives is only tested. And the compiler checks that only the "Another house" screen can ask to move
+house.
 
 Also tested for all 999 houses: only an eight-week-old fits under the dresser, the stairs open at
 ten weeks, every night closes some place, every morning brings a new keepsake into reach, no place
 opens twice, and each place's inches are the rules' own. Page tests play one house from start to
 end. After every event of theirs, it's checked that the house, the game, the scent and the warning
-agree. No test listens to the sounds.
+agree. Those four claims are only tested, and not proved. No test listens to the sounds.
 
-A save that can't be read, or that has no game in it, gives a new puppy, and the welcome says so. It's
-left as it is until the new game is saved. An earlier version's save is used only when there's no
-newer one at all.
+A save that can't be read, or that has no game in it, gives a new puppy, and the welcome says so.
+It's left as it is until the new game is saved. An earlier version's save is used only when there's
+no newer one at all.
 
-A new game is saved when the welcome is closed to play, in whatever way, unless another tab has saved
-one by then. Closing the welcome never loses a find or a night. If the save is damaged or removed
-while such a game is open in one tab, that game is saved again over another tab's new puppy.
+A new game is saved when the welcome is closed to play, in whatever way, unless another tab has
+saved one by then. Closing the welcome never loses a find or a night: if a save is damaged or
+removed while its game is still open in one tab, that game is saved again over another tab's new
+puppy. All of this is only tested.
 
 A save outlasts a browser that's killed, which has only been tried by hand. Saves have these limits:
 
 - A save's age and finds are taken on trust, so one that's edited by hand can have a keepsake found
   at any age.
 - If two tabs save within a few milliseconds of each other, the later save wins.
-- While the browser refuses a tab's saves, that tab plays on by itself. Its game replaces the others'
-  once it can save again.
+- While the browser refuses a tab's saves, that tab plays on by itself. Its game replaces the other
+  tabs' once it can save again.
 
 The brief left two things open, which are decided like this. The puppy won't jump down further than
 it can jump back up, so every step can be undone. And it may sleep anywhere, since somebody carries
