@@ -19,7 +19,10 @@ one has only been tried in Chromium.
   into something ducks under it or jumps onto it. If you can do neither, you're told its inches and
   yours. That's so within 55 degrees of head-on, and at a wider angle you slide along. In a corner
   between two pieces, you're told of the one that you face more.
-- **Sniff** (F) picks up the scent of the nearest keepsake in reach. Press it again to follow that.
+- **Sniff** (F) picks up the scent of the nearest keepsake or toy that you can walk to as things
+  stand. Press it again to follow that.
+- **Pick up** (C) takes the cushion that you're standing on, and **Put down** lays it under your
+  paws. Either one drops a scent.
 - **Sleep** (N, or Z where that key doesn't walk) makes you a week older.
 - **Bark** (B) does nothing useful.
 - **The keepsake plan** (M) stripes every place with the weeks in which it can be reached. It can be
@@ -37,6 +40,23 @@ mark. The browser keeps one game, which all its tabs share.
 | Inches tall | 7 | 9 | 11 | 13 | 15 | 17 | 19 |
 | Inches wide | 5 | 6 | 7 | 8 | 9 | 10 | 11 |
 | Inches of jump | 3 | 5 | 7 | 10 | 13 | 16 | 19 |
+
+## The cushion and the toys
+
+At nine weeks you get a cushion, beside your basket. It raises one tile by 5 inches, and the usual
+rule decides each step on or off. It only goes down on open floor, which takes in rugs and ordinary
+doorways. Carried, it needs 9 inches of width. It stays where it is overnight, even in your mouth.
+
+Weeks 9 to 13 each have a toy: the ball, the rope, the rubber duck, the slipper and the bone. It lies
+on furniture that can be reached that week with the cushion, and not without, and is put away at the
+next sleep. The morning gives its room and its height, and bedtime names its place.
+
+With nothing to smell, the hint repeats that clue. Once the toy is found, it says that the cushion is
+in your way if a keepsake can still be had this week, and otherwise suggests a nap.
+
+The plan's stripes are those of the puppy alone, and its dots are the weeks in which only the cushion
+opens a tile. A save from before the cushion opens with it beside the basket, and with earlier weeks'
+toys put away.
 
 ## The rules, and what's proved
 
