@@ -1,5 +1,6 @@
 // Builds the whole house that has a given number. The same number always gives the same house.
 import ../rules/age { Age }
+import ../rules/climbs { Climbs }
 import ../rules/house { House }
 import ../rules/keepsake { Keepsake }
 import ../rules/layout { Layer, Spot }
@@ -21,6 +22,7 @@ pub data Home {
   places: List<Place>,
   place_of: List<Int?>,
   house: Frozen<House>,
+  climbs: Frozen<Climbs>,
 }
 
 pub fn Home.place_at(self, spot: Spot) -> read Place? { @places[try @place_of[spot]] }
@@ -61,14 +63,16 @@ fn propose(edit dice: Dice, number: HouseNumber) -> Home? {
   site = lay_out(plan, pieces)
   basket = spot_on(pieces, (:basket, :high, 0, 1))
   hiding_spots = Keepsake.all.map(keepsake => spot_on(pieces, hiding_place(keepsake)))
-  house = try House(site.layout, basket, hiding_spots)
+  house = Frozen.of(try House(site.layout, basket, hiding_spots))
+  climbs = try Climbs(house, site.open_floor(), spot_on(pieces, (:basket, :low, -1, 1)))
   Home {
     number,
     plan,
     pieces,
     places: site.places,
     place_of: site.place_of,
-    house: Frozen.of(house),
+    house,
+    climbs: Frozen.of(climbs),
   }
 }
 

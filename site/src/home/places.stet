@@ -1,4 +1,5 @@
 // Turns rooms and furniture into the spaces that the rules work on, and gives each one a name.
+import ../rules/climbs { Marks }
 import ../rules/layout { Layer, Layout, Space, Spot, spot_at, spot_count, tile_inches }
 import ./furniture { Piece }
 import ./geometry { Area }
@@ -43,6 +44,11 @@ pub fn lay_out(plan: FloorPlan, pieces: [Piece]) -> Site {
   }
 
   site
+}
+
+// That takes in rugs and ordinary doorways.
+pub fn Site.open_floor(self) -> Marks {
+  @place_of.map(place => place is some(index) and @places[index].fit == :roomy)
 }
 
 pub fn spot_in(area: Area, layer: Layer) -> Spot {
