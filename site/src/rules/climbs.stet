@@ -1,10 +1,11 @@
 // Where the cushion can be taken in a house, and what can be reached from it.
 import ./age { Age }
-import ./cushion { raised, with_cushion }
+import ./cushion { carrying_opens_nothing, raised, with_cushion }
+import ./distances { are_distances }
 import ./house { House }
 import ./layout { Layout, Spot, neighbors, obstacle, spot_count }
 import ./survey { Survey, survey }
-import ./walks { can_walk }
+import ./walks { can_go_on, can_stay, can_walk, cannot_leave }
 
 // Whether something is so of each spot.
 pub type Marks = List<Bool> where it.size == spot_count
@@ -64,17 +65,25 @@ pub fn Climbs.new(take house: Frozen<House>, take floor: Marks, start: Spot) -> 
 
   var weeks = List<Week>()
   for age in Age.all { weeks.push(try explore(house, floor, age)) }
-  for age in Age.all {
-    next = age.next() else continue
-    (tonight, tomorrow) = (weeks[Int(age)].perches, weeks[Int(next)].perches)
-    if not tomorrow[start] or not blocks_nothing(house.layout, next, start) { return none }
-    for spot in 0..spot_count {
-      if tonight[spot] and not tomorrow[spot] { return none }
-    }
-  }
 
   if floor[house.basket] { return none }
+  for at in 1..weeks.size {
+    (tonight, tomorrow) = (weeks[at - 1].perches, weeks[at].perches)
+    if not tomorrow[start] or not blocks_nothing(house.layout, Age.all[at], start) { return none }
+    if not takes_in(tomorrow, tonight) { return none }
+  }
+
   Climbs { house, floor, start, weeks }
+}
+
+fn takes_in(marks: Marks, others: Marks) -> Bool {
+  claim result == every spot: Spot { marks[spot] or not others[spot] }
+
+  for spot in 0..spot_count {
+    if others[spot] and not marks[spot] { return false }
+  }
+
+  true
 }
 
 pub fn Climbs.is_perch(self, age: Age, spot: Spot) -> Bool {
@@ -120,23 +129,137 @@ fn explore(house: House, floor: Marks, age: Age) -> Week? {
   carrying = survey(with_cushion(house.layout, :carried), age, house.basket)
   perches =
     List.filled_by(spot_count, spot => age != :eight and floor[spot] and carrying.reaches(spot))
-  var reached = List.filled_by(spot_count, spot => house.is_open(age, spot))
-  for perch in 0..spot_count {
-    if not perches[perch] or is_plain(house.layout, age, carrying, reached, perch) { continue }
-    around = survey(with_cushion(house.layout, :lying(perch)), age, house.basket)
-    if not around.reaches(perch) { return none }
-    for spot in 0..spot_count {
-      if around.reaches(spot) { reached[spot] = true }
+  var reached: Marks = List.filled_by(spot_count, spot => house.is_open(age, spot))
+  prove every from: Spot {
+    every to: Spot {
+      if reached[from] and house.layout.can_step(age, from, to) { reached[to] }
     }
+  } by {
+    can_go_on(house.layout, age, house.basket, from, to)
+  }
+
+  for perch in 0..spot_count {
+    invariant goes_all_the_way(house, age, reached)
+    invariant every tried in 0..perch {
+      not perches[tried] or can_walk_by(house, age, tried, tried)
+    }
+
+    invariant every spot: Spot {
+      reached[spot]
+        == (house.is_open(age, spot)
+          or any tried in 0..perch { perches[tried] and can_walk_by(house, age, tried, spot) })
+    }
+
+    if perches[perch] and not try_perch(house, age, carrying, perch, edit reached) { return none }
   }
 
   Week { perches, reached }
 }
 
-// A house has thousands of perches, and most need no survey of their own. The puppy can step off
-// them toward its basket, and to nowhere that hasn't been reached already.
-fn is_plain(layout: Layout, age: Age, carrying: Survey, reached: [Bool], perch: Spot) -> Bool {
-  feet = carrying.distances[perch] else return false
-  steps = neighbors(perch).filter(to => can_step_off(layout, age, perch, to))
-  steps.any(to => carrying.distances[to] == feet - 1) and steps.all(to => reached[to])
+// The marks take in all that's open to the puppy alone, and none of its steps leads out of them.
+spec fn goes_all_the_way(house: House, age: Age, reached: Marks) -> Bool {
+  every from: Spot {
+    (reached[from] or not house.is_open(age, from)) and every to: Spot {
+      if reached[from] and house.layout.can_step(age, from, to) { reached[to] }
+    }
+  }
+}
+
+spec fn is_carrying(carrying: Survey, house: House, age: Age) -> Bool {
+  are_distances(with_cushion(house.layout, :carried), age, house.basket, carrying.distances)
+}
+
+// Marks all that can be reached while the cushion lies on `perch`, if the cushion itself can be.
+fn try_perch(house: House, age: Age, carrying: Survey, perch: Spot, edit reached: Marks) -> Bool {
+  proved require is_carrying(carrying, house, age) and goes_all_the_way(house, age, reached)
+  proved require can_walk(with_cushion(house.layout, :carried), age, house.basket, perch)
+  claim result == can_walk_by(house, age, perch, perch)
+  claim if result { goes_all_the_way(house, age, reached) }
+  claim if result {
+    every spot: Spot {
+      reached[spot] == ((old reached)[spot] or can_walk_by(house, age, perch, spot))
+    }
+  }
+
+  proof carrying_opens_nothing(house.layout, age, house.basket, perch)
+
+  // A house has thousands of perches, and most need no survey of their own. The puppy can step off
+  // them toward its basket, and to nowhere that hasn't been reached already.
+  steps = neighbors(perch).filter(to => can_step_off(house.layout, age, perch, to))
+  if carrying.distances[perch] is some(feet)
+      and steps.first_where(to => carrying.distances[to] == feet - 1) is some(nearer)
+      and steps.all(to => reached[to]) {
+    proof comes_first(house, age, carrying, perch, nearer, feet - 1)
+    proof can_go_on(with_cushion(house.layout, :lying(perch)), age, house.basket, nearer, perch)
+    prove every spot: Spot {
+      if can_walk_by(house, age, perch, spot) { reached[spot] }
+    } by {
+      adds_nothing(house, age, reached, perch, spot)
+    }
+
+    return true
+  }
+
+  around = survey(with_cushion(house.layout, :lying(perch)), age, house.basket)
+  if not around.reaches(perch) { return false }
+  spec before = reached
+  reached = List.filled_by(spot_count, spot => reached[spot] or around.reaches(spot))
+  proof still_goes_all_the_way(house, age, perch, before, reached)
+  true
+}
+
+// The cushion isn't on the shortest way to anywhere that's nearer to the basket than it is.
+proof fn comes_first(house: House, age: Age, carrying: Survey, perch: Spot, spot: Spot, feet: Int) {
+  require is_carrying(carrying, house, age) and carrying.distances[spot] == feet
+  require carrying.distances[perch] is some(further) and feet < further
+  claim can_walk_by(house, age, perch, spot)
+  decreases feet
+
+  if feet == 0 {
+    can_stay(with_cushion(house.layout, :lying(perch)), age, spot)
+  } else {
+    prove every via: Spot {
+      if with_cushion(house.layout, :carried).can_step(age, spot, via)
+          and carrying.distances[via] == feet - 1 {
+        can_walk_by(house, age, perch, spot)
+      }
+    } by {
+      comes_first(house, age, carrying, perch, via, feet - 1)
+      can_go_on(with_cushion(house.layout, :lying(perch)), age, house.basket, via, spot)
+    }
+  }
+}
+
+// If no step off the cushion leaves the marks, no walk does.
+proof fn adds_nothing(house: House, age: Age, reached: Marks, perch: Spot, spot: Spot) {
+  require goes_all_the_way(house, age, reached) and reached[perch]
+  require every to in neighbors(perch) {
+    reached[to] or not can_step_off(house.layout, age, perch, to)
+  }
+
+  claim if can_walk_by(house, age, perch, spot) { reached[spot] }
+
+  can_stay(house.layout, age, house.basket)
+  marks: [Int?] = reached.map(is_marked => if is_marked { some(0) } else { none })
+  cannot_leave(with_cushion(house.layout, :lying(perch)), age, marks, house.basket, spot)
+}
+
+// A step that doesn't touch the cushion is the same with it as without.
+proof fn still_goes_all_the_way(house: House, age: Age, perch: Spot, before: Marks, after: Marks) {
+  require goes_all_the_way(house, age, before) and before[perch]
+  require every spot: Spot {
+    after[spot] == (before[spot] or can_walk_by(house, age, perch, spot))
+  }
+
+  claim goes_all_the_way(house, age, after)
+
+  prove every from: Spot {
+    every to: Spot {
+      if not before[from] and after[from] and to != perch and house.layout.can_step(age, from, to) {
+        after[to]
+      }
+    }
+  } by {
+    can_go_on(with_cushion(house.layout, :lying(perch)), age, house.basket, from, to)
+  }
 }

@@ -1,6 +1,7 @@
 // The cushion, and how it changes the room that a house leaves for the puppy.
 import ./age { Age }
 import ./layout { Layout, Space, Spot, are_side_by_side }
+import ./walks { can_walk, can_walk_too }
 
 pub const cushion_height = 5
 pub const cushion_width = 9
@@ -51,4 +52,11 @@ pub proof fn changes_just_this(layout: Layout, cushion: Cushion, age: Age, from:
       and (end - start).abs() <= age.jump
       and width <= min(here.width, there.width)
       and max(start, end) + age.height <= min(here.ceiling, there.ceiling))
+}
+
+// Carrying the cushion gets the puppy nowhere new.
+pub proof fn carrying_opens_nothing(layout: Layout, age: Age, from: Spot, to: Spot) {
+  claim if can_walk(with_cushion(layout, :carried), age, from, to) { can_walk(layout, age, from, to) }
+
+  can_walk_too(with_cushion(layout, :carried), layout, age, from, to)
 }

@@ -112,6 +112,20 @@ proof fn can_follow(layout: Layout, age: Age, start: Spot, path: [Spot], from: S
   }
 }
 
+// A layout that has every step of another has its walks too.
+pub proof fn can_walk_too(layout: Layout, other: Layout, age: Age, from: Spot, to: Spot) {
+  require every a: Spot {
+    every b: Spot { if layout.can_step(age, a, b) { other.can_step(age, a, b) } }
+  }
+  claim if can_walk(layout, age, from, to) { can_walk(other, age, from, to) }
+
+  prove every walk: Walk {
+    if is_walk(layout, age, walk.path, from, to) { can_walk(other, age, from, to) }
+  } by {
+    walk_shows(other, age, walk.path, from, to)
+  }
+}
+
 // Whether no step leads from a spot that has a mark to one that hasn't.
 pub spec fn is_closed(layout: Layout, age: Age, marks: [Int?]) -> Bool {
   marks.size == spot_count and every from: Spot {
