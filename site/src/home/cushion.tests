@@ -44,7 +44,7 @@ test "trying the cushion on every tile opens just what the house says, and never
   var opened = Set<Spot>()
   for perch in 0..spot_count {
     is_perch = carrying.has(perch) and is_open_floor(home, perch)
-    expect home.climbs.is_perch(age, perch) == is_perch
+    expect home.playground.climbs.is_perch(age, perch) == is_perch
     if not is_perch { continue }
     around = walk_about(home, age, perch, age.width, perch)
     expect around.has(basket)
@@ -54,13 +54,13 @@ test "trying the cushion on every tile opens just what the house says, and never
   }
 
   for spot in 0..spot_count {
-    expect home.climbs.needs_cushion(age, spot) == opened.has(spot)
+    expect home.playground.climbs.needs_cushion(age, spot) == opened.has(spot)
   }
 }
 
 test "the cushion starts on the floor beside the basket" (number: HouseNumber) {
   home = build(number)
-  (start, basket) = (home.climbs.start, home.house.basket)
+  (start, basket) = (home.playground.climbs.start, home.house.basket)
   expect home.place_at(start)?.name == "The hall"
   expect (column_of(start) - column_of(basket)).abs() == 1 and row_of(start) == row_of(basket)
 }
@@ -70,7 +70,7 @@ fn weeks_with_cushion(home: Home, name: Str) -> List<List<Int>> {
   var lists = Set<List<Int>>()
   for spot in 0..spot_count {
     if home.place_at(spot)?.name == name {
-      lists.add(home.climbs.ages_at(spot).map(age => age.weeks))
+      lists.add(home.playground.climbs.ages_at(spot).map(age => age.weeks))
     }
   }
 
@@ -85,7 +85,7 @@ test "in house 27, the cushion opens each seat a week or two early, and one stai
   expect weeks_with_cushion(home, "On the seed tray") == [[]]
   column = each(17..20)
   for row in 12..=19 {
-    ages = home.climbs.ages_at(at(column, row, layer: :high))
+    ages = home.playground.climbs.ages_at(at(column, row, layer: :high))
     expect ages == if row == 19 { [Age.nine] } else { [] }
   }
 }

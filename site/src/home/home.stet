@@ -4,11 +4,14 @@ import ../rules/climbs { Climbs }
 import ../rules/house { House }
 import ../rules/keepsake { Keepsake }
 import ../rules/layout { Layer, Spot }
+import ../rules/playground { Playground }
+import ../rules/toy { Toy }
 import ./dice { Dice }
 import ./furnish { furnish }
 import ./furniture { Kind, Piece }
 import ./places { Place, lay_out, spot_in }
 import ./rooms { FloorPlan, draft }
+import ./toys { leave_toys }
 
 pub const last_number = 999
 pub type HouseNumber = Int where 1 <= it <= last_number, "Choose a number from 1 to 999."
@@ -22,7 +25,7 @@ pub data Home {
   places: List<Place>,
   place_of: List<Int?>,
   house: Frozen<House>,
-  climbs: Frozen<Climbs>,
+  playground: Frozen<Playground>,
 }
 
 pub fn Home.place_at(self, spot: Spot) -> read Place? { @places[try @place_of[spot]] }
@@ -48,6 +51,12 @@ pub fn Home.whereabouts(self, keepsake: Keepsake) -> Text {
   if place.fit == :roomy { "In the {room}" } else { "{place.name} ({room})" }
 }
 
+pub fn Home.clue(self, toy: Toy) -> Text {
+  place = @place_at(@playground.spot_of(toy)) else panic("a toy is never inside anything solid")
+  room = "{if place.room == :landing { "on" } else { "in" }} the {place.room.title.lower_ascii()}"
+  "Somebody left {toy.title.lower_ascii()} {room}, {place.fit.describe()}."
+}
+
 pub fn build(number: HouseNumber) -> Home {
   var dice = Dice(number)
   for _ in 0..most_drafts {
@@ -65,6 +74,10 @@ fn propose(edit dice: Dice, number: HouseNumber) -> Home? {
   hiding_spots = Keepsake.all.map(keepsake => spot_on(pieces, hiding_place(keepsake)))
   house = Frozen.of(try House(site.layout, basket, hiding_spots))
   climbs = try Climbs(house, site.open_floor(), spot_on(pieces, (:basket, :low, -1, 1)))
+
+  // The toys are drawn last, so that the rest of a house is as it was before there were any.
+  toy_spots = try leave_toys(edit dice, pieces, climbs)
+  playground = Frozen.of(try Playground(climbs, toy_spots))
   Home {
     number,
     plan,
@@ -72,7 +85,7 @@ fn propose(edit dice: Dice, number: HouseNumber) -> Home? {
     places: site.places,
     place_of: site.place_of,
     house,
-    climbs: Frozen.of(climbs),
+    playground,
   }
 }
 

@@ -2,6 +2,7 @@
 import fnv
 import ../rules/keepsake { Keepsake }
 import ../rules/layout { spot_count }
+import ../rules/toy { Toy }
 import ./home { Home, build, last_number }
 
 // All that a saved game depends on, and where the furniture stands. It's spelled out, so that
@@ -40,4 +41,16 @@ test "every number gives the house that it gave when the game came out" {
     3343118432, 3073287200, 666190954, 1004481899, 409753483, 774066632, 3685425937, 1239065436,
     3088165947, 2939450733,
   ]
+}
+
+test "every number gives the toys, and the cushion's first tile, that it gave when they came out" {
+  set_time_limit(5m)
+  var hash = u32(0)
+  for number in 1..=last_number {
+    playground = build(number).playground
+    spots = Toy.all.map(toy => "{toy.name} {playground.spot_of(toy)}")
+    hash = fnv.hash_32("{spots.join(";")};cushion {playground.climbs.start}", earlier: hash)
+  }
+
+  expect hash == 1171935929
 }

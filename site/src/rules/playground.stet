@@ -1,0 +1,44 @@
+// A house with its cushion and its toys. Whatever proposes one, it has to get through
+// `Playground.new`.
+import ./age { Age }
+import ./climbs { Climbs }
+import ./keepsake { Keepsake }
+import ./layout { Spot }
+import ./toy { Toy }
+
+// Where each toy is in its week, in the order of `Toy.all`.
+pub type ToySpots = List<Spot> where it.size == Toy.all.size
+
+pub type Playground { pub readonly climbs: Climbs, toy_spots: ToySpots }
+  // Each toy can be reached in its week with the cushion, and not without.
+  claim every toy: Toy { @climbs.needs_cushion(toy.age, @toy_spots[Int(toy)]) }
+  claim only_hurries_keepsakes(@climbs)
+
+// The cushion may open a keepsake early, but that's never the last chance of it. So the warning
+// about keepsakes can leave the cushion out.
+fn only_hurries_keepsakes(climbs: Climbs) -> Bool {
+  Keepsake.all.all(keepsake => {
+    spot = climbs.house.spot_of(keepsake)
+    Age.all.all(age => not climbs.needs_cushion(age, spot) or climbs.house.is_open_after(age, spot))
+  })
+}
+
+pub fn Playground.new(take climbs: Climbs, take toy_spots: ToySpots) -> Playground? {
+  claim (result is not none)
+    == (only_hurries_keepsakes(climbs)
+      and every toy: Toy { climbs.needs_cushion(toy.age, toy_spots[Int(toy)]) })
+  claim if result is some(playground) {
+    identical(playground.climbs, climbs)
+      and every toy: Toy { playground.spot_of(toy) == toy_spots[Int(toy)] }
+  }
+
+  if not Toy.all.all(toy => climbs.needs_cushion(toy.age, toy_spots[Int(toy)])) { return none }
+  if not only_hurries_keepsakes(climbs) { return none }
+  Playground { climbs, toy_spots }
+}
+
+pub fn Playground.spot_of(self, toy: Toy) -> Spot {
+  claim @climbs.needs_cushion(toy.age, result)
+
+  @toy_spots[Int(toy)]
+}
