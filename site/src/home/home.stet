@@ -78,15 +78,7 @@ fn propose(edit dice: Dice, number: HouseNumber) -> Home? {
   // The toys are drawn last, so that the rest of a house is as it was before there were any.
   toy_spots = try leave_toys(edit dice, pieces, climbs)
   playground = Frozen.of(try Playground(climbs, toy_spots))
-  Home {
-    number,
-    plan,
-    pieces,
-    places: site.places,
-    place_of: site.place_of,
-    house,
-    playground,
-  }
+  Home { number, plan, pieces, places: site.places, place_of: site.place_of, house, playground }
 }
 
 // A piece of furniture, a layer, and the `u` and `v` of one of its tiles.

@@ -105,12 +105,12 @@ test "every house that there is can be built, and is a good one" {
 test "a puppy that heeds each warning, and otherwise just sleeps, can end up with everything" (
   number: HouseNumber,
 ) {
-  var game = Game(build(number).house)
+  var game = Game(build(number).playground)
   for age in Age.all {
     // A grown puppy gets no warning, and fetches whatever is left.
     wanted = if age == :fourteen { game.within_reach() } else { game.last_chances() }
     for keepsake in wanted {
-      layout = game.house.layout
+      layout = game.layout
       way = survey(layout, age, game.house.spot_of(keepsake)).way_from(layout, age, game.spot)
       for spot in way { expect game.step(spot) }
     }

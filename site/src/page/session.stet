@@ -44,7 +44,7 @@ live saved = if @has_save { @slot.value.outing } else { @old_slot.value.outing }
 pub var has_lost_game = @saved is none and (@has_save or @has_old_save)
 
 pub var home = Frozen.of(build(@saved?.house else any_house()))
-pub var game = if @saved is some(outing) { outing.game_in(@home) } else { Game(@home.house) }
+pub var game = if @saved is some(outing) { outing.game_in(@home) } else { Game(@home.playground) }
 pub var body = Body(@game, @saved?.heading else first_heading(@home))
 pub var screen: Screen = if @saved is none { :welcome } else { :exploring }
 
@@ -125,7 +125,7 @@ task catch_up {
 
 pub fn move_to(number: HouseNumber) {
   @home = Frozen.of(build(number))
-  @game = Game(@home.house)
+  @game = Game(@home.playground)
   @body = Body(@game, first_heading(@home))
   @just_found = none
   forget_surroundings()

@@ -66,8 +66,7 @@ fn paint(pen: Pen, camera: Camera, seconds: F64) {
   shot = Shot { camera, found: session.found, outgrown: session.outgrown, seconds }
   draw_scene(pen, session.scene, shot)
   if session.scent is some(scent) {
-    points =
-      ([session.game.spot] + session.way).map(spot => middle_of(session.home.house.layout, spot))
+    points = ([session.game.spot] + session.way).map(spot => middle_of(session.game.layout, spot))
     draw_trail(pen, camera, points, scent.keepsake.color, seconds)
   }
 

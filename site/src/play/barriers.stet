@@ -10,10 +10,10 @@ pub data Barrier { place: Text, reason: Text, outlook: Text }
 
 // A sofa gives two, one for under it and one for on top. A wall gives none.
 pub fn barriers(home: Home, game: Game, side: Side) -> List<Barrier> {
-  here = game.house.layout.spaces[game.spot]
+  here = game.layout.spaces[game.spot]
   spots_beside(game.spot, side).filter_map(spot => {
     place = try home.place_at(spot)
-    there = game.house.layout.spaces[spot]
+    there = game.layout.spaces[spot]
 
     // From on top of the sofa, the space under it is out of sight.
     if there.ceiling <= here.level or here.ceiling <= there.level { return none }

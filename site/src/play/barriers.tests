@@ -9,9 +9,9 @@ import ../rules/survey { survey }
 fn bump_into(kind: Kind, age: Age) -> List<Text> {
   home = build(27)
   frame = first_of(home.pieces, kind).frame
-  var game = Game(home.house)
+  var game = Game(home.playground)
   while game.age != age { _ = game.sleep(Keepsake.all) }
-  layout = home.house.layout
+  layout = game.layout
   in_front = spot_in(frame.part(1, frame.deep, 1, 1).area(), :low)
   for spot in survey(layout, age, in_front).way_from(layout, age, game.spot) { _ = game.step(spot) }
   barriers(home, game, frame.facing.opposite()).map(it => "{it.place}: {it.reason} {it.outlook}")
@@ -33,7 +33,7 @@ test "something solid needs no explaining" { expect bump_into(:stove, :eight) ==
 
 fn told_at(spot: Spot, age: Age, side: Side) -> List<Text> {
   home = build(27)
-  game = Game.resume(home.house, age, spot, Map())
+  game = Game.resume(home.playground, age, spot, Map())
   expect game.spot == spot
   barriers(home, game, side).map(it => "{it.place}: {it.reason} {it.outlook}")
 }

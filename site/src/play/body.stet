@@ -38,7 +38,7 @@ pub data Body {
 // range.
 pub fn Body.new(game: Game, heading: F64) -> Body {
   Body {
-    position: middle_of(game.house.layout, game.spot),
+    position: middle_of(game.layout, game.spot),
     heading: heading.floor_mod(2.0 * pi),
     height: F64(game.age.height),
   }
@@ -82,7 +82,7 @@ pub fn Body.steer(
 // How far to the right the puppy would have to turn to face along a way, from -pi to pi.
 pub fn Body.bearing_of(self, game: Game, way: [Spot]) -> F64 {
   spot = way.get(2) else way.last() else return 0.0
-  sight = middle_of(game.house.layout, spot) - @position
+  sight = middle_of(game.layout, spot) - @position
   (sight.y.atan2(sight.x) - @heading + pi).floor_mod(2.0 * pi) - pi
 }
 
@@ -98,8 +98,8 @@ pub fn Body.follow(edit self, edit game: Game, way: [Spot], seconds: F64) {
     return
   }
 
-  middle = middle_of(game.house.layout, game.spot)
-  onward = Point { ..middle_of(game.house.layout, next) - middle, z: 0.0 } / tile
+  middle = middle_of(game.layout, game.spot)
+  onward = Point { ..middle_of(game.layout, next) - middle, z: 0.0 } / tile
   offset = @position - middle
   course = onward * 1.5 - (offset - onward * offset.dot(onward))
   _ = @walk(
@@ -151,7 +151,7 @@ fn Body.walk(
 }
 
 fn Body.to_edge(self, game: Game, side: Side) -> F64 {
-  tile / 2.0 - (@position - middle_of(game.house.layout, game.spot)).dot(toward(side))
+  tile / 2.0 - (@position - middle_of(game.layout, game.spot)).dot(toward(side))
 }
 
 fn take_step(edit game: Game, to: Spot) {
@@ -160,7 +160,7 @@ fn take_step(edit game: Game, to: Spot) {
 
 fn Body.take_off(edit self, edit game: Game, to: Spot) {
   take_step(edit game, to)
-  middle = middle_of(game.house.layout, to)
+  middle = middle_of(game.layout, to)
   room = tile / 2.0 - wall_margin
   landing = Point {
     x: @position.x.clamp(middle.x - room, middle.x + room),

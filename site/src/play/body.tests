@@ -1,23 +1,24 @@
 import ../home/home { HouseNumber, build }
 import ../rules/age { Age }
-import ../rules/house { House }
 import ../rules/keepsake { Keepsake }
 import ../rules/layout { neighbors, spot_count }
-import ../rules/samples { at, sketch }
+import ../rules/playground { Playground }
+import ../rules/samples { at, playground_in }
 import ../rules/survey { survey }
 import ./ground { legs_of, spots_beside }
 
-fn grown(take house: Frozen<House>, age: Age) -> Game {
-  var game = Game(house)
+fn grown(take playground: Frozen<Playground>, age: Age) -> Game {
+  var game = Game(playground)
   while game.age != age { _ = game.sleep(Keepsake.all) }
   game
 }
 
 // Runs east along a row for three seconds, and gives where that ends and what stopped the puppy.
 fn run_east(row: Str, age: Age) -> (Spot, Point, List<Side>) {
-  house = House(sketch([row, "."]), at(0, 0), List.filled(Keepsake.all.size, at(0, 1)))
-    else panic("a sound house")
-  var game = grown(Frozen.of(house), age), body = Body(game, 0.0), stopped_by = List<Side>()
+  playground = playground_in(["n", row], List.filled(Keepsake.all.size, at(0, 4)))
+  var game = grown(playground, age)
+  expect game.step(at(0, 4))
+  var body = Body(game, 0.0), stopped_by = List<Side>()
   for _ in 0..120 {
     stopped_by = body.steer(edit game, [], Controls { forward: 1.0 }, longest_tick)
   }
@@ -26,14 +27,14 @@ fn run_east(row: Str, age: Age) -> (Spot, Point, List<Side>) {
 }
 
 test "walking at a sofa goes under it, then stops short of it, and at last jumps onto it" {
-  expect run_east(".S", :nine) == (at(1, 0), Point { x: 20.0, y: 6.0 }, [Side.east])
-  expect run_east(".S", :ten) == (at(0, 0), Point { x: 8.0, y: 6.0 }, [Side.east])
+  expect run_east(".S", :nine) == (at(1, 4), Point { x: 20.0, y: 54.0 }, [Side.east])
+  expect run_east(".S", :ten) == (at(0, 4), Point { x: 8.0, y: 54.0 }, [Side.east])
   expect run_east(".S", :thirteen)
-    == (at(1, 0, layer: :high), Point { x: 20.0, y: 6.0, z: 16.0 }, [Side.east])
+    == (at(1, 4, layer: :high), Point { x: 20.0, y: 54.0, z: 16.0 }, [Side.east])
 }
 
 test "a puppy that has jumped up jumps down the other side" {
-  expect run_east(".s.", :ten).0 == at(2, 0)
+  expect run_east(".s.", :ten).0 == at(2, 4)
 }
 
 type Push = Int where -1 <= it <= 1
@@ -45,7 +46,7 @@ test "however it's steered, the puppy is seen to be where the rules have it" (
 ) {
   home = build(number)
   legs = legs_of(home.pieces)
-  var game = grown(home.house, age), body = Body(game, -1.5)
+  var game = grown(home.playground, age), body = Body(game, -1.5)
   for (forward, turn, ticks) in moves {
     for _ in 0..ticks {
       _ = body.steer(
@@ -54,7 +55,7 @@ test "however it's steered, the puppy is seen to be where the rules have it" (
         Controls { forward: F64(forward), turn: F64(turn) },
         longest_tick,
       )
-      offset = body.position - middle_of(game.house.layout, game.spot)
+      offset = body.position - middle_of(game.layout, game.spot)
       expect body.hop is not none
         or (offset.x.abs() <= 6.0 and offset.y.abs() <= 6.0 and offset.z == 0.0)
     }
@@ -67,9 +68,10 @@ test "every step that the rules allow is taken by walking straight at it" {
   legs = legs_of(home.pieces)
   for from in 0..spot_count {
     if not home.house.is_open(age, from) { continue }
+    start = Game.resume(home.playground, age, from, Map())
     for side in Side.all {
-      allowed = spots_beside(from, side).filter(to => home.house.layout.can_step(age, from, to))
-      var game = Game.resume(home.house, age, from, Map())
+      allowed = spots_beside(from, side).filter(to => start.layout.can_step(age, from, to))
+      var game = copy start
       var body = Body(game, F64(side.dy).atan2(F64(side.dx)))
       for _ in 0..20 {
         if game.spot != from { break }
@@ -98,14 +100,14 @@ fn walk_out(edit game: Game, legs: [Point], heading: F64) -> Set<Side> {
 test "up to 50 degrees from head-on a side is jumped or stops the puppy, and from 60 it's passed" {
   set_time_limit(2m)
   (home, age) = (build(each(27, 500)), each(Age.all))
-  (layout, all_legs) = (home.house.layout, legs_of(home.pieces))
+  (layout, all_legs) = (grown(home.playground, age).layout, legs_of(home.pieces))
   for from in 0..spot_count {
     if not home.house.is_open(age, from) { continue }
 
     // A leg in the corner of the puppy's own tile would be met before either side.
     middle = middle_of(layout, from)
     legs = all_legs.filter(leg => max((leg.x - middle.x).abs(), (leg.y - middle.y).abs()) > 6.0)
-    start = Game.resume(home.house, age, from, Map())
+    start = Game.resume(home.playground, age, from, Map())
     steps = Side.all.map(side => {
       spots_beside(from, side).first_where(to => layout.can_step(age, from, to))
     })
@@ -142,8 +144,8 @@ test "at any angle, the puppy takes only steps that its inches allow" (
 ) {
   // Keepsakes lie on and under the furniture, so the walk starts there if it can.
   home = build(number)
-  (layout, legs) = (home.house.layout, legs_of(home.pieces))
-  var game = Game.resume(home.house, age, home.house.spot_of(keepsake), Map())
+  var game = Game.resume(home.playground, age, home.house.spot_of(keepsake), Map())
+  (layout, legs) = (copy game.layout, legs_of(home.pieces))
   var body = Body(game, 0.0)
   for heading in headings {
     body.heading = F64(heading) * pi / 36.0
@@ -165,12 +167,12 @@ test "at any angle, the puppy takes only steps that its inches allow" (
 }
 
 test "following a way always gets there" (number: HouseNumber, age: Age) {
-  var game = grown(build(number).house, age), body = Body(game, 0.0)
+  var game = grown(build(number).playground, age), body = Body(game, 0.0)
   for keepsake in game.within_reach() {
-    scent = survey(game.house.layout, age, game.house.spot_of(keepsake))
+    scent = survey(game.layout, age, game.house.spot_of(keepsake))
     for _ in 0..2400 {
       if game.finds.has(keepsake) { break }
-      body.follow(edit game, scent.way_from(game.house.layout, age, game.spot), longest_tick)
+      body.follow(edit game, scent.way_from(game.layout, age, game.spot), longest_tick)
     }
 
     expect game.finds.has(keepsake)

@@ -17,13 +17,13 @@ pub fn spots_beside(spot: Spot, side: Side) -> List<Spot> {
 
 // Where a step to one side leads, if the rules allow one.
 pub fn step_to(game: Game, from: Spot, side: Side) -> Spot? {
-  spots_beside(from, side).first_where(to => game.house.layout.can_step(game.age, from, to))
+  spots_beside(from, side).first_where(to => game.layout.can_step(game.age, from, to))
 }
 
 // The same, but only if it needs no jump.
 pub fn level_step_to(game: Game, from: Spot, side: Side) -> Spot? {
   to = try step_to(game, from, side)
-  spaces = game.house.layout.spaces
+  spaces = game.layout.spaces
   if spaces[to].level == spaces[from].level { to } else { none }
 }
 
@@ -44,7 +44,7 @@ pub fn clear_of_legs(position: Point, legs: [Point]) -> Point {
 
 // Slides a position away from the tiles around the puppy that it can't simply walk onto.
 pub fn clear_of_walls(position: Point, game: Game) -> Point {
-  middle = middle_of(game.house.layout, game.spot)
+  middle = middle_of(game.layout, game.spot)
   var clear = position
   for side in Side.all {
     if level_step_to(game, game.spot, side) is none {

@@ -2,13 +2,22 @@
 import json { Json }
 import ../home/home { Home, HouseNumber }
 import ../rules/age { Age }
+import ../rules/cushion { Cushion }
 import ../rules/game { Game }
 import ../rules/keepsake { Keepsake }
 import ../rules/layout { Spot }
 import ./body { Body }
 
 pub data Find { keepsake: Keepsake, age: Age }
-pub data Outing { house: HouseNumber, age: Age, spot: Spot, heading: F64, finds: List<Find> }
+
+pub data Outing {
+  house: HouseNumber,
+  age: Age,
+  spot: Spot,
+  heading: F64,
+  finds: List<Find>,
+  cushion: Cushion = :not_yet,
+}
 
 // There's no outing before the first visit. A stand-in is a new game that was saved only because
 // none could be read, so it gives way to any tab that still has a find or a night to lose.
@@ -30,11 +39,18 @@ pub fn Outing.new(home: Home, game: Game, body: Body) -> Outing {
   claim lists_just(result.finds, game.finds)
 
   finds = game.finds.map((keepsake, age) => Find { keepsake, age })
-  Outing { house: home.number, age: game.age, spot: game.spot, heading: body.heading, finds }
+  Outing {
+    house: home.number,
+    age: game.age,
+    spot: game.spot,
+    heading: body.heading,
+    finds,
+    cushion: game.cushion,
+  }
 }
 
 pub fn Outing.game_in(self, home: Home) -> Game {
-  Game.resume(home.house, @age, @spot, by_keepsake(@finds))
+  Game.resume(home.playground, @age, @spot, by_keepsake(@finds), cushion: @cushion)
 }
 
 fn by_keepsake(list: [Find]) -> Map<Keepsake, Age> {
@@ -50,10 +66,10 @@ fn by_keepsake(list: [Find]) -> Map<Keepsake, Age> {
 
 // Saving a game and picking it up again changes nothing.
 pub proof fn loses_nothing(home: Home, game: Game, body: Body) {
-  require identical(game.house, home.house)
+  require identical(game.playground, home.playground)
 
   spec again = Outing(home, game, body).game_in(home)
   claim Outing(home, game, body).house == home.number
-  claim again.age == game.age and again.spot == game.spot
+  claim again.age == game.age and again.spot == game.spot and again.cushion == game.cushion
   claim every keepsake: Keepsake { again.finds.get(keepsake) == game.finds.get(keepsake) }
 }

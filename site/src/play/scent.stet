@@ -1,38 +1,44 @@
 // The smell of one keepsake, which leads to it from anywhere in the house.
 import ../rules/age { Age }
+import ../rules/cushion { Cushion, with_cushion }
 import ../rules/distances { are_distances, are_the_fewest }
-import ../rules/game { Game, reaches_just_what_is_open }
+import ../rules/game { Game }
 import ../rules/house { House }
 import ../rules/keepsake { Keepsake }
-import ../rules/layout { Spot }
+import ../rules/layout { Layout, Spot }
 import ../rules/survey { Survey, survey }
 import ../rules/walks { can_cross, can_go_back_in, can_walk, can_walk_in, is_walk }
 
-// It holds only for the house and the week in which it was picked up.
+// It holds only for the house and the week in which it was picked up, and until the cushion moves.
 pub type Scent {
   pub readonly keepsake: Keepsake,
   pub readonly house: Frozen<House>,
   pub readonly age: Age,
+  pub readonly cushion: Cushion,
+  layout: Frozen<Layout>,
   survey: Frozen<Survey>,
 }
-  claim @house.is_open(@age, @house.spot_of(@keepsake))
+  claim identical(@layout, with_cushion(@house.layout, @cushion))
+  claim can_walk(@layout, @age, @house.basket, @survey.start)
   claim @survey.start == @house.spot_of(@keepsake)
-  claim are_distances(@house.layout, @age, @survey.start, @survey.distances)
+  claim are_distances(@layout, @age, @survey.start, @survey.distances)
   claim every spot: Spot {
-    @survey.reaches(spot) == can_walk(@house.layout, @age, @survey.start, spot)
+    @survey.reaches(spot) == can_walk(@layout, @age, @survey.start, spot)
   }
 
+spec fn is_fresh(scent: Scent, game: Game) -> Bool {
+  identical(scent.house, game.house) and scent.age == game.age and scent.cushion == game.cushion
+}
+
 spec fn is_within(game: Game, keepsake: Keepsake, feet: Int) -> Bool {
-  can_walk_in(game.house.layout, game.age, game.spot, game.house.spot_of(keepsake), feet)
+  can_walk_in(game.layout, game.age, game.spot, game.house.spot_of(keepsake), feet)
 }
 
 // The scent of whichever of these is the fewest steps away.
 pub fn nearest(game: Game, among: [Keepsake]) -> Scent? {
   claim (result is not none)
-    == any keepsake in among { game.house.is_open(game.age, game.house.spot_of(keepsake)) }
-  claim if result is some(scent) {
-    among.has(scent.keepsake) and identical(scent.house, game.house) and scent.age == game.age
-  }
+    == any keepsake in among { game.can_reach(game.house.spot_of(keepsake)) }
+  claim if result is some(scent) { among.has(scent.keepsake) and is_fresh(scent, game) }
 
   claim if result is some(scent) {
     every other in among {
@@ -42,7 +48,7 @@ pub fn nearest(game: Game, among: [Keepsake]) -> Scent? {
     }
   }
 
-  around = survey(game.house.layout, game.age, game.spot)
+  around = survey(game.layout, game.age, game.spot)
   prove every keepsake: Keepsake {
     every feet: Int {
       is_within(game, keepsake, feet)
@@ -50,17 +56,13 @@ pub fn nearest(game: Game, among: [Keepsake]) -> Scent? {
     }
   } by {
     are_the_fewest(
-      game.house.layout,
+      game.layout,
       game.age,
       game.spot,
       around.distances,
       game.house.spot_of(keepsake),
       feet,
     )
-  }
-
-  prove every spot: Spot { around.reaches(spot) == game.house.is_open(game.age, spot) } by {
-    reaches_just_what_is_open(game, spot)
   }
 
   in_reach =
@@ -70,7 +72,9 @@ pub fn nearest(game: Game, among: [Keepsake]) -> Scent? {
     keepsake,
     house: game.house,
     age: game.age,
-    survey: Frozen.of(survey(game.house.layout, game.age, game.house.spot_of(keepsake))),
+    cushion: game.cushion,
+    layout: game.layout,
+    survey: Frozen.of(survey(game.layout, game.age, game.house.spot_of(keepsake))),
   }
 }
 
@@ -80,22 +84,21 @@ pub fn Scent.way(self, game: Game) -> List<Spot> {
   claim terminates
 
   // It's a walk to the keepsake, and there's none that's a foot shorter.
-  spec is_fresh = identical(@house, game.house) and @age == game.age
-  claim if is_fresh {
-    is_walk(@house.layout, @age, [game.spot] + result, game.spot, @house.spot_of(@keepsake))
+  claim if is_fresh(self, game) {
+    is_walk(@layout, @age, [game.spot] + result, game.spot, @house.spot_of(@keepsake))
       and not is_within(game, @keepsake, result.size - 1)
   }
 
   // The harm: there's always a step to take toward an unfound keepsake.
-  claim if is_fresh and not game.finds.has(@keepsake) { result.size > 0 }
+  claim if is_fresh(self, game) and not game.finds.has(@keepsake) { result.size > 0 }
 
   // The survey starts at the keepsake, and every walk is as long one way as the other.
   spec feet = @survey.distances[game.spot] else 0
-  proof are_the_fewest(@house.layout, @age, @survey.start, @survey.distances, game.spot, feet - 1)
-  proof can_go_back_in(@house.layout, @age, game.spot, @survey.start, feet - 1)
-  prove if is_fresh { @survey.reaches(game.spot) } by {
-    can_cross(@house.layout, @age, @house.basket, @survey.start, game.spot)
+  proof are_the_fewest(@layout, @age, @survey.start, @survey.distances, game.spot, feet - 1)
+  proof can_go_back_in(@layout, @age, game.spot, @survey.start, feet - 1)
+  prove if is_fresh(self, game) { @survey.reaches(game.spot) } by {
+    can_cross(@layout, @age, @house.basket, @survey.start, game.spot)
   }
 
-  @survey.way_from(@house.layout, @age, game.spot)
+  @survey.way_from(@layout, @age, game.spot)
 }

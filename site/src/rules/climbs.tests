@@ -14,19 +14,19 @@ fn weeks_climbing(row: Str, spot: Spot) -> List<Int> {
 }
 
 test "the cushion opens a stair and a seat a week early" {
-  expect weeks_climbing("b.s", at(2, 0)) == [9]
-  expect weeks_climbing("b.S", at(2, 0, layer: :high)) == [12]
-  expect weeks_climbing("b.S", at(2, 0)) == []
+  expect weeks_climbing("n.s", at(2, 0)) == [9]
+  expect weeks_climbing("n.S", at(2, 0, layer: :high)) == [12]
+  expect weeks_climbing("n.S", at(2, 0)) == []
 }
 
 test "the cushion opens nothing where it can't be taken, or can't be put down" {
-  expect weeks_climbing("bg.s", at(3, 0)) == []
-  expect weeks_climbing("bs", at(1, 0)) == []
+  expect weeks_climbing("ng.s", at(3, 0)) == []
+  expect weeks_climbing("ns", at(1, 0)) == []
 }
 
 test "a house is refused if the cushion could cut the puppy off from its basket" {
   // It could carry the cushion under the dresser, and have no headroom to get back from on top.
-  var layout = sketch(["b.d.", "."])
+  var layout = sketch(["n.d.", "."])
   layout.spaces[at(2, 0)].ceiling = 23
   expect climbs_in(layout) is none
   layout.spaces[at(2, 0)].ceiling = 24
@@ -34,7 +34,7 @@ test "a house is refused if the cushion could cut the puppy off from its basket"
 }
 
 test "a house is refused if the puppy could outgrow the way to its cushion" {
-  var layout = sketch(["b.g.", "."])
+  var layout = sketch(["n.g.", "."])
   layout.spaces[at(2, 0)].width = 10
   expect climbs_in(layout) is none
   layout.spaces[at(2, 0)].width = 11
@@ -42,6 +42,6 @@ test "a house is refused if the puppy could outgrow the way to its cushion" {
 }
 
 test "a house is refused if the cushion would start in the way, or off the floor" {
-  expect climbs_in(sketch(["b", ".S"])) is none
-  expect climbs_in(sketch(["b", "b"])) is none
+  expect climbs_in(sketch(["n", ".S"])) is none
+  expect climbs_in(sketch(["n", "n"])) is none
 }

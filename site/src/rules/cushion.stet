@@ -56,7 +56,9 @@ pub proof fn changes_just_this(layout: Layout, cushion: Cushion, age: Age, from:
 
 // Carrying the cushion gets the puppy nowhere new.
 pub proof fn carrying_opens_nothing(layout: Layout, age: Age, from: Spot, to: Spot) {
-  claim if can_walk(with_cushion(layout, :carried), age, from, to) { can_walk(layout, age, from, to) }
+  claim if can_walk(with_cushion(layout, :carried), age, from, to) {
+    can_walk(layout, age, from, to)
+  }
 
   can_walk_too(with_cushion(layout, :carried), layout, age, from, to)
 }

@@ -1,90 +1,178 @@
 // One puppy's time in a house: where it is, how old it is, and what it has found.
 import ./age { Age }
+import ./cushion { Cushion, with_cushion }
 import ./house { House }
 import ./keepsake { Keepsake }
-import ./layout { Spot, fits }
+import ./layout { Layout, Spot, fits }
+import ./playground { Playground }
+import ./survey { Survey, survey }
 import ./walks { can_cross, can_go_back, can_go_on, can_stay, can_walk, ends_with_room }
 
 pub type Game {
+  pub readonly playground: Frozen<Playground>,
   pub readonly house: Frozen<House>,
   pub readonly age: Age,
   pub readonly spot: Spot,
+  pub readonly cushion: Cushion,
   // The age at which each keepsake was found, in the order of finding.
   pub readonly finds: Map<Keepsake, Age>,
+  // The house as things stand, and what can be walked to in it.
+  pub readonly layout: Frozen<Layout>,
+  reach: Frozen<Survey>,
 }
-  // The puppy is always somewhere that it could have walked to at its present size.
-  claim can_walk(@house.layout, @age, @house.basket, @spot)
+  claim identical(@house, @playground.climbs.house)
+  claim is_sound(@playground, @age, @cushion)
+  claim identical(@layout, with_cushion(@house.layout, @cushion))
+  claim every spot: Spot {
+    @reach.reaches(spot) == can_walk(@layout, @age, @house.basket, spot)
+  }
+  // The puppy is always somewhere that it could walk to from its basket, as things stand.
+  claim can_walk(@layout, @age, @house.basket, @spot)
   // It never stands on a keepsake that it hasn't found, so there's always a step that finds one.
   claim every keepsake: Keepsake {
     if @house.spot_of(keepsake) == @spot { @finds.has(keepsake) }
   }
 
-// The puppy is never trapped. It fits where it is, and can walk to its basket and to everywhere
-// that the plan shows as open, which always takes in some hiding spot.
-pub proof fn is_never_trapped(game: Game, goal: Spot) {
-  claim fits(game.age, game.house.layout.spaces[game.spot])
-  claim can_walk(game.house.layout, game.age, game.spot, game.house.basket)
-  claim if game.house.is_open(game.age, goal) {
-    can_walk(game.house.layout, game.age, game.spot, goal)
+// There's a cushion from nine weeks on, which only lies on open floor that it can be carried to.
+fn is_sound(playground: Playground, age: Age, cushion: Cushion) -> Bool {
+  match cushion {
+    :not_yet => age == :eight
+    :carried => age != :eight
+    :lying(perch) => playground.climbs.is_perch(age, perch)
   }
+}
 
-  ends_with_room(game.house.layout, game.age, game.house.basket, game.spot)
+// The puppy is never trapped. It fits where it is, and can walk to its basket and to its cushion.
+pub proof fn is_never_trapped(game: Game) {
+  claim fits(game.age, game.layout.spaces[game.spot])
+  claim can_walk(game.layout, game.age, game.spot, game.house.basket)
+  claim if game.cushion is :lying(perch) { can_walk(game.layout, game.age, game.spot, perch) }
+
+  ends_with_room(game.layout, game.age, game.house.basket, game.spot)
 
   // It came from its basket, so it can retrace its steps and set out again from there.
-  can_go_back(game.house.layout, game.age, game.house.basket, game.spot)
-  if game.house.is_open(game.age, goal) {
-    can_cross(game.house.layout, game.age, game.house.basket, game.spot, goal)
+  can_go_back(game.layout, game.age, game.house.basket, game.spot)
+  if game.cushion is :lying(perch) {
+    can_cross(game.layout, game.age, game.house.basket, game.spot, perch)
   }
 }
 
-// Nor can it walk to anywhere that the plan shows as shut.
-pub proof fn reaches_just_what_is_open(game: Game, goal: Spot) {
-  claim can_walk(game.house.layout, game.age, game.spot, goal) == game.house.is_open(game.age, goal)
+// Whether the puppy can walk to a spot as things stand.
+pub fn Game.can_reach(self, goal: Spot) -> Bool {
+  claim result == can_walk(@layout, @age, @spot, goal)
 
-  // That gives one direction. For the other, walk from the basket by way of where the puppy is.
-  is_never_trapped(game, goal)
-  if can_walk(game.house.layout, game.age, game.spot, goal) {
-    can_cross(game.house.layout, game.age, game.spot, game.house.basket, goal)
+  // Either walk can be made from the other, by way of the walk between the puppy and its basket.
+  prove if @reach.reaches(goal) { can_walk(@layout, @age, @spot, goal) } by {
+    can_cross(@layout, @age, @house.basket, @spot, goal)
   }
+
+  prove if can_walk(@layout, @age, @spot, goal) { @reach.reaches(goal) } by {
+    can_go_back(@layout, @age, @house.basket, @spot)
+    can_cross(@layout, @age, @spot, @house.basket, goal)
+  }
+
+  @reach.reaches(goal)
 }
 
-pub fn Game.new(take house: Frozen<House>) -> Game {
-  claim result.age == :eight and result.spot == house.basket and result.finds.size == 0
-  claim identical(result.house, house)
+pub fn Game.new(take playground: Frozen<Playground>) -> Game {
+  claim result.age == :eight and result.spot == result.house.basket and result.finds.size == 0
+  claim identical(result.playground, playground)
 
-  proof can_stay(house.layout, :eight, house.basket)
-  Game { spot: house.basket, house, age: :eight, finds: Map() }
+  settle(playground, :eight, playground.climbs.house.basket, :not_yet, Map())
 }
 
-// Picks up a saved game. What was saved may be wrong, so a spot that's out of reach won't do, and
-// a keepsake that's underfoot is found.
+// Picks up a saved game. What was saved may be wrong, so a spot that's out of reach won't do, nor a
+// cushion that's where it can't be, and a keepsake that's underfoot is found.
 pub fn Game.resume(
-  take house: Frozen<House>,
+  take playground: Frozen<Playground>,
   age: Age,
   spot: Spot,
   take finds: Map<Keepsake, Age>,
+  cushion: Cushion = :not_yet,
 ) -> Game {
-  claim result.age == age and identical(result.house, house)
-  claim result.spot == if house.is_open(age, spot) { spot } else { house.basket }
-  claim has_picked_up(house, age, result.spot, finds, result.finds)
+  claim result.age == age and identical(result.playground, playground)
+  claim result.cushion
+    == if is_sound(playground, age, cushion) {
+      cushion
+    } else if age == :eight {
+      :not_yet
+    } else {
+      :lying(playground.climbs.start)
+    }
 
-  proof can_stay(house.layout, age, house.basket)
-  start = if house.is_open(age, spot) { spot } else { house.basket }
+  claim is_settled(result, spot)
+  claim has_picked_up(result.house, age, result.spot, finds, result.finds)
+
+  fresh: Cushion = if age == :eight { :not_yet } else { :lying(playground.climbs.start) }
+  settle(
+    playground,
+    age,
+    spot,
+    if is_sound(playground, age, cushion) { cushion } else { fresh },
+    finds,
+  )
+}
+
+// The puppy is at `spot` if it can walk from there to its basket as things stand, and otherwise in
+// its basket.
+spec fn is_settled(game: Game, spot: Spot) -> Bool {
+  basket = game.house.basket
+  game.spot == if can_walk(game.layout, game.age, basket, spot) { spot } else { basket }
+}
+
+// Works out how things stand, whenever the puppy's age or its cushion changes.
+fn settle(
+  take playground: Frozen<Playground>,
+  age: Age,
+  spot: Spot,
+  cushion: Cushion,
+  take finds: Map<Keepsake, Age>,
+) -> Game {
+  proved require is_sound(playground, age, cushion)
+  claim identical(result.playground, playground) and result.age == age and result.cushion == cushion
+  claim is_settled(result, spot)
+  claim has_picked_up(result.house, age, result.spot, finds, result.finds)
+
+  house = copy playground.climbs.house
+  layout = Frozen.of(with_cushion(house.layout, cushion))
+  reach = Frozen.of(survey(layout, age, house.basket))
+  proof can_stay(layout, age, house.basket)
+  start = if reach.reaches(spot) { spot } else { house.basket }
   pick_up(house, age, start, edit finds)
-  Game { house, age, spot: start, finds }
+  Game { playground, house, age, spot: start, cushion, finds, layout, reach }
 }
 
 // Takes one step if the puppy can, and picks up whatever is there.
 pub fn Game.step(edit self, to: Spot) -> Bool {
-  claim result == (old @house).layout.can_step(old @age, old @spot, to)
+  claim result == (old @layout).can_step(old @age, old @spot, to)
   claim if result { @spot == to } else { identical(self, old self) }
-  claim @age == old @age and identical(@house, old @house)
+  claim @age == old @age and @cushion == old @cushion and identical(@playground, old @playground)
   claim if result { has_picked_up(@house, @age, to, old @finds, @finds) }
 
-  if not @house.layout.can_step(@age, @spot, to) { return false }
-  proof can_go_on(@house.layout, @age, @house.basket, @spot, to)
+  if not @layout.can_step(@age, @spot, to) { return false }
+  proof can_go_on(@layout, @age, @house.basket, @spot, to)
   @spot = to
   pick_up(@house, @age, to, edit @finds)
+  true
+}
+
+pub fn Game.is_on_cushion(self) -> Bool { @cushion == :lying(@spot) }
+
+// Picks the cushion up if the puppy is on it, or puts it down if that's on open floor.
+pub fn Game.move_cushion(edit self) -> Bool {
+  claim @cushion == match old @cushion {
+    :lying(perch) if perch == old @spot => :carried
+    :carried if (old @playground).climbs.floor[old @spot] => :lying(old @spot)
+    else => old @cushion
+  }
+
+  claim result == (@cushion != old @cushion)
+  claim @spot == old @spot and @age == old @age and identical(@playground, old @playground)
+  claim identical(@finds, old @finds)
+
+  is_laid = @cushion == :carried and @playground.climbs.floor[@spot]
+  if not is_laid and not @is_on_cushion() { return false }
+  self = settle(@playground, @age, @spot, if is_laid { :lying(@spot) } else { :carried }, @finds)
   true
 }
 
@@ -197,10 +285,12 @@ pub fn Game.sleep(edit self, warned_of: [Keepsake]) -> Night {
     == (old @age != :fourteen
       and every keepsake in (old self).last_chances() { warned_of.has(keepsake) })
   claim if slept { @age.weeks == old @age.weeks + 1 } else { identical(self, old self) }
-  claim identical(@finds, old @finds) and identical(@house, old @house)
-  claim if slept {
-    @spot == if @house.is_open(@age, old @spot) { old @spot } else { @house.basket }
-  }
+  claim identical(@finds, old @finds) and identical(@playground, old @playground)
+  claim if slept { is_settled(self, old @spot) }
+
+  // The cushion comes on the first morning, and after that it stays where it was left.
+  claim @cushion
+    == if slept and old @age == :eight { :lying(@playground.climbs.start) } else { old @cushion }
 
   // The morning says that the puppy was carried just when it has moved.
   claim (result == :woke_in_basket) == (@spot != old @spot)
@@ -215,10 +305,8 @@ pub fn Game.sleep(edit self, warned_of: [Keepsake]) -> Night {
 
   next = @age.next() else return :fully_grown
   if not @last_chances().all(keepsake => warned_of.has(keepsake)) { return :needs_warning }
-  proof can_stay(@house.layout, next, @house.basket)
-  can_stay_put = @house.is_open(next, @spot)
-  @age = next
-  if can_stay_put { return :woke_in_place }
-  @spot = @house.basket
-  :woke_in_basket
+  dozed_at = @spot
+  cushion: Cushion = if @cushion == :not_yet { :lying(@playground.climbs.start) } else { @cushion }
+  self = settle(@playground, next, dozed_at, cushion, @finds)
+  if @spot == dozed_at { :woke_in_place } else { :woke_in_basket }
 }

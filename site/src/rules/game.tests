@@ -1,12 +1,15 @@
-import ./samples { at, sketch }
+import ./layout { Layer }
+import ./samples { at, playground_in, sketch }
+
+// A spot in a sketch that has the yard above it.
+fn here(column: Int, row: Int, layer: Layer = :low) -> Spot { at(column, row + 3, layer: layer) }
 
 // The red sock is under a dresser, the toast is behind a sofa, and the rest are up a stair.
 fn small_game() -> Game {
-  var spots: List<Spot> = List.filled(Keepsake.all.size, at(0, 2))
-  spots[Int(Keepsake.red_sock)] = at(1, 0)
-  spots[Int(Keepsake.toast)] = at(2, 1)
-  house = House(sketch([".d#", ".S.", "s##"]), at(0, 0), spots) else panic("a sound house")
-  Game(Frozen.of(house))
+  var spots: List<Spot> = List.filled(Keepsake.all.size, here(0, 2))
+  spots[Int(Keepsake.red_sock)] = here(1, 0)
+  spots[Int(Keepsake.toast)] = here(2, 1)
+  Game(playground_in(["nd#", ".Sn", "s##"], spots))
 }
 
 test "a house with a keepsake that no age can reach is refused" {
@@ -30,13 +33,13 @@ test "a house with a keepsake in the basket is refused" {
 }
 
 test "a game that's resumed on a keepsake finds it then, unless it was found before" {
-  house = small_game().house
-  expect Game.resume(house, :nine, at(2, 1), Map()).prospect(:toast) == :found(:nine)
+  playground = small_game().playground
+  expect Game.resume(playground, :nine, here(2, 1), Map()).prospect(:toast) == :found(:nine)
   earlier = Map.of([Keepsake.toast], keepsake => (keepsake, Age.eight))
-  expect Game.resume(house, :nine, at(2, 1), earlier).prospect(:toast) == :found(:eight)
+  expect Game.resume(playground, :nine, here(2, 1), earlier).prospect(:toast) == :found(:eight)
 
   // At nine weeks the sock is out of reach, so a save can't put the puppy on it.
-  expect Game.resume(house, :nine, at(1, 0), Map()).prospect(:red_sock) == :outgrown
+  expect Game.resume(playground, :nine, here(1, 0), Map()).prospect(:red_sock) == :outgrown
 }
 
 test "the puppy can't outgrow the sock without a warning about that sock" {
@@ -50,15 +53,15 @@ test "the puppy can't outgrow the sock without a warning about that sock" {
 
 test "a puppy that falls asleep under the dresser wakes up in its basket, with the sock" {
   var game = small_game()
-  expect game.step(at(1, 0))
+  expect game.step(here(1, 0))
   expect game.sleep([]) == :woke_in_basket
-  expect game.spot == at(0, 0) and game.prospect(:red_sock) == :found(:eight)
+  expect game.spot == here(0, 0) and game.prospect(:red_sock) == :found(:eight)
 }
 
 test "a puppy that would still fit, but be cut off, is carried to its basket too" {
   var game = small_game()
   _ = game.sleep([:red_sock])
-  expect game.step(at(0, 1)) and game.step(at(1, 1)) and game.step(at(2, 1))
+  expect game.step(here(0, 1)) and game.step(here(1, 1)) and game.step(here(2, 1))
   expect game.sleep([]) == :woke_in_basket
 }
 
@@ -74,4 +77,56 @@ test "growing stops at fourteen weeks" {
   var game = small_game()
   for _ in 0..6 { expect game.sleep([:red_sock]) == :woke_in_place }
   expect game.sleep(Keepsake.all) == :fully_grown and game.age == :fourteen
+}
+
+fn small_game_at(age: Age, spot: Spot, cushion: Cushion) -> Game {
+  game = Game.resume(small_game().playground, age, spot, Map(), cushion: cushion)
+  expect game.spot == spot and game.cushion == cushion
+  game
+}
+
+test "there's no cushion until the first morning, and then it's beside the basket" {
+  var game = small_game()
+  expect game.cushion == :not_yet and game.step(at(0, 2)) and not game.move_cushion()
+  expect game.sleep([:red_sock]) == :woke_in_place and game.is_on_cushion()
+}
+
+test "the cushion is picked up from on top of it, and only put down on open floor" {
+  var game = small_game_at(:nine, here(0, 0), :lying(at(0, 2)))
+  expect not game.move_cushion()
+  expect game.step(at(0, 2)) and game.move_cushion() and game.cushion == :carried
+  expect game.step(here(0, 0)) and not game.move_cushion()
+  expect game.step(here(0, 1)) and game.step(here(1, 1)) and not game.move_cushion()
+  expect game.step(here(0, 1)) and game.move_cushion() and game.cushion == :lying(here(0, 1))
+
+  // Now there's no room to get under the sofa, but the stair is only two inches up.
+  expect not game.step(here(1, 1)) and game.step(here(0, 2))
+}
+
+test "a puppy is only ever on the sofa at twelve weeks with the cushion there to get down by" {
+  seat = here(1, 1, layer: :high)
+  var game = small_game_at(:twelve, seat, :lying(here(0, 1)))
+  expect game.sleep(Keepsake.all) == :woke_in_place and game.cushion == :lying(here(0, 1))
+  for cushion in [Cushion.carried, Cushion.lying(at(0, 2))] {
+    expect Game.resume(game.playground, :twelve, seat, Map(), cushion: cushion).spot == here(0, 0)
+  }
+}
+
+test "a puppy that's carried to its basket still has the cushion in its mouth" {
+  var game = small_game_at(:nine, here(1, 1), :carried)
+  expect game.sleep(Keepsake.all) == :woke_in_basket and game.cushion == :carried
+}
+
+test "a save can't put the puppy in a gap that the cushion in its mouth wouldn't fit" {
+  playground = playground_in(["ng", "."], List.filled(Keepsake.all.size, here(0, 1)))
+  expect Game.resume(playground, :nine, here(1, 0), Map()).spot == here(1, 0)
+  expect Game.resume(playground, :nine, here(1, 0), Map(), cushion: :carried).spot == here(0, 0)
+}
+
+test "a cushion that's saved where it can't be is put back beside the basket" {
+  playground = small_game().playground
+  cushion =
+    each(Cushion.not_yet, :lying(here(0, 0)), :lying(here(1, 1)), :lying(here(2, 1)), :lying(0))
+  expect Game.resume(playground, :ten, 0, Map(), cushion: cushion).cushion == :lying(at(0, 2))
+  expect Game.resume(playground, :eight, 0, Map(), cushion: :carried).cushion == :not_yet
 }

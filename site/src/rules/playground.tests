@@ -2,7 +2,7 @@ import ./house { House }
 import ./samples { at, floor_of, sketch, toy_spots, yard }
 
 fn playground_with(keepsake: Spot, toys: ToySpots) -> Playground? {
-  layout = sketch(yard + ["b"])
+  layout = sketch(yard + ["n"])
   house = House(layout, at(0, 3), List.filled(Keepsake.all.size, keepsake)) else panic("it's sound")
   Playground(Climbs(Frozen.of(house), floor_of(layout), at(0, 2)) else panic("it's safe"), toys)
 }

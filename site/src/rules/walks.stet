@@ -115,8 +115,11 @@ proof fn can_follow(layout: Layout, age: Age, start: Spot, path: [Spot], from: S
 // A layout that has every step of another has its walks too.
 pub proof fn can_walk_too(layout: Layout, other: Layout, age: Age, from: Spot, to: Spot) {
   require every a: Spot {
-    every b: Spot { if layout.can_step(age, a, b) { other.can_step(age, a, b) } }
+    every b: Spot {
+      if layout.can_step(age, a, b) { other.can_step(age, a, b) }
+    }
   }
+
   claim if can_walk(layout, age, from, to) { can_walk(other, age, from, to) }
 
   prove every walk: Walk {
