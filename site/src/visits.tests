@@ -1,6 +1,7 @@
 // Helpers for the page tests, which play in house 27 unless they name another. In that one:
 //
 // - The basket is at column 22 and row 25, and the stairs start at columns 17 to 19 of row 19.
+// - From nine weeks, the cushion is at column 20 and row 25 until it's moved.
 // - The dresser has 8 inches under it, at columns 23 and 24 of rows 16 to 19.
 // - The sofa has 9 inches under it and a seat at 16, at columns 2 to 4 of rows 20 to 26.
 import json
@@ -9,6 +10,7 @@ import test_tabs { BrowserTab, TabStorageArea, css, open_blank_tab, wait }
 import ./home/home { HouseNumber }
 import ./play/saved { Find, Outing, Saved }
 import ./rules/age { Age }
+import ./rules/cushion { Cushion }
 import ./rules/keepsake { Keepsake }
 import ./rules/layout { Spot }
 
@@ -16,6 +18,7 @@ import ./rules/layout { Spot }
 pub const nowhere: Spot = 0
 
 pub const east = 0.0
+pub const south = pi / 2.0
 pub const west = pi
 pub const north = -pi / 2.0
 
@@ -26,9 +29,10 @@ pub fn visit(
   heading: F64,
   found: [Keepsake] = [],
   house: HouseNumber = 27,
+  cushion: Cushion = :not_yet,
 ) -> BrowserTab {
   finds = found.map(keepsake => Find { keepsake, age: :eight })
-  open_saved(json.encode(Saved { outing: Outing { house, age, spot, heading, finds } }))
+  open_saved(json.encode(Saved { outing: Outing { house, age, spot, heading, finds, cushion } }))
 }
 
 // The tab is muted, since a test that makes a sound has to run in Chromium, which is slower.
@@ -54,3 +58,17 @@ pub fn hold(tab: BrowserTab, key: Str, time: Duration) {
 
 pub fn place(tab: BrowserTab) -> Text { tab.texts(css(".place")).join("|") }
 pub fn age_shown(tab: BrowserTab) -> Text { tab.texts(css(".tag h2")).join("|") }
+
+// The puppy's spot and the cushion, as they were last saved.
+pub fn saved_spots(tab: BrowserTab) -> (Spot, Cushion) {
+  saved = json.decode<Saved>(tab.stored(:unsent, "puppy") else "")
+  outing = saved.outing else panic("the game is saved")
+  (outing.spot, outing.cushion)
+}
+
+// Sleeps whatever the warning, and stays on the morning's screen.
+pub fn sleep_till_morning(tab: BrowserTab) {
+  tab.click("Sleep")
+  tab.click(if tab.is_visible("Sleep anyway") { "Sleep anyway" } else { "Sleep and grow" })
+  wait(3s)
+}

@@ -3,7 +3,7 @@ import widgets/dialog
 import ../home/places { Place }
 import ../rules/age { Age }
 import ../rules/keepsake { Keepsake }
-import ./hud { Sizes }
+import ./hud { CushionHelp, Sizes }
 import ./pictures { GrowthChart, KeepsakePicture, SleepingPuppy }
 import ./session
 
@@ -67,6 +67,9 @@ pub view Morning(before: Age, was_carried: Bool) {
         <p class="carried">
           "You'd have been stuck where you dozed off, so somebody carried you to your basket."
         </p>
+      }
+      if session.age == :nine {
+        <p class="news"><strong>"There's a cushion beside your basket. "</strong><CushionHelp/></p>
       }
       <PlaceList
         title="Now open"

@@ -6,10 +6,11 @@ import ./session
 import ./sound
 import ./steering
 
-pub type Command = sniff | bark | sleep | plan
+pub type Command = sniff | cushion | bark | sleep | plan
 
 pub const commands = [
   shortcuts.Command { id: Command.sniff, label: "Sniff, then follow", keys: "f" },
+  shortcuts.Command { id: Command.cushion, label: "Move the cushion", keys: "c" },
   shortcuts.Command { id: Command.sleep, label: "Sleep and grow", keys: "n" },
   shortcuts.Command { id: Command.plan, label: "Keepsake plan", keys: "m" },
   shortcuts.Command { id: Command.bark, label: "Bark", keys: "b" },
@@ -52,6 +53,7 @@ pub fn run(command: Command) {
   match command {
     :sniff if session.scent is none => session.sniff(session.within_reach)
     :sniff => session.toggle_following()
+    :cushion => session.move_cushion()
     :sleep => session.get_sleepy()
     :plan => session.show(:album)
     :bark => bark()
@@ -93,6 +95,7 @@ pub view Buttons() {
     </button>
   </div>
   <div class="buttons right">
+    if session.cushion != :not_yet { <CushionButton/> }
     <button disabled={session.within_reach.is_empty()} on.click={run(:sniff)}>
       <Icon name={if session.scent is none { icons.wind } else { icons.paw_print }}/>
       {@sniff_label}
@@ -104,6 +107,22 @@ pub view Buttons() {
       <Key name="N"/>
     </button>
   </div>
+}
+
+view CushionButton() {
+  live is_carried = session.cushion == :carried
+  live label = if @is_carried { "Put down" } else { "Pick up" }
+
+  <button
+    class="cushion"
+    aria-label="{@label} the cushion"
+    disabled={not @is_carried and not session.game.is_on_cushion()}
+    on.click={run(:cushion)}
+  >
+    <Icon name={if @is_carried { icons.arrow_down_to_line } else { icons.arrow_up_from_line }}/>
+    {@label}
+    <Key name="C"/>
+  </button>
 }
 
 view Key(name: Str) {

@@ -34,6 +34,7 @@ test "on the common Latin keyboards, every command has a key that doesn't walk" 
 
 test "on a Russian or a Greek keyboard, a letter counts as the American one in its place" {
   expect command_for(KeyEvent { key: "а", code: "KeyF" }) == some(:sniff)
+  expect command_for(KeyEvent { key: "с", code: "KeyC" }) == some(:cushion)
   expect command_for(KeyEvent { key: "т", code: "KeyN" }) == some(:sleep)
   expect command_for(KeyEvent { key: "ь", code: "KeyM" }) == some(:plan)
   expect command_for(KeyEvent { key: "и", code: "KeyB" }) == some(:bark)

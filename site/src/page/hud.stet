@@ -2,6 +2,7 @@
 import icons { Icon }
 import ../plan/sheet { Sheet }
 import ../rules/age { Age }
+import ../rules/cushion { cushion_height, cushion_width }
 import ../rules/keepsake { Keepsake, Sort }
 import ./pictures { KeepsakePicture }
 import ./plan_picture { PlanPicture }
@@ -15,6 +16,12 @@ pub view Sizes(age: Age) {
   </dl>
 }
 
+pub view CushionHelp() {
+  "It lifts you {cushion_height} in, to reach toys. Stand on it and press Pick up"
+  <span class="keys">" (C)"</span>
+  ", then put it down on open floor. Carried, it's {cushion_width} in wide."
+}
+
 pub view Hud() {
   <section class="tag panel" aria-label="Your puppy">
     <h2>"{session.age.weeks} weeks old"</h2>
@@ -22,11 +29,15 @@ pub view Hud() {
   </section>
   <div class="whereabouts" role="status">
     <p class="place">{session.place.name}</p>
-    for barrier in session.stopped_by key barrier {
-      <p class="barrier panel">
-        <span><strong>"{barrier.place}: "</strong>{barrier.reason}</span>
-        <small>{barrier.outlook}</small>
-      </p>
+    if session.needs_open_floor {
+      <p class="barrier panel">"The cushion needs open floor."</p>
+    } else {
+      for barrier in session.stopped_by key barrier {
+        <p class="barrier panel">
+          <span><strong>"{barrier.place}: "</strong>{barrier.reason}</span>
+          <small>{barrier.outlook}</small>
+        </p>
+      }
     }
     if session.just_found is some(keepsake) { <FindCard keepsake={keepsake} key={keepsake}/> }
   </div>

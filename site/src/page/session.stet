@@ -51,6 +51,9 @@ pub var screen: Screen = if @saved is none { :welcome } else { :exploring }
 // Why the puppy was last stopped, until it gets somewhere else.
 pub var stopped_by: List<Barrier> = []
 
+// Whether the cushion couldn't be put down a moment ago, on this tile.
+pub var needs_open_floor = false
+
 pub var scent: Scent? = none
 pub var is_following = false
 
@@ -59,6 +62,7 @@ pub var just_found: Keepsake? = none
 
 pub live scene = Frozen.of(Scene(@home))
 pub live age = @game.age
+pub live cushion = @game.cushion
 pub live found = @game.finds.keys()
 pub live within_reach = @game.within_reach()
 pub live outgrown = Keepsake.all.filter(keepsake => @game.prospect(keepsake) == :outgrown)
@@ -75,6 +79,7 @@ tested claim if @is_following { @scent is not none }
 
 tested claim if @scent is some(scent) {
   scent.age == @age
+    and scent.cushion == @cushion
     and hiding_spots(scent.house) == hiding_spots(@game.house)
     and not @found.has(scent.keepsake)
 }
@@ -135,6 +140,7 @@ pub fn move_to(number: HouseNumber) {
 
 fn forget_surroundings() {
   @stopped_by = []
+  @needs_open_floor = false
   lose_scent()
 }
 
@@ -149,6 +155,25 @@ pub fn sniff(among: [Keepsake]) {
 }
 
 pub fn toggle_following() { @is_following = not @is_following }
+
+pub fn move_cushion() {
+  if @game.move_cushion() {
+    @body.hop_to_spot(@game)
+    sound.hop()
+    forget_surroundings()
+    save()
+  } else if @cushion == :carried {
+    ask_for_open_floor()
+  }
+}
+
+action ask_for_open_floor() {
+  restart if running
+
+  @needs_open_floor = true
+  await sleep(4s)
+  @needs_open_floor = false
+}
 
 pub fn show(screen: Screen) {
   // The welcome leads to the game either at once, or by way of the choice of another house.
@@ -193,6 +218,7 @@ fn tick(seconds: F64) {
 fn arrive(new_find: Keepsake?) {
   if @body.hop is not none { sound.hop() }
   @stopped_by = []
+  @needs_open_floor = false
   save()
   keepsake = new_find else return
   show_off(keepsake)

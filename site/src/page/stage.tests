@@ -1,13 +1,11 @@
-import json
 import test_tabs { BrowserTab, TestColor, css, wait }
 import ../home/home { build }
-import ../play/saved { Saved }
 import ../rules/age { Age }
 import ../rules/keepsake { Keepsake }
 import ../rules/layout { Spot, column_of, row_of }
 import ../rules/samples { at }
 import ../scene/shapes { Point }
-import ../visits { east, north, visit }
+import ../visits { east, north, saved_spots, visit }
 
 with test_tabs
 
@@ -142,8 +140,7 @@ fn spots_followed(tab: BrowserTab) -> List<Spot> {
   tab.click("Follow")
   while tab.is_visible("Stop") {
     wait(50ms)
-    saved = json.decode<Saved>(tab.stored(:unsent, "puppy") else "")
-    spots.add(saved.outing?.spot else panic("the game is saved"))
+    spots.add(saved_spots(tab).0)
   }
 
   spots.keys()

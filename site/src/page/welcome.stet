@@ -2,6 +2,7 @@
 import widgets/dialog
 import widgets/shortcuts
 import ./commands
+import ./hud { CushionHelp }
 import ./pictures { Portrait }
 import ./session
 
@@ -32,6 +33,7 @@ pub view Welcome() {
         <span class="keys">", or use the "<strong>"arrow keys"</strong>" or WASD"</span>
         ". You jump by walking into things."
       </p>
+      <p><strong>"At nine weeks"</strong>" you get a cushion. "<CushionHelp/></p>
       <div class="keys"><shortcuts.Sheet commands={commands.commands}/></div>
     </div>
   </dialog.Dialog>

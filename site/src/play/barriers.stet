@@ -2,24 +2,33 @@
 import ../home/geometry { Side }
 import ../home/home { Home }
 import ../rules/age { Age }
+import ../rules/cushion { cushion_width }
 import ../rules/game { Game }
-import ../rules/layout { Obstacle, Spot, obstacle }
+import ../rules/layout { Obstacle, Space, Spot, obstacle }
 import ./ground { spots_beside }
 
 pub data Barrier { place: Text, reason: Text, outlook: Text }
 
 // A sofa gives two, one for under it and one for on top. A wall gives none.
 pub fn barriers(home: Home, game: Game, side: Side) -> List<Barrier> {
-  here = game.layout.spaces[game.spot]
+  here = space_at(game, game.spot)
   spots_beside(game.spot, side).filter_map(spot => {
     place = try home.place_at(spot)
-    there = game.layout.spaces[spot]
+    there = space_at(game, spot)
 
     // From on top of the sofa, the space under it is out of sight.
     if there.ceiling <= here.level or here.ceiling <= there.level { return none }
-    reason = reason_for(try obstacle(game.age, here, there), game.age)
-    Barrier { place: place.name, reason, outlook: outlook(game, spot) }
+    if game.layout.can_step(game.age, game.spot, spot) { return none }
+    reason = obstacle(game.age, here, there).map(problem => reason_for(problem, game.age))
+      else "{there.width} in wide, and the cushion is {cushion_width} in wide."
+    name = if game.cushion == :lying(spot) { "On the cushion" } else { place.name }
+    Barrier { place: name, reason, outlook: outlook(game, spot) }
   })
+}
+
+// A cushion in the mouth is left out, so it's only blamed where nothing else stops the puppy.
+fn space_at(game: Game, spot: Spot) -> Space {
+  if game.cushion == :carried { game.house.layout.spaces[spot] } else { game.layout.spaces[spot] }
 }
 
 // In a corner, a phone has room to explain only one side, so it's the first that has any inches.
@@ -37,6 +46,10 @@ fn reason_for(problem: Obstacle, age: Age) -> Text {
 }
 
 fn outlook(game: Game, spot: Spot) -> Text {
+  if game.playground.climbs.needs_cushion(game.age, spot) {
+    return if game.is_on_cushion() { "Try another way" } else { "Try the cushion" }
+  }
+
   match game.house.next_opening(game.age, spot) {
     some(age) if age == game.age => "Try another way"
     some(age) => "Opens at {age.weeks} weeks"

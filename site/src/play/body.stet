@@ -160,7 +160,12 @@ fn take_step(edit game: Game, to: Spot) {
 
 fn Body.take_off(edit self, edit game: Game, to: Spot) {
   take_step(edit game, to)
-  middle = middle_of(game.layout, to)
+  @hop_to_spot(game)
+}
+
+// That's a hop on the spot if the cushion has just been picked up or put down.
+pub fn Body.hop_to_spot(edit self, game: Game) {
+  middle = middle_of(game.layout, game.spot)
   room = tile / 2.0 - wall_margin
   landing = Point {
     x: @position.x.clamp(middle.x - room, middle.x + room),
