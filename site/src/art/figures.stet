@@ -1,4 +1,4 @@
-// A drawing of each keepsake. They all fit between -1 and 1, across and down.
+// A drawing of each keepsake, and of the cushion. They all fit between -1 and 1, across and down.
 import browser
 import math { tau }
 import ../rules/keepsake { Keepsake }
@@ -171,4 +171,19 @@ fn draw_warm_spot(pen: Pen, keepsake: Keepsake) {
       }
     }
   })
+}
+
+// As it's seen from above, a plump square with four buttons.
+pub fn draw_cushion(pen: Pen) {
+  for (size, color) in [(0.95, "#74244b"), (0.91, "#c2477f")] {
+    edge = List.filled_by(48, i => {
+      (x, y) = ((tau * F64(i) / 48.0).cos(), (tau * F64(i) / 48.0).sin())
+      reach = size / (x.powi(4) + y.powi(4)).sqrt().sqrt()
+      (x * reach, y * reach)
+    })
+
+    polygon(pen, edge, color)
+  }
+
+  for (x, y) in [(-0.4, -0.4), (0.4, -0.4), (0.4, 0.4), (-0.4, 0.4)] { dot(pen, x, y, 0.08, cream) }
 }

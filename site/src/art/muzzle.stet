@@ -1,9 +1,10 @@
 // What a puppy sees of itself: its paws, its whiskers and the end of its nose.
 import browser
 import ../play/body { Body }
-import ../rules/age { Age }
+import ../rules/game { Game }
 import ../scene/camera { Camera }
 import ./brush { Pen, curve, dark_fur, dot, fur, ink, oval, pale_fur, placed }
+import ./figures { draw_cushion }
 
 const outline = "#8a5526"
 
@@ -11,13 +12,15 @@ pub fn draw_muzzle(
   pen: Pen,
   camera: Camera,
   body: Body,
-  age: Age,
+  game: Game,
   seconds: F64,
   is_sniffing: Bool,
 ) {
   size = min(camera.width * 0.19, camera.height * 0.14)
   twitch = if is_sniffing { (seconds * 22.0).sin() * 0.025 } else { (seconds * 2.4).sin() * 0.012 }
   placed(pen, camera.width / 2.0, camera.height, size, () => {
+    // The cushion underfoot is too near to be in the view, so it's drawn along with the paws.
+    if game.is_on_cushion() and body.hop is none { draw_cushion_at(pen, 0.1, 2.5, 1.5) }
     for side in [-1.0, 1.0] {
       reach = if body.hop is none {
         side * (body.stride * 0.25).sin() * body.pace.forward.abs()
@@ -29,9 +32,17 @@ pub fn draw_muzzle(
     }
 
     // The nose leads into a turn, and grows longer with age.
-    pen.translate(body.pace.turn * 0.12, -0.08 - F64(Int(age)) * 0.035 + twitch)
+    pen.translate(body.pace.turn * 0.12, -0.08 - F64(Int(game.age)) * 0.035 + twitch)
     pen.rotate(body.pace.turn * 0.08)
+    if game.cushion == :carried { draw_cushion_at(pen, -1.05, 1.2, 0.7) }
     draw_snout(pen, twitch)
+  })
+}
+
+fn draw_cushion_at(pen: Pen, y: F64, across: F64, down: F64) {
+  placed(pen, 0.0, y, 1.0, () => {
+    pen.scale(across, down)
+    draw_cushion(pen)
   })
 }
 

@@ -15,6 +15,7 @@ import ../rules/house { House }
 import ../rules/keepsake { Keepsake }
 import ../rules/layout { Spot }
 import ../scene/scene { Scene }
+import ../scene/shapes { middle_of }
 import ./sound
 import ./steering
 
@@ -60,7 +61,13 @@ pub var is_following = false
 // The keepsake that was found a moment ago.
 pub var just_found: Keepsake? = none
 
-pub live scene = Frozen.of(Scene(@home))
+live bare_scene = Frozen.of(Scene(@home))
+
+pub live scene = match @cushion {
+  :lying(spot) => Frozen.of(@bare_scene.with_cushion(middle_of(@home.house.layout, spot)))
+  else => @bare_scene
+}
+
 pub live age = @game.age
 pub live cushion = @game.cushion
 pub live found = @game.finds.keys()

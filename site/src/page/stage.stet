@@ -70,7 +70,7 @@ fn paint(pen: Pen, camera: Camera, seconds: F64) {
     draw_trail(pen, camera, points, scent.keepsake.color, seconds)
   }
 
-  draw_muzzle(pen, camera, session.body, session.age, seconds, session.scent is not none)
+  draw_muzzle(pen, camera, session.body, session.game, seconds, session.scent is not none)
 }
 
 // A small puppy looks up at everything. A tall one looks down, and more so from the furniture. On

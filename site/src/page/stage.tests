@@ -1,6 +1,7 @@
-import test_tabs { BrowserTab, TestColor, css, wait }
+import test_tabs { BrowserTab, TestColor, becomes_true, css, wait }
 import ../home/home { build }
 import ../rules/age { Age }
+import ../rules/cushion { Cushion }
 import ../rules/keepsake { Keepsake }
 import ../rules/layout { Spot, column_of, row_of }
 import ../rules/samples { at }
@@ -75,8 +76,8 @@ test "a keepsake glows for just as long as there's a week left in which to get i
 
 // The first row of pixels at the view's middle, going up from its lower part, that isn't the wood
 // of the hall's floor.
-fn foot_of_wall(age: Age) -> Int {
-  tab = visit(age, at(20, 20), east)
+fn foot_of_wall(age: Age, cushion: Cushion = :not_yet) -> Int {
+  tab = visit(age, at(20, 20), east, cushion: cushion)
   tab.resize(800, 600)
   wait(600ms)
   row = List.filled_by(80, i => 420 - i).first_where(y => {
@@ -94,6 +95,38 @@ test "the view rises as the puppy grows" {
   set_time_limit(2m)
   expect (foot_of_wall(:eight) - (322 + 38)).abs() <= 2
   expect (foot_of_wall(:fourteen) - (235 + 127)).abs() <= 2
+}
+
+test "the view rises by 5 inches on the cushion, and not when it's carried" {
+  set_time_limit(2m)
+  expect (foot_of_wall(:fourteen, cushion: :lying(at(20, 20))) - (235 + 164)).abs() <= 2
+  expect (foot_of_wall(:fourteen, cushion: :carried) - (235 + 127)).abs() <= 2
+}
+
+// Whether the cushion's pink is on the floor ahead, in front of the nose, and beside it.
+fn cushion_seen(tab: BrowserTab) -> (Bool, Bool, Bool) {
+  wait(1s)
+  [ahead, mouth, paws] = [(400.0, 380.0), (400.0, 465.0), (290.0, 550.0)].map(((x, y)) => {
+    color = tab.color_at(css("#view"), x, y)
+    color.r > 150 and color.b > color.g + 30
+  }) else panic("there are three")
+
+  (ahead, mouth, paws)
+}
+
+test "the cushion is seen on the floor, under the paws and in the mouth" {
+  set_time_limit(2m)
+  tab = visit(:nine, at(20, 22), east, cushion: :lying(at(23, 22)))
+  tab.resize(800, 600)
+  expect cushion_seen(tab) == (true, false, false)
+  tab.key_down("up")
+  expect becomes_true(3s, () => tab.is_enabled("Pick up the cushion"))
+  tab.key_up("up")
+  expect cushion_seen(tab) == (false, false, true)
+  tab.press("c")
+  expect cushion_seen(tab) == (false, true, false)
+  tab.press("c")
+  expect cushion_seen(tab) == (false, false, true)
 }
 
 fn distance_from_red(color: TestColor) -> F64 {

@@ -2,11 +2,12 @@
 import ../home/geometry { Area, Side }
 import ../home/home { Home }
 import ../home/rooms { Doorway, Room, RoomKind }
+import ../rules/cushion { cushion_height }
 import ../rules/keepsake { Keepsake }
 import ../rules/layout { column_of, row_of }
-import ./color { shadow }
-import ./decor { Decor }
-import ./kit { Kit }
+import ./color { rgb, shadow }
+import ./decor { Decor, white }
+import ./kit { Kit, circle }
 import ./models/daylight { glass_wall }
 import ./models/models { model }
 import ./shapes { Axes, Face, Point, glowing, middle_of, tile }
@@ -37,6 +38,23 @@ pub fn Scene.new(home: Home) -> Scene {
     scene.join_last_doorway(door, door.to, door.direction, decor)
   }
 
+  scene
+}
+
+// The same scene, with the cushion on the floor around a point in the middle of a tile.
+pub fn Scene.with_cushion(self, middle: Point) -> Scene {
+  origin = middle - Point { x: tile / 2.0, y: tile / 2.0 }
+  axes = Axes { origin, along: Point { x: 1.0 }, forward: Point { y: 1.0 }, wide: tile, deep: tile }
+  var kit = Kit { axes }
+  kit.cushion(kit.across(), kit.through(), (0, F64(cushion_height)), rgb(0xc2477f))
+  for (u, v) in [(4.0, 4.0), (8.0, 4.0), (4.0, 8.0), (8.0, 8.0)] {
+    kit.paint_top(circle(u, v, 0.7), white)
+  }
+
+  var scene = self
+  edit cell = scene.cells[@cell_at(middle) else panic("the cushion is in the house")]
+  cell.things.extend(kit.things)
+  cell.order = sort_out(cell.things)
   scene
 }
 

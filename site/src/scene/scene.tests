@@ -84,3 +84,20 @@ test "each keepsake is drawn once, standing on the spot where it's found" (numbe
     expect feet == [Point { x, y, z: F64(home.house.layout.spaces[spot].level) }]
   }
 }
+
+test "wherever the cushion lies, it's 5 inches high, and there's a right order in which to paint" {
+  set_time_limit(5m)
+  home = build(each(27, 3, 500))
+  bare = Scene(home)
+  for spot in 0..spot_count {
+    if not home.playground.climbs.is_perch(:fourteen, spot) { continue }
+    middle = middle_of(home.house.layout, spot)
+    scene = bare.with_cushion(middle)
+    expect measured_at(scene, middle + Point { z: 6.0 }, middle.z).0 == middle.z + 5.0
+
+    // A keepsake has always been found, and so has gone, before the cushion is put on its tile.
+    cell = scene.cells[scene.cell_at(middle) else panic("outside the house")]
+    tangles = cell.order.tangles().map(group => group.count(i => cell.things[i].is_solid))
+    expect (spot, tangles.all(count => count <= 1)) == (spot, true)
+  }
+}
