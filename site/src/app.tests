@@ -21,7 +21,7 @@ test "a puppy that follows its nose every week finds everything, and is never wa
     }
 
     counts.push(
-      tab.texts(css(".tally li")).map(text => text[text.size - 3..text.size - 2]).join(" ")
+      tab.texts(css(".tally li"))[..3].map(text => text[text.size - 3..text.size - 2]).join(" ")
     )
     if week == 14 { break }
     tab.click("Sleep")

@@ -2,6 +2,7 @@
 //
 // - The basket is at column 22 and row 25, and the stairs start at columns 17 to 19 of row 19.
 // - From nine weeks, the cushion is at column 20 and row 25 until it's moved.
+// - The ball is on the footstool at column 12 and row 15, and the slipper on the kitchen chair.
 // - The dresser has 8 inches under it, at columns 23 and 24 of rows 16 to 19.
 // - The sofa has 9 inches under it and a seat at 16, at columns 2 to 4 of rows 20 to 26.
 import json
@@ -13,6 +14,7 @@ import ./rules/age { Age }
 import ./rules/cushion { Cushion }
 import ./rules/keepsake { Keepsake }
 import ./rules/layout { Spot }
+import ./rules/toy { Toy }
 
 // This is inside a wall in every house, so a puppy that's saved there starts in its basket.
 pub const nowhere: Spot = 0
@@ -30,9 +32,10 @@ pub fn visit(
   found: [Keepsake] = [],
   house: HouseNumber = 27,
   cushion: Cushion = :not_yet,
+  toys: [Toy] = [],
 ) -> BrowserTab {
   finds = found.map(keepsake => Find { keepsake, age: :eight })
-  open_saved(json.encode(Saved { outing: Outing { house, age, spot, heading, finds, cushion } }))
+  open_saved(json.encode(Saved { outing: Outing { house, age, spot, heading, finds, cushion, toys } }))
 }
 
 // The tab is muted, since a test that makes a sound has to run in Chromium, which is slower.

@@ -1,11 +1,20 @@
-// A drawing of each keepsake, and of the cushion. They all fit between -1 and 1, across and down.
+// A drawing of each keepsake and toy, and of the cushion. They all fit between -1 and 1, across and down.
 import browser
 import math { tau }
 import ../rules/keepsake { Keepsake }
+import ../rules/toy { Toy }
+import ../rules/treasure { Treasure }
 import ./brush { Pen, curve, dot, glow, ink, oval, placed, polygon }
 
 const cream = "#fff8ea"
 const crust = "#8a5526"
+
+pub fn draw_treasure(pen: Pen, treasure: Treasure) {
+  match treasure {
+    :keepsake(keepsake) => draw_keepsake(pen, keepsake)
+    :toy(toy) => draw_toy(pen, toy)
+  }
+}
 
 pub fn draw_keepsake(pen: Pen, keepsake: Keepsake) {
   match keepsake.sort {
@@ -15,17 +24,16 @@ pub fn draw_keepsake(pen: Pen, keepsake: Keepsake) {
   }
 }
 
-// A keepsake as it lies in the house, with a light around it and a twinkle to catch the eye.
-pub fn draw_unfound(pen: Pen, keepsake: Keepsake, seconds: F64) {
-  phase = seconds * 2.5 + F64(Int(keepsake))
-  glow(
-    pen,
-    0.0,
-    0.0,
-    2.1 + phase.sin() * 0.2,
-    if keepsake.sort == :warm { "#ffc45e" } else { "#fff6dc" },
-  )
-  draw_keepsake(pen, keepsake)
+// As it lies in the house, with a light around it and a twinkle to catch the eye.
+pub fn draw_unfound(pen: Pen, treasure: Treasure, seconds: F64) {
+  (lead, is_warm) = match treasure {
+    :keepsake(keepsake) => (Int(keepsake), keepsake.sort == :warm)
+    :toy(_) => (0, false)
+  }
+
+  phase = seconds * 2.5 + F64(lead)
+  glow(pen, 0.0, 0.0, 2.1 + phase.sin() * 0.2, if is_warm { "#ffc45e" } else { "#fff6dc" })
+  draw_treasure(pen, treasure)
   for (x, y, lag) in [(0.95, -0.8, 0.0), (-1.0, -0.3, 2.5)] {
     placed(pen, x, y, 0.22 + 0.2 * (phase + lag).sin(), () => star(pen, 4, 0.25, "#ffffff"))
   }
@@ -171,6 +179,61 @@ fn draw_warm_spot(pen: Pen, keepsake: Keepsake) {
       }
     }
   })
+}
+
+fn draw_toy(pen: Pen, toy: Toy) {
+  color = toy.color
+  match toy {
+    :ball => {
+      dot(pen, 0.0, 0.1, 0.9, ink)
+      dot(pen, 0.0, 0.1, 0.84, color)
+      for side in [-1.0, 1.0] {
+        curve(pen, [(side * 0.58, -0.42), (side * 0.1, 0.1), (side * 0.58, 0.62)], 0.1, cream)
+      }
+    }
+    :rope => {
+      middle: List<(F64, F64)> = [(-0.55, 0.45), (0.0, -0.6), (0.55, 0.45)]
+      for (grow, paint) in [(0.1, ink), (0.0, color)] {
+        curve(pen, middle, 0.3 + grow, paint)
+        for side in [-1.0, 1.0] {
+          dot(pen, side * 0.56, 0.42, 0.28 + grow / 2.0, paint)
+          for x in [0.45, 0.67, 0.88] {
+            curve(pen, [(side * 0.56, 0.5), (side * x, 0.9)], 0.1 + grow, paint)
+          }
+        }
+      }
+
+      for (x, y) in [(-0.56, 0.42), (-0.3, 0.02), (0.0, -0.2), (0.3, 0.02), (0.56, 0.42)] {
+        curve(pen, [(x - 0.07, y - 0.07), (x + 0.07, y + 0.07)], 0.08, cream)
+      }
+    }
+    :duck => {
+      oval(pen, 0.72, -0.28, 0.26, 0.13, "#ee7433")
+      for (grow, paint) in [(0.05, crust), (0.0, color)] {
+        oval(pen, -0.66, 0.15, 0.16 + grow, 0.32 + grow, paint, tilt: -0.6)
+        oval(pen, -0.05, 0.48, 0.72 + grow, 0.45 + grow, paint)
+        dot(pen, 0.22, -0.33, 0.42 + grow, paint)
+      }
+
+      oval(pen, -0.15, 0.48, 0.36, 0.2, "#f0b429", tilt: 0.2)
+      dot(pen, 0.36, -0.42, 0.07, ink)
+    }
+    :slipper => {
+      oval(pen, 0.36, 0.42, 0.62, 0.48, ink)
+      oval(pen, 0.36, 0.42, 0.57, 0.43, color)
+      curve(pen, [(-0.82, 0.76), (0.82, 0.76)], 0.34, ink)
+      curve(pen, [(-0.82, 0.76), (0.82, 0.76)], 0.24, color)
+      curve(pen, [(-0.82, 0.83), (0.82, 0.83)], 0.1, cream)
+      lumps(pen, [(-0.16, 0.45, 0.15), (-0.08, 0.22, 0.15), (0.08, 0.04, 0.15)], cream)
+      lumps(pen, [(0.58, -0.05, 0.2)], cream)
+    }
+    :bone => {
+      curve(pen, [(-0.5, 0.5), (0.5, -0.1)], 0.46, crust)
+      lumps(pen, [(-0.68, 0.32, 0.26), (-0.45, 0.7, 0.26)], color)
+      lumps(pen, [(0.45, -0.3, 0.26), (0.68, 0.08, 0.26)], color)
+      curve(pen, [(-0.5, 0.5), (0.5, -0.1)], 0.36, color)
+    }
+  }
 }
 
 // As it's seen from above, a plump square with four buttons.

@@ -3,8 +3,9 @@ import widgets/dialog
 import ../home/places { Place }
 import ../rules/age { Age }
 import ../rules/keepsake { Keepsake }
+import ../rules/toy { toy_at }
 import ./hud { CushionHelp, Sizes }
-import ./pictures { GrowthChart, KeepsakePicture, SleepingPuppy }
+import ./pictures { GrowthChart, TreasurePicture, SleepingPuppy }
 import ./session
 
 pub view Bedtime(last_chances: List<Keepsake>) {
@@ -33,7 +34,7 @@ pub view Bedtime(last_chances: List<Keepsake>) {
       <ul class="keepsakes at-risk">
         for keepsake in last_chances key keepsake {
           <li>
-            <KeepsakePicture keepsake={keepsake}/>
+            <TreasurePicture treasure={:keepsake(keepsake)}/>
             <div>
               <strong>{keepsake.title}</strong><small>{session.home.whereabouts(keepsake)}</small>
             </div>
@@ -58,7 +59,7 @@ pub view Night() {
 }
 
 pub view Morning(before: Age, was_carried: Bool) {
-  <dialog.Dialog class="illustrated" aria-label="Good morning" on.close={session.show(:exploring)}>
+  <dialog.Dialog class="illustrated" aria-label="Good morning" on.close={session.get_up()}>
     <GrowthChart age={session.age}/>
     <div class="stack">
       <h2>"Good morning! You're {session.age.weeks} weeks old."</h2>
@@ -71,6 +72,7 @@ pub view Morning(before: Age, was_carried: Bool) {
       if session.age == :nine {
         <p class="news"><strong>"There's a cushion beside your basket. "</strong><CushionHelp/></p>
       }
+      if toy_at(session.age) is some(toy) { <p class="news clue">{session.home.clue(toy)}</p> }
       <PlaceList
         title="Now open"
         class="opened"
@@ -82,7 +84,7 @@ pub view Morning(before: Age, was_carried: Bool) {
         places={session.home.places_gained(session.age, before)}
       />
       <footer>
-        <button class="primary" autofocus on.click={session.show(:exploring)}>"Get up"</button>
+        <button class="primary" autofocus on.click={session.get_up()}>"Get up"</button>
       </footer>
     </div>
   </dialog.Dialog>

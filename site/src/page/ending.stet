@@ -2,7 +2,7 @@
 import widgets/dialog
 import ../home/home { HouseNumber }
 import ../rules/keepsake { Keepsake }
-import ./pictures { GrowthChart, KeepsakePicture }
+import ./pictures { GrowthChart, TreasurePicture }
 import ./session
 
 pub view Ending() {
@@ -28,7 +28,8 @@ pub view Ending() {
       <ul class="hoard">
         for keepsake in session.found key keepsake {
           <li title={keepsake.title}>
-            <KeepsakePicture keepsake={keepsake}/><span class="sr-only">{keepsake.title}</span>
+            <TreasurePicture treasure={:keepsake(keepsake)}/>
+            <span class="sr-only">{keepsake.title}</span>
           </li>
         }
       </ul>

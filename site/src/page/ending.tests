@@ -39,7 +39,8 @@ test "moving house needs a real number, and then starts again" {
   tab.click("Move in")
   tab.reload()
   expect age_shown(tab) == "8 weeks old" and place(tab) == "In your basket"
-  expect tab.texts(css(".tally li")) == ["Socks: 0/7", "Crumbs: 0/7", "Warm spots: 0/7"]
+  expect tab.texts(css(".tally li"))
+    == ["Socks: 0/7", "Crumbs: 0/7", "Warm spots: 0/7", "Toys: 0/5"]
   tab.press("m")
   expect tab.is_visible("House No. 999")
 }

@@ -4,7 +4,9 @@ import ../plan/sheet { Sheet }
 import ../rules/age { Age }
 import ../rules/cushion { cushion_height, cushion_width }
 import ../rules/keepsake { Keepsake, Sort }
-import ./pictures { KeepsakePicture }
+import ../rules/toy { Toy }
+import ../rules/treasure { Treasure }
+import ./pictures { TreasurePicture }
 import ./plan_picture { PlanPicture }
 import ./session
 
@@ -39,7 +41,7 @@ pub view Hud() {
         </p>
       }
     }
-    if session.just_found is some(keepsake) { <FindCard keepsake={keepsake} key={keepsake}/> }
+    if session.just_found is some(treasure) { <FindCard treasure={treasure} key={treasure}/> }
   </div>
   <Hint/>
   <aside class="corner panel" aria-label="What you've found">
@@ -71,10 +73,10 @@ view Hint() {
   </div>
 }
 
-view FindCard(keepsake: Keepsake) {
+view FindCard(treasure: Treasure) {
   <div class="find panel">
-    <KeepsakePicture keepsake={keepsake}/>
-    <div><h3>{keepsake.title}</h3><p>{keepsake.memory}</p></div>
+    <TreasurePicture treasure={treasure}/>
+    <div><h3>{treasure.title()}</h3><p>{treasure.memory()}</p></div>
   </div>
 }
 
@@ -83,10 +85,15 @@ view Tally() {
     for sort in Sort.all {
       all = Keepsake.all.filter(keepsake => keepsake.sort == sort)
       <li title={sort.label}>
-        <KeepsakePicture keepsake={all[0]}/>
+        <TreasurePicture treasure={:keepsake(all[0])}/>
         <span class="sr-only">"{sort.label}: "</span>
         "{all.count(keepsake => session.found.has(keepsake))}/{all.size}"
       </li>
     }
+    <li title="Toys">
+      <TreasurePicture treasure={:toy(:ball)}/>
+      <span class="sr-only">"Toys: "</span>
+      "{session.toys.size}/{Toy.all.size}"
+    </li>
   </ul>
 }

@@ -7,7 +7,8 @@ with test_tabs
 
 test "nosing under the dresser finds the red sock, once, and it stays found" {
   tab = visit(:eight, at(22, 18), east, found: [:toast, :cheese])
-  expect tab.texts(css(".tally li")) == ["Socks: 0/7", "Crumbs: 2/7", "Warm spots: 0/7"]
+  expect tab.texts(css(".tally li"))
+    == ["Socks: 0/7", "Crumbs: 2/7", "Warm spots: 0/7", "Toys: 0/5"]
   hold(tab, "up", 1s)
   expect tab.texts(css(".find h3")) == ["The red sock"]
   wait(5s)
@@ -15,7 +16,8 @@ test "nosing under the dresser finds the red sock, once, and it stays found" {
   hold(tab, "up", 1s)
   expect tab.count(css(".find")) == 0
   tab.reload()
-  expect tab.texts(css(".tally li")) == ["Socks: 1/7", "Crumbs: 2/7", "Warm spots: 0/7"]
+  expect tab.texts(css(".tally li"))
+    == ["Socks: 1/7", "Crumbs: 2/7", "Warm spots: 0/7", "Toys: 0/5"]
 }
 
 test "a sniff finds the nearest keepsake, and following it gets there" {

@@ -1,25 +1,25 @@
 // Small canvases that are painted once, to go beside words.
 import browser
 import ../art/brush { placed }
-import ../art/figures { draw_keepsake }
+import ../art/figures { draw_treasure }
 import ../art/portrait { chart_height, chart_width, draw_asleep, draw_growth_chart, draw_portrait }
 import ../rules/age { Age }
-import ../rules/keepsake { Keepsake }
+import ../rules/treasure { Treasure }
 
-pub view KeepsakePicture(keepsake: Keepsake) {
+pub view TreasurePicture(treasure: Treasure) {
   <canvas
     class="figure"
     width="160"
     height="160"
     aria-hidden="true"
-    key={keepsake}
-    on.mount={paint_keepsake(element, keepsake)}
+    key={treasure}
+    on.mount={paint_treasure(element, treasure)}
   ></canvas>
 }
 
-fn paint_keepsake(canvas: HTMLCanvasElement, keepsake: Keepsake) {
+fn paint_treasure(canvas: HTMLCanvasElement, treasure: Treasure) {
   pen = canvas.get_context("2d") else return
-  placed(pen, 80.0, 80.0, 76.0, () => draw_keepsake(pen, keepsake))
+  placed(pen, 80.0, 80.0, 76.0, () => draw_treasure(pen, treasure))
 }
 
 pub view GrowthChart(age: Age) {

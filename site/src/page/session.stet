@@ -14,6 +14,8 @@ import ../rules/game { Game, Night }
 import ../rules/house { House }
 import ../rules/keepsake { Keepsake }
 import ../rules/layout { Spot }
+import ../rules/toy { Toy, toy_at }
+import ../rules/treasure { Treasure, treasures }
 import ../scene/scene { Scene }
 import ../scene/shapes { middle_of }
 import ./sound
@@ -58,8 +60,8 @@ pub var needs_open_floor = false
 pub var scent: Scent? = none
 pub var is_following = false
 
-// The keepsake that was found a moment ago.
-pub var just_found: Keepsake? = none
+// What was found a moment ago.
+pub var just_found: Treasure? = none
 
 live bare_scene = Frozen.of(Scene(@home))
 
@@ -71,6 +73,13 @@ pub live scene = match @cushion {
 pub live age = @game.age
 pub live cushion = @game.cushion
 pub live found = @game.finds.keys()
+pub live toys = Toy.all.filter(toy => @game.toys.has(toy))
+pub live toy_out = @game.toy_out()
+
+// What still lies about the house.
+pub live unfound =
+  treasures(Keepsake.all.filter(it => not @found.has(it)), Toy.all.filter(it => it == @toy_out))
+
 pub live within_reach = @game.within_reach()
 pub live outgrown = Keepsake.all.filter(keepsake => @game.prospect(keepsake) == :outgrown)
 pub live way = @scent?.way(@game) else []
@@ -205,7 +214,7 @@ task pass_time {
 }
 
 fn tick(seconds: F64) {
-  (spot, find_count) = (@game.spot, @game.finds.size)
+  (spot, before) = (@game.spot, copy @unfound)
   if steering.controls != (Controls {}) { @is_following = false }
   @body.grow(@game, seconds)
   var sides = List<Side>()
@@ -215,28 +224,28 @@ fn tick(seconds: F64) {
     sides = @body.steer(edit @game, @legs, steering.controls, seconds)
   }
 
-  if @game.spot != spot { arrive(@found.get(find_count)) }
+  if @game.spot != spot { arrive(before.first_where(it => not @unfound.has(it))) }
 
   // This comes last, so that the inches stay up while the puppy slides from tile to tile.
   if not sides.is_empty() { @stopped_by = first_barriers(@home, @game, sides) }
 }
 
 // The puppy has reached another tile, and may have found something there.
-fn arrive(new_find: Keepsake?) {
+fn arrive(new_find: Treasure?) {
   if @body.hop is not none { sound.hop() }
   @stopped_by = []
   @needs_open_floor = false
   save()
-  keepsake = new_find else return
-  show_off(keepsake)
-  if @scent?.keepsake == keepsake { lose_scent() }
+  treasure = new_find else return
+  show_off(treasure)
+  if treasure is :keepsake(keepsake) and @scent?.keepsake == keepsake { lose_scent() }
 }
 
-action show_off(keepsake: Keepsake) {
+action show_off(treasure: Treasure) {
   restart if running
 
   sound.chime()
-  @just_found = keepsake
+  @just_found = treasure
   await sleep(5s)
   @just_found = none
 }
@@ -267,6 +276,12 @@ pub action go_to_sleep() {
   sound.lullaby()
   await sleep(2s)
   show(:morning(before, was_carried))
+}
+
+// A puppy that has woken on the week's toy is shown it once the morning is out of the way.
+pub fn get_up() {
+  show(:exploring)
+  if toy_at(@age) is some(toy) and @toy_out is none { show_off(:toy(toy)) }
 }
 
 // Stopping the action counts as a use of it, so app.stet's claim lets off just this.

@@ -30,11 +30,13 @@ test "a puppy that was saved on an unfound keepsake has found it, and sniffs out
   expect place(tab) == "Under the dresser"
   tab.click("Sniff")
   expect not tab.has_text(css(".hint p"), " 0 feet")
-  expect tab.texts(css(".tally li")) == ["Socks: 1/7", "Crumbs: 0/7", "Warm spots: 0/7"]
+  expect tab.texts(css(".tally li"))
+    == ["Socks: 1/7", "Crumbs: 0/7", "Warm spots: 0/7", "Toys: 0/5"]
   tab.click("Follow")
   wait(9s)
   tab.reload()
-  expect tab.texts(css(".tally li")) == ["Socks: 2/7", "Crumbs: 0/7", "Warm spots: 0/7"]
+  expect tab.texts(css(".tally li"))
+    == ["Socks: 2/7", "Crumbs: 0/7", "Warm spots: 0/7", "Toys: 0/5"]
 }
 
 test "a puppy that was saved with an enormous heading can still turn" {
@@ -55,7 +57,8 @@ test "a save from the first version is still read, and played on from" {
   hold(tab, "up", 2s)
   tab.reload()
   expect place(tab) == "The kitchen" and age_shown(tab) == "10 weeks old"
-  expect tab.texts(css(".tally li")) == ["Socks: 0/7", "Crumbs: 0/7", "Warm spots: 1/7"]
+  expect tab.texts(css(".tally li"))
+    == ["Socks: 0/7", "Crumbs: 0/7", "Warm spots: 1/7", "Toys: 0/5"]
 }
 
 test "a save that can't be read gives a new puppy" {
@@ -129,7 +132,8 @@ test "two tabs that both follow a scent lose no find between them" {
 
   wait(9s)
   for tab in [first, second] {
-    expect tab.texts(css(".tally li")) == ["Socks: 1/7", "Crumbs: 0/7", "Warm spots: 0/7"]
+    expect tab.texts(css(".tally li"))
+      == ["Socks: 1/7", "Crumbs: 0/7", "Warm spots: 0/7", "Toys: 0/5"]
   }
 }
 
@@ -143,5 +147,6 @@ test "a tab that missed a save while it was frozen catches up, and doesn't save 
   hold(tab, "up", 1s)
   tab.reload()
   expect age_shown(tab) == "10 weeks old"
-  expect tab.texts(css(".tally li")) == ["Socks: 0/7", "Crumbs: 0/7", "Warm spots: 1/7"]
+  expect tab.texts(css(".tally li"))
+    == ["Socks: 0/7", "Crumbs: 0/7", "Warm spots: 1/7", "Toys: 0/5"]
 }

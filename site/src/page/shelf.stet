@@ -1,6 +1,6 @@
 // The album's page of keepsakes, found and unfound.
 import ../rules/keepsake { Keepsake, Sort }
-import ./pictures { KeepsakePicture }
+import ./pictures { TreasurePicture }
 import ./session
 
 pub view Shelf() {
@@ -22,7 +22,7 @@ view Entry(keepsake: Keepsake) {
   live prospect = session.game.prospect(keepsake)
 
   <li class.unfound={@prospect is not :found(_)} class.urgent={@prospect == :last_chance}>
-    <KeepsakePicture keepsake={keepsake}/>
+    <TreasurePicture treasure={:keepsake(keepsake)}/>
     <div>
       <strong>{keepsake.title}</strong>
       <small class="prospect">

@@ -63,7 +63,7 @@ fn fit_to_window(canvas: HTMLCanvasElement, pen: Pen) -> (F64, F64) {
 }
 
 fn paint(pen: Pen, camera: Camera, seconds: F64) {
-  shot = Shot { camera, found: session.found, outgrown: session.outgrown, seconds }
+  shot = Shot { camera, unfound: session.unfound, outgrown: session.outgrown, seconds }
   draw_scene(pen, session.scene, shot)
   if session.scent is some(scent) {
     points = ([session.game.spot] + session.way).map(spot => middle_of(session.game.layout, spot))

@@ -6,6 +6,7 @@ import ../rules/cushion { Cushion }
 import ../rules/game { Game }
 import ../rules/keepsake { Keepsake }
 import ../rules/layout { Spot }
+import ../rules/toy { Toy }
 import ./body { Body }
 
 pub data Find { keepsake: Keepsake, age: Age }
@@ -17,6 +18,7 @@ pub data Outing {
   heading: F64,
   finds: List<Find>,
   cushion: Cushion = :not_yet,
+  toys: List<Toy> = [],
 }
 
 // There's no outing before the first visit. A stand-in is a new game that was saved only because
@@ -46,11 +48,13 @@ pub fn Outing.new(home: Home, game: Game, body: Body) -> Outing {
     heading: body.heading,
     finds,
     cushion: game.cushion,
+    toys: Toy.all.filter(toy => game.toys.has(toy)),
   }
 }
 
 pub fn Outing.game_in(self, home: Home) -> Game {
-  Game.resume(home.playground, @age, @spot, by_keepsake(@finds), cushion: @cushion)
+  finds = by_keepsake(@finds)
+  Game.resume(home.playground, @age, @spot, finds, cushion: @cushion, toys: Set.of(@toys))
 }
 
 fn by_keepsake(list: [Find]) -> Map<Keepsake, Age> {
@@ -72,4 +76,5 @@ pub proof fn loses_nothing(home: Home, game: Game, body: Body) {
   claim Outing(home, game, body).house == home.number
   claim again.age == game.age and again.spot == game.spot and again.cushion == game.cushion
   claim every keepsake: Keepsake { again.finds.get(keepsake) == game.finds.get(keepsake) }
+  claim every toy: Toy { again.toys.has(toy) == game.toys.has(toy) }
 }

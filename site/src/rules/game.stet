@@ -6,6 +6,7 @@ import ./keepsake { Keepsake }
 import ./layout { Layout, Spot, fits }
 import ./playground { Playground }
 import ./survey { Survey, survey }
+import ./toy { Toy, toy_at }
 import ./walks { can_cross, can_go_back, can_go_on, can_stay, can_walk, ends_with_room }
 
 pub type Game {
@@ -16,6 +17,8 @@ pub type Game {
   pub readonly cushion: Cushion,
   // The age at which each keepsake was found, in the order of finding.
   pub readonly finds: Map<Keepsake, Age>,
+  // The toys that have been found.
+  pub readonly toys: Set<Toy>,
   // The house as things stand, and what can be walked to in it.
   pub readonly layout: Frozen<Layout>,
   reach: Frozen<Survey>,
@@ -31,6 +34,9 @@ pub type Game {
   // It never stands on a keepsake that it hasn't found, so there's always a step that finds one.
   claim every keepsake: Keepsake {
     if @house.spot_of(keepsake) == @spot { @finds.has(keepsake) }
+  }
+  claim every toy: Toy {
+    if toy.age == @age and @playground.spot_of(toy) == @spot { @toys.has(toy) }
   }
 
 // There's a cushion from nine weeks on, which only lies on open floor that it can be carried to.
@@ -76,19 +82,20 @@ pub fn Game.can_reach(self, goal: Spot) -> Bool {
 
 pub fn Game.new(take playground: Frozen<Playground>) -> Game {
   claim result.age == :eight and result.spot == result.house.basket and result.finds.size == 0
-  claim identical(result.playground, playground)
+  claim identical(result.playground, playground) and every toy: Toy { not result.toys.has(toy) }
 
-  settle(playground, :eight, playground.climbs.house.basket, :not_yet, Map())
+  settle(playground, :eight, playground.climbs.house.basket, :not_yet, Map(), Set())
 }
 
 // Picks up a saved game. What was saved may be wrong, so a spot that's out of reach won't do, nor a
-// cushion that's where it can't be, and a keepsake that's underfoot is found.
+// cushion that's where it can't be, and whatever is underfoot is found.
 pub fn Game.resume(
   take playground: Frozen<Playground>,
   age: Age,
   spot: Spot,
   take finds: Map<Keepsake, Age>,
   cushion: Cushion = :not_yet,
+  take toys: Set<Toy> = Set(),
 ) -> Game {
   claim result.age == age and identical(result.playground, playground)
   claim result.cushion
@@ -102,15 +109,11 @@ pub fn Game.resume(
 
   claim is_settled(result, spot)
   claim has_picked_up(result.house, age, result.spot, finds, result.finds)
+  claim has_picked_up_toy(result, toys)
 
   fresh: Cushion = if age == :eight { :not_yet } else { :lying(playground.climbs.start) }
-  settle(
-    playground,
-    age,
-    spot,
-    if is_sound(playground, age, cushion) { cushion } else { fresh },
-    finds,
-  )
+  sound = if is_sound(playground, age, cushion) { cushion } else { fresh }
+  settle(playground, age, spot, sound, finds, toys)
 }
 
 // The puppy is at `spot` if it can walk from there to its basket as things stand, and otherwise in
@@ -127,11 +130,13 @@ fn settle(
   spot: Spot,
   cushion: Cushion,
   take finds: Map<Keepsake, Age>,
+  take toys: Set<Toy>,
 ) -> Game {
   proved require is_sound(playground, age, cushion)
   claim identical(result.playground, playground) and result.age == age and result.cushion == cushion
   claim is_settled(result, spot)
   claim has_picked_up(result.house, age, result.spot, finds, result.finds)
+  claim has_picked_up_toy(result, toys)
 
   house = copy playground.climbs.house
   layout = Frozen.of(with_cushion(house.layout, cushion))
@@ -139,7 +144,8 @@ fn settle(
   proof can_stay(layout, age, house.basket)
   start = if reach.reaches(spot) { spot } else { house.basket }
   pick_up(house, age, start, edit finds)
-  Game { playground, house, age, spot: start, cushion, finds, layout, reach }
+  pick_up_toy(playground, age, start, edit toys)
+  Game { playground, house, age, spot: start, cushion, finds, toys, layout, reach }
 }
 
 // Takes one step if the puppy can, and picks up whatever is there.
@@ -148,11 +154,13 @@ pub fn Game.step(edit self, to: Spot) -> Bool {
   claim if result { @spot == to } else { identical(self, old self) }
   claim @age == old @age and @cushion == old @cushion and identical(@playground, old @playground)
   claim if result { has_picked_up(@house, @age, to, old @finds, @finds) }
+  claim has_picked_up_toy(self, old @toys)
 
   if not @layout.can_step(@age, @spot, to) { return false }
   proof can_go_on(@layout, @age, @house.basket, @spot, to)
   @spot = to
   pick_up(@house, @age, to, edit @finds)
+  pick_up_toy(@playground, @age, to, edit @toys)
   true
 }
 
@@ -168,11 +176,12 @@ pub fn Game.move_cushion(edit self) -> Bool {
 
   claim result == (@cushion != old @cushion)
   claim @spot == old @spot and @age == old @age and identical(@playground, old @playground)
-  claim identical(@finds, old @finds)
+  claim identical(@finds, old @finds) and has_picked_up_toy(self, old @toys)
 
   is_laid = @cushion == :carried and @playground.climbs.floor[@spot]
   if not is_laid and not @is_on_cushion() { return false }
-  self = settle(@playground, @age, @spot, if is_laid { :lying(@spot) } else { :carried }, @finds)
+  cushion: Cushion = if is_laid { :lying(@spot) } else { :carried }
+  self = settle(@playground, @age, @spot, cushion, @finds, @toys)
   true
 }
 
@@ -205,6 +214,26 @@ fn pick_up(house: House, age: Age, spot: Spot, edit finds: Map<Keepsake, Age>) {
 
     if house.spot_of(keepsake) == spot and not finds.has(keepsake) { finds[keepsake] = age }
   }
+}
+
+// The week's toy is found if it's where the puppy is. No other is, and none is lost.
+spec fn has_picked_up_toy(game: Game, before: Set<Toy>) -> Bool {
+  every toy: Toy {
+    game.toys.has(toy)
+      == (before.has(toy) or (toy.age == game.age and game.playground.spot_of(toy) == game.spot))
+  }
+}
+
+fn pick_up_toy(playground: Playground, age: Age, spot: Spot, edit toys: Set<Toy>) {
+  if toy_at(age) is some(toy) and playground.spot_of(toy) == spot { toys.add(toy) }
+}
+
+// This week's toy, until it's found.
+pub fn Game.toy_out(self) -> Toy? {
+  claim every toy: Toy { (result == toy) == (toy.age == @age and not @toys.has(toy)) }
+
+  toy = try toy_at(@age)
+  if @toys.has(toy) { none } else { toy }
 }
 
 // `last_chance` is in reach only until the next sleep, and `later` is out of reach until that age.
@@ -287,6 +316,7 @@ pub fn Game.sleep(edit self, warned_of: [Keepsake]) -> Night {
   claim if slept { @age.weeks == old @age.weeks + 1 } else { identical(self, old self) }
   claim identical(@finds, old @finds) and identical(@playground, old @playground)
   claim if slept { is_settled(self, old @spot) }
+  claim has_picked_up_toy(self, old @toys)
 
   // The cushion comes on the first morning, and after that it stays where it was left.
   claim @cushion
@@ -307,6 +337,6 @@ pub fn Game.sleep(edit self, warned_of: [Keepsake]) -> Night {
   if not @last_chances().all(keepsake => warned_of.has(keepsake)) { return :needs_warning }
   dozed_at = @spot
   cushion: Cushion = if @cushion == :not_yet { :lying(@playground.climbs.start) } else { @cushion }
-  self = settle(@playground, next, dozed_at, cushion, @finds)
+  self = settle(@playground, next, dozed_at, cushion, @finds, @toys)
   if @spot == dozed_at { :woke_in_place } else { :woke_in_basket }
 }

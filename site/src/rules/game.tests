@@ -130,3 +130,19 @@ test "a cushion that's saved where it can't be is put back beside the basket" {
   expect Game.resume(playground, :ten, 0, Map(), cushion: cushion).cushion == :lying(at(0, 2))
   expect Game.resume(playground, :eight, 0, Map(), cushion: :carried).cushion == :not_yet
 }
+
+test "a toy is found by standing on it in its own week" {
+  // The ball and the rope are on the same box, in turn.
+  var game = small_game_at(:nine, at(1, 1), :lying(at(1, 1)))
+  expect game.toy_out() == :ball and game.step(at(1, 0))
+  expect game.toys == Set.of([Toy.ball]) and game.toy_out() is none
+
+  var late = small_game_at(:eleven, at(1, 1), :carried)
+  expect late.step(at(1, 0)) and late.toys.size == 0 and late.toy_out() == :duck
+}
+
+test "a toy is found by waking on it, but not by a save that has no way up to it" {
+  var game = small_game_at(:nine, at(1, 0), :lying(at(1, 1)))
+  expect game.sleep(Keepsake.all) == :woke_in_place and game.toys == Set.of([Toy.ball, Toy.rope])
+  expect Game.resume(game.playground, :ten, at(1, 0), Map(), cushion: :carried).toys.size == 0
+}

@@ -5,6 +5,7 @@ import ./climbs { Climbs }
 import ./keepsake { Keepsake }
 import ./layout { Spot }
 import ./toy { Toy }
+import ./treasure { Treasure }
 
 // Where each toy is in its week, in the order of `Toy.all`.
 pub type ToySpots = List<Spot> where it.size == Toy.all.size
@@ -41,4 +42,11 @@ pub fn Playground.spot_of(self, toy: Toy) -> Spot {
   claim @climbs.needs_cushion(toy.age, result)
 
   @toy_spots[Int(toy)]
+}
+
+pub fn Playground.hiding_spot(self, treasure: Treasure) -> Spot {
+  match treasure {
+    :keepsake(keepsake) => @climbs.house.spot_of(keepsake)
+    :toy(toy) => @spot_of(toy)
+  }
 }

@@ -4,13 +4,14 @@ import browser
 import ../art/brush { Pen, placed }
 import ../art/figures { draw_outgrown, draw_unfound }
 import ../rules/keepsake { Keepsake }
+import ../rules/treasure { Treasure }
 import ./camera { Camera, Pixel, Slot }
 import ./scene { Scene }
 import ./shapes { Face }
 import ./things { Thing }
 
-// One frame's view of a scene. The keepsakes that are `found` have gone from it.
-pub data Shot { camera: Camera, found: List<Keepsake>, outgrown: List<Keepsake>, seconds: F64 }
+// One frame's view of a scene. Of its keepsakes and toys, only the `unfound` are still there.
+pub data Shot { camera: Camera, unfound: List<Treasure>, outgrown: List<Keepsake>, seconds: F64 }
 
 pub fn draw_scene(pen: Pen, scene: Scene, shot: Shot) {
   cell = scene.cell_at(shot.camera.eye) else return
@@ -41,16 +42,16 @@ fn draw_thing(pen: Pen, shot: Shot, thing: Thing, slot: Slot) {
   camera = shot.camera
   if not camera.may_see(thing.low, thing.high, slot) { return }
   draw_faces(pen, camera, thing.faces, slot)
-  if thing.keepsake is some(keepsake) and not shot.found.has(keepsake) {
+  if thing.treasure is some(treasure) and shot.unfound.has(treasure) {
     middle = camera.relative((thing.low + thing.high) * 0.5)
     if middle.y < 1.0 { return }
     pixel = camera.pixel(middle)
     size = (thing.high.z - thing.low.z) / 2.0 * camera.focal / middle.y
     placed(pen, pixel.x, pixel.y, size, () => {
-      if shot.outgrown.has(keepsake) {
+      if treasure is :keepsake(keepsake) and shot.outgrown.has(keepsake) {
         draw_outgrown(pen, keepsake)
       } else {
-        draw_unfound(pen, keepsake, shot.seconds)
+        draw_unfound(pen, treasure, shot.seconds)
       }
     })
   }

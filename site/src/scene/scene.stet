@@ -5,6 +5,8 @@ import ../home/rooms { Doorway, Room, RoomKind }
 import ../rules/cushion { cushion_height }
 import ../rules/keepsake { Keepsake }
 import ../rules/layout { column_of, row_of }
+import ../rules/toy { Toy }
+import ../rules/treasure { Treasure, treasures }
 import ./color { rgb, shadow }
 import ./decor { Decor, white }
 import ./kit { Kit, circle }
@@ -77,19 +79,19 @@ fn furnished_cell(home: Home, room: Room, decor: Decor) -> Cell {
     if piece.kind.shape != :flat { shadows.append(shadow_under(kit.axes)) }
   }
 
-  for keepsake in Keepsake.all {
-    spot = home.house.spot_of(keepsake)
+  for treasure in treasures(Keepsake.all, Toy.all) {
+    spot = home.playground.hiding_spot(treasure)
     if room.area.has(column_of(spot), row_of(spot)) {
-      things.push(keepsake_at(middle_of(home.house.layout, spot), keepsake))
+      things.push(treasure_at(middle_of(home.house.layout, spot), treasure))
     }
   }
 
   Cell { area: room.area, shell: floor + shadows + walls, order: sort_out(things), things }
 }
 
-fn keepsake_at(point: Point, keepsake: Keepsake) -> Thing {
+fn treasure_at(point: Point, treasure: Treasure) -> Thing {
   (low, high) = (point - Point { x: 2.5, y: 2.5 }, point + Point { x: 2.5, y: 2.5, z: 5.0 })
-  Thing { low, high, faces: [], is_solid: false, keepsake }
+  Thing { low, high, faces: [], is_solid: false, treasure }
 }
 
 // A few faint layers give the shadow a soft edge.

@@ -72,13 +72,13 @@ test "the furniture that's drawn has the very inches that the rules go by" (numb
   }
 }
 
-test "each keepsake is drawn once, standing on the spot where it's found" (number: HouseNumber) {
+test "each treasure is drawn once, standing on the spot where it's found" (number: HouseNumber) {
   home = build(number)
   things = Scene(home).cells.flat_map(cell => cell.things)
-  for keepsake in Keepsake.all {
-    spot = home.house.spot_of(keepsake)
+  for treasure in treasures(Keepsake.all, Toy.all) {
+    spot = home.playground.hiding_spot(treasure)
     feet = things
-      .filter(thing => thing.keepsake == keepsake)
+      .filter(thing => thing.treasure == treasure)
       .map(thing => Point { ..(thing.low + thing.high) * 0.5, z: thing.low.z })
     (x, y) = (F64(column_of(spot) * 12 + 6), F64(row_of(spot) * 12 + 6))
     expect feet == [Point { x, y, z: F64(home.house.layout.spaces[spot].level) }]

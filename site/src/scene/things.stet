@@ -1,15 +1,15 @@
 // The solid things in a room, and the order in which to paint them.
-import ../rules/keepsake { Keepsake }
+import ../rules/treasure { Treasure }
 import ./shapes { Face, Point }
 
-// A thing is convex, or near enough, so its own faces can be painted in the order given. A keepsake
+// A thing is convex, or near enough, so its own faces can be painted in the order given. A treasure
 // has none, since it's a flat drawing that always faces the puppy.
 pub data Thing {
   low: Point,
   high: Point,
   faces: List<Face>,
   is_solid: Bool = true,
-  keepsake: Keepsake? = none,
+  treasure: Treasure? = none,
 }
 
 pub fn Thing.new(take faces: List<Face>) -> Thing {

@@ -1,0 +1,74 @@
+// Finding the toys, and missing them.
+import test_tabs { BrowserTab, css, open_tab, wait }
+import ../home/home { build }
+import ../rules/age { Age }
+import ../rules/samples { at }
+import ../rules/toy { Toy }
+import ../visits { hold, north, open_saved, place, saved_spots, sleep_till_morning, visit }
+
+with test_tabs
+
+fn toys_shown(tab: BrowserTab) -> Text { tab.texts(css(".tally li"))[3] }
+
+test "each morning from nine weeks to thirteen has its toy's clue" {
+  set_time_limit(2m)
+  tab = visit(:eight, at(21, 22), north)
+  var clues = List<List<Text>>()
+  for _ in 9..=14 {
+    sleep_till_morning(tab)
+    clues.push(tab.texts(css("dialog .clue")))
+    tab.click("Get up")
+    expect tab.count(css(".find")) == 0
+  }
+
+  expect clues[0] == ["Somebody left the ball in the living room, 9 in up."] and clues[5] == []
+  home = build(27)
+  expect clues[..5].flat_map(it => it) == Toy.all.map(toy => home.clue(toy))
+}
+
+test "standing on the ball finds it, apart from the keepsakes, in every tab and after a reload" {
+  tab = visit(:nine, at(12, 16), north, cushion: :lying(at(12, 16)))
+  second = open_tab("/")
+  second.set_frame_rate(5)
+  hold(tab, "up", 1s)
+  expect tab.texts(css(".find :is(h3, p)")) == ["The ball", "It ran away, and now it knows better."]
+  tab.reload()
+  for it in [tab, second] {
+    expect it.texts(css(".tally li"))
+      == ["Socks: 0/7", "Crumbs: 0/7", "Warm spots: 0/7", "Toys: 1/5"]
+  }
+}
+
+test "the ball isn't there to be found a week late" {
+  tab = visit(:ten, at(12, 16), north, cushion: :lying(at(12, 16)))
+  hold(tab, "up", 2s)
+  expect place(tab) == "On the armchair" and tab.count(css(".find")) == 0
+  expect toys_shown(tab) == "Toys: 0/5"
+}
+
+test "waking on a toy finds it, and its card is shown on getting up" {
+  // The bone will be on the kitchen table, which the chair leads to.
+  spot = build(27).playground.spot_of(:bone)
+  tab = visit(:twelve, spot, north, cushion: :lying(at(31, 21)), toys: [:slipper])
+  expect place(tab) == "On the kitchen table"
+  sleep_till_morning(tab)
+  wait(10s)
+  if each(true, false) { tab.click("Get up") } else { tab.press("escape") }
+  expect tab.texts(css(".find h3")) == ["The bone"] and toys_shown(tab) == "Toys: 2/5"
+}
+
+// Whether the ball's green is over the footstool, as it's seen from three tiles south.
+fn shows_ball(age: Age, toys: [Toy]) -> Bool {
+  tab = visit(age, at(12, 18), north, toys: toys)
+  tab.resize(800, 600)
+  wait(1s)
+  colors = List.filled_by(12, i => tab.color_at(css("#view"), 400.0, 220.0 + 10.0 * F64(i)))
+  tab.close()
+  colors.any(color => (color.r, color.g, color.b) == (0xb5, 0xd3, 0x34))
+}
+
+test "the ball is drawn at nine weeks only, and until it's found" {
+  set_time_limit(2m)
+  expect Age.all[..3].map(age => shows_ball(age, [])) == [false, true, false]
+  expect not shows_ball(:nine, [:ball])
+}
