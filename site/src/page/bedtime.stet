@@ -4,6 +4,7 @@ import ../home/places { Place }
 import ../rules/age { Age }
 import ../rules/keepsake { Keepsake }
 import ../rules/toy { toy_at }
+import ../rules/treasure { treasures }
 import ./hud { CushionHelp, Sizes }
 import ./pictures { GrowthChart, TreasurePicture, SleepingPuppy }
 import ./session
@@ -16,7 +17,7 @@ pub view Bedtime(last_chances: List<Keepsake>) {
   }
 
   fn keep_looking() {
-    session.sniff(last_chances)
+    session.sniff(treasures(last_chances, []))
     session.show(:exploring)
   }
 

@@ -51,7 +51,7 @@ live sniff_label = match (session.scent, session.is_following) {
 
 pub fn run(command: Command) {
   match command {
-    :sniff if session.scent is none => session.sniff(session.within_reach)
+    :sniff if session.scent is none => session.sniff(session.smelled)
     :sniff => session.toggle_following()
     :cushion => session.move_cushion()
     :sleep => session.get_sleepy()
@@ -96,7 +96,7 @@ pub view Buttons() {
   </div>
   <div class="buttons right">
     if session.cushion != :not_yet { <CushionButton/> }
-    <button disabled={session.within_reach.is_empty()} on.click={run(:sniff)}>
+    <button disabled={session.smelled.is_empty()} on.click={run(:sniff)}>
       <Icon name={if session.scent is none { icons.wind } else { icons.paw_print }}/>
       {@sniff_label}
       <Key name="F"/>

@@ -1,6 +1,7 @@
 // What's shown over the view while the puppy explores.
 import icons { Icon }
 import ../plan/sheet { Sheet }
+import ../play/hint { hint_for }
 import ../rules/age { Age }
 import ../rules/cushion { cushion_height, cushion_width }
 import ../rules/keepsake { Keepsake, Sort }
@@ -59,14 +60,16 @@ view Hint() {
       bearing = session.body.bearing_of(session.game, session.way)
       <p class="panel">
         <span class="needle" style.rotate="{bearing}rad"><Icon name={icons.arrow_up}/></span>
-        "You smell {scent.keepsake.sort.smell}, {session.way.size.with_noun("foot", "feet")} away."
+        "You smell {scent.treasure.smell()}, {session.way.size.with_noun("foot", "feet")} away."
       </p>
-    } else if session.within_reach.is_empty() {
+    } else if session.smelled.is_empty() {
       <p class="panel" role="status">
-        if session.age == :fourteen {
-          "There's nothing left in reach. What a good dog."
-        } else {
-          "There's nothing more to find at this size. Time for a nap?"
+        match hint_for(session.game) {
+          :clue(toy) => "{session.home.clue(toy)}"
+          :in_the_way => "The cushion is in your way."
+          :elsewhere => "The cushion is in your way. Move it to climb to a keepsake."
+          :nap if session.age == :fourteen => "There's nothing left in reach. What a good dog."
+          :nap => "There's nothing more to find at this size. Time for a nap?"
         }
       </p>
     }

@@ -1,7 +1,10 @@
 import test_tabs { css, wait }
+import ../home/home { build }
+import ../rules/age { Age }
+import ../rules/cushion { Cushion }
 import ../rules/keepsake { Keepsake }
 import ../rules/samples { at }
-import ../visits { east, hold, north, place, visit, west }
+import ../visits { east, hold, north, place, saved_spots, visit, west }
 
 with test_tabs
 
@@ -93,4 +96,73 @@ test "on a small phone held sideways, the week that the sofa opens isn't under a
   hold(tab, "up", 600ms)
   outlook = tab.bounding_box(css(".barrier small", text: "Opens at 13 weeks"))
   expect not outlook.overlaps(tab.bounding_box("Sleep"))
+}
+
+// The keepsakes that the puppy alone could have reached by this age, in house 27.
+fn opened_by(age: Age) -> List<Keepsake> {
+  house = build(27).house
+  Keepsake.all.filter(it => house.ages_at(house.spot_of(it))[0].weeks <= age.weeks)
+}
+
+test "a keepsake is smelled from the cushion that leads to it, until that's picked up" {
+  found = Keepsake.all.filter(it => it != :sofa_dent)
+  tab = visit(:twelve, at(5, 23), west, found: found, cushion: :lying(at(5, 23)), toys: [:slipper])
+  tab.click("Sniff")
+  expect tab.texts(css(".hint p")) == ["You smell somewhere warm, 4 feet away."]
+  tab.press("c")
+  expect tab.is_disabled("Sniff")
+  expect tab.texts(css(".hint p"))
+    == ["The cushion is in your way. Move it to climb to a keepsake."]
+  tab.press("c")
+  for button in ["Sniff", "Follow"] { tab.click(button) }
+  wait(4s)
+  expect tab.texts(css(".find h3")) == ["The dent in the sofa"]
+  expect tab.has_text(css(".hint p"), "Time for a nap?")
+}
+
+test "putting the cushion down or picking it up drops a scent, but failing to doesn't" {
+  tab = visit(:nine, at(21, 22), north, cushion: :carried)
+  for _ in 0..2 {
+    for button in ["Sniff", "Follow"] { tab.click(button) }
+    tab.press("c")
+    expect tab.is_enabled("Sniff") and tab.count(css(".hint p")) == 0
+  }
+
+  tab.close()
+  in_basket = visit(:nine, at(21, 25, layer: :high), north, cushion: :carried)
+  in_basket.click("Sniff")
+  in_basket.press("c")
+  expect in_basket.is_visible("Follow")
+}
+
+test "the ball's clue is the hint until the cushion leads to it, and Follow leaves that in place" {
+  far = visit(:nine, at(12, 20), north, found: opened_by(:nine))
+  expect far.is_disabled("Sniff")
+  expect far.texts(css(".hint p")) == ["Somebody left the ball in the living room, 9 in up."]
+  far.close()
+
+  tab = visit(:nine, at(12, 20), north, found: opened_by(:nine), cushion: :lying(at(12, 16)))
+  tab.click("Sniff")
+  expect tab.texts(css(".hint p")) == ["You smell a toy, 5 feet away."]
+  tab.click("Follow")
+  wait(4s)
+  expect tab.texts(css(".find h3")) == ["The ball"] and saved_spots(tab).1 == :lying(at(12, 16))
+  expect tab.has_text(css(".hint p"), "Time for a nap?")
+}
+
+test "a scent leads over a cushion that's lying, but never where a carried one won't fit" {
+  // The cheese is at the far end of the gap beside the fridge.
+  found = Keepsake.all.filter(it => it != :cheese)
+  (cushion, can_smell) = each((Cushion.carried, false), (Cushion.lying(at(28, 15)), true))
+  tab = visit(:nine, at(29, 15), west, found: found, cushion: cushion)
+  expect tab.is_enabled("Sniff") == can_smell
+}
+
+test "the cushion is in the way of the porch, whether it's at the cat flap or in the mouth" {
+  found = opened_by(:ten).filter(it => it is not :garden_sock | :seed_bed)
+  cushion = each(Cushion.lying(at(29, 24)), Cushion.carried)
+  tab = visit(:ten, at(29, 24), north, found: found, cushion: cushion, toys: [:rope])
+  expect tab.is_disabled("Sniff") and tab.texts(css(".hint p")) == ["The cushion is in your way."]
+  tab.click("Sleep")
+  expect tab.texts(css(".at-risk strong")) == ["The gardening sock", "The seedlings' warm mat"]
 }

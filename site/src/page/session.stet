@@ -15,7 +15,7 @@ import ../rules/house { House }
 import ../rules/keepsake { Keepsake }
 import ../rules/layout { Spot }
 import ../rules/toy { Toy, toy_at }
-import ../rules/treasure { Treasure, treasures }
+import ../rules/treasure { Treasure }
 import ../scene/scene { Scene }
 import ../scene/shapes { middle_of }
 import ./sound
@@ -74,12 +74,8 @@ pub live age = @game.age
 pub live cushion = @game.cushion
 pub live found = @game.finds.keys()
 pub live toys = Toy.all.filter(toy => @game.toys.has(toy))
-pub live toy_out = @game.toy_out()
-
-// What still lies about the house.
-pub live unfound =
-  treasures(Keepsake.all.filter(it => not @found.has(it)), Toy.all.filter(it => it == @toy_out))
-
+pub live unfound = @game.unfound()
+pub live smelled = @game.smelled()
 pub live within_reach = @game.within_reach()
 pub live outgrown = Keepsake.all.filter(keepsake => @game.prospect(keepsake) == :outgrown)
 pub live way = @scent?.way(@game) else []
@@ -96,8 +92,8 @@ tested claim if @is_following { @scent is not none }
 tested claim if @scent is some(scent) {
   scent.age == @age
     and scent.cushion == @cushion
-    and hiding_spots(scent.house) == hiding_spots(@game.house)
-    and not @found.has(scent.keepsake)
+    and hiding_spots(scent.playground.climbs.house) == hiding_spots(@game.house)
+    and @smelled.has(scent.treasure)
 }
 
 fn hiding_spots(house: House) -> List<Spot> {
@@ -165,7 +161,7 @@ fn lose_scent() {
   @is_following = false
 }
 
-pub fn sniff(among: [Keepsake]) {
+pub fn sniff(among: [Treasure]) {
   @scent = nearest(@game, among)
   @is_following = false
 }
@@ -238,7 +234,7 @@ fn arrive(new_find: Treasure?) {
   save()
   treasure = new_find else return
   show_off(treasure)
-  if treasure is :keepsake(keepsake) and @scent?.keepsake == keepsake { lose_scent() }
+  if @scent?.treasure == treasure { lose_scent() }
 }
 
 action show_off(treasure: Treasure) {
@@ -281,7 +277,7 @@ pub action go_to_sleep() {
 // A puppy that has woken on the week's toy is shown it once the morning is out of the way.
 pub fn get_up() {
   show(:exploring)
-  if toy_at(@age) is some(toy) and @toy_out is none { show_off(:toy(toy)) }
+  if toy_at(@age) is some(toy) and @game.toys.has(toy) { show_off(:toy(toy)) }
 }
 
 // Stopping the action counts as a use of it, so app.stet's claim lets off just this.

@@ -67,7 +67,7 @@ fn paint(pen: Pen, camera: Camera, seconds: F64) {
   draw_scene(pen, session.scene, shot)
   if session.scent is some(scent) {
     points = ([session.game.spot] + session.way).map(spot => middle_of(session.game.layout, spot))
-    draw_trail(pen, camera, points, scent.keepsake.color, seconds)
+    draw_trail(pen, camera, points, scent.treasure.color(), seconds)
   }
 
   draw_muzzle(pen, camera, session.body, session.game, seconds, session.scent is not none)

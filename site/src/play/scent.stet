@@ -1,58 +1,58 @@
-// The smell of one keepsake, which leads to it from anywhere in the house.
+// The smell of one keepsake or toy, which leads to it from anywhere in the house.
 import ../rules/age { Age }
 import ../rules/cushion { Cushion, with_cushion }
 import ../rules/distances { are_distances, are_the_fewest }
-import ../rules/game { Game }
-import ../rules/house { House }
-import ../rules/keepsake { Keepsake }
+import ../rules/game { Game, is_about }
 import ../rules/layout { Layout, Spot }
+import ../rules/playground { Playground }
 import ../rules/survey { Survey, survey }
+import ../rules/treasure { Treasure }
 import ../rules/walks { can_cross, can_go_back_in, can_walk, can_walk_in, is_walk }
 
 // It holds only for the house and the week in which it was picked up, and until the cushion moves.
 pub type Scent {
-  pub readonly keepsake: Keepsake,
-  pub readonly house: Frozen<House>,
+  pub readonly treasure: Treasure,
+  pub readonly playground: Frozen<Playground>,
   pub readonly age: Age,
   pub readonly cushion: Cushion,
   layout: Frozen<Layout>,
   survey: Frozen<Survey>,
 }
-  claim identical(@layout, with_cushion(@house.layout, @cushion))
-  claim can_walk(@layout, @age, @house.basket, @survey.start)
-  claim @survey.start == @house.spot_of(@keepsake)
+  claim identical(@layout, with_cushion(@playground.climbs.house.layout, @cushion))
+  claim can_walk(@layout, @age, @playground.climbs.house.basket, @survey.start)
+  claim @survey.start == @playground.hiding_spot(@treasure)
   claim are_distances(@layout, @age, @survey.start, @survey.distances)
   claim every spot: Spot {
     @survey.reaches(spot) == can_walk(@layout, @age, @survey.start, spot)
   }
 
 spec fn is_fresh(scent: Scent, game: Game) -> Bool {
-  identical(scent.house, game.house) and scent.age == game.age and scent.cushion == game.cushion
+  identical(scent.playground, game.playground) and scent.age == game.age and scent.cushion == game.cushion
 }
 
-spec fn is_within(game: Game, keepsake: Keepsake, feet: Int) -> Bool {
-  can_walk_in(game.layout, game.age, game.spot, game.house.spot_of(keepsake), feet)
+spec fn is_within(game: Game, treasure: Treasure, feet: Int) -> Bool {
+  can_walk_in(game.layout, game.age, game.spot, game.playground.hiding_spot(treasure), feet)
 }
 
 // The scent of whichever of these is the fewest steps away.
-pub fn nearest(game: Game, among: [Keepsake]) -> Scent? {
+pub fn nearest(game: Game, among: [Treasure]) -> Scent? {
   claim (result is not none)
-    == any keepsake in among { game.can_reach(game.house.spot_of(keepsake)) }
-  claim if result is some(scent) { among.has(scent.keepsake) and is_fresh(scent, game) }
+    == any treasure in among { game.can_reach(game.playground.hiding_spot(treasure)) }
+  claim if result is some(scent) { among.has(scent.treasure) and is_fresh(scent, game) }
 
   claim if result is some(scent) {
     every other in among {
       every feet: Int {
-        if is_within(game, other, feet) { is_within(game, scent.keepsake, feet) }
+        if is_within(game, other, feet) { is_within(game, scent.treasure, feet) }
       }
     }
   }
 
   around = survey(game.layout, game.age, game.spot)
-  prove every keepsake: Keepsake {
+  prove every treasure: Treasure {
     every feet: Int {
-      is_within(game, keepsake, feet)
-        == (around.distances[game.house.spot_of(keepsake)] is some(far) and far <= feet)
+      is_within(game, treasure, feet)
+        == (around.distances[game.playground.hiding_spot(treasure)] is some(far) and far <= feet)
     }
   } by {
     are_the_fewest(
@@ -60,21 +60,21 @@ pub fn nearest(game: Game, among: [Keepsake]) -> Scent? {
       game.age,
       game.spot,
       around.distances,
-      game.house.spot_of(keepsake),
+      game.playground.hiding_spot(treasure),
       feet,
     )
   }
 
   in_reach =
-    among.filter_map(keepsake => (keepsake, try around.distances[game.house.spot_of(keepsake)]))
-  (keepsake, _) = try in_reach.min_by(it => it.1)
+    among.filter_map(treasure => (treasure, try around.distances[game.playground.hiding_spot(treasure)]))
+  (treasure, _) = try in_reach.min_by(it => it.1)
   Scent {
-    keepsake,
-    house: game.house,
+    treasure,
+    playground: game.playground,
     age: game.age,
     cushion: game.cushion,
     layout: game.layout,
-    survey: Frozen.of(survey(game.layout, game.age, game.house.spot_of(keepsake))),
+    survey: Frozen.of(survey(game.layout, game.age, game.playground.hiding_spot(treasure))),
   }
 }
 
@@ -83,21 +83,21 @@ pub fn Scent.way(self, game: Game) -> List<Spot> {
   claim never panics
   claim terminates
 
-  // It's a walk to the keepsake, and there's none that's a foot shorter.
+  // It's a walk to the treasure, and there's none that's a foot shorter.
   claim if is_fresh(self, game) {
-    is_walk(@layout, @age, [game.spot] + result, game.spot, @house.spot_of(@keepsake))
-      and not is_within(game, @keepsake, result.size - 1)
+    is_walk(@layout, @age, [game.spot] + result, game.spot, @playground.hiding_spot(@treasure))
+      and not is_within(game, @treasure, result.size - 1)
   }
 
-  // The harm: there's always a step to take toward an unfound keepsake.
-  claim if is_fresh(self, game) and not game.finds.has(@keepsake) { result.size > 0 }
+  // The harm: there's always a step to take toward an unfound treasure.
+  claim if is_fresh(self, game) and is_about(game, @treasure) { result.size > 0 }
 
-  // The survey starts at the keepsake, and every walk is as long one way as the other.
+  // The survey starts at the treasure, and every walk is as long one way as the other.
   spec feet = @survey.distances[game.spot] else 0
   proof are_the_fewest(@layout, @age, @survey.start, @survey.distances, game.spot, feet - 1)
   proof can_go_back_in(@layout, @age, game.spot, @survey.start, feet - 1)
   prove if is_fresh(self, game) { @survey.reaches(game.spot) } by {
-    can_cross(@layout, @age, @house.basket, @survey.start, game.spot)
+    can_cross(@layout, @age, @playground.climbs.house.basket, @survey.start, game.spot)
   }
 
   @survey.way_from(@layout, @age, game.spot)

@@ -7,6 +7,7 @@ import ./layout { Layout, Spot, fits }
 import ./playground { Playground }
 import ./survey { Survey, survey }
 import ./toy { Toy, toy_at }
+import ./treasure { Treasure, treasures }
 import ./walks { can_cross, can_go_back, can_go_on, can_stay, can_walk, ends_with_room }
 
 pub type Game {
@@ -236,6 +237,30 @@ pub fn Game.toy_out(self) -> Toy? {
   if @toys.has(toy) { none } else { toy }
 }
 
+// Whether it lies in the house, waiting to be found.
+pub spec fn is_about(game: Game, treasure: Treasure) -> Bool {
+  match treasure {
+    :keepsake(keepsake) => not game.finds.has(keepsake)
+    :toy(toy) => toy.age == game.age and not game.toys.has(toy)
+  }
+}
+
+pub fn Game.unfound(self) -> List<Treasure> {
+  claim every treasure: Treasure { result.has(treasure) == is_about(self, treasure) }
+
+  treasures(Keepsake.all.filter(it => not @finds.has(it)), Toy.all.filter(it => @toy_out() == it))
+}
+
+// All that's unfound and can be walked to as things stand.
+pub fn Game.smelled(self) -> List<Treasure> {
+  claim every treasure: Treasure {
+    result.has(treasure)
+      == (is_about(self, treasure) and @can_reach(@playground.hiding_spot(treasure)))
+  }
+
+  @unfound().filter(treasure => @can_reach(@playground.hiding_spot(treasure)))
+}
+
 // `last_chance` is in reach only until the next sleep, and `later` is out of reach until that age.
 pub type Prospect = found(Age) | in_reach | last_chance | later(Age) | outgrown
 
@@ -294,7 +319,7 @@ pub fn Game.last_chances(self) -> List<Keepsake> {
   Keepsake.all.filter(keepsake => @prospect(keepsake) == :last_chance)
 }
 
-// The unfound keepsakes that the puppy can walk to this week.
+// The unfound keepsakes that the puppy can walk to this week, with the cushion out of its way.
 pub fn Game.within_reach(self) -> List<Keepsake> {
   claim every keepsake: Keepsake {
     result.has(keepsake)

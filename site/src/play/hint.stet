@@ -1,0 +1,30 @@
+// What to suggest when there's nothing to smell.
+import ../rules/game { Game }
+import ../rules/keepsake { Keepsake }
+import ../rules/toy { Toy }
+
+// The cushion is `in_the_way` of a keepsake that the puppy could reach alone, and `elsewhere` when
+// the only ones left have to be climbed to from it.
+pub type Hint = clue(Toy) | in_the_way | elsewhere | nap
+
+pub fn hint_for(game: Game) -> Hint {
+  claim every toy: Toy { (result == :clue(toy)) == (game.toy_out() == toy) }
+  claim (result == :in_the_way) == (game.toy_out() is none and game.within_reach().size > 0)
+
+  // The harm: a nap is never suggested while there's something that can be had this week.
+  claim (result == :nap) == (game.toy_out() is none and every keepsake: Keepsake {
+    spot = game.house.spot_of(keepsake)
+    game.finds.has(keepsake)
+      or not (game.house.is_open(game.age, spot)
+        or game.playground.climbs.needs_cushion(game.age, spot))
+  })
+
+  if game.toy_out() is some(toy) { return :clue(toy) }
+  if not game.within_reach().is_empty() { return :in_the_way }
+  can_be_climbed_to = Keepsake.all.any(keepsake => {
+    not game.finds.has(keepsake)
+      and game.playground.climbs.needs_cushion(game.age, game.house.spot_of(keepsake))
+  })
+
+  if can_be_climbed_to { :elsewhere } else { :nap }
+}
