@@ -260,6 +260,7 @@ dialog.welcome::backdrop { background: none }
   border-radius: var(--radius);
   background: var(--shade);
 }
+.at-risk .toy { background: #f3d9cf }
 .keepsakes small { display: block; color: var(--soft-ink) }
 
 .chips {

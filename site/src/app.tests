@@ -8,7 +8,7 @@ with test_tabs
 
 const phones = [(360, 740), (320, 500), (874, 350), (740, 360), (568, 280)]
 
-test "a puppy that follows its nose every week finds everything, and is never warned" {
+test "a puppy that follows its nose every week finds every keepsake, and is only warned of toys" {
   set_time_limit(5m)
   tab = visit(:eight, at(22, 25, layer: :high), north)
   var counts = List<Text>()
@@ -25,7 +25,9 @@ test "a puppy that follows its nose every week finds everything, and is never wa
     )
     if week == 14 { break }
     tab.click("Sleep")
-    tab.click("Sleep and grow")
+    expect tab.texts(css("dialog h2"))
+      == [if week == 8 { "Ready to grow?" } else { "Wait! You'll miss a toy" }]
+    tab.click(if week == 8 { "Sleep and grow" } else { "Sleep anyway" })
     wait(2400ms)
     tab.click("Get up")
   }
@@ -88,7 +90,7 @@ test "on a phone, every dialog opens with its heading and its answers in sight" 
   tab.resize(width, height)
   var presses: List<Text> = ["How to play", "Another house", "Stay here"]
   presses.extend(["Sleep", "Sleep anyway", "Get up"])
-  for _ in 10..14 { presses.extend(["Sleep", "Sleep and grow", "Get up"]) }
+  for _ in 10..14 { presses.extend(["Sleep", "Sleep anyway", "Get up"]) }
   presses.extend(["Finish", "See the plan"])
   for button in presses {
     tab.click(button)

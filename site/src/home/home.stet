@@ -6,6 +6,7 @@ import ../rules/keepsake { Keepsake }
 import ../rules/layout { Layer, Spot }
 import ../rules/playground { Playground }
 import ../rules/toy { Toy }
+import ../rules/treasure { Treasure }
 import ./dice { Dice }
 import ./furnish { furnish }
 import ./furniture { Kind, Piece }
@@ -44,15 +45,18 @@ pub fn Home.places_gained(self, from: Age, to: Age) -> List<Place> {
   })
 }
 
-pub fn Home.whereabouts(self, keepsake: Keepsake) -> Text {
-  place =
-    @place_at(@house.spot_of(keepsake)) else panic("a keepsake is never inside anything solid")
+fn Home.place_hiding(self, treasure: Treasure) -> read Place {
+  @place_at(@playground.hiding_spot(treasure)) else panic("nothing is hidden inside anything solid")
+}
+
+pub fn Home.whereabouts(self, treasure: Treasure) -> Text {
+  place = @place_hiding(treasure)
   room = place.room.title.lower_ascii()
   if place.fit == :roomy { "In the {room}" } else { "{place.name} ({room})" }
 }
 
 pub fn Home.clue(self, toy: Toy) -> Text {
-  place = @place_at(@playground.spot_of(toy)) else panic("a toy is never inside anything solid")
+  place = @place_hiding(:toy(toy))
   room = "{if place.room == :landing { "on" } else { "in" }} the {place.room.title.lower_ascii()}"
   "Somebody left {toy.title.lower_ascii()} {room}, {place.fit.describe()}."
 }

@@ -1,7 +1,8 @@
 import ../rules/age { Age }
 import ../rules/game { Game }
-import ../rules/layout { Space, fits, spot_count }
+import ../rules/layout { Space, column_of, fits, row_of, spot_count }
 import ../rules/survey { survey }
+import ../rules/treasure { treasures }
 
 fn weeks_in(home: Home, name: Str) -> List<Int> {
   spot = home.place_of.find_where(place => place is some(at) and home.places[at].name == name)
@@ -64,13 +65,13 @@ const directions: List<Text> = [
 
 // What the page takes for granted when it puts a house into words.
 fn expect_true_words(home: Home) {
-  expect Keepsake.all.map(keepsake => home.whereabouts(keepsake)) == directions
+  expect Keepsake.all.map(keepsake => home.whereabouts(:keepsake(keepsake))) == directions
 
   // The page announces one find at a time, and finds a place by its name.
   expect Set.of(Keepsake.all.map(keepsake => home.house.spot_of(keepsake))).size == 21
   expect Set.of(home.places.map(place => place.name)).size == home.places.size
 
-  // The warning is laid out so that five fit on a phone.
+  // The warning is laid out so that five and a toy fit on a phone.
   last_ages = Keepsake.all.map(keepsake => home.house.ages_at(home.house.spot_of(keepsake)).last())
   for age in Age.all[..6] { expect last_ages.count(last => last == age) <= 5 }
 
@@ -102,23 +103,75 @@ test "every house that there is can be built, and is a good one" {
   }
 }
 
-test "a puppy that heeds each warning, and otherwise just sleeps, can end up with everything" (
+fn walk_to(edit game: Game, goal: Spot) {
+  for spot in survey(game.layout, game.age, goal).way_from(game.layout, game.age, game.spot) {
+    expect game.step(spot)
+  }
+
+  expect game.spot == goal
+}
+
+fn fetch_cushion(edit game: Game) {
+  if game.cushion is :lying(spot) {
+    walk_to(edit game, spot)
+    expect game.move_cushion()
+  }
+}
+
+fn lay_cushion(edit game: Game, perch: Spot) {
+  fetch_cushion(edit game)
+  walk_to(edit game, perch)
+  expect game.move_cushion()
+}
+
+// The floor that's at most `feet` from a spot, and that the cushion can be put on this week.
+fn perches_near(game: Game, goal: Spot, feet: Int) -> List<Spot> {
+  List.filled_by(spot_count, spot => Spot(spot)).filter(spot => {
+    game.playground.climbs.is_perch(game.age, spot)
+      and (column_of(spot) - column_of(goal)).abs() + (row_of(spot) - row_of(goal)).abs() <= feet
+  })
+}
+
+// Tries the cushion here and there until there's a way to the goal.
+fn get_to(edit game: Game, goal: Spot) {
+  if game.age != :eight and not game.can_reach(goal) {
+    lay_cushion(edit game, game.playground.climbs.start)
+  }
+
+  for perch in perches_near(game, goal, 7) {
+    if not game.can_reach(goal) { lay_cushion(edit game, perch) }
+  }
+
+  walk_to(edit game, goal)
+}
+
+// Puts the cushion by a keepsake, where it's likeliest to be in the way, and wanders off.
+fn play_about(edit game: Game, edit dice: Dice) {
+  keepsake = dice.choice(Keepsake.all) else panic("there are 21")
+  perch = dice.choice(perches_near(game, game.house.spot_of(keepsake), 3)) else return
+  lay_cushion(edit game, perch)
+  if dice.toss() { fetch_cushion(edit game) }
+  open = List.filled_by(spot_count, spot => Spot(spot)).filter(spot => game.can_reach(spot))
+  nooks = open.filter(spot => not game.playground.climbs.floor[spot])
+  walk_to(edit game, dice.choice(nooks) else panic("the basket is one"))
+}
+
+test "a puppy that heeds each warning can end up with everything, wherever it leaves the cushion" (
   number: HouseNumber,
+  seed: u32,
+  is_playful: Bool,
 ) {
-  var game = Game(build(number).playground)
+  set_time_limit(2m)
+  var game = Game(build(number).playground), dice = Dice(seed)
   for age in Age.all {
     // A grown puppy gets no warning, and fetches whatever is left.
-    wanted = if age == :fourteen { game.within_reach() } else { game.last_chances() }
-    for keepsake in wanted {
-      layout = game.layout
-      way = survey(layout, age, game.house.spot_of(keepsake)).way_from(layout, age, game.spot)
-      for spot in way { expect game.step(spot) }
-    }
-
+    wanted = if age == :fourteen { treasures(game.within_reach(), []) } else { game.last_chances() }
+    for treasure in wanted { get_to(edit game, game.playground.hiding_spot(treasure)) }
+    if is_playful { play_about(edit game, edit dice) }
     expect game.sleep([]) != :needs_warning
   }
 
-  expect game.finds.size == 21
+  expect game.finds.size == 21 and game.toys.size == 5
 }
 
 test "a number always gives the same house, and the next number another" {

@@ -2,22 +2,24 @@
 import widgets/dialog
 import ../home/places { Place }
 import ../rules/age { Age }
-import ../rules/keepsake { Keepsake }
 import ../rules/toy { toy_at }
-import ../rules/treasure { treasures }
+import ../rules/treasure { Treasure }
 import ./hud { CushionHelp, Sizes }
 import ./pictures { GrowthChart, TreasurePicture, SleepingPuppy }
 import ./session
 
-pub view Bedtime(last_chances: List<Keepsake>) {
+pub view Bedtime(last_chances: List<Treasure>) {
+  live outgrown = last_chances.count(treasure => treasure is :keepsake(_))
   live title = if last_chances.is_empty() {
     "Ready to grow?"
+  } else if @outgrown == 0 {
+    "Wait! You'll miss a toy"
   } else {
-    "Wait! You'll outgrow {last_chances.size.with_noun("keepsake", "keepsakes")}"
+    "Wait! You'll outgrow {@outgrown.with_noun("keepsake", "keepsakes")}"
   }
 
   fn keep_looking() {
-    session.sniff(treasures(last_chances, []))
+    session.sniff(last_chances)
     session.show(:exploring)
   }
 
@@ -30,14 +32,22 @@ pub view Bedtime(last_chances: List<Keepsake>) {
     if last_chances.is_empty() {
       <p>"You'll wake up a week older. You won't outgrow anything that's still to be found."</p>
     } else {
-      them = if last_chances.size == 1 { "this" } else { "these" }
-      <p>"You'll wake up a week older, and too big ever to reach {them} again:"</p>
+      them = if @outgrown == 1 { "this" } else { "these" }
+      if @outgrown == 0 {
+        <p>"You'll wake up a week older, and each toy is only out for one week:"</p>
+      } else {
+        <p>"You'll wake up a week older, and too big ever to reach {them} again:"</p>
+      }
       <ul class="keepsakes at-risk">
-        for keepsake in last_chances key keepsake {
-          <li>
-            <TreasurePicture treasure={:keepsake(keepsake)}/>
+        for treasure in last_chances key treasure {
+          <li class.toy={treasure is :toy(_)}>
+            <TreasurePicture treasure={treasure}/>
             <div>
-              <strong>{keepsake.title}</strong><small>{session.home.whereabouts(keepsake)}</small>
+              <strong>
+                {treasure.title()}
+                if treasure is :toy(_) { " will be put away" }
+              </strong>
+              <small>{session.home.whereabouts(treasure)}</small>
             </div>
           </li>
         }

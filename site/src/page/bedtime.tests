@@ -3,6 +3,8 @@ import ../home/home { build }
 import ../rules/age { Age }
 import ../rules/keepsake { Keepsake }
 import ../rules/samples { at }
+import ../rules/toy { Toy }
+import ../rules/treasure { treasures }
 import ../visits { age_shown, east, hold, north, nowhere, place, visit }
 
 with test_tabs
@@ -28,14 +30,15 @@ test "the warning speaks of the keepsake, and not of where the puppy is" {
 }
 
 test "the warning lists only what's unfound, and is for the last time" {
-  tab = visit(:ten, at(21, 22), north, found: [:garden_sock])
+  tab = visit(:ten, at(21, 22), north, found: [:garden_sock], toys: [:rope])
   tab.press("z")
   expect tab.texts(css(".at-risk strong")) == ["The striped sock", "The seedlings' warm mat"]
   tab.click("Sleep anyway")
   wait(3s)
   tab.click("Get up")
   tab.press("z")
-  expect tab.texts(css(".at-risk strong")) == ["The woolly sock", "The secret radiator"]
+  expect tab.texts(css(".at-risk strong"))
+    == ["The woolly sock", "The secret radiator", "The rubber duck will be put away"]
 }
 
 test "a puppy that sleeps under the dresser wakes up in its basket, and can walk away" {
@@ -56,7 +59,7 @@ test "a puppy that sleeps under the dresser wakes up in its basket, and can walk
 }
 
 test "a puppy that sleeps in the open wakes up there, one week older however often it's asked" {
-  tab = visit(:thirteen, at(21, 22), north, found: [:baby_sock])
+  tab = visit(:thirteen, at(21, 22), north, found: [:baby_sock], toys: [:bone])
   tab.click("Sleep")
   tab.click("Sleep and grow")
   tab.press("z")
@@ -87,41 +90,47 @@ test "a question about a week that another tab has slept through is withdrawn" {
   expect first.count(role(:dialog)) == 0 and age_shown(first) == "9 weeks old"
 }
 
-test "in other houses too, each keepsake is named on the last night before it's outgrown" {
+test "in other houses too, each keepsake and toy is named on the last night before it's lost" {
   set_time_limit(3m)
   number = each(3, 500, 999)
   found: List<Keepsake> = each([], [:red_sock, :cheese, :seed_bed, :baby_sock])
+  toys: List<Toy> = each([], Toy.all)
   home = build(number)
-  tab = visit(:eight, nowhere, north, found: found, house: number)
+  tab = visit(:eight, nowhere, north, found: found, house: number, toys: toys)
   for age in Age.all[..6] {
     at_risk = Keepsake.all.filter(keepsake => {
       not found.has(keepsake) and home.house.ages_at(home.house.spot_of(keepsake)).last() == age
     })
 
+    missed = Toy.all.filter(toy => toy.age == age and not toys.has(toy))
+    listed = treasures(at_risk, missed)
     tab.click("Sleep")
-    expect tab.texts(css(".at-risk strong")) == at_risk.map(keepsake => "{keepsake.title}")
-    expect tab.texts(css(".at-risk small")) == at_risk.map(keepsake => home.whereabouts(keepsake))
+    expect tab.texts(css(".at-risk strong"))
+      == at_risk.map(it => "{it.title}") + missed.map(it => "{it.title} will be put away")
+    expect tab.texts(css(".at-risk small")) == listed.map(it => home.whereabouts(it))
     expect tab.texts(css("dialog h2")) == [
       match at_risk.size {
-        0 => "Ready to grow?"
+        0 if missed.is_empty() => "Ready to grow?"
+        0 => "Wait! You'll miss a toy"
         1 => "Wait! You'll outgrow 1 keepsake"
         else => "Wait! You'll outgrow {at_risk.size} keepsakes"
       },
     ]
     expect tab.has_text(css("dialog p"), match at_risk.size {
-      0 => "You won't outgrow anything"
+      0 if missed.is_empty() => "You won't outgrow anything"
+      0 => "each toy is only out for one week:"
       1 => "too big ever to reach this again:"
       else => "too big ever to reach these again:"
     })
 
-    tab.click(if at_risk.is_empty() { "Sleep and grow" } else { "Sleep anyway" })
+    tab.click(if listed.is_empty() { "Sleep and grow" } else { "Sleep anyway" })
     wait(2400ms)
     tab.click("Get up")
     expect age_shown(tab) == "{age.weeks + 1} weeks old"
   }
 }
 
-// No house has a longer warning than house 3's five keepsakes at ten weeks.
+// No house has a longer warning than house 3's five keepsakes and the rope at ten weeks.
 test "on a phone, the whole of the longest warning is in sight along with its buttons" {
   set_time_limit(2m)
   tab = visit(:ten, nowhere, north, house: 3)
@@ -132,7 +141,7 @@ test "on a phone, the whole of the longest warning is in sight along with its bu
   frame = tab.bounding_box(role(:dialog))
   expect 0.0 <= frame.y <= F64(height) - frame.height
   boxes = tab.bounding_boxes(css("dialog :is(h2, li, footer button)"))
-  expect boxes.size == 1 + 5 + 2
+  expect boxes.size == 1 + 6 + 2
   for box in boxes {
     expect frame.x <= box.x <= frame.x + frame.width - box.width
     expect frame.y <= box.y <= frame.y + frame.height - box.height

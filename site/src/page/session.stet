@@ -28,7 +28,7 @@ pub type Screen =
   | album
   | ending
   | moving
-  | bedtime(last_chances: List<Keepsake>)
+  | bedtime(last_chances: List<Treasure>)
   | night
   | morning(before: Age, was_carried: Bool)
 
@@ -251,7 +251,7 @@ pub fn get_sleepy() {
 }
 
 // app.stet has the claims about when this may be called.
-pub fn grow(warned_of: [Keepsake]) -> Night { @game.sleep(warned_of) }
+pub fn grow(warned_of: [Treasure]) -> Night { @game.sleep(warned_of) }
 
 pub action go_to_sleep() {
   skip if running

@@ -2,6 +2,8 @@
 import test_tabs { BrowserTab, css, open_tab, wait }
 import ../home/home { build }
 import ../rules/age { Age }
+import ../rules/cushion { Cushion }
+import ../rules/keepsake { Keepsake }
 import ../rules/samples { at }
 import ../rules/toy { Toy }
 import ../visits { hold, north, open_saved, place, saved_spots, sleep_till_morning, visit }
@@ -71,4 +73,23 @@ test "the ball is drawn at nine weeks only, and until it's found" {
   set_time_limit(2m)
   expect Age.all[..3].map(age => shows_ball(age, [])) == [false, true, false]
   expect not shows_ball(:nine, [:ball])
+}
+
+test "bedtime warns of the ball alongside the keepsakes, wherever the cushion is" {
+  cushion = each(Cushion.carried, :lying(at(12, 16)), :lying(at(5, 23)), :lying(at(20, 25)))
+  tab = visit(:nine, at(21, 22), north, cushion: cushion)
+  tab.click("Sleep")
+  expect tab.texts(css(".at-risk strong"))
+    == ["Some popcorn", "A crumb of cheese", "The ball will be put away"]
+  expect tab.texts(css(".at-risk small"))[2] == "On the footstool (living room)"
+}
+
+test "with only the ball left, bedtime warns of that alone, and looking on goes back to its clue" {
+  house = build(27).house
+  found = Keepsake.all.filter(it => house.is_open(:nine, house.spot_of(it)))
+  tab = visit(:nine, at(21, 22), north, found: found)
+  tab.click("Sleep")
+  expect tab.texts(css(".at-risk strong")) == ["The ball will be put away"]
+  tab.click("Keep looking")
+  expect tab.texts(css(".hint p")) == ["Somebody left the ball in the living room, 9 in up."]
 }

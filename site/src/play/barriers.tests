@@ -2,7 +2,6 @@ import ../home/furniture { Kind }
 import ../home/home { build, first_of }
 import ../home/places { spot_in }
 import ../rules/cushion { Cushion }
-import ../rules/keepsake { Keepsake }
 import ../rules/samples { at }
 import ../rules/survey { survey }
 
@@ -11,7 +10,7 @@ fn bump_into(kind: Kind, age: Age) -> List<Text> {
   home = build(27)
   frame = first_of(home.pieces, kind).frame
   var game = Game(home.playground)
-  while game.age != age { _ = game.sleep(Keepsake.all) }
+  while game.age != age { _ = game.sleep(game.last_chances()) }
   layout = game.layout
   in_front = spot_in(frame.part(1, frame.deep, 1, 1).area(), :low)
   for spot in survey(layout, age, in_front).way_from(layout, age, game.spot) { _ = game.step(spot) }

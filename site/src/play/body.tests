@@ -9,7 +9,7 @@ import ./ground { legs_of, spots_beside }
 
 fn grown(take playground: Frozen<Playground>, age: Age) -> Game {
   var game = Game(playground)
-  while game.age != age { _ = game.sleep(Keepsake.all) }
+  while game.age != age { _ = game.sleep(game.last_chances()) }
   game
 }
 

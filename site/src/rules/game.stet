@@ -280,7 +280,7 @@ pub fn Game.prospect(self, keepsake: Keepsake) -> Prospect {
 
   // The harm: the player is never told to give up on a keepsake that can still be had, or to wait
   // for one that can't.
-  claim (result == :outgrown) == not can_still_have(self, keepsake)
+  claim (result == :outgrown) == not can_still_have(self, :keepsake(keepsake))
 
   // Nor is the player hurried, unless a week is coming in which the keepsake is out of reach.
   claim if result == :last_chance {
@@ -297,26 +297,42 @@ pub fn Game.prospect(self, keepsake: Keepsake) -> Prospect {
   }
 }
 
-// Whether the keepsake is found, or the puppy can get to it this week or in one that's to come.
-spec fn can_still_have(game: Game, keepsake: Keepsake) -> Bool {
-  house = game.house
-  game.finds.has(keepsake) or any age: Age {
-    age.weeks >= game.age.weeks
-      and can_walk(house.layout, age, house.basket, house.spot_of(keepsake))
+// Whether it's found, or the puppy can get to it this week or in one that's to come, with the
+// cushion or without.
+spec fn can_still_have(game: Game, treasure: Treasure) -> Bool {
+  spot = game.playground.hiding_spot(treasure)
+  match treasure {
+    :keepsake(keepsake) => game.finds.has(keepsake) or any age: Age {
+      age.weeks >= game.age.weeks and can_get_to(game.playground, age, spot)
+    }
+    :toy(toy) => game.toys.has(toy)
+      or (toy.age.weeks >= game.age.weeks and can_get_to(game.playground, toy.age, spot))
   }
 }
 
-// The unfound keepsakes that the puppy would outgrow by sleeping now.
-pub fn Game.last_chances(self) -> List<Keepsake> {
+spec fn can_get_to(playground: Playground, age: Age, spot: Spot) -> Bool {
+  playground.climbs.house.is_open(age, spot) or playground.climbs.needs_cushion(age, spot)
+}
+
+// What sleeping now would lose: the unfound keepsakes that the puppy would outgrow, and an unfound
+// toy. Where the cushion is makes no difference.
+pub fn Game.last_chances(self) -> List<Treasure> {
+  claim every toy: Toy {
+    result.has(:toy(toy)) == (toy.age == @age and not @toys.has(toy))
+  }
+
   claim every keepsake: Keepsake {
-    result.has(keepsake)
+    result.has(:keepsake(keepsake))
       == (@age != :fourteen
         and not @finds.has(keepsake)
         and @house.is_open(@age, @house.spot_of(keepsake))
         and not @house.is_open_after(@age, @house.spot_of(keepsake)))
   }
 
-  Keepsake.all.filter(keepsake => @prospect(keepsake) == :last_chance)
+  treasures(
+    Keepsake.all.filter(keepsake => @prospect(keepsake) == :last_chance),
+    Toy.all.filter(toy => @toy_out() == toy),
+  )
 }
 
 // The unfound keepsakes that the puppy can walk to this week, with the cushion out of its way.
@@ -331,13 +347,13 @@ pub fn Game.within_reach(self) -> List<Keepsake> {
 
 pub type Night = woke_in_place | woke_in_basket | needs_warning | fully_grown
 
-// Grows by a week, but only if `warned_of` has every keepsake that this would put out of reach for
+// Grows by a week, but only if `warned_of` has everything that this would put out of reach for
 // good. A puppy that would wake up cut off from its basket is carried there in the night.
-pub fn Game.sleep(edit self, warned_of: [Keepsake]) -> Night {
+pub fn Game.sleep(edit self, warned_of: [Treasure]) -> Night {
   spec slept = result is :woke_in_place | :woke_in_basket
   claim slept
     == (old @age != :fourteen
-      and every keepsake in (old self).last_chances() { warned_of.has(keepsake) })
+      and every treasure in (old self).last_chances() { warned_of.has(treasure) })
   claim if slept { @age.weeks == old @age.weeks + 1 } else { identical(self, old self) }
   claim identical(@finds, old @finds) and identical(@playground, old @playground)
   claim if slept { is_settled(self, old @spot) }
@@ -352,14 +368,14 @@ pub fn Game.sleep(edit self, warned_of: [Keepsake]) -> Night {
   claim (result == :fully_grown) == (old @age == :fourteen)
 
   // The harm: nothing is ever lost without a warning.
-  claim every keepsake: Keepsake {
-    if can_still_have(old self, keepsake) and not warned_of.has(keepsake) {
-      can_still_have(self, keepsake)
+  claim every treasure: Treasure {
+    if can_still_have(old self, treasure) and not warned_of.has(treasure) {
+      can_still_have(self, treasure)
     }
   }
 
   next = @age.next() else return :fully_grown
-  if not @last_chances().all(keepsake => warned_of.has(keepsake)) { return :needs_warning }
+  if not @last_chances().all(treasure => warned_of.has(treasure)) { return :needs_warning }
   dozed_at = @spot
   cushion: Cushion = if @cushion == :not_yet { :lying(@playground.climbs.start) } else { @cushion }
   self = settle(@playground, next, dozed_at, cushion, @finds, @toys)

@@ -44,10 +44,10 @@ test "a game that's resumed on a keepsake finds it then, unless it was found bef
 
 test "the puppy can't outgrow the sock without a warning about that sock" {
   var game = small_game()
-  expect game.last_chances() == [:red_sock]
+  expect game.last_chances() == [:keepsake(:red_sock)]
   expect game.sleep([]) == :needs_warning
-  expect game.sleep([:toast]) == :needs_warning and game.age == :eight
-  expect game.sleep([:red_sock]) == :woke_in_place and game.age == :nine
+  expect game.sleep([:keepsake(:toast)]) == :needs_warning and game.age == :eight
+  expect game.sleep([:keepsake(:red_sock)]) == :woke_in_place and game.age == :nine
   expect game.prospect(:red_sock) == :outgrown
 }
 
@@ -60,23 +60,26 @@ test "a puppy that falls asleep under the dresser wakes up in its basket, with t
 
 test "a puppy that would still fit, but be cut off, is carried to its basket too" {
   var game = small_game()
-  _ = game.sleep([:red_sock])
+  _ = game.sleep([:keepsake(:red_sock)])
   expect game.step(here(0, 1)) and game.step(here(1, 1)) and game.step(here(2, 1))
-  expect game.sleep([]) == :woke_in_basket
+  expect game.sleep([:toy(:ball)]) == :woke_in_basket
 }
 
 test "there's no warning about a keepsake that comes back into reach" {
   var game = small_game()
-  _ = game.sleep([:red_sock])
+  _ = game.sleep([:keepsake(:red_sock)])
   expect game.prospect(:toast) == :in_reach
-  expect game.sleep([]) == :woke_in_place
+  expect game.sleep([:toy(:ball)]) == :woke_in_place
   expect game.prospect(:toast) == :later(:thirteen) and not game.within_reach().has(:toast)
 }
 
 test "growing stops at fourteen weeks" {
   var game = small_game()
-  for _ in 0..6 { expect game.sleep([:red_sock]) == :woke_in_place }
-  expect game.sleep(Keepsake.all) == :fully_grown and game.age == :fourteen
+  for _ in 0..6 {
+    expect game.sleep(treasures([:red_sock], Toy.all)) == :woke_in_place
+  }
+
+  expect game.sleep(treasures(Keepsake.all, Toy.all)) == :fully_grown and game.age == :fourteen
 }
 
 fn small_game_at(age: Age, spot: Spot, cushion: Cushion) -> Game {
@@ -88,7 +91,7 @@ fn small_game_at(age: Age, spot: Spot, cushion: Cushion) -> Game {
 test "there's no cushion until the first morning, and then it's beside the basket" {
   var game = small_game()
   expect game.cushion == :not_yet and game.step(at(0, 2)) and not game.move_cushion()
-  expect game.sleep([:red_sock]) == :woke_in_place and game.is_on_cushion()
+  expect game.sleep([:keepsake(:red_sock)]) == :woke_in_place and game.is_on_cushion()
 }
 
 test "the cushion is picked up from on top of it, and only put down on open floor" {
@@ -106,7 +109,7 @@ test "the cushion is picked up from on top of it, and only put down on open floo
 test "a puppy is only ever on the sofa at twelve weeks with the cushion there to get down by" {
   seat = here(1, 1, layer: :high)
   var game = small_game_at(:twelve, seat, :lying(here(0, 1)))
-  expect game.sleep(Keepsake.all) == :woke_in_place and game.cushion == :lying(here(0, 1))
+  expect game.sleep(game.last_chances()) == :woke_in_place and game.cushion == :lying(here(0, 1))
   for cushion in [Cushion.carried, Cushion.lying(at(0, 2))] {
     expect Game.resume(game.playground, :twelve, seat, Map(), cushion: cushion).spot == here(0, 0)
   }
@@ -114,7 +117,7 @@ test "a puppy is only ever on the sofa at twelve weeks with the cushion there to
 
 test "a puppy that's carried to its basket still has the cushion in its mouth" {
   var game = small_game_at(:nine, here(1, 1), :carried)
-  expect game.sleep(Keepsake.all) == :woke_in_basket and game.cushion == :carried
+  expect game.sleep(game.last_chances()) == :woke_in_basket and game.cushion == :carried
 }
 
 test "a save can't put the puppy in a gap that the cushion in its mouth wouldn't fit" {
@@ -143,6 +146,14 @@ test "a toy is found by standing on it in its own week" {
 
 test "a toy is found by waking on it, but not by a save that has no way up to it" {
   var game = small_game_at(:nine, at(1, 0), :lying(at(1, 1)))
-  expect game.sleep(Keepsake.all) == :woke_in_place and game.toys == Set.of([Toy.ball, Toy.rope])
+  expect game.sleep(game.last_chances()) == :woke_in_place
+    and game.toys == Set.of([Toy.ball, Toy.rope])
   expect Game.resume(game.playground, :ten, at(1, 0), Map(), cushion: :carried).toys.size == 0
+}
+
+test "a toy isn't put away without a warning about that toy, wherever the cushion is" {
+  var game = small_game_at(:nine, here(0, 0), each(Cushion.carried, :lying(at(1, 1))))
+  expect game.last_chances() == [:toy(:ball)]
+  expect game.sleep(treasures(Keepsake.all, [:rope])) == :needs_warning
+  expect game.sleep([:toy(:ball)]) == :woke_in_place and game.toy_out() == :rope
 }
