@@ -247,6 +247,7 @@ dialog.welcome::backdrop { background: none }
   padding: 0;
   list-style: none;
 }
+.hoard:empty { display: none }
 .hoard li { margin: 0 }
 .hoard .figure { display: block; width: 100%; max-width: 48px; height: auto }
 
@@ -395,6 +396,8 @@ dialog.album {
 
 .shelf { display: grid; grid-template-columns: repeat(auto-fit, minmax(15rem, 1fr)); gap: 16px }
 .shelf .keepsakes { gap: 6px; margin: 0 }
+.shelf .toys { grid-column: 1 / -1 }
+.shelf .toys ul { grid-template-columns: repeat(auto-fill, minmax(15rem, 1fr)); column-gap: 16px }
 .shelf li { min-height: 84px; line-height: 1.3 }
 .shelf .unfound { background: none; outline: 2px dashed #e2d1b3; outline-offset: -2px }
 .shelf .unfound .figure { filter: grayscale(1); opacity: 0.3 }

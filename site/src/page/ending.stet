@@ -2,6 +2,8 @@
 import widgets/dialog
 import ../home/home { HouseNumber }
 import ../rules/keepsake { Keepsake }
+import ../rules/toy { Toy }
+import ../rules/treasure { Treasure, treasures }
 import ./pictures { GrowthChart, TreasurePicture }
 import ./session
 
@@ -25,14 +27,9 @@ pub view Ending() {
           "You can still reach {session.within_reach.size}."
         }
       </p>
-      <ul class="hoard">
-        for keepsake in session.found key keepsake {
-          <li title={keepsake.title}>
-            <TreasurePicture treasure={:keepsake(keepsake)}/>
-            <span class="sr-only">{keepsake.title}</span>
-          </li>
-        }
-      </ul>
+      <Hoard found={treasures(session.found, [])}/>
+      <p class="toys-found">"You found {session.toys.size} of {Toy.all.size} toys."</p>
+      <Hoard found={treasures([], session.toys)}/>
       <footer>
         <button on.click={session.show(:exploring)}>"Keep exploring"</button>
         <button on.click={session.show(:moving)}>"Another house"</button>
@@ -42,18 +39,30 @@ pub view Ending() {
   </dialog.Dialog>
 }
 
+view Hoard(found: List<Treasure>) {
+  <ul class="hoard">
+    for treasure in found key treasure {
+      <li title={treasure.title()}>
+        <TreasurePicture treasure={treasure}/><span class="sr-only">{treasure.title()}</span>
+      </li>
+    }
+  </ul>
+}
+
 pub view Moving() {
   // It starts blank, so that a stray click or Enter can't throw a game away.
   var number: HouseNumber? = none
+
+  live left_behind = [(session.found.size, "keepsake"), (session.toys.size, "toy")]
+    .filter(((count, _)) => count > 0)
+    .map(((count, noun)) => count.with_noun(noun, "{noun}s"))
 
   <dialog.Dialog class="warning" aria-label="Another house" on.close={session.show(:exploring)}>
     <h2>"Another house"</h2>
     <form on.submit={if @number is some(chosen) { session.move_to(chosen) }}>
       <p>
         "You'll start again at eight weeks old"
-        if not session.found.is_empty() {
-          ", and leave behind {session.found.size.with_noun("keepsake", "keepsakes")}"
-        }
+        if not @left_behind.is_empty() { ", and leave behind {@left_behind.join(" and ")}" }
         ". This is house No. {session.home.number}."
       </p>
       <div class="row number-row">

@@ -24,6 +24,19 @@ test "the ending counts what was found, what was outgrown and what's still in re
   expect age_shown(tab) == "14 weeks old"
 }
 
+test "the ending counts the toys apart from the keepsakes, and moving house leaves them behind" {
+  tab = visit(:fourteen, at(21, 22), north, found: [:toast], toys: [:bone, :ball])
+  tab.click("Finish")
+  expect tab.has_text(css(".summary"), "You found 1 of 21 keepsakes.")
+  expect tab.texts(css(".toys-found")) == ["You found 2 of 5 toys."]
+  expect tab.texts(css(".hoard li")) == ["A corner of toast", "The ball", "The bone"]
+  tab.click("Another house")
+  expect tab.has_text(role(:dialog), "leave behind 1 keepsake and 2 toys. ")
+  tab.type("House number", "3")
+  tab.click("Move in")
+  expect tab.texts(css(".tally li"))[3] == "Toys: 0/5" and not tab.is_visible("Pick up the cushion")
+}
+
 test "moving house needs a real number, and then starts again" {
   tab = visit(:fourteen, at(21, 22), north, found: [:red_sock, :toast])
   tab.click("Finish")

@@ -93,3 +93,42 @@ test "with only the ball left, bedtime warns of that alone, and looking on goes 
   tab.click("Keep looking")
   expect tab.texts(css(".hint p")) == ["Somebody left the ball in the living room, 9 in up."]
 }
+
+fn toys_on_shelf(tab: BrowserTab) -> List<Text> {
+  tab.press("m")
+  tab.click("Keepsakes")
+  tab.texts(css(".shelf .toys :is(h3, .prospect)"))
+}
+
+test "the shelf says how each toy stands" {
+  tab = visit(:eleven, at(21, 22), north, toys: [:rope])
+  expect toys_on_shelf(tab) == [
+    "Toys: 1 of 5",
+    "Put away",
+    "Found at 10 weeks",
+    "Last chance this week",
+    "Wait until 12 weeks",
+    "Wait until 13 weeks",
+  ]
+  expect tab.is_visible("Somebody left the rubber duck in the hall, 13 in up.")
+}
+
+test "a ball that's slept past is put away" {
+  tab = visit(:nine, at(21, 22), north)
+  sleep_till_morning(tab)
+  tab.click("Get up")
+  expect toys_on_shelf(tab)[1] == "Put away"
+}
+
+test "a save from before the cushion opens with its finds, and with earlier weeks' toys put away" {
+  tab = open_saved(
+    `{"outing": {"house": 27, "age": "twelve", "spot": 1890, "heading": 0, `
+      + `"finds": [{"keepsake": "red_sock", "age": "eight"}]}, "is_stand_in": false}`
+  )
+  expect tab.texts(css(".tally li"))
+    == ["Socks: 1/7", "Crumbs: 0/7", "Warm spots: 0/7", "Toys: 0/5"]
+  expect toys_on_shelf(tab)[1..5] == ["Put away", "Put away", "Put away", "Last chance this week"]
+  tab.press("escape")
+  hold(tab, "up", 200ms)
+  expect saved_spots(tab) == (at(22, 22), :lying(at(20, 25)))
+}

@@ -297,6 +297,18 @@ pub fn Game.prospect(self, keepsake: Keepsake) -> Prospect {
   }
 }
 
+// A toy has just the one chance, and after that it's put away.
+pub fn Game.toy_prospect(self, toy: Toy) -> Prospect {
+  claim (result == :found(toy.age)) == @toys.has(toy)
+  claim (result == :last_chance) == (@toy_out() == toy)
+  claim (result == :later(toy.age)) == (not @toys.has(toy) and toy.age.weeks > @age.weeks)
+  claim (result == :outgrown) == not can_still_have(self, :toy(toy))
+
+  if @toys.has(toy) { return :found(toy.age) }
+  if toy.age == @age { return :last_chance }
+  if toy.age.weeks > @age.weeks { :later(toy.age) } else { :outgrown }
+}
+
 // Whether it's found, or the puppy can get to it this week or in one that's to come, with the
 // cushion or without.
 spec fn can_still_have(game: Game, treasure: Treasure) -> Bool {
