@@ -370,6 +370,15 @@ dialog.album {
 }
 .plan-key { --gap: 12px; font-size: 0.9rem }
 .plan-key p { margin: 0; color: var(--soft-ink) }
+.dots-key i {
+  display: inline-block;
+  width: 10px;
+  height: 10px;
+  margin-right: 6px;
+  border: 1.5px solid var(--ink);
+  border-radius: 50%;
+  background: #3fb0a8;
+}
 .plan-key .segmented button { flex: 1 }
 .weeks { display: grid; grid-template-columns: 1fr 1fr; gap: 4px }
 .weeks button {
@@ -386,7 +395,7 @@ dialog.album {
 .pointed {
   display: grid;
   align-content: center;
-  min-height: 92px;
+  min-height: 108px;
   padding: 8px 12px;
   border: 2px dashed #d9c5a3;
   border-radius: var(--radius);
@@ -394,10 +403,14 @@ dialog.album {
 
 /* The album's other pages */
 
-.shelf { display: grid; grid-template-columns: repeat(auto-fit, minmax(15rem, 1fr)); gap: 16px }
+.shelf, .shelf .toys ul {
+  display: grid;
+  grid-template-columns: repeat(auto-fit, minmax(max(15rem, 30%), 1fr));
+}
+.shelf { gap: 16px }
 .shelf .keepsakes { gap: 6px; margin: 0 }
 .shelf .toys { grid-column: 1 / -1 }
-.shelf .toys ul { grid-template-columns: repeat(auto-fill, minmax(15rem, 1fr)); column-gap: 16px }
+.shelf .toys ul { column-gap: 16px }
 .shelf li { min-height: 84px; line-height: 1.3 }
 .shelf .unfound { background: none; outline: 2px dashed #e2d1b3; outline-offset: -2px }
 .shelf .unfound .figure { filter: grayscale(1); opacity: 0.3 }
@@ -445,7 +458,7 @@ dialog.album {
   .album > header [role=tablist] { order: 1; width: 100% }
   .plan-page { grid-template-columns: minmax(0, 1fr); gap: 12px }
   .weeks { grid-template-columns: repeat(auto-fit, minmax(6.6rem, 1fr)) }
-  .pointed { order: -1; min-height: 80px }
+  .pointed { order: -1 }
 }
 
 @media (max-height: 560px) {

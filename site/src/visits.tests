@@ -35,7 +35,9 @@ pub fn visit(
   toys: [Toy] = [],
 ) -> BrowserTab {
   finds = found.map(keepsake => Find { keepsake, age: :eight })
-  open_saved(json.encode(Saved { outing: Outing { house, age, spot, heading, finds, cushion, toys } }))
+  open_saved(json.encode(Saved {
+    outing: Outing { house, age, spot, heading, finds, cushion, toys },
+  }))
 }
 
 // The tab is muted, since a test that makes a sound has to run in Chromium, which is slower.

@@ -1,4 +1,5 @@
-// A drawing of each keepsake and toy, and of the cushion. They all fit between -1 and 1, across and down.
+// A drawing of each keepsake and toy, and of the cushion. They all fit between -1 and 1, across and
+// down.
 import browser
 import math { tau }
 import ../rules/keepsake { Keepsake }

@@ -29,6 +29,12 @@ fn expect_good_house(home: Home) {
     expect ages[ages.size - 1].weeks - ages[0].weeks == ages.size - 1
   }
 
+  // The plan has room for two dots on a tile, and words them as a run of weeks.
+  for spot in 0..spot_count {
+    dots = home.playground.climbs.ages_at(spot)
+    expect dots.size <= 1 or (dots.size == 2 and dots[0].next() == dots[1])
+  }
+
   // Every night shuts some place, and every morning brings a new keepsake into reach.
   first_ages = Keepsake.all.map(keepsake => home.house.ages_at(home.house.spot_of(keepsake))[0])
   for age in Age.all {

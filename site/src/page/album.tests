@@ -3,8 +3,10 @@ import ../home/geometry { Area }
 import ../home/home { build }
 import ../plan/sheet { shut_color, week_color }
 import ../rules/age { Age }
+import ../rules/cushion { Cushion }
 import ../rules/keepsake { Keepsake }
 import ../rules/samples { at }
+import ../rules/toy { Toy }
 import ../visits { north, nowhere, visit }
 
 with test_tabs
@@ -34,6 +36,17 @@ fn weeks_on(tab: BrowserTab, column: Int, row: Int) -> List<Int> {
   Age.all.filter(age => seen.has(week_color(age))).map(age => age.weeks)
 }
 
+// The dots are in two corners of a tile, so the stripes are read around a third.
+fn stripes_and_dots(tab: BrowserTab, column: Int, row: Int) -> (List<Int>, List<Int>) {
+  around = List.filled_by(12, i => (min(0.55 + 0.07 * F64(i), 0.9), max(0.07 * F64(i) - 0.3, 0.1)))
+  [stripes, dots] = [around, [(0.22, 0.22), (0.78, 0.78)]].map(points => {
+    seen = points.map(((x, y)) => color_on(tab, plan, F64(column) + x, F64(row) + y))
+    Age.all.filter(age => seen.has(week_color(age))).map(age => age.weeks)
+  }) else panic("there are two")
+
+  (stripes, dots.filter(weeks => not stripes.has(weeks)))
+}
+
 test "the plan has a stripe for each week in which a place can be reached" {
   set_time_limit(2m)
   tab = open_plan()
@@ -42,8 +55,37 @@ test "the plan has a stripe for each week in which a place can be reached" {
   expect weeks_on(tab, 37, 7) == [10, 11]  // Under the bed, which is upstairs.
   expect weeks_on(tab, 21, 20) == []       // The hall is always open, and so is plain.
   tab.click("On top")
-  expect weeks_on(tab, 3, 23) == [13, 14]
-  expect weeks_on(tab, 37, 7) == [14]
+  expect stripes_and_dots(tab, 3, 23) == ([13, 14], [12])
+  expect stripes_and_dots(tab, 37, 7) == ([14], [12, 13])
+}
+
+test "the plan has a dot for each week that needs the cushion, wherever the cushion is" {
+  set_time_limit(3m)
+  tab = visit(:ten, at(21, 22), north, cushion: each(Cushion.carried, :lying(at(12, 16))))
+  for button in ["Keepsake plan", "On top"] { tab.click(button) }
+  expect tab.is_visible("A dot is a week in which only the cushion gets you there.")
+  expect stripes_and_dots(tab, 3, 23) == ([13, 14], [12])
+  expect stripes_and_dots(tab, 32, 19) == ([14], [12, 13])  // The kitchen table.
+  expect stripes_and_dots(tab, 34, 27) == ([10], [])        // The seed tray.
+
+  // The footstool and the bottom stair.
+  expect [12.22, 12.78].map(it => color_on(tab, plan, it, it + 3.0))
+    == [week_color(:nine), week_color(:ten)]
+  expect weeks_on(tab, 18, 19).has(9) and not weeks_on(tab, 18, 18).has(9)
+
+  tab.click("12 weeks")
+  expect stripes_and_dots(tab, 32, 19) == ([], [12])
+}
+
+test "the plan marks the cushion and a toy that's found, and gives away no other toy" {
+  set_time_limit(2m)
+  tab = visit(:eleven, at(21, 22), north, cushion: :lying(at(30, 22)), toys: [:ball])
+  expect color_on(tab, css(".corner .plan-picture canvas"), 30.5, 22.5).starts_with("#c")
+  for button in ["Keepsake plan", "On top"] { tab.click(button) }
+  expect color_on(tab, plan, 30.5, 22.5) == "#c2477f"
+    and color_on(tab, plan, 20.5, 25.5) == "#fffaf0"
+  expect color_on(tab, plan, 12.5, 15.3) == Toy.ball.color
+  expect color_on(tab, plan, 21.5, 12.7) != Toy.duck.color
 }
 
 test "the plan can show one week alone" {
@@ -60,7 +102,11 @@ test "pointing at a place gives its inches and its weeks" {
   expect tab.texts(css(".pointed > *")) == ["Under the sofa", "9 in high", "8 to 9 weeks"]
   tab.focus("On top")
   tab.press("enter")
-  expect tab.texts(css(".pointed > *")) == ["On the sofa", "16 in up", "13 to 14 weeks"]
+  expect tab.texts(css(".pointed > *"))
+    == ["On the sofa", "16 in up", "13 to 14 weeks", "With the cushion: 12 weeks"]
+  tab.point_at(plan, 12.5 * size, 15.5 * size)
+  expect tab.texts(css(".pointed > *"))[2..]
+    == ["11 to 14 weeks", "With the cushion: 9 to 10 weeks"]
 }
 
 test "the table has the inches and the weeks of each place" {

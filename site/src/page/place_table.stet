@@ -1,4 +1,4 @@
-// The album's page that says in words all that the plan says in colors.
+// The album's page that says in words all that the plan says in stripes.
 import fields { Fields }
 import extra/data_table
 import ../home/home { Home }

@@ -3,7 +3,7 @@ import browser
 import icons { Icon }
 import extra/zoomable { Zoomable }
 import ../plan/poster { draw_poster, poster_height, poster_width }
-import ../plan/sheet { Sheet, always_color, describe, week_color }
+import ../plan/sheet { Sheet, always_color, describe, describe_dots, dots_key, week_color }
 import ../rules/age { Age }
 import ../rules/layout { Layer, columns, rows }
 import ./plan_picture { PlanPicture }
@@ -43,6 +43,7 @@ pub view PlanPage() {
       <p>
         "Each place has a stripe for every week in which you can reach it. Plain places are always open."
       </p>
+      <p class="dots-key"><i></i>{dots_key}</p>
       <div class="weeks" role="group" aria-label="Which weeks">
         <button aria-pressed={@week is none} on.click={@week = none}>
           <i style.background-color={always_color}></i>"All weeks"
@@ -60,6 +61,9 @@ pub view PlanPage() {
           <strong>{place.name}</strong>
           <span>{place.fit.describe()}</span>
           <span>{describe(session.home.house.ages_at(spot))}</span>
+          if describe_dots(session.home.playground.climbs.ages_at(spot)) is some(weeks) {
+            <span>{weeks}</span>
+          }
         } else {
           <span>"Point at a place to see its inches."</span>
         }
@@ -76,7 +80,7 @@ fn save_poster() {
   canvas = document.element("canvas#poster")
   canvas.width = poster_width
   canvas.height = poster_height
-  draw_poster(canvas.get_context("2d") else return, session.home, session.age, session.found)
+  draw_poster(canvas.get_context("2d") else return, session.home, session.game)
   picture = await canvas.blob("image/png") else return
   Files.download(File([picture], "house-{session.home.number}.png"))
 }

@@ -1,23 +1,31 @@
 // A sheet of the plan on a canvas, with an arrow where the puppy is.
 import browser
 import ../home/rooms { Room }
-import ../plan/drawing { draw_finds, draw_names, draw_sheet, named_wall, sheet_height, sheet_width }
+import ../plan/drawing { draw_sheet, draw_thumbnail, named_wall, sheet_height, sheet_width }
 import ../plan/sheet { Sheet }
 import ../rules/layout { columns, rows }
+import ../rules/treasure { treasures }
 import ../scene/shapes { tile }
 import ./session
 
-// A thumbnail has only the colors.
+// A thumbnail has only the colors, and the cushion while it's lying still.
 pub view PlanPicture(sheet: Sheet, is_thumbnail: Bool = false, ...div) {
   live scale = if is_thumbnail { 0.5 } else { 2.0 }
-  live marked = if is_thumbnail { [] } else { session.found }
+  live marked = if is_thumbnail { [] } else { treasures(session.found, session.toys) }
+  live cushion = if is_thumbnail and session.cushion == :carried {
+    none
+  } else {
+    session.game.cushion_spot()
+  }
 
   fn paint(canvas: HTMLCanvasElement) {
     pen = canvas.get_context("2d") else return
     pen.scale(@scale, @scale)
-    draw_sheet(pen, session.home, sheet)
-    if not is_thumbnail { draw_names(pen, session.home) }
-    draw_finds(pen, session.home, sheet, @marked)
+    if is_thumbnail {
+      draw_thumbnail(pen, session.home, sheet, @cushion)
+    } else {
+      draw_sheet(pen, session.home, sheet, @marked, @cushion)
+    }
   }
 
   <div class="plan-picture" ...>
@@ -26,7 +34,7 @@ pub view PlanPicture(sheet: Sheet, is_thumbnail: Bool = false, ...div) {
       height={sheet_height * @scale}
       role="img"
       aria-label="A plan of the house"
-      key={(session.home.number, sheet, @marked)}
+      key={(session.home.number, sheet, @marked, @cushion)}
       on.mount={paint(element)}
     ></canvas>
     if not is_thumbnail {

@@ -47,7 +47,9 @@ view Entry(treasure: Treasure) {
         }
       </small>
       if @prospect is :found(_) { <small><em>{treasure.memory()}</em></small> }
-      if treasure is :toy(toy) and @prospect == :last_chance { <small>{session.home.clue(toy)}</small> }
+      if treasure is :toy(toy) and @prospect == :last_chance {
+        <small>{session.home.clue(toy)}</small>
+      }
     </div>
   </li>
 }

@@ -2,12 +2,13 @@
 import browser
 import math { pi }
 import ../art/brush { Pen, dot, ink, placed }
-import ../art/figures { draw_keepsake }
+import ../art/figures { draw_cushion, draw_treasure }
 import ../home/geometry { Area, Frame, Side }
 import ../home/home { Home }
 import ../home/rooms { Room }
 import ../rules/keepsake { Keepsake }
 import ../rules/layout { Spot, column_of, columns, row_of, rows }
+import ../rules/treasure { Treasure }
 import ./sheet { Sheet }
 
 // The size of a tile, and of the whole sheet.
@@ -24,7 +25,22 @@ const paper = "#fffaf0"
 
 const grid = Area { left: 0, top: 0, right: columns, bottom: rows }
 
-pub fn draw_sheet(pen: Pen, home: Home, sheet: Sheet) {
+// A whole sheet, with its names and with all that has been found.
+pub fn draw_sheet(pen: Pen, home: Home, sheet: Sheet, found: [Treasure], cushion: Spot?) {
+  draw_places(pen, home, sheet)
+  draw_dots(pen, home, sheet)
+  draw_finds(pen, home, sheet, found)
+  draw_names(pen, home, found)
+  mark_cushion(pen, cushion else return)
+}
+
+pub fn draw_thumbnail(pen: Pen, home: Home, sheet: Sheet, cushion: Spot?) {
+  draw_places(pen, home, sheet)
+  draw_dots(pen, home, sheet)
+  mark_cushion(pen, cushion else return)
+}
+
+fn draw_places(pen: Pen, home: Home, sheet: Sheet) {
   for room in home.plan.rooms { fill_area(pen, room.area.grown(1), wall_color) }
   for room in home.plan.rooms { fill_area(pen, room.area, furniture_color) }
 
@@ -111,7 +127,7 @@ fn draw_border(pen: Pen, spots: [Spot]) {
 }
 
 // Each room is named on an outside wall, and each large piece of furniture along one row.
-pub fn draw_names(pen: Pen, home: Home) {
+fn draw_names(pen: Pen, home: Home, found: [Treasure]) {
   pen.text_baseline = :middle
   pen.text_align = :center
   pen.fill_style = paper
@@ -127,7 +143,7 @@ pub fn draw_names(pen: Pen, home: Home) {
     }
 
     name = piece.kind.noun.cut(' ').1 else piece.kind.noun
-    row = clear_row(home, piece.frame) else continue
+    row = clear_row(home, piece.frame, found) else continue
     along_back(pen, row, () => draw_label(pen, name, F64(piece.frame.wide) * square - 4.0))
   }
 }
@@ -137,12 +153,15 @@ pub fn named_wall(room: Room) -> Frame {
   room.area.grown(1).from_wall(room.outside.last() else :south)
 }
 
-// The first row of a frame where no keepsake's mark could cover a name.
-fn clear_row(home: Home, frame: Frame) -> Frame? {
+// The first row of a frame where no keepsake's mark could be under a name, and if possible no toy's
+// is. An unfound toy moves no name, which would give it away.
+fn clear_row(home: Home, frame: Frame, found: [Treasure]) -> Frame? {
   spots = Keepsake.all.map(keepsake => home.house.spot_of(keepsake))
+  marked = found.map(treasure => home.playground.hiding_spot(treasure))
   List
     .filled_by(frame.deep, v => frame.part(0, v, frame.wide, 1))
-    .first_where(row => not spots.any(spot => row.area().overlaps(tile_of(spot))))
+    .filter(row => not spots.any(spot => row.area().overlaps(tile_of(spot))))
+    .min_by(row => marked.count(spot => row.area().overlaps(tile_of(spot))))
 }
 
 // Draws from the middle of a frame's back row, turned to run along it.
@@ -165,19 +184,37 @@ fn draw_label(pen: Pen, text: Str, most_width: F64) {
 }
 
 // Marks where each of these was found, if that spot is on this sheet.
-pub fn draw_finds(pen: Pen, home: Home, sheet: Sheet, found: [Keepsake]) {
-  for keepsake in found {
-    spot = home.house.spot_of(keepsake)
+fn draw_finds(pen: Pen, home: Home, sheet: Sheet, found: [Treasure]) {
+  for treasure in found {
+    spot = home.playground.hiding_spot(treasure)
     if sheet.spot_on(home, column_of(spot), row_of(spot)) != spot { continue }
-    placed(
-      pen,
-      (F64(column_of(spot)) + 0.5) * square,
-      (F64(row_of(spot)) + 0.5) * square,
-      9.0,
-      () => {
-        dot(pen, 0.0, 0.0, 1.25, paper)
-        draw_keepsake(pen, keepsake)
-      },
-    )
+    on_tile(pen, spot, 1.0, () => {
+      dot(pen, 0.0, 0.0, 11.25, paper)
+      draw_tile_dots(pen, sheet.dots(home, spot))
+      placed(pen, 0.0, 0.0, 9.0, () => draw_treasure(pen, treasure))
+    })
   }
+}
+
+fn mark_cushion(pen: Pen, spot: Spot) { on_tile(pen, spot, 12.0, () => draw_cushion(pen)) }
+
+fn draw_dots(pen: Pen, home: Home, sheet: Sheet) {
+  for (column, row) in grid.tiles() {
+    spot = sheet.spot_on(home, column, row) else continue
+    colors = sheet.dots(home, spot)
+    if not colors.is_empty() { on_tile(pen, spot, 1.0, () => draw_tile_dots(pen, colors)) }
+  }
+}
+
+// From the middle of a tile. They go in two of its corners, to show beside a name or a find.
+pub fn draw_tile_dots(pen: Pen, colors: [Text]) {
+  for i, color in colors {
+    offset = [-6.8, 6.8][i]
+    dot(pen, offset, offset, 4.8, ink)
+    dot(pen, offset, offset, 3.8, color)
+  }
+}
+
+fn on_tile(pen: Pen, spot: Spot, size: F64, draw: fn()) {
+  placed(pen, (F64(column_of(spot)) + 0.5) * square, (F64(row_of(spot)) + 0.5) * square, size, draw)
 }

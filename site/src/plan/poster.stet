@@ -1,43 +1,51 @@
 // The keepsake plan as a picture to keep: both sheets, their key, and all that was found.
 import browser
 import ../art/brush { Pen, dot, ink, placed }
-import ../art/figures { draw_keepsake }
+import ../art/figures { draw_cushion, draw_treasure }
 import ../home/home { Home }
 import ../rules/age { Age }
+import ../rules/game { Game }
 import ../rules/keepsake { Keepsake }
 import ../rules/layout { Layer }
-import ./drawing { draw_finds, draw_names, draw_sheet, sheet_height, sheet_width }
-import ./sheet { Sheet, always_color, week_color }
+import ../rules/toy { Toy }
+import ../rules/treasure { Treasure, treasures }
+import ./drawing { draw_sheet, draw_tile_dots, sheet_height, sheet_width }
+import ./sheet { Sheet, always_color, dots_key, week_color }
 
 const margin = 70.0
 const sheets_top = 230.0
 pub const poster_width = 2.0 * sheet_width + 3.0 * margin
-pub const poster_height = sheets_top + sheet_height + 250.0
+pub const poster_height = sheets_top + sheet_height + 400.0
 
-pub fn draw_poster(pen: Pen, home: Home, age: Age, found: [Keepsake]) {
+pub fn draw_poster(pen: Pen, home: Home, game: Game) {
+  (found, toys) = (game.finds.keys(), Toy.all.filter(toy => game.toys.has(toy)))
   pen.fill_style = "#f9eed8"
   pen.fill_rect(0, 0, poster_width, poster_height)
   write(pen, "The House at Puppy Height", poster_width / 2.0, 76.0, "bold 64px")
-  write(pen, summary(home, age, found), poster_width / 2.0, 138.0, "italic 30px")
+  write(pen, summary(home, game.age, found, toys), poster_width / 2.0, 138.0, "italic 30px")
   for layer in Layer.all {
     sheet = Sheet { layer }
     placed(pen, margin + F64(Int(layer)) * (sheet_width + margin), sheets_top, 1.0, () => {
       write(pen, heading(layer), sheet_width / 2.0, -28.0, "bold 30px")
-      draw_sheet(pen, home, sheet)
-      draw_names(pen, home)
-      draw_finds(pen, home, sheet, found)
+      draw_sheet(pen, home, sheet, treasures(found, toys), game.cushion_spot())
     })
   }
 
   draw_key(pen, sheets_top + sheet_height + 56.0)
-  for i, keepsake in found {
+  draw_cushion_key(pen, sheets_top + sheet_height + 116.0)
+  draw_row(pen, treasures(found, []), poster_height - 190.0)
+  draw_row(pen, treasures([], toys), poster_height - 90.0)
+}
+
+fn draw_row(pen: Pen, found: [Treasure], y: F64) {
+  for i, treasure in found {
     x = poster_width / 2.0 + (F64(i) - F64(found.size - 1) / 2.0) * 98.0
-    placed(pen, x, poster_height - 100.0, 38.0, () => draw_keepsake(pen, keepsake))
+    placed(pen, x, y, 38.0, () => draw_treasure(pen, treasure))
   }
 }
 
-fn summary(home: Home, age: Age, found: [Keepsake]) -> Text {
-  tally = "{found.size} of {Keepsake.all.size} keepsakes"
+fn summary(home: Home, age: Age, found: [Keepsake], toys: [Toy]) -> Text {
+  tally = "{found.size} of {Keepsake.all.size} keepsakes and {toys.size} of {Toy.all.size} toys"
   "House No. {home.number}, at {age.weeks} weeks old, with {tally}"
 }
 
@@ -56,6 +64,16 @@ fn draw_key(pen: Pen, y: F64) {
     dot(pen, x - 74.0, y, 15.0, age.map(it => week_color(it)) else always_color)
     write(pen, key_label(age), x + 8.0, y, "26px")
   }
+}
+
+fn draw_cushion_key(pen: Pen, y: F64) {
+  middle = poster_width / 2.0
+  placed(pen, middle - 540.0, y, 1.5, () => draw_tile_dots(pen, [
+    week_color(:nine), week_color(:ten),
+  ]))
+  write(pen, dots_key, middle - 150.0, y, "26px")
+  placed(pen, middle + 350.0, y, 18.0, () => draw_cushion(pen))
+  write(pen, "The cushion", middle + 460.0, y, "26px")
 }
 
 fn write(pen: Pen, text: Str, x: F64, y: F64, style: Str) {

@@ -13,8 +13,9 @@ with test_tabs
 const week_colors = [0xe2574c, 0xf0923b, 0xf2cf4a, 0x7fbf5f, 0x3fb0a8, 0x4d84d0, 0x9468c4]
 const paper = 0xfffaf0
 
-fn saved_picture(number: HouseNumber, found: [Keepsake] = []) -> Picture {
-  tab = visit(:eight, nowhere, north, found: found, house: number)
+fn saved_picture(number: HouseNumber, found: [Keepsake] = [], toys: [Toy] = []) -> Picture {
+  age: Age = if toys.is_empty() { :eight } else { :fourteen }
+  tab = visit(age, nowhere, north, found: found, house: number, toys: toys)
   tab.click("Keepsake plan")
   tab.click("Save as a picture")
   expect becomes_true(5s, () => tab.downloads().size == 1)
@@ -56,7 +57,7 @@ test "every tile of the saved picture has the colors of just the weeks in which 
   set_time_limit(5m)
   number = each(3, 500, 999)
   (home, picture) = (build(number), saved_picture(number))
-  expect (picture.width, picture.height) == (2226, 1248)
+  expect (picture.width, picture.height) == (2226, 1398)
   for layer in Layer.all {
     var floor_weeks = Map<Spot, Set<Age>>()
     for row in 0..rows {
@@ -72,7 +73,9 @@ test "every tile of the saved picture has the colors of just the weeks in which 
         if ages.size == 7 {
           expect bright == [] and colors.has(paper)
         } else if home.place_at(spot)?.fit != :roomy {
-          expect (column, row, bright) == (column, row, ages)
+          dots = home.playground.climbs.ages_at(spot)
+          weeks = Age.all.filter(age => ages.has(age) or dots.has(age))
+          expect (column, row, bright) == (column, row, weeks)
         } else {
           // A floor's stripes are too broad for one tile to have them all.
           pale = Age.all.filter(age => colors.any(seen => is_tint_of(seen, week_colors[Int(age)])))
@@ -97,14 +100,31 @@ test "the saved picture has a key to its colors, and shows what was found and no
   (cheese, red_sock, garden_sock) = (0xf5c542, 0xd9483b, 0x5f9a4c)
   expect colors_on(picture, :low, 26, 15).has(cheese)
   expect colors_on(picture, :low, 24, 18).has(red_sock)
-  expect colors_in(picture, 1026, 1110, 76, 76).has(cheese)
-  expect colors_in(picture, 1124, 1110, 76, 76).has(red_sock)
+  expect colors_in(picture, 1026, 1170, 76, 76).has(cheese)
+  expect colors_in(picture, 1124, 1170, 76, 76).has(red_sock)
   expect not colors_in(picture, 0, 0, picture.width, picture.height).has(garden_sock)
 }
 
+test "the saved picture explains its dots, and has the cushion and just the toys that were found" {
+  set_time_limit(3m)
+  picture = saved_picture(27, found: [:cheese], toys: [:ball])
+  (ball, duck, cushion) = (0xb5d334, 0xffd83d, 0xc2477f)
+  expect Layer.all.all(layer => colors_on(picture, layer, 20, 25).has(cushion))
+  expect colors_in(picture, 1075, 1270, 76, 76).has(ball)
+  expect not colors_in(picture, 0, 0, picture.width, picture.height).has(duck)
+
+  // The ball's mark doesn't hide the footstool's dots.
+  for color in [ball, week_colors[1], week_colors[2]] {
+    expect colors_on(picture, :high, 12, 15).has(color)
+  }
+
+  expect picture.color_at(563, 1104) == week_colors[1] and picture.color_at(1463, 1114) == cushion
+  expect marks_in(picture, Area { left: 595, top: 1094, right: 1440, bottom: 1134 }).size > 30
+}
+
 test "the saved picture's words are right" {
-  expect summary(build(27), :eight, [:red_sock, :cheese])
-    == "House No. 27, at 8 weeks old, with 2 of 21 keepsakes"
+  expect summary(build(27), :ten, [:red_sock, :cheese], [:rope])
+    == "House No. 27, at 10 weeks old, with 2 of 21 keepsakes and 1 of 5 toys"
   expect (heading(:low), heading(:high)) == ("Underneath", "On top")
   expect Age.all.map(age => key_label(age)).join(", ")
     == "8 weeks, 9 weeks, 10 weeks, 11 weeks, 12 weeks, 13 weeks, 14 weeks"

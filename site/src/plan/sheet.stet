@@ -17,8 +17,11 @@ pub table week_color(age: Age) -> Literal {
 pub const always_color = "#fffaf0"
 pub const shut_color = "#c9bcae"
 
+pub const dots_key = "A dot is a week in which only the cushion gets you there."
+
 // A sofa has a place under it and another on top, and `layer` says which to show. With none, it's
-// whichever is open in the `week`. With no week, the sheet is about them all.
+// whichever is open in the `week`, or else can be with the cushion. With no week, the sheet is
+// about them all.
 pub data Sheet { layer: Layer? = none, week: Age? = none }
 
 pub fn Sheet.spot_on(self, home: Home, column: Int, row: Int) -> Spot? {
@@ -26,10 +29,10 @@ pub fn Sheet.spot_on(self, home: Home, column: Int, row: Int) -> Spot? {
   spots = layers
     .filter_map(layer => spot_at(column, row, layer))
     .filter(spot => home.place_of[spot] is not none)
-  if @layer is none
-      and @week is some(week)
-      and spots.first_where(spot => home.house.is_open(week, spot)) is some(open) {
-    return open
+  if @layer is none and @week is some(week) {
+    return spots.first_where(spot => home.house.is_open(week, spot))
+      else spots.first_where(spot => home.playground.climbs.needs_cushion(week, spot))
+      else spots.first()
   }
 
   spots.first()
@@ -60,6 +63,22 @@ pub fn Sheet.colors(self, home: Home, spot: Spot) -> List<Text> {
   ages.map(age => week_color(age))
 }
 
+// The dots for a spot, which are for the weeks in which only the cushion opens it.
+pub fn Sheet.dots(self, home: Home, spot: Spot) -> List<Text> {
+  claim every age: Age {
+    result.has(week_color(age))
+      == (home.playground.climbs.needs_cushion(age, spot) and (@week is none or @week == age))
+  }
+
+  claim every color in result {
+    any age: Age { color == week_color(age) }
+  }
+
+  home.playground.climbs.ages_at(spot)
+    .filter(age => @week is none or @week == age)
+    .map(age => week_color(age))
+}
+
 // The ages have no gaps between them.
 pub fn describe(ages: [Age]) -> Text {
   match ages {
@@ -67,5 +86,14 @@ pub fn describe(ages: [Age]) -> Text {
     [only] => "Only at {only.weeks} weeks"
     _ if ages.size == Age.all.size => "Every week"
     else => "{ages[0].weeks} to {ages[ages.size - 1].weeks} weeks"
+  }
+}
+
+// These have no gaps between them either.
+pub fn describe_dots(ages: [Age]) -> Text? {
+  match ages {
+    [] => none
+    [only] => "With the cushion: {only.weeks} weeks"
+    else => "With the cushion: {describe(ages)}"
   }
 }

@@ -12,12 +12,13 @@ pub fn hint_for(game: Game) -> Hint {
   claim (result == :in_the_way) == (game.toy_out() is none and game.within_reach().size > 0)
 
   // The harm: a nap is never suggested while there's something that can be had this week.
-  claim (result == :nap) == (game.toy_out() is none and every keepsake: Keepsake {
-    spot = game.house.spot_of(keepsake)
-    game.finds.has(keepsake)
-      or not (game.house.is_open(game.age, spot)
-        or game.playground.climbs.needs_cushion(game.age, spot))
-  })
+  claim (result == :nap)
+    == (game.toy_out() is none and every keepsake: Keepsake {
+      spot = game.house.spot_of(keepsake)
+      game.finds.has(keepsake)
+        or not (game.house.is_open(game.age, spot)
+          or game.playground.climbs.needs_cushion(game.age, spot))
+    })
 
   if game.toy_out() is some(toy) { return :clue(toy) }
   if not game.within_reach().is_empty() { return :in_the_way }

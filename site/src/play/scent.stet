@@ -27,7 +27,9 @@ pub type Scent {
   }
 
 spec fn is_fresh(scent: Scent, game: Game) -> Bool {
-  identical(scent.playground, game.playground) and scent.age == game.age and scent.cushion == game.cushion
+  identical(scent.playground, game.playground)
+    and scent.age == game.age
+    and scent.cushion == game.cushion
 }
 
 spec fn is_within(game: Game, treasure: Treasure, feet: Int) -> Bool {
@@ -65,8 +67,9 @@ pub fn nearest(game: Game, among: [Treasure]) -> Scent? {
     )
   }
 
-  in_reach =
-    among.filter_map(treasure => (treasure, try around.distances[game.playground.hiding_spot(treasure)]))
+  in_reach = among.filter_map(
+    treasure => (treasure, try around.distances[game.playground.hiding_spot(treasure)])
+  )
   (treasure, _) = try in_reach.min_by(it => it.1)
   Scent {
     treasure,

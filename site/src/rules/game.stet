@@ -167,6 +167,15 @@ pub fn Game.step(edit self, to: Spot) -> Bool {
 
 pub fn Game.is_on_cushion(self) -> Bool { @cushion == :lying(@spot) }
 
+// Where the cushion is, even if that's in the puppy's mouth.
+pub fn Game.cushion_spot(self) -> Spot? {
+  match @cushion {
+    :not_yet => none
+    :carried => @spot
+    :lying(perch) => perch
+  }
+}
+
 // Picks the cushion up if the puppy is on it, or puts it down if that's on open floor.
 pub fn Game.move_cushion(edit self) -> Bool {
   claim @cushion == match old @cushion {
