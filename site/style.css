@@ -124,7 +124,7 @@ main.light { color: var(--ink) }
 .tally {
   display: flex;
   justify-content: space-around;
-  gap: 8px;
+  gap: 4px;
   margin: 0;
   padding: 0;
   list-style: none;
@@ -132,7 +132,7 @@ main.light { color: var(--ink) }
   font-weight: 700;
 }
 .tally li { display: flex; align-items: center; gap: 3px; margin: 0 }
-.tally .figure { width: 24px; height: 24px }
+.tally .figure { width: 20px; height: 20px }
 
 .woof {
   position: fixed;
@@ -218,10 +218,10 @@ dialog.illustrated > * { margin: 0 }
 
 dialog.welcome[open] {
   display: grid;
-  grid-template-columns: 190px 1fr 15rem;
+  grid-template-columns: 190px 1fr clamp(15rem, 100vw - 48rem, 19rem);
   gap: 24px;
   align-items: center;
-  width: min(62rem, 100vw - 24px);
+  width: min(66rem, 100vw - 24px);
   max-width: none;
   margin: auto auto var(--edge);
   padding: 20px;
@@ -276,6 +276,7 @@ dialog.welcome::backdrop { background: none }
 .chips li { margin: 0; padding: 2px 10px; border-radius: 99px }
 .opened li { background: #d6ebcf }
 .closed li { background: #f3d9cf }
+.clue { font-weight: 700 }
 .carried { color: var(--soft-ink); font-style: italic }
 
 .night {
@@ -434,10 +435,10 @@ dialog.album {
   .tag h2 { font-size: 1.2rem }
   .sizes { gap: 12px }
   .corner { padding: 4px 6px 6px }
-  .corner button { width: 104px; margin: 0 auto 2px; padding: 2px }
+  .corner button { width: 96px; margin: 0 auto 2px; padding: 2px }
   .corner button > span { display: none }
   .corner .marker { scale: 0.45 }
-  .tally { gap: 5px; font-size: 0.8rem }
+  .tally { display: grid; grid-template-columns: auto auto; gap: 0 5px; font-size: 0.8rem }
   .tally .figure { width: 17px; height: 17px }
   dialog.welcome[open] { grid-template-columns: 1fr; gap: 10px; padding: 16px; font-size: 0.92rem }
   .welcome .growth { display: none }
@@ -451,6 +452,7 @@ dialog.album {
   .buttons.right { flex-direction: column; width: 7.6rem }
   .buttons kbd { display: none }
   .hint { bottom: calc(var(--edge) + 116px); max-width: calc(100vw - 80px) }
+  .hint.raised { bottom: calc(var(--edge) + 166px); max-width: calc(100vw - 16px) }
   dialog.illustrated[open] { grid-template-columns: 1fr; gap: 14px }
   .illustrated .growth { width: 150px; justify-self: center }
   dialog h2 { font-size: 1.35rem }
@@ -466,22 +468,29 @@ dialog.album {
   .barrier, .find { padding: 6px 10px }
   .find .figure { width: 44px; height: 44px }
   .find h3 { font-size: 1.05rem }
+  .hint.raised p { padding: 4px 10px; font-size: 0.85rem; line-height: 1.25 }
+
+  /* A morning's news matters more than its picture. */
+  dialog.illustrated[open]:has(.news) { grid-template-columns: 1fr; padding-block: 12px }
+  .illustrated:has(.news) .growth { display: none }
+  .illustrated:has(.news) .stack { --gap: 6px; font-size: 0.85rem; line-height: 1.25 }
 }
 
 /* A phone on its side */
 @media (max-height: 520px) and (min-width: 560px) {
   .whereabouts { top: var(--edge); width: clamp(14.5rem, 100vw - 24rem, 25rem) }
   .buttons.left, .buttons.right { flex-direction: row; width: auto }
-  .hint { bottom: calc(var(--edge) + 56px) }
+  .hint, .hint.raised { bottom: calc(var(--edge) + 56px) }
   .hint p { padding: 4px 10px; font-size: 0.85rem }
   .illustrated .stack { --gap: 8px }
+  dialog.welcome[open] { align-items: start }
   .welcome .stack:has(.lost) { --gap: 8px; font-size: 0.9rem }
   .welcome .stack:has(.lost) h2 { font-size: 1.4rem }
   dialog.illustrated[open] { grid-template-columns: 150px 1fr; align-items: start }
 }
 
 /* The whole of a warning has to be read before it's answered, so it mustn't need scrolling. */
-@media (max-height: 680px) {
+@media (max-height: 780px) {
   dialog.warning {
     width: min(46rem, 100vw - 16px);
     max-width: none;

@@ -1,7 +1,7 @@
-import test_tabs { becomes_true, css, role, wait }
+import test_tabs { BoundingBox, becomes_true, css, role, wait }
 import ./rules/keepsake { Keepsake }
 import ./rules/samples { at }
-import ./visits { age_shown, east, hold, north, open_saved, visit, west }
+import ./visits { age_shown, east, hold, north, open_saved, sleep_till_morning, visit, west }
 import ./rules/age { Age }
 
 with test_tabs
@@ -43,6 +43,15 @@ test "pressing things at random breaks nothing" {
   open_saved(none).run_random_steps(60)
 }
 
+const over_the_view = css(".tag, .corner, .whereabouts > *, .hint p, .buttons button")
+
+fn expect_apart(boxes: [BoundingBox], width: Int, height: Int) {
+  for box in boxes {
+    expect 0.0 <= box.x <= F64(width) - box.width and 0.0 <= box.y <= F64(height) - box.height
+    expect boxes.count(other => other.overlaps(box)) == 1
+  }
+}
+
 test "on a phone, nothing is off the screen or over anything else" {
   set_time_limit(3m)
   (width, height) = each(phones)
@@ -54,18 +63,42 @@ test "on a phone, nothing is off the screen or over anything else" {
   tab.resize(width, height)
   hold(tab, "up", 1s)
   tab.click("Sniff")
-  boxes = tab.bounding_boxes(css(".tag, .corner, .whereabouts > *, .hint p, .buttons button"))
-  expect boxes.size == 9 + notices
-  for box in boxes {
-    expect 0.0 <= box.x <= F64(width) - box.width and 0.0 <= box.y <= F64(height) - box.height
-    expect boxes.count(other => other.overlaps(box)) == 1
-  }
+  boxes = tab.bounding_boxes(over_the_view)
+  expect boxes.size == 9 + notices + if age == :eight { 0 } else { 1 }
+  expect_apart(boxes, width, height)
 
   tab.click("Keepsake plan")
   for leaf in ["Plan", "Keepsakes", "Every place"] {
     tab.click(leaf)
     expect not tab.overflows_horizontally(css("dialog"))
   }
+}
+
+test "on a phone, a tap moves the cushion, and the clue is clear of the inches and the buttons" {
+  set_time_limit(3m)
+  (width, height) = each(phones[..] + [(900, 600)])
+  tab = visit(:eleven, at(5, 23), west, found: Keepsake.all, cushion: :carried)
+  tab.resize(width, height)
+  tab.tap("Put down the cushion")
+  hold(tab, "up", 1s)
+  expect tab.is_visible("On the sofa: 11 in up, and you can jump 10 in.")
+  expect tab.has_text(css(".hint p"), "Somebody left the rubber duck")
+  expect_apart(tab.bounding_boxes(over_the_view), width, height)
+  tab.tap("Pick up the cushion")
+  expect tab.is_enabled("Put down the cushion")
+  expect_apart(tab.bounding_boxes(over_the_view), width, height)
+}
+
+test "on a phone, the first morning opens with the cushion and the clue in sight" {
+  set_time_limit(3m)
+  (width, height) = each(phones)
+  tab = visit(:eight, at(21, 22), north)
+  tab.resize(width, height)
+  sleep_till_morning(tab)
+  boxes = tab.bounding_boxes(css("dialog :is(h2, .news, footer)"))
+  expect boxes.size == 4
+  expect_apart(boxes, width, height)
+  expect boxes.all(box => box.y <= boxes[3].y)
 }
 
 test "on a phone, the news of a lost save is in sight along with the welcome's buttons" {

@@ -55,7 +55,8 @@ pub view Hud() {
 }
 
 view Hint() {
-  <div class="hint">
+  // On a phone, it has to clear the cushion's button.
+  <div class="hint" class.raised={session.cushion != :not_yet}>
     if session.scent is some(scent) {
       bearing = session.body.bearing_of(session.game, session.way)
       <p class="panel">
