@@ -71,6 +71,7 @@ pub fn nearest(game: Game, among: [Treasure]) -> Scent? {
     treasure => (treasure, try around.distances[game.playground.hiding_spot(treasure)])
   )
   (treasure, _) = try in_reach.min_by(it => it.1)
+  prove game.can_reach(game.playground.hiding_spot(treasure))
   Scent {
     treasure,
     playground: game.playground,

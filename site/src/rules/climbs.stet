@@ -5,7 +5,7 @@ import ./distances { are_distances }
 import ./house { House }
 import ./layout { Layout, Spot, neighbors, obstacle, spot_count }
 import ./survey { Survey, survey }
-import ./walks { can_go_on, can_stay, can_walk, cannot_leave }
+import ./walks { can_go_on, can_stay, can_walk, can_walk_too, cannot_leave }
 
 // Whether something is so of each spot.
 pub type Marks = List<Bool> where it.size == spot_count
@@ -112,12 +112,39 @@ pub fn Climbs.ages_at(self, spot: Spot) -> List<Age> {
   Age.all.filter(age => @needs_cushion(age, spot))
 }
 
+// With the cushion back where it started, all that's open to the puppy alone is still open.
+pub proof fn starts_out_of_the_way(climbs: Climbs, age: Age, goal: Spot) {
+  require age != :eight and climbs.house.is_open(age, goal)
+  claim can_walk_by(climbs.house, age, climbs.start, goal)
+
+  layout = climbs.house.layout
+  changed = with_cushion(layout, :lying(climbs.start))
+  prove blocks_nothing(layout, age, climbs.start)
+  prove every from: Spot {
+    every to: Spot {
+      if layout.can_step(age, from, to) { changed.can_step(age, from, to) }
+    }
+  } by {
+    prove layout.can_step(age, to, from)
+    prove from != climbs.start or can_step_off(layout, age, from, to)
+    prove to != climbs.start or can_step_off(layout, age, to, from)
+  }
+
+  can_walk_too(layout, changed, age, climbs.house.basket, goal)
+}
+
 // Whether the puppy can get between a cushion on `perch` and a spot that's beside it.
 fn can_step_off(layout: Layout, age: Age, perch: Spot, to: Spot) -> Bool {
   obstacle(age, raised(layout.spaces[perch]), layout.spaces[to]) is none
 }
 
 fn blocks_nothing(layout: Layout, age: Age, perch: Spot) -> Bool {
+  claim if result {
+    every to: Spot {
+      if layout.can_step(age, perch, to) { can_step_off(layout, age, perch, to) }
+    }
+  }
+
   neighbors(perch)
     .all(to => not layout.can_step(age, perch, to) or can_step_off(layout, age, perch, to))
 }

@@ -33,9 +33,7 @@ pub type Game {
   // The puppy is always somewhere that it could walk to from its basket, as things stand.
   claim can_walk(@layout, @age, @house.basket, @spot)
   // It never stands on a keepsake that it hasn't found, so there's always a step that finds one.
-  claim every keepsake: Keepsake {
-    if @house.spot_of(keepsake) == @spot { @finds.has(keepsake) }
-  }
+  claim has_all_at(@house, @spot, @finds)
   claim every toy: Toy {
     if toy.age == @age and @playground.spot_of(toy) == @spot { @toys.has(toy) }
   }
@@ -67,6 +65,7 @@ pub proof fn is_never_trapped(game: Game) {
 // Whether the puppy can walk to a spot as things stand.
 pub fn Game.can_reach(self, goal: Spot) -> Bool {
   claim result == can_walk(@layout, @age, @spot, goal)
+  claim result == can_walk(@layout, @age, @house.basket, goal)
 
   // Either walk can be made from the other, by way of the walk between the puppy and its basket.
   prove if @reach.reaches(goal) { can_walk(@layout, @age, @spot, goal) } by {
@@ -137,6 +136,7 @@ fn settle(
   claim identical(result.playground, playground) and result.age == age and result.cushion == cushion
   claim is_settled(result, spot)
   claim has_picked_up(result.house, age, result.spot, finds, result.finds)
+  claim if has_all_at(result.house, result.spot, finds) { identical(result.finds, finds) }
   claim has_picked_up_toy(result, toys)
 
   house = copy playground.climbs.house
@@ -212,11 +212,17 @@ spec fn has_picked_up(
     }
 }
 
+spec fn has_all_at(house: House, spot: Spot, finds: Map<Keepsake, Age>) -> Bool {
+  every keepsake: Keepsake { house.spot_of(keepsake) != spot or finds.has(keepsake) }
+}
+
 fn pick_up(house: House, age: Age, spot: Spot, edit finds: Map<Keepsake, Age>) {
   claim has_picked_up(house, age, spot, old finds, finds)
+  claim if has_all_at(house, spot, old finds) { identical(finds, old finds) }
 
   for at, keepsake in Keepsake.all {
     invariant finds.size >= old finds.size and finds.keys()[..old finds.size] == (old finds).keys()
+    invariant if has_all_at(house, spot, old finds) { identical(finds, old finds) }
     invariant every other: Keepsake {
       is_new = Int(other) < at and house.spot_of(other) == spot and not (old finds).has(other)
       finds.get(other) == if is_new { some(age) } else { (old finds).get(other) }
@@ -318,8 +324,7 @@ pub fn Game.toy_prospect(self, toy: Toy) -> Prospect {
   if toy.age.weeks > @age.weeks { :later(toy.age) } else { :outgrown }
 }
 
-// Whether it's found, or the puppy can get to it this week or in one that's to come, with the
-// cushion or without.
+// Whether it's found, or the puppy can get to it this week or in one that's to come.
 spec fn can_still_have(game: Game, treasure: Treasure) -> Bool {
   spot = game.playground.hiding_spot(treasure)
   match treasure {
@@ -331,7 +336,8 @@ spec fn can_still_have(game: Game, treasure: Treasure) -> Bool {
   }
 }
 
-spec fn can_get_to(playground: Playground, age: Age, spot: Spot) -> Bool {
+// With the cushion or without.
+pub spec fn can_get_to(playground: Playground, age: Age, spot: Spot) -> Bool {
   playground.climbs.house.is_open(age, spot) or playground.climbs.needs_cushion(age, spot)
 }
 

@@ -18,6 +18,13 @@ pub type Playground { pub readonly climbs: Climbs, toy_spots: ToySpots }
 // The cushion may open a keepsake early, but that's never the last chance of it. So the warning
 // about keepsakes can leave the cushion out.
 fn only_hurries_keepsakes(climbs: Climbs) -> Bool {
+  claim result == every keepsake: Keepsake {
+    spot = climbs.house.spot_of(keepsake)
+    every age: Age {
+      if climbs.needs_cushion(age, spot) { climbs.house.is_open_after(age, spot) }
+    }
+  }
+
   Keepsake.all.all(keepsake => {
     spot = climbs.house.spot_of(keepsake)
     Age.all.all(age => not climbs.needs_cushion(age, spot) or climbs.house.is_open_after(age, spot))
