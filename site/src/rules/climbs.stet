@@ -118,19 +118,7 @@ pub proof fn starts_out_of_the_way(climbs: Climbs, age: Age, goal: Spot) {
   claim can_walk_by(climbs.house, age, climbs.start, goal)
 
   layout = climbs.house.layout
-  changed = with_cushion(layout, :lying(climbs.start))
-  prove blocks_nothing(layout, age, climbs.start)
-  prove every from: Spot {
-    every to: Spot {
-      if layout.can_step(age, from, to) { changed.can_step(age, from, to) }
-    }
-  } by {
-    prove layout.can_step(age, to, from)
-    prove from != climbs.start or can_step_off(layout, age, from, to)
-    prove to != climbs.start or can_step_off(layout, age, to, from)
-  }
-
-  can_walk_too(layout, changed, age, climbs.house.basket, goal)
+  can_walk_too(layout, with_cushion(layout, :lying(climbs.start)), age, climbs.house.basket, goal)
 }
 
 // Whether the puppy can get between a cushion on `perch` and a spot that's beside it.
@@ -166,7 +154,6 @@ fn explore(house: House, floor: Marks, age: Age) -> Week? {
   }
 
   for perch in 0..spot_count {
-    invariant goes_all_the_way(house, age, reached)
     invariant every tried in 0..perch {
       not perches[tried] or can_walk_by(house, age, tried, tried)
     }

@@ -59,6 +59,4 @@ pub proof fn carrying_opens_nothing(layout: Layout, age: Age, from: Spot, to: Sp
   claim if can_walk(with_cushion(layout, :carried), age, from, to) {
     can_walk(layout, age, from, to)
   }
-
-  can_walk_too(with_cushion(layout, :carried), layout, age, from, to)
 }

@@ -222,7 +222,6 @@ fn pick_up(house: House, age: Age, spot: Spot, edit finds: Map<Keepsake, Age>) {
 
   for at, keepsake in Keepsake.all {
     invariant finds.size >= old finds.size and finds.keys()[..old finds.size] == (old finds).keys()
-    invariant if has_all_at(house, spot, old finds) { identical(finds, old finds) }
     invariant every other: Keepsake {
       is_new = Int(other) < at and house.spot_of(other) == spot and not (old finds).has(other)
       finds.get(other) == if is_new { some(age) } else { (old finds).get(other) }

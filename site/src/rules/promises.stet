@@ -4,7 +4,7 @@ import ./cushion { carrying_opens_nothing, with_cushion }
 import ./game { Game, can_get_to }
 import ./layout { Spot }
 import ./toy { Toy }
-import ./walks { can_cross, can_go_back, can_walk }
+import ./walks { can_cross, can_walk }
 
 // The puppy can walk to its cushion, carry it to `perch`, put it down, and walk on to the goal.
 spec fn can_go_by(game: Game, perch: Spot, goal: Spot) -> Bool {
@@ -32,6 +32,7 @@ pub proof fn can_get_to_all_that_is_shown(game: Game, goal: Spot) {
     starts_out_of_the_way(climbs, game.age, goal)
     goes_by(game, climbs.start, goal)
   } else {
+    // A dot has some perch that opens it.
     prove every perch: Spot {
       if is_perch(game.house, climbs.floor, game.age, perch)
           and can_walk_by(game.house, game.age, perch, goal) {
@@ -63,8 +64,6 @@ pub proof fn gets_to_nothing_else(game: Game, goal: Spot) {
   claim can_get_to(game.playground, game.age, goal)
   claim game.house.is_open(game.age, goal) or game.cushion is :lying(_)
 
-  can_go_back(game.layout, game.age, game.house.basket, game.spot)
-  can_cross(game.layout, game.age, game.spot, game.house.basket, goal)
   carrying_opens_nothing(game.house.layout, game.age, game.house.basket, goal)
 }
 
@@ -78,5 +77,4 @@ pub proof fn toys_need_the_cushion(game: Game, toy: Toy) {
   claim if game.can_reach(spot) { game.cushion is :lying(_) }
 
   can_get_to_all_that_is_shown(game, spot)
-  if game.can_reach(spot) { gets_to_nothing_else(game, spot) }
 }

@@ -121,12 +121,6 @@ pub proof fn can_walk_too(layout: Layout, other: Layout, age: Age, from: Spot, t
   }
 
   claim if can_walk(layout, age, from, to) { can_walk(other, age, from, to) }
-
-  prove every walk: Walk {
-    if is_walk(layout, age, walk.path, from, to) { can_walk(other, age, from, to) }
-  } by {
-    walk_shows(other, age, walk.path, from, to)
-  }
 }
 
 // Whether no step leads from a spot that has a mark to one that hasn't.
