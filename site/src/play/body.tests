@@ -5,6 +5,7 @@ import ../rules/layout { neighbors, spot_count }
 import ../rules/playground { Playground }
 import ../rules/samples { at, playground_in }
 import ../rules/survey { survey }
+import ../rules/toy { Toy }
 import ./ground { legs_of, spots_beside }
 
 fn grown(take playground: Frozen<Playground>, age: Age) -> Game {
@@ -177,4 +178,47 @@ test "following a way always gets there" (number: HouseNumber, age: Age) {
 
     expect game.finds.has(keepsake)
   }
+}
+
+test "however the cushion is moved about, even in mid-hop, the puppy lands where the rules have it" (
+  number: HouseNumber,
+  moves: List<(Push, Push, u8, Bool)>,
+) {
+  home = build(number)
+  legs = legs_of(home.pieces)
+  var game = Game.resume(home.playground, :nine, home.playground.climbs.start, Map())
+  var body = Body(game, -1.5)
+  for (forward, turn, ticks, moves_cushion) in moves {
+    if moves_cushion and game.move_cushion() { body.hop_to_spot(game) }
+    for _ in 0..ticks % 40 {
+      controls = Controls { forward: F64(forward), turn: F64(turn) }
+      _ = body.steer(edit game, legs, controls, longest_tick)
+      offset = body.position - middle_of(game.layout, game.spot)
+      expect body.hop is not none
+        or (offset.x.abs() <= 6.0 and offset.y.abs() <= 6.0 and offset.z == 0.0)
+    }
+  }
+}
+
+test "following a way gets to a toy from every side that the cushion can open it from" {
+  set_time_limit(2m)
+  (home, toy) = (build(each(27, 3, 500, 999)), each(Toy.all))
+  (goal, basket) = (home.playground.spot_of(toy), home.house.basket)
+  var ways = 0
+  for perch in 0..spot_count {
+    if not home.playground.climbs.is_perch(toy.age, perch) { continue }
+    var game = Game.resume(home.playground, toy.age, basket, Map(), cushion: :lying(perch))
+    if not game.can_reach(goal) { continue }
+    ways += 1
+    scent = survey(game.layout, toy.age, goal)
+    var body = Body(game, 0.0)
+    for _ in 0..2400 {
+      if game.toys.has(toy) { break }
+      body.follow(edit game, scent.way_from(game.layout, toy.age, game.spot), longest_tick)
+    }
+
+    expect game.toys.has(toy) and game.cushion == :lying(perch)
+  }
+
+  expect ways > 0
 }
