@@ -3,7 +3,7 @@
 Explore one home from a growing puppy's eye level. At eight weeks old you can crawl under the
 dresser, but can't manage one stair. Nose out 21 keepsakes (socks, crumbs and warm spots), and sleep
 when you're ready to grow. Each week, up to the fourteenth, raises the view, opens some places and
-closes others for good.
+closes others for good. From nine weeks you have a cushion to climb on, and five toys that need it.
 
 It's a web page written in Stet, and drawn on a 2D canvas. Stet's pages are experimental, and this
 one has only been tried in Chromium.
@@ -47,16 +47,23 @@ At nine weeks you get a cushion, beside your basket. It raises one tile by 5 inc
 rule decides each step on or off. It only goes down on open floor, which takes in rugs and ordinary
 doorways. Carried, it needs 9 inches of width. It stays where it is overnight, even in your mouth.
 
-Weeks 9 to 13 each have a toy: the ball, the rope, the rubber duck, the slipper and the bone. It lies
-on furniture that can be reached that week with the cushion, and not without, and is put away at the
-next sleep. The morning gives its room and its height, and bedtime names its place.
+Weeks 9 to 13 each have a toy: the ball, the rope, the rubber duck, the slipper and the bone. It
+lies on furniture that can be reached that week with the cushion, and not without, and is put away
+at the next sleep. The morning gives its room and its height, and bedtime names its place.
 
-With nothing to smell, the hint repeats that clue. Once the toy is found, it says that the cushion is
-in your way if a keepsake can still be had this week, and otherwise suggests a nap.
+With nothing to smell, the hint repeats that clue. Once the toy is found, it says that the cushion
+is in your way if a keepsake can still be had this week, and otherwise suggests a nap.
 
-The plan's stripes are those of the puppy alone, and its dots are the weeks in which only the cushion
-opens a tile. A save from before the cushion opens with it beside the basket, and with earlier weeks'
-toys put away.
+The plan's stripes are those of the puppy alone, and its dots are the weeks in which only the
+cushion opens a tile. "Opens at", the shelf's "Wait until", the morning's lists and the table of
+places go by the puppy alone too, though the cushion can bring a keepsake a week or two early.
+
+A save from before the cushion opens with it beside the basket, and with earlier weeks' toys put
+away. A cushion that's saved where it can't be goes back beside the basket as well.
+
+**An open question:** does a keepsake that can only be climbed to from the cushion count as one that
+"can still be had this week"? Here it does, so that a nap is never suggested too soon. The cushion
+isn't really blocking that one, so the hint adds "Move it to climb to a keepsake."
 
 ## The rules, and what's proved
 
@@ -67,54 +74,78 @@ writes, so that's always left to tests.
 1. **Access is decided in whole inches.** A step to the next tile is allowed just when the puppy's
    height and width fit on both sides, the rise or the drop is within its jump, and it has headroom
    on the way. An exact fit is enough.
-   - Proved: that rule. The reason for a refused step has the true inches, and they really are too
-     much or too little for the puppy.
-   - Only tested: the table above, that the furniture and the cat flap are drawn with the rules'
-     inches, that the view moves where the rules have the puppy at whatever angle it walks, the
-     angles at which it jumps or slides, and the wording of a refusal.
+   - Proved: that rule, and that the cushion only adds 5 inches to its own tile, or needs 9 of width
+     when it's carried. The reason that the rules give for a refused step has the true inches, and
+     they really are too much or too little for the puppy.
+   - Only tested: the table above, that the furniture, the cat flap and the cushion are drawn with
+     the rules' inches, that the view moves where the rules have the puppy at whatever angle it
+     walks, the angles at which it jumps or slides, the wording of a refusal, and when a refusal
+     blames or suggests the cushion.
 2. **Every keepsake is reachable at some age.** This is checked whenever a house is built.
    - Proved: a house is accepted just when that holds, the grown puppy fits its basket, nothing is
      hidden there, and some hiding spot is in reach in every week. It keeps the layout, basket and
      hiding spots that it was given, and a game keeps its house.
    - Only tested: that the generator finds such a house, for all 999, and that each keepsake is
      drawn on its own spot.
-3. **The puppy is warned before it outgrows an unfound keepsake.** The player may sleep anyway.
-   - Proved: the list for the warning has just the unfound keepsakes that are in reach now, and
-     never will be after the next sleep. A grown puppy has none. Sleep is refused unless it's given
-     all of them, and loses no other. Only the bedtime screen puts the puppy to sleep, while it's up
-     and with its own list. That last proof rests on Stet's experimental model of a page.
+3. **The puppy is warned before it loses an unfound keepsake or toy.** The player may sleep anyway.
+   - Proved: the list for the warning has just the week's toy if it's unfound, and the unfound
+     keepsakes that the puppy alone can reach now and never will after the next sleep. So it doesn't
+     depend on where the cushion is. A grown puppy has none. Sleep is refused unless it's given all
+     of them, and loses nothing else that could be had, with the cushion or without. Only the
+     bedtime screen puts the puppy to sleep, while it's up and with its own list. That last proof
+     rests on Stet's experimental model of a page.
    - Only tested: that the screen draws its whole list and waits for an answer, for every night in
      three houses, and that the longest list is all in sight on a phone, upright or on its side.
-4. **The puppy never wakes up trapped.**
-   - Proved: it always fits where it is, and can walk to its basket and to just the places that are
-     open that week, even after a damaged save. It wakes where it fell asleep if that's still so,
-     and otherwise in its basket. The rules report it as carried just when it has moved. The basket
-     always has a walk to some hiding spot, which is checked whenever a house is built.
-   - Only tested: that the kitchen and the living room are always open, for all 999 houses, and that
-     steering takes every step that the rules allow, in three.
+4. **The puppy is never trapped, and never loses its cushion.**
+   - Proved: it always fits where it is, and can walk to its basket and to its cushion as things
+     stand, even after a damaged save. By moving the cushion if need be, it can get to just the
+     spots that have a stripe or a dot for that week. It wakes where it fell asleep if it can walk
+     from there to its basket, and otherwise in its basket. The rules report it as carried just when
+     it has moved. The cushion is picked up just when the puppy is on it, is put down just on what
+     the house calls open floor, and isn't moved by a step or a night.
+   - Checked whenever a house is built, and those proofs rest on it: the basket always has a walk to
+     some hiding spot, and no tile that the cushion can be put on would strand it or the puppy.
+   - Only tested: that all 999 houses pass those checks and keep the kitchen and the living room
+     open, which tiles are open floor, and that steering takes every step that the rules allow, in
+     three houses.
 5. **The plan colors every place by the ages at which it can be reached.**
-   - Proved: the ages found for a spot are just those at which there's a walk to it from the basket,
-     and its colors are just those ages' colors. One that's always open is plain instead.
+   - Proved: the ages found for a spot are just those at which the puppy alone has a walk to it from
+     the basket, and its colors are just those ages' colors. One that's always open is plain
+     instead. Its dots are for just the other ages at which there's such a walk with the cushion on
+     some tile that it can be carried to.
    - Only tested: grouping tiles into places, for all 999 houses, and painting them. Every tile of
      the saved picture is read back in three houses, and a few of the plan on the screen in one. The
-     picture's words are checked as text, and its headings and weeks by their shapes in it too.
+     picture's words are checked as text, and its headings and weeks by their shapes in it too. Its
+     key to the dots is only checked for its length.
 6. **A keepsake is found by standing on it, and stays found.**
    - Proved: the puppy never stands on an unfound one. A step finds what's there and nothing else,
      at the puppy's present age, and no step or sleep changes an earlier find. A save that puts the
      puppy on a keepsake finds it too. A keepsake counts as outgrown just when it's unfound and can
-     never be reached again, and the week to wait for is the next in which it can.
+     never be reached again, and the week to wait for is the next in which the puppy alone can.
    - Only tested: the shelf, the tally, the card that announces a find, that an outgrown keepsake is
      drawn faded and with no glow, and that the warning and the ending count no keepsake twice.
-7. **A scent leads to the nearest keepsake by the fewest feet.**
-   - Proved: there's a scent just when one of the keepsakes sniffed for is in reach, and none of
-     them is nearer. In the house and the week in which it was picked up, its way is a walk to that
-     keepsake, there's no shorter one, and it's at least a foot long until the keepsake is found.
-   - Only tested: that the page drops a scent after a find, a night or a move, that Follow gets
-     there, and that the puffs of one scent start at the puppy and fade along that way.
-8. **A saved game comes back as it was, in the same house.**
-   - Proved: the record that's saved gives back the same age, spot and finds, given the same house.
+7. **Each toy can be had in its week, wherever the cushion was left, and never without it.**
+   - Proved: in any game in that week, the puppy can walk to its cushion, carry it to some open
+     floor, and walk from it to the toy. There's no walk to the toy unless the cushion is down. A
+     house's toys are checked for that whenever it's built. A toy is found just by standing or
+     waking on it in its week, stays found, and counts as put away just when it's been missed.
+   - Only tested: that all 999 houses have their toys on five different pieces, off the stairs and
+     the keepsakes' tiles, and the clues, drawings, cards and counts.
+8. **A scent leads to the nearest keepsake or toy by the fewest feet.**
+   - Proved: there's a scent just when one of the things sniffed for can be walked to as things
+     stand, and none of them is nearer. While the house, the week and the cushion stay the same, its
+     way is a walk to that thing, there's no shorter one, and it's at least a foot long until the
+     thing is found. The hint is a nap just when the toy is found and no keepsake can be had this
+     week, with the cushion or without.
+   - Only tested: that the page drops a scent after a find, a night, a move or a change to the
+     cushion, that Follow gets there and leaves the cushion be, the hint's words, and that the puffs
+     of one scent start at the puppy and fade along that way.
+9. **A saved game comes back as it was, in the same house.**
+   - Proved: the record that's saved gives back the same age, spot, finds, cushion and toys, given
+     the same house.
    - Only tested: writing and reading it in the browser, the order of the finds, and tabs that share
-     it. That a number always gives the same house is tested against fingerprints of all 999.
+     it. That a number always gives the same house and toys is tested against fingerprints of all
+     999.
 
 It's also proved that a key that walks is never a command too, on any keyboard. Which command a key
 gives is only tested. And the compiler checks that only the "Another house" screen can ask to move
@@ -122,9 +153,10 @@ house.
 
 Also tested for all 999 houses: only an eight-week-old fits under the dresser, the stairs open at
 ten weeks, every night closes some place, every morning brings a new keepsake into reach, no place
-opens twice, and each place's inches are the rules' own. Page tests play one house from start to
-end. After every event of theirs, it's checked that the house, the game, the scent and the warning
-agree. Those four claims are only tested, and not proved. No test listens to the sounds.
+opens twice, and each place's inches are the rules' own. In four, a slow model tries the cushion on
+every tile. Page tests play one house from start to end. After every event of theirs, it's checked
+that the house, the game, the scent and the warning agree. Those four claims are only tested, and
+not proved. No test listens to the sounds.
 
 A save that can't be read, or that has no game in it, gives a new puppy, and the welcome says so.
 It's left as it is until the new game is saved. An earlier version's save is used only when there's
@@ -137,8 +169,8 @@ puppy. All of this is only tested.
 
 A save outlasts a browser that's killed, which has only been tried by hand. Saves have these limits:
 
-- A save's age and finds are taken on trust, so one that's edited by hand can have a keepsake found
-  at any age.
+- A save's age and finds are taken on trust, so one that's edited by hand can have a keepsake or a
+  toy found at any age.
 - If two tabs save within a few milliseconds of each other, the later save wins.
 - While the browser refuses a tab's saves, that tab plays on by itself. Its game replaces the other
   tabs' once it can save again.
@@ -151,11 +183,11 @@ it to its basket if it would be stuck.
 
 | In site/src | |
 |-|-|
-| rules/ | Sizes, steps, reach, distances, finding and sleeping, with their claims |
-| home/ | The generator: rooms, furniture, named places and hiding spots |
-| play/ | Smooth movement, scents, why the puppy was stopped, and the saved game |
+| rules/ | Sizes, steps, reach, the cushion, finding and sleeping. promises.stet has the main claims about the cushion |
+| home/ | The generator: rooms, furniture, named places, hiding spots and toys |
+| play/ | Smooth movement, scents, hints, why the puppy was stopped, and the saved game |
 | scene/ | The house as flat faces, painted from back to front through its doorways |
-| plan/, art/ | The keepsake plan, and the drawings of the puppy and the keepsakes |
+| plan/, art/ | The keepsake plan, and the drawings of the puppy, the keepsakes and the toys |
 | page/ | The state, the views and the page tests |
 
 A saved game holds only its house's number, so a change to the generator rearranges the house around
