@@ -21,8 +21,8 @@ one has only been tried in Chromium.
   between two pieces, you're told of the one that you face more.
 - **Sniff** (F) picks up the scent of the nearest keepsake or toy that you can walk to as things
   stand. Press it again to follow that.
-- **Pick up** (C) takes the cushion that you're standing on, and **Put down** lays it under your
-  paws. Either one drops a scent.
+- **Fetch** (C) puts the cushion in your mouth, however far off it lies. The same button is **Pick
+  up** while you stand on it, and **Put down** lays it under your paws. Each of them drops a scent.
 - **Sleep** (N, or Z where that key doesn't walk) makes you a week older.
 - **Bark** (B) does nothing useful.
 - **The keepsake plan** (M) stripes every place with the weeks in which it can be reached. It can be
@@ -47,12 +47,18 @@ At nine weeks you get a cushion, beside your basket. It raises one tile by 5 inc
 rule decides each step on or off. It only goes down on open floor, which takes in rugs and ordinary
 doorways. Carried, it needs 9 inches of width. It stays where it is overnight, even in your mouth.
 
+Fetching never moves you or finds anything. You're never trapped either, so it's refused just where
+you couldn't walk back to your basket with the cushion in your mouth. That's on something that you
+need it to get down from, and in or beyond a gap that's too narrow for it, such as the cat flap. The
+page says which, and the cushion and any scent stay as they were.
+
 Weeks 9 to 13 each have a toy: the ball, the rope, the rubber duck, the slipper and the bone. It
 lies on furniture that can be reached that week with the cushion, and not without, and is put away
 at the next sleep. The morning gives its room and its height, and bedtime names its place.
 
 With nothing to smell, the hint repeats that clue. Once the toy is found, it says that the cushion
-is in your way if a keepsake can still be had this week, and otherwise suggests a nap.
+is in your way if the puppy alone could reach a keepsake this week, or else that you could climb to
+one from the cushion. If neither is so, it suggests a nap.
 
 The plan's stripes are those of the puppy alone, and its dots are the weeks in which only the
 cushion opens a tile. "Opens at", the shelf's "Wait until", the morning's lists and the table of
@@ -60,10 +66,6 @@ places go by the puppy alone too, though the cushion can bring a keepsake a week
 
 A save from before the cushion opens with it beside the basket, and with earlier weeks' toys put
 away. A cushion that's saved where it can't be goes back beside the basket as well.
-
-**An open question:** does a keepsake that can only be climbed to from the cushion count as one that
-"can still be had this week"? Here it does, so that a nap is never suggested too soon. The cushion
-isn't really blocking that one, so the hint adds "Move it to climb to a keepsake."
 
 ## The rules, and what's proved
 
