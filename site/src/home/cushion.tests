@@ -1,7 +1,10 @@
 // What the cushion opens in real houses, compared with a slow model of the rules.
 import ../rules/age { Age }
+import ../rules/cushion { Cushion }
+import ../rules/game { Game }
 import ../rules/layout { Layer, Spot, column_of, row_of, spot_at, spot_count }
 import ../rules/samples { at }
+import ../rules/toy { Toy }
 import ./geometry { Side }
 import ./home { Home, HouseNumber, build }
 
@@ -55,6 +58,23 @@ test "trying the cushion on every tile opens just what the house says, and never
 
   for spot in 0..spot_count {
     expect home.playground.climbs.needs_cushion(age, spot) == opened.has(spot)
+  }
+}
+
+test "the cushion is fetched to just the spots from which it can be carried to the basket" {
+  set_time_limit(5m)
+  (home, age) = (build(each(27, 500)), each(Age.all[1..6]))
+  (basket, goal) = (home.house.basket, home.playground.spot_of(Toy.all[Int(age) - 1]))
+  carrying = walk_about(home, age, basket, max(age.width, 9), none)
+
+  // It lies where it leads to the week's toy, so some spots depend on it.
+  perch = carrying.keys().first_where(
+    it => is_open_floor(home, it) and walk_about(home, age, it, age.width, it).has(goal)
+  ) else panic("the toy can be had")
+  for spot in walk_about(home, age, perch, age.width, perch) {
+    var game = Game.resume(home.playground, age, spot, Map(), cushion: :lying(perch))
+    expect game.fetch_cushion() == carrying.has(spot) and game.spot == spot
+    expect game.cushion == if carrying.has(spot) { Cushion.carried } else { :lying(perch) }
   }
 }
 

@@ -195,6 +195,25 @@ pub fn Game.move_cushion(edit self) -> Bool {
   true
 }
 
+// Puts the cushion in the puppy's mouth from wherever it lies, unless that would trap the puppy.
+pub fn Game.fetch_cushion(edit self) -> Bool {
+  claim result
+    == (old @cushion is :lying(_)
+      and can_walk(with_cushion(@house.layout, :carried), @age, @house.basket, old @spot))
+  claim if result { @cushion == :carried } else { identical(self, old self) }
+
+  // The harm: fetching never moves the puppy, and never finds anything.
+  claim @spot == old @spot and @age == old @age and identical(@playground, old @playground)
+  claim identical(@finds, old @finds)
+  claim every toy: Toy { @toys.has(toy) == (old @toys).has(toy) }
+
+  if @cushion is not :lying(_) { return false }
+  carrying = settle(@playground, @age, @spot, :carried, @finds, @toys)
+  if not carrying.can_reach(@spot) { return false }
+  self = carrying
+  true
+}
+
 // What's at the spot is found at this age, and nothing else is. The earlier finds keep their ages
 // and their order, and stay first, which is how the page tells a new one.
 spec fn has_picked_up(

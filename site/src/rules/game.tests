@@ -106,6 +106,29 @@ test "the cushion is picked up from on top of it, and only put down on open floo
   expect not game.step(here(1, 1)) and game.step(here(0, 2))
 }
 
+test "the cushion is fetched from afar, but not before there is one, nor from the mouth" {
+  var game = small_game_at(:nine, here(1, 1), :lying(at(5, 1)))
+  expect game.fetch_cushion() and game.cushion == :carried and game.spot == here(1, 1)
+  expect not game.fetch_cushion() and game.cushion == :carried
+
+  var young = small_game()
+  expect not young.fetch_cushion() and young.cushion == :not_yet
+}
+
+test "the cushion isn't fetched onto the sofa until the puppy can get down without it" {
+  (age, seat) = (each(Age.twelve, Age.thirteen), here(1, 1, layer: :high))
+  var game = small_game_at(age, seat, :lying(here(0, 1)))
+  expect game.fetch_cushion() == (age == :thirteen) and game.spot == seat
+  expect game.cushion == if age == :thirteen { Cushion.carried } else { :lying(here(0, 1)) }
+}
+
+test "the cushion isn't fetched into a gap that's too narrow for it, nor to the far side of one" {
+  playground = playground_in(["ng.", "."], List.filled(Keepsake.all.size, here(0, 1)))
+  spot = each(here(1, 0), here(2, 0))
+  var game = Game.resume(playground, :nine, spot, Map())
+  expect not game.fetch_cushion() and game.spot == spot and game.cushion == :lying(at(0, 2))
+}
+
 test "a puppy is only ever on the sofa at twelve weeks with the cushion there to get down by" {
   seat = here(1, 1, layer: :high)
   var game = small_game_at(:twelve, seat, :lying(here(0, 1)))
