@@ -89,6 +89,18 @@ test "on a phone, a tap moves the cushion, and the clue is clear of the inches a
   expect_apart(tab.bounding_boxes(over_the_view), width, height)
 }
 
+test "on a phone, a tap fetches the cushion, or says why not, clear of everything else" {
+  set_time_limit(3m)
+  (width, height) = each(phones)
+  (spot, is_refused) = each((at(12, 18), false), (at(12, 15, layer: :high), true))
+  tab = visit(:ten, spot, north, cushion: :lying(at(12, 16)))
+  tab.resize(width, height)
+  tab.tap("Fetch the cushion")
+  expect tab.is_visible("Put down the cushion") == not is_refused
+  expect tab.is_visible("You need the cushion to get back down.") == is_refused
+  expect_apart(tab.bounding_boxes(over_the_view), width, height)
+}
+
 test "on a phone, the first morning opens with the cushion and the clue in sight" {
   set_time_limit(3m)
   (width, height) = each(phones)

@@ -88,6 +88,20 @@ test "the plan marks the cushion and a toy that's found, and gives away no other
   expect color_on(tab, plan, 21.5, 12.7) != Toy.duck.color
 }
 
+test "a fetch moves the plan's cushion from the landing to the puppy" {
+  set_time_limit(2m)
+  tab = visit(:eleven, at(23, 13), north, cushion: :lying(at(21, 1)))
+  for is_fetched in [false, true] {
+    if is_fetched { tab.click("Fetch the cushion") }
+    expect color_on(tab, css(".corner .plan-picture canvas"), 21.5, 1.5).starts_with("#c")
+      == not is_fetched
+    tab.click("Keepsake plan")
+    expect [(21.5, 1.5), (23.5, 13.5)].map(((x, y)) => color_on(tab, plan, x, y) == "#c2477f")
+      == [not is_fetched, is_fetched]
+    tab.press("escape")
+  }
+}
+
 test "the plan can show one week alone" {
   set_time_limit(2m)
   tab = open_plan()

@@ -111,14 +111,15 @@ pub view Buttons() {
 
 view CushionButton() {
   live is_carried = session.cushion == :carried
-  live label = if @is_carried { "Put down" } else { "Pick up" }
+  live label = if @is_carried {
+    "Put down"
+  } else if session.game.is_on_cushion() {
+    "Pick up"
+  } else {
+    "Fetch"
+  }
 
-  <button
-    class="cushion"
-    aria-label="{@label} the cushion"
-    disabled={not @is_carried and not session.game.is_on_cushion()}
-    on.click={run(:cushion)}
-  >
+  <button class="cushion" aria-label="{@label} the cushion" on.click={run(:cushion)}>
     <Icon name={if @is_carried { icons.arrow_down_to_line } else { icons.arrow_up_from_line }}/>
     {@label}
     <Key name="C"/>

@@ -1,5 +1,5 @@
-// Picking the cushion up, putting it down and climbing on it.
-import test_tabs { css, open_tab, wait }
+// Fetching the cushion, picking it up, putting it down and climbing on it.
+import test_tabs { BrowserTab, css, open_tab, wait }
 import ../rules/age { Age }
 import ../rules/cushion { Cushion }
 import ../rules/samples { at }
@@ -7,6 +7,7 @@ import ../visits { east, hold, north, place, saved_spots, sleep_till_morning, so
 
 with test_tabs
 
+const fetch = "Fetch the cushion"
 const pick_up = "Pick up the cushion"
 const put_down = "Put down the cushion"
 
@@ -16,11 +17,14 @@ const help =
 
 const refusal = "The cushion needs open floor."
 
+// What the cushion's button reads, without the name of its key.
+fn button(tab: BrowserTab) -> Text { tab.texts(css("button.cushion")).join("|").replace(" C", "") }
+
 test "at eight weeks C does nothing, and next morning the cushion is beside the basket" {
   tab = visit(:eight, at(20, 25), north)
   before = tab.screen()
   tab.press("c")
-  expect tab.screen() == before and not tab.is_visible(pick_up)
+  expect tab.screen() == before and not tab.is_visible(pick_up) and button(tab) == ""
   sleep_till_morning(tab)
   expect tab.has_text(css("dialog"), "There's a cushion beside your basket. {help}")
   tab.click("Get up")
@@ -35,8 +39,7 @@ test "How to play explains the cushion" {
 
 test "the cushion is only picked up from on top of it, and is carried to where it's put down" {
   tab = visit(:nine, at(20, 26), north)
-  tab.press("c")
-  expect tab.is_disabled(pick_up) and tab.count(css(".barrier")) == 0
+  expect tab.is_enabled(fetch) and not tab.is_visible(pick_up)
   hold(tab, "up", 200ms)
   tab.click(pick_up)
   expect saved_spots(tab) == (at(20, 25), :carried)
@@ -122,4 +125,100 @@ test "two tabs have the same cushion" {
   second.click(put_down)
   wait(1s)
   expect first.is_enabled(pick_up) and saved_spots(first).1 == :lying(at(20, 25))
+}
+
+test "C fetches the cushion to the footstool, from where it leads to the ball" {
+  tab = visit(:nine, at(12, 16), north, cushion: :lying(at(20, 25)))
+  expect button(tab) == "Fetch"
+  tab.press("c")
+  wait(1s)
+  expect saved_spots(tab) == (at(12, 16), :carried) and button(tab) == "Put down"
+  expect tab.texts(css(".tally li"))[3] == "Toys: 0/5"
+  tab.press("c")
+  expect button(tab) == "Pick up"
+  hold(tab, "up", 1s)
+  expect tab.texts(css(".find h3")) == ["The ball"]
+    and tab.texts(css(".tally li"))[3] == "Toys: 1/5"
+}
+
+test "a fetch doesn't shift or turn the puppy, even at the edge of its tile" {
+  set_time_limit(2m)
+  tab = visit(:nine, at(21, 22), north + 0.3)
+  hold(tab, "up", each(200ms, 400ms, 600ms))
+  before = tab.attribute(css(".marker"), "style")
+  tab.click(fetch)
+  wait(1s)
+  expect button(tab) == "Put down"
+  expect before is not none and tab.attribute(css(".marker"), "style") == before
+}
+
+test "a fetched cushion is saved just as one that's picked up is" {
+  saves = [at(21, 22), at(20, 25)].map(perch => {
+    tab = visit(:eleven, at(21, 22), west, found: [:toast], cushion: :lying(perch), toys: [:rope])
+    tab.press("c")
+    expect saved_spots(tab) == (at(21, 22), :carried)
+    seen = (tab.stored(:unsent, "puppy"), tab.screen())
+    tab.close()
+    seen
+  })
+
+  expect saves[0] == saves[1]
+}
+
+test "a cushion that's fetched from upstairs is in the mouth in every tab, and after a reload" {
+  first = visit(:eleven, at(23, 13), north, cushion: :lying(at(21, 1)))
+  second = open_tab("/")
+  second.set_frame_rate(5)
+  expect button(second) == "Fetch"
+  first.click(fetch)
+  wait(1s)
+  first.reload()
+  for tab in [first, second] {
+    expect button(tab) == "Put down" and saved_spots(tab) == (at(23, 13), :carried)
+  }
+
+  second.click(put_down)
+  wait(1s)
+  expect button(first) == "Pick up" and saved_spots(first) == (at(23, 13), :lying(at(23, 13)))
+}
+
+test "the cushion is fetched to a stair, but isn't put down there" {
+  stair = at(18, each(18, 19), layer: :high)
+  tab = visit(:ten, stair, north, cushion: :lying(at(20, 25)))
+  tab.press("c")
+  expect saved_spots(tab) == (stair, :carried) and tab.count(css(".barrier")) == 0
+  tab.press("c")
+  expect tab.is_visible(refusal) and button(tab) == "Put down"
+  expect saved_spots(tab) == (stair, :carried)
+}
+
+test "a fetch drops a scent, and the cat flap stops the fetched cushion" {
+  tab = visit(:ten, at(29, 24), south, cushion: :lying(at(20, 25)))
+  tab.click("Sniff")
+  expect tab.has_text(css(".hint p"), "You smell")
+  tab.click(fetch)
+  expect tab.is_enabled("Sniff") and tab.count(css(".hint p")) == 0
+  hold(tab, "up", 1s)
+  expect tab.texts(css(".barrier span"))
+    == ["The cat flap: 7 in wide, and the cushion is 9 in wide."]
+}
+
+test "a fetch that would trap the puppy is refused with the reason, and changes nothing else" {
+  (up, narrow) =
+    ("You need the cushion to get back down.", "The cushion is too wide to bring here.")
+  (age, spot, name, reason) = each(
+    (Age.nine, at(12, 15, layer: :high), "On the footstool", up),
+    (Age.ten, at(12, 13, layer: :high), "On the armchair", up),
+    (Age.nine, at(27, 15), "Beside the fridge", narrow),
+    (Age.ten, at(29, 25), "The cat flap", narrow),
+    (Age.ten, at(29, 28), "The porch", narrow),
+  )
+  tab = visit(age, spot, north, cushion: :lying(at(12, 16)))
+  tab.click("Sniff")
+  before = tab.screen()
+  tab.click(fetch)
+  expect tab.texts(css(".barrier")) == [reason] and place(tab) == name
+  expect saved_spots(tab) == (spot, :lying(at(12, 16)))
+  wait(5s)
+  expect tab.screen() == before and tab.is_visible("Follow")
 }

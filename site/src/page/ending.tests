@@ -34,7 +34,7 @@ test "the ending counts the toys apart from the keepsakes, and moving house leav
   expect tab.has_text(role(:dialog), "leave behind 1 keepsake and 2 toys. ")
   tab.type("House number", "3")
   tab.click("Move in")
-  expect tab.texts(css(".tally li"))[3] == "Toys: 0/5" and not tab.is_visible("Pick up the cushion")
+  expect tab.texts(css(".tally li"))[3] == "Toys: 0/5" and tab.count(css(".cushion")) == 0
 }
 
 test "moving house needs a real number, and then starts again" {

@@ -32,8 +32,8 @@ pub view Hud() {
   </section>
   <div class="whereabouts" role="status">
     <p class="place">{session.place.name}</p>
-    if session.needs_open_floor {
-      <p class="barrier panel">"The cushion needs open floor."</p>
+    if session.refusal is some(refusal) {
+      <p class="barrier panel">{refusal}</p>
     } else {
       for barrier in session.stopped_by key barrier {
         <p class="barrier panel">

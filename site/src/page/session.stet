@@ -4,7 +4,7 @@ import storage
 import tab
 import ../home/geometry { Side }
 import ../home/home { Home, HouseNumber, build, last_number }
-import ../play/barriers { Barrier, first_barriers }
+import ../play/barriers { Barrier, first_barriers, why_cushion_stays }
 import ../play/body { Body, Controls, longest_tick }
 import ../play/ground { legs_of }
 import ../play/saved { Outing, Saved }
@@ -54,8 +54,8 @@ pub var screen: Screen = if @saved is none { :welcome } else { :exploring }
 // Why the puppy was last stopped, until it gets somewhere else.
 pub var stopped_by: List<Barrier> = []
 
-// Whether the cushion couldn't be put down a moment ago, on this tile.
-pub var needs_open_floor = false
+// Why the cushion couldn't be moved a moment ago, on this tile.
+pub var refusal: Text? = none
 
 pub var scent: Scent? = none
 pub var is_following = false
@@ -152,7 +152,7 @@ pub fn move_to(number: HouseNumber) {
 
 fn forget_surroundings() {
   @stopped_by = []
-  @needs_open_floor = false
+  @refusal = none
   lose_scent()
 }
 
@@ -168,23 +168,25 @@ pub fn sniff(among: [Treasure]) {
 
 pub fn toggle_following() { @is_following = not @is_following }
 
+// A fetch has no hop, which would shift the puppy and might put its head through a seat.
 pub fn move_cushion() {
   if @game.move_cushion() {
     @body.hop_to_spot(@game)
     sound.hop()
-    forget_surroundings()
-    save()
-  } else if @cushion == :carried {
-    ask_for_open_floor()
+  } else if not @game.fetch_cushion() {
+    return explain_refusal()
   }
+
+  forget_surroundings()
+  save()
 }
 
-action ask_for_open_floor() {
+action explain_refusal() {
   restart if running
 
-  @needs_open_floor = true
+  @refusal = why_cushion_stays(@game)
   await sleep(4s)
-  @needs_open_floor = false
+  @refusal = none
 }
 
 pub fn show(screen: Screen) {
@@ -230,7 +232,7 @@ fn tick(seconds: F64) {
 fn arrive(new_find: Treasure?) {
   if @body.hop is not none { sound.hop() }
   @stopped_by = []
-  @needs_open_floor = false
+  @refusal = none
   save()
   treasure = new_find else return
   show_off(treasure)

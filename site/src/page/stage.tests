@@ -120,13 +120,22 @@ test "the cushion is seen on the floor, under the paws and in the mouth" {
   tab.resize(800, 600)
   expect cushion_seen(tab) == (true, false, false)
   tab.key_down("up")
-  expect becomes_true(3s, () => tab.is_enabled("Pick up the cushion"))
+  expect becomes_true(3s, () => tab.is_visible("Pick up the cushion"))
   tab.key_up("up")
   expect cushion_seen(tab) == (false, false, true)
   tab.press("c")
   expect cushion_seen(tab) == (false, true, false)
   tab.press("c")
   expect cushion_seen(tab) == (false, false, true)
+}
+
+test "a fetched cushion is seen in the mouth, and no longer where it lay" {
+  set_time_limit(2m)
+  tab = visit(:nine, at(20, 22), east, cushion: :lying(at(23, 22)))
+  tab.resize(800, 600)
+  expect cushion_seen(tab) == (true, false, false)
+  tab.press("c")
+  expect cushion_seen(tab) == (false, true, false)
 }
 
 fn distance_from_red(color: TestColor) -> F64 {

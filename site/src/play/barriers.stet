@@ -1,4 +1,4 @@
-// Explains, in inches, why the puppy was stopped.
+// Explains, in inches, why the puppy was stopped, and why its cushion can't be moved.
 import ../home/geometry { Side }
 import ../home/home { Home }
 import ../rules/age { Age }
@@ -34,6 +34,16 @@ fn space_at(game: Game, spot: Spot) -> Space {
 // In a corner, a phone has room to explain only one side, so it's the first that has any inches.
 pub fn first_barriers(home: Home, game: Game, sides: [Side]) -> List<Barrier> {
   sides.map(side => barriers(home, game, side)).first_where(it => not it.is_empty()) else []
+}
+
+// What to say once the rules have refused to put the cushion down, or to fetch it.
+pub fn why_cushion_stays(game: Game) -> Text? {
+  match game.cushion {
+    :not_yet => none
+    :carried => "The cushion needs open floor."
+    :lying(_) if game.house.is_open(game.age, game.spot) => "The cushion is too wide to bring here."
+    :lying(_) => "You need the cushion to get back down."
+  }
 }
 
 fn reason_for(problem: Obstacle, age: Age) -> Text {

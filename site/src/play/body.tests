@@ -189,7 +189,10 @@ test "however the cushion is moved about, even in mid-hop, the puppy lands where
   var game = Game.resume(home.playground, :nine, home.playground.climbs.start, Map())
   var body = Body(game, -1.5)
   for (forward, turn, ticks, moves_cushion) in moves {
-    if moves_cushion and game.move_cushion() { body.hop_to_spot(game) }
+    if moves_cushion {
+      if game.move_cushion() { body.hop_to_spot(game) } else { _ = game.fetch_cushion() }
+    }
+
     for _ in 0..ticks % 40 {
       controls = Controls { forward: F64(forward), turn: F64(turn) }
       _ = body.steer(edit game, legs, controls, longest_tick)
