@@ -12,8 +12,8 @@ const pick_up = "Pick up the cushion"
 const put_down = "Put down the cushion"
 
 const help =
-  "It lifts you 5 in, to reach toys. Stand on it and press Pick up (C), then put it down "
-    + "on open floor. Carried, it's 9 in wide."
+  "It lifts you 5 in, to reach toys. Press Fetch (C) from afar, or Pick up when you're on it, "
+    + "then put it down on open floor. Carried, it's 9 in wide."
 
 const refusal = "The cushion needs open floor."
 
@@ -29,6 +29,16 @@ test "at eight weeks C does nothing, and next morning the cushion is beside the 
   expect tab.has_text(css("dialog"), "There's a cushion beside your basket. {help}")
   tab.click("Get up")
   expect saved_spots(tab) == (at(20, 25), :lying(at(20, 25))) and tab.is_enabled(pick_up)
+}
+
+test "the first morning mentions fetching, which the button then offers" {
+  tab = visit(:eight, at(21, 22), north)
+  tab.press("c")
+  expect button(tab) == "" and tab.count(css(".barrier")) == 0
+  sleep_till_morning(tab)
+  expect tab.has_text(css("dialog"), "Press Fetch")
+  tab.click("Get up")
+  expect button(tab) == "Fetch" and tab.is_enabled(fetch)
 }
 
 test "How to play explains the cushion" {

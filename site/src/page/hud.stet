@@ -20,9 +20,9 @@ pub view Sizes(age: Age) {
 }
 
 pub view CushionHelp() {
-  "It lifts you {cushion_height} in, to reach toys. Stand on it and press Pick up"
+  "It lifts you {cushion_height} in, to reach toys. Press Fetch"
   <span class="keys">" (C)"</span>
-  ", then put it down on open floor. Carried, it's {cushion_width} in wide."
+  " from afar, or Pick up when you're on it, then put it down on open floor. Carried, it's {cushion_width} in wide."
 }
 
 pub view Hud() {
