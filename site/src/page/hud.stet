@@ -68,7 +68,7 @@ view Hint() {
         match hint_for(session.game) {
           :clue(toy) => "{session.home.clue(toy)}"
           :in_the_way => "The cushion is in your way."
-          :elsewhere => "The cushion is in your way. Move it to climb to a keepsake."
+          :elsewhere => "You could climb to a keepsake from the cushion."
           :nap if session.age == :fourteen => "There's nothing left in reach. What a good dog."
           :nap => "There's nothing more to find at this size. Time for a nap?"
         }

@@ -4,7 +4,7 @@ import ../rules/age { Age }
 import ../rules/cushion { Cushion }
 import ../rules/keepsake { Keepsake }
 import ../rules/samples { at }
-import ../visits { east, hold, north, place, saved_spots, visit, west }
+import ../visits { east, hold, north, place, saved_spots, south, visit, west }
 
 with test_tabs
 
@@ -111,13 +111,29 @@ test "a keepsake is smelled from the cushion that leads to it, until that's pick
   expect tab.texts(css(".hint p")) == ["You smell somewhere warm, 4 feet away."]
   tab.press("c")
   expect tab.is_disabled("Sniff")
-  expect tab.texts(css(".hint p"))
-    == ["The cushion is in your way. Move it to climb to a keepsake."]
+  expect tab.texts(css(".hint p")) == ["You could climb to a keepsake from the cushion."]
   tab.press("c")
   for button in ["Sniff", "Follow"] { tab.click(button) }
   wait(4s)
   expect tab.texts(css(".find h3")) == ["The dent in the sofa"]
   expect tab.has_text(css(".hint p"), "Time for a nap?")
+}
+
+test "a keepsake that needs the cushion is hinted at before a fetch and after, and then smelled" {
+  found = Keepsake.all.filter(it => it != :sofa_dent)
+  tab = visit(:twelve, at(20, 22), west, found: found, cushion: :lying(at(20, 25)), toys: [
+    :slipper,
+  ])
+  hint = "You could climb to a keepsake from the cushion."
+  expect tab.texts(css(".hint p")) == [hint]
+  tab.click("Fetch the cushion")
+  expect tab.texts(css(".hint p")) == [hint]
+  tab.close()
+
+  beside =
+    visit(:twelve, at(5, 23), west, found: found, cushion: :lying(at(20, 25)), toys: [:slipper])
+  for button in ["Fetch the cushion", "Put down the cushion", "Sniff"] { beside.click(button) }
+  expect beside.texts(css(".hint p")) == ["You smell somewhere warm, 4 feet away."]
 }
 
 test "putting the cushion down or picking it up drops a scent, but failing to doesn't" {
@@ -165,4 +181,16 @@ test "the cushion is in the way of the porch, whether it's at the cat flap or in
   expect tab.is_disabled("Sniff") and tab.texts(css(".hint p")) == ["The cushion is in your way."]
   tab.click("Sleep")
   expect tab.texts(css(".at-risk strong")) == ["The gardening sock", "The seedlings' warm mat"]
+}
+
+test "a cushion that's fetched from the cat flap is still in the way, until it's put down" {
+  found = opened_by(:ten).filter(it => it is not :garden_sock | :seed_bed)
+  tab = visit(:ten, at(29, 22), south, found: found, cushion: :lying(at(29, 24)), toys: [:rope])
+  for button in ["Fetch the cushion", "Put down the cushion"] {
+    expect tab.texts(css(".hint p")) == ["The cushion is in your way."]
+    tab.click(button)
+  }
+
+  tab.click("Sniff")
+  expect tab.has_text(css(".hint p"), "You smell") and saved_spots(tab).1 == :lying(at(29, 22))
 }
