@@ -2,7 +2,10 @@
 import browser
 import ../play/body { Body }
 import ../rules/game { Game }
-import ../scene/camera { Camera }
+import ../scene/camera { Camera, Slot }
+import ../scene/render { draw_faces }
+import ../scene/scene { cushion_at }
+import ../scene/shapes { Point }
 import ./brush { Pen, curve, dark_fur, dot, fur, ink, oval, pale_fur, placed }
 import ./figures { draw_cushion }
 
@@ -20,7 +23,7 @@ pub fn draw_muzzle(
   twitch = if is_sniffing { (seconds * 22.0).sin() * 0.025 } else { (seconds * 2.4).sin() * 0.012 }
   placed(pen, camera.width / 2.0, camera.height, size, () => {
     // The cushion underfoot is too near to be in the view, so it's drawn along with the paws.
-    if game.is_on_cushion() and body.hop is none { draw_cushion_at(pen, 0.1, 2.5, 1.5) }
+    if game.is_on_cushion() and body.hop is none { draw_cushion_underfoot(pen) }
     for side in [-1.0, 1.0] {
       reach = if body.hop is none {
         side * (body.stride * 0.25).sin() * body.pace.forward.abs()
@@ -34,16 +37,28 @@ pub fn draw_muzzle(
     // The nose leads into a turn, and grows longer with age.
     pen.translate(body.pace.turn * 0.12, -0.08 - F64(Int(game.age)) * 0.035 + twitch)
     pen.rotate(body.pace.turn * 0.08)
-    if game.cushion == :carried { draw_cushion_at(pen, -1.05, 1.2, 0.7) }
+    if game.cushion == :carried { draw_carried_cushion(pen) }
     draw_snout(pen, twitch)
   })
 }
 
-fn draw_cushion_at(pen: Pen, y: F64, across: F64, down: F64) {
-  placed(pen, 0.0, y, 1.0, () => {
-    pen.scale(across, down)
+fn draw_cushion_underfoot(pen: Pen) {
+  placed(pen, 0.0, 0.1, 1.0, () => {
+    pen.scale(2.5, 1.5)
     draw_cushion(pen)
   })
+}
+
+const carried_cushion = cushion_at(Point {})
+
+// It's the model that lies on the floor, seen by a camera of its own. It's held askew and with all
+// four buttons in sight, since a level pair over the nose would look like eyes.
+fn draw_carried_cushion(pen: Pen) {
+  ahead = Point { x: 0.96, y: 0.28 }
+  eye = Point { z: 16.0 } - ahead * 32.0
+  camera = Camera { eye, ahead, width: 0.0, height: 0.0, focal: 5.4, horizon: -3.45 }
+  pen.line_width = 0.01
+  draw_faces(pen, camera, carried_cushion.faces, Slot { left: -2.0, right: 2.0 })
 }
 
 fn draw_paw(pen: Pen, x: F64, y: F64) {

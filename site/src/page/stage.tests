@@ -138,6 +138,25 @@ test "a fetched cushion is seen in the mouth, and no longer where it lay" {
   expect cushion_seen(tab) == (false, true, false)
 }
 
+test "a carried cushion has the top of one on the floor, with all four buttons clear of the nose" {
+  set_time_limit(2m)
+
+  // Each has its buttons, and then the middle of its top.
+  [lying, carried] = [
+    (Cushion.lying(at(23, 22)), [(474, 404), (526, 404), (470, 420), (530, 420), (500, 412)]),
+    (Cushion.carried, [(464, 468), (519, 462), (478, 488), (539, 482), (500, 475)]),
+  ].map(((cushion, points)) => {
+    tab = visit(:thirteen, at(20, 22), east, cushion: cushion)
+    tab.resize(1000, 640)
+    wait(1s)
+    colors = points.map(((x, y)) => tab.color_at(css("#view"), F64(x), F64(y)))
+    tab.close()
+    colors
+  }) else panic("there are two")
+
+  expect carried == lying and carried.map(color => color.g > 220) == [true, true, true, true, false]
+}
+
 fn distance_from_red(color: TestColor) -> F64 {
   F64((color.r - 0xd9).abs() + (color.g - 0x48).abs() + (color.b - 0x3b).abs())
 }

@@ -57,7 +57,7 @@ fn draw_thing(pen: Pen, shot: Shot, thing: Thing, slot: Slot) {
   }
 }
 
-fn draw_faces(pen: Pen, camera: Camera, faces: [Face], slot: Slot) {
+pub fn draw_faces(pen: Pen, camera: Camera, faces: [Face], slot: Slot) {
   for face in faces {
     if not face.is_seen_from(camera.eye) { continue }
     outline = camera.outline(face.corners)

@@ -45,6 +45,14 @@ pub fn Scene.new(home: Home) -> Scene {
 
 // The same scene, with the cushion on the floor around a point in the middle of a tile.
 pub fn Scene.with_cushion(self, middle: Point) -> Scene {
+  var scene = self
+  edit cell = scene.cells[@cell_at(middle) else panic("the cushion is in the house")]
+  cell.things.push(cushion_at(middle))
+  cell.order = sort_out(cell.things)
+  scene
+}
+
+pub fn cushion_at(middle: Point) -> Thing {
   origin = middle - Point { x: tile / 2.0, y: tile / 2.0 }
   axes = Axes { origin, along: Point { x: 1.0 }, forward: Point { y: 1.0 }, wide: tile, deep: tile }
   var kit = Kit { axes }
@@ -53,11 +61,7 @@ pub fn Scene.with_cushion(self, middle: Point) -> Scene {
     kit.paint_top(circle(u, v, 0.7), white)
   }
 
-  var scene = self
-  edit cell = scene.cells[@cell_at(middle) else panic("the cushion is in the house")]
-  cell.things.extend(kit.things)
-  cell.order = sort_out(cell.things)
-  scene
+  kit.things[0]
 }
 
 fn furnished_cell(home: Home, room: Room, decor: Decor) -> Cell {
