@@ -9,9 +9,9 @@ import ./walks { can_cross, can_walk }
 // The puppy can walk to its cushion, carry it to `perch`, put it down, and walk on to the goal.
 spec fn can_go_by(game: Game, perch: Spot, goal: Spot) -> Bool {
   layout = game.house.layout
-  game.cushion_spot() is some(fetched_from)
-    and can_walk(game.layout, game.age, game.spot, fetched_from)
-    and can_walk(with_cushion(layout, :carried), game.age, fetched_from, perch)
+  game.cushion_spot() is some(picked_up_at)
+    and can_walk(game.layout, game.age, game.spot, picked_up_at)
+    and can_walk(with_cushion(layout, :carried), game.age, picked_up_at, perch)
     and game.playground.climbs.floor[perch]
     and can_walk(with_cushion(layout, :lying(perch)), game.age, perch, goal)
 }
@@ -51,9 +51,9 @@ proof fn goes_by(game: Game, perch: Spot, goal: Spot) {
   claim can_go_by(game, perch, goal)
 
   (layout, basket) = (game.house.layout, game.house.basket)
-  if game.cushion_spot() is some(fetched_from) {
-    can_cross(game.layout, game.age, basket, game.spot, fetched_from)
-    can_cross(with_cushion(layout, :carried), game.age, basket, fetched_from, perch)
+  if game.cushion_spot() is some(picked_up_at) {
+    can_cross(game.layout, game.age, basket, game.spot, picked_up_at)
+    can_cross(with_cushion(layout, :carried), game.age, basket, picked_up_at, perch)
     can_cross(with_cushion(layout, :lying(perch)), game.age, basket, perch, goal)
   }
 }
