@@ -105,11 +105,16 @@ writes, so that's always left to tests.
      from there to its basket, and otherwise in its basket. The rules report it as carried just when
      it has moved. The cushion is picked up just when the puppy is on it, is put down just on what
      the house calls open floor, and isn't moved by a step or a night.
+   - Proved of fetching: it works just when the cushion is lying down and the puppy could carry it
+     from its own spot to the basket, and otherwise changes nothing. It never changes the puppy's
+     spot, age, finds or toys. A game has one cushion, and only one way of carrying it, so all
+     that's proved of a cushion that's picked up holds of one that's fetched.
    - Checked whenever a house is built, and those proofs rest on it: the basket always has a walk to
      some hiding spot, and no tile that the cushion can be put on would strand it or the puppy.
    - Only tested: that all 999 houses pass those checks and keep the kitchen and the living room
      open, which tiles are open floor, and that steering takes every step that the rules allow, in
-     three houses.
+     three houses. Also that a fetch doesn't shift or turn the view, that the cushion is then gone
+     from where it lay, and the reason that's given for a refused one.
 5. **The plan colors every place by the ages at which it can be reached.**
    - Proved: the ages found for a spot are just those at which the puppy alone has a walk to it from
      the basket, and its colors are just those ages' colors. One that's always open is plain
@@ -156,9 +161,9 @@ house.
 Also tested for all 999 houses: only an eight-week-old fits under the dresser, the stairs open at
 ten weeks, every night closes some place, every morning brings a new keepsake into reach, no place
 opens twice, and each place's inches are the rules' own. In four, a slow model tries the cushion on
-every tile. Page tests play one house from start to end. After every event of theirs, it's checked
-that the house, the game, the scent and the warning agree. Those four claims are only tested, and
-not proved. No test listens to the sounds.
+every tile, and in two it tries a fetch from every spot. Page tests play one house from start to
+end. After every event of theirs, it's checked that the house, the game, the scent and the warning
+agree. Those four claims are only tested, and not proved. No test listens to the sounds.
 
 A save that can't be read, or that has no game in it, gives a new puppy, and the welcome says so.
 It's left as it is until the new game is saved. An earlier version's save is used only when there's
