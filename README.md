@@ -69,9 +69,13 @@ away. A cushion that's saved where it can't be goes back beside the basket as we
 
 ## The rules, and what's proved
 
-The rules work on a grid of one-foot tiles, each with room for one space above another. They're in
-site/src/rules, and their claims are proved for any such grid. No claim says what the page draws or
-writes, so that's always left to tests.
+The rules see a house as a grid of one-foot tiles. A tile can have two spots, such as under the sofa
+and on top of it. Below, "alone" means with no cushion in the house, and "as things stand" means
+with the cushion where it is now.
+
+The proofs hold for any such grid, and for the answers that the rules give. What the page draws and
+says, and when it asks the rules or saves, is only tested, unless a rule says otherwise. REVIEWS.md
+has two bugs that were found there.
 
 1. **Access is decided in whole inches.** A step to the next tile is allowed just when the puppy's
    height and width fit on both sides, the rise or the drop is within its jump, and it has headroom
@@ -79,47 +83,46 @@ writes, so that's always left to tests.
    - Proved: that rule, and that the cushion only adds 5 inches to its own tile, or needs 9 of width
      when it's carried. The reason that the rules give for a refused step has the true inches, and
      they really are too much or too little for the puppy.
-   - Only tested: the table above, that the furniture, the cat flap and the cushion are drawn with
-     the rules' inches, that the view moves where the rules have the puppy at whatever angle it
-     walks, the angles at which it jumps or slides, the wording of a refusal, and when a refusal
-     blames or suggests the cushion.
+   - Only tested: the table of sizes above, that the view keeps to the puppy's tile, the angles at
+     which it jumps or slides, and when a refusal blames or suggests the cushion. Also that the
+     furniture, the cat flap and the cushion are drawn with the rules' inches. Furniture is only
+     measured from the middle of each tile, and the rules know nothing of the banister.
 2. **Every keepsake is reachable at some age.** This is checked whenever a house is built.
-   - Proved: a house is accepted just when that holds, the grown puppy fits its basket, nothing is
-     hidden there, and some hiding spot is in reach in every week. It keeps the layout, basket and
-     hiding spots that it was given, and a game keeps its house.
+   - Proved: that check is right. It passes just the houses in which that holds, the grown puppy
+     fits its basket, nothing is hidden in the basket, and every week has some keepsake's spot in
+     reach. Neither the check nor playing changes a house.
    - Only tested: that the generator finds such a house, for all 999, and that each keepsake is
      drawn on its own spot.
 3. **The puppy is warned before it loses an unfound keepsake or toy.** The player may sleep anyway.
-   - Proved: the list for the warning has just the week's toy if it's unfound, and the unfound
-     keepsakes that the puppy alone can reach now and never will after the next sleep. So it doesn't
-     depend on where the cushion is. A grown puppy has none. Sleep is refused unless it's given all
-     of them, and loses nothing else that could be had, with the cushion or without. Only the
-     bedtime screen puts the puppy to sleep, while it's up and with its own list. That last proof
-     rests on Stet's experimental model of a page.
+   - Proved: the warning's list has just the week's toy if it's unfound, and each unfound keepsake
+     that the puppy alone can reach now and never again. Where the cushion is makes no difference.
+     A night loses nothing else that could have been had, with the cushion or without. A grown puppy
+     has no more nights, and so no warning. The puppy only sleeps from the bedtime screen, and only
+     if that screen was given the whole list. That last proof rests on Stet's experimental model of
+     a page.
    - Only tested: that the screen draws its whole list and waits for an answer, for every night in
      three houses, and that the longest list is all in sight on a phone, upright or on its side.
 4. **The puppy is never trapped, and never loses its cushion.**
    - Proved: it always fits where it is, and can walk to its basket and to its cushion as things
-     stand, even after a damaged save. By moving the cushion if need be, it can get to just the
-     spots that have a stripe or a dot for that week. It wakes where it fell asleep if it can walk
-     from there to its basket, and otherwise in its basket. The rules report it as carried just when
-     it has moved. The cushion is picked up just when the puppy is on it, is put down just on what
-     the house calls open floor, and isn't moved by a step or a night.
+     stand, even if a save had it somewhere else. By moving the cushion if need be, it can get to
+     just the spots that the plan has as open that week, whether plain, striped or dotted.
+   - Proved of sleeping: it wakes where it fell asleep if it can walk from there to its basket.
+     Otherwise it wakes in its basket, and only then counts as having been carried there.
+   - Proved of the cushion: "Pick up" works just when the puppy is on it, and "Put down" just on
+     open floor. A step or a night leaves it lying where it was, or still in the mouth.
    - Proved of fetching: it works just when the cushion is lying down and the puppy could carry it
      from its own spot to the basket, and otherwise changes nothing. It never changes the puppy's
-     spot, age, finds or toys. A game has one cushion, and only one way of carrying it, so all
-     that's proved of a cushion that's picked up holds of one that's fetched.
-   - Checked whenever a house is built, and those proofs rest on it: the basket always has a walk to
-     some hiding spot, and no tile that the cushion can be put on would strand it or the puppy.
+     spot, age, finds or toys. A fetched cushion is the same as one that's picked up.
+   - Those proofs rest on a check of each house as it's built: the basket is never walled in, and no
+     tile that the cushion can be put on would strand it or the puppy.
    - Only tested: that all 999 houses pass those checks and keep the kitchen and the living room
      open, which tiles are open floor, and that steering takes every step that the rules allow, in
      three houses. Also that a fetch doesn't shift or turn the view, that the cushion is then gone
      from where it lay, and the reason that's given for a refused one.
 5. **The plan colors every place by the ages at which it can be reached.**
-   - Proved: the ages found for a spot are just those at which the puppy alone has a walk to it from
-     the basket, and its colors are just those ages' colors. One that's always open is plain
-     instead. Its dots are for just the other ages at which there's such a walk with the cushion on
-     some tile that it can be carried to.
+   - Proved: a spot's colors are for just the weeks in which the puppy alone can walk to it from
+     the basket. One that's always open is plain instead. Its dots are for just the other weeks in
+     which the puppy can get there by putting the cushion down somewhere.
    - Only tested: grouping tiles into places, for all 999 houses, and painting them. Every tile of
      the saved picture is read back in three houses, and a few of the plan on the screen in one. The
      picture's words are checked as text, and its headings and weeks by their shapes in it too. Its
@@ -130,7 +133,8 @@ writes, so that's always left to tests.
      puppy on a keepsake finds it too. A keepsake counts as outgrown just when it's unfound and can
      never be reached again, and the week to wait for is the next in which the puppy alone can.
    - Only tested: the shelf, the tally, the card that announces a find, that an outgrown keepsake is
-     drawn faded and with no glow, and that the warning and the ending count no keepsake twice.
+     drawn faded and with no glow, and that the warning and the ending count no keepsake twice. If
+     two things are found at the same moment, both count, but only one gets a card.
 7. **Each toy can be had in its week, wherever the cushion was left, and never without it.**
    - Proved: in any game in that week, the puppy can walk to its cushion, carry it to some open
      floor, and walk from it to the toy. There's no walk to the toy unless the cushion is down. A
@@ -139,14 +143,14 @@ writes, so that's always left to tests.
    - Only tested: that all 999 houses have their toys on five different pieces, off the stairs and
      the keepsakes' tiles, and the clues, drawings, cards and counts.
 8. **A scent leads to the nearest keepsake or toy by the fewest feet.**
-   - Proved: there's a scent just when one of the things sniffed for can be walked to as things
-     stand, and none of them is nearer. While the house, the week and the cushion stay the same, its
-     way is a walk to that thing, there's no shorter one, and it's at least a foot long until the
-     thing is found. The hint is a nap just when the toy is found and no keepsake can be had this
-     week, with the cushion or without.
-   - Only tested: that the page drops a scent after a find, a night, a move or a change to the
-     cushion, that Follow gets there and leaves the cushion be, the hint's words, and that the puffs
-     of one scent start at the puppy and fade along that way.
+   - Proved: a sniff picks up a scent just when something that's sniffed for can be walked to as
+     things stand, and it picks the nearest. The scent leads there by a shortest walk, while the
+     house, the week and the cushion stay the same. The hint is a nap just when no toy or keepsake
+     is left to be had this week, with the cushion or without.
+   - Only tested: that Follow gets there and leaves the cushion be, the hint's words, and that the
+     puffs of one scent start at the puppy and fade along its way. Also that the page drops a scent
+     when its thing is found, or after a night, a move to another house or a change to the cushion.
+     That can fail when two things are found at the same moment, and then the scent stays.
 9. **A saved game comes back as it was, in the same house.**
    - Proved: the record that's saved gives back the same age, spot, finds, cushion and toys, given
      the same house.
@@ -160,10 +164,10 @@ house.
 
 Also tested for all 999 houses: only an eight-week-old fits under the dresser, the stairs open at
 ten weeks, every night closes some place, every morning brings a new keepsake into reach, no place
-opens twice, and each place's inches are the rules' own. In four, a slow model tries the cushion on
-every tile, and in two it tries a fetch from every spot. Page tests play one house from start to
-end. After every event of theirs, it's checked that the house, the game, the scent and the warning
-agree. Those four claims are only tested, and not proved. No test listens to the sounds.
+opens twice, and each place's inches are the rules' own. A slow model of the rules tries the cushion
+on every tile of four houses, and a fetch from every spot of two. Page tests play one house from
+start to end, and check after every event that the house, the scent and the warning belong to the
+game as it is then. That isn't proved. No test listens to the sounds.
 
 A save that can't be read, or that has no game in it, gives a new puppy, and the welcome says so.
 It's left as it is until the new game is saved. An earlier version's save is used only when there's
@@ -178,6 +182,7 @@ A save outlasts a browser that's killed, which has only been tried by hand. Save
 
 - A save's age and finds are taken on trust, so one that's edited by hand can have a keepsake or a
   toy found at any age.
+- Turning on the spot isn't saved until the puppy reaches another tile, sleeps or moves the cushion.
 - If two tabs save within a few milliseconds of each other, the later save wins.
 - While the browser refuses a tab's saves, that tab plays on by itself. Its game replaces the other
   tabs' once it can save again.
