@@ -59,3 +59,54 @@ Each of these was seen, and none is counted as a bug.
 - **Turning on the spot isn't saved.** After a reload, the puppy faces as it did at the last save.
 - **Pressing C about seven times a second floats the view** some 8 inches above the cushion, until
   the presses stop. The puppy gets nowhere by it.
+
+## 2027-01-09, a second review, of 9bda6aa
+
+The code is as it was above, so those two bugs stand. This review looked elsewhere, and found two
+more. Both need a touch screen, and neither loses a find or a save. They were seen on the built
+page, in Chromium's emulation of a 390 by 760 phone, and not on a real one.
+
+**Tried in Chromium:** pinches and second fingers, the sound's level, a drag that ends on a panel or
+in a dialog, Caps Lock, a held Enter, and the keys after a dialog closes. Also the layout at 125
+window sizes, sorting the table, tapping a zoomed plan, 24 views from nooks and furniture, full and
+blocked storage, and four minutes of random play, which logged no error and leveled off at 14 MB.
+
+**Tried in throwaway tests:** 7,360 scents in 120 houses, followed at 40 to 360 frames a second with
+random steering and cushion moves in between. None got stuck. Each kind of reason for being stopped
+in 12 houses was read too.
+
+### Bug 3: zooming in on a dialog leaves the game stuck zoomed in, with its buttons off the screen
+
+- **Input:** house 27 at 8 weeks, with nothing found. Tap Sleep. Spread two fingers over the
+  warning, just above "Keep looking", until it's twice the size. Tap "Keep looking".
+- **Right answer:** the game can be played on. Either it's back at its own size, or a pinch takes it
+  there, as one does while a dialog is open.
+- **What it did:** the screen shows a quarter of the view, and no button at all, so there's no
+  Sniff, Sleep, plan or help. Pinching, swiping and double-tapping neither zoom out nor pan.
+  **A reload keeps the zoom.** Opening the address afresh cleared it, with the game intact.
+- **Where else:** the welcome, the morning and the shelf do the same. Which buttons stay in sight
+  depends on where the fingers were.
+
+### Bug 4: the first drag's sounds are held back, and then all play at once
+
+- **Input:** open a saved game with the sound on, so that there's no welcome to tap. It's house 27
+  at 10 weeks, at (18, 21) and facing north. Make the first touch a drag upward, and hold it until
+  the puppy is on the landing. Let go, and then drag down to step back onto the stairs.
+- **Right answer:** that step makes one hop's sound. Hops that the browser wouldn't play before are
+  past, and stay unheard.
+- **What it did:** the nine hops up are silent, and then sound together with the tenth. The output
+  peaks at 1.17, which is past full scale. That's ten times the 0.117 of the same step when the
+  screen was tapped first.
+
+### For the owner to decide
+
+Each of these was seen, and none is counted as a bug.
+
+- **Where a piece has only one side to reach, both of the plan's sheets show it.** In house 27, "On
+  top" has the dresser in the 8-week color with the red sock on it, and stripes the crib for 10 to
+  13 weeks, though neither can ever be climbed. "Underneath" stripes the solid toy box. Pointing
+  gives the true place, but the saved picture has only its headings.
+- **A button ignores a tap while another finger steers.** Fetch did nothing until the walking finger
+  was lifted and it was tapped again.
+- **Two notices cover things on a phone.** The one about a refused save lies over Sleep and Bark
+  until it's dismissed. At 360 by 561, a toy's clue overlaps the sofa's inches by 25 pixels.
