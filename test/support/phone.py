@@ -146,10 +146,14 @@ class Phone:
     def lift(self):
         self.touch("End")
 
+    def button(self, label):
+        """The JavaScript that finds a button."""
+        return f"""[...document.querySelectorAll('button')].findLast(it =>
+            (it.ariaLabel ?? it.innerText).trim() == {json.dumps(label)})"""
+
     def middle_of(self, label):
         """Where a button is, in the page's own pixels from the corner of what's in sight."""
-        button = f"""[...document.querySelectorAll('button')].findLast(it =>
-            (it.ariaLabel ?? it.innerText).trim() == {json.dumps(label)})"""
+        button = self.button(label)
         self.wait_for(button)
         self.wait_for("!document.querySelector('dialog')?.getAnimations().length")
         return self.read(f"""(box => [
