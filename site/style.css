@@ -29,6 +29,9 @@ main.light { color: var(--ink) }
 #view { touch-action: none; cursor: grab; user-select: none }
 #view:active { cursor: grabbing }
 
+/* The view may be all that's in sight of an enlarged page, so a pinch on it has to undo that. */
+#view.zoomed { touch-action: pinch-zoom }
+
 .vignette {
   pointer-events: none;
   background: radial-gradient(ellipse at 50% 48%, #ffe9b000 45%, #4d233399 130%);

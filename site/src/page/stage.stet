@@ -13,8 +13,22 @@ import ./steering { stick_reach }
 const most_pixels = 3_000_000.0
 
 pub view Stage() {
+  // A pinch on a dialog or a panel enlarges the whole page, and that outlasts even a reload.
+  var is_zoomed = false
+
+  task watch_zoom {
+    // It only matters to fingers, and a page test that looks at the zoom has to run in Chromium.
+    if window.navigator.max_touch_points == 0 { return }
+    viewport = window.visual_viewport else return
+    loop {
+      @is_zoomed = viewport.scale > 1.0
+      _ = await viewport.next_resize()
+    }
+  }
+
   <canvas
     id="view"
+    class.zoomed={@is_zoomed}
     role="img"
     aria-label="The puppy's view"
     on.mount={await paint_each_frame(element)}
