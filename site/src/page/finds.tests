@@ -1,8 +1,16 @@
 // The cards that announce finds, and the scents of things that have been found.
 import math { pi }
-import test_tabs { BrowserTab, css, wait }
+import test_tabs { BrowserTab, css, open_tab, wait }
+import ../home/home { Home, build }
+import ../play/body { Body, Controls, longest_tick }
+import ../play/ground { legs_of }
+import ../rules/game { Game }
+import ../rules/keepsake { Keepsake }
+import ../rules/layout { column_of, row_of, spot_count }
 import ../rules/samples { at }
-import ../visits { south, visit }
+import ../rules/toy { Toy }
+import ../rules/treasure { Treasure }
+import ../visits { east, hold, north, sleep_till_morning, south, visit }
 
 with test_tabs
 
@@ -27,6 +35,10 @@ fn cards_of_walk(tab: BrowserTab, time: Duration) -> List<Text> {
   tab.key_down("up")
   watch_cards(tab, time, edit seen)
   tab.key_up("up")
+  cards_to_come(tab, seen: seen)
+}
+
+fn cards_to_come(tab: BrowserTab, take seen: List<Showing> = []) -> List<Text> {
   watch_cards(tab, 12s, edit seen)
   expect tab.count(css(".find")) == 0
   seen.filter(it => it.title != "" and it.time >= 2s).map(it => it.title)
@@ -47,4 +59,117 @@ test "two things that are found at once each get a card, and the scent of the fi
 test "a find that comes a moment after another waits for that one's card" {
   tab = visit(:eleven, at(10, 8), south, house: 1, cushion: :lying(at(10, 8)))
   expect cards_of_walk(tab, 2s) == ["The rubber duck", "An animal cracker"]
+}
+
+// Two seconds' walk from the cushion, and what it finds, in order.
+data Dash { start: Game, heading: F64, finds: List<Treasure>, ticks_apart: Int }
+
+fn dash(home: Home, start: Game, heading: F64) -> Dash? {
+  legs = legs_of(home.pieces)
+  var game = copy start, body = Body(start, heading), finds = List<Treasure>(), ticks = List<Int>()
+  for tick in 0..80 {
+    _ = body.steer(edit game, legs, Controls { forward: 1.0 }, longest_tick)
+    if game.finds.size + game.toys.size == finds.size { continue }
+    unfound = game.unfound()
+    fresh = start.unfound().filter(it => not unfound.has(it) and not finds.has(it))
+    finds.extend(fresh)
+    ticks.extend(fresh.map(_ => tick))
+  }
+
+  if finds.size != 2 or ticks[1] > 70 { return none }
+  Dash { start, heading, finds, ticks_apart: ticks[1] - ticks[0] }
+}
+
+// Every such walk that finds two things, from near a toy.
+fn dashes_in(home: Home) -> List<Dash> {
+  var dashes = List<Dash>()
+  for toy in Toy.all {
+    goal = home.playground.spot_of(toy)
+    for perch in 0..spot_count {
+      feet = (column_of(perch) - column_of(goal)).abs() + (row_of(perch) - row_of(goal)).abs()
+      if feet > 2 or not home.playground.climbs.is_perch(toy.age, perch) { continue }
+      start = Game.resume(home.playground, toy.age, perch, Map(), cushion: :lying(perch))
+      if not start.finds.is_empty() { continue }
+      for degrees in 0..360 by 2 {
+        if dash(home, start, F64(degrees) * pi / 180.0) is some(it) { dashes.push(it) }
+      }
+    }
+  }
+
+  dashes
+}
+
+test "however close together two finds are, each gets its card and neither is smelled again" {
+  set_time_limit(3m)
+  home = build(each(1, 3, 27, 500))
+  dashes = dashes_in(home).sorted_by(it => it.ticks_apart)
+  for walk in [dashes[0], dashes[dashes.size / 2], dashes[dashes.size - 1]] {
+    start = walk.start
+    tab = visit(start.age, start.spot, walk.heading, house: home.number, cushion: start.cushion)
+    tab.click("Sniff")
+    expect cards_of_walk(tab, 2s).sorted() == walk.finds.map(it => "{it.title()}").sorted()
+    expect tab.is_enabled("Sniff")
+    tab.close()
+  }
+}
+
+test "cards that are out of sight wait until they can be seen" {
+  set_time_limit(2m)
+  tab = visit(:eleven, at(10, 8), south, house: 1, cushion: :lying(at(10, 8)))
+  hold(tab, "up", 1200ms)
+  match each("plan", "night", "hidden", "other tab") {
+    "plan" => {
+      tab.press("m")
+      wait(20s)
+      tab.press("escape")
+    }
+    "night" => {
+      sleep_till_morning(tab)
+      wait(20s)
+      tab.click("Get up")
+    }
+    "hidden" => {
+      tab.hide()
+      wait(20s)
+      tab.show()
+    }
+    else => {
+      tab.hide()
+      second = open_tab("/")
+      second.set_frame_rate(5)
+      sleep_till_morning(second)
+      tab.show()
+    }
+  }
+
+  expect cards_to_come(tab) == ["The rubber duck", "An animal cracker"]
+}
+
+test "a toy that's woken on gets its card, even if another tab ends the morning" {
+  spot = build(27).playground.spot_of(:bone)
+  tab = visit(:twelve, spot, north, cushion: :lying(at(31, 21)), toys: [:slipper])
+  second = open_tab("/")
+  second.set_frame_rate(5)
+  sleep_till_morning(tab)
+  expect tab.count(css(".find")) == 0
+  second.key_down("down")
+  expect cards_to_come(tab) == ["The bone"]
+}
+
+test "a keepsake that a save puts the puppy on gets its card, unless it had been found" {
+  expect cards_to_come(visit(:eight, at(24, 18), east)) == ["The red sock"]
+  expect cards_to_come(visit(:eight, at(24, 18), east, found: [Keepsake.red_sock])) == []
+}
+
+test "no card follows the puppy to another house, whichever tab moves it there" {
+  tab = visit(:eleven, at(10, 8), south, house: 1, cushion: :lying(at(10, 8)))
+  hold(tab, "up", 1200ms)
+  expect tab.count(css(".find")) == 1
+  mover = if each(true, false) { tab } else { open_tab("/") }
+  mover.set_frame_rate(5)
+  for button in ["How to play", "Another house"] { mover.click(button) }
+  mover.type("House number", each("1", "3"))
+  mover.click("Move in")
+  wait(400ms)
+  expect tab.count(css(".find")) == 0
 }
