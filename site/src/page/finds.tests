@@ -4,6 +4,7 @@ import test_tabs { BrowserTab, css, open_tab, wait }
 import ../home/home { Home, build }
 import ../play/body { Body, Controls, longest_tick }
 import ../play/ground { legs_of }
+import ../play/scent { nearest }
 import ../rules/game { Game }
 import ../rules/keepsake { Keepsake }
 import ../rules/layout { column_of, row_of, spot_count }
@@ -108,7 +109,8 @@ test "however close together two finds are, each gets its card and neither is sm
     tab = visit(start.age, start.spot, walk.heading, house: home.number, cushion: start.cushion)
     tab.click("Sniff")
     expect cards_of_walk(tab, 2s).sorted() == walk.finds.map(it => "{it.title()}").sorted()
-    expect tab.is_enabled("Sniff")
+    scent = nearest(start, start.smelled()) else panic("the walk finds something")
+    expect tab.is_visible(if walk.finds.has(scent.treasure) { "Sniff" } else { "Follow" })
     tab.close()
   }
 }

@@ -42,7 +42,7 @@ pub view Hud() {
         </p>
       }
     }
-    if session.just_found is some(treasure) { <FindCard treasure={treasure} key={treasure}/> }
+    if session.card is some(treasure) { <FindCard treasure={treasure} key={treasure}/> }
   </div>
   <Hint/>
   <aside class="corner panel" aria-label="What you've found">

@@ -14,12 +14,15 @@ import ../rules/game { Game, Night }
 import ../rules/house { House }
 import ../rules/keepsake { Keepsake }
 import ../rules/layout { Spot }
-import ../rules/toy { Toy, toy_at }
+import ../rules/toy { Toy }
 import ../rules/treasure { Treasure }
 import ../scene/scene { Scene }
 import ../scene/shapes { middle_of }
 import ./sound
 import ./steering
+
+// A card is in sight for this long, and then for as long again unless another is waiting.
+const card_time = 2500ms
 
 // What's in front of the view. Time passes only while the puppy is exploring.
 pub type Screen =
@@ -60,8 +63,10 @@ pub var refusal: Text? = none
 pub var scent: Scent? = none
 pub var is_following = false
 
-// What was found a moment ago.
-pub var just_found: Treasure? = none
+// The finds whose cards are still to have their time, oldest first. The last card then lingers.
+var unannounced = @saved?.lacks(@game) else []
+var lingering: Treasure? = none
+pub live card = if @screen == :exploring { @unannounced.first() else @lingering } else { none }
 
 live bare_scene = Frozen.of(Scene(@home))
 
@@ -81,6 +86,10 @@ pub live outgrown = Keepsake.all.filter(keepsake => @game.prospect(keepsake) == 
 pub live way = @scent?.way(@game) else []
 pub live place = @home.place_at(@game.spot) else panic("the puppy is never inside anything solid")
 live is_under_way = @age != :eight or not @found.is_empty()
+
+live toy_underfoot =
+  @toys.first_where(it => it.age == @age and @game.playground.spot_of(it) == @game.spot)
+
 live legs = legs_of(@home.pieces)
 
 // Whatever handler has just run, these vars agree with each other. Keepsakes stand in for the whole
@@ -129,6 +138,7 @@ fn follow_other_tab() {
   @game = outing.game_in(@home)
   @body = Body(@game, outing.heading)
   forget_surroundings()
+  drop_old_cards()
   cut_night_short()
   if @screen is :bedtime(_) | :night | :morning(_, _) | :ending { show(:exploring) }
 }
@@ -144,8 +154,8 @@ pub fn move_to(number: HouseNumber) {
   @home = Frozen.of(build(number))
   @game = Game(@home.playground)
   @body = Body(@game, first_heading(@home))
-  @just_found = none
   forget_surroundings()
+  drop_old_cards()
   save()
   show(:exploring)
 }
@@ -222,30 +232,46 @@ fn tick(seconds: F64) {
     sides = @body.steer(edit @game, @legs, steering.controls, seconds)
   }
 
-  if @game.spot != spot { arrive(before.first_where(it => not @unfound.has(it))) }
+  if @game.spot != spot { arrive(before.filter(it => @game.has_found(it))) }
 
   // This comes last, so that the inches stay up while the puppy slides from tile to tile.
   if not sides.is_empty() { @stopped_by = first_barriers(@home, @game, sides) }
 }
 
-// The puppy has reached another tile, and may have found something there.
-fn arrive(new_find: Treasure?) {
+// The puppy has reached another tile. It may have found something there, and on a tile whose corner
+// it cut on the way.
+fn arrive(finds: [Treasure]) {
   if @body.hop is not none { sound.hop() }
   @stopped_by = []
   @refusal = none
   save()
-  treasure = new_find else return
-  show_off(treasure)
-  if @scent?.treasure == treasure { lose_scent() }
+  if finds.is_empty() { return }
+  sound.chime()
+  @unannounced.extend(finds.sorted_by(it => @game.playground.hiding_spot(it) == @game.spot))
+  if @scent is some(scent) and finds.has(scent.treasure) { lose_scent() }
 }
 
-action show_off(treasure: Treasure) {
+// A card that goes out of sight before it has had its time starts again when it's back.
+task announce {
+  run while @screen == :exploring and tab.visible and not @unannounced.is_empty()
+  restart on @unannounced.first()
+
+  await sleep(card_time)
+  linger(@unannounced.remove(0))
+}
+
+action linger(treasure: Treasure) {
   restart if running
 
-  sound.chime()
-  @just_found = treasure
-  await sleep(5s)
-  @just_found = none
+  @lingering = treasure
+  await sleep(card_time)
+  @lingering = none
+}
+
+// Another game has taken this one's place, and may not have its finds.
+fn drop_old_cards() {
+  @unannounced.retain(treasure => @game.has_found(treasure))
+  if @lingering is some(treasure) and not @game.has_found(treasure) { @lingering = none }
 }
 
 pub fn get_sleepy() {
@@ -268,6 +294,7 @@ pub action go_to_sleep() {
     height: @body.height,
   }
 
+  if @toy_underfoot is some(toy) { @unannounced.push(:toy(toy)) }
   forget_surroundings()
   save()
   show(:night)
@@ -276,10 +303,10 @@ pub action go_to_sleep() {
   show(:morning(before, was_carried))
 }
 
-// A puppy that has woken on the week's toy is shown it once the morning is out of the way.
+// A puppy that has woken on the week's toy hears of it once the morning is out of the way.
 pub fn get_up() {
   show(:exploring)
-  if toy_at(@age) is some(toy) and @game.toys.has(toy) { show_off(:toy(toy)) }
+  if @toy_underfoot is not none { sound.chime() }
 }
 
 // Stopping the action counts as a use of it, so app.stet's claim lets off just this.

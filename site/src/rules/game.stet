@@ -270,6 +270,13 @@ pub fn Game.toy_out(self) -> Toy? {
   if @toys.has(toy) { none } else { toy }
 }
 
+pub fn Game.has_found(self, treasure: Treasure) -> Bool {
+  match treasure {
+    :keepsake(keepsake) => @finds.has(keepsake)
+    :toy(toy) => @toys.has(toy)
+  }
+}
+
 // Whether it lies in the house, waiting to be found.
 pub spec fn is_about(game: Game, treasure: Treasure) -> Bool {
   match treasure {
