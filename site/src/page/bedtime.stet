@@ -18,11 +18,6 @@ pub view Bedtime(last_chances: List<Treasure>) {
     "Wait! You'll outgrow {@outgrown.with_noun("keepsake", "keepsakes")}"
   }
 
-  fn keep_looking() {
-    session.sniff(last_chances)
-    session.show(:exploring)
-  }
-
   <dialog.Dialog
     class.warning={not last_chances.is_empty()}
     aria-label={@title}
@@ -59,7 +54,7 @@ pub view Bedtime(last_chances: List<Treasure>) {
         <button class="primary" autofocus on.click={session.go_to_sleep()}>"Sleep and grow"</button>
       } else {
         <button on.click={session.go_to_sleep()}>"Sleep anyway"</button>
-        <button class="primary" autofocus on.click={keep_looking()}>"Keep looking"</button>
+        <button class="primary" autofocus on.click={session.keep_looking()}>"Keep looking"</button>
       }
     </footer>
   </dialog.Dialog>

@@ -51,7 +51,7 @@ live sniff_label = match (session.scent, session.is_following) {
 
 pub fn run(command: Command) {
   match command {
-    :sniff if session.scent is none => session.sniff(session.smelled)
+    :sniff if session.scent is none => session.sniff()
     :sniff => session.toggle_following()
     :cushion => session.move_cushion()
     :sleep => session.get_sleepy()

@@ -7,6 +7,7 @@ import ../home/home { Home, HouseNumber, build, last_number }
 import ../play/barriers { Barrier, first_barriers, why_cushion_stays }
 import ../play/body { Body, Controls, longest_tick }
 import ../play/ground { legs_of }
+import ../play/hint { lead_for }
 import ../play/saved { Outing, Saved }
 import ../play/scent { Scent, nearest }
 import ../rules/age { Age }
@@ -171,9 +172,15 @@ fn lose_scent() {
   @is_following = false
 }
 
-pub fn sniff(among: [Treasure]) {
-  @scent = nearest(@game, among)
-  @is_following = false
+pub fn sniff() {
+  lose_scent()
+  @scent = nearest(@game, @smelled)
+}
+
+pub fn keep_looking() {
+  lose_scent()
+  if lead_for(@game) is some(:scent(scent)) { @scent = scent }
+  show(:exploring)
 }
 
 pub fn toggle_following() { @is_following = not @is_following }

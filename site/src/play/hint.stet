@@ -1,7 +1,8 @@
-// What to suggest when there's nothing to smell.
+// What to suggest when there's nothing to smell, or nothing that bedtime warned of.
 import ../rules/game { Game }
 import ../rules/keepsake { Keepsake }
 import ../rules/toy { Toy }
+import ./scent { Scent, nearest }
 
 // The cushion is `in_the_way` of a keepsake that the puppy could reach alone, and `elsewhere` when
 // the only ones left have to be climbed to from it.
@@ -28,4 +29,28 @@ pub fn hint_for(game: Game) -> Hint {
   })
 
   if can_be_climbed_to { :elsewhere } else { :nap }
+}
+
+pub type Lead = scent(Scent) | hint(Hint)
+
+// What to go on after heeding the bedtime warning.
+pub fn lead_for(game: Game) -> Lead? {
+  spec listed = game.last_chances()
+
+  // The harm: a warning never leads nowhere, or to something that it didn't name. Nor is the
+  // cushion blamed unless it shuts off a keepsake that the puppy could walk to without it.
+  claim match result {
+    none => listed.size == 0
+    some(:scent(scent)) => listed.has(scent.treasure)
+    some(:hint(:clue(toy))) => listed.has(:toy(toy))
+    some(:hint(:in_the_way)) => any keepsake: Keepsake {
+      spot = game.house.spot_of(keepsake)
+      listed.has(:keepsake(keepsake))
+        and game.house.is_open(game.age, spot)
+        and not game.can_reach(spot)
+    }
+    some(:hint(_)) => false
+  }
+
+  :scent(try nearest(game, game.last_chances()))
 }
