@@ -1,7 +1,6 @@
 // What's shown over the view while the puppy explores.
 import icons { Icon }
 import ../plan/sheet { Sheet }
-import ../play/hint { hint_for }
 import ../rules/age { Age }
 import ../rules/cushion { cushion_height, cushion_width }
 import ../rules/keepsake { Keepsake, Sort }
@@ -63,9 +62,9 @@ view Hint() {
         <span class="needle" style.rotate="{bearing}rad"><Icon name={icons.arrow_up}/></span>
         "You smell {scent.treasure.smell()}, {session.way.size.with_noun("foot", "feet")} away."
       </p>
-    } else if session.smelled.is_empty() {
+    } else if session.hint is some(hint) {
       <p class="panel" role="status">
-        match hint_for(session.game) {
+        match hint {
           :clue(toy) => "{session.home.clue(toy)}"
           :in_the_way => "The cushion is in your way."
           :elsewhere => "You could climb to a keepsake from the cushion."

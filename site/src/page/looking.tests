@@ -1,7 +1,8 @@
 // Where "Keep looking" leads.
-import test_tabs { BrowserTab, css }
+import test_tabs { BrowserTab, css, open_tab, wait }
+import ../rules/keepsake { Keepsake }
 import ../rules/samples { at }
-import ../visits { north, visit }
+import ../visits { hold, north, sleep_till_morning, visit }
 
 with test_tabs
 
@@ -45,4 +46,72 @@ test "looking on for the porch's keepsakes blames the carried cushion, until it'
   expect hint(tab) == ""
   _ = keep_looking(tab)
   expect hint(tab) == "You smell somewhere warm, 9 feet away."
+}
+
+test "the hint takes the place of a scent, even one that's being followed" {
+  tab = with_only_the_ball_at_risk()
+  for button in ["Sniff", "Follow"] { tab.click(button) }
+  _ = keep_looking(tab)
+  expect hint(tab) == ball_clue and tab.is_enabled("Sniff")
+}
+
+test "a toy that the cushion leads to is smelled" {
+  tab = visit(:nine, at(12, 20), north, found: [:popcorn, :cheese], cushion: :lying(at(12, 16)))
+  _ = keep_looking(tab)
+  expect hint(tab) == "You smell a toy, 5 feet away."
+}
+
+test "the hint outlasts a walk, a bark, a dialog, a hidden tab and a cushion that isn't moved" {
+  tab = visit(:ten, at(18, 21), north, found: [:striped_sock], cushion: :carried)
+  _ = keep_looking(tab)
+  hold(tab, "up", 1s)
+  tab.press("c")
+  expect tab.is_visible("The cushion needs open floor.")
+  for key in ["b", "m", "escape", "n", "escape"] { tab.press(key) }
+  tab.hide()
+  tab.show()
+  wait(10s)
+  expect hint(tab) == in_the_way
+}
+
+test "the hint goes at a find, a night, a fetch, a new house, another tab's step or a reload" {
+  set_time_limit(2m)
+  tab = visit(:nine, at(3, 14), north, found: [:popcorn, :cheese])
+  _ = keep_looking(tab)
+  expect hint(tab) == ball_clue
+  match each("find", "night", "fetch", "house", "other tab", "reload") {
+    "find" => {
+      hold(tab, "up", 1s)
+      expect tab.count(css(".find")) == 1
+    }
+    "night" => {
+      sleep_till_morning(tab)
+      tab.click("Get up")
+    }
+    "fetch" => tab.click("Fetch the cushion")
+    "house" => {
+      for button in ["How to play", "Another house"] { tab.click(button) }
+      tab.type("House number", "3")
+      tab.click("Move in")
+    }
+    "other tab" => {
+      second = open_tab("/")
+      second.set_frame_rate(5)
+      hold(second, "down", 600ms)
+    }
+    else => tab.reload()
+  }
+
+  expect hint(tab) == "" and tab.is_enabled("Sniff")
+}
+
+test "once the hint has gone, the usual one is back" {
+  found = Keepsake.all.filter(it => it is not :garden_sock | :seed_bed)
+  tab = visit(:ten, at(29, 22), north, found: found, cushion: :carried)
+  usual = hint(tab)
+  expect usual.starts_with("Somebody left the rope")
+  _ = keep_looking(tab)
+  expect hint(tab) == in_the_way
+  tab.press("f")
+  expect hint(tab) == usual
 }

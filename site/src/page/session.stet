@@ -7,7 +7,7 @@ import ../home/home { Home, HouseNumber, build, last_number }
 import ../play/barriers { Barrier, first_barriers, why_cushion_stays }
 import ../play/body { Body, Controls, longest_tick }
 import ../play/ground { legs_of }
-import ../play/hint { lead_for }
+import ../play/hint { Hint, hint_for, lead_for }
 import ../play/saved { Outing, Saved }
 import ../play/scent { Scent, nearest }
 import ../rules/age { Age }
@@ -64,6 +64,9 @@ pub var refusal: Text? = none
 pub var scent: Scent? = none
 pub var is_following = false
 
+// What "Keep looking" gave in place of a scent.
+var reminder: Hint? = none
+
 // The finds whose cards are still to have their time, oldest first. The last card then lingers.
 var unannounced = @saved?.lacks(@game) else []
 var lingering: Treasure? = none
@@ -84,6 +87,7 @@ pub live unfound = @game.unfound()
 pub live smelled = @game.smelled()
 pub live within_reach = @game.within_reach()
 pub live outgrown = Keepsake.all.filter(keepsake => @game.prospect(keepsake) == :outgrown)
+pub live hint = @reminder else if @smelled.is_empty() { hint_for(@game) } else { none }
 pub live way = @scent?.way(@game) else []
 pub live place = @home.place_at(@game.spot) else panic("the puppy is never inside anything solid")
 live is_under_way = @age != :eight or not @found.is_empty()
@@ -98,6 +102,9 @@ live legs = legs_of(@home.pieces)
 tested claim hiding_spots(@game.house) == hiding_spots(@home.house)
 tested claim if @screen is :bedtime(shown) { shown == @game.last_chances() }
 tested claim if @is_following { @scent is not none }
+tested claim if @reminder is some(hint) {
+  @scent is none and lead_for(@game) is some(:hint(fresh)) and fresh == hint
+}
 
 tested claim if @scent is some(scent) {
   scent.age == @age
@@ -164,22 +171,28 @@ pub fn move_to(number: HouseNumber) {
 fn forget_surroundings() {
   @stopped_by = []
   @refusal = none
-  lose_scent()
+  lose_lead()
 }
 
-fn lose_scent() {
+fn lose_lead() {
   @scent = none
   @is_following = false
+  @reminder = none
 }
 
 pub fn sniff() {
-  lose_scent()
+  lose_lead()
   @scent = nearest(@game, @smelled)
 }
 
 pub fn keep_looking() {
-  lose_scent()
-  if lead_for(@game) is some(:scent(scent)) { @scent = scent }
+  lose_lead()
+  match lead_for(@game) {
+    some(:scent(scent)) => @scent = scent
+    some(:hint(hint)) => @reminder = hint
+    none => {}
+  }
+
   show(:exploring)
 }
 
@@ -255,7 +268,8 @@ fn arrive(finds: [Treasure]) {
   if finds.is_empty() { return }
   sound.chime()
   @unannounced.extend(finds.sorted_by(it => @game.playground.hiding_spot(it) == @game.spot))
-  if @scent is some(scent) and finds.has(scent.treasure) { lose_scent() }
+  @reminder = none
+  if @scent is some(scent) and finds.has(scent.treasure) { lose_lead() }
 }
 
 // A card that goes out of sight before it has had its time starts again when it's back.

@@ -36,6 +36,10 @@ pub type Lead = scent(Scent) | hint(Hint)
 // What to go on after heeding the bedtime warning.
 pub fn lead_for(game: Game) -> Lead? {
   spec listed = game.last_chances()
+  spec can_smell = any it in listed { game.can_reach(game.playground.hiding_spot(it)) }
+  claim (result is some(:scent(_))) == can_smell
+  claim (result is some(:hint(:in_the_way)))
+    == (not can_smell and any keepsake: Keepsake { listed.has(:keepsake(keepsake)) })
 
   // The harm: a warning never leads nowhere, or to something that it didn't name. Nor is the
   // cushion blamed unless it shuts off a keepsake that the puppy could walk to without it.
@@ -52,5 +56,7 @@ pub fn lead_for(game: Game) -> Lead? {
     some(:hint(_)) => false
   }
 
-  :scent(try nearest(game, game.last_chances()))
+  if nearest(game, game.last_chances()) is some(scent) { return :scent(scent) }
+  if game.last_chances().any(it => it is :keepsake(_)) { return :hint(:in_the_way) }
+  :hint(:clue(try game.toy_out()))
 }
