@@ -13,10 +13,15 @@ LISTENER = """
     AudioNode.prototype.connect = function (to) {
         if (to instanceof AudioDestinationNode) {
             window.audio = to.context
-            audio.ear ??= new AnalyserNode(audio, {fftSize: 32768})
-            connect.call(this, audio.ear)
+            audio.speaker ??= new GainNode(audio)
+            if (!audio.ear) listenAfresh()
+            connect.call(this, audio.speaker)
         }
         return connect.call(this, to)
+    }
+    function listenAfresh() {
+        audio.ear = connect.call(audio.speaker, new AnalyserNode(audio, {fftSize: 32768}))
+        peak = 0
     }
     const samples = new Float32Array(32768)
     setInterval(() => {
@@ -57,6 +62,91 @@ def a_bark_as_the_first_touch(browser):
         phone.wait_for("peak > 0.2")
 
 
+def a_hop_just_before_sound_is_allowed(browser):
+    counter = """
+        window.tones = 0
+        const start = OscillatorNode.prototype.start
+        OscillatorNode.prototype.start = function (when) { tones += 1; start.call(this, when) }
+    """
+    with browser.phone(saved_game("ten", 18, 20), LISTENER + counter) as phone:
+        button = phone.middle_of("Bark")
+        phone.touch("Start", (195, 450))
+        phone.touch("Move", (195, 380))
+        phone.wait_for(place_is("On the stairs"))
+        phone.lift()
+        phone.touch("Start", button)
+        phone.lift()
+        phone.wait_for("peak > 0.2")
+        assert phone.read("tones") == 4, "a bark has four tones, and the hop was played with it"
+
+
+# A browser can take sound away again, as for a phone call. Chromium has to be made to act like that.
+REFUSE = """
+    window.requests = []
+    audio.resume = () => new Promise(grant => requests.push(grant))
+    audio.suspend()
+"""
+ALLOW = """
+    listenAfresh()
+    delete audio.resume
+    audio.resume().then(() => requests.forEach(grant => grant()))
+"""
+
+
+def bark(phone):
+    phone.wait_for("!document.querySelector('.woof')")
+    phone.tap("Bark")
+
+
+def hop(phone):
+    phone.tap("Fetch the cushion")
+    phone.tap("Put down the cushion")
+
+
+def chime(phone):
+    phone.tap("Sniff")
+    phone.tap("Follow")
+    phone.wait_for("document.querySelector('.find')")
+
+
+def lullaby(phone):
+    phone.tap("Sleep")
+    phone.tap("Sleep anyway")
+
+
+def expect_nothing_held_back(phone, name):
+    time.sleep(1)
+    phone.read(ALLOW)
+    time.sleep(1)
+    assert phone.read("peak") == 0, f"the {name} was played late"
+
+
+def any_sound_while_sound_is_refused(browser):
+    with browser.phone(BELOW_THE_STAIRS, LISTENER) as phone:
+        bark(phone)
+        phone.wait_for("peak > 0.2")
+        for sound in [bark, hop, chime, lullaby]:
+            time.sleep(1)
+            phone.read(REFUSE)
+            sound(phone)
+            expect_nothing_held_back(phone, sound.__name__)
+
+        phone.tap("Get up")
+        bark(phone)
+        phone.wait_for("peak > 0.2")
+
+
+def a_tune_that_is_cut_off(browser):
+    with browser.phone(BELOW_THE_STAIRS, LISTENER) as phone:
+        lullaby(phone)
+        phone.wait_for("peak > 0")
+        phone.read(REFUSE)
+        expect_nothing_held_back(phone, "rest of the lullaby")
+
+
 with chromium() as browser:
     a_bark_as_the_first_touch(browser)
     hops_before_the_first_touch_ends(browser)
+    a_hop_just_before_sound_is_allowed(browser)
+    any_sound_while_sound_is_refused(browser)
+    a_tune_that_is_cut_off(browser)
