@@ -102,6 +102,7 @@ live legs = legs_of(@home.pieces)
 tested claim hiding_spots(@game.house) == hiding_spots(@home.house)
 tested claim if @screen is :bedtime(shown) { shown == @game.last_chances() }
 tested claim if @is_following { @scent is not none }
+
 tested claim if @reminder is some(hint) {
   @scent is none and lead_for(@game) is some(:hint(fresh)) and fresh == hint
 }

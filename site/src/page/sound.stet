@@ -3,11 +3,17 @@ import browser
 import storage
 import ../rules/age { Age }
 
+// A speaker may take this long to wake.
+const longest_start = 500ms
+
 live muted = storage.slot("muted", false)
 pub live is_muted = @muted.value
 
 // A browser allows sound only after a click or a key press, so this is made for the first note.
 var audio: AudioContext? = none
+
+// All the notes pass through this, so that they can be cut off together.
+var output: GainNode? = none
 
 pub fn toggle() { @muted.set(not @is_muted) }
 
@@ -33,10 +39,15 @@ fn play_tune(pitches: [F64], beat: F64) {
   }
 }
 
-fn play(note: Note) {
+// The context's clock stands still while the browser refuses sound, so a note that's given to it
+// then would be heard later, along with all the others.
+action play(note: Note) {
+  overlap if running
+
   if @is_muted { return }
   if @audio is none and window.supports("AudioContext") { @audio = AudioContext() }
   context = @audio else return
+  if context.state != :running and not await starts_at_once(context) { return }
   start = context.current_time + note.delay
   end = start + note.seconds
   tone = OscillatorNode(context, type: :triangle)
@@ -47,7 +58,34 @@ fn play(note: Note) {
   loudness.gain.exponential_ramp_to_value_at_time(note.volume, start + 0.015)
   loudness.gain.exponential_ramp_to_value_at_time(0.001, end)
   tone.connect(loudness)
-  loudness.connect(context.destination)
+  loudness.connect(output_of(context))
   tone.start(start)
   tone.stop(end)
+}
+
+fn output_of(context: AudioContext) -> GainNode {
+  if @output is some(output) { return output }
+  fresh = GainNode(context)
+  fresh.connect(context.destination)
+  @output = fresh
+  fresh
+}
+
+// Sound can be taken away in the middle of a tune too, as for a phone call.
+task cut_off_notes {
+  run while @audio is not none
+
+  context = @audio else return
+  context.on_statechange(_ => if context.state != :running { @output.take()?.disconnect() })
+}
+
+// A browser that won't start just keeps the request waiting, perhaps until the first touch is over.
+fn starts_at_once(context: AudioContext) -> Bool {
+  (asked, was_touched) = (Clock.monotonic(), has_been_touched())
+  await context.resume() catch _ { return false }
+  Clock.monotonic() - asked <= longest_start and has_been_touched() == was_touched
+}
+
+fn has_been_touched() -> Bool {
+  window.navigator.supports("userActivation") and window.navigator.user_activation.has_been_active
 }
