@@ -1,5 +1,10 @@
-import ../../home/home { HouseNumber, build, first_of }
-import ../shapes { Face, Point }
+import math { pi }
+import ../../home/home { Home, HouseNumber, build, first_of }
+import ../../play/body { Body, Controls, longest_tick }
+import ../../rules/age { Age }
+import ../../rules/game { Game }
+import ../../rules/samples { at }
+import ../shapes { Face, Point, middle_of }
 import ../things { bounds }
 
 // Whether a point is on a face whose edges run along the walls, as seen from above.
@@ -34,4 +39,44 @@ test "every post of the banister ends on the handrail" (number: HouseNumber) {
       expect corner.z == 42.0 or rail.any(face => is_on(corner, face))
     }
   }
+}
+
+// Whatever of the staircase rises above the stair that it's on.
+fn banister_in(home: Home) -> List<Thing> {
+  piece = first_of(home.pieces, :stairs)
+  var kit = Kit(piece, 0)
+  stairs(edit kit, white)
+  kit.things.filter(thing => {
+    middle = (thing.low + thing.high) * 0.5
+    stair = at((middle.x / tile).to_int_clamped(), (middle.y / tile).to_int_clamped(), layer: :high)
+    thing.high.z > middle_of(home.house.layout, stair).z + 0.01
+  })
+}
+
+// Whether a puppy that goes east or west between two points is clear of it, at its whole width.
+fn is_clear(banister: [Thing], age: Age, from: Point, to: Point) -> Bool {
+  (low, high) = bounds([from, to])
+  half = F64(age.width) / 2.0
+  banister.all(thing => {
+    thing.high.x < low.x
+      or high.x < thing.low.x
+      or thing.high.y <= low.y - half
+      or high.y + half <= thing.low.y
+  })
+}
+
+test "the grown puppy gets between the cushion and the fourth stair, and the floor and the third" {
+  home = build(1)
+  (third, fourth) = (at(22, 17, layer: :high), at(22, 16, layer: :high))
+  (from, heading, to) =
+    each((at(21, 16), 0.0, fourth), (fourth, pi, at(21, 16)), (at(21, 17), 0.0, third))
+  var game = Game.resume(home.playground, :fourteen, from, Map(), cushion: :lying(at(21, 16)))
+  var body = Body(game, heading)
+  start = body.position
+  for _ in 0..80 {
+    if game.spot != from and body.hop is none { break }
+    _ = body.steer(edit game, [], Controls { forward: 1.0 }, longest_tick)
+  }
+
+  expect game.spot == to and is_clear(banister_in(home), :fourteen, start, body.position)
 }
