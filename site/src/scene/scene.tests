@@ -1,5 +1,7 @@
 import ../home/home { HouseNumber, build }
-import ../rules/layout { Space, column_of, row_of, spot_count }
+import ../rules/age { Age }
+import ../rules/cushion { raised }
+import ../rules/layout { Space, column_of, neighbors, obstacle, row_of, spot_count }
 import ./things { bounds }
 
 test "there's always a right order in which to paint the furniture" (number: HouseNumber) {
@@ -99,5 +101,34 @@ test "wherever the cushion lies, it's 5 inches high, and there's a right order i
     cell = scene.cells[scene.cell_at(middle) else panic("outside the house")]
     tangles = cell.order.tangles().map(group => group.count(i => cell.things[i].is_solid))
     expect (spot, tangles.all(count => count <= 1)) == (spot, true)
+  }
+}
+
+test "no step takes the puppy's eye through anything that's drawn, wherever the cushion is" (
+  number: HouseNumber,
+) {
+  home = build(number)
+  (layout, scene) = (home.house.layout, Scene(home))
+  for to in 0..spot_count {
+    if home.place_of[to] is none { continue }
+    end = middle_of(layout, to)
+    things = scene.cells[scene.cell_at(end) else panic("outside the house")].things
+      .filter(it => it.is_solid and it.low.x <= end.x + tile and end.x - tile <= it.high.x)
+      .filter(it => it.low.y <= end.y + tile and end.y - tile <= it.high.y)
+    for from in neighbors(to) {
+      (low, high) = bounds([middle_of(layout, from), end])
+      crossed = things.filter(it => {
+        it.low.x <= high.x and low.x <= it.high.x and it.low.y <= high.y and low.y <= it.high.y
+      })
+
+      for age in Age.all {
+        (bare, is_perch) = (layout.spaces[from], home.playground.climbs.is_perch(age, from))
+        for space in [bare, if is_perch { raised(bare) } else { bare }] {
+          if obstacle(age, space, layout.spaces[to]) is not none { continue }
+          eye = max(F64(space.level), end.z) + F64(age.height) - 1.5
+          expect (from, to, crossed.count(it => it.low.z <= eye <= it.high.z)) == (from, to, 0)
+        }
+      }
+    }
   }
 }

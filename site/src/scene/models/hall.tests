@@ -1,8 +1,10 @@
 import math { pi }
-import ../../home/home { Home, HouseNumber, build, first_of }
+import ../../home/home { Home, HouseNumber, build, first_of, last_number }
 import ../../play/body { Body, Controls, longest_tick }
 import ../../rules/age { Age }
+import ../../rules/cushion { raised }
 import ../../rules/game { Game }
+import ../../rules/layout { Layer, obstacle }
 import ../../rules/samples { at }
 import ../shapes { Face, Point, middle_of }
 import ../things { bounds }
@@ -79,4 +81,24 @@ test "the grown puppy gets between the cushion and the fourth stair, and the flo
   }
 
   expect game.spot == to and is_clear(banister_in(home), :fourteen, start, body.position)
+}
+
+test "in every house, the stairs have a banister just where no puppy can jump on or off them" {
+  set_time_limit(5m)
+  for number in 1..=last_number {
+    home = build(number)
+    (layout, drawn) = (home.house.layout, banister_in(home))
+    area = first_of(home.pieces, :stairs).frame.area()
+    inner = if home.plan.stair_side == :west { area.right - 1 } else { area.left }
+    for row in area.top..area.bottom {
+      stair = at(inner, row, layer: :high)
+      beside = Layer.all.map(layer => at(inner - home.plan.stair_side.dx, row, layer: layer))
+      spaces = beside.map(spot => layout.spaces[spot])
+        + beside.filter(it => home.playground.climbs.floor[it]).map(it => raised(layout.spaces[it]))
+      can_jump =
+        Age.all.any(age => spaces.any(space => obstacle(age, space, layout.spaces[stair]) is none))
+      is_open = is_clear(drawn, :fourteen, middle_of(layout, stair), middle_of(layout, beside[0]))
+      expect (number, row, is_open) == (number, row, can_jump)
+    }
+  }
 }
