@@ -1,6 +1,8 @@
 // The furniture in the hall.
 import ../../home/furniture { is_hollow_stair, tread_thickness }
 import ../../home/rooms { stair_count }
+import ../../rules/age { Age }
+import ../../rules/cushion { cushion_height }
 import ../color { Color, rgb }
 import ../decor { brass, iron, oak, walnut, white }
 import ../kit { Kit, circle, rectangle }
@@ -61,17 +63,25 @@ pub fn stairs(edit kit: Kit, runner: Color) {
     kit.block((0, 36), (back, back + tile), (beneath, top), walnut.lighter(0.12))
     kit.paint_top(rectangle((6, 30), (back, back + tile)), runner)
     kit.paint_front(rectangle((6, 30), (beneath, top)), runner.lighter(0.12))
-    if stair >= 4 { banister(edit kit, back, top) }
+    if top > highest_jump {
+      banister(edit kit, back, top, is_lowest: top - kit.top <= highest_jump)
+    }
   }
-
-  kit.turned(34.5, 61.5, [(3.0 * kit.top, 1.5), (4.0 * kit.top + 30.0, 1.3)], white)
-  kit.ball(34.5, 61.5, 4.0 * kit.top + 30.0, 1.5, walnut)
 }
 
-// One stair's length of it. It starts too high for a puppy to jump through.
-fn banister(edit kit: Kit, back: F64, tread: F64) {
+// The rules know nothing of the banister, so it starts above any stair that can be jumped onto from
+// the side. That's by the grown puppy, from its cushion.
+const highest_jump = F64(cushion_height + Age.fourteen.jump)
+
+// One stair's length of it. The lowest has the newel in place of its front post.
+fn banister(edit kit: Kit, back: F64, tread: F64, is_lowest: Bool = false) {
   slope = kit.top / tile
-  for v in [back + 3.0, back + 9.0] {
+  if is_lowest {
+    kit.turned(34.5, back + 7.5, [(tread, 1.5), (tread + 33.0, 1.3)], white)
+    kit.ball(34.5, back + 7.5, tread + 33.0, 1.5, walnut)
+  }
+
+  for v in [back + 3.0, back + 9.0][..if is_lowest { 1 } else { 2 }] {
     // The heights of the rail's underside over the middle of the post, at its edges, and at the
     // ends.
     height = tread + 25.0 + (back + 9.0 - v) * slope
