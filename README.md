@@ -10,6 +10,7 @@ one has only been tried in Chromium.
 
     stet run --watch    # serves it at http://127.0.0.1:8080
     stet test           # runs the tests, some of them in Chromium
+    stet test --scripts # also pinches the built page and listens to it, which needs Python 3
     stet prove          # proves the claims
     stet release        # writes the site to site/dist
 
@@ -23,11 +24,23 @@ one has only been tried in Chromium.
   stand. Press it again to follow that.
 - **Fetch** (C) puts the cushion in your mouth, however far off it lies. The same button is **Pick
   up** while you stand on it, and **Put down** lays it under your paws. Each of them drops a scent.
-- **Sleep** (N, or Z where that key doesn't walk) makes you a week older.
+- **Sleep** (N, or Z where that key doesn't walk) makes you a week older. If that would lose you
+  something, you're warned first, and **Keep looking** points you to it.
 - **Bark** (B) does nothing useful.
 - **The keepsake plan** (M) stripes every place with the weeks in which it can be reached. It can be
   saved as a picture, and has a shelf of keepsakes and a table of places beside it. On a phone, the
-  rooms' names are set larger, and the furniture's can be read by zooming in.
+  rooms' names are set larger, and the furniture's can be read by zooming in. Where only the top or
+  only the underneath of a tile can be reached, both of the plan's sheets show that one.
+
+Each find gets a card, for five seconds, or for two and a half if another is waiting. A card that
+goes behind a dialog, the night or another tab before it has had those two and a half is shown again
+afterward. Cards aren't saved, and don't follow you to another house.
+
+On a phone, a dialog can be enlarged with two fingers. While the page is enlarged, a pinch on the
+view takes it back.
+
+A sound is dropped if the browser won't play it when it happens, as during your first drag, or if
+the speaker takes over half a second to wake.
 
 A key that types a letter of a non-Latin script, as on a Russian or a Greek keyboard, counts as the
 letter in its place on an American one.
@@ -60,6 +73,11 @@ With nothing to smell, the hint repeats that clue. Once the toy is found, it say
 is in your way if the puppy alone could reach a keepsake this week, or else that you could climb to
 one from the cushion. If neither is so, it suggests a nap.
 
+"Keep looking" gives the scent of the nearest thing on the warning that you can walk to as things
+stand. If there's none, its hint is that the cushion is in your way if the warning has a keepsake,
+and otherwise the toy's clue. That hint replaces any scent, and isn't saved. It goes at the next
+sniff, find, night, move of the cushion or change of house, or when another tab changes the game.
+
 The plan's stripes are those of the puppy alone, and its dots are the weeks in which only the
 cushion opens a tile. "Opens at", the shelf's "Wait until", the morning's lists and the table of
 places go by the puppy alone too, though the cushion can bring a keepsake a week or two early.
@@ -74,8 +92,7 @@ and on top of it. Below, "alone" means with no cushion in the house, and "as thi
 with the cushion where it is now.
 
 The proofs hold for any such grid, and for the answers that the rules give. What the page draws and
-says, and when it asks the rules or saves, is only tested, unless a rule says otherwise. REVIEWS.md
-has two bugs that were found there.
+says, and when it asks the rules or saves, is only tested, unless a rule says otherwise.
 
 1. **Access is decided in whole inches.** A step to the next tile is allowed just when the puppy's
    height and width fit on both sides, the rise or the drop is within its jump, and it has headroom
@@ -85,8 +102,11 @@ has two bugs that were found there.
      they really are too much or too little for the puppy.
    - Only tested: the table of sizes above, that the view keeps to the puppy's tile, the angles at
      which it jumps or slides, and when a refusal blames or suggests the cushion. Also that the
-     furniture, the cat flap and the cushion are drawn with the rules' inches. Furniture is only
-     measured from the middle of each tile, and the rules know nothing of the banister.
+     furniture, the cat flap and the cushion are drawn with the rules' inches, and that no step
+     takes the puppy's eye through anything that's drawn. Both go by the middle of each tile.
+   - Only tested, for all 999 houses: the puppy never passes through the banister. The rules know
+     nothing of it, so it's drawn just where no puppy can jump on or off the side of the stairs,
+     even by the cushion. That's from the fifth stair up if they rise 6 inches, and else the fourth.
 2. **Every keepsake is reachable at some age.** This is checked whenever a house is built.
    - Proved: that check is right. It passes just the houses in which that holds, the grown puppy
      fits its basket, nothing is hidden in the basket, and every week has some keepsake's spot in
@@ -100,8 +120,12 @@ has two bugs that were found there.
      has no more nights, and so no warning. The puppy only sleeps from the bedtime screen, and only
      if that screen was given the whole list. That last proof rests on Stet's experimental model of
      a page.
+   - Proved of "Keep looking": a warning always has a scent or a hint for something on its list.
+     It's a scent just when one of them can be walked to, and the cushion is only blamed when it
+     shuts off a keepsake on the list.
    - Only tested: that the screen draws its whole list and waits for an answer, for every night in
      three houses, and that the longest list is all in sight on a phone, upright or on its side.
+     Also that the page shows that scent or hint, and when the hint goes.
 4. **The puppy is never trapped, and never loses its cushion.**
    - Proved: it always fits where it is, and can walk to its basket and to its cushion as things
      stand, even if a save had it somewhere else. By moving the cushion if need be, it can get to
@@ -132,9 +156,8 @@ has two bugs that were found there.
      at the puppy's present age, and no step or sleep changes an earlier find. A save that puts the
      puppy on a keepsake finds it too. A keepsake counts as outgrown just when it's unfound and can
      never be reached again, and the week to wait for is the next in which the puppy alone can.
-   - Only tested: the shelf, the tally, the card that announces a find, that an outgrown keepsake is
-     drawn faded and with no glow, and that the warning and the ending count no keepsake twice. If
-     two things are found at the same moment, both count, but only one gets a card.
+   - Only tested: the shelf, the tally, that every find gets its card, that an outgrown keepsake is
+     drawn faded and with no glow, and that the warning and the ending count no keepsake twice.
 7. **Each toy can be had in its week, wherever the cushion was left, and never without it.**
    - Proved: in any game in that week, the puppy can walk to its cushion, carry it to some open
      floor, and walk from it to the toy. There's no walk to the toy unless the cushion is down. A
@@ -150,7 +173,6 @@ has two bugs that were found there.
    - Only tested: that Follow gets there and leaves the cushion be, the hint's words, and that the
      puffs of one scent start at the puppy and fade along its way. Also that the page drops a scent
      when its thing is found, or after a night, a move to another house or a change to the cushion.
-     That can fail when two things are found at the same moment, and then the scent stays.
 9. **A saved game comes back as it was, in the same house.**
    - Proved: the record that's saved gives back the same age, spot, finds, cushion and toys, given
      the same house.
@@ -166,8 +188,12 @@ Also tested for all 999 houses: only an eight-week-old fits under the dresser, t
 ten weeks, every night closes some place, every morning brings a new keepsake into reach, no place
 opens twice, and each place's inches are the rules' own. A slow model of the rules tries the cushion
 on every tile of four houses, and a fetch from every spot of two. Page tests play one house from
-start to end, and check after every event that the house, the scent and the warning belong to the
-game as it is then. That isn't proved. No test listens to the sounds.
+start to end, and check after every event that the house, the scent, the hint and the warning
+belong to the game as it is then. That isn't proved.
+
+The scripts in test/ play the built page in Chromium's emulation of a phone. One zooms in on each
+dialog and pinches back out, and the other listens for sounds that come late or too loud. Neither
+has been tried on a real phone.
 
 A save that can't be read, or that has no game in it, gives a new puppy, and the welcome says so.
 It's left as it is until the new game is saved. An earlier version's save is used only when there's

@@ -1,5 +1,8 @@
 # Reviews
 
+Bugs 1 to 4 below have since been fixed, and so has "Keep looking". The other points for the owner
+stay as they are.
+
 ## 2027-01-09, of e6dbafc
 
 Two bugs were found, and neither loses a find or a save. A tile is given as (column, row).

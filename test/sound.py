@@ -80,7 +80,7 @@ def a_hop_just_before_sound_is_allowed(browser):
         assert phone.read("tones") == 4, "a bark has four tones, and the hop was played with it"
 
 
-# A browser can take sound away again, as for a phone call. Chromium has to be made to act like that.
+# A browser can take sound away again, as for a phone call. These make Chromium act like that.
 REFUSE = """
     window.requests = []
     audio.resume = () => new Promise(grant => requests.push(grant))
