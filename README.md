@@ -207,7 +207,7 @@ puppy. All of this is only tested.
 A save outlasts a browser that's killed, which has only been tried by hand. Saves have these limits:
 
 - A save's age and finds are taken on trust, so one that's edited by hand can have a keepsake or a
-  toy found at any age.
+  toy found at any age. If it has the puppy on an unfound one, that's counted with no card.
 - Turning on the spot isn't saved until the puppy reaches another tile, sleeps or moves the cushion.
 - If two tabs save within a few milliseconds of each other, the later save wins.
 - While the browser refuses a tab's saves, that tab plays on by itself. Its game replaces the other

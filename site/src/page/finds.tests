@@ -6,12 +6,11 @@ import ../play/body { Body, Controls, longest_tick }
 import ../play/ground { legs_of }
 import ../play/scent { nearest }
 import ../rules/game { Game }
-import ../rules/keepsake { Keepsake }
 import ../rules/layout { column_of, row_of, spot_count }
 import ../rules/samples { at }
 import ../rules/toy { Toy }
 import ../rules/treasure { Treasure }
-import ../visits { east, hold, north, sleep_till_morning, south, visit }
+import ../visits { hold, north, sleep_till_morning, south, visit }
 
 with test_tabs
 
@@ -156,11 +155,6 @@ test "a toy that's woken on gets its card, even if another tab ends the morning"
   expect tab.count(css(".find")) == 0
   second.key_down("down")
   expect cards_to_come(tab) == ["The bone"]
-}
-
-test "a keepsake that a save puts the puppy on gets its card, unless it had been found" {
-  expect cards_to_come(visit(:eight, at(24, 18), east)) == ["The red sock"]
-  expect cards_to_come(visit(:eight, at(24, 18), east, found: [Keepsake.red_sock])) == []
 }
 
 test "no card follows the puppy to another house, whichever tab moves it there" {

@@ -68,7 +68,7 @@ pub var is_following = false
 var reminder: Hint? = none
 
 // The finds whose cards are still to have their time, oldest first. The last card then lingers.
-var unannounced = @saved?.lacks(@game) else []
+var unannounced: List<Treasure> = []
 var lingering: Treasure? = none
 pub live card = if @screen == :exploring { @unannounced.first() else @lingering } else { none }
 

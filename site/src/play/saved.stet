@@ -7,7 +7,6 @@ import ../rules/game { Game }
 import ../rules/keepsake { Keepsake }
 import ../rules/layout { Spot }
 import ../rules/toy { Toy }
-import ../rules/treasure { Treasure, treasures }
 import ./body { Body }
 
 pub data Find { keepsake: Keepsake, age: Age }
@@ -56,14 +55,6 @@ pub fn Outing.new(home: Home, game: Game, body: Body) -> Outing {
 pub fn Outing.game_in(self, home: Home) -> Game {
   finds = by_keepsake(@finds)
   Game.resume(home.playground, @age, @spot, finds, cushion: @cushion, toys: Set.of(@toys))
-}
-
-// What the game has found and this doesn't list, which is whatever it put the puppy on.
-pub fn Outing.lacks(self, game: Game) -> List<Treasure> {
-  treasures(
-    game.finds.keys().filter(keepsake => not @finds.any(find => find.keepsake == keepsake)),
-    Toy.all.filter(toy => game.toys.has(toy) and not @toys.has(toy)),
-  )
 }
 
 fn by_keepsake(list: [Find]) -> Map<Keepsake, Age> {
