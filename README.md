@@ -217,6 +217,13 @@ The brief left two things open, which are decided like this. The puppy won't jum
 it can jump back up, so every step can be undone. And it may sleep anywhere, since somebody carries
 it to its basket if it would be stuck.
 
+## Known limits
+
+- A button ignores a tap by a second finger while the first is steering.
+- Pressing C about seven times a second floats the view some 8 inches above the cushion, until the
+  presses stop. The puppy gets nowhere by it.
+- On a phone, the notice of a refused save covers Sleep and Bark until it's dismissed.
+
 ## The code
 
 | In site/src | |
