@@ -1,7 +1,9 @@
 import test_tabs { BoundingBox, becomes_true, css, role, wait }
 import ./rules/keepsake { Keepsake }
 import ./rules/samples { at }
-import ./visits { age_shown, east, hold, north, open_saved, sleep_till_morning, visit, west }
+import ./visits {
+  age_shown, east, hint_shown, hold, north, open_saved, sleep_till_morning, tally, visit, west,
+}
 import ./rules/age { Age }
 
 with test_tabs
@@ -20,9 +22,7 @@ test "a puppy that follows its nose every week finds every keepsake, and is only
       expect becomes_true(40s, () => not tab.is_visible("Stop"))
     }
 
-    counts.push(
-      tab.texts(css(".tally li"))[..3].map(text => text[text.size - 3..text.size - 2]).join(" ")
-    )
+    counts.push(tally(tab)[..3].map(text => text[text.size - 3..text.size - 2]).join(" "))
     if week == 14 { break }
     tab.click("Sleep")
     expect tab.texts(css("dialog h2"))
@@ -82,7 +82,7 @@ test "on a phone, a tap moves the cushion, and the clue is clear of the inches a
   tab.tap("Put down the cushion")
   hold(tab, "up", 1s)
   expect tab.is_visible("On the sofa: 11 in up, and you can jump 10 in.")
-  expect tab.has_text(css(".hint p"), "Somebody left the rubber duck")
+  expect hint_shown(tab).contains("Somebody left the rubber duck")
   expect_apart(tab.bounding_boxes(over_the_view), width, height)
   tab.tap("Pick up the cushion")
   expect tab.is_enabled("Put down the cushion")

@@ -7,7 +7,7 @@
 // - The sofa has 9 inches under it and a seat at 16, at columns 2 to 4 of rows 20 to 26.
 import json
 import math { pi }
-import test_tabs { BrowserTab, TabStorageArea, css, open_blank_tab, wait }
+import test_tabs { BrowserTab, TabStorageArea, css, open_blank_tab, open_tab, wait }
 import ./home/home { HouseNumber }
 import ./play/saved { Find, Outing, Saved }
 import ./rules/age { Age }
@@ -54,6 +54,13 @@ pub fn open_saved(text: Str?, area: TabStorageArea = :unsent) -> BrowserTab {
   tab
 }
 
+// It shares the first tab's storage.
+pub fn open_second_tab() -> BrowserTab {
+  tab = open_tab("/")
+  tab.set_frame_rate(5)
+  tab
+}
+
 pub fn hold(tab: BrowserTab, key: Str, time: Duration) {
   tab.key_down(key)
   wait(time)
@@ -61,8 +68,24 @@ pub fn hold(tab: BrowserTab, key: Str, time: Duration) {
   wait(600ms)
 }
 
-pub fn place(tab: BrowserTab) -> Text { tab.texts(css(".place")).join("|") }
-pub fn age_shown(tab: BrowserTab) -> Text { tab.texts(css(".tag h2")).join("|") }
+// It's only "" if there's no such element at all, and not if there's one that's blank or hidden.
+fn text_of(tab: BrowserTab, selector: Str) -> Text {
+  texts = tab.texts(css(selector))
+  expect texts.size == tab.count(css(selector)) and not texts.has("")
+  texts.join("|")
+}
+
+pub fn place(tab: BrowserTab) -> Text { text_of(tab, ".place") }
+pub fn age_shown(tab: BrowserTab) -> Text { text_of(tab, ".tag h2") }
+pub fn hint_shown(tab: BrowserTab) -> Text { text_of(tab, ".hint p") }
+pub fn card_shown(tab: BrowserTab) -> Text { text_of(tab, ".find h3") }
+
+pub fn tally(tab: BrowserTab) -> List<Text> { tab.texts(css(".tally li")) }
+pub fn socks_shown(tab: BrowserTab) -> Text { tally(tab)[0] }
+pub fn toys_shown(tab: BrowserTab) -> Text { tally(tab)[3] }
+
+// What the bedtime screen says would be lost.
+pub fn warned_of(tab: BrowserTab) -> List<Text> { tab.texts(css(".at-risk strong")) }
 
 // The puppy's spot and the cushion, as they were last saved.
 pub fn saved_spots(tab: BrowserTab) -> (Spot, Cushion) {
@@ -76,4 +99,15 @@ pub fn sleep_till_morning(tab: BrowserTab) {
   tab.click("Sleep")
   tab.click(if tab.is_visible("Sleep anyway") { "Sleep anyway" } else { "Sleep and grow" })
   wait(3s)
+}
+
+pub fn move_house(tab: BrowserTab, number: HouseNumber) {
+  for button in ["How to play", "Another house"] { tab.click(button) }
+  move_in(tab, number)
+}
+
+// From the "Another house" screen.
+pub fn move_in(tab: BrowserTab, number: HouseNumber) {
+  tab.type("House number", "{number}")
+  tab.click("Move in")
 }

@@ -1,11 +1,11 @@
-import test_tabs { css, open_tab, role, wait }
+import test_tabs { css, role, wait }
 import ../home/home { build }
 import ../rules/age { Age }
 import ../rules/keepsake { Keepsake }
 import ../rules/samples { at }
 import ../rules/toy { Toy }
 import ../rules/treasure { treasures }
-import ../visits { age_shown, east, hold, north, nowhere, place, visit }
+import ../visits { age_shown, east, hold, north, nowhere, open_second_tab, place, visit, warned_of }
 
 with test_tabs
 
@@ -13,7 +13,7 @@ test "the puppy is warned of the sock that it would outgrow, and can keep lookin
   tab = visit(:eight, at(22, 18), east)
   tab.click("Sleep")
   expect tab.texts(css("dialog h2")) == ["Wait! You'll outgrow 1 keepsake"]
-  expect tab.texts(css(".at-risk strong")) == ["The red sock"]
+  expect warned_of(tab) == ["The red sock"]
   expect tab.texts(css(".at-risk small")) == ["Under the dresser (hall)"]
 
   // A hasty Enter is the safe answer.
@@ -32,12 +32,12 @@ test "the warning speaks of the keepsake, and not of where the puppy is" {
 test "the warning lists only what's unfound, and is for the last time" {
   tab = visit(:ten, at(21, 22), north, found: [:garden_sock], toys: [:rope])
   tab.press("z")
-  expect tab.texts(css(".at-risk strong")) == ["The striped sock", "The seedlings' warm mat"]
+  expect warned_of(tab) == ["The striped sock", "The seedlings' warm mat"]
   tab.click("Sleep anyway")
   wait(3s)
   tab.click("Get up")
   tab.press("z")
-  expect tab.texts(css(".at-risk strong"))
+  expect warned_of(tab)
     == ["The woolly sock", "The secret radiator", "The rubber duck will be put away"]
 }
 
@@ -81,8 +81,7 @@ test "a key that's held at bedtime isn't still held afterward" {
 
 test "a question about a week that another tab has slept through is withdrawn" {
   first = visit(:eight, at(21, 22), north, found: [:red_sock])
-  second = open_tab("/")
-  second.set_frame_rate(5)
+  second = open_second_tab()
   first.click("Sleep")
   second.click("Sleep")
   second.click("Sleep and grow")
@@ -105,7 +104,7 @@ test "in other houses too, each keepsake and toy is named on the last night befo
     missed = Toy.all.filter(toy => toy.age == age and not toys.has(toy))
     listed = treasures(at_risk, missed)
     tab.click("Sleep")
-    expect tab.texts(css(".at-risk strong"))
+    expect warned_of(tab)
       == at_risk.map(it => "{it.title}") + missed.map(it => "{it.title} will be put away")
     expect tab.texts(css(".at-risk small")) == listed.map(it => home.whereabouts(it))
     expect tab.texts(css("dialog h2")) == [

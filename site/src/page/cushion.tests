@@ -1,9 +1,12 @@
 // Fetching the cushion, picking it up, putting it down and climbing on it.
-import test_tabs { BrowserTab, css, open_tab, wait }
+import test_tabs { BrowserTab, css, wait }
 import ../rules/age { Age }
 import ../rules/cushion { Cushion }
 import ../rules/samples { at }
-import ../visits { east, hold, north, place, saved_spots, sleep_till_morning, south, visit, west }
+import ../visits {
+  card_shown, east, hint_shown, hold, north, open_second_tab, place, saved_spots,
+  sleep_till_morning, south, toys_shown, visit, west,
+}
 
 with test_tabs
 
@@ -128,8 +131,7 @@ test "the cushion stays where it is overnight, even in the mouth of a puppy that
 
 test "two tabs have the same cushion" {
   first = visit(:nine, at(20, 25), east)
-  second = open_tab("/")
-  second.set_frame_rate(5)
+  second = open_second_tab()
   first.press("c")
   wait(1s)
   second.click(put_down)
@@ -143,12 +145,11 @@ test "C fetches the cushion to the footstool, from where it leads to the ball" {
   tab.press("c")
   wait(1s)
   expect saved_spots(tab) == (at(12, 16), :carried) and button(tab) == "Put down"
-  expect tab.texts(css(".tally li"))[3] == "Toys: 0/5"
+  expect toys_shown(tab) == "Toys: 0/5"
   tab.press("c")
   expect button(tab) == "Pick up"
   hold(tab, "up", 1s)
-  expect tab.texts(css(".find h3")) == ["The ball"]
-    and tab.texts(css(".tally li"))[3] == "Toys: 1/5"
+  expect card_shown(tab) == "The ball" and toys_shown(tab) == "Toys: 1/5"
 }
 
 test "a fetch doesn't shift or turn the puppy, even at the edge of its tile" {
@@ -177,8 +178,7 @@ test "a fetched cushion is saved just as one that's picked up is" {
 
 test "a cushion that's fetched from upstairs is in the mouth in every tab, and after a reload" {
   first = visit(:eleven, at(23, 13), north, cushion: :lying(at(21, 1)))
-  second = open_tab("/")
-  second.set_frame_rate(5)
+  second = open_second_tab()
   expect button(second) == "Fetch"
   first.click(fetch)
   wait(1s)
@@ -205,9 +205,9 @@ test "the cushion is fetched to a stair, but isn't put down there" {
 test "a fetch drops a scent, and the cat flap stops the fetched cushion" {
   tab = visit(:ten, at(29, 24), south, cushion: :lying(at(20, 25)))
   tab.click("Sniff")
-  expect tab.has_text(css(".hint p"), "You smell")
+  expect hint_shown(tab).contains("You smell")
   tab.click(fetch)
-  expect tab.is_enabled("Sniff") and tab.count(css(".hint p")) == 0
+  expect tab.is_enabled("Sniff") and hint_shown(tab) == ""
   hold(tab, "up", 1s)
   expect tab.texts(css(".barrier span"))
     == ["The cat flap: 7 in wide, and the cushion is 9 in wide."]

@@ -1,6 +1,6 @@
 import test_tabs { css, role }
 import ../rules/samples { at }
-import ../visits { age_shown, hold, north, open_saved, place, visit }
+import ../visits { age_shown, hold, move_in, north, open_saved, place, tally, toys_shown, visit }
 
 with test_tabs
 
@@ -32,9 +32,8 @@ test "the ending counts the toys apart from the keepsakes, and moving house leav
   expect tab.texts(css(".hoard li")) == ["A corner of toast", "The ball", "The bone"]
   tab.click("Another house")
   expect tab.has_text(role(:dialog), "leave behind 1 keepsake and 2 toys. ")
-  tab.type("House number", "3")
-  tab.click("Move in")
-  expect tab.texts(css(".tally li"))[3] == "Toys: 0/5" and tab.count(css(".cushion")) == 0
+  move_in(tab, 3)
+  expect toys_shown(tab) == "Toys: 0/5" and tab.count(css(".cushion")) == 0
 }
 
 test "moving house needs a real number, and then starts again" {
@@ -48,12 +47,10 @@ test "moving house needs a real number, and then starts again" {
     expect tab.is_disabled("Move in")
   }
 
-  tab.type("House number", "999")
-  tab.click("Move in")
+  move_in(tab, 999)
   tab.reload()
   expect age_shown(tab) == "8 weeks old" and place(tab) == "In your basket"
-  expect tab.texts(css(".tally li"))
-    == ["Socks: 0/7", "Crumbs: 0/7", "Warm spots: 0/7", "Toys: 0/5"]
+  expect tally(tab) == ["Socks: 0/7", "Crumbs: 0/7", "Warm spots: 0/7", "Toys: 0/5"]
   tab.press("m")
   expect tab.is_visible("House No. 999")
 }

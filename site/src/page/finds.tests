@@ -1,6 +1,6 @@
 // The cards that announce finds, and the scents of things that have been found.
 import math { pi }
-import test_tabs { BrowserTab, css, open_tab, wait }
+import test_tabs { BrowserTab, wait }
 import ../home/home { Home, build }
 import ../play/body { Body, Controls, longest_tick }
 import ../play/ground { legs_of }
@@ -10,7 +10,10 @@ import ../rules/layout { column_of, row_of, spot_count }
 import ../rules/samples { at }
 import ../rules/toy { Toy }
 import ../rules/treasure { Treasure }
-import ../visits { hold, north, sleep_till_morning, south, visit }
+import ../visits {
+  card_shown, hint_shown, hold, move_house, north, open_second_tab, sleep_till_morning, south,
+  tally, visit,
+}
 
 with test_tabs
 
@@ -20,7 +23,7 @@ data Showing { title: Text, time: Duration = 0s }
 fn watch_cards(tab: BrowserTab, time: Duration, edit seen: List<Showing>) {
   for _ in 0..time.ms() / 100 {
     wait(100ms)
-    title = tab.texts(css(".find h3")).join("|")
+    title = card_shown(tab)
     if seen.last()?.title == title {
       seen[seen.size - 1].time += 100ms
     } else {
@@ -40,20 +43,19 @@ fn cards_of_walk(tab: BrowserTab, time: Duration) -> List<Text> {
 
 fn cards_to_come(tab: BrowserTab, take seen: List<Showing> = []) -> List<Text> {
   watch_cards(tab, 12s, edit seen)
-  expect tab.count(css(".find")) == 0
+  expect card_shown(tab) == ""
   seen.filter(it => it.title != "" and it.time >= 2s).map(it => it.title)
 }
 
 test "two things that are found at once each get a card, and the scent of the first goes" {
   tab = visit(:eleven, at(8, 9), pi / 6.0, house: 1, cushion: :lying(at(8, 9)))
   tab.click("Sniff")
-  expect tab.texts(css(".hint p")) == ["You smell a toy, 2 feet away."]
+  expect hint_shown(tab) == "You smell a toy, 2 feet away."
   expect cards_of_walk(tab, 2s) == ["The rubber duck", "An animal cracker"]
-  expect tab.texts(css(".tally li"))
-    == ["Socks: 0/7", "Crumbs: 1/7", "Warm spots: 0/7", "Toys: 1/5"]
-  expect tab.count(css(".hint p")) == 0
+  expect tally(tab) == ["Socks: 0/7", "Crumbs: 1/7", "Warm spots: 0/7", "Toys: 1/5"]
+  expect hint_shown(tab) == ""
   tab.click("Sniff")
-  expect tab.has_text(css(".hint p"), "You smell") and not tab.has_text(css(".hint p"), "a toy")
+  expect hint_shown(tab).contains("You smell") and not hint_shown(tab).contains("a toy")
 }
 
 test "a find that comes a moment after another waits for that one's card" {
@@ -136,8 +138,7 @@ test "cards that are out of sight wait until they can be seen" {
     }
     else => {
       tab.hide()
-      second = open_tab("/")
-      second.set_frame_rate(5)
+      second = open_second_tab()
       sleep_till_morning(second)
       tab.show()
     }
@@ -149,10 +150,9 @@ test "cards that are out of sight wait until they can be seen" {
 test "a toy that's woken on gets its card, even if another tab ends the morning" {
   spot = build(27).playground.spot_of(:bone)
   tab = visit(:twelve, spot, north, cushion: :lying(at(31, 21)), toys: [:slipper])
-  second = open_tab("/")
-  second.set_frame_rate(5)
+  second = open_second_tab()
   sleep_till_morning(tab)
-  expect tab.count(css(".find")) == 0
+  expect card_shown(tab) == ""
   second.key_down("down")
   expect cards_to_come(tab) == ["The bone"]
 }
@@ -160,12 +160,9 @@ test "a toy that's woken on gets its card, even if another tab ends the morning"
 test "no card follows the puppy to another house, whichever tab moves it there" {
   tab = visit(:eleven, at(10, 8), south, house: 1, cushion: :lying(at(10, 8)))
   hold(tab, "up", 1200ms)
-  expect tab.count(css(".find")) == 1
-  mover = if each(true, false) { tab } else { open_tab("/") }
-  mover.set_frame_rate(5)
-  for button in ["How to play", "Another house"] { mover.click(button) }
-  mover.type("House number", each("1", "3"))
-  mover.click("Move in")
+  expect card_shown(tab) == "The rubber duck"
+  mover = if each(true, false) { tab } else { open_second_tab() }
+  move_house(mover, each(1, 3))
   wait(400ms)
-  expect tab.count(css(".find")) == 0
+  expect card_shown(tab) == ""
 }

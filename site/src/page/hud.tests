@@ -4,34 +4,35 @@ import ../rules/age { Age }
 import ../rules/cushion { Cushion }
 import ../rules/keepsake { Keepsake }
 import ../rules/samples { at }
-import ../visits { east, hold, north, place, saved_spots, south, visit, west }
+import ../visits {
+  card_shown, east, hint_shown, hold, north, place, saved_spots, south, tally, visit, warned_of,
+  west,
+}
 
 with test_tabs
 
 test "nosing under the dresser finds the red sock, once, and it stays found" {
   tab = visit(:eight, at(22, 18), east, found: [:toast, :cheese])
-  expect tab.texts(css(".tally li"))
-    == ["Socks: 0/7", "Crumbs: 2/7", "Warm spots: 0/7", "Toys: 0/5"]
+  expect tally(tab) == ["Socks: 0/7", "Crumbs: 2/7", "Warm spots: 0/7", "Toys: 0/5"]
   hold(tab, "up", 1s)
-  expect tab.texts(css(".find h3")) == ["The red sock"]
+  expect card_shown(tab) == "The red sock"
   wait(5s)
   hold(tab, "down", 1s)
   hold(tab, "up", 1s)
-  expect tab.count(css(".find")) == 0
+  expect card_shown(tab) == ""
   tab.reload()
-  expect tab.texts(css(".tally li"))
-    == ["Socks: 1/7", "Crumbs: 2/7", "Warm spots: 0/7", "Toys: 0/5"]
+  expect tally(tab) == ["Socks: 1/7", "Crumbs: 2/7", "Warm spots: 0/7", "Toys: 0/5"]
 }
 
 test "a sniff finds the nearest keepsake, and following it gets there" {
   // The sock is three tiles east and four north.
   tab = visit(:eight, at(21, 22), north)
   tab.click("Sniff")
-  expect tab.texts(css(".hint p")) == ["You smell a sock, 7 feet away."]
+  expect hint_shown(tab) == "You smell a sock, 7 feet away."
   tab.click("Follow")
   wait(4s)
-  expect tab.texts(css(".find h3")) == ["The red sock"] and place(tab) == "Under the dresser"
-  expect tab.count(css(".hint p")) == 0 and tab.is_enabled("Sniff")
+  expect card_shown(tab) == "The red sock" and place(tab) == "Under the dresser"
+  expect hint_shown(tab) == "" and tab.is_enabled("Sniff")
 }
 
 test "steering takes over from following" {
@@ -41,18 +42,18 @@ test "steering takes over from following" {
   expect tab.is_visible("Stop")
   hold(tab, "left", 400ms)
   wait(5s)
-  expect tab.is_visible("Follow") and tab.count(css(".find")) == 0
+  expect tab.is_visible("Follow") and card_shown(tab) == ""
 }
 
 test "keeping on looking leads to what would be outgrown, and not to what's nearest" {
   tab = visit(:nine, at(21, 18), north, found: [:popcorn])
   tab.click("Sniff")
-  expect tab.has_text(css(".hint p"), "a sock")
+  expect hint_shown(tab).contains("a sock")
   tab.click("Sleep")
   tab.click("Keep looking")
   tab.click("Follow")
   wait(9s)
-  expect tab.texts(css(".find h3")) == ["A crumb of cheese"]
+  expect card_shown(tab) == "A crumb of cheese"
 }
 
 test "the keys still work once the last find has disabled the button that had the focus" {
@@ -67,7 +68,7 @@ test "the keys still work once the last find has disabled the button that had th
 
 test "with nothing in reach, there's nothing to sniff, and a nap is suggested" {
   tab = visit(:eight, at(21, 22), north, found: Keepsake.all.filter(it => it != :hearth))
-  expect tab.is_disabled("Sniff") and tab.has_text(css(".hint p"), "Time for a nap?")
+  expect tab.is_disabled("Sniff") and hint_shown(tab).contains("Time for a nap?")
   tab.press("f")
   expect tab.is_disabled("Sniff")
 }
@@ -82,12 +83,12 @@ test "the arrow points along the scent" {
 test "a scent doesn't last the night, since its way may have closed" {
   tab = visit(:eight, at(21, 22), north)
   tab.click("Sniff")
-  expect tab.count(css(".hint p")) == 1
+  expect hint_shown(tab) == "You smell a sock, 7 feet away."
   tab.click("Sleep")
   tab.click("Sleep anyway")
   wait(3s)
   tab.click("Get up")
-  expect tab.count(css(".hint p")) == 0 and tab.is_enabled("Sniff")
+  expect hint_shown(tab) == "" and tab.is_enabled("Sniff")
 }
 
 test "on a small phone held sideways, the week that the sofa opens isn't under a button" {
@@ -108,15 +109,15 @@ test "a keepsake is smelled from the cushion that leads to it, until that's pick
   found = Keepsake.all.filter(it => it != :sofa_dent)
   tab = visit(:twelve, at(5, 23), west, found: found, cushion: :lying(at(5, 23)), toys: [:slipper])
   tab.click("Sniff")
-  expect tab.texts(css(".hint p")) == ["You smell somewhere warm, 4 feet away."]
+  expect hint_shown(tab) == "You smell somewhere warm, 4 feet away."
   tab.press("c")
   expect tab.is_disabled("Sniff")
-  expect tab.texts(css(".hint p")) == ["You could climb to a keepsake from the cushion."]
+  expect hint_shown(tab) == "You could climb to a keepsake from the cushion."
   tab.press("c")
   for button in ["Sniff", "Follow"] { tab.click(button) }
   wait(4s)
-  expect tab.texts(css(".find h3")) == ["The dent in the sofa"]
-  expect tab.has_text(css(".hint p"), "Time for a nap?")
+  expect card_shown(tab) == "The dent in the sofa"
+  expect hint_shown(tab).contains("Time for a nap?")
 }
 
 test "a keepsake that needs the cushion is hinted at before a fetch and after, and then smelled" {
@@ -125,15 +126,15 @@ test "a keepsake that needs the cushion is hinted at before a fetch and after, a
     :slipper,
   ])
   hint = "You could climb to a keepsake from the cushion."
-  expect tab.texts(css(".hint p")) == [hint]
+  expect hint_shown(tab) == hint
   tab.click("Fetch the cushion")
-  expect tab.texts(css(".hint p")) == [hint]
+  expect hint_shown(tab) == hint
   tab.close()
 
   beside =
     visit(:twelve, at(5, 23), west, found: found, cushion: :lying(at(20, 25)), toys: [:slipper])
   for button in ["Fetch the cushion", "Put down the cushion", "Sniff"] { beside.click(button) }
-  expect beside.texts(css(".hint p")) == ["You smell somewhere warm, 4 feet away."]
+  expect hint_shown(beside) == "You smell somewhere warm, 4 feet away."
 }
 
 test "putting the cushion down or picking it up drops a scent, but failing to doesn't" {
@@ -141,7 +142,7 @@ test "putting the cushion down or picking it up drops a scent, but failing to do
   for _ in 0..2 {
     for button in ["Sniff", "Follow"] { tab.click(button) }
     tab.press("c")
-    expect tab.is_enabled("Sniff") and tab.count(css(".hint p")) == 0
+    expect tab.is_enabled("Sniff") and hint_shown(tab) == ""
   }
 
   tab.close()
@@ -154,16 +155,16 @@ test "putting the cushion down or picking it up drops a scent, but failing to do
 test "the ball's clue is the hint until the cushion leads to it, and Follow leaves that in place" {
   far = visit(:nine, at(12, 20), north, found: opened_by(:nine))
   expect far.is_disabled("Sniff")
-  expect far.texts(css(".hint p")) == ["Somebody left the ball in the living room, 9 in up."]
+  expect hint_shown(far) == "Somebody left the ball in the living room, 9 in up."
   far.close()
 
   tab = visit(:nine, at(12, 20), north, found: opened_by(:nine), cushion: :lying(at(12, 16)))
   tab.click("Sniff")
-  expect tab.texts(css(".hint p")) == ["You smell a toy, 5 feet away."]
+  expect hint_shown(tab) == "You smell a toy, 5 feet away."
   tab.click("Follow")
   wait(4s)
-  expect tab.texts(css(".find h3")) == ["The ball"] and saved_spots(tab).1 == :lying(at(12, 16))
-  expect tab.has_text(css(".hint p"), "Time for a nap?")
+  expect card_shown(tab) == "The ball" and saved_spots(tab).1 == :lying(at(12, 16))
+  expect hint_shown(tab).contains("Time for a nap?")
 }
 
 test "a scent leads over a cushion that's lying, but never where a carried one won't fit" {
@@ -178,19 +179,19 @@ test "the cushion is in the way of the porch, whether it's at the cat flap or in
   found = opened_by(:ten).filter(it => it is not :garden_sock | :seed_bed)
   cushion = each(Cushion.lying(at(29, 24)), Cushion.carried)
   tab = visit(:ten, at(29, 24), north, found: found, cushion: cushion, toys: [:rope])
-  expect tab.is_disabled("Sniff") and tab.texts(css(".hint p")) == ["The cushion is in your way."]
+  expect tab.is_disabled("Sniff") and hint_shown(tab) == "The cushion is in your way."
   tab.click("Sleep")
-  expect tab.texts(css(".at-risk strong")) == ["The gardening sock", "The seedlings' warm mat"]
+  expect warned_of(tab) == ["The gardening sock", "The seedlings' warm mat"]
 }
 
 test "a cushion that's fetched from the cat flap is still in the way, until it's put down" {
   found = opened_by(:ten).filter(it => it is not :garden_sock | :seed_bed)
   tab = visit(:ten, at(29, 22), south, found: found, cushion: :lying(at(29, 24)), toys: [:rope])
   for button in ["Fetch the cushion", "Put down the cushion"] {
-    expect tab.texts(css(".hint p")) == ["The cushion is in your way."]
+    expect hint_shown(tab) == "The cushion is in your way."
     tab.click(button)
   }
 
   tab.click("Sniff")
-  expect tab.has_text(css(".hint p"), "You smell") and saved_spots(tab).1 == :lying(at(29, 22))
+  expect hint_shown(tab).contains("You smell") and saved_spots(tab).1 == :lying(at(29, 22))
 }

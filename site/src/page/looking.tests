@@ -1,20 +1,21 @@
 // Where "Keep looking" leads.
-import test_tabs { BrowserTab, css, open_tab, wait }
+import test_tabs { BrowserTab, wait }
 import ../rules/keepsake { Keepsake }
 import ../rules/samples { at }
-import ../visits { hold, north, sleep_till_morning, visit }
+import ../visits {
+  card_shown, hint_shown, hold, move_house, north, open_second_tab, sleep_till_morning, visit,
+  warned_of,
+}
 
 with test_tabs
 
 const ball_clue = "Somebody left the ball in the living room, 9 in up."
 const in_the_way = "The cushion is in your way."
 
-fn hint(tab: BrowserTab) -> Text { tab.texts(css(".hint p")).join("|") }
-
 // Gives the warning's list.
 fn keep_looking(tab: BrowserTab) -> List<Text> {
   tab.click("Sleep")
-  listed = tab.texts(css(".at-risk strong"))
+  listed = warned_of(tab)
   tab.click("Keep looking")
   listed
 }
@@ -32,33 +33,33 @@ fn with_only_the_ball_at_risk() -> BrowserTab {
 test "looking on for a toy that can't be walked to gives its clue, though there's more to smell" {
   tab = with_only_the_ball_at_risk()
   expect keep_looking(tab) == ["The ball will be put away"]
-  expect hint(tab) == ball_clue
+  expect hint_shown(tab) == ball_clue
   tab.click("Sniff")
-  expect hint(tab) == "You smell something to eat, 13 feet away."
+  expect hint_shown(tab) == "You smell something to eat, 13 feet away."
 }
 
 test "looking on for the porch's keepsakes blames the carried cushion, until it's put down" {
   tab = visit(:ten, at(29, 22), north, found: [:striped_sock], cushion: :carried)
   expect keep_looking(tab)
     == ["The gardening sock", "The seedlings' warm mat", "The rope will be put away"]
-  expect hint(tab) == in_the_way
+  expect hint_shown(tab) == in_the_way
   tab.click("Put down the cushion")
-  expect hint(tab) == ""
+  expect hint_shown(tab) == ""
   _ = keep_looking(tab)
-  expect hint(tab) == "You smell somewhere warm, 9 feet away."
+  expect hint_shown(tab) == "You smell somewhere warm, 9 feet away."
 }
 
 test "the hint takes the place of a scent, even one that's being followed" {
   tab = with_only_the_ball_at_risk()
   for button in ["Sniff", "Follow"] { tab.click(button) }
   _ = keep_looking(tab)
-  expect hint(tab) == ball_clue and tab.is_enabled("Sniff")
+  expect hint_shown(tab) == ball_clue and tab.is_enabled("Sniff")
 }
 
 test "a toy that the cushion leads to is smelled" {
   tab = visit(:nine, at(12, 20), north, found: [:popcorn, :cheese], cushion: :lying(at(12, 16)))
   _ = keep_looking(tab)
-  expect hint(tab) == "You smell a toy, 5 feet away."
+  expect hint_shown(tab) == "You smell a toy, 5 feet away."
 }
 
 test "the hint outlasts a walk, a bark, a dialog, a hidden tab and a cushion that isn't moved" {
@@ -71,47 +72,42 @@ test "the hint outlasts a walk, a bark, a dialog, a hidden tab and a cushion tha
   tab.hide()
   tab.show()
   wait(10s)
-  expect hint(tab) == in_the_way
+  expect hint_shown(tab) == in_the_way
 }
 
 test "the hint goes at a find, a night, a fetch, a new house, another tab's step or a reload" {
   set_time_limit(2m)
   tab = visit(:nine, at(3, 14), north, found: [:popcorn, :cheese])
   _ = keep_looking(tab)
-  expect hint(tab) == ball_clue
+  expect hint_shown(tab) == ball_clue
   match each("find", "night", "fetch", "house", "other tab", "reload") {
     "find" => {
       hold(tab, "up", 1s)
-      expect tab.count(css(".find")) == 1
+      expect card_shown(tab) == "The sunbeam"
     }
     "night" => {
       sleep_till_morning(tab)
       tab.click("Get up")
     }
     "fetch" => tab.click("Fetch the cushion")
-    "house" => {
-      for button in ["How to play", "Another house"] { tab.click(button) }
-      tab.type("House number", "3")
-      tab.click("Move in")
-    }
+    "house" => move_house(tab, 3)
     "other tab" => {
-      second = open_tab("/")
-      second.set_frame_rate(5)
+      second = open_second_tab()
       hold(second, "down", 600ms)
     }
     else => tab.reload()
   }
 
-  expect hint(tab) == "" and tab.is_enabled("Sniff")
+  expect hint_shown(tab) == "" and tab.is_enabled("Sniff")
 }
 
 test "once the hint has gone, the usual one is back" {
   found = Keepsake.all.filter(it => it is not :garden_sock | :seed_bed)
   tab = visit(:ten, at(29, 22), north, found: found, cushion: :carried)
-  usual = hint(tab)
+  usual = hint_shown(tab)
   expect usual.starts_with("Somebody left the rope")
   _ = keep_looking(tab)
-  expect hint(tab) == in_the_way
+  expect hint_shown(tab) == in_the_way
   tab.press("f")
-  expect hint(tab) == usual
+  expect hint_shown(tab) == usual
 }

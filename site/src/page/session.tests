@@ -1,8 +1,11 @@
 import json
-import test_tabs { css, open_tab, wait }
+import test_tabs { css, wait }
 import ../play/saved { Find }
 import ../rules/samples { at }
-import ../visits { age_shown, east, hold, open_saved, place, visit }
+import ../visits {
+  age_shown, card_shown, east, hint_shown, hold, move_house, open_saved, open_second_tab, place,
+  tally, visit,
+}
 
 with test_tabs
 
@@ -29,14 +32,12 @@ test "a puppy that was saved on an unfound keepsake has found it, and sniffs out
   tab = visit(:eight, at(24, 18), east)
   expect place(tab) == "Under the dresser"
   tab.click("Sniff")
-  expect not tab.has_text(css(".hint p"), " 0 feet")
-  expect tab.texts(css(".tally li"))
-    == ["Socks: 1/7", "Crumbs: 0/7", "Warm spots: 0/7", "Toys: 0/5"]
+  expect hint_shown(tab).contains("You smell") and not hint_shown(tab).contains(" 0 feet")
+  expect tally(tab) == ["Socks: 1/7", "Crumbs: 0/7", "Warm spots: 0/7", "Toys: 0/5"]
   tab.click("Follow")
   wait(9s)
   tab.reload()
-  expect tab.texts(css(".tally li"))
-    == ["Socks: 2/7", "Crumbs: 0/7", "Warm spots: 0/7", "Toys: 0/5"]
+  expect tally(tab) == ["Socks: 2/7", "Crumbs: 0/7", "Warm spots: 0/7", "Toys: 0/5"]
 }
 
 test "a puppy that was saved with an enormous heading can still turn" {
@@ -57,8 +58,7 @@ test "a save from the first version is still read, and played on from" {
   hold(tab, "up", 2s)
   tab.reload()
   expect place(tab) == "The kitchen" and age_shown(tab) == "10 weeks old"
-  expect tab.texts(css(".tally li"))
-    == ["Socks: 0/7", "Crumbs: 0/7", "Warm spots: 1/7", "Toys: 0/5"]
+  expect tally(tab) == ["Socks: 0/7", "Crumbs: 0/7", "Warm spots: 1/7", "Toys: 0/5"]
 }
 
 test "a save that can't be read gives a new puppy" {
@@ -74,8 +74,7 @@ test "a save that can't be read gives a new puppy" {
 
 test "two tabs have the same puppy" {
   first = visit(:eight, at(23, 22), east)
-  second = open_tab("/")
-  second.set_frame_rate(5)
+  second = open_second_tab()
   hold(first, "up", 1s)
   expect place(second) == "The kitchen"
   hold(second, "down", 2s)
@@ -86,7 +85,7 @@ test "the game goes on when nothing can be saved" {
   tab = visit(:eight, at(22, 18), east)
   tab.set_storage_full(true)
   hold(tab, "up", 1s)
-  expect tab.texts(css(".find h3")) == ["The red sock"]
+  expect card_shown(tab) == "The red sock"
   tab.click("Sleep")
   tab.click("Sleep and grow")
   wait(3s)
@@ -102,29 +101,24 @@ test "the game goes on when nothing can be saved" {
 test "a tab drops its scent when another finds the keepsake, sleeps or moves house" {
   set_time_limit(2m)
   first = visit(:eight, at(22, 18), east)
-  second = open_tab("/")
-  second.set_frame_rate(5)
+  second = open_second_tab()
   first.click("Sniff")
-  expect first.texts(css(".hint p")) == ["You smell a sock, 2 feet away."]
+  expect hint_shown(first) == "You smell a sock, 2 feet away."
   match each("finds", "sleeps", "moves") {
     "finds" => hold(second, "up", 1s)
     "sleeps" => for button in ["Sleep", "Sleep anyway"] { second.click(button) }
-    else => {
-      for button in ["How to play", "Another house"] { second.click(button) }
-      second.type("House number", "3")
-      second.click("Move in")
-    }
+    else => move_house(second, 3)
   }
 
   wait(3s)
-  expect first.count(css(".hint p")) == 0 and first.is_enabled("Sniff")
+  expect hint_shown(first) == "" and first.is_enabled("Sniff")
   expect place(first) == place(second) and age_shown(first) == age_shown(second)
-  expect first.texts(css(".tally li")) == second.texts(css(".tally li"))
+  expect tally(first) == tally(second)
 }
 
 test "two tabs that both follow a scent lose no find between them" {
   first = visit(:eight, at(21, 22), east)
-  second = open_tab("/")
+  second = open_second_tab()
   second.set_frame_rate(7)
   for button in ["Sniff", "Follow"] {
     for tab in [first, second] { tab.click(button) }
@@ -132,8 +126,7 @@ test "two tabs that both follow a scent lose no find between them" {
 
   wait(9s)
   for tab in [first, second] {
-    expect tab.texts(css(".tally li"))
-      == ["Socks: 1/7", "Crumbs: 0/7", "Warm spots: 0/7", "Toys: 0/5"]
+    expect tally(tab) == ["Socks: 1/7", "Crumbs: 0/7", "Warm spots: 0/7", "Toys: 0/5"]
   }
 }
 
@@ -147,6 +140,5 @@ test "a tab that missed a save while it was frozen catches up, and doesn't save 
   hold(tab, "up", 1s)
   tab.reload()
   expect age_shown(tab) == "10 weeks old"
-  expect tab.texts(css(".tally li"))
-    == ["Socks: 0/7", "Crumbs: 0/7", "Warm spots: 1/7", "Toys: 0/5"]
+  expect tally(tab) == ["Socks: 0/7", "Crumbs: 0/7", "Warm spots: 1/7", "Toys: 0/5"]
 }

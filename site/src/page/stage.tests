@@ -6,7 +6,7 @@ import ../rules/keepsake { Keepsake }
 import ../rules/layout { Spot, column_of, row_of }
 import ../rules/samples { at }
 import ../scene/shapes { Point }
-import ../visits { east, north, saved_spots, visit }
+import ../visits { east, hint_shown, north, saved_spots, visit }
 
 with test_tabs
 
@@ -178,7 +178,7 @@ fn sniff_and_look(tab: BrowserTab, heading: F64, places: [(F64, F64)]) -> List<F
   wait(400ms)
   before = places.map(((column, row)) => colors_over(tab, heading, column, row))
   tab.click("Sniff")
-  expect tab.texts(css(".hint p")) == ["You smell a sock, 7 feet away."]
+  expect hint_shown(tab) == "You smell a sock, 7 feet away."
 
   // The puffs drift, so each place is looked at a few times.
   var strengths = List.filled(places.size, 0.0)

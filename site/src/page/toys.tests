@@ -1,16 +1,17 @@
 // Finding the toys, and missing them.
-import test_tabs { BrowserTab, css, open_tab, wait }
+import test_tabs { BrowserTab, css, wait }
 import ../home/home { build }
 import ../rules/age { Age }
 import ../rules/cushion { Cushion }
 import ../rules/keepsake { Keepsake }
 import ../rules/samples { at }
 import ../rules/toy { Toy }
-import ../visits { hold, north, open_saved, place, saved_spots, sleep_till_morning, visit }
+import ../visits {
+  card_shown, hint_shown, hold, north, open_saved, open_second_tab, place, saved_spots,
+  sleep_till_morning, tally, toys_shown, visit, warned_of,
+}
 
 with test_tabs
-
-fn toys_shown(tab: BrowserTab) -> Text { tab.texts(css(".tally li"))[3] }
 
 test "each morning from nine weeks to thirteen has its toy's clue" {
   set_time_limit(2m)
@@ -20,7 +21,7 @@ test "each morning from nine weeks to thirteen has its toy's clue" {
     sleep_till_morning(tab)
     clues.push(tab.texts(css("dialog .clue")))
     tab.click("Get up")
-    expect tab.count(css(".find")) == 0
+    expect card_shown(tab) == ""
   }
 
   expect clues[0] == ["Somebody left the ball in the living room, 9 in up."] and clues[5] == []
@@ -30,21 +31,19 @@ test "each morning from nine weeks to thirteen has its toy's clue" {
 
 test "standing on the ball finds it, apart from the keepsakes, in every tab and after a reload" {
   tab = visit(:nine, at(12, 16), north, cushion: :lying(at(12, 16)))
-  second = open_tab("/")
-  second.set_frame_rate(5)
+  second = open_second_tab()
   hold(tab, "up", 1s)
   expect tab.texts(css(".find :is(h3, p)")) == ["The ball", "It ran away, and now it knows better."]
   tab.reload()
   for it in [tab, second] {
-    expect it.texts(css(".tally li"))
-      == ["Socks: 0/7", "Crumbs: 0/7", "Warm spots: 0/7", "Toys: 1/5"]
+    expect tally(it) == ["Socks: 0/7", "Crumbs: 0/7", "Warm spots: 0/7", "Toys: 1/5"]
   }
 }
 
 test "the ball isn't there to be found a week late" {
   tab = visit(:ten, at(12, 16), north, cushion: :lying(at(12, 16)))
   hold(tab, "up", 2s)
-  expect place(tab) == "On the armchair" and tab.count(css(".find")) == 0
+  expect place(tab) == "On the armchair" and card_shown(tab) == ""
   expect toys_shown(tab) == "Toys: 0/5"
 }
 
@@ -56,7 +55,7 @@ test "waking on a toy finds it, and its card is shown on getting up" {
   sleep_till_morning(tab)
   wait(10s)
   if each(true, false) { tab.click("Get up") } else { tab.press("escape") }
-  expect tab.texts(css(".find h3")) == ["The bone"] and toys_shown(tab) == "Toys: 2/5"
+  expect card_shown(tab) == "The bone" and toys_shown(tab) == "Toys: 2/5"
 }
 
 // Whether the ball's green is over the footstool, as it's seen from three tiles south.
@@ -79,8 +78,7 @@ test "bedtime warns of the ball alongside the keepsakes, wherever the cushion is
   cushion = each(Cushion.carried, :lying(at(12, 16)), :lying(at(5, 23)), :lying(at(20, 25)))
   tab = visit(:nine, at(21, 22), north, cushion: cushion)
   tab.click("Sleep")
-  expect tab.texts(css(".at-risk strong"))
-    == ["Some popcorn", "A crumb of cheese", "The ball will be put away"]
+  expect warned_of(tab) == ["Some popcorn", "A crumb of cheese", "The ball will be put away"]
   expect tab.texts(css(".at-risk small"))[2] == "On the footstool (living room)"
 }
 
@@ -89,9 +87,9 @@ test "with only the ball left, bedtime warns of that alone, and looking on goes 
   found = Keepsake.all.filter(it => house.is_open(:nine, house.spot_of(it)))
   tab = visit(:nine, at(21, 22), north, found: found)
   tab.click("Sleep")
-  expect tab.texts(css(".at-risk strong")) == ["The ball will be put away"]
+  expect warned_of(tab) == ["The ball will be put away"]
   tab.click("Keep looking")
-  expect tab.texts(css(".hint p")) == ["Somebody left the ball in the living room, 9 in up."]
+  expect hint_shown(tab) == "Somebody left the ball in the living room, 9 in up."
 }
 
 fn toys_on_shelf(tab: BrowserTab) -> List<Text> {
@@ -125,8 +123,7 @@ test "a save from before the cushion opens with its finds, and with earlier week
     `{"outing": {"house": 27, "age": "twelve", "spot": 1890, "heading": 0, `
       + `"finds": [{"keepsake": "red_sock", "age": "eight"}]}, "is_stand_in": false}`
   )
-  expect tab.texts(css(".tally li"))
-    == ["Socks: 1/7", "Crumbs: 0/7", "Warm spots: 0/7", "Toys: 0/5"]
+  expect tally(tab) == ["Socks: 1/7", "Crumbs: 0/7", "Warm spots: 0/7", "Toys: 0/5"]
   expect toys_on_shelf(tab)[1..5] == ["Put away", "Put away", "Put away", "Last chance this week"]
   tab.press("escape")
   hold(tab, "up", 200ms)

@@ -1,9 +1,11 @@
 import json
-import test_tabs { BrowserTab, TabStorageArea, css, open_tab, role, wait }
+import test_tabs { BrowserTab, TabStorageArea, css, role, wait }
 import ../play/saved { Outing, Saved }
 import ../rules/age { Age }
 import ../rules/samples { at }
-import ../visits { age_shown, east, hold, open_saved, place, visit }
+import ../visits {
+  age_shown, east, hold, move_in, open_saved, open_second_tab, place, socks_shown, visit,
+}
 
 with test_tabs
 
@@ -113,8 +115,6 @@ fn close_welcome(tab: BrowserTab, exit: Exit) {
   expect tab.count(role(:dialog)) == 0
 }
 
-fn socks_shown(tab: BrowserTab) -> Text { tab.texts(css(".tally li"))[0] }
-
 test "a first visit keeps its house, however the welcome is closed" {
   set_time_limit(2m)
   tab = open_with(none, none)
@@ -141,20 +141,14 @@ test "a damaged save is left alone while another house is only being thought abo
   expect tab.is_visible(apology) and tab.stored(:unsent, "puppy") == cut_off
 }
 
-fn open_second_tab() -> BrowserTab {
-  tab = open_tab("/")
-  tab.set_frame_rate(5)
-  expect is_welcoming(tab)
-  tab
-}
-
 test "closing a second tab's first welcome keeps the first tab's house and its find" {
   set_time_limit(2m)
   first = open_with(each(none, some(cut_off)), none)
   second = open_second_tab()
+  expect is_welcoming(second)
   first.click("Another house")
-  first.type("House number", "27")
-  for button in ["Move in", "Sniff", "Follow"] { first.click(button) }
+  move_in(first, 27)
+  for button in ["Sniff", "Follow"] { first.click(button) }
   wait(6s)
   expect not second.is_visible(apology)
   close_welcome(second, :button)
@@ -228,6 +222,7 @@ test "closing a second tab's welcome keeps a game that only the first tab still 
 
   before = (age_shown(first), socks_shown(first))
   second = open_second_tab()
+  expect is_welcoming(second)
   close_welcome(second, :button)
 
   // A tab whose save has failed hears of no others, and tries again at its next step.
