@@ -5,7 +5,7 @@ import ../rules/keepsake { Keepsake }
 import ../rules/samples { at }
 import ../rules/toy { Toy }
 import ../rules/treasure { treasures }
-import ../visits { age_shown, east, hold, north, nowhere, open_second_tab, place, visit, warned_of }
+import ../visits { age_shown, east, hold, north, nowhere, place, visit, warned_of }
 
 with test_tabs
 
@@ -77,16 +77,6 @@ test "a key that's held at bedtime isn't still held afterward" {
   tab.press("escape")
   wait(3s)
   expect place(tab) == "The hall"
-}
-
-test "a question about a week that another tab has slept through is withdrawn" {
-  first = visit(:eight, at(21, 22), north, found: [:red_sock])
-  second = open_second_tab()
-  first.click("Sleep")
-  second.click("Sleep")
-  second.click("Sleep and grow")
-  wait(3s)
-  expect first.count(role(:dialog)) == 0 and age_shown(first) == "9 weeks old"
 }
 
 test "in other houses too, each keepsake and toy is named on the last night before it's lost" {

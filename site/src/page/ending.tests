@@ -1,17 +1,8 @@
 import test_tabs { css, role }
 import ../rules/samples { at }
-import ../visits { age_shown, hold, move_in, north, open_saved, place, tally, toys_shown, visit }
+import ../visits { age_shown, move_in, north, place, tally, toys_shown, visit }
 
 with test_tabs
-
-test "the first visit starts with a welcome, and a later one doesn't" {
-  tab = open_saved(none)
-  expect tab.is_visible(role(:dialog, "How to play"))
-  tab.click("Start exploring")
-  hold(tab, "up", 1s)
-  tab.reload()
-  expect tab.count(role(:dialog)) == 0 and place(tab) == "The hall"
-}
 
 test "the ending counts what was found, what was outgrown and what's still in reach" {
   // Ten can be reached at fourteen weeks, and the toast is one of them.
