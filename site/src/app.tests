@@ -74,6 +74,14 @@ test "on a phone, nothing is off the screen or over anything else" {
   }
 }
 
+test "on a small phone held sideways, the week that the sofa opens isn't under a button" {
+  tab = visit(:ten, at(5, 23), west)
+  tab.resize(568, 280)
+  hold(tab, "up", 600ms)
+  outlook = tab.bounding_box(css(".barrier small", text: "Opens at 13 weeks"))
+  expect not outlook.overlaps(tab.bounding_box("Sleep"))
+}
+
 test "on a phone, a tap moves the cushion, and the clue is clear of the inches and the buttons" {
   set_time_limit(3m)
   (width, height) = each(phones[..] + [(900, 600)])

@@ -7,7 +7,7 @@ import ../rules/cushion { Cushion }
 import ../rules/keepsake { Keepsake }
 import ../rules/samples { at }
 import ../rules/toy { Toy }
-import ../visits { north, nowhere, visit }
+import ../visits { north, nowhere, sleep_till_morning, visit }
 
 with test_tabs
 
@@ -226,6 +226,32 @@ test "the shelf says how each keepsake stands" {
     "In reach now",
     "In reach now",
   ]
+}
+
+pub fn toys_on_shelf(tab: BrowserTab) -> List<Text> {
+  tab.press("m")
+  tab.click("Keepsakes")
+  tab.texts(css(".shelf .toys :is(h3, .prospect)"))
+}
+
+test "the shelf says how each toy stands" {
+  tab = visit(:eleven, at(21, 22), north, toys: [:rope])
+  expect toys_on_shelf(tab) == [
+    "Toys: 1 of 5",
+    "Put away",
+    "Found at 10 weeks",
+    "Last chance this week",
+    "Wait until 12 weeks",
+    "Wait until 13 weeks",
+  ]
+  expect tab.is_visible("Somebody left the rubber duck in the hall, 13 in up.")
+}
+
+test "a ball that's slept past is put away" {
+  tab = visit(:nine, at(21, 22), north)
+  sleep_till_morning(tab)
+  tab.click("Get up")
+  expect toys_on_shelf(tab)[1] == "Put away"
 }
 
 test "a grown puppy has no last chances, since it will outgrow nothing more" {

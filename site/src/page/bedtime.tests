@@ -1,25 +1,24 @@
+// The warning at bedtime, the night, and the morning.
 import test_tabs { css, role, wait }
 import ../home/home { build }
 import ../rules/age { Age }
+import ../rules/cushion { Cushion }
 import ../rules/keepsake { Keepsake }
 import ../rules/samples { at }
 import ../rules/toy { Toy }
 import ../rules/treasure { treasures }
-import ../visits { age_shown, east, hold, north, nowhere, place, visit, warned_of }
+import ../visits {
+  age_shown, card_shown, east, hold, north, nowhere, place, sleep_till_morning, visit, warned_of,
+}
 
 with test_tabs
 
-test "the puppy is warned of the sock that it would outgrow, and can keep looking" {
+test "the puppy is warned of the sock that it would outgrow" {
   tab = visit(:eight, at(22, 18), east)
   tab.click("Sleep")
   expect tab.texts(css("dialog h2")) == ["Wait! You'll outgrow 1 keepsake"]
   expect warned_of(tab) == ["The red sock"]
   expect tab.texts(css(".at-risk small")) == ["Under the dresser (hall)"]
-
-  // A hasty Enter is the safe answer.
-  tab.press("enter")
-  wait(3s)
-  expect age_shown(tab) == "8 weeks old" and tab.count(role(:dialog)) == 0
 }
 
 test "the warning speaks of the keepsake, and not of where the puppy is" {
@@ -39,6 +38,14 @@ test "the warning lists only what's unfound, and is for the last time" {
   tab.press("z")
   expect warned_of(tab)
     == ["The woolly sock", "The secret radiator", "The rubber duck will be put away"]
+}
+
+test "bedtime warns of the ball alongside the keepsakes, wherever the cushion is" {
+  cushion = each(Cushion.carried, :lying(at(12, 16)), :lying(at(5, 23)), :lying(at(20, 25)))
+  tab = visit(:nine, at(21, 22), north, cushion: cushion)
+  tab.click("Sleep")
+  expect warned_of(tab) == ["Some popcorn", "A crumb of cheese", "The ball will be put away"]
+  expect tab.texts(css(".at-risk small"))[2] == "On the footstool (living room)"
 }
 
 test "a puppy that sleeps under the dresser wakes up in its basket, and can walk away" {
@@ -68,6 +75,22 @@ test "a puppy that sleeps in the open wakes up there, one week older however oft
   expect tab.count(css(".carried")) == 0 and place(tab) == "The hall"
   tab.reload()
   expect age_shown(tab) == "14 weeks old"
+}
+
+test "each morning from nine weeks to thirteen has its toy's clue" {
+  set_time_limit(2m)
+  tab = visit(:eight, at(21, 22), north)
+  var clues = List<List<Text>>()
+  for _ in 9..=14 {
+    sleep_till_morning(tab)
+    clues.push(tab.texts(css("dialog .clue")))
+    tab.click("Get up")
+    expect card_shown(tab) == ""
+  }
+
+  expect clues[0] == ["Somebody left the ball in the living room, 9 in up."] and clues[5] == []
+  home = build(27)
+  expect clues[..5].flat_map(it => it) == Toy.all.map(toy => home.clue(toy))
 }
 
 test "a key that's held at bedtime isn't still held afterward" {

@@ -1,6 +1,7 @@
 import test_tabs { css, role, wait }
+import ../rules/keepsake { Keepsake }
 import ../rules/samples { at }
-import ../visits { north, visit }
+import ../visits { east, hold, north, place, visit }
 
 with test_tabs
 
@@ -90,6 +91,16 @@ test "the key on the Sleep button brings bedtime" {
   expect tab.texts(css(".buttons .primary kbd")) == ["N"]
   tab.press("n")
   expect tab.texts(css("dialog h2")) == ["Ready to grow?"]
+}
+
+test "the keys still work once the last find has disabled the button that had the focus" {
+  tab = visit(:eight, at(22, 18), east, found: Keepsake.all.filter(it => it != :red_sock))
+  tab.click("Sniff")
+  tab.click("Follow")
+  wait(2s)
+  expect tab.is_disabled("Sniff") and place(tab) == "Under the dresser"
+  hold(tab, "down", 1s)
+  expect place(tab) == "The hall"
 }
 
 test "a bark shows for a moment, and deepens with age" {

@@ -1,6 +1,6 @@
-// The cards that announce finds, and the scents of things that have been found.
+// Finding keepsakes and toys, the cards that announce them, and what becomes of their scents.
 import math { pi }
-import test_tabs { BrowserTab, wait }
+import test_tabs { BrowserTab, css, wait }
 import ../home/home { Home, build }
 import ../play/body { Body, Controls, longest_tick }
 import ../play/ground { legs_of }
@@ -11,11 +11,53 @@ import ../rules/samples { at }
 import ../rules/toy { Toy }
 import ../rules/treasure { Treasure }
 import ../visits {
-  card_shown, hint_shown, hold, move_house, north, open_second_tab, sleep_till_morning, south,
-  tally, visit,
+  card_shown, east, hint_shown, hold, move_house, north, open_second_tab, place, sleep_till_morning,
+  south, tally, toys_shown, visit,
 }
 
 with test_tabs
+
+test "nosing under the dresser finds the red sock, once, and it stays found" {
+  tab = visit(:eight, at(22, 18), east, found: [:toast, :cheese])
+  expect tally(tab) == ["Socks: 0/7", "Crumbs: 2/7", "Warm spots: 0/7", "Toys: 0/5"]
+  hold(tab, "up", 1s)
+  expect card_shown(tab) == "The red sock"
+  wait(5s)
+  hold(tab, "down", 1s)
+  hold(tab, "up", 1s)
+  expect card_shown(tab) == ""
+  tab.reload()
+  expect tally(tab) == ["Socks: 1/7", "Crumbs: 2/7", "Warm spots: 0/7", "Toys: 0/5"]
+}
+
+test "standing on the ball finds it, apart from the keepsakes, in every tab and after a reload" {
+  tab = visit(:nine, at(12, 16), north, cushion: :lying(at(12, 16)))
+  second = open_second_tab()
+  hold(tab, "up", 1s)
+  expect tab.texts(css(".find :is(h3, p)")) == ["The ball", "It ran away, and now it knows better."]
+  tab.reload()
+  for it in [tab, second] {
+    expect tally(it) == ["Socks: 0/7", "Crumbs: 0/7", "Warm spots: 0/7", "Toys: 1/5"]
+  }
+}
+
+test "the ball isn't there to be found a week late" {
+  tab = visit(:ten, at(12, 16), north, cushion: :lying(at(12, 16)))
+  hold(tab, "up", 2s)
+  expect place(tab) == "On the armchair" and card_shown(tab) == ""
+  expect toys_shown(tab) == "Toys: 0/5"
+}
+
+test "waking on a toy finds it, and its card is shown on getting up" {
+  // The bone will be on the kitchen table, which the chair leads to.
+  spot = build(27).playground.spot_of(:bone)
+  tab = visit(:twelve, spot, north, cushion: :lying(at(31, 21)), toys: [:slipper])
+  expect place(tab) == "On the kitchen table"
+  sleep_till_morning(tab)
+  wait(10s)
+  if each(true, false) { tab.click("Get up") } else { tab.press("escape") }
+  expect card_shown(tab) == "The bone" and toys_shown(tab) == "Toys: 2/5"
+}
 
 // A card's title, and how long it stayed up without a break.
 data Showing { title: Text, time: Duration = 0s }

@@ -1,10 +1,11 @@
 // Where "Keep looking" leads.
-import test_tabs { BrowserTab, wait }
+import test_tabs { BrowserTab, role, wait }
+import ../home/home { build }
 import ../rules/keepsake { Keepsake }
 import ../rules/samples { at }
 import ../visits {
-  card_shown, hint_shown, hold, move_house, north, open_second_tab, sleep_till_morning, visit,
-  warned_of,
+  age_shown, card_shown, east, hint_shown, hold, move_house, north, open_second_tab,
+  sleep_till_morning, visit, warned_of,
 }
 
 with test_tabs
@@ -28,6 +29,32 @@ fn with_only_the_ball_at_risk() -> BrowserTab {
     found: [:garden_sock, :striped_sock, :popcorn, :cheese],
     cushion: :lying(at(20, 25)),
   )
+}
+
+test "a hasty Enter at a warning is the safe answer" {
+  tab = visit(:eight, at(22, 18), east)
+  tab.click("Sleep")
+  tab.press("enter")
+  wait(3s)
+  expect age_shown(tab) == "8 weeks old" and tab.count(role(:dialog)) == 0
+}
+
+test "keeping on looking leads to what would be outgrown, and not to what's nearest" {
+  tab = visit(:nine, at(21, 18), north, found: [:popcorn])
+  tab.click("Sniff")
+  expect hint_shown(tab).contains("a sock")
+  _ = keep_looking(tab)
+  tab.click("Follow")
+  wait(9s)
+  expect card_shown(tab) == "A crumb of cheese"
+}
+
+test "with only the ball left, bedtime warns of that alone, and looking on goes back to its clue" {
+  house = build(27).house
+  found = Keepsake.all.filter(it => house.is_open(:nine, house.spot_of(it)))
+  tab = visit(:nine, at(21, 22), north, found: found)
+  expect keep_looking(tab) == ["The ball will be put away"]
+  expect hint_shown(tab) == ball_clue
 }
 
 test "looking on for a toy that can't be walked to gives its clue, though there's more to smell" {

@@ -5,8 +5,10 @@ import ../play/saved { Outing, Saved }
 import ../rules/age { Age }
 import ../rules/samples { at }
 import ../visits {
-  age_shown, card_shown, east, hint_shown, hold, open_saved, place, socks_shown, tally, visit,
+  age_shown, card_shown, east, hint_shown, hold, open_saved, place, saved_spots, socks_shown, tally,
+  visit,
 }
+import ./album { toys_on_shelf }
 import ./welcome { apology, close_welcome, house_named, is_welcoming }
 
 with test_tabs
@@ -78,6 +80,18 @@ test "a save from the first version is still read, and played on from" {
   tab.reload()
   expect place(tab) == "The kitchen" and age_shown(tab) == "10 weeks old"
   expect tally(tab) == ["Socks: 0/7", "Crumbs: 0/7", "Warm spots: 1/7", "Toys: 0/5"]
+}
+
+test "a save from before the cushion opens with its finds, and with earlier weeks' toys put away" {
+  tab = open_saved(
+    `{"outing": {"house": 27, "age": "twelve", "spot": 1890, "heading": 0, `
+      + `"finds": [{"keepsake": "red_sock", "age": "eight"}]}, "is_stand_in": false}`
+  )
+  expect tally(tab) == ["Socks: 1/7", "Crumbs: 0/7", "Warm spots: 0/7", "Toys: 0/5"]
+  expect toys_on_shelf(tab)[1..5] == ["Put away", "Put away", "Put away", "Last chance this week"]
+  tab.press("escape")
+  hold(tab, "up", 200ms)
+  expect saved_spots(tab) == (at(22, 22), :lying(at(20, 25)))
 }
 
 test "a save that can't be read gives a new puppy" {

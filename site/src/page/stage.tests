@@ -5,6 +5,7 @@ import ../rules/cushion { Cushion }
 import ../rules/keepsake { Keepsake }
 import ../rules/layout { Spot, column_of, row_of }
 import ../rules/samples { at }
+import ../rules/toy { Toy }
 import ../scene/shapes { Point }
 import ../visits { east, hint_shown, north, saved_spots, visit }
 
@@ -24,6 +25,22 @@ test "the red sock is drawn under the dresser until it's found" {
   expect shows_red(before)
   before.close()
   expect not shows_red(visit(:eight, at(22, 18), east, found: [:red_sock]))
+}
+
+// Whether the ball's green is over the footstool, as it's seen from three tiles south.
+fn shows_ball(age: Age, toys: [Toy]) -> Bool {
+  tab = visit(age, at(12, 18), north, toys: toys)
+  tab.resize(800, 600)
+  wait(1s)
+  colors = List.filled_by(12, i => tab.color_at(css("#view"), 400.0, 220.0 + 10.0 * F64(i)))
+  tab.close()
+  colors.any(color => (color.r, color.g, color.b) == (0xb5, 0xd3, 0x34))
+}
+
+test "the ball is drawn at nine weeks only, and until it's found" {
+  set_time_limit(2m)
+  expect Age.all[..3].map(age => shows_ball(age, [])) == [false, true, false]
+  expect not shows_ball(:nine, [:ball])
 }
 
 // The color of a keepsake that's four tiles east of the puppy, and those around it where it may

@@ -1,3 +1,4 @@
+// Scents, following them, and the hint when there are none. "Keep looking" is in looking.tests.
 import test_tabs { css, wait }
 import ../home/home { build }
 import ../rules/age { Age }
@@ -5,24 +6,10 @@ import ../rules/cushion { Cushion }
 import ../rules/keepsake { Keepsake }
 import ../rules/samples { at }
 import ../visits {
-  card_shown, east, hint_shown, hold, north, place, saved_spots, south, tally, visit, warned_of,
-  west,
+  card_shown, hint_shown, hold, north, place, saved_spots, south, visit, warned_of, west,
 }
 
 with test_tabs
-
-test "nosing under the dresser finds the red sock, once, and it stays found" {
-  tab = visit(:eight, at(22, 18), east, found: [:toast, :cheese])
-  expect tally(tab) == ["Socks: 0/7", "Crumbs: 2/7", "Warm spots: 0/7", "Toys: 0/5"]
-  hold(tab, "up", 1s)
-  expect card_shown(tab) == "The red sock"
-  wait(5s)
-  hold(tab, "down", 1s)
-  hold(tab, "up", 1s)
-  expect card_shown(tab) == ""
-  tab.reload()
-  expect tally(tab) == ["Socks: 1/7", "Crumbs: 2/7", "Warm spots: 0/7", "Toys: 0/5"]
-}
 
 test "a sniff finds the nearest keepsake, and following it gets there" {
   // The sock is three tiles east and four north.
@@ -43,27 +30,6 @@ test "steering takes over from following" {
   hold(tab, "left", 400ms)
   wait(5s)
   expect tab.is_visible("Follow") and card_shown(tab) == ""
-}
-
-test "keeping on looking leads to what would be outgrown, and not to what's nearest" {
-  tab = visit(:nine, at(21, 18), north, found: [:popcorn])
-  tab.click("Sniff")
-  expect hint_shown(tab).contains("a sock")
-  tab.click("Sleep")
-  tab.click("Keep looking")
-  tab.click("Follow")
-  wait(9s)
-  expect card_shown(tab) == "A crumb of cheese"
-}
-
-test "the keys still work once the last find has disabled the button that had the focus" {
-  tab = visit(:eight, at(22, 18), east, found: Keepsake.all.filter(it => it != :red_sock))
-  tab.click("Sniff")
-  tab.click("Follow")
-  wait(2s)
-  expect tab.is_disabled("Sniff") and place(tab) == "Under the dresser"
-  hold(tab, "down", 1s)
-  expect place(tab) == "The hall"
 }
 
 test "with nothing in reach, there's nothing to sniff, and a nap is suggested" {
@@ -89,14 +55,6 @@ test "a scent doesn't last the night, since its way may have closed" {
   wait(3s)
   tab.click("Get up")
   expect hint_shown(tab) == "" and tab.is_enabled("Sniff")
-}
-
-test "on a small phone held sideways, the week that the sofa opens isn't under a button" {
-  tab = visit(:ten, at(5, 23), west)
-  tab.resize(568, 280)
-  hold(tab, "up", 600ms)
-  outlook = tab.bounding_box(css(".barrier small", text: "Opens at 13 weeks"))
-  expect not outlook.overlaps(tab.bounding_box("Sleep"))
 }
 
 // The keepsakes that the puppy alone could have reached by this age, in house 27.
