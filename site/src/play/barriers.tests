@@ -3,18 +3,19 @@ import ../home/home { build, first_of }
 import ../home/places { spot_in }
 import ../rules/cushion { Cushion }
 import ../rules/samples { at }
-import ../rules/survey { survey }
 
-// What a puppy is told on walking into the front of a piece in house 27, a tile from its end.
-fn bump_into(kind: Kind, age: Age) -> List<Text> {
+// What a puppy is told on walking into one side of its tile, in house 27.
+fn told_at(spot: Spot, age: Age, side: Side, cushion: Cushion = :not_yet) -> List<Text> {
   home = build(27)
-  frame = first_of(home.pieces, kind).frame
-  var game = Game(home.playground)
-  while game.age != age { _ = game.sleep(game.last_chances()) }
-  layout = game.layout
-  in_front = spot_in(frame.part(1, frame.deep, 1, 1).area(), :low)
-  for spot in survey(layout, age, in_front).way_from(layout, age, game.spot) { _ = game.step(spot) }
-  barriers(home, game, frame.facing.opposite()).map(it => "{it.place}: {it.reason} {it.outlook}")
+  game = Game.resume(home.playground, age, spot, Map(), cushion: cushion)
+  expect game.spot == spot
+  barriers(home, game, side).map(it => "{it.place}: {it.reason} {it.outlook}")
+}
+
+// The same, for the front of a piece, a tile from its end.
+fn bump_into(kind: Kind, age: Age) -> List<Text> {
+  frame = first_of(build(27).pieces, kind).frame
+  told_at(spot_in(frame.part(1, frame.deep, 1, 1).area(), :low), age, frame.facing.opposite())
 }
 
 test "at eight weeks, one stair is too much" {
@@ -30,13 +31,6 @@ test "in between sizes, a sofa is both too low and too high" {
 }
 
 test "something solid needs no explaining" { expect bump_into(:stove, :eight) == [] }
-
-fn told_at(spot: Spot, age: Age, side: Side, cushion: Cushion = :not_yet) -> List<Text> {
-  home = build(27)
-  game = Game.resume(home.playground, age, spot, Map(), cushion: cushion)
-  expect game.spot == spot
-  barriers(home, game, side).map(it => "{it.place}: {it.reason} {it.outlook}")
-}
 
 test "the gap beside the fridge is too narrow at ten weeks" {
   expect told_at(at(28, 15), :nine, :west) == []

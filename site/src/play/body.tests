@@ -38,6 +38,12 @@ test "a puppy that has jumped up jumps down the other side" {
   expect run_east(".s.", :ten).0 == at(2, 4)
 }
 
+// A puppy in mid-hop is let off, since the rules already have it where it will land.
+fn is_on_its_tile(body: Body, game: Game) -> Bool {
+  offset = body.position - middle_of(game.layout, game.spot)
+  body.hop is not none or (offset.x.abs() <= 6.0 and offset.y.abs() <= 6.0 and offset.z == 0.0)
+}
+
 type Push = Int where -1 <= it <= 1
 
 test "however it's steered, the puppy is seen to be where the rules have it" (
@@ -56,9 +62,7 @@ test "however it's steered, the puppy is seen to be where the rules have it" (
         Controls { forward: F64(forward), turn: F64(turn) },
         longest_tick,
       )
-      offset = body.position - middle_of(game.layout, game.spot)
-      expect body.hop is not none
-        or (offset.x.abs() <= 6.0 and offset.y.abs() <= 6.0 and offset.z == 0.0)
+      expect is_on_its_tile(body, game)
     }
   }
 }
@@ -160,9 +164,7 @@ test "at any angle, the puppy takes only steps that its inches allow" (
           and (via == game.spot or layout.can_step(age, via, game.spot))
       })
 
-      offset = body.position - middle_of(layout, game.spot)
-      expect body.hop is not none
-        or (offset.x.abs() <= 6.0 and offset.y.abs() <= 6.0 and offset.z == 0.0)
+      expect is_on_its_tile(body, game)
     }
   }
 }
@@ -196,9 +198,7 @@ test "however the cushion is moved about, even in mid-hop, the puppy lands where
     for _ in 0..ticks % 40 {
       controls = Controls { forward: F64(forward), turn: F64(turn) }
       _ = body.steer(edit game, legs, controls, longest_tick)
-      offset = body.position - middle_of(game.layout, game.spot)
-      expect body.hop is not none
-        or (offset.x.abs() <= 6.0 and offset.y.abs() <= 6.0 and offset.z == 0.0)
+      expect is_on_its_tile(body, game)
     }
   }
 }
