@@ -109,18 +109,32 @@ test "the plan can show one week alone" {
   expect weeks_on(tab, 3, 23) == [9] and weeks_on(tab, 23, 17) == []
 }
 
+fn pointed_at(tab: BrowserTab, column: Int, row: Int) -> List<Text> {
+  size = tab.bounding_box(plan).width / 42.0
+  tab.point_at(plan, (F64(column) + 0.5) * size, (F64(row) + 0.5) * size)
+  tab.texts(css(".pointed > *"))
+}
+
 test "pointing at a place gives its inches and its weeks" {
   tab = open_plan()
-  size = tab.bounding_box(plan).width / 42.0
-  tab.point_at(plan, 3.5 * size, 23.5 * size)
-  expect tab.texts(css(".pointed > *")) == ["Under the sofa", "9 in high", "8 to 9 weeks"]
+  expect pointed_at(tab, 3, 23) == ["Under the sofa", "9 in high", "8 to 9 weeks"]
   tab.focus("On top")
   tab.press("enter")
   expect tab.texts(css(".pointed > *"))
     == ["On the sofa", "16 in up", "13 to 14 weeks", "With the cushion: 12 weeks"]
-  tab.point_at(plan, 12.5 * size, 15.5 * size)
-  expect tab.texts(css(".pointed > *"))[2..]
-    == ["11 to 14 weeks", "With the cushion: 9 to 10 weeks"]
+  expect pointed_at(tab, 12, 15)[2..] == ["11 to 14 weeks", "With the cushion: 9 to 10 weeks"]
+}
+
+test "a tile with only one side to reach is on both sheets, and a wall has no inches" {
+  tab = open_plan()
+  prompt = "Point at a place to see its inches."
+  expect tab.texts(css(".pointed > *")) == [prompt]
+  tab.click("On top")
+  expect pointed_at(tab, 23, 17) == ["Under the dresser", "8 in high", "Only at 8 weeks"]
+  tab.click("Underneath")
+  expect pointed_at(tab, 12, 15)
+    == ["On the footstool", "9 in up", "11 to 14 weeks", "With the cushion: 9 to 10 weeks"]
+  expect pointed_at(tab, 16, 15) == [prompt]
 }
 
 test "the table has the inches and the weeks of each place" {

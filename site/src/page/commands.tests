@@ -1,4 +1,5 @@
 import test_tabs { css, role, wait }
+import ../rules/age { Age }
 import ../rules/keepsake { Keepsake }
 import ../rules/samples { at }
 import ../visits { east, hold, north, place, visit }
@@ -114,6 +115,14 @@ test "a bark shows for a moment, and deepens with age" {
   large = visit(:fourteen, at(21, 22), north)
   large.click("Bark")
   expect large.texts(css(".woof")) == ["Woof!"]
+}
+
+test "each week has its word for a bark" {
+  age = each(Age.all)
+  tab = visit(age, at(21, 22), north)
+  tab.click("Bark")
+  expect tab.texts(css(".woof"))
+    == [["Yip!", "Yip!", "Arf!", "Arf!", "Ruff!", "Ruff!", "Woof!"][age.weeks - 8]]
 }
 
 test "the sound can be turned on, which is remembered, and the game plays with it" {

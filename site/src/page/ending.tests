@@ -1,6 +1,9 @@
+// The ending, and moving house.
 import test_tabs { css, role }
+import ../rules/keepsake { Keepsake }
 import ../rules/samples { at }
-import ../visits { age_shown, move_in, north, place, tally, toys_shown, visit }
+import ../rules/toy { Toy }
+import ../visits { age_shown, hint_shown, move_in, north, place, tally, toys_shown, visit }
 
 with test_tabs
 
@@ -27,6 +30,20 @@ test "the ending counts the toys apart from the keepsakes, and moving house leav
   expect toys_shown(tab) == "Toys: 0/5" and tab.count(css(".cushion")) == 0
 }
 
+test "a grown puppy that has found everything is told so, and can go on to the plan" {
+  tab = visit(:fourteen, at(21, 22), north, found: Keepsake.all, toys: Toy.all)
+  expect tab.is_disabled("Sniff")
+  expect hint_shown(tab) == "There's nothing left in reach. What a good dog."
+  tab.click("Finish")
+  expect tab.texts(css(".summary"))
+    == ["You found 21 of 21 keepsakes. There isn't a corner of this house that you don't know."]
+  expect tab.texts(css(".toys-found")) == ["You found 5 of 5 toys."]
+  tab.click("See the plan")
+  expect tab.texts(css("dialog h2")) == ["House No. 27"]
+  tab.click("Close")
+  expect tab.count(role(:dialog)) == 0 and place(tab) == "The hall"
+}
+
 test "moving house needs a real number, and then starts again" {
   tab = visit(:fourteen, at(21, 22), north, found: [:red_sock, :toast])
   tab.click("Finish")
@@ -44,6 +61,16 @@ test "moving house needs a real number, and then starts again" {
   expect tally(tab) == ["Socks: 0/7", "Crumbs: 0/7", "Warm spots: 0/7", "Toys: 0/5"]
   tab.press("m")
   expect tab.is_visible("House No. 999")
+}
+
+test "moving in to the same house again leaves a toy behind, and starts afresh" {
+  tab = visit(:ten, at(21, 22), north, toys: [:rope])
+  for button in ["How to play", "Another house"] { tab.click(button) }
+  expect tab.texts(css("dialog p"))
+    == ["You'll start again at eight weeks old, and leave behind 1 toy. This is house No. 27."]
+  move_in(tab, 27)
+  expect age_shown(tab) == "8 weeks old" and place(tab) == "In your basket"
+  expect toys_shown(tab) == "Toys: 0/5" and tab.count(css(".cushion")) == 0
 }
 
 test "staying keeps the puppy as it was" {

@@ -59,6 +59,38 @@ test "waking on a toy finds it, and its card is shown on getting up" {
   expect card_shown(tab) == "The bone" and toys_shown(tab) == "Toys: 2/5"
 }
 
+// The card has only just come up.
+fn find_red_sock() -> BrowserTab {
+  tab = visit(:eight, at(22, 18), east)
+  tab.key_down("up")
+  while card_shown(tab) == "" { wait(20ms) }
+  tab.key_up("up")
+  tab
+}
+
+fn expect_red_sock_for_five_seconds(tab: BrowserTab) {
+  always(() => card_shown(tab) == "The red sock", () => wait(4900ms))
+  wait(200ms)
+  expect card_shown(tab) == ""
+}
+
+test "a card that's left alone shows for five seconds" {
+  expect_red_sock_for_five_seconds(find_red_sock())
+}
+
+test "a card that the plan hides after one second is shown again, but not one that has had three" {
+  (tab, seen_for) = (find_red_sock(), each(1s, 3s))
+  wait(seen_for)
+  tab.press("m")
+  wait(5s)
+  tab.click("Close")
+  if seen_for == 1s {
+    expect_red_sock_for_five_seconds(tab)
+  } else {
+    always(() => card_shown(tab) == "", () => wait(6s))
+  }
+}
+
 // A card's title, and how long it stayed up without a break.
 data Showing { title: Text, time: Duration = 0s }
 

@@ -83,6 +83,14 @@ test "the hint takes the place of a scent, even one that's being followed" {
   expect hint_shown(tab) == ball_clue and tab.is_enabled("Sniff")
 }
 
+test "Escape at a warning isn't Keep looking, and leaves the scent as it was" {
+  tab = with_only_the_ball_at_risk()
+  for button in ["Sniff", "Sleep"] { tab.click(button) }
+  tab.press("escape")
+  expect tab.count(role(:dialog)) == 0 and age_shown(tab) == "9 weeks old"
+  expect hint_shown(tab) == "You smell something to eat, 13 feet away." and tab.is_enabled("Follow")
+}
+
 test "a toy that the cushion leads to is smelled" {
   tab = visit(:nine, at(12, 20), north, found: [:popcorn, :cheese], cushion: :lying(at(12, 16)))
   _ = keep_looking(tab)

@@ -1,12 +1,12 @@
 // Scents, following them, and the hint when there are none. "Keep looking" is in looking.tests.
-import test_tabs { css, wait }
+import test_tabs { BrowserTab, becomes_true, css, wait }
 import ../home/home { build }
 import ../rules/age { Age }
 import ../rules/cushion { Cushion }
 import ../rules/keepsake { Keepsake }
 import ../rules/samples { at }
 import ../visits {
-  card_shown, hint_shown, hold, north, place, saved_spots, south, visit, warned_of, west,
+  age_shown, card_shown, hint_shown, hold, north, place, saved_spots, south, visit, warned_of, west,
 }
 
 with test_tabs
@@ -20,6 +20,38 @@ test "a sniff finds the nearest keepsake, and following it gets there" {
   wait(4s)
   expect card_shown(tab) == "The red sock" and place(tab) == "Under the dresser"
   expect hint_shown(tab) == "" and tab.is_enabled("Sniff")
+}
+
+// Follows the red sock's scent for a second, which is part of the way.
+fn set_off() -> BrowserTab {
+  tab = visit(:eight, at(21, 22), north)
+  for button in ["Sniff", "Follow"] { tab.click(button) }
+  wait(1s)
+  expect hint_shown(tab) != "You smell a sock, 7 feet away."
+  tab
+}
+
+fn expect_same_feet(tab: BrowserTab, time: Duration) {
+  before = hint_shown(tab)
+  expect before.starts_with("You smell a sock")
+  always(() => hint_shown(tab) == before, () => wait(time))
+}
+
+test "Stop halts the puppy and keeps the scent, and Follow goes on from there" {
+  tab = set_off()
+  tab.click("Stop")
+  wait(600ms)
+  expect_same_feet(tab, 5s)
+  tab.click("Follow")
+  expect becomes_true(10s, () => card_shown(tab) == "The red sock")
+}
+
+test "a puppy that's following a scent waits while the plan is open, and then goes on by itself" {
+  tab = set_off()
+  tab.press("m")
+  expect_same_feet(tab, 10s)
+  tab.click("Close")
+  expect becomes_true(10s, () => card_shown(tab) == "The red sock")
 }
 
 test "steering takes over from following" {
@@ -44,6 +76,15 @@ test "the arrow points along the scent" {
   tab = visit(:eight, at(21, 18), north, found: [:striped_sock])
   tab.click("Sniff")
   expect (tab.attribute(css(".needle"), "style") else "").contains("rotate: 1.570")
+}
+
+test "a scent outlasts a bedtime that's put off" {
+  tab = visit(:eight, at(21, 22), north, found: [:red_sock])
+  tab.click("Sniff")
+  expect hint_shown(tab) == "You smell a sock, 11 feet away."
+  for button in ["Sleep", "Not yet"] { tab.click(button) }
+  expect age_shown(tab) == "8 weeks old" and tab.is_enabled("Follow")
+  expect hint_shown(tab) == "You smell a sock, 11 feet away."
 }
 
 test "a scent doesn't last the night, since its way may have closed" {

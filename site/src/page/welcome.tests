@@ -1,6 +1,6 @@
 // The first visit, and the ways out of the welcome.
-import test_tabs { BrowserTab, css, role, wait }
-import ../visits { hold, open_saved, place }
+import test_tabs { BrowserTab, becomes_true, css, role, wait }
+import ../visits { card_shown, hint_shown, hold, move_in, open_saved, place }
 
 with test_tabs
 
@@ -42,6 +42,28 @@ test "the first visit starts with a welcome, and a later one doesn't" {
   hold(tab, "up", 1s)
   tab.reload()
   expect tab.count(role(:dialog)) == 0 and place(tab) == "The hall"
+}
+
+// README.md walks a new player through this.
+test "a first week in house 27 goes from the basket to the red sock, and on to the morning" {
+  tab = open_saved(none)
+  tab.click("Another house")
+  move_in(tab, 27)
+  expect place(tab) == "In your basket"
+  tab.click("Sniff")
+  expect hint_shown(tab) == "You smell a sock, 10 feet away."
+  tab.click("Follow")
+  expect becomes_true(10s, () => card_shown(tab) == "The red sock")
+  expect place(tab) == "Under the dresser"
+  tab.click("Sleep")
+  expect tab.texts(css("dialog h2")) == ["Ready to grow?"]
+  tab.click("Sleep and grow")
+  wait(3s)
+  expect tab.texts(css("dialog h2")) == ["Good morning! You're 9 weeks old."]
+  expect tab.texts(css(".carried"))
+    == ["You'd have been stuck where you dozed off, so somebody carried you to your basket."]
+  tab.click("Get up")
+  expect place(tab) == "In your basket"
 }
 
 test "a first visit has no apology" {
