@@ -2,7 +2,7 @@
 """A sound is heard when it happens, or never."""
 import time
 
-from support.phone import chromium, saved_game
+from support.phone import chromium, saved_game, spot_at
 
 BELOW_THE_STAIRS = saved_game("ten", 18, 21)
 
@@ -28,6 +28,13 @@ LISTENER = """
         window.audio?.ear.getFloatTimeDomainData(samples)
         for (const sample of samples) peak = Math.max(peak, Math.abs(sample))
     }, 50)
+"""
+
+# `tones` is how many have been started.
+COUNTER = """
+    window.tones = 0
+    const start = OscillatorNode.prototype.start
+    OscillatorNode.prototype.start = function (when) { tones += 1; start.call(this, when) }
 """
 
 
@@ -63,12 +70,7 @@ def a_bark_as_the_first_touch(browser):
 
 
 def a_hop_just_before_sound_is_allowed(browser):
-    counter = """
-        window.tones = 0
-        const start = OscillatorNode.prototype.start
-        OscillatorNode.prototype.start = function (when) { tones += 1; start.call(this, when) }
-    """
-    with browser.phone(saved_game("ten", 18, 20), LISTENER + counter) as phone:
+    with browser.phone(saved_game("ten", 18, 20), LISTENER + COUNTER) as phone:
         button = phone.middle_of("Bark")
         phone.touch("Start", (195, 450))
         phone.touch("Move", (195, 380))
@@ -144,9 +146,37 @@ def a_tune_that_is_cut_off(browser):
         expect_nothing_held_back(phone, "rest of the lullaby")
 
 
+# It's what another tab would do, by taking a step before this one has got up.
+SAVE_IN_ANOTHER_TAB = """{
+    const other = document.body.appendChild(document.createElement('iframe')).contentWindow
+    for (const [key, text] of Object.entries(localStorage)) {
+        other.localStorage[key] = text.replace(/"heading":[^,]*/, '"heading":1')
+    }
+}"""
+
+
+def waking_on_a_toy(browser):
+    # The bone will be on the kitchen table, which the cushion leads to by way of the chair.
+    save = saved_game("twelve", 32, 20)
+    save["outing"].update(spot=spot_at(32, 20) + 1, cushion={"lying": spot_at(31, 21)})
+    for gets_up in [True, False]:
+        with browser.phone(save, LISTENER + COUNTER) as phone:
+            lullaby(phone)
+            phone.wait_for(phone.button("Get up"))
+            assert phone.read("tones") == 4, "a lullaby has four tones, and the chime has to wait"
+            if gets_up:
+                phone.tap("Get up")
+            else:
+                phone.read(SAVE_IN_ANOTHER_TAB)
+            phone.wait_for("document.querySelector('.find h3')?.innerText == 'The bone'")
+            time.sleep(1)
+            assert phone.read("tones") == (7 if gets_up else 4), "only getting up plays the chime"
+
+
 with chromium() as browser:
     a_bark_as_the_first_touch(browser)
     hops_before_the_first_touch_ends(browser)
     a_hop_just_before_sound_is_allowed(browser)
     any_sound_while_sound_is_refused(browser)
     a_tune_that_is_cut_off(browser)
+    waking_on_a_toy(browser)

@@ -19,9 +19,14 @@ NORTH = -1.5707963267948966
 PATIENCE = 30
 
 
+def spot_at(column, row):
+    """A tile's lower spot. The one on top of any furniture there comes next."""
+    return (row * 42 + column) * 2
+
+
 def saved_game(age, column, row, heading=NORTH):
     """A game in house 27 with nothing found."""
-    spot = (row * 42 + column) * 2
+    spot = spot_at(column, row)
     return {"outing": {"house": 27, "age": age, "spot": spot, "heading": heading, "finds": []}}
 
 
