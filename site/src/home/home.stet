@@ -34,7 +34,7 @@ pub fn Home.place_at(self, spot: Spot) -> read Place? { @places[try @place_of[sp
 // All of a place opens and closes together, so any one of its spots will do.
 pub fn Home.ages_in(self, place: Place) -> List<Age> {
   index = @places.find(place) else panic("the place is in this house")
-  @house.ages_at(@place_of.find(index) else panic("every place has a spot"))
+  @house.ages_open_alone(@place_of.find(index) else panic("every place has a spot"))
 }
 
 // The places that can be reached at the age `to`, but not at the age `from`.

@@ -7,7 +7,7 @@ import ../rules/treasure { treasures }
 fn weeks_in(home: Home, name: Str) -> List<Int> {
   spot = home.place_of.find_where(place => place is some(at) and home.places[at].name == name)
     else panic("there's no place called {name}")
-  home.house.ages_at(spot).map(age => age.weeks)
+  home.house.ages_open_alone(spot).map(age => age.weeks)
 }
 
 // What the brief and the page promise of a house, beyond what `House` itself claims.
@@ -20,7 +20,7 @@ fn expect_good_house(home: Home) {
   var ages_of = Map<Int, List<Age>>()
   for spot in 0..spot_count {
     place = home.place_of[spot] else continue
-    ages = home.house.ages_at(spot)
+    ages = home.house.ages_open_alone(spot)
     expect not ages.is_empty() and ages_of.get_or_insert(place, ages) == ages
   }
 
@@ -31,12 +31,13 @@ fn expect_good_house(home: Home) {
 
   // The plan has room for two dots on a tile, and words them as a run of weeks.
   for spot in 0..spot_count {
-    dots = home.playground.climbs.ages_at(spot)
+    dots = home.playground.climbs.ages_needing_cushion(spot)
     expect dots.size <= 1 or (dots.size == 2 and dots[0].next() == dots[1])
   }
 
   // Every night shuts some place, and every morning brings a new keepsake into reach.
-  first_ages = Keepsake.all.map(keepsake => home.house.ages_at(home.house.spot_of(keepsake))[0])
+  first_ages =
+    Keepsake.all.map(keepsake => home.house.ages_open_alone(home.house.spot_of(keepsake))[0])
   for age in Age.all {
     next = age.next() else continue
     expect ages_of.any((_, ages) => ages.has(age) and not ages.has(next))
@@ -73,12 +74,13 @@ const directions: List<Text> = [
 fn expect_true_words(home: Home) {
   expect Keepsake.all.map(keepsake => home.whereabouts(:keepsake(keepsake))) == directions
 
-  // The page announces one find at a time, and finds a place by its name.
+  // No keepsake hides another, and the page looks a place up by its name.
   expect Set.of(Keepsake.all.map(keepsake => home.house.spot_of(keepsake))).size == 21
   expect Set.of(home.places.map(place => place.name)).size == home.places.size
 
   // The warning is laid out so that five and a toy fit on a phone.
-  last_ages = Keepsake.all.map(keepsake => home.house.ages_at(home.house.spot_of(keepsake)).last())
+  last_ages =
+    Keepsake.all.map(keepsake => home.house.ages_open_alone(home.house.spot_of(keepsake)).last())
   for age in Age.all[..6] { expect last_ages.count(last => last == age) <= 5 }
 
   // Just the spots that aren't solid have a place, whose inches are the ones that the rules go by.
@@ -117,7 +119,7 @@ fn walk_to(edit game: Game, goal: Spot) {
   expect game.spot == goal
 }
 
-fn fetch_cushion(edit game: Game) {
+fn go_and_pick_up_cushion(edit game: Game) {
   if game.cushion is :lying(spot) {
     walk_to(edit game, spot)
     expect game.move_cushion()
@@ -125,7 +127,7 @@ fn fetch_cushion(edit game: Game) {
 }
 
 fn lay_cushion(edit game: Game, perch: Spot) {
-  fetch_cushion(edit game)
+  go_and_pick_up_cushion(edit game)
   walk_to(edit game, perch)
   expect game.move_cushion()
 }
@@ -140,12 +142,12 @@ fn perches_near(game: Game, goal: Spot, feet: Int) -> List<Spot> {
 
 // Tries the cushion here and there until there's a way to the goal.
 fn get_to(edit game: Game, goal: Spot) {
-  if game.age != :eight and not game.can_reach(goal) {
+  if game.age != :eight and not game.can_walk_to(goal) {
     lay_cushion(edit game, game.playground.climbs.start)
   }
 
   for perch in perches_near(game, goal, 7) {
-    if not game.can_reach(goal) { lay_cushion(edit game, perch) }
+    if not game.can_walk_to(goal) { lay_cushion(edit game, perch) }
   }
 
   walk_to(edit game, goal)
@@ -156,8 +158,8 @@ fn play_about(edit game: Game, edit dice: Dice) {
   keepsake = dice.choice(Keepsake.all) else panic("there are 21")
   perch = dice.choice(perches_near(game, game.house.spot_of(keepsake), 3)) else return
   lay_cushion(edit game, perch)
-  if dice.toss() { fetch_cushion(edit game) }
-  open = List.filled_by(spot_count, spot => Spot(spot)).filter(spot => game.can_reach(spot))
+  if dice.toss() { go_and_pick_up_cushion(edit game) }
+  open = List.filled_by(spot_count, spot => Spot(spot)).filter(spot => game.can_walk_to(spot))
   nooks = open.filter(spot => not game.playground.climbs.floor[spot])
   walk_to(edit game, dice.choice(nooks) else panic("the basket is one"))
 }
@@ -170,8 +172,13 @@ test "a puppy that heeds each warning can end up with everything, wherever it le
   set_time_limit(2m)
   var game = Game(build(number).playground), dice = Dice(seed)
   for age in Age.all {
-    // A grown puppy gets no warning, and fetches whatever is left.
-    wanted = if age == :fourteen { treasures(game.within_reach(), []) } else { game.last_chances() }
+    // A grown puppy gets no warning, and goes for whatever is left.
+    wanted = if age == :fourteen {
+      treasures(game.in_reach_alone(), [])
+    } else {
+      game.last_chances()
+    }
+
     for treasure in wanted { get_to(edit game, game.playground.hiding_spot(treasure)) }
     if is_playful { play_about(edit game, edit dice) }
     expect game.sleep([]) != :needs_warning

@@ -111,7 +111,8 @@ test "in other houses too, each keepsake and toy is named on the last night befo
   tab = visit(:eight, nowhere, north, found: found, house: number, toys: toys)
   for age in Age.all[..6] {
     at_risk = Keepsake.all.filter(keepsake => {
-      not found.has(keepsake) and home.house.ages_at(home.house.spot_of(keepsake)).last() == age
+      not found.has(keepsake)
+        and home.house.ages_open_alone(home.house.spot_of(keepsake)).last() == age
     })
 
     missed = Toy.all.filter(toy => toy.age == age and not toys.has(toy))

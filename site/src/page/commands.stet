@@ -53,7 +53,7 @@ pub fn run(command: Command) {
   match command {
     :sniff if session.scent is none => session.sniff()
     :sniff => session.toggle_following()
-    :cushion => session.move_cushion()
+    :cushion => session.move_or_fetch_cushion()
     :sleep => session.get_sleepy()
     :plan => session.show(:album)
     :bark => bark()

@@ -9,7 +9,7 @@ import ./session
 
 pub view Ending() {
   live missing = Keepsake.all.size - session.found.size
-  live outgrown = @missing - session.within_reach.size
+  live outgrown = @missing - session.in_reach_alone.size
 
   <dialog.Dialog
     class="illustrated"
@@ -23,8 +23,8 @@ pub view Ending() {
         "You found {session.found.size} of {Keepsake.all.size} keepsakes. "
         if @missing == 0 { "There isn't a corner of this house that you don't know." }
         if @outgrown > 0 { "You left {@outgrown} for the next puppy. " }
-        if not session.within_reach.is_empty() {
-          "You can still reach {session.within_reach.size}."
+        if not session.in_reach_alone.is_empty() {
+          "You can still reach {session.in_reach_alone.size}."
         }
       </p>
       <Hoard found={treasures(session.found, [])}/>

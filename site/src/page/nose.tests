@@ -101,7 +101,7 @@ test "a scent doesn't last the night, since its way may have closed" {
 // The keepsakes that the puppy alone could have reached by this age, in house 27.
 fn opened_by(age: Age) -> List<Keepsake> {
   house = build(27).house
-  Keepsake.all.filter(it => house.ages_at(house.spot_of(it))[0].weeks <= age.weeks)
+  Keepsake.all.filter(it => house.ages_open_alone(house.spot_of(it))[0].weeks <= age.weeks)
 }
 
 test "a keepsake is smelled from the cushion that leads to it, until that's picked up" {

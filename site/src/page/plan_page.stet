@@ -60,8 +60,9 @@ pub view PlanPage() {
             and session.home.place_at(spot) is some(place) {
           <strong>{place.name}</strong>
           <span>{place.fit.describe()}</span>
-          <span>{describe(session.home.house.ages_at(spot))}</span>
-          if describe_dots(session.home.playground.climbs.ages_at(spot)) is some(weeks) {
+          <span>{describe(session.home.house.ages_open_alone(spot))}</span>
+          if describe_dots(session.home.playground.climbs.ages_needing_cushion(spot))
+              is some(weeks) {
             <span>{weeks}</span>
           }
         } else {

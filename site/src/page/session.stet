@@ -85,7 +85,7 @@ pub live found = @game.finds.keys()
 pub live toys = Toy.all.filter(toy => @game.toys.has(toy))
 pub live unfound = @game.unfound()
 pub live smelled = @game.smelled()
-pub live within_reach = @game.within_reach()
+pub live in_reach_alone = @game.in_reach_alone()
 pub live outgrown = Keepsake.all.filter(keepsake => @game.prospect(keepsake) == :outgrown)
 pub live hint = @reminder else if @smelled.is_empty() { hint_for(@game) } else { none }
 pub live way = @scent?.way(@game) else []
@@ -200,7 +200,7 @@ pub fn keep_looking() {
 pub fn toggle_following() { @is_following = not @is_following }
 
 // A fetch has no hop, which would shift the puppy and might put its head through a seat.
-pub fn move_cushion() {
+pub fn move_or_fetch_cushion() {
   if @game.move_cushion() {
     @body.hop_to_spot(@game)
     sound.hop()

@@ -69,11 +69,11 @@ test "every tile of the saved picture has the colors of just the weeks in which 
           continue
         }
 
-        ages = home.house.ages_at(spot)
+        ages = home.house.ages_open_alone(spot)
         if ages.size == 7 {
           expect bright == [] and colors.has(paper)
         } else if home.place_at(spot)?.fit != :roomy {
-          dots = home.playground.climbs.ages_at(spot)
+          dots = home.playground.climbs.ages_needing_cushion(spot)
           weeks = Age.all.filter(age => ages.has(age) or dots.has(age))
           expect (column, row, bright) == (column, row, weeks)
         } else {
@@ -88,7 +88,7 @@ test "every tile of the saved picture has the colors of just the weeks in which 
 
     // The porch and the three rooms upstairs.
     expect floor_weeks.size == 4
-    for spot, seen in floor_weeks { expect seen == Set.of(home.house.ages_at(spot)) }
+    for spot, seen in floor_weeks { expect seen == Set.of(home.house.ages_open_alone(spot)) }
   }
 }
 

@@ -56,7 +56,7 @@ pub fn Sheet.colors(self, home: Home, spot: Spot) -> List<Text> {
     color == always_color or color == shut_color or any age: Age { color == week_color(age) }
   }
 
-  ages = home.house.ages_at(spot).filter(age => @week is none or @week == age)
+  ages = home.house.ages_open_alone(spot).filter(age => @week is none or @week == age)
   prove (ages.size == Age.all.size) == is_plain
   if ages.is_empty() { return [shut_color] }
   if ages.size == Age.all.size { return [always_color] }
@@ -74,7 +74,7 @@ pub fn Sheet.dots(self, home: Home, spot: Spot) -> List<Text> {
     any age: Age { color == week_color(age) }
   }
 
-  home.playground.climbs.ages_at(spot)
+  home.playground.climbs.ages_needing_cushion(spot)
     .filter(age => @week is none or @week == age)
     .map(age => week_color(age))
 }

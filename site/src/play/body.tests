@@ -171,7 +171,7 @@ test "at any angle, the puppy takes only steps that its inches allow" (
 
 test "following a way always gets there" (number: HouseNumber, age: Age) {
   var game = grown(build(number).playground, age), body = Body(game, 0.0)
-  for keepsake in game.within_reach() {
+  for keepsake in game.in_reach_alone() {
     scent = survey(game.layout, age, game.house.spot_of(keepsake))
     for _ in 0..2400 {
       if game.finds.has(keepsake) { break }
@@ -211,7 +211,7 @@ test "following a way gets to a toy from every side that the cushion can open it
   for perch in 0..spot_count {
     if not home.playground.climbs.is_perch(toy.age, perch) { continue }
     var game = Game.resume(home.playground, toy.age, basket, Map(), cushion: :lying(perch))
-    if not game.can_reach(goal) { continue }
+    if not game.can_walk_to(goal) { continue }
     ways += 1
     scent = survey(game.layout, toy.age, goal)
     var body = Body(game, 0.0)

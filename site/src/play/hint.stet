@@ -10,7 +10,7 @@ pub type Hint = clue(Toy) | in_the_way | elsewhere | nap
 
 pub fn hint_for(game: Game) -> Hint {
   claim every toy: Toy { (result == :clue(toy)) == (game.toy_out() == toy) }
-  claim (result == :in_the_way) == (game.toy_out() is none and game.within_reach().size > 0)
+  claim (result == :in_the_way) == (game.toy_out() is none and game.in_reach_alone().size > 0)
 
   // The harm: a nap is never suggested while there's something that can be had this week.
   claim (result == :nap)
@@ -22,7 +22,7 @@ pub fn hint_for(game: Game) -> Hint {
     })
 
   if game.toy_out() is some(toy) { return :clue(toy) }
-  if not game.within_reach().is_empty() { return :in_the_way }
+  if not game.in_reach_alone().is_empty() { return :in_the_way }
   can_be_climbed_to = Keepsake.all.any(keepsake => {
     not game.finds.has(keepsake)
       and game.playground.climbs.needs_cushion(game.age, game.house.spot_of(keepsake))
@@ -36,7 +36,7 @@ pub type Lead = scent(Scent) | hint(Hint)
 // What to go on after heeding the bedtime warning.
 pub fn lead_for(game: Game) -> Lead? {
   spec listed = game.last_chances()
-  spec can_smell = any it in listed { game.can_reach(game.playground.hiding_spot(it)) }
+  spec can_smell = any it in listed { game.can_walk_to(game.playground.hiding_spot(it)) }
   claim (result is some(:scent(_))) == can_smell
   claim (result is some(:hint(:in_the_way)))
     == (not can_smell and any keepsake: Keepsake { listed.has(:keepsake(keepsake)) })
@@ -51,7 +51,7 @@ pub fn lead_for(game: Game) -> Lead? {
       spot = game.house.spot_of(keepsake)
       listed.has(:keepsake(keepsake))
         and game.house.is_open(game.age, spot)
-        and not game.can_reach(spot)
+        and not game.can_walk_to(spot)
     }
     some(:hint(_)) => false
   }

@@ -68,7 +68,7 @@ fn by_keepsake(list: [Find]) -> Map<Keepsake, Age> {
   Map.of(list, find => (find.keepsake, find.age))
 }
 
-// Saving a game and picking it up again changes nothing.
+// Saving a game and opening it again changes nothing.
 pub proof fn loses_nothing(home: Home, game: Game, body: Body) {
   require identical(game.playground, home.playground)
 

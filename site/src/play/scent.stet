@@ -39,7 +39,7 @@ spec fn is_within(game: Game, treasure: Treasure, feet: Int) -> Bool {
 // The scent of whichever of these is the fewest steps away.
 pub fn nearest(game: Game, among: [Treasure]) -> Scent? {
   claim (result is not none)
-    == any treasure in among { game.can_reach(game.playground.hiding_spot(treasure)) }
+    == any treasure in among { game.can_walk_to(game.playground.hiding_spot(treasure)) }
   claim if result is some(scent) { among.has(scent.treasure) and is_fresh(scent, game) }
 
   claim if result is some(scent) {
@@ -71,7 +71,7 @@ pub fn nearest(game: Game, among: [Treasure]) -> Scent? {
     treasure => (treasure, try around.distances[game.playground.hiding_spot(treasure)])
   )
   (treasure, _) = try in_reach.min_by(it => it.1)
-  prove game.can_reach(game.playground.hiding_spot(treasure))
+  prove game.can_walk_to(game.playground.hiding_spot(treasure))
   Scent {
     treasure,
     playground: game.playground,

@@ -105,8 +105,8 @@ pub fn Climbs.needs_cushion(self, age: Age, spot: Spot) -> Bool {
   @weeks[Int(age)].reached[spot] and not @house.is_open(age, spot)
 }
 
-// The ages at which only the cushion opens a spot, from the youngest.
-pub fn Climbs.ages_at(self, spot: Spot) -> List<Age> {
+// The ages at which only the cushion opens a spot, from the youngest. They're its dots.
+pub fn Climbs.ages_needing_cushion(self, spot: Spot) -> List<Age> {
   claim every age: Age { result.has(age) == @needs_cushion(age, spot) }
 
   Age.all.filter(age => @needs_cushion(age, spot))

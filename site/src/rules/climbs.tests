@@ -10,7 +10,7 @@ fn climbs_in(layout: Layout) -> Climbs? {
 
 fn weeks_climbing(row: Str, spot: Spot) -> List<Int> {
   climbs = climbs_in(sketch([row, "."])) else panic("it's safe")
-  climbs.ages_at(spot).map(age => age.weeks)
+  climbs.ages_needing_cushion(spot).map(age => age.weeks)
 }
 
 test "the cushion opens a stair and a seat a week early" {

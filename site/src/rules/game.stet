@@ -63,7 +63,7 @@ pub proof fn is_never_trapped(game: Game) {
 }
 
 // Whether the puppy can walk to a spot as things stand.
-pub fn Game.can_reach(self, goal: Spot) -> Bool {
+pub fn Game.can_walk_to(self, goal: Spot) -> Bool {
   claim result == can_walk(@layout, @age, @spot, goal)
   claim result == can_walk(@layout, @age, @house.basket, goal)
 
@@ -87,8 +87,8 @@ pub fn Game.new(take playground: Frozen<Playground>) -> Game {
   settle(playground, :eight, playground.climbs.house.basket, :not_yet, Map(), Set())
 }
 
-// Picks up a saved game. What was saved may be wrong, so a spot that's out of reach won't do, nor a
-// cushion that's where it can't be, and whatever is underfoot is found.
+// Goes on with a saved game. What was saved may be wrong, so a spot that's out of reach won't do,
+// nor a cushion that's where it can't be, and whatever is underfoot is found.
 pub fn Game.resume(
   take playground: Frozen<Playground>,
   age: Age,
@@ -108,8 +108,8 @@ pub fn Game.resume(
     }
 
   claim is_settled(result, spot)
-  claim has_picked_up(result.house, age, result.spot, finds, result.finds)
-  claim has_picked_up_toy(result, toys)
+  claim finds_keepsakes_at(result.house, age, result.spot, finds, result.finds)
+  claim finds_toy_underfoot(result, toys)
 
   fresh: Cushion = if age == :eight { :not_yet } else { :lying(playground.climbs.start) }
   sound = if is_sound(playground, age, cushion) { cushion } else { fresh }
@@ -135,33 +135,33 @@ fn settle(
   proved require is_sound(playground, age, cushion)
   claim identical(result.playground, playground) and result.age == age and result.cushion == cushion
   claim is_settled(result, spot)
-  claim has_picked_up(result.house, age, result.spot, finds, result.finds)
+  claim finds_keepsakes_at(result.house, age, result.spot, finds, result.finds)
   claim if has_all_at(result.house, result.spot, finds) { identical(result.finds, finds) }
-  claim has_picked_up_toy(result, toys)
+  claim finds_toy_underfoot(result, toys)
 
   house = copy playground.climbs.house
   layout = Frozen.of(with_cushion(house.layout, cushion))
   reach = Frozen.of(survey(layout, age, house.basket))
   proof can_stay(layout, age, house.basket)
   start = if reach.reaches(spot) { spot } else { house.basket }
-  pick_up(house, age, start, edit finds)
-  pick_up_toy(playground, age, start, edit toys)
+  find_keepsakes(house, age, start, edit finds)
+  find_toy(playground, age, start, edit toys)
   Game { playground, house, age, spot: start, cushion, finds, toys, layout, reach }
 }
 
-// Takes one step if the puppy can, and picks up whatever is there.
+// Takes one step if the puppy can, and finds whatever is there.
 pub fn Game.step(edit self, to: Spot) -> Bool {
   claim result == (old @layout).can_step(old @age, old @spot, to)
   claim if result { @spot == to } else { identical(self, old self) }
   claim @age == old @age and @cushion == old @cushion and identical(@playground, old @playground)
-  claim if result { has_picked_up(@house, @age, to, old @finds, @finds) }
-  claim has_picked_up_toy(self, old @toys)
+  claim if result { finds_keepsakes_at(@house, @age, to, old @finds, @finds) }
+  claim finds_toy_underfoot(self, old @toys)
 
   if not @layout.can_step(@age, @spot, to) { return false }
   proof can_go_on(@layout, @age, @house.basket, @spot, to)
   @spot = to
-  pick_up(@house, @age, to, edit @finds)
-  pick_up_toy(@playground, @age, to, edit @toys)
+  find_keepsakes(@house, @age, to, edit @finds)
+  find_toy(@playground, @age, to, edit @toys)
   true
 }
 
@@ -186,7 +186,7 @@ pub fn Game.move_cushion(edit self) -> Bool {
 
   claim result == (@cushion != old @cushion)
   claim @spot == old @spot and @age == old @age and identical(@playground, old @playground)
-  claim identical(@finds, old @finds) and has_picked_up_toy(self, old @toys)
+  claim identical(@finds, old @finds) and finds_toy_underfoot(self, old @toys)
 
   is_laid = @cushion == :carried and @playground.climbs.floor[@spot]
   if not is_laid and not @is_on_cushion() { return false }
@@ -209,14 +209,14 @@ pub fn Game.fetch_cushion(edit self) -> Bool {
 
   if @cushion is not :lying(_) { return false }
   carrying = settle(@playground, @age, @spot, :carried, @finds, @toys)
-  if not carrying.can_reach(@spot) { return false }
+  if not carrying.can_walk_to(@spot) { return false }
   self = carrying
   true
 }
 
 // What's at the spot is found at this age, and nothing else is. The earlier finds keep their ages
-// and their order, and stay first, which is how the page tells a new one.
-spec fn has_picked_up(
+// and their order, and stay first, so the ending and the poster show them as they were found.
+spec fn finds_keepsakes_at(
   house: House,
   age: Age,
   spot: Spot,
@@ -235,8 +235,8 @@ spec fn has_all_at(house: House, spot: Spot, finds: Map<Keepsake, Age>) -> Bool 
   every keepsake: Keepsake { house.spot_of(keepsake) != spot or finds.has(keepsake) }
 }
 
-fn pick_up(house: House, age: Age, spot: Spot, edit finds: Map<Keepsake, Age>) {
-  claim has_picked_up(house, age, spot, old finds, finds)
+fn find_keepsakes(house: House, age: Age, spot: Spot, edit finds: Map<Keepsake, Age>) {
+  claim finds_keepsakes_at(house, age, spot, old finds, finds)
   claim if has_all_at(house, spot, old finds) { identical(finds, old finds) }
 
   for at, keepsake in Keepsake.all {
@@ -251,14 +251,14 @@ fn pick_up(house: House, age: Age, spot: Spot, edit finds: Map<Keepsake, Age>) {
 }
 
 // The week's toy is found if it's where the puppy is. No other is, and none is lost.
-spec fn has_picked_up_toy(game: Game, before: Set<Toy>) -> Bool {
+spec fn finds_toy_underfoot(game: Game, before: Set<Toy>) -> Bool {
   every toy: Toy {
     game.toys.has(toy)
       == (before.has(toy) or (toy.age == game.age and game.playground.spot_of(toy) == game.spot))
   }
 }
 
-fn pick_up_toy(playground: Playground, age: Age, spot: Spot, edit toys: Set<Toy>) {
+fn find_toy(playground: Playground, age: Age, spot: Spot, edit toys: Set<Toy>) {
   if toy_at(age) is some(toy) and playground.spot_of(toy) == spot { toys.add(toy) }
 }
 
@@ -295,10 +295,10 @@ pub fn Game.unfound(self) -> List<Treasure> {
 pub fn Game.smelled(self) -> List<Treasure> {
   claim every treasure: Treasure {
     result.has(treasure)
-      == (is_about(self, treasure) and @can_reach(@playground.hiding_spot(treasure)))
+      == (is_about(self, treasure) and @can_walk_to(@playground.hiding_spot(treasure)))
   }
 
-  @unfound().filter(treasure => @can_reach(@playground.hiding_spot(treasure)))
+  @unfound().filter(treasure => @can_walk_to(@playground.hiding_spot(treasure)))
 }
 
 // `last_chance` is in reach only until the next sleep, and `later` is out of reach until that age.
@@ -388,7 +388,7 @@ pub fn Game.last_chances(self) -> List<Treasure> {
 }
 
 // The unfound keepsakes that the puppy can walk to this week, with the cushion out of its way.
-pub fn Game.within_reach(self) -> List<Keepsake> {
+pub fn Game.in_reach_alone(self) -> List<Keepsake> {
   claim every keepsake: Keepsake {
     result.has(keepsake)
       == (not @finds.has(keepsake) and @house.is_open(@age, @house.spot_of(keepsake)))
@@ -409,7 +409,7 @@ pub fn Game.sleep(edit self, warned_of: [Treasure]) -> Night {
   claim if slept { @age.weeks == old @age.weeks + 1 } else { identical(self, old self) }
   claim identical(@finds, old @finds) and identical(@playground, old @playground)
   claim if slept { is_settled(self, old @spot) }
-  claim has_picked_up_toy(self, old @toys)
+  claim finds_toy_underfoot(self, old @toys)
 
   // The cushion comes on the first morning, and after that it stays where it was left.
   claim @cushion

@@ -70,7 +70,7 @@ test "there's no warning about a keepsake that comes back into reach" {
   _ = game.sleep([:keepsake(:red_sock)])
   expect game.prospect(:toast) == :in_reach
   expect game.sleep([:toy(:ball)]) == :woke_in_place
-  expect game.prospect(:toast) == :later(:thirteen) and not game.within_reach().has(:toast)
+  expect game.prospect(:toast) == :later(:thirteen) and not game.in_reach_alone().has(:toast)
 }
 
 test "growing stops at fourteen weeks" {

@@ -86,8 +86,8 @@ pub fn House.is_open(self, age: Age, spot: Spot) -> Bool {
   @surveys[Int(age)].reaches(spot)
 }
 
-// The ages at which a spot can be reached, from the youngest.
-pub fn House.ages_at(self, spot: Spot) -> List<Age> {
+// The ages at which the puppy alone can reach a spot, from the youngest. They're its stripes.
+pub fn House.ages_open_alone(self, spot: Spot) -> List<Age> {
   claim every age: Age { result.has(age) == can_walk(@layout, age, @basket, spot) }
   claim every i in 1..result.size { result[i - 1].weeks < result[i].weeks }
 

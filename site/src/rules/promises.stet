@@ -20,7 +20,7 @@ spec fn can_go_by(game: Game, perch: Spot, goal: Spot) -> Bool {
 pub proof fn can_get_to_all_that_is_shown(game: Game, goal: Spot) {
   require can_get_to(game.playground, game.age, goal)
   claim if game.age == :eight {
-    game.can_reach(goal)
+    game.can_walk_to(goal)
   } else {
     any perch: Spot { can_go_by(game, perch, goal) }
   }
@@ -60,7 +60,7 @@ proof fn goes_by(game: Game, perch: Spot, goal: Spot) {
 
 // It can get to nowhere else, and it only gets to a dot while the cushion is down.
 pub proof fn gets_to_nothing_else(game: Game, goal: Spot) {
-  require game.can_reach(goal)
+  require game.can_walk_to(goal)
   claim can_get_to(game.playground, game.age, goal)
   claim game.house.is_open(game.age, goal) or game.cushion is :lying(_)
 
@@ -74,7 +74,7 @@ pub proof fn toys_need_the_cushion(game: Game, toy: Toy) {
   spec spot = game.playground.spot_of(toy)
   claim any perch: Spot { can_go_by(game, perch, spot) }
   claim not can_walk(game.house.layout, game.age, game.house.basket, spot)
-  claim if game.can_reach(spot) { game.cushion is :lying(_) }
+  claim if game.can_walk_to(spot) { game.cushion is :lying(_) }
 
   can_get_to_all_that_is_shown(game, spot)
 }
