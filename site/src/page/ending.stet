@@ -3,12 +3,12 @@ import widgets/dialog
 import ../home/home { HouseNumber }
 import ../rules/keepsake { Keepsake }
 import ../rules/toy { Toy }
-import ../rules/treasure { Treasure, treasures }
+import ../rules/treasure { Treasure }
 import ./pictures { GrowthChart, TreasurePicture }
 import ./session
 
 pub view Ending() {
-  live missing = Keepsake.all.size - session.found.size
+  live missing = Keepsake.all.size - session.found_keepsakes.size
   live outgrown = @missing - session.in_reach_alone.size
 
   <dialog.Dialog
@@ -20,16 +20,16 @@ pub view Ending() {
     <div class="stack">
       <h2>"Look how you've grown"</h2>
       <p class="summary">
-        "You found {session.found.size} of {Keepsake.all.size} keepsakes. "
+        "You found {session.found_keepsakes.size} of {Keepsake.all.size} keepsakes. "
         if @missing == 0 { "There isn't a corner of this house that you don't know." }
         if @outgrown > 0 { "You left {@outgrown} for the next puppy. " }
         if not session.in_reach_alone.is_empty() {
           "You can still reach {session.in_reach_alone.size}."
         }
       </p>
-      <Hoard found={treasures(session.found, [])}/>
-      <p class="toys-found">"You found {session.toys.size} of {Toy.all.size} toys."</p>
-      <Hoard found={treasures([], session.toys)}/>
+      <Hoard found={session.found_keepsakes}/>
+      <p class="toys-found">"You found {session.found_toys.size} of {Toy.all.size} toys."</p>
+      <Hoard found={session.found_toys}/>
       <footer>
         <button on.click={session.show(:exploring)}>"Keep exploring"</button>
         <button on.click={session.show(:moving)}>"Another house"</button>
@@ -53,7 +53,7 @@ pub view Moving() {
   // It starts blank, so that a stray click or Enter can't throw a game away.
   var number: HouseNumber? = none
 
-  live left_behind = [(session.found.size, "keepsake"), (session.toys.size, "toy")]
+  live left_behind = [(session.found_keepsakes.size, "keepsake"), (session.found_toys.size, "toy")]
     .filter(((count, _)) => count > 0)
     .map(((count, noun)) => count.with_noun(noun, "{noun}s"))
 

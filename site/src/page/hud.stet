@@ -90,13 +90,13 @@ view Tally() {
       <li title={sort.label}>
         <TreasurePicture treasure={:keepsake(all[0])}/>
         <span class="sr-only">"{sort.label}: "</span>
-        "{all.count(keepsake => session.found.has(keepsake))}/{all.size}"
+        "{all.count(keepsake => session.found.has(:keepsake(keepsake)))}/{all.size}"
       </li>
     }
     <li title="Toys">
       <TreasurePicture treasure={:toy(:ball)}/>
       <span class="sr-only">"Toys: "</span>
-      "{session.toys.size}/{Toy.all.size}"
+      "{session.found_toys.size}/{Toy.all.size}"
     </li>
   </ul>
 }

@@ -4,14 +4,13 @@ import ../home/rooms { Room }
 import ../plan/drawing { draw_sheet, draw_thumbnail, named_wall, sheet_height, sheet_width }
 import ../plan/sheet { Sheet }
 import ../rules/layout { columns, rows }
-import ../rules/treasure { treasures }
 import ../scene/shapes { tile }
 import ./session
 
 // A thumbnail has only the colors, and the cushion while it's lying still.
 pub view PlanPicture(sheet: Sheet, is_thumbnail: Bool = false, ...div) {
   live scale = if is_thumbnail { 0.5 } else { 2.0 }
-  live marked = if is_thumbnail { [] } else { treasures(session.found, session.toys) }
+  live marked = if is_thumbnail { [] } else { session.found }
   live cushion = if is_thumbnail and session.cushion == :carried {
     none
   } else {

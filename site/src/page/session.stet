@@ -15,8 +15,7 @@ import ../rules/game { Game, Night }
 import ../rules/house { House }
 import ../rules/keepsake { Keepsake }
 import ../rules/layout { Spot }
-import ../rules/toy { Toy }
-import ../rules/treasure { Treasure }
+import ../rules/treasure { Treasure, by_kind }
 import ../scene/scene { Scene }
 import ../scene/shapes { middle_of }
 import ./sound
@@ -81,19 +80,19 @@ pub live scene = match @cushion {
 
 pub live age = @game.age
 pub live cushion = @game.cushion
-pub live found = @game.finds.keys()
-pub live toys = Toy.all.filter(toy => @game.toys.has(toy))
+pub live found = @game.found()
+pub live (found_keepsakes, found_toys) = by_kind(@found)
 pub live unfound = @game.unfound()
 pub live smelled = @game.smelled()
 pub live in_reach_alone = @game.in_reach_alone()
-pub live outgrown = Keepsake.all.filter(keepsake => @game.prospect(keepsake) == :outgrown)
+pub live outgrown = Keepsake.all.filter(keepsake => @game.prospect(:keepsake(keepsake)) == :outgrown)
 pub live hint = @reminder else if @smelled.is_empty() { hint_for(@game) } else { none }
 pub live way = @scent?.way(@game) else []
 pub live place = @home.place_at(@game.spot) else panic("the puppy is never inside anything solid")
-live is_under_way = @age != :eight or not @found.is_empty()
+live is_under_way = @age != :eight or not @found_keepsakes.is_empty()
 
 live toy_underfoot =
-  @toys.first_where(it => it.age == @age and @game.playground.spot_of(it) == @game.spot)
+  @game.found_toys().first_where(it => it.age == @age and @game.playground.spot_of(it) == @game.spot)
 
 live legs = legs_of(@home.pieces)
 

@@ -18,7 +18,7 @@ pub view Shelf() {
       </section>
     }
     <section class="toys">
-      <h3>"Toys: {session.toys.size} of {Toy.all.size}"</h3>
+      <h3>"Toys: {session.found_toys.size} of {Toy.all.size}"</h3>
       <ul class="keepsakes">
         for toy in Toy.all { <Entry treasure={:toy(toy)}/> }
       </ul>
@@ -27,10 +27,7 @@ pub view Shelf() {
 }
 
 view Entry(treasure: Treasure) {
-  live prospect = match treasure {
-    :keepsake(keepsake) => session.game.prospect(keepsake)
-    :toy(toy) => session.game.toy_prospect(toy)
-  }
+  live prospect = session.game.prospect(treasure)
 
   <li class.unfound={@prospect is not :found(_)} class.urgent={@prospect == :last_chance}>
     <TreasurePicture treasure={treasure}/>

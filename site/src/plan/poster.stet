@@ -8,7 +8,7 @@ import ../rules/game { Game }
 import ../rules/keepsake { Keepsake }
 import ../rules/layout { Layer }
 import ../rules/toy { Toy }
-import ../rules/treasure { Treasure, treasures }
+import ../rules/treasure { Treasure, by_kind }
 import ./drawing { draw_sheet, draw_tile_dots, sheet_height, sheet_width }
 import ./sheet { Sheet, always_color, dots_key, week_color }
 
@@ -18,23 +18,24 @@ pub const poster_width = 2.0 * sheet_width + 3.0 * margin
 pub const poster_height = sheets_top + sheet_height + 400.0
 
 pub fn draw_poster(pen: Pen, home: Home, game: Game) {
-  (found, toys) = (game.finds.keys(), Toy.all.filter(toy => game.toys.has(toy)))
+  found = game.found()
   pen.fill_style = "#f9eed8"
   pen.fill_rect(0, 0, poster_width, poster_height)
   write(pen, "The House at Puppy Height", poster_width / 2.0, 76.0, "bold 64px")
-  write(pen, summary(home, game.age, found, toys), poster_width / 2.0, 138.0, "italic 30px")
+  write(pen, summary(home, game.age, found), poster_width / 2.0, 138.0, "italic 30px")
   for layer in Layer.all {
     sheet = Sheet { layer }
     placed(pen, margin + F64(Int(layer)) * (sheet_width + margin), sheets_top, 1.0, () => {
       write(pen, heading(layer), sheet_width / 2.0, -28.0, "bold 30px")
-      draw_sheet(pen, home, sheet, treasures(found, toys), game.cushion_spot())
+      draw_sheet(pen, home, sheet, found, game.cushion_spot())
     })
   }
 
   draw_key(pen, sheets_top + sheet_height + 56.0)
   draw_cushion_key(pen, sheets_top + sheet_height + 116.0)
-  draw_row(pen, treasures(found, []), poster_height - 190.0)
-  draw_row(pen, treasures([], toys), poster_height - 90.0)
+  (keepsakes, toys) = by_kind(found)
+  draw_row(pen, keepsakes, poster_height - 190.0)
+  draw_row(pen, toys, poster_height - 90.0)
 }
 
 fn draw_row(pen: Pen, found: [Treasure], y: F64) {
@@ -44,8 +45,9 @@ fn draw_row(pen: Pen, found: [Treasure], y: F64) {
   }
 }
 
-fn summary(home: Home, age: Age, found: [Keepsake], toys: [Toy]) -> Text {
-  tally = "{found.size} of {Keepsake.all.size} keepsakes and {toys.size} of {Toy.all.size} toys"
+fn summary(home: Home, age: Age, found: [Treasure]) -> Text {
+  (keepsakes, toys) = by_kind(found)
+  tally = "{keepsakes.size} of {Keepsake.all.size} keepsakes and {toys.size} of {Toy.all.size} toys"
   "House No. {home.number}, at {age.weeks} weeks old, with {tally}"
 }
 

@@ -123,7 +123,7 @@ test "the saved picture explains its dots, and has the cushion and just the toys
 }
 
 test "the saved picture's words are right" {
-  expect summary(build(27), :ten, [:red_sock, :cheese], [:rope])
+  expect summary(build(27), :ten, [:keepsake(:red_sock), :keepsake(:cheese), :toy(:rope)])
     == "House No. 27, at 10 weeks old, with 2 of 21 keepsakes and 1 of 5 toys"
   expect (heading(:low), heading(:high)) == ("Underneath", "On top")
   expect Age.all.map(age => key_label(age)).join(", ")

@@ -48,7 +48,7 @@ pub fn Outing.new(home: Home, game: Game, body: Body) -> Outing {
     heading: body.heading,
     finds,
     cushion: game.cushion,
-    toys: Toy.all.filter(toy => game.toys.has(toy)),
+    toys: game.found_toys(),
   }
 }
 

@@ -277,6 +277,16 @@ pub fn Game.has_found(self, treasure: Treasure) -> Bool {
   }
 }
 
+// The keepsakes in the order of finding, and then the toys.
+pub fn Game.found(self) -> List<Treasure> {
+  claim every treasure: Treasure { result.has(treasure) == @has_found(treasure) }
+
+  treasures(@finds.keys(), @found_toys())
+}
+
+// In the order of their weeks.
+pub fn Game.found_toys(self) -> List<Toy> { Toy.all.filter(toy => @toys.has(toy)) }
+
 // Whether it lies in the house, waiting to be found.
 pub spec fn is_about(game: Game, treasure: Treasure) -> Bool {
   match treasure {
@@ -288,7 +298,11 @@ pub spec fn is_about(game: Game, treasure: Treasure) -> Bool {
 pub fn Game.unfound(self) -> List<Treasure> {
   claim every treasure: Treasure { result.has(treasure) == is_about(self, treasure) }
 
-  treasures(Keepsake.all.filter(it => not @finds.has(it)), Toy.all.filter(it => @toy_out() == it))
+  @with_toy_out(Keepsake.all.filter(keepsake => not @finds.has(keepsake)))
+}
+
+fn Game.with_toy_out(self, keepsakes: [Keepsake]) -> List<Treasure> {
+  treasures(keepsakes, if @toy_out() is some(toy) { [toy] } else { [] })
 }
 
 // All that's unfound and can be walked to as things stand.
@@ -304,7 +318,14 @@ pub fn Game.smelled(self) -> List<Treasure> {
 // `last_chance` is in reach only until the next sleep, and `later` is out of reach until that age.
 pub type Prospect = found(Age) | in_reach | last_chance | later(Age) | outgrown
 
-pub fn Game.prospect(self, keepsake: Keepsake) -> Prospect {
+pub fn Game.prospect(self, treasure: Treasure) -> Prospect {
+  match treasure {
+    :keepsake(keepsake) => @keepsake_prospect(keepsake)
+    :toy(toy) => @toy_prospect(toy)
+  }
+}
+
+fn Game.keepsake_prospect(self, keepsake: Keepsake) -> Prospect {
   spec spot = @house.spot_of(keepsake)
   spec is_unfound = not @finds.has(keepsake)
   claim every age: Age { (result == :found(age)) == (@finds.get(keepsake) == age) }
@@ -338,7 +359,7 @@ pub fn Game.prospect(self, keepsake: Keepsake) -> Prospect {
 }
 
 // A toy has just the one chance, and after that it's put away.
-pub fn Game.toy_prospect(self, toy: Toy) -> Prospect {
+fn Game.toy_prospect(self, toy: Toy) -> Prospect {
   claim (result == :found(toy.age)) == @toys.has(toy)
   claim (result == :last_chance) == (@toy_out() == toy)
   claim (result == :later(toy.age)) == (not @toys.has(toy) and toy.age.weeks > @age.weeks)
@@ -381,10 +402,7 @@ pub fn Game.last_chances(self) -> List<Treasure> {
         and not @house.is_open_after(@age, @house.spot_of(keepsake)))
   }
 
-  treasures(
-    Keepsake.all.filter(keepsake => @prospect(keepsake) == :last_chance),
-    Toy.all.filter(toy => @toy_out() == toy),
-  )
+  @with_toy_out(Keepsake.all.filter(keepsake => @keepsake_prospect(keepsake) == :last_chance))
 }
 
 // The unfound keepsakes that the puppy can walk to this week, with the cushion out of its way.
@@ -394,7 +412,7 @@ pub fn Game.in_reach_alone(self) -> List<Keepsake> {
       == (not @finds.has(keepsake) and @house.is_open(@age, @house.spot_of(keepsake)))
   }
 
-  Keepsake.all.filter(keepsake => @prospect(keepsake) is :in_reach | :last_chance)
+  Keepsake.all.filter(keepsake => @keepsake_prospect(keepsake) is :in_reach | :last_chance)
 }
 
 pub type Night = woke_in_place | woke_in_basket | needs_warning | fully_grown

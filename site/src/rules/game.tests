@@ -34,12 +34,14 @@ test "a house with a keepsake in the basket is refused" {
 
 test "a game that's resumed on a keepsake finds it then, unless it was found before" {
   playground = small_game().playground
-  expect Game.resume(playground, :nine, here(2, 1), Map()).prospect(:toast) == :found(:nine)
+  expect Game.resume(playground, :nine, here(2, 1), Map()).keepsake_prospect(:toast)
+    == :found(:nine)
   earlier = Map.of([Keepsake.toast], keepsake => (keepsake, Age.eight))
-  expect Game.resume(playground, :nine, here(2, 1), earlier).prospect(:toast) == :found(:eight)
+  expect Game.resume(playground, :nine, here(2, 1), earlier).keepsake_prospect(:toast)
+    == :found(:eight)
 
   // At nine weeks the sock is out of reach, so a save can't put the puppy on it.
-  expect Game.resume(playground, :nine, here(1, 0), Map()).prospect(:red_sock) == :outgrown
+  expect Game.resume(playground, :nine, here(1, 0), Map()).keepsake_prospect(:red_sock) == :outgrown
 }
 
 test "the puppy can't outgrow the sock without a warning about that sock" {
@@ -48,14 +50,14 @@ test "the puppy can't outgrow the sock without a warning about that sock" {
   expect game.sleep([]) == :needs_warning
   expect game.sleep([:keepsake(:toast)]) == :needs_warning and game.age == :eight
   expect game.sleep([:keepsake(:red_sock)]) == :woke_in_place and game.age == :nine
-  expect game.prospect(:red_sock) == :outgrown
+  expect game.keepsake_prospect(:red_sock) == :outgrown
 }
 
 test "a puppy that falls asleep under the dresser wakes up in its basket, with the sock" {
   var game = small_game()
   expect game.step(here(1, 0))
   expect game.sleep([]) == :woke_in_basket
-  expect game.spot == here(0, 0) and game.prospect(:red_sock) == :found(:eight)
+  expect game.spot == here(0, 0) and game.keepsake_prospect(:red_sock) == :found(:eight)
 }
 
 test "a puppy that would still fit, but be cut off, is carried to its basket too" {
@@ -68,9 +70,10 @@ test "a puppy that would still fit, but be cut off, is carried to its basket too
 test "there's no warning about a keepsake that comes back into reach" {
   var game = small_game()
   _ = game.sleep([:keepsake(:red_sock)])
-  expect game.prospect(:toast) == :in_reach
+  expect game.keepsake_prospect(:toast) == :in_reach
   expect game.sleep([:toy(:ball)]) == :woke_in_place
-  expect game.prospect(:toast) == :later(:thirteen) and not game.in_reach_alone().has(:toast)
+  expect game.keepsake_prospect(:toast) == :later(:thirteen)
+    and not game.in_reach_alone().has(:toast)
 }
 
 test "growing stops at fourteen weeks" {

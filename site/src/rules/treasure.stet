@@ -39,3 +39,8 @@ pub fn treasures(keepsakes: [Keepsake], toys: [Toy]) -> List<Treasure> {
 
   keepsakes.map(keepsake => Treasure.keepsake(keepsake)) + toys.map(toy => Treasure.toy(toy))
 }
+
+// The keepsakes and the toys, which are counted and shown apart. Each keeps its order.
+pub fn by_kind(mixed: [Treasure]) -> (List<Treasure>, List<Treasure>) {
+  (mixed.filter(it => it is :keepsake(_)), mixed.filter(it => it is :toy(_)))
+}
