@@ -57,7 +57,7 @@ test "trying the cushion on every tile opens just what the house says, and never
   }
 
   for spot in 0..spot_count {
-    expect home.playground.climbs.needs_cushion(age, spot) == opened.has(spot)
+    expect home.playground.needs_cushion(age, spot) == opened.has(spot)
   }
 }
 
@@ -90,7 +90,7 @@ fn weeks_with_cushion(home: Home, name: Str) -> List<List<Int>> {
   var lists = Set<List<Int>>()
   for spot in 0..spot_count {
     if home.place_at(spot)?.name == name {
-      lists.add(home.playground.climbs.ages_needing_cushion(spot).map(age => age.weeks))
+      lists.add(home.playground.ages_needing_cushion(spot).map(age => age.weeks))
     }
   }
 
@@ -105,7 +105,7 @@ test "in house 27, the cushion opens each seat a week or two early, and one stai
   expect weeks_with_cushion(home, "On the seed tray") == [[]]
   column = each(17..20)
   for row in 12..=19 {
-    ages = home.playground.climbs.ages_needing_cushion(at(column, row, layer: :high))
+    ages = home.playground.ages_needing_cushion(at(column, row, layer: :high))
     expect ages == if row == 19 { [Age.nine] } else { [] }
   }
 }

@@ -25,6 +25,8 @@ pub data Home {
   pieces: List<Piece>,
   places: List<Place>,
   place_of: List<Int?>,
+  // The playground's own house, shared and not copied. It's kept at hand for the places, the plan
+  // and the scene, which mostly leave the cushion out.
   house: Frozen<House>,
   playground: Frozen<Playground>,
 }

@@ -31,7 +31,7 @@ fn expect_good_house(home: Home) {
 
   // The plan has room for two dots on a tile, and words them as a run of weeks.
   for spot in 0..spot_count {
-    dots = home.playground.climbs.ages_needing_cushion(spot)
+    dots = home.playground.ages_needing_cushion(spot)
     expect dots.size <= 1 or (dots.size == 2 and dots[0].next() == dots[1])
   }
 

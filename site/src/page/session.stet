@@ -109,7 +109,7 @@ tested claim if @reminder is some(hint) {
 tested claim if @scent is some(scent) {
   scent.age == @age
     and scent.cushion == @cushion
-    and hiding_spots(scent.playground.climbs.house) == hiding_spots(@game.house)
+    and hiding_spots(scent.playground.house()) == hiding_spots(@game.house)
     and @smelled.has(scent.treasure)
 }
 

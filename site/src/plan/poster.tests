@@ -73,7 +73,7 @@ test "every tile of the saved picture has the colors of just the weeks in which 
         if ages.size == 7 {
           expect bright == [] and colors.has(paper)
         } else if home.place_at(spot)?.fit != :roomy {
-          dots = home.playground.climbs.ages_needing_cushion(spot)
+          dots = home.playground.ages_needing_cushion(spot)
           weeks = Age.all.filter(age => ages.has(age) or dots.has(age))
           expect (column, row, bright) == (column, row, weeks)
         } else {

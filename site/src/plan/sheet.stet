@@ -31,7 +31,7 @@ pub fn Sheet.spot_on(self, home: Home, column: Int, row: Int) -> Spot? {
     .filter(spot => home.place_of[spot] is not none)
   if @layer is none and @week is some(week) {
     return spots.first_where(spot => home.house.is_open(week, spot))
-      else spots.first_where(spot => home.playground.climbs.needs_cushion(week, spot))
+      else spots.first_where(spot => home.playground.needs_cushion(week, spot))
       else spots.first()
   }
 
@@ -67,14 +67,14 @@ pub fn Sheet.colors(self, home: Home, spot: Spot) -> List<Text> {
 pub fn Sheet.dots(self, home: Home, spot: Spot) -> List<Text> {
   claim every age: Age {
     result.has(week_color(age))
-      == (home.playground.climbs.needs_cushion(age, spot) and (@week is none or @week == age))
+      == (home.playground.needs_cushion(age, spot) and (@week is none or @week == age))
   }
 
   claim every color in result {
     any age: Age { color == week_color(age) }
   }
 
-  home.playground.climbs.ages_needing_cushion(spot)
+  home.playground.ages_needing_cushion(spot)
     .filter(age => @week is none or @week == age)
     .map(age => week_color(age))
 }

@@ -56,7 +56,7 @@ fn reason_for(problem: Obstacle, age: Age) -> Text {
 }
 
 fn outlook(game: Game, spot: Spot) -> Text {
-  if game.playground.climbs.needs_cushion(game.age, spot) {
+  if game.playground.needs_cushion(game.age, spot) {
     return if game.is_on_cushion() { "Try another way" } else { "Try the cushion" }
   }
 

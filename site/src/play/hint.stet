@@ -18,14 +18,14 @@ pub fn hint_for(game: Game) -> Hint {
       spot = game.house.spot_of(keepsake)
       game.finds.has(keepsake)
         or not (game.house.is_open(game.age, spot)
-          or game.playground.climbs.needs_cushion(game.age, spot))
+          or game.playground.needs_cushion(game.age, spot))
     })
 
   if game.toy_out() is some(toy) { return :clue(toy) }
   if not game.in_reach_alone().is_empty() { return :in_the_way }
   can_be_climbed_to = Keepsake.all.any(keepsake => {
     not game.finds.has(keepsake)
-      and game.playground.climbs.needs_cushion(game.age, game.house.spot_of(keepsake))
+      and game.playground.needs_cushion(game.age, game.house.spot_of(keepsake))
   })
 
   if can_be_climbed_to { :elsewhere } else { :nap }

@@ -18,8 +18,8 @@ pub type Scent {
   layout: Frozen<Layout>,
   survey: Frozen<Survey>,
 }
-  claim identical(@layout, with_cushion(@playground.climbs.house.layout, @cushion))
-  claim can_walk(@layout, @age, @playground.climbs.house.basket, @survey.start)
+  claim identical(@layout, with_cushion(@playground.house().layout, @cushion))
+  claim can_walk(@layout, @age, @playground.house().basket, @survey.start)
   claim @survey.start == @playground.hiding_spot(@treasure)
   claim are_distances(@layout, @age, @survey.start, @survey.distances)
   claim every spot: Spot {
@@ -101,7 +101,7 @@ pub fn Scent.way(self, game: Game) -> List<Spot> {
   proof are_the_fewest(@layout, @age, @survey.start, @survey.distances, game.spot, feet - 1)
   proof can_go_back_in(@layout, @age, game.spot, @survey.start, feet - 1)
   prove if is_fresh(self, game) { @survey.reaches(game.spot) } by {
-    can_cross(@layout, @age, @playground.climbs.house.basket, @survey.start, game.spot)
+    can_cross(@layout, @age, @playground.house().basket, @survey.start, game.spot)
   }
 
   @survey.way_from(@layout, @age, game.spot)

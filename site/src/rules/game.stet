@@ -12,6 +12,8 @@ import ./walks { can_cross, can_go_back, can_go_on, can_stay, can_walk, ends_wit
 
 pub type Game {
   pub readonly playground: Frozen<Playground>,
+  // The playground's own house, shared and not copied. It's kept at hand for the many rules that go
+  // by the puppy alone.
   pub readonly house: Frozen<House>,
   pub readonly age: Age,
   pub readonly spot: Spot,
@@ -285,7 +287,11 @@ pub fn Game.found(self) -> List<Treasure> {
 }
 
 // In the order of their weeks.
-pub fn Game.found_toys(self) -> List<Toy> { Toy.all.filter(toy => @toys.has(toy)) }
+pub fn Game.found_toys(self) -> List<Toy> {
+  claim every toy: Toy { result.has(toy) == @toys.has(toy) }
+
+  Toy.all.filter(toy => @toys.has(toy))
+}
 
 // Whether it lies in the house, waiting to be found.
 pub spec fn is_about(game: Game, treasure: Treasure) -> Bool {

@@ -1,7 +1,8 @@
 // A house with its cushion and its toys. Whatever proposes one, it has to get through
 // `Playground.new`.
 import ./age { Age }
-import ./climbs { Climbs }
+import ./climbs { Climbs, can_walk_by }
+import ./house { House }
 import ./keepsake { Keepsake }
 import ./layout { Spot }
 import ./toy { Toy }
@@ -43,6 +44,26 @@ pub fn Playground.new(take climbs: Climbs, take toy_spots: ToySpots) -> Playgrou
   if not Toy.all.all(toy => climbs.needs_cushion(toy.age, toy_spots[Int(toy)])) { return none }
   if not only_hurries_keepsakes(climbs) { return none }
   Playground { climbs, toy_spots }
+}
+
+pub fn Playground.house(self) -> read House {
+  claim identical(result, @climbs.house)
+
+  @climbs.house
+}
+
+// Whether a spot can be reached at this age with the cushion, and not without.
+pub fn Playground.needs_cushion(self, age: Age, spot: Spot) -> Bool {
+  claim result
+    == (not @climbs.house.is_open(age, spot) and any perch: Spot {
+      @climbs.is_perch(age, perch) and can_walk_by(@climbs.house, age, perch, spot)
+    })
+
+  @climbs.needs_cushion(age, spot)
+}
+
+pub fn Playground.ages_needing_cushion(self, spot: Spot) -> List<Age> {
+  @climbs.ages_needing_cushion(spot)
 }
 
 pub fn Playground.spot_of(self, toy: Toy) -> Spot {

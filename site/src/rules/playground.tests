@@ -1,4 +1,3 @@
-import ./house { House }
 import ./samples { at, floor_of, sketch, toy_spots, yard }
 
 fn playground_with(keepsake: Spot, toys: ToySpots) -> Playground? {
