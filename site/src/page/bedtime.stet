@@ -65,7 +65,7 @@ pub view Night() {
 }
 
 pub view Morning(before: Age, was_carried: Bool) {
-  <dialog.Dialog class="illustrated" aria-label="Good morning" on.close={session.get_up()}>
+  <dialog.Dialog class="illustrated" aria-label="Good morning" on.close={session.show(:exploring)}>
     <GrowthChart age={session.age}/>
     <div class="stack">
       <h2>"Good morning! You're {session.age.weeks} weeks old."</h2>
@@ -90,7 +90,7 @@ pub view Morning(before: Age, was_carried: Bool) {
         places={session.home.places_gained(session.age, before)}
       />
       <footer>
-        <button class="primary" autofocus on.click={session.get_up()}>"Get up"</button>
+        <button class="primary" autofocus on.click={session.show(:exploring)}>"Get up"</button>
       </footer>
     </div>
   </dialog.Dialog>

@@ -6,6 +6,7 @@ import ../rules/cushion { cushion_height, cushion_width }
 import ../rules/keepsake { Keepsake, Sort }
 import ../rules/toy { Toy }
 import ../rules/treasure { Treasure }
+import ./finds
 import ./pictures { TreasurePicture }
 import ./plan_picture { PlanPicture }
 import ./session
@@ -41,7 +42,7 @@ pub view Hud() {
         </p>
       }
     }
-    if session.card is some(treasure) { <FindCard treasure={treasure} key={treasure}/> }
+    if finds.card is some(treasure) { <FindCard treasure={treasure} key={treasure}/> }
   </div>
   <Hint/>
   <aside class="corner panel" aria-label="What you've found">

@@ -15,14 +15,13 @@ import ../rules/game { Game, Night }
 import ../rules/house { House }
 import ../rules/keepsake { Keepsake }
 import ../rules/layout { Spot }
+import ../rules/toy { toy_at }
 import ../rules/treasure { Treasure, by_kind }
 import ../scene/scene { Scene }
 import ../scene/shapes { middle_of }
+import ./finds
 import ./sound
 import ./steering
-
-// A card is in sight for this long, and then for as long again unless another is waiting.
-const card_time = 2500ms
 
 // What's in front of the view. Time passes only while the puppy is exploring.
 pub type Screen =
@@ -66,11 +65,6 @@ pub var is_following = false
 // What "Keep looking" gave in place of a scent.
 var reminder: Hint? = none
 
-// The finds whose cards are still to have their time, oldest first. The last card then lingers.
-var unannounced: List<Treasure> = []
-var lingering: Treasure? = none
-pub live card = if @screen == :exploring { @unannounced.first() else @lingering } else { none }
-
 live bare_scene = Frozen.of(Scene(@home))
 
 pub live scene = match @cushion {
@@ -90,9 +84,6 @@ pub live hint = @reminder else if @smelled.is_empty() { hint_for(@game) } else {
 pub live way = @scent?.way(@game) else []
 pub live place = @home.place_at(@game.spot) else panic("the puppy is never inside anything solid")
 live is_under_way = @age != :eight or not @found_keepsakes.is_empty()
-
-live toy_underfoot =
-  @game.found_toys().first_where(it => it.age == @age and @game.playground.spot_of(it) == @game.spot)
 
 live legs = legs_of(@home.pieces)
 
@@ -146,7 +137,7 @@ fn follow_other_tab() {
   @game = outing.game_in(@home)
   @body = Body(@game, outing.heading)
   forget_surroundings()
-  drop_old_cards()
+  finds.drop_stale()
   cut_night_short()
   if @screen is :bedtime(_) | :night | :morning(_, _) | :ending { show(:exploring) }
 }
@@ -163,7 +154,7 @@ pub fn move_to(number: HouseNumber) {
   @game = Game(@home.playground)
   @body = Body(@game, first_heading(@home))
   forget_surroundings()
-  drop_old_cards()
+  finds.drop_stale()
   save()
   show(:exploring)
 }
@@ -260,40 +251,20 @@ fn tick(seconds: F64) {
 
 // The puppy has reached another tile. It may have found something there, and on a tile whose corner
 // it cut on the way.
-fn arrive(finds: [Treasure]) {
+fn arrive(found: [Treasure]) {
   if @body.hop is not none { sound.hop() }
   @stopped_by = []
   @refusal = none
   save()
-  if finds.is_empty() { return }
-  sound.chime()
-  @unannounced.extend(finds.sorted_by(it => @game.playground.hiding_spot(it) == @game.spot))
+
+  // What was passed on the way was found first, so it gets the first card.
+  finds.announce(found.filter(it => not is_underfoot(it)) + found.filter(is_underfoot))
+  if found.is_empty() { return }
   @reminder = none
-  if @scent is some(scent) and finds.has(scent.treasure) { lose_lead() }
+  if @scent is some(scent) and found.has(scent.treasure) { lose_lead() }
 }
 
-// A card that goes out of sight before it has had its time starts again when it's back.
-task announce {
-  run while @screen == :exploring and tab.visible and not @unannounced.is_empty()
-  restart on @unannounced.first()
-
-  await sleep(card_time)
-  linger(@unannounced.remove(0))
-}
-
-action linger(treasure: Treasure) {
-  restart if running
-
-  @lingering = treasure
-  await sleep(card_time)
-  @lingering = none
-}
-
-// Another game has taken this one's place, and may not have its finds.
-fn drop_old_cards() {
-  @unannounced.retain(treasure => @game.has_found(treasure))
-  if @lingering is some(treasure) and not @game.has_found(treasure) { @lingering = none }
-}
+fn is_underfoot(treasure: Treasure) -> Bool { @game.playground.hiding_spot(treasure) == @game.spot }
 
 pub fn get_sleepy() {
   show(if @age == :fourteen { :ending } else { :bedtime(@game.last_chances()) })
@@ -315,19 +286,13 @@ pub action go_to_sleep() {
     height: @body.height,
   }
 
-  if @toy_underfoot is some(toy) { @unannounced.push(:toy(toy)) }
+  if toy_at(@age) is some(toy) and is_underfoot(:toy(toy)) { finds.announce([:toy(toy)]) }
   forget_surroundings()
   save()
   show(:night)
   sound.lullaby()
   await sleep(2s)
   show(:morning(before, was_carried))
-}
-
-// A puppy that has woken on the week's toy hears of it once the morning is out of the way.
-pub fn get_up() {
-  show(:exploring)
-  if @toy_underfoot is not none { sound.chime() }
 }
 
 // Stopping the action counts as a use of it, so app.stet's claim lets off just this.
