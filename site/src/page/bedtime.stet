@@ -5,6 +5,7 @@ import ../rules/age { Age }
 import ../rules/toy { toy_at }
 import ../rules/treasure { Treasure }
 import ./hud { CushionHelp, Sizes }
+import ./nose
 import ./pictures { GrowthChart, TreasurePicture, SleepingPuppy }
 import ./session
 
@@ -54,7 +55,7 @@ pub view Bedtime(last_chances: List<Treasure>) {
         <button class="primary" autofocus on.click={session.go_to_sleep()}>"Sleep and grow"</button>
       } else {
         <button on.click={session.go_to_sleep()}>"Sleep anyway"</button>
-        <button class="primary" autofocus on.click={session.keep_looking()}>"Keep looking"</button>
+        <button class="primary" autofocus on.click={nose.keep_looking()}>"Keep looking"</button>
       }
     </footer>
   </dialog.Dialog>

@@ -2,6 +2,7 @@
 import icons { Icon }
 import unicode
 import widgets/shortcuts
+import ./nose
 import ./session
 import ./sound
 import ./steering
@@ -43,7 +44,7 @@ fn is_non_latin_letter(typed: Char) -> Bool {
 }
 
 // One command picks up a scent, then follows it, and then stops.
-live sniff_label = match (session.scent, session.is_following) {
+live sniff_label = match (nose.scent, nose.is_following) {
   (none, _) => "Sniff"
   (_, false) => "Follow"
   (_, true) => "Stop"
@@ -51,8 +52,8 @@ live sniff_label = match (session.scent, session.is_following) {
 
 pub fn run(command: Command) {
   match command {
-    :sniff if session.scent is none => session.sniff()
-    :sniff => session.toggle_following()
+    :sniff if nose.scent is none => nose.sniff()
+    :sniff => nose.toggle_following()
     :cushion => session.move_or_fetch_cushion()
     :sleep => session.get_sleepy()
     :plan => session.show(:album)
@@ -96,8 +97,8 @@ pub view Buttons() {
   </div>
   <div class="buttons right">
     if session.cushion != :not_yet { <CushionButton/> }
-    <button disabled={session.smelled.is_empty()} on.click={run(:sniff)}>
-      <Icon name={if session.scent is none { icons.wind } else { icons.paw_print }}/>
+    <button disabled={nose.smelled.is_empty()} on.click={run(:sniff)}>
+      <Icon name={if nose.scent is none { icons.wind } else { icons.paw_print }}/>
       {@sniff_label}
       <Key name="F"/>
     </button>

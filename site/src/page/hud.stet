@@ -7,8 +7,10 @@ import ../rules/keepsake { Keepsake, Sort }
 import ../rules/toy { Toy }
 import ../rules/treasure { Treasure }
 import ./finds
+import ./nose
 import ./pictures { TreasurePicture }
 import ./plan_picture { PlanPicture }
+import ./refusals
 import ./session
 
 pub view Sizes(age: Age) {
@@ -32,10 +34,10 @@ pub view Hud() {
   </section>
   <div class="whereabouts" role="status">
     <p class="place">{session.place.name}</p>
-    if session.refusal is some(refusal) {
+    if refusals.of_cushion is some(refusal) {
       <p class="barrier panel">{refusal}</p>
     } else {
-      for barrier in session.stopped_by key barrier {
+      for barrier in refusals.stopped_by key barrier {
         <p class="barrier panel">
           <span><strong>"{barrier.place}: "</strong>{barrier.reason}</span>
           <small>{barrier.outlook}</small>
@@ -57,13 +59,13 @@ pub view Hud() {
 view Hint() {
   // On a phone, it has to clear the cushion's button.
   <div class="hint" class.raised={session.cushion != :not_yet}>
-    if session.scent is some(scent) {
-      bearing = session.body.bearing_of(session.game, session.way)
+    if nose.scent is some(scent) {
+      bearing = session.body.bearing_of(session.game, nose.way)
       <p class="panel">
         <span class="needle" style.rotate="{bearing}rad"><Icon name={icons.arrow_up}/></span>
-        "You smell {scent.treasure.smell()}, {session.way.size.with_noun("foot", "feet")} away."
+        "You smell {scent.treasure.smell()}, {nose.way.size.with_noun("foot", "feet")} away."
       </p>
-    } else if session.hint is some(hint) {
+    } else if nose.hint is some(hint) {
       <p class="panel" role="status">
         match hint {
           :clue(toy) => "{session.home.clue(toy)}"

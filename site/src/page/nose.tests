@@ -124,10 +124,10 @@ test "a keepsake that needs the cushion is hinted at before a fetch and after, a
   tab = visit(:twelve, at(20, 22), west, found: found, cushion: :lying(at(20, 25)), toys: [
     :slipper,
   ])
-  hint = "You could climb to a keepsake from the cushion."
-  expect hint_shown(tab) == hint
+  advice = "You could climb to a keepsake from the cushion."
+  expect hint_shown(tab) == advice
   tab.click("Fetch the cushion")
-  expect hint_shown(tab) == hint
+  expect hint_shown(tab) == advice
   tab.close()
 
   beside =

@@ -4,12 +4,9 @@ import storage
 import tab
 import ../home/geometry { Side }
 import ../home/home { Home, HouseNumber, build, last_number }
-import ../play/barriers { Barrier, first_barriers, why_cushion_stays }
 import ../play/body { Body, Controls, longest_tick }
 import ../play/ground { legs_of }
-import ../play/hint { Hint, hint_for, lead_for }
 import ../play/saved { Outing, Saved }
-import ../play/scent { Scent, nearest }
 import ../rules/age { Age }
 import ../rules/game { Game, Night }
 import ../rules/house { House }
@@ -20,6 +17,8 @@ import ../rules/treasure { Treasure, by_kind }
 import ../scene/scene { Scene }
 import ../scene/shapes { middle_of }
 import ./finds
+import ./nose
+import ./refusals
 import ./sound
 import ./steering
 
@@ -53,18 +52,6 @@ pub var game = if @saved is some(outing) { outing.game_in(@home) } else { Game(@
 pub var body = Body(@game, @saved?.heading else first_heading(@home))
 pub var screen: Screen = if @saved is none { :welcome } else { :exploring }
 
-// Why the puppy was last stopped, until it gets somewhere else.
-pub var stopped_by: List<Barrier> = []
-
-// Why the cushion couldn't be moved a moment ago, on this tile.
-pub var refusal: Text? = none
-
-pub var scent: Scent? = none
-pub var is_following = false
-
-// What "Keep looking" gave in place of a scent.
-var reminder: Hint? = none
-
 live bare_scene = Frozen.of(Scene(@home))
 
 pub live scene = match @cushion {
@@ -77,34 +64,19 @@ pub live cushion = @game.cushion
 pub live found = @game.found()
 pub live (found_keepsakes, found_toys) = by_kind(@found)
 pub live unfound = @game.unfound()
-pub live smelled = @game.smelled()
 pub live in_reach_alone = @game.in_reach_alone()
 pub live outgrown = Keepsake.all.filter(keepsake => @game.prospect(:keepsake(keepsake)) == :outgrown)
-pub live hint = @reminder else if @smelled.is_empty() { hint_for(@game) } else { none }
-pub live way = @scent?.way(@game) else []
 pub live place = @home.place_at(@game.spot) else panic("the puppy is never inside anything solid")
 live is_under_way = @age != :eight or not @found_keepsakes.is_empty()
 
 live legs = legs_of(@home.pieces)
 
-// Whatever handler has just run, these vars agree with each other. Keepsakes stand in for the whole
-// house, which is too large to compare after every frame.
+// Whatever handler has just run, these vars agree with each other.
 tested claim hiding_spots(@game.house) == hiding_spots(@home.house)
 tested claim if @screen is :bedtime(shown) { shown == @game.last_chances() }
-tested claim if @is_following { @scent is not none }
 
-tested claim if @reminder is some(hint) {
-  @scent is none and lead_for(@game) is some(:hint(fresh)) and fresh == hint
-}
-
-tested claim if @scent is some(scent) {
-  scent.age == @age
-    and scent.cushion == @cushion
-    and hiding_spots(scent.playground.house()) == hiding_spots(@game.house)
-    and @smelled.has(scent.treasure)
-}
-
-fn hiding_spots(house: House) -> List<Spot> {
+// Keepsakes stand in for the whole house, which is too large to compare after every frame.
+pub fn hiding_spots(house: House) -> List<Spot> {
   Keepsake.all.map(keepsake => house.spot_of(keepsake))
 }
 
@@ -159,35 +131,11 @@ pub fn move_to(number: HouseNumber) {
   show(:exploring)
 }
 
+// A scent, a hint or a refusal only holds while the house, the week and the cushion stay the same.
 fn forget_surroundings() {
-  @stopped_by = []
-  @refusal = none
-  lose_lead()
+  refusals.clear()
+  nose.lose_lead()
 }
-
-fn lose_lead() {
-  @scent = none
-  @is_following = false
-  @reminder = none
-}
-
-pub fn sniff() {
-  lose_lead()
-  @scent = nearest(@game, @smelled)
-}
-
-pub fn keep_looking() {
-  lose_lead()
-  match lead_for(@game) {
-    some(:scent(scent)) => @scent = scent
-    some(:hint(hint)) => @reminder = hint
-    none => {}
-  }
-
-  show(:exploring)
-}
-
-pub fn toggle_following() { @is_following = not @is_following }
 
 // A fetch has no hop, which would shift the puppy and might put its head through a seat.
 pub fn move_or_fetch_cushion() {
@@ -195,19 +143,11 @@ pub fn move_or_fetch_cushion() {
     @body.hop_to_spot(@game)
     sound.hop()
   } else if not @game.fetch_cushion() {
-    return explain_refusal()
+    return refusals.explain_cushion()
   }
 
   forget_surroundings()
   save()
-}
-
-action explain_refusal() {
-  restart if running
-
-  @refusal = why_cushion_stays(@game)
-  await sleep(4s)
-  @refusal = none
 }
 
 pub fn show(screen: Screen) {
@@ -234,11 +174,11 @@ task pass_time {
 
 fn tick(seconds: F64) {
   (spot, before) = (@game.spot, copy @unfound)
-  if steering.controls != (Controls {}) { @is_following = false }
+  if steering.controls != (Controls {}) { nose.stop_following() }
   @body.grow(@game, seconds)
   var sides = List<Side>()
-  if @is_following {
-    @body.follow(edit @game, @way, seconds)
+  if nose.is_following {
+    @body.follow(edit @game, nose.way, seconds)
   } else {
     sides = @body.steer(edit @game, @legs, steering.controls, seconds)
   }
@@ -246,22 +186,19 @@ fn tick(seconds: F64) {
   if @game.spot != spot { arrive(before.filter(it => @game.has_found(it))) }
 
   // This comes last, so that the inches stay up while the puppy slides from tile to tile.
-  if not sides.is_empty() { @stopped_by = first_barriers(@home, @game, sides) }
+  if not sides.is_empty() { refusals.explain_stop(sides) }
 }
 
 // The puppy has reached another tile. It may have found something there, and on a tile whose corner
 // it cut on the way.
 fn arrive(found: [Treasure]) {
   if @body.hop is not none { sound.hop() }
-  @stopped_by = []
-  @refusal = none
+  refusals.clear()
   save()
 
   // What was passed on the way was found first, so it gets the first card.
   finds.announce(found.filter(it => not is_underfoot(it)) + found.filter(is_underfoot))
-  if found.is_empty() { return }
-  @reminder = none
-  if @scent is some(scent) and found.has(scent.treasure) { lose_lead() }
+  nose.notice(found)
 }
 
 fn is_underfoot(treasure: Treasure) -> Bool { @game.playground.hiding_spot(treasure) == @game.spot }

@@ -6,6 +6,7 @@ import ../art/trail { draw_trail }
 import ../scene/camera { Camera }
 import ../scene/render { Shot, draw_scene }
 import ../scene/shapes { middle_of }
+import ./nose
 import ./session
 import ./steering { stick_reach }
 
@@ -79,12 +80,12 @@ fn fit_to_window(canvas: HTMLCanvasElement, pen: Pen) -> (F64, F64) {
 fn paint(pen: Pen, camera: Camera, seconds: F64) {
   shot = Shot { camera, unfound: session.unfound, outgrown: session.outgrown, seconds }
   draw_scene(pen, session.scene, shot)
-  if session.scent is some(scent) {
-    points = ([session.game.spot] + session.way).map(spot => middle_of(session.game.layout, spot))
+  if nose.scent is some(scent) {
+    points = ([session.game.spot] + nose.way).map(spot => middle_of(session.game.layout, spot))
     draw_trail(pen, camera, points, scent.treasure.color(), seconds)
   }
 
-  draw_muzzle(pen, camera, session.body, session.game, seconds, session.scent is not none)
+  draw_muzzle(pen, camera, session.body, session.game, seconds, nose.scent is not none)
 }
 
 // A small puppy looks up at everything. A tall one looks down, and more so from the furniture. On
