@@ -5,6 +5,7 @@ import ./page/bedtime { Bedtime, Morning, Night }
 import ./page/commands { Buttons }
 import ./page/ending { Ending, Moving }
 import ./page/hud { Hud }
+import ./page/saves
 import ./page/session
 import ./page/stage { Stage }
 import ./page/steering
@@ -23,8 +24,10 @@ claim never uses session.go_to_sleep except [Bedtime, session.cut_night_short]
 // The one other way to an older puppy is to read a save.
 claim never uses Game.resume except [Outing.game_in]
 
-// A game is only thrown away from the screen that says what will be left behind.
+// A game is only thrown away from the screen that says what will be left behind, or for the one
+// that another tab has saved.
 claim never uses session.move_to except [Moving]
+claim never uses session.take_up except [saves.follow_other_tab]
 
 fn press_key(event: KeyEvent) {
   if session.screen != :exploring { return }

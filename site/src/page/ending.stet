@@ -6,6 +6,7 @@ import ../rules/toy { Toy }
 import ../rules/treasure { Treasure }
 import ./pictures { GrowthChart, TreasurePicture }
 import ./session
+import ./welcome { start_exploring }
 
 pub view Ending() {
   live missing = Keepsake.all.size - session.found_keepsakes.size
@@ -57,7 +58,7 @@ pub view Moving() {
     .filter(((count, _)) => count > 0)
     .map(((count, noun)) => count.with_noun(noun, "{noun}s"))
 
-  <dialog.Dialog class="warning" aria-label="Another house" on.close={session.show(:exploring)}>
+  <dialog.Dialog class="warning" aria-label="Another house" on.close={start_exploring()}>
     <h2>"Another house"</h2>
     <form on.submit={if @number is some(chosen) { session.move_to(chosen) }}>
       <p>
@@ -73,7 +74,7 @@ pub view Moving() {
       </div>
       <small class="muted">"A friend who picks the same number gets the same house."</small>
       <footer>
-        <button type="button" on.click={session.show(:exploring)}>"Stay here"</button>
+        <button type="button" on.click={start_exploring()}>"Stay here"</button>
         <button class="primary" disabled={@number is none}>"Move in"</button>
       </footer>
     </form>

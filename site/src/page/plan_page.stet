@@ -61,8 +61,7 @@ pub view PlanPage() {
           <strong>{place.name}</strong>
           <span>{place.fit.describe()}</span>
           <span>{describe(session.home.house.ages_open_alone(spot))}</span>
-          if describe_dots(session.home.playground.ages_needing_cushion(spot))
-              is some(weeks) {
+          if describe_dots(session.home.playground.ages_needing_cushion(spot)) is some(weeks) {
             <span>{weeks}</span>
           }
         } else {

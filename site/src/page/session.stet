@@ -1,12 +1,10 @@
 // The game that's being played, and the passing of its time.
 import math { pi }
-import storage
-import tab
 import ../home/geometry { Side }
 import ../home/home { Home, HouseNumber, build, last_number }
 import ../play/body { Body, Controls, longest_tick }
 import ../play/ground { legs_of }
-import ../play/saved { Outing, Saved }
+import ../play/saved { Outing }
 import ../rules/age { Age }
 import ../rules/game { Game, Night }
 import ../rules/house { House }
@@ -19,6 +17,7 @@ import ../scene/shapes { middle_of }
 import ./finds
 import ./nose
 import ./refusals
+import ./saves
 import ./sound
 import ./steering
 
@@ -33,24 +32,10 @@ pub type Screen =
   | night
   | morning(before: Age, was_carried: Bool)
 
-// Only `:unsent` outlasts a browser that's killed. Until there's a save there, even a damaged one,
-// the game is the one that earlier versions kept in `:local`.
-live slot = storage.slot("puppy", Saved {}, area: :unsent, on.outside_change: follow_other_tab())
-
-live old_slot =
-  storage.slot("puppy", Saved {}, on.outside_change: if not @has_save { follow_other_tab() })
-
-live has_save = @slot.found is not none or @slot.is_unreadable
-live has_old_save = @old_slot.found is not none or @old_slot.is_unreadable
-live saved = if @has_save { @slot.value.outing } else { @old_slot.value.outing }
-
-// The page opened on a save with no game to be read in it, and no other has been saved since.
-pub var has_lost_game = @saved is none and (@has_save or @has_old_save)
-
-pub var home = Frozen.of(build(@saved?.house else any_house()))
-pub var game = if @saved is some(outing) { outing.game_in(@home) } else { Game(@home.playground) }
-pub var body = Body(@game, @saved?.heading else first_heading(@home))
-pub var screen: Screen = if @saved is none { :welcome } else { :exploring }
+pub var home = Frozen.of(build(saves.saved?.house else any_house()))
+pub var game = game_from(saves.saved)
+pub var body = body_from(saves.saved)
+pub var screen: Screen = if saves.saved is none { :welcome } else { :exploring }
 
 live bare_scene = Frozen.of(Scene(@home))
 
@@ -65,9 +50,11 @@ pub live found = @game.found()
 pub live (found_keepsakes, found_toys) = by_kind(@found)
 pub live unfound = @game.unfound()
 pub live in_reach_alone = @game.in_reach_alone()
-pub live outgrown = Keepsake.all.filter(keepsake => @game.prospect(:keepsake(keepsake)) == :outgrown)
+
+pub live outgrown =
+  Keepsake.all.filter(keepsake => @game.prospect(:keepsake(keepsake)) == :outgrown)
+
 pub live place = @home.place_at(@game.spot) else panic("the puppy is never inside anything solid")
-live is_under_way = @age != :eight or not @found_keepsakes.is_empty()
 
 live legs = legs_of(@home.pieces)
 
@@ -85,50 +72,32 @@ pub fn any_house() -> HouseNumber { 1 + Random.below(last_number) }
 // The puppy wakes facing up the hall, turned a little from the stairs toward the dresser.
 fn first_heading(home: Home) -> F64 { -pi / 2.0 - 0.08 * F64(home.plan.stair_side.dx) }
 
-fn save(is_stand_in: Bool = false) {
-  @slot.set(Saved { outing: Outing(@home, @game, @body), is_stand_in })
-  if not @slot.has_failed { @has_lost_game = false }
+// A new puppy, unless there's an outing to go on with.
+fn game_from(outing: read Outing?) -> Game { outing?.game_in(@home) else Game(@home.playground) }
+
+fn body_from(outing: read Outing?) -> Body {
+  Body(@game, outing?.heading else first_heading(@home))
 }
 
-// Another tab may have saved a game that this one hasn't heard of, and then that's the one to play.
-fn save_if_new() {
-  if @is_under_way { return }
-  @slot.read_again()
-  @old_slot.read_again()
-  if @saved is none { save(is_stand_in: true) }
+// app.stet has the claims about who may call these two.
+pub fn move_to(number: HouseNumber) {
+  replace_game(number, none)
+  saves.save()
+  show(:exploring)
 }
 
-// There's one puppy however many tabs are open, so that none of them saves over another's finds.
-fn follow_other_tab() {
-  outing = @saved else return
+pub fn take_up(outing: Outing) { replace_game(outing.house, outing) }
 
-  // The other tab found no save and began again, but this one still has the game.
-  if @slot.value.is_stand_in and @is_under_way { return save() }
-  @has_lost_game = false
-  if outing.house != @home.number { @home = Frozen.of(build(outing.house)) }
-  @game = outing.game_in(@home)
-  @body = Body(@game, outing.heading)
+fn replace_game(number: HouseNumber, outing: read Outing?) {
+  if number != @home.number { @home = Frozen.of(build(number)) }
+  @game = game_from(outing)
+  @body = body_from(outing)
   forget_surroundings()
   finds.drop_stale()
   cut_night_short()
+
+  // These screens are about the old game's week.
   if @screen is :bedtime(_) | :night | :morning(_, _) | :ending { show(:exploring) }
-}
-
-// A tab that's frozen in the background hears of no saves, so it looks again when it's shown.
-task catch_up {
-  run while tab.visible
-
-  @slot.read_again()
-}
-
-pub fn move_to(number: HouseNumber) {
-  @home = Frozen.of(build(number))
-  @game = Game(@home.playground)
-  @body = Body(@game, first_heading(@home))
-  forget_surroundings()
-  finds.drop_stale()
-  save()
-  show(:exploring)
 }
 
 // A scent, a hint or a refusal only holds while the house, the week and the cushion stay the same.
@@ -147,12 +116,10 @@ pub fn move_or_fetch_cushion() {
   }
 
   forget_surroundings()
-  save()
+  saves.save()
 }
 
 pub fn show(screen: Screen) {
-  // The welcome leads to the game either at once, or by way of the choice of another house.
-  if screen == :exploring and @screen is :welcome | :moving { save_if_new() }
   @screen = screen
   steering.let_go()
 }
@@ -194,7 +161,7 @@ fn tick(seconds: F64) {
 fn arrive(found: [Treasure]) {
   if @body.hop is not none { sound.hop() }
   refusals.clear()
-  save()
+  saves.save()
 
   // What was passed on the way was found first, so it gets the first card.
   finds.announce(found.filter(it => not is_underfoot(it)) + found.filter(is_underfoot))
@@ -225,7 +192,7 @@ pub action go_to_sleep() {
 
   if toy_at(@age) is some(toy) and is_underfoot(:toy(toy)) { finds.announce([:toy(toy)]) }
   forget_surroundings()
-  save()
+  saves.save()
   show(:night)
   sound.lullaby()
   await sleep(2s)

@@ -4,14 +4,21 @@ import widgets/shortcuts
 import ./commands
 import ./hud { CushionHelp }
 import ./pictures { Portrait }
+import ./saves
 import ./session
 
+// The welcome leads to the game either at once, or by way of the choice of another house.
+pub fn start_exploring() {
+  saves.save_if_new()
+  session.show(:exploring)
+}
+
 pub view Welcome() {
-  <dialog.Dialog class="welcome" aria-label="How to play" on.close={session.show(:exploring)}>
+  <dialog.Dialog class="welcome" aria-label="How to play" on.close={start_exploring()}>
     <Portrait age={session.age}/>
     <div class="stack">
       <h2>"The House at Puppy Height"</h2>
-      if session.has_lost_game {
+      if saves.has_lost_game {
         <p class="lost" role="alert">"Your saved game couldn't be read, so this is a new puppy."</p>
       }
       <p>
@@ -21,9 +28,7 @@ pub view Welcome() {
       </p>
       <footer>
         <button on.click={session.show(:moving)}>"Another house"</button>
-        <button class="primary" autofocus on.click={session.show(:exploring)}>
-          "Start exploring"
-        </button>
+        <button class="primary" autofocus on.click={start_exploring()}>"Start exploring"</button>
       </footer>
     </div>
     <div class="how stack">

@@ -17,8 +17,7 @@ pub fn hint_for(game: Game) -> Hint {
     == (game.toy_out() is none and every keepsake: Keepsake {
       spot = game.house.spot_of(keepsake)
       game.finds.has(keepsake)
-        or not (game.house.is_open(game.age, spot)
-          or game.playground.needs_cushion(game.age, spot))
+        or not (game.house.is_open(game.age, spot) or game.playground.needs_cushion(game.age, spot))
     })
 
   if game.toy_out() is some(toy) { return :clue(toy) }
