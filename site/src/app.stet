@@ -4,7 +4,9 @@ import ./page/album { Album }
 import ./page/bedtime { Bedtime, Morning, Night }
 import ./page/commands { Buttons }
 import ./page/ending { Ending, Moving }
+import ./page/frames  // Nothing calls it, but its task makes time pass.
 import ./page/hud { Hud }
+import ./page/nights
 import ./page/saves
 import ./page/session
 import ./page/stage { Stage }
@@ -19,7 +21,7 @@ claim before session.grow(warned_of) { session.screen is :bedtime(shown) and sho
 claim never uses Game.sleep except [session.grow]
 
 // Only that screen's own buttons answer it, so no handler can put it up and sleep straight past it.
-claim never uses session.go_to_sleep except [Bedtime, session.cut_night_short]
+claim never uses nights.go_to_sleep except [Bedtime, nights.cut_short]
 
 // The one other way to an older puppy is to read a save.
 claim never uses Game.resume except [Outing.game_in]

@@ -5,6 +5,7 @@ import ../rules/age { Age }
 import ../rules/toy { toy_at }
 import ../rules/treasure { Treasure }
 import ./hud { CushionHelp, Sizes }
+import ./nights
 import ./nose
 import ./pictures { GrowthChart, TreasurePicture, SleepingPuppy }
 import ./session
@@ -52,9 +53,9 @@ pub view Bedtime(last_chances: List<Treasure>) {
     <footer>
       if last_chances.is_empty() {
         <button on.click={session.show(:exploring)}>"Not yet"</button>
-        <button class="primary" autofocus on.click={session.go_to_sleep()}>"Sleep and grow"</button>
+        <button class="primary" autofocus on.click={nights.go_to_sleep()}>"Sleep and grow"</button>
       } else {
-        <button on.click={session.go_to_sleep()}>"Sleep anyway"</button>
+        <button on.click={nights.go_to_sleep()}>"Sleep anyway"</button>
         <button class="primary" autofocus on.click={nose.keep_looking()}>"Keep looking"</button>
       }
     </footer>

@@ -2,6 +2,7 @@
 import icons { Icon }
 import unicode
 import widgets/shortcuts
+import ./nights
 import ./nose
 import ./session
 import ./sound
@@ -55,7 +56,7 @@ pub fn run(command: Command) {
     :sniff if nose.scent is none => nose.sniff()
     :sniff => nose.toggle_following()
     :cushion => session.move_or_fetch_cushion()
-    :sleep => session.get_sleepy()
+    :sleep => nights.get_sleepy()
     :plan => session.show(:album)
     :bark => bark()
   }

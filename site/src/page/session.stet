@@ -1,8 +1,11 @@
-// The game that's being played, and the passing of its time.
+// The game that's being played, and the screen that's in front of it.
+//
+// The game changes in four ways: `replace_game`, `grow`, `move_or_fetch_cushion` and `walk`. The
+// first three say here what else they reset, and frames.stet does that for a walk.
 import math { pi }
 import ../home/geometry { Side }
 import ../home/home { Home, HouseNumber, build, last_number }
-import ../play/body { Body, Controls, longest_tick }
+import ../play/body { Body }
 import ../play/ground { legs_of }
 import ../play/saved { Outing }
 import ../rules/age { Age }
@@ -10,11 +13,11 @@ import ../rules/game { Game, Night }
 import ../rules/house { House }
 import ../rules/keepsake { Keepsake }
 import ../rules/layout { Spot }
-import ../rules/toy { toy_at }
 import ../rules/treasure { Treasure, by_kind }
 import ../scene/scene { Scene }
 import ../scene/shapes { middle_of }
 import ./finds
+import ./nights
 import ./nose
 import ./refusals
 import ./saves
@@ -67,6 +70,10 @@ pub fn hiding_spots(house: House) -> List<Spot> {
   Keepsake.all.map(keepsake => house.spot_of(keepsake))
 }
 
+pub fn is_underfoot(treasure: Treasure) -> Bool {
+  @game.playground.hiding_spot(treasure) == @game.spot
+}
+
 pub fn any_house() -> HouseNumber { 1 + Random.below(last_number) }
 
 // The puppy wakes facing up the hall, turned a little from the stairs toward the dresser.
@@ -77,6 +84,11 @@ fn game_from(outing: read Outing?) -> Game { outing?.game_in(@home) else Game(@h
 
 fn body_from(outing: read Outing?) -> Body {
   Body(@game, outing?.heading else first_heading(@home))
+}
+
+pub fn show(screen: Screen) {
+  @screen = screen
+  steering.let_go()
 }
 
 // app.stet has the claims about who may call these two.
@@ -94,16 +106,23 @@ fn replace_game(number: HouseNumber, outing: read Outing?) {
   @body = body_from(outing)
   forget_surroundings()
   finds.drop_stale()
-  cut_night_short()
+  nights.cut_short()
 
   // These screens are about the old game's week.
   if @screen is :bedtime(_) | :night | :morning(_, _) | :ending { show(:exploring) }
 }
 
-// A scent, a hint or a refusal only holds while the house, the week and the cushion stay the same.
-fn forget_surroundings() {
-  refusals.clear()
-  nose.lose_lead()
+// app.stet has the claims about when this may be called.
+pub fn grow(warned_of: [Treasure]) -> Night {
+  night = @game.sleep(warned_of)
+  if night is :needs_warning | :fully_grown { return night }
+  heading = if night == :woke_in_basket { first_heading(@home) } else { @body.heading }
+
+  // The body keeps its old height for now, so that the view is seen to rise.
+  @body = Body { ..Body(@game, heading), height: @body.height }
+  forget_surroundings()
+  saves.save()
+  night
 }
 
 // A fetch has no hop, which would shift the puppy and might put its head through a seat.
@@ -119,85 +138,19 @@ pub fn move_or_fetch_cushion() {
   saves.save()
 }
 
-pub fn show(screen: Screen) {
-  @screen = screen
-  steering.let_go()
-}
-
-task pass_time {
-  run while @screen == :exploring
-
-  var last_frame = await Window.next_frame()
-  loop {
-    now = await Window.next_frame()
-
-    // A hidden tab gets no frames, so a long gap counts as a short one.
-    seconds = min(now - last_frame, 250.0) / 1000.0
-    last_frame = now
-    ticks = (seconds / longest_tick).ceil().to_int_clamped(1, 100)
-    for _ in 0..ticks { tick(seconds / F64(ticks)) }
-  }
-}
-
-fn tick(seconds: F64) {
-  (spot, before) = (@game.spot, copy @unfound)
-  if steering.controls != (Controls {}) { nose.stop_following() }
-  @body.grow(@game, seconds)
-  var sides = List<Side>()
-  if nose.is_following {
-    @body.follow(edit @game, nose.way, seconds)
-  } else {
-    sides = @body.steer(edit @game, @legs, steering.controls, seconds)
-  }
-
-  if @game.spot != spot { arrive(before.filter(it => @game.has_found(it))) }
-
-  // This comes last, so that the inches stay up while the puppy slides from tile to tile.
-  if not sides.is_empty() { refusals.explain_stop(sides) }
-}
-
-// The puppy has reached another tile. It may have found something there, and on a tile whose corner
-// it cut on the way.
-fn arrive(found: [Treasure]) {
-  if @body.hop is not none { sound.hop() }
+// A scent, a hint or a refusal only holds while the house, the week and the cushion stay the same.
+fn forget_surroundings() {
   refusals.clear()
-  saves.save()
-
-  // What was passed on the way was found first, so it gets the first card.
-  finds.announce(found.filter(it => not is_underfoot(it)) + found.filter(is_underfoot))
-  nose.notice(found)
+  nose.lose_lead()
 }
 
-fn is_underfoot(treasure: Treasure) -> Bool { @game.playground.hiding_spot(treasure) == @game.spot }
-
-pub fn get_sleepy() {
-  show(if @age == :fourteen { :ending } else { :bedtime(@game.last_chances()) })
-}
-
-// app.stet has the claims about when this may be called.
-pub fn grow(warned_of: [Treasure]) -> Night { @game.sleep(warned_of) }
-
-pub action go_to_sleep() {
-  skip if running
-
-  :bedtime(last_chances) = @screen else return
-  before = @age
-  night = grow(last_chances)
-  if night is :needs_warning | :fully_grown { return get_sleepy() }
-  was_carried = night == :woke_in_basket
-  @body = Body {
-    ..Body(@game, if was_carried { first_heading(@home) } else { @body.heading }),
-    height: @body.height,
+// Moves by one tick, and returns the sides of its tile that stopped the puppy.
+pub fn walk(seconds: F64) -> List<Side> {
+  @body.grow(@game, seconds)
+  if not nose.is_following {
+    return @body.steer(edit @game, @legs, steering.controls, seconds)
   }
 
-  if toy_at(@age) is some(toy) and is_underfoot(:toy(toy)) { finds.announce([:toy(toy)]) }
-  forget_surroundings()
-  saves.save()
-  show(:night)
-  sound.lullaby()
-  await sleep(2s)
-  show(:morning(before, was_carried))
+  @body.follow(edit @game, nose.way, seconds)
+  []
 }
-
-// Stopping the action counts as a use of it, so app.stet's claim lets off just this.
-pub fn cut_night_short() { go_to_sleep.stop() }
