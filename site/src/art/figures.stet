@@ -10,6 +10,9 @@ import ./brush { Pen, curve, dot, glow, ink, oval, placed, polygon }
 const cream = "#fff8ea"
 const crust = "#8a5526"
 
+// It's a number, since the scene mixes it with light and shade.
+pub const cushion_pink = 0xc2477f
+
 pub fn draw_treasure(pen: Pen, treasure: Treasure) {
   match treasure {
     :keepsake(keepsake) => draw_keepsake(pen, keepsake)
@@ -137,13 +140,14 @@ fn draw_crumb(pen: Pen, keepsake: Keepsake) {
         dot(pen, x, y, 0.05, crust)
       }
     }
-    else => {
+    :cake => {
       polygon(pen, [(-0.8, -0.1), (0.8, -0.1), (0.8, 0.9), (-0.8, 0.9)], "#e6bd7c")
       curve(pen, [(-0.74, 0.52), (0.74, 0.52)], 0.14, "#c9404f")
       for x in [-0.6, -0.2, 0.2, 0.6] { dot(pen, x, -0.02, 0.27, color) }
       curve(pen, [(0.0, -0.25), (0.0, -0.6)], 0.12, "#5583b8")
       oval(pen, 0.0, -0.82, 0.1, 0.17, "#f89b35")
     }
+    else => panic("{keepsake.name} has no drawing as a crumb")
   }
 }
 
@@ -174,10 +178,12 @@ fn draw_warm_spot(pen: Pen, keepsake: Keepsake) {
         for x in [-0.38, 0.38] { dot(pen, x, -0.22, 0.46, cream) }
         polygon(pen, [(-0.74, 0.07), (0.0, -0.2), (0.74, 0.07), (0.0, 0.88)], cream)
       }
-      else => {
+      :quilt => {
+        // The big bed's sign is a crescent moon.
         dot(pen, 0.0, 0.0, 0.85, cream)
         dot(pen, 0.4, -0.25, 0.68, keepsake.color)
       }
+      else => panic("{keepsake.name} has no drawing as a warm spot")
     }
   })
 }
@@ -239,7 +245,7 @@ fn draw_toy(pen: Pen, toy: Toy) {
 
 // As it's seen from above, a plump square with four buttons.
 pub fn draw_cushion(pen: Pen) {
-  for (size, color) in [(0.95, "#74244b"), (0.91, "#c2477f")] {
+  for (size, color) in [(0.95, "#74244b"), (0.91, "#{cushion_pink.hex(6)}")] {
     edge = List.filled_by(48, i => {
       (x, y) = ((tau * F64(i) / 48.0).cos(), (tau * F64(i) / 48.0).sin())
       reach = size / (x.powi(4) + y.powi(4)).sqrt().sqrt()

@@ -1,6 +1,5 @@
 // What's shown over the view while the puppy explores.
 import icons { Icon }
-import ../plan/sheet { Sheet }
 import ../rules/age { Age }
 import ../rules/cushion { cushion_height, cushion_width }
 import ../rules/keepsake { Keepsake, Sort }
@@ -9,7 +8,7 @@ import ../rules/treasure { Treasure }
 import ./finds
 import ./nose
 import ./pictures { TreasurePicture }
-import ./plan_picture { PlanPicture }
+import ./plan_picture { PlanThumbnail }
 import ./refusals
 import ./session
 
@@ -49,7 +48,7 @@ pub view Hud() {
   <Hint/>
   <aside class="corner panel" aria-label="What you've found">
     <button class="plain" aria-label="Keepsake plan" on.click={session.show(:album)}>
-      <PlanPicture sheet={Sheet { week: session.age }} is_thumbnail={true}/>
+      <PlanThumbnail/>
       <span>"Keepsake plan"</span>
     </button>
     <Tally/>

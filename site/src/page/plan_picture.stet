@@ -1,5 +1,6 @@
 // A sheet of the plan on a canvas, with an arrow where the puppy is.
 import browser
+import ../art/brush { Pen }
 import ../home/rooms { Room }
 import ../plan/drawing { draw_sheet, draw_thumbnail, named_wall, sheet_height, sheet_width }
 import ../plan/sheet { Sheet }
@@ -7,40 +8,52 @@ import ../rules/layout { columns, rows }
 import ../scene/shapes { tile }
 import ./session
 
-// A thumbnail has only the colors, and the cushion while it's lying still.
-pub view PlanPicture(sheet: Sheet, is_thumbnail: Bool = false, ...div) {
-  live scale = if is_thumbnail { 0.5 } else { 2.0 }
-  live marked = if is_thumbnail { [] } else { session.found }
-  live cushion = if is_thumbnail and session.cushion == :carried {
-    none
-  } else {
-    session.game.cushion_spot()
-  }
-
-  fn paint(canvas: HTMLCanvasElement) {
-    pen = canvas.get_context("2d") else return
-    pen.scale(@scale, @scale)
-    if is_thumbnail {
-      draw_thumbnail(pen, session.home, sheet, @cushion)
-    } else {
-      draw_sheet(pen, session.home, sheet, @marked, @cushion)
-    }
-  }
+pub view PlanPicture(sheet: Sheet, ...div) {
+  live cushion = session.game.cushion_spot()
 
   <div class="plan-picture" ...>
-    <canvas
-      width={sheet_width * @scale}
-      height={sheet_height * @scale}
-      role="img"
-      aria-label="A plan of the house"
-      key={(session.home.number, sheet, @marked, @cushion)}
-      on.mount={paint(element)}
-    ></canvas>
-    if not is_thumbnail {
-      for room in session.home.plan.rooms key room.kind { <RoomName room={room}/> }
-    }
+    <SheetCanvas
+      scale={2.0}
+      key={(session.home.number, sheet, session.found, @cushion)}
+      on.paint={draw_sheet(value, session.home, sheet, session.found, @cushion)}
+    />
+    for room in session.home.plan.rooms key room.kind { <RoomName room={room}/> }
     <Marker/>
   </div>
+}
+
+// This week's colors, with no names or finds.
+pub view PlanThumbnail() {
+  live sheet = Sheet { week: session.age }
+
+  // A carried cushion is left out, or the canvas would be painted again at every step.
+  live cushion = if session.cushion is :lying(spot) { some(spot) } else { none }
+
+  <div class="plan-picture">
+    <SheetCanvas
+      scale={0.5}
+      key={(session.home.number, @sheet, @cushion)}
+      on.paint={draw_thumbnail(value, session.home, @sheet, @cushion)}
+    />
+    <Marker/>
+  </div>
+}
+
+// It's painted once, so it needs a key that has all that it shows.
+view SheetCanvas(scale: F64, on.paint: Pen) {
+  fn paint(canvas: HTMLCanvasElement) {
+    pen = canvas.get_context("2d") else return
+    pen.scale(scale, scale)
+    on.paint(pen)
+  }
+
+  <canvas
+    width={sheet_width * scale}
+    height={sheet_height * scale}
+    role="img"
+    aria-label="A plan of the house"
+    on.mount={paint(element)}
+  ></canvas>
 }
 
 // On a small plan, this covers the name that's painted on the wall with one that can be read. It's

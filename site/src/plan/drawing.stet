@@ -27,17 +27,21 @@ const grid = Area { left: 0, top: 0, right: columns, bottom: rows }
 
 // A whole sheet, with its names and with all that has been found.
 pub fn draw_sheet(pen: Pen, home: Home, sheet: Sheet, found: [Treasure], cushion: Spot?) {
-  draw_places(pen, home, sheet)
-  draw_dots(pen, home, sheet)
+  draw_weeks(pen, home, sheet)
   draw_finds(pen, home, sheet, found)
   draw_names(pen, home, found)
-  mark_cushion(pen, cushion else return)
+  mark_cushion(pen, cushion)
 }
 
 pub fn draw_thumbnail(pen: Pen, home: Home, sheet: Sheet, cushion: Spot?) {
+  draw_weeks(pen, home, sheet)
+  mark_cushion(pen, cushion)
+}
+
+// The house, with the stripes and the dots that say when each place can be reached.
+fn draw_weeks(pen: Pen, home: Home, sheet: Sheet) {
   draw_places(pen, home, sheet)
   draw_dots(pen, home, sheet)
-  mark_cushion(pen, cushion else return)
 }
 
 fn draw_places(pen: Pen, home: Home, sheet: Sheet) {
@@ -196,7 +200,9 @@ fn draw_finds(pen: Pen, home: Home, sheet: Sheet, found: [Treasure]) {
   }
 }
 
-fn mark_cushion(pen: Pen, spot: Spot) { on_tile(pen, spot, 12.0, () => draw_cushion(pen)) }
+fn mark_cushion(pen: Pen, cushion: Spot?) {
+  if cushion is some(spot) { on_tile(pen, spot, 12.0, () => draw_cushion(pen)) }
+}
 
 fn draw_dots(pen: Pen, home: Home, sheet: Sheet) {
   for (column, row) in grid.tiles() {
@@ -208,6 +214,11 @@ fn draw_dots(pen: Pen, home: Home, sheet: Sheet) {
 
 // From the middle of a tile. They go in two of its corners, to show beside a name or a find.
 pub fn draw_tile_dots(pen: Pen, colors: [Text]) {
+  // The puppy's jump gains more than the cushion's 5 inches in any three weeks, so the cushion
+  // opens a spot two weeks early at most. That isn't proved, but home/home.tests checks every spot
+  // of all 999 houses.
+  require colors.size <= 2
+
   for i, color in colors {
     offset = [-6.8, 6.8][i]
     dot(pen, offset, offset, 4.8, ink)

@@ -1,4 +1,5 @@
 // A house as it's drawn: one cell for each room and doorway, with openings into its neighbors.
+import ../art/figures { cushion_pink }
 import ../home/geometry { Area, Side }
 import ../home/home { Home }
 import ../home/rooms { Doorway, Room, RoomKind }
@@ -56,7 +57,7 @@ pub fn cushion_at(middle: Point) -> Thing {
   origin = middle - Point { x: tile / 2.0, y: tile / 2.0 }
   axes = Axes { origin, along: Point { x: 1.0 }, forward: Point { y: 1.0 }, wide: tile, deep: tile }
   var kit = Kit { axes }
-  kit.cushion(kit.across(), kit.through(), (0, F64(cushion_height)), rgb(0xc2477f))
+  kit.cushion(kit.across(), kit.through(), (0, F64(cushion_height)), rgb(cushion_pink))
   for (u, v) in [(4.0, 4.0), (8.0, 4.0), (4.0, 8.0), (8.0, 8.0)] {
     kit.paint_top(circle(u, v, 0.7), white)
   }

@@ -75,31 +75,34 @@ const highest_jump = F64(cushion_height + Age.fourteen.jump)
 
 // One stair's length of it. The lowest has the newel in place of its front post.
 fn banister(edit kit: Kit, back: F64, tread: F64, is_lowest: Bool = false) {
-  slope = kit.top / tile
   if is_lowest {
-    kit.turned(34.5, back + 7.5, [(tread, 1.5), (tread + 33.0, 1.3)], white)
-    kit.ball(34.5, back + 7.5, tread + 33.0, 1.5, walnut)
+    newel(edit kit, back + 7.5, tread)
+    post_and_rail(edit kit, back, back + 3.0, tread)
+  } else {
+    for v in [back + 3.0, back + 9.0] { post_and_rail(edit kit, back, v, tread) }
   }
+}
 
-  for v in [back + 3.0, back + 9.0][..if is_lowest { 1 } else { 2 }] {
-    // The heights of the rail's underside over the middle of the post, at its edges, and at the
-    // ends.
-    height = tread + 25.0 + (back + 9.0 - v) * slope
-    tip = (height + 0.5 * slope, height - 0.5 * slope)
-    ends = (height + 3.0 * slope, height - 3.0 * slope)
-    post = kit.sloping_faces((34, 35), (v - 0.5, v + 0.5), (tread, tread), tip, white)
-    rail = kit.sloping_faces(
-      (33.6, 35.4),
-      (v - 3.0, v + 3.0),
-      ends,
-      (ends.0 + 2.5, ends.1 + 2.5),
-      walnut,
-    )
+fn newel(edit kit: Kit, v: F64, tread: F64) {
+  kit.turned(34.5, v, [(tread, 1.5), (tread + 33.0, 1.3)], white)
+  kit.ball(34.5, v, tread + 33.0, 1.5, walnut)
+}
 
-    // No level plane parts a post from its piece of the rail, so they're one thing. The post can
-    // hide the rail's underside, and the rest of the rail can hide the post.
-    kit.things.push(Thing(rail[..1] + post + rail[1..]))
-  }
+// A post at `v` on the stair whose back is at `back`, and the 6 inches of rail that it holds up.
+fn post_and_rail(edit kit: Kit, back: F64, v: F64, tread: F64) {
+  slope = kit.top / tile
+
+  // The heights of the rail's underside over the middle of the post, at its edges, and at the ends.
+  height = tread + 25.0 + (back + 9.0 - v) * slope
+  tip = (height + 0.5 * slope, height - 0.5 * slope)
+  ends = (height + 3.0 * slope, height - 3.0 * slope)
+  post = kit.sloping_faces((34, 35), (v - 0.5, v + 0.5), (tread, tread), tip, white)
+  rail =
+    kit.sloping_faces((33.6, 35.4), (v - 3.0, v + 3.0), ends, (ends.0 + 2.5, ends.1 + 2.5), walnut)
+
+  // No level plane parts a post from its piece of the rail, so they're one thing. The post can
+  // hide the rail's underside, and the rest of the rail can hide the post.
+  kit.things.push(Thing(rail[..1] + post + rail[1..]))
 }
 
 pub fn shoe_bench(edit kit: Kit, color: Color) {
