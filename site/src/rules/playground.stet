@@ -63,6 +63,8 @@ pub fn Playground.needs_cushion(self, age: Age, spot: Spot) -> Bool {
 }
 
 pub fn Playground.ages_needing_cushion(self, spot: Spot) -> List<Age> {
+  claim every age: Age { result.has(age) == @needs_cushion(age, spot) }
+
   @climbs.ages_needing_cushion(spot)
 }
 
